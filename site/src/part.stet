@@ -1,0 +1,24 @@
+// One region or structure, with the names and the sentences that the radiologist wrote for it.
+import json { Json }
+
+// The sentences that a part can have.
+pub type Slot = normal | normal_one_side | remaining | abnormal | unseen
+
+pub data Part {
+  // The name as it reads in the middle of a sentence, without a side.
+  name: Text,
+  // The name for both sides together. It's guessed if this is blank.
+  plural: Text = "",
+  // The name is a plural already, as "bile ducts" is.
+  is_plural: Bool = false,
+  // There's a right and a left of this part, and so of everything in it.
+  is_paired: Bool = false,
+  // The part says its own normal sentence, even where its region could list it with others.
+  stands_alone: Bool = false,
+  wording: Map<Slot, Text> = Map(),
+}
+
+pub Part is Json
+
+// Returns what was written for the slot, which is empty if nothing was.
+pub fn Part.written(self, slot: Slot) -> Text { @wording.get(slot) else "" }
