@@ -1,0 +1,79 @@
+// A sentence as it's written in a template, with placeholders in braces:
+//
+//     The {name} {is|are} normal.
+import ./grammar
+
+pub type Placeholder = name | side | parts | finding
+
+// `choice` has the words for a singular subject, and then those for a plural one.
+type Piece = words(Text) | placeholder(Placeholder) | choice(Text, Text)
+
+pub type Sentence { pieces: List<Piece> }
+
+pub type Unreadable = unmatched_brace | unknown_placeholder(Text)
+
+pub fn parse(text: Str) -> Sentence {
+  var pieces = List<Piece>(), rest = text
+  loop {
+    (words, opened) = rest.cut('{')
+    if words.has('}') { fail Unreadable.unmatched_brace }
+    pieces.push(:words(words))
+
+    inside = opened else return Sentence { pieces }
+    (content, some(after)) = inside.cut('}') else fail Unreadable.unmatched_brace
+    pieces.push(parse_braces(content))
+    rest = after
+  }
+}
+
+fn parse_braces(content: Str) -> Piece {
+  if content.has('{') { fail Unreadable.unmatched_brace }
+  if content.cut('|') is (one, some(many)) and not many.has('|') { return :choice(one, many) }
+
+  word = content.trim().lower_ascii()
+  :placeholder(Placeholder.from_name(word) else fail Unreadable.unknown_placeholder(content))
+}
+
+pub fn Sentence.has(self, placeholder: Placeholder) -> Bool {
+  @pieces.has(:placeholder(placeholder))
+}
+
+const two_sided_words = ["both", "bilateral", "bilaterally", "either", "neither"]
+
+// "No hydronephrosis" would speak for both kidneys, so a sentence about one has to say which.
+pub fn Sentence.can_be_one_sided(self) -> Bool {
+  (@has(:name) or @has(:side) or @has(:parts)) and not @insists_on_two_sides()
+}
+
+fn Sentence.insists_on_two_sides(self) -> Bool {
+  @pieces.any(piece => piece is :words(text) and words_of(text).any(word => is_two_sided(word)))
+}
+
+fn is_two_sided(word: Str) -> Bool { two_sided_words.has(word) }
+
+fn words_of(text: Str) -> List<Text> {
+  var spaced = ""
+  for letter in text.lower_ascii().chars {
+    spaced.push_char(if letter is 'a'..='z' { letter } else { ' ' })
+  }
+
+  spaced.words().list().map(word => Text(word))
+}
+
+// What the placeholders stand for. `subject` fills both {name} and {parts}.
+pub data Filling { subject: Text, is_plural: Bool, side: Text = "", finding: Text = "" }
+
+pub fn Sentence.fill(self, filling: Filling) -> Text {
+  var text = ""
+  for piece in @pieces {
+    text.add(match piece {
+      :words(words) => words
+      :choice(one, many) => if filling.is_plural { many } else { one }
+      :placeholder(:name) | :placeholder(:parts) => filling.subject
+      :placeholder(:side) => filling.side
+      :placeholder(:finding) => filling.finding
+    })
+  }
+
+  grammar.as_sentence(text)
+}
