@@ -1,5 +1,6 @@
 // One region or structure, with the names and the sentences that the radiologist wrote for it.
 import json { Json }
+import ./grammar
 
 // The sentences that a part can have.
 pub type Slot = normal | normal_one_side | remaining | abnormal | unseen
@@ -22,3 +23,17 @@ pub Part is Json
 
 // Returns what was written for the slot, which is empty if nothing was.
 pub fn Part.written(self, slot: Slot) -> Text { @wording.get(slot) else "" }
+
+pub fn Part.singular_name(self) -> Str {
+  if @name.is_blank() { "unnamed part" } else { @name.trim() }
+}
+
+pub fn Part.guessed_plural(self) -> Text {
+  if @is_plural { @singular_name() } else { grammar.plural_of(@singular_name()) }
+}
+
+pub fn Part.plural_name(self) -> Text {
+  if @plural.is_blank() { @guessed_plural() } else { @plural.trim() }
+}
+
+pub fn Part.title(self) -> Text { grammar.capitalized(@singular_name()) }

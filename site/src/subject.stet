@@ -1,0 +1,31 @@
+// What a statement is about: a part, on one side or both.
+import ./findings { Side, Sides }
+import ./outline { Outline }
+
+pub data Subject { at: Size, sides: Sides }
+
+// Whether speaking of this subject says something about that part on that side.
+pub fn Subject.covers(self, outline: Outline, inner: Size, side: Side) -> Bool {
+  @sides.has(side) and outline.contains(@at, inner)
+}
+
+fn Subject.is_pair(self, outline: Outline) -> Bool { @sides == :both and outline.is_sided(@at) }
+
+// Returns a name such as "spleen", "kidneys" or "left kidney".
+pub fn Subject.name(self, outline: Outline) -> Text {
+  part = outline.part(@at)
+  if @sides != :both { return "{@sides.name} {part.singular_name()}" }
+
+  if @is_pair(outline) { part.plural_name() } else { part.singular_name() }
+}
+
+pub fn Subject.is_plural(self, outline: Outline) -> Bool {
+  @is_pair(outline) or outline.part(@at).is_plural
+}
+
+// Returns the halves of a part that are marked separately: its right and left, or else all of it.
+pub fn halves(outline: Outline, at: Size) -> List<Subject> {
+  if not outline.is_sided(at) { return [Subject { at, sides: :both }] }
+
+  [Subject { at, sides: :right }, Subject { at, sides: :left }]
+}

@@ -1,0 +1,95 @@
+// Finds the sentence that the radiologist has supplied for a subject and a finding.
+import ./findings { Mark }
+import ./outline { Outline }
+import ./part { Slot }
+import ./sentence { Placeholder, Sentence, Unreadable }
+import ./subject { Subject }
+
+// Why a sentence can't be used in its slot.
+pub type Problem = unreadable(Unreadable) | missing(Placeholder) | misplaced(Placeholder) | no_side
+
+table allows(slot: Slot, placeholder: Placeholder) -> Bool {
+  :remaining | :parts   => true
+  :remaining | _        => false
+  :abnormal  | :finding => true
+  _          | :name    => true
+  _          | :side    => true
+  _          | _        => false
+}
+
+// Without these, a sentence would leave out the parts that it lists or the abnormality itself.
+table needs(slot: Slot) -> Placeholder? {
+  :remaining => :parts
+  :abnormal  => :finding
+  else       => none
+}
+
+pub fn read(slot: Slot, text: Str) -> Sentence {
+  parsed = sentence.parse(text) catch reason { fail Problem.unreadable(reason) }
+  for placeholder in Placeholder.all {
+    if parsed.has(placeholder) and not allows(slot, placeholder) {
+      fail Problem.misplaced(placeholder)
+    }
+  }
+
+  if needs(slot) is some(needed) and not parsed.has(needed) { fail Problem.missing(needed) }
+  if slot == :normal_one_side and not parsed.can_be_one_sided() { fail Problem.no_side }
+  parsed
+}
+
+// A sentence, and the part and the slot that it's written in.
+pub data Wording { at: Size, slot: Slot, sentence: Sentence }
+
+// Returns what's written in a slot, unless it's blank, has a problem or can't suit the subject.
+fn usable(outline: Outline, at: Size, slot: Slot, subject: Subject) -> Wording? {
+  text = outline.part(at).written(slot)
+  if text.is_blank() { return none }
+
+  parsed = read(slot, text) catch _ { return none }
+  if subject.sides != :both and not parsed.can_be_one_sided() { return none }
+
+  Wording { at, slot, sentence: parsed }
+}
+
+// Returns the sentence that speaks of the subject by itself.
+pub fn own(outline: Outline, subject: Subject, mark: Mark) -> Wording? {
+  claim if result is some(found) and subject.sides != :both { found.sentence.can_be_one_sided() }
+
+  match mark {
+    :normal => own_normal(outline, subject)
+    :abnormal => own_or_inherited(outline, subject, :abnormal)
+    :unseen => own_or_inherited(outline, subject, :unseen)
+    :unreviewed => none
+  }
+}
+
+// Normal wording isn't inherited, since what's normal differs from one part to the next.
+fn own_normal(outline: Outline, subject: Subject) -> Wording? {
+  if subject.sides != :both and usable(outline, subject.at, :normal_one_side, subject) is some(it) {
+    return it
+  }
+
+  usable(outline, subject.at, :normal, subject)
+}
+
+// A region lends its sentence to the parts inside it, but only one that would name them.
+fn own_or_inherited(outline: Outline, subject: Subject, slot: Slot) -> Wording? {
+  for at in outline.lineage(subject.at) {
+    found = usable(outline, at, slot, subject) else continue
+    if at == subject.at or found.sentence.has(:name) { return found }
+  }
+
+  none
+}
+
+// Returns the sentence in which the subject's region lists its remaining normal parts.
+pub fn list(outline: Outline, subject: Subject) -> Wording? {
+  claim if result is some(found) and subject.sides != :both { found.sentence.can_be_one_sided() }
+
+  usable(outline, try outline.parent(subject.at), :remaining, subject)
+}
+
+pub fn exists(outline: Outline, subject: Subject, mark: Mark) -> Bool {
+  own(outline, subject, mark) is not none
+    or (mark == :normal and list(outline, subject) is not none)
+}
