@@ -32,3 +32,30 @@ pub fn write(edit outline: Outline, at: Size, slot: Slot, text: Str) {
   part.wording[slot] = text
   outline.set_part(at, part)
 }
+
+// The same parts, with a normal sentence for each region and one of each other kind for them all.
+pub fn worded_outline() -> Outline {
+  var outline = bare_outline()
+  write(edit outline, abdomen, :normal, "Normal study.")
+  write(edit outline, abdomen, :abnormal, `The {name} {shows|show} {finding}.`)
+  write(edit outline, abdomen, :unseen, `The {name} {is|are} not seen.`)
+  write(edit outline, urinary_tract, :normal, "No urinary abnormality.")
+  write(edit outline, kidney, :normal, `The {name} {enhances|enhance} normally.`)
+  for region in [abdomen, urinary_tract, kidney] {
+    write(edit outline, region, :remaining, `The {parts} {is|are} normal.`)
+  }
+
+  outline
+}
+
+// A case in which everything is normal apart from these.
+pub fn normal_but(outline: Outline, exceptions: [(Int, Sides, Finding)]) -> Case {
+  var case = Case("")
+  case.mark(outline, abdomen, :both, :normal)
+  for (at, sides, finding) in exceptions {
+    case.mark(outline, at, sides, finding.mark())
+    if finding is :abnormal(text) { case.describe(outline, at, sides, text) }
+  }
+
+  case
+}

@@ -80,6 +80,7 @@ pub fn Outline.structures(self, at: Size) -> List<Size> {
 
 // Whether the part has a right and a left, because it's paired or is inside a part that is.
 pub fn Outline.is_sided(self, at: Size) -> Bool {
+  require at < @nodes.size
   claim result == any outer in 0..=at { @nodes[outer].part.is_paired and @contains(outer, at) }
 
   for outer in 0..=at {

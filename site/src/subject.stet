@@ -9,7 +9,7 @@ pub fn Subject.covers(self, outline: Outline, inner: Size, side: Side) -> Bool {
   @sides.has(side) and outline.contains(@at, inner)
 }
 
-fn Subject.is_pair(self, outline: Outline) -> Bool { @sides == :both and outline.is_sided(@at) }
+pub fn Subject.is_pair(self, outline: Outline) -> Bool { @sides == :both and outline.is_sided(@at) }
 
 // Returns a name such as "spleen", "kidneys" or "left kidney".
 pub fn Subject.name(self, outline: Outline) -> Text {

@@ -89,7 +89,9 @@ pub fn list(outline: Outline, subject: Subject) -> Wording? {
   usable(outline, try outline.parent(subject.at), :remaining, subject)
 }
 
-pub fn exists(outline: Outline, subject: Subject, mark: Mark) -> Bool {
-  own(outline, subject, mark) is not none
-    or (mark == :normal and list(outline, subject) is not none)
+// Returns any sentence that could say this of the subject, whether by itself or in a list.
+pub fn find(outline: Outline, subject: Subject, mark: Mark) -> Wording? {
+  if own(outline, subject, mark) is some(found) { return found }
+
+  if mark == :normal { list(outline, subject) } else { none }
 }

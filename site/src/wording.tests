@@ -39,12 +39,12 @@ test "the nearest region that would name a part lends it a sentence" {
 test "normal wording isn't inherited, and a list takes only the region's own parts" {
   var outline = bare_outline()
   write(edit outline, abdomen, :normal, `The {name} {is|are} normal.`)
-  expect not exists(outline, Subject { at: liver, sides: :both }, :normal)
+  expect find(outline, Subject { at: liver, sides: :both }, :normal) is none
 
   write(edit outline, abdomen, :remaining, `The {parts} {is|are} normal.`)
-  expect exists(outline, Subject { at: liver, sides: :both }, :normal)
-  expect not exists(outline, Subject { at: liver, sides: :both }, :unseen)
-  expect not exists(outline, Subject { at: kidney, sides: :both }, :normal)
+  expect find(outline, Subject { at: liver, sides: :both }, :normal) is not none
+  expect find(outline, Subject { at: liver, sides: :both }, :unseen) is none
+  expect find(outline, Subject { at: kidney, sides: :both }, :normal) is none
 }
 
 test "a subject is named by its sides" {
