@@ -1,0 +1,128 @@
+// Gathers the mentions into statements, so that a region's remaining normal parts share one list,
+// and puts the statements in reading order.
+import ./coverage { Mention }
+import ./findings { Case, Finding, Side }
+import ./outline { Outline }
+import ./rules { is_fit_to_say, times_due }
+import ./subject { Subject }
+import ./wording
+
+// One sentence of the report. `region` is the region that lists these subjects, if one does.
+pub data Statement { subjects: List<Subject>, finding: Finding, region: Size? }
+  where subjects.size > 0
+
+pub fn Statement.times_covering(self, outline: Outline, inner: Size, side: Side) -> Int {
+  @subjects.count(subject => subject.covers(outline, inner, side))
+}
+
+pub fn statements(outline: Outline, case: Case) -> List<Statement> {
+  // Each statement is true of all that it speaks of, and no broader one could have been made.
+  claim every statement in result {
+    every subject in statement.subjects { is_fit_to_say(outline, case, subject, statement.finding) }
+  }
+
+  // A reviewed structure is covered exactly once on each side, and an unreviewed one never is.
+  claim every structure in 0..outline.size() {
+    every side: Side {
+      if outline.is_structure(structure) {
+        result.sum(statement => statement.times_covering(outline, structure, side))
+          == times_due(outline, case, structure, side)
+      }
+    }
+  }
+
+  var gathered = List<Statement>()
+  mentions = coverage.mentions(outline, case)
+  for done, mention in mentions {
+    invariant every statement in gathered {
+      every subject in statement.subjects {
+        is_fit_to_say(outline, case, subject, statement.finding)
+      }
+    }
+
+    invariant every structure in 0..outline.size() {
+      every side: Side {
+        gathered.sum(statement => statement.times_covering(outline, structure, side))
+          == mentions[..done].count(it => it.subject.covers(outline, structure, side))
+      }
+    }
+
+    gather(outline, edit gathered, mention, listing_region(outline, mention))
+  }
+
+  gathered.sort_by(statement => reading_order(outline, statement))
+  gathered
+}
+
+fn gather(outline: Outline, edit gathered: List<Statement>, mention: Mention, region: Size?) {
+  claim every structure in 0..outline.size() {
+    every side: Side {
+      gathered.sum(it => it.times_covering(outline, structure, side))
+        == (old gathered).sum(it => it.times_covering(outline, structure, side))
+          + (if mention.subject.covers(outline, structure, side) { 1 } else { 0 })
+    }
+  }
+
+  claim every statement in gathered {
+    every subject in statement.subjects {
+      Mention { subject, finding: statement.finding } == mention or any earlier in old gathered {
+        earlier.finding == statement.finding and earlier.subjects.has(subject)
+      }
+    }
+  }
+
+  Mention { subject, finding } = mention
+  shared = gathered.find_where(it => it.region == region and it.finding == finding)
+  if region is not none and shared is some(index) {
+    gathered[index].subjects.push(subject)
+  } else {
+    gathered.push(Statement { subjects: [subject], finding, region })
+  }
+}
+
+// Returns the region that would list this mention among its remaining parts.
+fn listing_region(outline: Outline, mention: Mention) -> Size? {
+  subject = mention.subject
+  if mention.finding != :normal { return none }
+  if outline.part(subject.at).stands_alone and wording.own(outline, subject, :normal) is not none {
+    return none
+  }
+
+  wording.list(outline, subject)?.at
+}
+
+// A list comes after everything else in its region, since it speaks of what remains. Where two
+// regions end together, the inner one's list is first.
+fn reading_order(outline: Outline, statement: Statement) -> (Int, Int) {
+  region = statement.region else return (statement.subjects[0].at, 0)
+  (outline.end(region) - 1, outline.size() - region)
+}
+
+// The harm that must never happen: a reader takes a structure for normal when it isn't.
+pub proof fn nothing_is_wrongly_called_normal(
+  outline: Outline,
+  case: Case,
+  structure: Size,
+  side: Side,
+) {
+  require structure < outline.size() and outline.is_structure(structure)
+  require case.finding(outline, structure, side) != :normal
+  claim every statement in statements(outline, case) {
+    every subject in statement.subjects {
+      not (statement.finding == :normal and subject.covers(outline, structure, side))
+    }
+  }
+}
+
+// Nor does one statement speak for two sides that differ, even if only in their descriptions.
+pub proof fn only_matching_sides_are_combined(outline: Outline, case: Case, structure: Size) {
+  require structure < outline.size() and outline.is_structure(structure)
+  require case.finding(outline, structure, :right) != case.finding(outline, structure, :left)
+  claim every statement in statements(outline, case) {
+    every right in statement.subjects {
+      every left in statement.subjects {
+        not (right.covers(outline, structure, :right) and left.covers(outline, structure, :left))
+      }
+    }
+  }
+}
