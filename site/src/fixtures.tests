@@ -59,3 +59,20 @@ pub fn normal_but(outline: Outline, exceptions: [(Int, Sides, Finding)]) -> Case
 
   case
 }
+
+// These make generated templates and cases, out of few enough choices that they often coincide.
+pub type Position = Int where 0 <= it <= 8
+pub type Choice = normal | cyst | stone | unseen | unreviewed
+pub data Marking { at: Position, sides: Sides, choice: Choice }
+
+pub fn marked(outline: Outline, markings: [Marking]) -> Case {
+  normal_but(outline, markings.map(it => (Int(it.at), it.sides, finding_for(it.choice))))
+}
+
+table finding_for(choice: Choice) -> Finding {
+  :normal     => :normal
+  :cyst       => :abnormal("cyst")
+  :stone      => :abnormal("stone")
+  :unseen     => :unseen
+  :unreviewed => :unreviewed
+}

@@ -1,0 +1,84 @@
+// Turns a report's statements into sentences and paragraphs.
+import ./findings { Case, Finding }
+import ./grammar
+import ./outline { Outline, root }
+import ./report { Statement }
+import ./sentence { Filling, Sentence }
+import ./subject { Subject }
+import ./wording { Wording }
+
+// `wording` is none if she has supplied none, and the text is then a note in brackets.
+pub data Line { statement: Statement, wording: Wording?, text: Text }
+
+pub fn Line.is_gap(self) -> Bool { @wording is none }
+
+// `section` is the position of the top-level region that the paragraph is about.
+pub data Paragraph { section: Size, lines: List<Line> }
+
+pub fn paragraphs(outline: Outline, case: Case) -> List<Paragraph> {
+  var written = List<Paragraph>()
+  for statement in report.statements(outline, case) {
+    section = section_of(outline, statement.region else statement.subjects[0].at)
+    if written.last()?.section != section { written.push(Paragraph { section, lines: [] }) }
+    written[written.size - 1].lines.push(line(outline, statement))
+  }
+
+  written
+}
+
+pub fn plain_text(written: [Paragraph]) -> Text {
+  written.map(paragraph => paragraph.lines.map(it => it.text).join(" ")).join("\n\n")
+}
+
+fn section_of(outline: Outline, at: Size) -> Size {
+  outline.lineage(at).last_where(outer => outer != root) else root
+}
+
+// A list of one would be no shorter than the part's own sentence, so that's preferred.
+fn line(outline: Outline, statement: Statement) -> Line {
+  Statement { subjects, finding, .. } = statement
+  found = match subjects {
+    [only] => wording.find(outline, only, finding.mark())
+    else => wording.list(outline, subjects[0])
+  }
+
+  text = match found {
+    some(it) => say(outline, it.sentence, subjects, finding)
+    none => gap_note(outline, subjects, finding)
+  }
+
+  Line { statement, wording: found, text }
+}
+
+pub fn say(outline: Outline, sentence: Sentence, subjects: [Subject], finding: Finding) -> Text {
+  sentence.fill(Filling {
+    subject: names(outline, subjects),
+    is_plural: subjects.size > 1 or subjects[0].is_plural(outline),
+    side: side_word(outline, subjects[0], finding),
+    finding: if finding.description().is_empty() {
+      "an abnormality"
+    } else {
+      finding.description()
+    },
+  })
+}
+
+// In "the left kidney and ureters", the side could be read as applying to both. So the names that
+// have a side come last.
+fn names(outline: Outline, subjects: [Subject]) -> Text {
+  grammar.listed(subjects.sorted_by(it => it.sides != :both).map(it => it.name(outline)))
+}
+
+// "No bilateral effusion" would leave room for one on a single side, so only an abnormality is
+// called bilateral.
+fn side_word(outline: Outline, subject: Subject, finding: Finding) -> Text {
+  if subject.sides != :both { return subject.sides.name }
+
+  if subject.is_pair(outline) and finding is :abnormal(_) { "bilateral" } else { "" }
+}
+
+// The note stands in the report and is copied with it, so a finding never silently drops out.
+fn gap_note(outline: Outline, subjects: [Subject], finding: Finding) -> Text {
+  detail = if finding.description().is_empty() { "" } else { ", {finding.description()}" }
+  "[No wording: {names(outline, subjects)} {finding.mark().label}{detail}]"
+}

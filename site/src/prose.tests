@@ -1,0 +1,129 @@
+import ./findings { Side }
+import ./fixtures {
+  Marking, Position, abdomen, bare_outline, bladder, cortex, kidney, liver, marked, normal_but,
+  pelvis, spleen, ureter, worded_outline, write,
+}
+import ./part { Part, Slot }
+
+fn text(outline: Outline, case: Case) -> Text { plain_text(paragraphs(outline, case)) }
+
+test "one exception unfolds the report only as far as it has to" {
+  outline = worded_outline()
+  expect text(outline, normal_but(outline, [])) == "Normal study."
+  expect text(outline, normal_but(outline, [(cortex, :right, :abnormal("a cyst"))])) == """
+    The right renal cortex shows a cyst. The right renal pelvis is normal. The ureters, bladder and left kidney are normal.
+
+    The liver and spleen are normal.
+    """
+}
+
+test "two sides share a sentence only if their descriptions match" {
+  outline = worded_outline()
+  var case = Case("")
+  case.describe(outline, cortex, :right, "scarring")
+  case.describe(outline, cortex, :left, "scarring ")
+  expect text(outline, case) == "The renal cortices show scarring."
+
+  case.describe(outline, cortex, :left, "")
+  expect text(outline, case)
+    == "The right renal cortex shows scarring. The left renal cortex shows an abnormality."
+}
+
+test "a part that remains alone says its own sentence" {
+  outline = worded_outline()
+  var case = Case("")
+  case.mark(outline, kidney, :left, :normal)
+  expect text(outline, case) == "The left kidney enhances normally."
+}
+
+test "a plural name takes a plural verb" {
+  var outline = worded_outline(), case = Case("")
+  outline.set_part(liver, Part { name: "bile ducts", is_plural: true })
+  outline.set_part(ureter, Part { name: "ribs", is_plural: true, is_paired: true })
+  case.mark(outline, liver, :both, :unseen)
+  case.mark(outline, ureter, :left, :unseen)
+  expect text(outline, case) == "The bile ducts are not seen.\n\nThe left ribs are not seen."
+}
+
+test "only an abnormality is called bilateral" {
+  var outline = bare_outline(), case = Case("")
+  write(edit outline, ureter, :normal, `No {side} hydroureter.`)
+  write(edit outline, ureter, :abnormal, `{side} {finding}`)
+  case.mark(outline, ureter, :both, :normal)
+  expect text(outline, case) == "No hydroureter."
+  case.describe(outline, ureter, :left, "stenting")
+  expect text(outline, case) == "No right hydroureter. Left stenting."
+  case.describe(outline, ureter, :right, "stenting")
+  expect text(outline, case) == "Bilateral stenting."
+}
+
+test "a finding with no wording leaves a note" {
+  outline = bare_outline()
+  var case = Case("")
+  case.describe(outline, ureter, :left, "a stone")
+  case.mark(outline, bladder, :both, :unseen)
+  expect text(outline, case)
+    == "[No wording: left ureter abnormal, a stone] [No wording: bladder not seen]"
+}
+
+// Each of these ends with what it says was found, so that the test below can read the prose back.
+table telltale(slot: Slot) -> Str {
+  :normal          => `Of {name} normal`
+  :normal_one_side => `Of {name} normal`
+  :remaining       => `Of {parts} normal`
+  :abnormal        => `Of {name} {finding}`
+  :unseen          => `Of {name} unseen`
+}
+
+// The names by which a reader would take a sentence to speak of each structure on a side.
+fn names_for(structure: Int, side: Side) -> List<Text> {
+  urinary: List<Text> = ["abdomen", "urinary tract"]
+  renal = urinary + ["kidneys", "{side.name} kidney"]
+  match structure {
+    fixtures.liver => ["abdomen", "liver"]
+    fixtures.spleen => ["abdomen", "spleen"]
+    fixtures.cortex => renal + ["renal cortices", "{side.name} renal cortex"]
+    fixtures.pelvis => renal + ["renal pelves", "{side.name} renal pelvis"]
+    fixtures.ureter => urinary + ["ureters", "{side.name} ureter"]
+    else => urinary + ["bladder"]
+  }
+}
+
+// Returns each name in the prose, with the word that it says of it.
+fn read_back(prose: Str) -> List<(Text, Text)> {
+  var said = List<(Text, Text)>()
+  notes_as_sentences = prose.replace("[No wording:", "Of").replace("]", ".")
+  for sentence in notes_as_sentences
+      .replace("abnormal, ", "")
+      .replace("not seen", "unseen")
+      .split('.') {
+    (names, some(word)) =
+      (sentence.trim().strip_prefix("Of ") else continue).cut_last(' ') else continue
+    for name in names.replace(" and ", ",").split(',') { said.push((name.trim(), word)) }
+  }
+
+  said
+}
+
+test "the prose says each reviewed finding once, and nothing else" (
+  written: List<(Position, Slot)>,
+  markings: List<Marking>,
+) {
+  var outline = bare_outline()
+  for (at, slot) in written { write(edit outline, at, slot, telltale(slot)) }
+  case = marked(outline, markings)
+
+  said = read_back(text(outline, case))
+  for structure in [liver, spleen, cortex, pelvis, ureter, bladder] {
+    for side in Side.all {
+      expected: List<Text> = match case.finding(outline, structure, side) {
+        :normal => ["normal"]
+        :abnormal(description) => [description]
+        :unseen => ["unseen"]
+        :unreviewed => []
+      }
+
+      expect said.filter(it => names_for(structure, side).has(it.0)).map(it => it.1) == expected
+    }
+  }
+}
