@@ -1,0 +1,55 @@
+// Finds every combination that has no wording, without waiting for a case to run into it.
+import ./findings { Case, Mark, Sides }
+import ./outline { Outline, root }
+import ./part { Slot }
+import ./subject { Subject }
+import ./wording
+
+// A structure that some case would leave without a sentence. With `is_one_sided`, that only
+// happens when its two sides have to be spoken of separately.
+pub data Gap { at: Size, mark: Mark, is_one_sided: Bool }
+
+pub fn all(outline: Outline) -> List<Gap> {
+  outline.structures(root).flat_map(structure => gaps_of(outline, structure))
+}
+
+fn gaps_of(outline: Outline, at: Size) -> List<Gap> {
+  // A region can only be relied on to speak for a structure if it holds no other.
+  speakers = outline.lineage(at).filter(outer => outline.structures(outer).size == 1)
+  [Mark.normal, :abnormal, :unseen].filter_map(mark => {
+    has_whole = speakers.any(outer => is_worded(outline, outer, :both, mark))
+    is_covered = if outline.is_sided(at) {
+      speakers.any(outer => outline.is_sided(outer) and is_worded(outline, outer, :right, mark))
+    } else {
+      has_whole
+    }
+
+    if is_covered { none } else { Gap { at, mark, is_one_sided: has_whole } }
+  })
+}
+
+fn is_worded(outline: Outline, at: Size, sides: Sides, mark: Mark) -> Bool {
+  wording.find(outline, Subject { at, sides }, mark) is not none
+}
+
+pub fn Gap.condition(self) -> Text {
+  if @is_one_sided { "{@mark.label} on one side" } else { @mark.label }
+}
+
+// Returns the slot in which a sentence would close the gap.
+pub fn Gap.slot(self) -> Slot {
+  match @mark {
+    :abnormal => :abnormal
+    :unseen => :unseen
+    else => if @is_one_sided { :normal_one_side } else { :normal }
+  }
+}
+
+// Returns a case that runs into the gap. The rest of it has to differ from the structure, or a
+// broader sentence would take over.
+pub fn Gap.example(self, outline: Outline) -> Case {
+  var case = Case("{outline.part(@at).title()} {@condition()}")
+  if @mark != :normal { case.mark(outline, root, :both, :normal) }
+  case.mark(outline, @at, if @is_one_sided { :right } else { :both }, @mark)
+  case
+}
