@@ -97,11 +97,9 @@ pub fn Case.mark(edit self, outline: Outline, at: Size, sides: Sides, mark: Mark
   }
 }
 
-// Marks every structure in the part abnormal, with this description.
-pub fn Case.describe(edit self, outline: Outline, at: Size, sides: Sides, description: Str) {
-  for (inner, side) in sites(outline, at, sides) {
-    @findings[site(outline, inner, side)] = :abnormal(description)
-  }
+// Gives every structure in the part this finding.
+pub fn Case.set(edit self, outline: Outline, at: Size, sides: Sides, finding: Finding) {
+  for (inner, side) in sites(outline, at, sides) { @findings[site(outline, inner, side)] = finding }
 }
 
 // Forgets the findings of sites that the outline no longer has. Otherwise a part that's added

@@ -7,10 +7,10 @@ const spleen = 4
 
 fn abdomen() -> Outline {
   var outline = Outline(Part { name: "abdomen" })
-  _ = outline.add(0, Part { name: "kidney", is_paired: true })
-  _ = outline.add(kidney, Part { name: "cortex" })
-  _ = outline.add(kidney, Part { name: "pelvis" })
-  _ = outline.add(0, Part { name: "spleen" })
+  outline.add(0, Part { name: "kidney", is_paired: true })
+  outline.add(kidney, Part { name: "cortex" })
+  outline.add(kidney, Part { name: "pelvis" })
+  outline.add(0, Part { name: "spleen" })
   outline
 }
 
@@ -29,7 +29,7 @@ test "marking one side of a region marks its structures on that side alone" {
 test "marking a region abnormal keeps the descriptions that it has" {
   outline = abdomen()
   var case = Case("")
-  case.describe(outline, cortex, :right, " a cyst ")
+  case.set(outline, cortex, :right, :abnormal(" a cyst "))
   case.mark(outline, kidney, :both, :abnormal)
   expect case.finding(outline, cortex, :right) == :abnormal("a cyst")
   expect case.entered(outline, cortex, :right) == :abnormal(" a cyst ")
@@ -48,7 +48,7 @@ test "a new part doesn't take over the finding of one that was removed" {
 
 test "a structure that gains sides has to be reviewed again" {
   var outline = abdomen(), case = Case("")
-  case.describe(outline, spleen, :both, "a cyst")
+  case.set(outline, spleen, :both, :abnormal("a cyst"))
   expect outline.move(spleen, kidney, none)
   expect case.shared_mark(outline, spleen, :both) == Mark.unreviewed
 }

@@ -16,14 +16,14 @@ pub const bladder = 8
 // The parts above, with no wording.
 pub fn bare_outline() -> Outline {
   var outline = Outline(Part { name: "abdomen" })
-  _ = outline.add(abdomen, Part { name: "liver" })
-  _ = outline.add(abdomen, Part { name: "spleen" })
-  _ = outline.add(abdomen, Part { name: "urinary tract" })
-  _ = outline.add(urinary_tract, Part { name: "kidney", is_paired: true })
-  _ = outline.add(kidney, Part { name: "renal cortex" })
-  _ = outline.add(kidney, Part { name: "renal pelvis" })
-  _ = outline.add(urinary_tract, Part { name: "ureter", is_paired: true })
-  _ = outline.add(urinary_tract, Part { name: "bladder" })
+  outline.add(abdomen, Part { name: "liver" })
+  outline.add(abdomen, Part { name: "spleen" })
+  outline.add(abdomen, Part { name: "urinary tract" })
+  outline.add(urinary_tract, Part { name: "kidney", is_paired: true })
+  outline.add(kidney, Part { name: "renal cortex" })
+  outline.add(kidney, Part { name: "renal pelvis" })
+  outline.add(urinary_tract, Part { name: "ureter", is_paired: true })
+  outline.add(urinary_tract, Part { name: "bladder" })
   outline
 }
 
@@ -52,10 +52,7 @@ pub fn worded_outline() -> Outline {
 pub fn normal_but(outline: Outline, exceptions: [(Int, Sides, Finding)]) -> Case {
   var case = Case("")
   case.mark(outline, abdomen, :both, :normal)
-  for (at, sides, finding) in exceptions {
-    case.mark(outline, at, sides, finding.mark())
-    if finding is :abnormal(text) { case.describe(outline, at, sides, text) }
-  }
+  for (at, sides, finding) in exceptions { case.set(outline, at, sides, finding) }
 
   case
 }

@@ -93,7 +93,7 @@ pub fn Outline.is_sided(self, at: Size) -> Bool {
 pub fn Outline.set_part(edit self, at: Size, take part: Part) { @nodes[at].part = part }
 
 // Adds a part as the last one directly inside `parent`, and returns its position.
-pub fn Outline.add(edit self, parent: Size, take part: Part) -> Size {
+pub fn Outline.add(edit self, parent: Size, take part: Part) -> ignorable Size {
   at = @end(parent)
   id = (@nodes.map(node => node.id).max() else 0) + 1
   @nodes.insert(at, Node { id, depth: @nodes[parent].depth + 1, part })

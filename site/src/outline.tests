@@ -5,9 +5,9 @@ fn sketch(outline: Outline) -> Text {
 fn abdomen() -> Outline {
   var outline = Outline(Part { name: "abdomen" })
   kidney = outline.add(root, Part { name: "kidney", is_paired: true })
-  _ = outline.add(root, Part { name: "spleen" })
-  _ = outline.add(kidney, Part { name: "cortex" })
-  _ = outline.add(kidney, Part { name: "pelvis" })
+  outline.add(root, Part { name: "spleen" })
+  outline.add(kidney, Part { name: "cortex" })
+  outline.add(kidney, Part { name: "pelvis" })
   outline
 }
 

@@ -20,11 +20,11 @@ test "one exception unfolds the report only as far as it has to" {
 test "two sides share a sentence only if their descriptions match" {
   outline = worded_outline()
   var case = Case("")
-  case.describe(outline, cortex, :right, "scarring")
-  case.describe(outline, cortex, :left, "scarring ")
+  case.set(outline, cortex, :right, :abnormal("scarring"))
+  case.set(outline, cortex, :left, :abnormal("scarring "))
   expect text(outline, case) == "The renal cortices show scarring."
 
-  case.describe(outline, cortex, :left, "")
+  case.set(outline, cortex, :left, :abnormal(""))
   expect text(outline, case)
     == "The right renal cortex shows scarring. The left renal cortex shows an abnormality."
 }
@@ -51,16 +51,16 @@ test "only an abnormality is called bilateral" {
   write(edit outline, ureter, :abnormal, `{side} {finding}`)
   case.mark(outline, ureter, :both, :normal)
   expect text(outline, case) == "No hydroureter."
-  case.describe(outline, ureter, :left, "stenting")
+  case.set(outline, ureter, :left, :abnormal("stenting"))
   expect text(outline, case) == "No right hydroureter. Left stenting."
-  case.describe(outline, ureter, :right, "stenting")
+  case.set(outline, ureter, :right, :abnormal("stenting"))
   expect text(outline, case) == "Bilateral stenting."
 }
 
 test "a finding with no wording leaves a note" {
   outline = bare_outline()
   var case = Case("")
-  case.describe(outline, ureter, :left, "a stone")
+  case.set(outline, ureter, :left, :abnormal("a stone"))
   case.mark(outline, bladder, :both, :unseen)
   expect text(outline, case)
     == "[No wording: left ureter abnormal, a stone] [No wording: bladder not seen]"

@@ -1,0 +1,41 @@
+import ./gaps
+import ./prose
+import ./wording
+
+fn report_of(template: Template) -> Text {
+  prose.plain_text(prose.paragraphs(template.outline, template.case()))
+}
+
+test "the abdomen's first case" {
+  expect report_of(abdomen()) == """
+    The gallbladder is not seen, and may have been removed. The bile ducts are not dilated. The liver, pancreas, spleen and adrenal glands are normal.
+
+    The right renal cortex enhances normally. The right collecting system shows moderate dilatation. The right ureter contains a 5 mm stone. The bladder, left kidney and left ureter are normal.
+
+    The bowel, including the appendix, is normal.
+
+    No free fluid or gas.
+
+    The lung bases are clear.
+    """
+}
+
+test "the chest's first case" {
+  expect report_of(chest()) == """
+    The right lung is clear. There is consolidation in the left lower zone. The left upper zone and left mid zone are clear. No right pleural effusion or pneumothorax. The left pleural space contains a small effusion.
+
+    The cardiac, mediastinal and hilar contours are normal.
+
+    No bony abnormality.
+    """
+}
+
+test "every sample sentence can be read, and only the abdomen has gaps" {
+  for template in [abdomen(), chest(), blank()] {
+    for node in template.outline.nodes {
+      for slot, text in node.part.wording { _ = wording.read(slot, text) }
+    }
+  }
+
+  expect [abdomen(), chest(), blank()].map(it => gaps.all(it.outline).size) == [3, 0, 0]
+}

@@ -1,0 +1,59 @@
+// A report template, with the invented cases that it's tried against.
+import json { Json }
+import ./findings { Case }
+import ./outline { Outline }
+
+pub type Template {
+  pub name: Text,
+  pub readonly outline: Outline,
+  pub readonly cases: List<Case>,
+  pub readonly open_case: Size = 0,
+}
+  claim @open_case < @cases.size
+
+pub Template is Json
+
+pub fn Template.new(name: Str, take outline: Outline, take first_case: Case) -> Template {
+  Template { name, outline, cases: [first_case] }
+}
+
+pub fn Template.case(self) -> read Case { @cases[@open_case] }
+
+// Every change to the outline goes through here, so that the cases follow it.
+pub fn Template.change_outline(edit self, change: fn(edit Outline)) {
+  change(edit @outline)
+  for edit case in @cases { case.fit_to(@outline) }
+}
+
+pub fn Template.change_case(edit self, change: fn(edit Case, Outline)) {
+  change(edit @cases[@open_case], @outline)
+}
+
+pub fn Template.show_case(edit self, index: Size) {
+  if index < @cases.size { @open_case = index }
+}
+
+// Adds the case and opens it. If its name is taken, it gets a number.
+pub fn Template.add_case(edit self, take case: Case) {
+  case.name = unused_name(case.name, @cases.map(it => it.name))
+  @cases.push(case)
+  @open_case = @cases.size - 1
+}
+
+// Removes the open case, unless it's the only one.
+pub fn Template.remove_case(edit self) {
+  if @cases.size == 1 { return }
+
+  @cases.remove(@open_case)
+  @open_case = min(@open_case, @cases.size - 1)
+}
+
+pub fn unused_name(wanted: Str, taken: [Text]) -> Text {
+  var name = Text(wanted), number = 1
+  while taken.has(name) {
+    number += 1
+    name = "{wanted} {number}"
+  }
+
+  name
+}
