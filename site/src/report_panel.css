@@ -1,0 +1,30 @@
+.paper {
+  padding: 1.1rem 1.4rem;
+  font-family: var(--font-report);
+  font-size: 1.06rem;
+  line-height: 1.6;
+  overflow-wrap: anywhere;
+}
+
+.paper p { margin: 0 0 0.7em }
+.paper p:last-child { margin-bottom: 0 }
+
+.nothing {
+  color: var(--muted-foreground);
+  font-style: italic;
+}
+
+.sentence {
+  border-radius: 3px;
+  box-decoration-break: clone;
+}
+
+.sentence:not([data-mark="normal"]) { color: var(--mark) }
+
+.sentence.gap[data-mark] {
+  padding: 0.05em 0.25em;
+  background: color-mix(in srgb, var(--missing) 14%, transparent);
+  color: var(--missing);
+  font-family: var(--font-sans);
+  font-size: 0.85em;
+}
