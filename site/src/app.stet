@@ -2,9 +2,11 @@
 import widgets/tooltips
 import ./outline_panel { OutlinePanel }
 import ./report_panel { ReportPanel }
+import ./top_bar { TopBar }
 
 view Page() {
   <div class="app">
+    <TopBar/>
     <main class="desk">
       <OutlinePanel/>
       <ReportPanel/>

@@ -1,21 +1,71 @@
-// The page's state: the template that's open, the part that's selected, and the report they give.
+// The page's state: the saved templates, the part that's selected, and the report that they give.
+import storage
+import extra/undo
 import ./findings { Mark, Sides }
+import ./library { Library }
 import ./outline { PartId, root }
 import ./prose
-import ./samples
+import ./template { Template }
 
-pub var template = samples.abdomen()
+// Undoing past another tab's change would erase it, so the history starts again there.
+live store = storage.slot(
+  "library",
+  Library.of_samples(),
+  shows_notice: false,
+  on.outside_change: forget_history(),
+)
+
+var history = undo.History<Library>.new(max_steps: 200)
 var selected_id: PartId = 0
 
+pub live library = @store.value
+pub live template = @library.template()
 pub live outline = @template.outline
 pub live case = @template.case()
 pub live selected: Size = @outline.find(@selected_id) else root
 pub live paragraphs = prose.paragraphs(@outline, @case)
 pub live lines = @paragraphs.flat_map(paragraph => paragraph.lines)
 
+pub live can_undo = @history.can_undo()
+pub live can_redo = @history.can_redo()
+pub live has_save_failed = @store.has_failed
+pub live is_unreadable = @store.is_unreadable
+
+fn forget_history() { @history.clear() }
+
+// Makes a change as one step that can be undone.
+fn change(make_change: fn(edit Library)) {
+  @store.read_again()
+  var changed = copy @library
+  make_change(edit changed)
+  if changed == @library { return }
+
+  @history.record(@library)
+  @store.set(changed)
+}
+
+fn change_template(make_change: fn(edit Template)) { change(it => it.change_template(make_change)) }
+
+// Looking at something else is saved, but isn't a step to undo.
+fn look(turn: fn(edit Library)) {
+  @store.read_again()
+  var turned = copy @library
+  turn(edit turned)
+  @store.set(turned)
+}
+
+pub fn undo() { look(it => @history.undo(edit it)) }
+
+pub fn redo() { look(it => @history.redo(edit it)) }
+
+pub fn show_template(index: Size) {
+  look(it => it.show(index))
+  select(root)
+}
+
 pub fn select(at: Size) { @selected_id = @outline.id(at) }
 
 pub fn mark(at: Size, sides: Sides, mark: Mark) {
-  @template.change_case((case, outline) => case.mark(outline, at, sides, mark))
+  change_template(it => it.change_case((case, outline) => case.mark(outline, at, sides, mark)))
   select(at)
 }

@@ -1,0 +1,23 @@
+// All of the radiologist's templates. This is what's saved in the browser.
+import json { Json }
+import ./samples
+import ./template { Template }
+
+pub type Library { pub readonly templates: List<Template>, pub readonly open: Size = 0 }
+  claim @open < @templates.size
+
+pub Library is Json
+
+pub fn Library.of_samples() -> Library {
+  Library { templates: [samples.abdomen(), samples.chest()] }
+}
+
+pub fn Library.template(self) -> read Template { @templates[@open] }
+
+pub fn Library.change_template(edit self, change: fn(edit Template)) {
+  change(edit @templates[@open])
+}
+
+pub fn Library.show(edit self, index: Size) {
+  if index < @templates.size { @open = index }
+}

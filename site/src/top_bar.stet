@@ -1,0 +1,45 @@
+// The bar along the top, which chooses the template.
+import icons { Icon }
+import ./workspace
+
+pub view TopBar() {
+  <header class="top-bar">
+    <h1><Icon name={icons.list_tree}/><span>"Report Templates by Anatomy"</span></h1>
+    <select
+      aria-label="Template"
+      value={workspace.library.open}
+      on.change={workspace.show_template(value)}
+    >
+      for index, template in workspace.library.templates key index {
+        <option value={index}>{template.name}</option>
+      }
+    </select>
+    <div class="tools">
+      <button
+        class="ghost icon"
+        aria-label="Undo"
+        data-tip="Undo"
+        disabled={not workspace.can_undo}
+        on.click={workspace.undo()}
+      >
+        <Icon name={icons.undo_2}/>
+      </button>
+      <button
+        class="ghost icon"
+        aria-label="Redo"
+        data-tip="Redo"
+        disabled={not workspace.can_redo}
+        on.click={workspace.redo()}
+      >
+        <Icon name={icons.redo_2}/>
+      </button>
+    </div>
+  </header>
+  if workspace.has_save_failed {
+    <p class="alert danger" role="alert">"This browser couldn't save your changes."</p>
+  } else if workspace.is_unreadable {
+    <p class="alert warning" role="alert">
+      "The templates saved in this browser couldn't be read, so these are the samples."
+    </p>
+  }
+}

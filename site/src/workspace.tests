@@ -1,0 +1,57 @@
+import test_tabs { css, open_tab, role }
+import ./page { is_marked, sentences }
+
+with test_tabs
+
+test "marks and the open template outlast a reload" {
+  tab = open_tab("/")
+  tab.type("Template", "Chest radiograph")
+  tab.click("Chest: normal")
+  tab.reload()
+  expect sentences(tab) == ["Normal chest radiograph."]
+}
+
+test "undo takes back one change at a time, in the template where it was made" {
+  tab = open_tab("/")
+  expect tab.is_disabled("Undo")
+  tab.click("Abdomen and pelvis: normal")
+  tab.click("Abdomen and pelvis: normal")
+  tab.click("Colon: not seen")
+  tab.type("Template", "Chest radiograph")
+
+  tab.click("Undo")
+  expect sentences(tab) == ["Normal CT of the abdomen and pelvis."]
+  tab.click("Undo")
+  expect sentences(tab).has("The right ureter contains a 5 mm stone.") and tab.is_disabled("Undo")
+  tab.click("Redo")
+  expect sentences(tab) == ["Normal CT of the abdomen and pelvis."]
+}
+
+test "two tabs keep each other's changes, and neither can undo the other's" {
+  (first, second) = (open_tab("/"), open_tab("/"))
+  first.click("Liver: not seen")
+  second.click("Colon: not seen")
+  for tab in [first, second] {
+    expect is_marked(tab, "Liver: not seen") and is_marked(tab, "Colon: not seen")
+  }
+
+  expect first.is_disabled("Undo") and second.is_enabled("Undo")
+}
+
+test "a save that fails is reported, and the work stays on the page" {
+  tab = open_tab("/")
+  tab.set_storage_full(true)
+  tab.click("Liver: not seen")
+  tab.click("Colon: not seen")
+  expect tab.has_text(css(".alert"), "couldn't save")
+  expect is_marked(tab, "Liver: not seen") and is_marked(tab, "Colon: not seen")
+}
+
+test "saved text that can't be read is reported, and kept" {
+  tab = open_tab("/")
+  tab.store(:local, "library", `{"templates":[]}`)
+  tab.reload()
+  expect tab.has_text(css(".alert"), "couldn't be read")
+  tab.click("Liver: not seen")
+  expect tab.stored(:local, "library.unread") == `{"templates":[]}`
+}
