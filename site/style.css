@@ -64,3 +64,18 @@ body { background: var(--desk) }
   margin: 0 auto 0 0;
   font-size: 0.95rem;
 }
+
+/* A titled part of a panel, below its main content. */
+.aside {
+  padding: 0.8rem 1.4rem 1rem;
+  border-top: 1px solid var(--border);
+}
+
+.aside h3 {
+  margin: 0 0 0.4rem;
+  color: var(--muted-foreground);
+  font-size: 0.74rem;
+  font-weight: 650;
+  letter-spacing: 0.05em;
+  text-transform: uppercase;
+}

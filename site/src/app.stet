@@ -3,9 +3,10 @@ import widgets/tooltips
 import ./outline_panel { OutlinePanel }
 import ./report_panel { ReportPanel }
 import ./top_bar { TopBar }
+import ./workspace
 
 view Page() {
-  <div class="app">
+  <div class="app" on.focusout={workspace.end_typing()}>
     <TopBar/>
     <main class="desk">
       <OutlinePanel/>

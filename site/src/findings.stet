@@ -88,6 +88,12 @@ pub fn Case.shared_mark(self, outline: Outline, at: Size, sides: Sides) -> Mark?
   if marks.all(mark => mark == first) { first } else { none }
 }
 
+// Returns the description that was typed for the part's structures, if they all have the same one.
+pub fn Case.shared_description(self, outline: Outline, at: Size, sides: Sides) -> Text {
+  entered = sites(outline, at, sides).map(((inner, side)) => @entered(outline, inner, side))
+  if entered.all(it => it == entered[0]) { entered[0].description() } else { "" }
+}
+
 // Marks every structure in the part. One that has this mark already keeps its description.
 pub fn Case.mark(edit self, outline: Outline, at: Size, sides: Sides, mark: Mark) {
   for (inner, side) in sites(outline, at, sides) {

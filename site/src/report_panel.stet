@@ -1,4 +1,5 @@
 // The prose that the open case gives.
+import ./descriptions { Descriptions }
 import ./prose { Line }
 import ./workspace
 
@@ -15,6 +16,7 @@ pub view ReportPanel() {
         </p>
       }
     </article>
+    <Descriptions/>
   </section>
 }
 

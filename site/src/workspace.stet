@@ -5,6 +5,7 @@ import ./findings { Mark, Sides }
 import ./library { Library }
 import ./outline { PartId, root }
 import ./prose
+import ./subject { Subject }
 import ./template { Template }
 
 // Undoing past another tab's change would erase it, so the history starts again there.
@@ -17,6 +18,9 @@ live store = storage.slot(
 
 var history = undo.History<Library>.new(max_steps: 200)
 var selected_id: PartId = 0
+
+// The field that the latest change was typed in. More typing there is part of the same step.
+var typing_in: Text? = none
 
 pub live library = @store.value
 pub live template = @library.template()
@@ -31,26 +35,35 @@ pub live can_redo = @history.can_redo()
 pub live has_save_failed = @store.has_failed
 pub live is_unreadable = @store.is_unreadable
 
-fn forget_history() { @history.clear() }
+fn forget_history() {
+  @history.clear()
+  end_typing()
+}
 
-// Makes a change as one step that can be undone.
-fn change(make_change: fn(edit Library)) {
+pub fn end_typing() { @typing_in = none }
+
+// Makes a change that can be undone. `field` names the field that it was typed in, if it was.
+fn change(make_change: fn(edit Library), take field: Text? = none) {
   @store.read_again()
   var changed = copy @library
   make_change(edit changed)
   if changed == @library { return }
 
-  @history.record(@library)
+  if field is none or field != @typing_in { @history.record(@library) }
+  @typing_in = field
   @store.set(changed)
 }
 
-fn change_template(make_change: fn(edit Template)) { change(it => it.change_template(make_change)) }
+fn change_template(make_change: fn(edit Template), take field: Text? = none) {
+  change(it => it.change_template(make_change), field: field)
+}
 
 // Looking at something else is saved, but isn't a step to undo.
 fn look(turn: fn(edit Library)) {
   @store.read_again()
   var turned = copy @library
   turn(edit turned)
+  end_typing()
   @store.set(turned)
 }
 
@@ -68,4 +81,13 @@ pub fn select(at: Size) { @selected_id = @outline.id(at) }
 pub fn mark(at: Size, sides: Sides, mark: Mark) {
   change_template(it => it.change_case((case, outline) => case.mark(outline, at, sides, mark)))
   select(at)
+}
+
+pub fn describe(subject: Subject, description: Str) {
+  change_template(
+    it => it.change_case((case, outline) => {
+      case.set(outline, subject.at, subject.sides, :abnormal(description))
+    }),
+    field: "description of {subject.at} {subject.sides.name}",
+  )
 }
