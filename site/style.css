@@ -65,6 +65,12 @@ body { background: var(--desk) }
   font-size: 0.95rem;
 }
 
+.scrolls {
+  flex: 1;
+  min-height: 0;
+  overflow-y: auto;
+}
+
 /* A titled part of a panel, below its main content. */
 .aside {
   padding: 0.8rem 1.4rem 1rem;

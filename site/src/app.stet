@@ -1,4 +1,5 @@
 // Report Templates by Anatomy: an outline that builds a radiologist's template wording.
+import widgets/toasts
 import widgets/tooltips
 import ./outline_panel { OutlinePanel }
 import ./report_panel { ReportPanel }
@@ -12,6 +13,7 @@ view Page() {
       <OutlinePanel/>
       <ReportPanel/>
     </main>
+    <toasts.ToastList/>
     <tooltips.Tooltips/>
   </div>
 }

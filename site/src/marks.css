@@ -59,12 +59,16 @@ button.mark :global(svg),
   stroke-width: 2.5;
 }
 
+.covered button.mark[aria-pressed="true"] {
+  z-index: 1;
+  box-shadow: 0 0 0 1px var(--panel), 0 0 0 3px var(--mark);
+}
+
 .legend {
   display: flex;
   gap: 0.7rem;
   margin: 0;
   padding: 0;
-  color: var(--mark);
   font-size: 0.78rem;
   list-style: none;
 }

@@ -2,6 +2,7 @@
 import icons { Icon }
 import ./findings { Mark }
 import ./grammar
+import ./pointer
 import ./subject { Subject, halves }
 import ./workspace
 
@@ -25,7 +26,7 @@ view MarkGroup(half: Subject) {
   live name = grammar.capitalized(half.name(workspace.outline))
   live shared = workspace.case.shared_mark(workspace.outline, half.at, half.sides)
 
-  <span class="mark-group">
+  <span class="mark-group" class.covered={pointer.covers(half)}>
     if half.sides != :both {
       <span class="side" aria-hidden="true">
         if half.sides == :right { "R" } else { "L" }

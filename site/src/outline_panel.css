@@ -18,3 +18,30 @@
   visibility: visible;
   opacity: 1;
 }
+
+.part-name {
+  display: flex;
+  gap: 0.35rem;
+  align-items: center;
+  min-width: 0;
+}
+
+.part-name > :first-child {
+  overflow: hidden;
+  text-overflow: ellipsis;
+}
+
+.speaks { font-weight: 600 }
+.said { color: var(--primary-text) }
+.lacks { color: var(--missing) }
+
+.said,
+.lacks {
+  display: flex;
+  flex: none;
+  font-size: 0.75rem;
+}
+
+.anatomy :global(.tree-row:has(.covered)) {
+  background: color-mix(in srgb, var(--primary) 9%, transparent);
+}

@@ -1,4 +1,5 @@
 // The outline, with each part's marks beside its name.
+import icons { Icon }
 import extra/tree_view
 import extra/tree_view/movable
 import extra/viewers/trees
@@ -29,10 +30,26 @@ pub view OutlinePanel() {
   <section class="panel outline" aria-label="Outline">
     <header><h2>"Outline"</h2><Legend/></header>
     <movable.Movable tree={@tree} label="Anatomy" class="anatomy" into_leaves>
-      view text(row) { <span class="part-name">{row.label}</span> }
+      view text(row) {
+        if position_of(row.id) is some(at) { <PartName at={at}/> }
+      }
       view buttons(row) {
         if position_of(row.id) is some(at) { <Marks at={at}/> }
       }
     </movable.Movable>
   </section>
+}
+
+// The icon shows the level at which the report speaks of each branch.
+view PartName(at: Size) {
+  live lines = workspace.lines.filter(line => line.statement.subjects.any(it => it.at == at))
+
+  <span class="part-name" class.speaks={not @lines.is_empty()}>
+    <span>{workspace.outline.part(at).title()}</span>
+    if @lines.any(line => line.is_gap()) {
+      <span class="lacks" data-tip="No wording for this case"><Icon name={icons.triangle_alert}/></span>
+    } else if not @lines.is_empty() {
+      <span class="said" data-tip="The report speaks of this part"><Icon name={icons.message_square_text}/></span>
+    }
+  </span>
 }

@@ -12,6 +12,11 @@ pub data Line { statement: Statement, wording: Wording?, text: Text }
 
 pub fn Line.is_gap(self) -> Bool { @wording is none }
 
+// Returns the part to edit in order to reword this line. For a list, that's the region.
+pub fn Line.author(self) -> Size {
+  if @wording is some(it) and it.slot == :remaining { it.at } else { @statement.subjects[0].at }
+}
+
 // `section` is the position of the top-level region that the paragraph is about.
 pub data Paragraph { section: Size, lines: List<Line> }
 

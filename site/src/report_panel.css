@@ -17,7 +17,12 @@
 .sentence {
   border-radius: 3px;
   box-decoration-break: clone;
+  cursor: pointer;
+  transition: background-color 0.15s;
 }
+
+.sentence:hover,
+.sentence.selected { background: color-mix(in srgb, var(--mark) 13%, transparent) }
 
 .sentence:not([data-mark="normal"]) { color: var(--mark) }
 
@@ -27,4 +32,29 @@
   color: var(--missing);
   font-family: var(--font-sans);
   font-size: 0.85em;
+}
+
+.tally {
+  color: var(--muted-foreground);
+  font-size: 0.8rem;
+}
+
+.withdrawn {
+  margin: 0;
+  padding: 0;
+  color: var(--muted-foreground);
+  list-style: none;
+  overflow-wrap: anywhere;
+}
+
+.withdrawn li { margin: 0.45rem 0 0 }
+
+.withdrawn s {
+  font-family: var(--font-report);
+  text-decoration-color: color-mix(in srgb, var(--abnormal) 65%, transparent);
+}
+
+.withdrawn small {
+  display: block;
+  font-size: 0.78rem;
 }

@@ -9,6 +9,10 @@ pub fn Subject.covers(self, outline: Outline, inner: Size, side: Side) -> Bool {
   @sides.has(side) and outline.contains(@at, inner)
 }
 
+pub fn Subject.includes(self, outline: Outline, other: Subject) -> Bool {
+  (@sides == :both or @sides == other.sides) and outline.contains(@at, other.at)
+}
+
 pub fn Subject.is_pair(self, outline: Outline) -> Bool { @sides == :both and outline.is_sided(@at) }
 
 // Returns a name such as "spleen", "kidneys" or "left kidney".
