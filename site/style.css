@@ -33,7 +33,7 @@ body { background: var(--desk) }
 .desk {
   display: grid;
   flex: 1;
-  grid-template-columns: minmax(27rem, 1.15fr) minmax(0, 1.1fr);
+  grid-template-columns: minmax(28rem, 1.25fr) minmax(0, 1.2fr) minmax(19rem, 0.95fr);
   gap: 0.75rem;
   min-height: 0;
   padding: 0.75rem;

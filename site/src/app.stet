@@ -2,6 +2,7 @@
 import widgets/toasts
 import widgets/tooltips
 import ./outline_panel { OutlinePanel }
+import ./part_editor { PartEditor }
 import ./report_panel { ReportPanel }
 import ./top_bar { TopBar }
 import ./workspace
@@ -12,6 +13,12 @@ view Page() {
     <main class="desk">
       <OutlinePanel/>
       <ReportPanel/>
+      <section class="panel" aria-label="Wording">
+        <header><h2>"Wording"</h2></header>
+        <div class="scrolls">
+          <PartEditor key={workspace.outline.id(workspace.selected)} at={workspace.selected}/>
+        </div>
+      </section>
     </main>
     <toasts.ToastList/>
     <tooltips.Tooltips/>

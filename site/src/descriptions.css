@@ -6,8 +6,9 @@
 }
 
 .description label {
+  display: flex;
   flex: 1;
-  grid-template-columns: minmax(0, 10.5rem) minmax(50%, 1fr);
+  flex-direction: row;
   gap: 0.5rem;
   align-items: center;
   min-width: 0;
@@ -15,4 +16,5 @@
   overflow-wrap: anywhere;
 }
 
-.description input { width: 100% }
+.description span { flex: 0 0 42% }
+.description input { flex: 1; min-width: 0 }

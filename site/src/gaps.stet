@@ -10,10 +10,13 @@ import ./wording
 pub data Gap { at: Size, mark: Mark, is_one_sided: Bool }
 
 pub fn all(outline: Outline) -> List<Gap> {
-  outline.structures(root).flat_map(structure => gaps_of(outline, structure))
+  outline.structures(root).flat_map(structure => of(outline, structure))
 }
 
-fn gaps_of(outline: Outline, at: Size) -> List<Gap> {
+// A region has no gaps of its own, since its parts can be reported separately.
+pub fn of(outline: Outline, at: Size) -> List<Gap> {
+  if not outline.is_structure(at) { return [] }
+
   // A region can only be relied on to speak for a structure if it holds no other.
   speakers = outline.lineage(at).filter(outer => outline.structures(outer).size == 1)
   [Mark.normal, :abnormal, :unseen].filter_map(mark => {

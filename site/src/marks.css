@@ -60,8 +60,7 @@ button.mark :global(svg),
 }
 
 .covered button.mark[aria-pressed="true"] {
-  z-index: 1;
-  box-shadow: 0 0 0 1px var(--panel), 0 0 0 3px var(--mark);
+  box-shadow: inset 0 0 0 2px var(--mark);
 }
 
 .legend {

@@ -9,6 +9,7 @@
 .anatomy :global(.tree-row) {
   min-height: 1.8rem;
   padding-block: 0;
+  padding-inline: calc(var(--depth) * 0.8rem + 0.15rem) 0.25rem;
   border-radius: 6px;
 }
 
@@ -29,10 +30,10 @@
 .part-name > :first-child {
   overflow: hidden;
   text-overflow: ellipsis;
+  white-space: nowrap;
 }
 
-.speaks { font-weight: 600 }
-.said { color: var(--primary-text) }
+.said { color: var(--primary-text); opacity: 0.7 }
 .lacks { color: var(--missing) }
 
 .said,
@@ -42,6 +43,6 @@
   font-size: 0.75rem;
 }
 
-.anatomy :global(.tree-row:has(.covered)) {
+.anatomy :global(.tree-row:has(.covered):not([aria-selected="true"])) {
   background: color-mix(in srgb, var(--primary) 9%, transparent);
 }

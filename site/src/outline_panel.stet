@@ -44,7 +44,7 @@ pub view OutlinePanel() {
 view PartName(at: Size) {
   live lines = workspace.lines.filter(line => line.statement.subjects.any(it => it.at == at))
 
-  <span class="part-name" class.speaks={not @lines.is_empty()}>
+  <span class="part-name">
     <span>{workspace.outline.part(at).title()}</span>
     if @lines.any(line => line.is_gap()) {
       <span class="lacks" data-tip="No wording for this case"><Icon name={icons.triangle_alert}/></span>

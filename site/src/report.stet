@@ -82,13 +82,8 @@ fn gather(outline: Outline, edit gathered: List<Statement>, mention: Mention, re
 
 // Returns the region that would list this mention among its remaining parts.
 fn listing_region(outline: Outline, mention: Mention) -> Size? {
-  subject = mention.subject
-  if mention.finding != :normal { return none }
-  if outline.part(subject.at).stands_alone and wording.own(outline, subject, :normal) is not none {
-    return none
-  }
-
-  wording.list(outline, subject)?.at
+  is_listed = mention.finding == :normal and wording.can_be_listed(outline, mention.subject)
+  if is_listed { outline.parent(mention.subject.at) } else { none }
 }
 
 // A list comes after everything else in its region, since it speaks of what remains. Where two

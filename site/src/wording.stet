@@ -89,6 +89,11 @@ pub fn list(outline: Outline, subject: Subject) -> Wording? {
   usable(outline, try outline.parent(subject.at), :remaining, subject)
 }
 
+pub fn can_be_listed(outline: Outline, subject: Subject) -> Bool {
+  keeps_its_own = outline.part(subject.at).stands_alone and own_normal(outline, subject) is not none
+  list(outline, subject) is not none and not keeps_its_own
+}
+
 // Returns any sentence that could say this of the subject, whether by itself or in a list.
 pub fn find(outline: Outline, subject: Subject, mark: Mark) -> Wording? {
   if own(outline, subject, mark) is some(found) { return found }

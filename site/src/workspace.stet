@@ -4,6 +4,7 @@ import extra/undo
 import ./findings { Mark, Sides }
 import ./library { Library }
 import ./outline { PartId, root }
+import ./part { Part, Slot }
 import ./prose
 import ./subject { Subject }
 import ./template { Template }
@@ -90,4 +91,17 @@ pub fn describe(subject: Subject, description: Str) {
     }),
     field: "description of {subject.at} {subject.sides.name}",
   )
+}
+
+pub fn change_part(at: Size, make_change: fn(edit Part), field: Str? = none) {
+  var part = copy @outline.part(at)
+  make_change(edit part)
+  change_template(
+    it => it.change_outline(outline => outline.set_part(at, part)),
+    field: field.map(name => "{name} of {at}"),
+  )
+}
+
+pub fn write(at: Size, slot: Slot, text: Str) {
+  change_part(at, it => it.wording[slot] = text, field: slot.name)
 }

@@ -1,0 +1,102 @@
+// The editor for the selected part: its names, and then its sentences.
+import ./outline { Outline }
+import ./preview
+import ./sentence_field { SentenceField }
+import ./workspace
+
+pub view PartEditor(at: Size) {
+  <div class="part-editor">
+    <Names at={at}/>
+    <div class="aside sentences">
+      for slot in preview.slots(workspace.outline, at) key slot {
+        <SentenceField at={at} slot={slot}/>
+      }
+      <StandsAlone at={at}/>
+    </div>
+    <Placeholders/>
+  </div>
+}
+
+fn is_in_paired_region(outline: Outline, at: Size) -> Bool {
+  outline.parent(at) is some(parent) and outline.is_sided(parent)
+}
+
+view Names(at: Size) {
+  live part = workspace.outline.part(at)
+  live is_sided = workspace.outline.is_sided(at)
+
+  <div class="names">
+    <div class="name-fields">
+      <label>
+        "Name"
+        <input
+          id="part-name"
+          placeholder="as it reads in a sentence"
+          autocomplete="off"
+          autocapitalize="none"
+          value={@part.name}
+          on.input={workspace.change_part(at, it => it.name = copy value, field: "name")}
+        />
+      </label>
+      if @is_sided {
+        <label>
+          "Both together"
+          <input
+            placeholder={@part.guessed_plural()}
+            autocapitalize="none"
+            value={@part.plural}
+            on.input={workspace.change_part(at, it => it.plural = copy value, field: "plural")}
+          />
+        </label>
+      }
+    </div>
+    <div class="row">
+      <label>
+        <input
+          type="checkbox"
+          checked={@is_sided}
+          disabled={is_in_paired_region(workspace.outline, at)}
+          on.change={workspace.change_part(at, it => it.is_paired = checked)}
+        />
+        "Has a right and a left"
+      </label>
+      <label>
+        <input
+          type="checkbox"
+          checked={@part.is_plural}
+          on.change={workspace.change_part(at, it => it.is_plural = checked)}
+        />
+        "Name is plural"
+      </label>
+    </div>
+  </div>
+}
+
+// The choice only matters where the region has a list that could take the part.
+view StandsAlone(at: Size) {
+  region = workspace.outline.parent(at) else return
+
+  if workspace.outline.part(region).written(:remaining).is_blank() { return }
+
+  <label>
+    <input
+      type="checkbox"
+      checked={workspace.outline.part(at).stands_alone}
+      on.change={workspace.change_part(at, it => it.stands_alone = checked)}
+    />
+    "Keep its normal sentence out of the region's list"
+  </label>
+}
+
+view Placeholders() {
+  <section class="aside">
+    <h3>"Placeholders"</h3>
+    <dl class="placeholders">
+      <dt>`{name}`</dt> <dd>"spleen, left kidney, kidneys"</dd>
+      <dt>`{is|are}`</dt> <dd>"any singular, then its plural"</dd>
+      <dt>`{side}`</dt> <dd>"right, left, or bilateral if abnormal"</dd>
+      <dt>`{parts}`</dt> <dd>"liver, spleen and left kidney"</dd>
+      <dt>`{finding}`</dt> <dd>"the case's description"</dd>
+    </dl>
+  </section>
+}

@@ -1,0 +1,71 @@
+import test_tabs { BrowserTab, css, open_tab }
+import ./page { is_marked, select, sentences }
+
+with test_tabs
+
+fn previews(tab: BrowserTab, slot: Str) -> List<Text> { tab.texts(css("#preview-{slot} p")) }
+
+test "the report follows a sentence as it's typed, and a slip keeps it out" {
+  tab = open_tab("/")
+  select(tab, "Peritoneum")
+  tab.type("When normal", `the {name} {is|are} clear`)
+  expect sentences(tab).has("The peritoneum is clear.")
+
+  tab.type("When normal", `The {organ} is clear.`)
+  expect previews(tab, "normal") == [`This isn't used, because {organ} isn't a placeholder.`]
+  expect sentences(tab).has("[No wording: peritoneum normal]")
+
+  tab.click("Undo")
+  expect tab.value("When normal") == "No free fluid or gas."
+}
+
+test "a sentence for one side has to say which" {
+  tab = open_tab("/")
+  tab.click("Left lung base: unreviewed")
+  expect previews(tab, "normal_one_side")
+    == [`No wording for one side, which needs {name} or {side}.`]
+  tab.type("When one side is normal", "No consolidation.")
+  expect sentences(tab).last() == "[No wording: right lung base normal]"
+  tab.type("When one side is normal", `No {side} basal consolidation.`)
+  expect sentences(tab).last() == "No right basal consolidation."
+}
+
+test "the previews show borrowed sentences, and lead to their region" {
+  tab = open_tab("/")
+  select(tab, "Adrenal gland")
+  expect tab.texts(css("#preview-unseen span"))
+    == ["The adrenal glands are not seen.", "The right adrenal gland is not seen."]
+  tab.click(css("#preview-normal button", text: "from upper abdominal organs"))
+  expect previews(tab, "remaining")
+    == ["The biliary tree, pancreas, spleen and adrenal glands are normal."]
+}
+
+test "a name's plural is guessed, and can be corrected" {
+  tab = open_tab("/")
+  select(tab, "Adrenal gland")
+  tab.type("Name", "adrenal cortex")
+  expect sentences(tab).has("The liver, pancreas, spleen and adrenal cortices are normal.")
+  tab.type("Both together", "adrenals")
+  expect sentences(tab).has("The liver, pancreas, spleen and adrenals are normal.")
+}
+
+test "a part that's given sides is unreviewed on both" {
+  tab = open_tab("/")
+  select(tab, "Colon")
+  tab.click("Has a right and a left")
+  expect is_marked(tab, "Right colon: unreviewed") and is_marked(tab, "Left colon: unreviewed")
+  expect sentences(tab)[7..9]
+    == ["The appendix is not inflamed.", "The small bowel is normal in caliber."]
+
+  select(tab, "Renal cortex")
+  expect tab.is_checked("Has a right and a left") and tab.is_disabled("Has a right and a left")
+}
+
+test "a suggested sentence can be kept out of its region's list" {
+  tab = open_tab("/")
+  select(tab, "Pancreas")
+  tab.click("Suggest: When normal")
+  tab.click("Keep its normal sentence out of the region's list")
+  expect sentences(tab)[2..4]
+    == ["The pancreas is normal.", "The liver, spleen and adrenal glands are normal."]
+}

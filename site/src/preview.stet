@@ -1,0 +1,66 @@
+// Works out what the editor shows beneath each of a part's sentences.
+import ./findings { Finding, Sides }
+import ./gaps
+import ./outline { Outline }
+import ./part { Slot }
+import ./prose
+import ./subject { Subject }
+import ./wording
+
+// `lender` is the region whose sentence it is, if it isn't the part's own.
+pub type Preview = says(text: Text, lender: Size?) | gap(Sides) | unneeded
+
+// Returns the slots that can have an effect for this part.
+pub fn slots(outline: Outline, at: Size) -> List<Slot> {
+  Slot.all.filter(slot => match slot {
+    :normal_one_side => outline.is_sided(at)
+    :remaining => not outline.is_structure(at)
+    else => true
+  })
+}
+
+// Returns what the report would say in each situation that the slot is for.
+pub fn of(outline: Outline, at: Size, slot: Slot) -> List<Preview> {
+  match slot {
+    :normal => [example(outline, at, :both, :normal)]
+    :normal_one_side => [example(outline, at, :right, :normal)]
+    :remaining => [list_example(outline, at)]
+    :abnormal => exception_examples(outline, at, :abnormal("a lesion"))
+    :unseen => exception_examples(outline, at, :unseen)
+  }
+}
+
+fn exception_examples(outline: Outline, at: Size, finding: Finding) -> List<Preview> {
+  var examples: List<Preview> = [example(outline, at, :both, finding)]
+  if outline.is_sided(at) and examples[0] is not :gap(_) {
+    examples.push_unique(example(outline, at, :right, finding))
+  }
+
+  // Two examples from the same region only need to credit it once.
+  if examples is [:says(text, lender), :says(_, same)] and lender == same { examples[0] = :says(text, none) }
+  examples
+}
+
+fn example(outline: Outline, at: Size, sides: Sides, finding: Finding) -> Preview {
+  subject = Subject { at, sides }
+  if wording.find(outline, subject, finding.mark()) is some(found) {
+    lender = if found.at == at { none } else { some(found.at) }
+    return :says(prose.say(outline, found.sentence, [subject], finding), lender)
+  }
+
+  is_gap = gaps.of(outline, at).any(gap => gap.mark == finding.mark() and (sides != :both or not gap.is_one_sided))
+  if is_gap { :gap(sides) } else { :unneeded }
+}
+
+// The example takes the region's first part to be the exception.
+fn list_example(outline: Outline, region: Size) -> Preview {
+  var listed = List<Subject>()
+  for at in region + 1..outline.end(region) {
+    subject = Subject { at, sides: :both }
+    if outline.parent(at) == region and wording.can_be_listed(outline, subject) { listed.push(subject) }
+  }
+
+  if listed.size > 1 { listed.remove(0) }
+  found = wording.list(outline, listed.first() else return :unneeded) else return :unneeded
+  :says(prose.say(outline, found.sentence, listed, :normal), none)
+}
