@@ -11,7 +11,7 @@ view Page() {
   <div class="app" on.focusout={workspace.end_typing()}>
     <TopBar/>
     <main class="desk">
-      <OutlinePanel/>
+      <OutlinePanel key={workspace.library.open}/>
       <ReportPanel/>
       <section class="panel" aria-label="Wording">
         <header><h2>"Wording"</h2></header>

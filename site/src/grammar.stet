@@ -22,6 +22,20 @@ pub fn plural_of(name: Str) -> Text {
   "{name}s"
 }
 
+const singular_endings = ["ss", "us", "is", "pancreas", "atlas", "lens", "pons", "ceps", "psoas"]
+
+pub fn looks_plural(name: Str) -> Bool {
+  head = name.cut_text(" of ").0
+  head.contains(" and ")
+    or (head.ends_with("s") and not singular_endings.any(it => head.ends_with(it)))
+}
+
+// Drops the capital from "Liver", but not from an abbreviation such as "IVC" or "L5".
+pub fn mid_sentence(name: Str) -> Text {
+  is_capitalized = name.size > 1 and name[0] is 'A'..='Z' and name[1] is 'a'..='z'
+  if is_capitalized { name[..1].lower_ascii() + name[1..] } else { name }
+}
+
 // Joins names as in "liver, spleen and pancreas".
 pub fn listed(names: [Text]) -> Text {
   last = names.last() else return ""
@@ -53,3 +67,6 @@ test "anatomical plurals" {
 expect listed([]) == "" and listed(["a"]) == "a" and listed(["a", "b"]) == "a and b"
 expect listed(["a", "b", "c"]) == "a, b and c"
 expect as_sentence(" no  effusion ") == "No effusion." and as_sentence("été .") == "Été."
+expect ["ribs", "lungs and pleura", "heads of the pancreas"].all(name => looks_plural(name))
+expect not ["pancreas", "uterus", "pelvis", "circle of Willis"].any(name => looks_plural(name))
+expect ["Liver", "IVC", "L5", "É"].map(name => mid_sentence(name)) == ["liver", "IVC", "L5", "É"]

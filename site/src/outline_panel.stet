@@ -2,34 +2,22 @@
 import icons { Icon }
 import extra/tree_view
 import extra/tree_view/movable
-import extra/viewers/trees
 import ./marks { Legend, Marks }
-import ./outline { Outline }
+import ./outline_tools { OutlineTools }
+import ./outline_tree { id_of, position_of }
 import ./workspace
 
-fn tree_of(outline: Outline) -> trees.Tree {
-  trees.from_records(
-    List.filled_by(outline.size(), at => at),
-    at => trees.Item { id: "{outline.id(at)}", label: outline.part(at).title(), starts_open: true },
-    at => outline.parent(at).map(parent => "{outline.id(parent)}"),
-  )
-}
-
-// The tree knows a part by its id, as text.
-fn position_of(id: Str) -> Size? { workspace.outline.find(try id.to_int()) }
-
 pub view OutlinePanel() {
-  live content = tree_of(workspace.outline)
   live tree = tree_view.tree(
-    @content,
-    selected: "{workspace.outline.id(workspace.selected)}",
+    outline_tree.content,
+    selected: id_of(workspace.selected),
     selects_branches: true,
     on.select: if position_of(value) is some(at) { workspace.select(at) },
   )
 
   <section class="panel outline" aria-label="Outline">
     <header><h2>"Outline"</h2><Legend/></header>
-    <movable.Movable tree={@tree} label="Anatomy" class="anatomy" into_leaves>
+    <movable.Movable tree={@tree} label="Anatomy" class="anatomy" into_leaves on.move={outline_tree.apply(value)}>
       view text(row) {
         if position_of(row.id) is some(at) { <PartName at={at}/> }
       }
@@ -37,6 +25,7 @@ pub view OutlinePanel() {
         if position_of(row.id) is some(at) { <Marks at={at}/> }
       }
     </movable.Movable>
+    <OutlineTools/>
   </section>
 }
 

@@ -21,6 +21,14 @@ pub data Part {
 
 pub Part is Json
 
+// Makes a part for each name in a list such as "Liver, bile ducts".
+pub fn from_names(names: Str) -> List<Part> {
+  names.split(',').list().filter(name => not name.is_blank()).map(typed => {
+    name = grammar.mid_sentence(typed.trim())
+    Part { name, is_plural: grammar.looks_plural(name) }
+  })
+}
+
 // Returns what was written for the slot, which is empty if nothing was.
 pub fn Part.written(self, slot: Slot) -> Text { @wording.get(slot) else "" }
 

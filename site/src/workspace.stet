@@ -3,7 +3,7 @@ import storage
 import extra/undo
 import ./findings { Mark, Sides }
 import ./library { Library }
-import ./outline { PartId, root }
+import ./outline { Outline, PartId, root }
 import ./part { Part, Slot }
 import ./prose
 import ./subject { Subject }
@@ -59,6 +59,10 @@ fn change_template(make_change: fn(edit Template), take field: Text? = none) {
   change(it => it.change_template(make_change), field: field)
 }
 
+fn change_outline(make_change: fn(edit Outline), take field: Text? = none) {
+  change_template(it => it.change_outline(make_change), field: field)
+}
+
 // Looking at something else is saved, but isn't a step to undo.
 fn look(turn: fn(edit Library)) {
   @store.read_again()
@@ -96,12 +100,25 @@ pub fn describe(subject: Subject, description: Str) {
 pub fn change_part(at: Size, make_change: fn(edit Part), field: Str? = none) {
   var part = copy @outline.part(at)
   make_change(edit part)
-  change_template(
-    it => it.change_outline(outline => outline.set_part(at, part)),
-    field: field.map(name => "{name} of {at}"),
-  )
+  change_outline(outline => outline.set_part(at, part), field: field.map(name => "{name} of {at}"))
 }
 
 pub fn write(at: Size, slot: Slot, text: Str) {
   change_part(at, it => it.wording[slot] = text, field: slot.name)
+}
+
+// Adds them inside the selected part, which stays selected so that more can follow.
+pub fn add_parts(parts: [Part]) {
+  region = @selected
+  change_outline(outline => for part in parts { outline.add(region, part) })
+}
+
+pub fn move_part(at: Size, parent: Size, before: Size?) {
+  select(at)
+  change_outline(outline => _ = outline.move(at, parent, before))
+}
+
+pub fn remove_part(at: Size) {
+  select(@outline.parent(at) else return)
+  change_outline(outline => outline.remove(at))
 }

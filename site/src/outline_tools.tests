@@ -1,0 +1,61 @@
+import test_tabs { BrowserTab, css, open_tab }
+import ./page { is_marked, select, sentences }
+
+with test_tabs
+
+fn parts(tab: BrowserTab) -> List<Text> { tab.texts(css(".part-name")) }
+
+test "new parts are unreviewed, so they withdraw their region's sentence" {
+  tab = open_tab("/")
+  select(tab, "Bowel")
+  tab.type("Parts to add", " , ")
+  expect tab.is_disabled("Add")
+  tab.type("Parts to add", "Stomach, ileal loops,")
+  tab.press("enter")
+  expect parts(tab)[18..21] == ["Colon", "Stomach", "Ileal loops"]
+  expect tab.value("Parts to add") == "" and is_marked(tab, "Stomach: unreviewed")
+  expect not sentences(tab).has("The bowel, including the appendix, is normal.")
+
+  tab.click("Ileal loops: not seen")
+  expect sentences(tab).has("The ileal loops are not seen.")
+}
+
+test "a structure that's given parts becomes a region, and shows them" {
+  tab = open_tab("/")
+  select(tab, "Peritoneum")
+  tab.type("Parts to add", "omentum")
+  tab.click("Add")
+  expect is_marked(tab, "Omentum: unreviewed") and is_marked(tab, "Peritoneum: unreviewed")
+}
+
+test "removing the exceptions restores the broad sentence, and can be undone" {
+  tab = open_tab("/")
+  expect tab.is_disabled("Move or remove abdomen and pelvis")
+  for name in ["Urinary tract", "Gallbladder"] {
+    select(tab, name)
+    tab.click("Move or remove {name.lower_ascii()}")
+    tab.click("Remove {name.lower_ascii()}")
+  }
+
+  expect sentences(tab) == ["Normal CT of the abdomen and pelvis."]
+  tab.click("Undo")
+  tab.click("Undo")
+  expect sentences(tab).has("The right ureter contains a 5 mm stone.")
+}
+
+test "a part moves by the menu, but never out of the top one" {
+  tab = open_tab("/")
+  select(tab, "Lung base")
+  tab.click("Move or remove lung base")
+  expect tab.is_disabled("Move out of its region") and tab.is_disabled("Move down")
+  tab.click("Move up")
+  expect sentences(tab)[8..] == ["The lung bases are clear.", "No free fluid or gas."]
+}
+
+test "a part that's dragged into a region takes its finding there" {
+  tab = open_tab("/")
+  tab.drag(css(".part-name", text: "Gallbladder"), css(".part-name", text: "Bowel"))
+  expect sentences(tab)[0] == "The upper abdominal organs are normal."
+  expect not sentences(tab).has("The bowel, including the appendix, is normal.")
+  expect is_marked(tab, "Gallbladder: not seen")
+}
