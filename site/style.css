@@ -30,12 +30,17 @@ body { background: var(--desk) }
   height: 100dvh;
 }
 
+main {
+  flex: 1;
+  min-height: 0;
+}
+
 .desk {
   display: grid;
-  flex: 1;
   grid-template-columns: minmax(28rem, 1.25fr) minmax(0, 1.2fr) minmax(19rem, 0.95fr);
   gap: 0.75rem;
-  min-height: 0;
+  height: 100%;
+  margin: 0;
   padding: 0.75rem;
 }
 

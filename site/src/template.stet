@@ -40,6 +40,13 @@ pub fn Template.add_case(edit self, take case: Case) {
   @open_case = @cases.size - 1
 }
 
+// Opens the case in place of the one that has its name, or else adds it.
+pub fn Template.replace_case(edit self, take case: Case) {
+  index = @cases.find_where(it => it.name == case.name) else return @add_case(case)
+  @cases[index] = case
+  @open_case = index
+}
+
 // Removes the open case, unless it's the only one.
 pub fn Template.remove_case(edit self) {
   if @cases.size == 1 { return }

@@ -1,5 +1,6 @@
 // The bar along the top, which chooses the template.
 import icons { Icon }
+import ./case_bar { CaseBar }
 import ./workspace
 
 pub view TopBar() {
@@ -14,6 +15,7 @@ pub view TopBar() {
         <option value={index}>{template.name}</option>
       }
     </select>
+    <CaseBar/>
     <div class="tools">
       <button
         class="ghost icon"

@@ -1,7 +1,8 @@
 // The page's state: the saved templates, the part that's selected, and the report that they give.
 import storage
 import extra/undo
-import ./findings { Mark, Sides }
+import ./findings { Case, Mark, Sides }
+import ./invent
 import ./library { Library }
 import ./outline { Outline, PartId, root }
 import ./part { Part, Slot }
@@ -122,3 +123,16 @@ pub fn remove_part(at: Size) {
   select(@outline.parent(at) else return)
   change_outline(outline => outline.remove(at))
 }
+
+pub fn show_case(index: Size) { look(it => it.change_template(template => template.show_case(index))) }
+
+pub fn add_case(case: Case) { change_template(it => it.add_case(case)) }
+
+pub fn invent_case() {
+  invented = invent.case(@outline, Random.below(Int.max_value()))
+  change_template(it => it.replace_case(invented))
+}
+
+pub fn rename_case(name: Str) { change_template(it => it.change_case((case, _) => case.name = name)) }
+
+pub fn remove_case() { change_template(it => it.remove_case()) }

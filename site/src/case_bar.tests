@@ -1,0 +1,68 @@
+import test_tabs { BrowserTab, css, open_tab }
+import ./page { sentences }
+
+with test_tabs
+
+fn cases(tab: BrowserTab) -> List<Text> { tab.texts(css(".case-tabs [role=tab]")) }
+
+fn choose(tab: BrowserTab, item: Str) {
+  tab.click("Case menu")
+  tab.click(item)
+}
+
+test "each case keeps its own findings" {
+  tab = open_tab("/")
+  tab.click("Cysts")
+  expect sentences(tab)[1..4] == [
+    "The renal cortices show simple cysts.",
+    "No hydronephrosis.",
+    "The ureters and bladder are normal.",
+  ]
+
+  choose(tab, "Duplicate this case")
+  tab.click("Urinary tract: normal")
+  expect cases(tab) == ["Renal colic", "Cysts", "Normal", "Cysts 2"]
+  expect sentences(tab) == ["Normal CT of the abdomen and pelvis."]
+  tab.click("Cysts")
+  expect sentences(tab).has("The renal cortices show simple cysts.")
+}
+
+test "a new case is all normal or all unreviewed" {
+  tab = open_tab("/")
+  choose(tab, "New, with everything normal")
+  expect sentences(tab) == ["Normal CT of the abdomen and pelvis."]
+  choose(tab, "New, with nothing reviewed")
+  expect sentences(tab).is_empty() and cases(tab)[3..] == ["New case", "New case 2"]
+}
+
+test "a rename needs a name, and can be abandoned" {
+  tab = open_tab("/")
+  choose(tab, "Rename this case…")
+  tab.type("New name", " ")
+  expect tab.is_disabled("Rename")
+  tab.press("escape")
+
+  choose(tab, "Rename this case…")
+  expect tab.value("New name") == "Renal colic"
+  tab.type("New name", " Stone ")
+  tab.click("Rename")
+  expect cases(tab) == ["Stone", "Cysts", "Normal"]
+}
+
+test "every case but the last can be removed" {
+  tab = open_tab("/")
+  choose(tab, "Remove this case")
+  choose(tab, "Remove this case")
+  tab.click("Case menu")
+  expect cases(tab) == ["Normal"] and tab.is_disabled("Remove this case")
+}
+
+test "random cases take turns in one tab, and each has an exception" {
+  tab = open_tab("/")
+  for _ in 0..3 {
+    tab.click("Invent a random case")
+    expect tab.texts(css(".withdrawn s")).first() == "Normal CT of the abdomen and pelvis."
+  }
+
+  expect cases(tab) == ["Renal colic", "Cysts", "Normal", "Random"]
+}
