@@ -3,9 +3,9 @@ import widgets/tabs
 import widgets/toasts
 import widgets/tooltips
 import ./outline_panel { OutlinePanel }
-import ./part_editor { PartEditor }
 import ./report_panel { ReportPanel }
 import ./top_bar { TopBar }
+import ./wording_panel { WordingPanel }
 import ./workspace
 
 view Page() {
@@ -15,12 +15,7 @@ view Page() {
       <tabs.Panel id="cases" class="desk">
         <OutlinePanel key={workspace.library.open}/>
         <ReportPanel/>
-        <section class="panel" aria-label="Wording">
-          <header><h2>"Wording"</h2></header>
-          <div class="scrolls">
-            <PartEditor key={workspace.outline.id(workspace.selected)} at={workspace.selected}/>
-          </div>
-        </section>
+        <WordingPanel/>
       </tabs.Panel>
     </main>
     <toasts.ToastList/>

@@ -40,13 +40,7 @@ pub fn Gap.condition(self) -> Text {
 }
 
 // Returns the slot in which a sentence would close the gap.
-pub fn Gap.slot(self) -> Slot {
-  match @mark {
-    :abnormal => :abnormal
-    :unseen => :unseen
-    else => if @is_one_sided { :normal_one_side } else { :normal }
-  }
-}
+pub fn Gap.slot(self) -> Slot { wording.slot_for(@mark, @is_one_sided) }
 
 // Returns a case that runs into the gap. The rest of it has to differ from the structure, or a
 // broader sentence would take over.

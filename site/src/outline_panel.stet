@@ -2,6 +2,7 @@
 import icons { Icon }
 import extra/tree_view
 import extra/tree_view/movable
+import ./editing
 import ./marks { Legend, Marks }
 import ./outline_tools { OutlineTools }
 import ./outline_tree { id_of, position_of }
@@ -12,7 +13,7 @@ pub view OutlinePanel() {
     outline_tree.content,
     selected: id_of(workspace.selected),
     selects_branches: true,
-    on.select: if position_of(value) is some(at) { workspace.select(at) },
+    on.select: if position_of(value) is some(at) { editing.open_part(at) },
   )
 
   <section class="panel outline" aria-label="Outline">

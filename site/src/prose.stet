@@ -2,6 +2,7 @@
 import ./findings { Case, Finding }
 import ./grammar
 import ./outline { Outline, root }
+import ./part { Slot }
 import ./report { Statement }
 import ./sentence { Filling, Sentence }
 import ./subject { Subject }
@@ -12,9 +13,14 @@ pub data Line { statement: Statement, wording: Wording?, text: Text }
 
 pub fn Line.is_gap(self) -> Bool { @wording is none }
 
-// Returns the part to edit in order to reword this line. For a list, that's the region.
-pub fn Line.author(self) -> Size {
-  if @wording is some(it) and it.slot == :remaining { it.at } else { @statement.subjects[0].at }
+// Returns the part and the slot in which to reword this line. For a list, that's the region.
+pub fn Line.source(self) -> (Size, Slot) {
+  subject = @statement.subjects[0]
+  match @wording {
+    some(it) if it.slot == :remaining => (it.at, it.slot)
+    some(it) => (subject.at, it.slot)
+    none => (subject.at, wording.slot_for(@statement.finding.mark(), subject.sides != :both))
+  }
 }
 
 // `section` is the position of the top-level region that the paragraph is about.

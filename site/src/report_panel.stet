@@ -2,6 +2,7 @@
 import icons { Icon }
 import widgets/toasts
 import ./descriptions { Descriptions }
+import ./editing
 import ./pointer
 import ./prose { Line }
 import ./subject { halves }
@@ -63,7 +64,10 @@ view Sentence(line: Line) {
   live is_selected =
     line.statement.subjects.any(it => workspace.outline.contains(it.at, workspace.selected))
 
-  fn open() { workspace.select(line.author()) }
+  fn open() {
+    (at, slot) = line.source()
+    editing.open_sentence(at, slot)
+  }
 
   <span
     class="sentence"
@@ -73,7 +77,7 @@ view Sentence(line: Line) {
     role="button"
     tabindex="0"
     on.click={open()}
-    on.keydown.enter={open()}
+    on.keydown.enter.prevent={open()}
     on.keydown.space.prevent={open()}
     on.pointerenter={pointer.point_at(line.statement)}
     on.pointerleave={pointer.point_at(none)}

@@ -24,6 +24,14 @@ table needs(slot: Slot) -> Placeholder? {
   else       => none
 }
 
+// Returns the slot in which to write a part's own sentence for a situation.
+pub table slot_for(mark: Mark, is_one_sided: Bool) -> Slot {
+  :abnormal | _     => :abnormal
+  :unseen   | _     => :unseen
+  _         | true  => :normal_one_side
+  _         | false => :normal
+}
+
 pub fn read(slot: Slot, text: Str) -> Sentence {
   parsed = sentence.parse(text) catch reason { fail Problem.unreadable(reason) }
   for placeholder in Placeholder.all {

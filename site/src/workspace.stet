@@ -128,10 +128,9 @@ pub fn show_case(index: Size) { look(it => it.change_template(template => templa
 
 pub fn add_case(case: Case) { change_template(it => it.add_case(case)) }
 
-pub fn invent_case() {
-  invented = invent.case(@outline, Random.below(Int.max_value()))
-  change_template(it => it.replace_case(invented))
-}
+pub fn try_case(case: Case) { change_template(it => it.replace_case(case)) }
+
+pub fn invent_case() { try_case(invent.case(@outline, Random.below(Int.max_value()))) }
 
 pub fn rename_case(name: Str) { change_template(it => it.change_case((case, _) => case.name = name)) }
 

@@ -1,0 +1,46 @@
+// The combinations that have no wording, each with a way to see it and a way to mend it.
+import icons { Icon }
+import ./editing
+import ./gaps { Gap }
+import ./workspace
+
+pub view GapList(gaps: [Gap]) {
+  if gaps.is_empty() {
+    <div class="no-gaps">
+      <Icon name={icons.circle_check_big}/>
+      <p>"Every combination of findings has wording."</p>
+    </div>
+    return
+  }
+
+  <p class="about">
+    `Some case would leave each of these without a sentence. A region's sentence for “abnormal” or “not seen” covers all its parts if it has {name}.`
+  </p>
+  <ul class="gaps">
+    for gap in gaps key (gap.at, gap.mark) { <GapRow gap={gap}/> }
+  </ul>
+}
+
+view GapRow(gap: Gap) {
+  live title = workspace.outline.part(gap.at).title()
+
+  <li>
+    <div class="gap-name" data-mark={gap.mark.name}>
+      <strong>{@title}</strong> " " <span>{gap.condition()}</span>
+    </div>
+    <button
+      class="ghost small"
+      aria-label="Try: {@title} {gap.condition()}"
+      on.click={workspace.try_case(gap.example(workspace.outline))}
+    >
+      "Try"
+    </button>
+    <button
+      class="small"
+      aria-label="Write: {@title} {gap.condition()}"
+      on.click={editing.open_sentence(gap.at, gap.slot())}
+    >
+      "Write"
+    </button>
+  </li>
+}
