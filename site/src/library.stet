@@ -1,7 +1,7 @@
 // All of the radiologist's templates. This is what's saved in the browser.
 import json { Json }
 import ./samples
-import ./template { Template }
+import ./template { Template, unused_name }
 
 pub type Library { pub readonly templates: List<Template>, pub readonly open: Size = 0 }
   claim @open < @templates.size
@@ -20,4 +20,19 @@ pub fn Library.change_template(edit self, change: fn(edit Template)) {
 
 pub fn Library.show(edit self, index: Size) {
   if index < @templates.size { @open = index }
+}
+
+// Adds the template and opens it. If its name is taken, it gets a number.
+pub fn Library.add(edit self, take added: Template) {
+  added.name = unused_name(added.name, @templates.map(it => it.name))
+  @templates.push(added)
+  @open = @templates.size - 1
+}
+
+// Removes the open template, unless it's the only one.
+pub fn Library.remove(edit self) {
+  if @templates.size == 1 { return }
+
+  @templates.remove(@open)
+  @open = min(@open, @templates.size - 1)
 }

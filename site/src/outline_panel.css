@@ -9,7 +9,6 @@
 .anatomy :global(.tree-row) {
   min-height: 1.8rem;
   padding-block: 0;
-  padding-inline: calc(var(--depth) * 0.8rem + 0.15rem) 0.25rem;
   border-radius: 6px;
 }
 

@@ -17,12 +17,24 @@ pub fn Template.new(name: Str, take outline: Outline, take first_case: Case) -> 
   Template { name, outline, cases: [first_case] }
 }
 
+pub fn Template.to_file(self) -> Text { json.pretty(json.encode(self)) }
+
+pub fn Template.from_file(text: Str) -> Template? {
+  var opened = try json.try_decode<Template>(text)
+  opened.fit_cases()
+  opened
+}
+
+fn Template.fit_cases(edit self) {
+  for edit case in @cases { case.fit_to(@outline) }
+}
+
 pub fn Template.case(self) -> read Case { @cases[@open_case] }
 
 // Every change to the outline goes through here, so that the cases follow it.
 pub fn Template.change_outline(edit self, change: fn(edit Outline)) {
   change(edit @outline)
-  for edit case in @cases { case.fit_to(@outline) }
+  @fit_cases()
 }
 
 pub fn Template.change_case(edit self, change: fn(edit Case, Outline)) {

@@ -1,6 +1,7 @@
 // The bar along the top, which chooses the template.
 import icons { Icon }
 import ./case_bar { CaseBar }
+import ./template_menu { FileButtons, TemplateMenu }
 import ./workspace
 
 pub view TopBar() {
@@ -15,8 +16,10 @@ pub view TopBar() {
         <option value={index}>{template.name}</option>
       }
     </select>
+    <TemplateMenu/>
     <CaseBar/>
     <div class="tools">
+      <FileButtons/>
       <button
         class="ghost icon"
         aria-label="Undo"
@@ -38,7 +41,7 @@ pub view TopBar() {
     </div>
   </header>
   if workspace.has_save_failed {
-    <p class="alert danger" role="alert">"This browser couldn't save your changes."</p>
+    <p class="alert danger" role="alert">"This browser couldn't save your changes. Download the template to keep them."</p>
   } else if workspace.is_unreadable {
     <p class="alert warning" role="alert">
       "The templates saved in this browser couldn't be read, so these are the samples."

@@ -82,6 +82,18 @@ pub fn show_template(index: Size) {
   select(root)
 }
 
+pub fn add_template(added: Template) {
+  change(it => it.add(added))
+  select(root)
+}
+
+pub fn rename_template(name: Str) { change_template(it => it.name = name) }
+
+pub fn remove_template() {
+  change(it => it.remove())
+  select(root)
+}
+
 pub fn select(at: Size) { @selected_id = @outline.id(at) }
 
 pub fn mark(at: Size, sides: Sides, mark: Mark) {
