@@ -2,6 +2,7 @@
 import widgets/tabs
 import widgets/toasts
 import widgets/tooltips
+import ./help
 import ./outline_panel { OutlinePanel }
 import ./report_panel { ReportPanel }
 import ./top_bar { TopBar }
@@ -9,7 +10,7 @@ import ./wording_panel { WordingPanel }
 import ./workspace
 
 view Page() {
-  <div class="app" on.focusout={workspace.end_typing()}>
+  <div class="app" on.keydown={help.press(event)} on.focusout={workspace.end_typing()}>
     <TopBar/>
     <main>
       <tabs.Panel id="cases" class="desk">
@@ -18,6 +19,7 @@ view Page() {
         <WordingPanel/>
       </tabs.Panel>
     </main>
+    <help.Help/>
     <toasts.ToastList/>
     <tooltips.Tooltips/>
   </div>

@@ -34,7 +34,7 @@ test "any exception withdraws the broadest sentence, and mending it brings that 
 test "the report holds only what has been reviewed" {
   tab = open_tab("/")
   tab.click("Abdomen and pelvis: unreviewed")
-  expect tab.is_visible("Nothing has been reviewed yet. Mark a part to begin the report.")
+  expect tab.is_visible("Nothing has been reviewed yet.")
 
   tab.click("Left ureter: not seen")
   expect sentences(tab) == ["The left ureter is not seen."]

@@ -3,6 +3,7 @@ import icons { Icon }
 import extra/tree_view
 import extra/tree_view/movable
 import ./editing
+import ./help
 import ./marks { Legend, Marks }
 import ./outline_tools { OutlineTools }
 import ./outline_tree { id_of, position_of }
@@ -16,9 +17,19 @@ pub view OutlinePanel() {
     on.select: if position_of(value) is some(at) { editing.open_part(at) },
   )
 
+  // The tree keeps typed keys from the rest of the page, so the shortcuts are run from here. The
+  // selection follows its arrow keys, so that a shortcut marks the row that they're on.
+  fn press(key: KeyEvent) {
+    if help.press(key) { return key.stop_propagation() }
+
+    if key.target_is_self and position_of(@tree.row(@tree.shown.current).id) is some(at) {
+      workspace.select(at)
+    }
+  }
+
   <section class="panel outline" aria-label="Outline">
     <header><h2>"Outline"</h2><Legend/></header>
-    <movable.Movable tree={@tree} label="Anatomy" class="anatomy" into_leaves on.move={outline_tree.apply(value)}>
+    <movable.Movable tree={@tree} label="Anatomy" class="anatomy" into_leaves on.keydown={press(event)} on.move={outline_tree.apply(value)}>
       view text(row) {
         if position_of(row.id) is some(at) { <PartName at={at}/> }
       }

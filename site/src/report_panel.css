@@ -58,3 +58,9 @@
   display: block;
   font-size: 0.78rem;
 }
+
+.hint {
+  margin: -0.3rem 1.4rem 0.8rem;
+  color: var(--muted-foreground);
+  font-size: 0.78rem;
+}

@@ -34,7 +34,7 @@ pub view ReportPanel() {
     <div class="scrolls">
       <article class="paper">
         if workspace.paragraphs.is_empty() {
-          <p class="nothing">"Nothing has been reviewed yet. Mark a part to begin the report."</p>
+          <p class="nothing">"Nothing has been reviewed yet."</p>
         }
         for index, paragraph in workspace.paragraphs key index {
           <p>
@@ -42,6 +42,7 @@ pub view ReportPanel() {
           </p>
         }
       </article>
+      <p class="hint">"Mark any part to see the report change. Click a sentence to reword it."</p>
       <Descriptions/>
       <Withdrawn/>
     </div>

@@ -1,6 +1,7 @@
 // The bar along the top, which chooses the template.
 import icons { Icon }
 import ./case_bar { CaseBar }
+import ./help
 import ./template_menu { FileButtons, TemplateMenu }
 import ./workspace
 
@@ -37,6 +38,9 @@ pub view TopBar() {
         on.click={workspace.redo()}
       >
         <Icon name={icons.redo_2}/>
+      </button>
+      <button class="ghost icon" aria-label="How it works" data-tip="How it works" on.click={help.open()}>
+        <Icon name={icons.circle_question_mark}/>
       </button>
     </div>
   </header>

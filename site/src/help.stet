@@ -1,0 +1,66 @@
+// The keyboard's commands, and the sheet that explains the page.
+import widgets/dialog
+import widgets/shortcuts { Command }
+import ./findings { Mark }
+import ./workspace
+
+type Action = mark(Mark) | undo | redo | help
+
+const commands: List<Command<Action>> = [
+  Command { id: :mark(:normal), label: "Mark the selected part normal", keys: "1" },
+  Command { id: :mark(:abnormal), label: "Mark it abnormal", keys: "2" },
+  Command { id: :mark(:unseen), label: "Mark it not seen", keys: "3" },
+  Command { id: :mark(:unreviewed), label: "Mark it unreviewed", keys: "4" },
+  Command { id: :undo, label: "Undo", keys: "mod+z" },
+  Command { id: :redo, label: "Redo", keys: "mod+shift+z" },
+  Command { id: :help, label: "Show this help", keys: "?" },
+]
+
+var listener = shortcuts.Listener()
+var is_open = false
+
+pub fn open() { @is_open = true }
+
+// Returns whether the key was a shortcut.
+pub fn press(key: KeyEvent) -> ignorable Bool {
+  chosen = @listener.press(key, commands) else return false
+  match chosen {
+    :mark(mark) => workspace.mark(workspace.selected, :both, mark)
+    :undo => workspace.undo()
+    :redo => workspace.redo()
+    :help => open()
+  }
+
+  true
+}
+
+pub view Help() {
+  if not @is_open { return }
+
+  <dialog.Dialog class="help" aria-label="How it works" on.close={@is_open = false}>
+    <h2>"How it works"</h2>
+    <ol>
+      <li>
+        <strong>"Nest the anatomy."</strong>
+        " Add parts below the outline, and drag them into place."
+      </li>
+      <li>
+        <strong>"Write the wording."</strong>
+        " Give each level a normal sentence, or give a region one that lists its remaining parts."
+      </li>
+      <li>
+        <strong>"Try cases."</strong>
+        " The report uses the broadest sentence that's still true. Left and right are combined only if their findings match."
+      </li>
+      <li>
+        <strong>"Close the gaps."</strong>
+        " The Gaps tab lists whatever some case would leave without wording."
+      </li>
+    </ol>
+    <p class="muted">
+      "Templates are saved only in this browser. The samples are illustrations, and not clinical advice."
+    </p>
+    <shortcuts.Sheet commands={commands}/>
+    <footer><button class="primary" on.click={@is_open = false}>"Close"</button></footer>
+  </dialog.Dialog>
+}

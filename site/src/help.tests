@@ -1,0 +1,49 @@
+import test_tabs { css, open_tab, role }
+import ./page { is_marked, select }
+
+with test_tabs
+
+test "a case is marked from the keyboard" {
+  tab = open_tab("/")
+  select(tab, "Spleen")
+  tab.press("3")
+  tab.press("down")
+  tab.press("4")
+  expect is_marked(tab, "Spleen: not seen") and is_marked(tab, "Pancreas: normal")
+  expect is_marked(tab, "Right adrenal gland: unreviewed")
+    and is_marked(tab, "Left adrenal gland: unreviewed")
+
+  tab.press("ctrl+z")
+  expect is_marked(tab, "Left adrenal gland: normal") and is_marked(tab, "Spleen: not seen")
+}
+
+test "a key marks the part whose button was last clicked" {
+  tab = open_tab("/")
+  select(tab, "Spleen")
+  tab.click("Colon: abnormal")
+  tab.press("3")
+  expect is_marked(tab, "Colon: not seen") and is_marked(tab, "Spleen: normal")
+}
+
+test "a digit that's typed in a field marks nothing" {
+  tab = open_tab("/")
+  tab.press_in("Right ureter", "1")
+  expect is_marked(tab, "Right ureter: abnormal")
+}
+
+test "the help opens and closes" {
+  tab = open_tab("/")
+  tab.press("?")
+  expect tab.is_visible("Mark it not seen")
+  tab.click("Close")
+  expect tab.count(role(:dialog)) == 0
+}
+
+test "a part that's moved by the keys stays selected" {
+  tab = open_tab("/")
+  select(tab, "Spleen")
+  tab.press("alt+shift+up")
+  tab.press("3")
+  expect is_marked(tab, "Spleen: not seen") and is_marked(tab, "Pancreas: normal")
+  expect tab.texts(css(".part-name"))[6..8] == ["Spleen", "Pancreas"]
+}
