@@ -12,7 +12,6 @@
   --abnormal: light-dark(#c2362b, #ff8f82);
   --unseen: light-dark(#6a4fc0, #b5a2ff);
   --unreviewed: light-dark(#606d7a, #97a5b3);
-  --gap: 0.75rem;
   --missing: light-dark(#8a5800, #f2c063);
 }
 
@@ -37,7 +36,7 @@ main {
 
 .desk {
   display: grid;
-  grid-template-columns: minmax(28rem, 1.25fr) minmax(0, 1.2fr) minmax(19rem, 0.95fr);
+  grid-template-columns: minmax(30rem, 1.25fr) minmax(0, 1.2fr) minmax(19rem, 0.95fr);
   gap: 0.75rem;
   height: 100%;
   margin: 0;
@@ -89,4 +88,27 @@ main {
   font-weight: 650;
   letter-spacing: 0.05em;
   text-transform: uppercase;
+}
+
+/* The report stays beside the outline for as long as it fits, and the wording drops below them. */
+@media (max-width: 1180px) {
+  .app { height: auto }
+
+  .desk { grid-template-columns: minmax(30rem, 1fr) minmax(0, 1fr) }
+  .desk > .outline,
+  .desk > .report { height: 68dvh }
+  .desk > :last-child { grid-column: 1 / -1 }
+}
+
+@media (max-width: 820px) {
+  .desk {
+    grid-template-columns: minmax(0, 1fr);
+    gap: 0.5rem;
+    padding: 0.5rem;
+  }
+
+  .desk > .outline { height: max(52dvh, 18rem) }
+  .desk > .report { height: auto }
+  .panel > header,
+  .aside { padding-inline: 0.8rem }
 }

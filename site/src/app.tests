@@ -1,5 +1,5 @@
 import test_tabs { css, open_tab }
-import ./page { is_marked, sentences }
+import ./page { is_marked, select, sentences }
 
 with test_tabs
 
@@ -17,6 +17,7 @@ test "the page opens on a worked case" {
 }
 
 test "any exception withdraws the broadest sentence, and mending it brings that back" {
+  set_time_limit(2m)
   mark = each("abnormal", "not seen", "unreviewed")
   tab = open_tab("/")
   tab.click("Abdomen and pelvis: normal")
@@ -40,4 +41,22 @@ test "the report holds only what has been reviewed" {
   expect sentences(tab) == ["The left ureter is not seen."]
   tab.click("Right ureter: not seen")
   expect sentences(tab) == ["The ureters are not seen."]
+}
+
+test "the page fits a phone, where a part is selected and then marked" {
+  tab = open_tab("/")
+  tab.resize(390, 800)
+  expect not tab.overflows_horizontally(css("html"))
+  expect not tab.is_visible("Left adrenal gland: not seen")
+
+  select(tab, "Adrenal gland")
+  next_row = tab.bounding_box(css(".part-name", text: "Urinary tract"))
+  expect not tab.bounding_box(css("[aria-selected=true] .marks")).overlaps(next_row)
+  tab.click("Left adrenal gland: not seen")
+  expect sentences(tab).has("The left adrenal gland is not seen.")
+}
+
+test "random use never makes the page panic" {
+  set_time_limit(3m)
+  open_tab("/").run_random_steps(120)
 }

@@ -24,6 +24,7 @@ pub view CaseBar() {
   live cases = workspace.template.cases
 
   <div class="case-bar">
+    <span class="caption" aria-hidden="true">"Cases"</span>
     <tabs.Tabs
       id="cases"
       class="case-tabs"
@@ -42,8 +43,8 @@ pub view CaseBar() {
     >
       <Icon name={icons.dices}/>
     </button>
-    <menus.Menu class="ghost" aria-label="Case menu">
-      view label() { "Case" <Icon name={icons.chevron_down}/> }
+    <menus.Menu class="ghost icon" aria-label="Case menu">
+      view label() { <Icon name={icons.ellipsis}/> }
       <menus.MenuItem on.click={add_case("New case", :normal)}>
         "New, with everything normal"
       </menus.MenuItem>

@@ -79,3 +79,12 @@ button.mark :global(svg),
   margin: 0;
   color: var(--mark);
 }
+
+@media (max-width: 560px) {
+  .marks { width: 100% }
+  button.mark { height: 2.3rem }
+
+  :global([aria-selected="false"]) .marks { width: 5.4rem }
+  :global([aria-selected="false"]) button.mark { height: 1.6rem; border-radius: 6px }
+  :global([aria-selected="false"]) button.mark[aria-pressed="false"] { display: none }
+}

@@ -37,7 +37,6 @@ view MarkGroup(half: Subject) {
         class="plain mark"
         data-mark={mark.name}
         aria-label="{@name}: {mark.label}"
-        data-tip="{@name}: {mark.label}"
         aria-pressed={@shared == mark}
         on.click={workspace.mark(half.at, half.sides, mark)}
       >

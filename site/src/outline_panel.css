@@ -45,3 +45,24 @@
 .anatomy :global(.tree-row:has(.covered):not([aria-selected="true"])) {
   background: color-mix(in srgb, var(--primary) 9%, transparent);
 }
+
+.begin {
+  margin: 0 1rem 0.75rem;
+  color: var(--muted-foreground);
+}
+
+/* On a phone, a row shows just its marks, and the selected one has its buttons on a line below. */
+@media (max-width: 560px) {
+  .anatomy :global(.tree-row) { min-height: 2.3rem }
+
+  .anatomy :global(.tree-row[aria-selected="true"]) {
+    flex-wrap: wrap;
+    height: auto;
+    padding-block: 0.35rem;
+  }
+
+  .anatomy :global(.tree-row[aria-selected="true"] .tree-buttons) {
+    flex-basis: 100%;
+    margin-top: 0.3rem;
+  }
+}

@@ -37,6 +37,9 @@ pub view OutlinePanel() {
         if position_of(row.id) is some(at) { <Marks at={at}/> }
       }
     </movable.Movable>
+    if workspace.outline.size() == 1 {
+      <p class="begin">"Add the first regions below, with commas between them. Then select one to add its parts."</p>
+    }
     <OutlineTools/>
   </section>
 }

@@ -42,7 +42,7 @@ pub view ReportPanel() {
           </p>
         }
       </article>
-      <p class="hint">"Mark any part to see the report change. Click a sentence to reword it."</p>
+      <p class="hint">"Mark parts to change the report. Click a sentence to reword it."</p>
       <Descriptions/>
       <Withdrawn/>
     </div>

@@ -31,3 +31,21 @@ select {
 }
 
 .alert { margin: 0.75rem 0.75rem 0 }
+
+@media (max-width: 1180px) {
+  .top-bar { flex-wrap: wrap }
+}
+
+@media (max-width: 820px) {
+  .top-bar { gap: 0.15rem; padding-inline: 0.5rem }
+  h1 { margin-right: 0.25rem }
+  select { flex: 1; width: 0 }
+  .tools { gap: 0 }
+
+  h1 span {
+    position: absolute;
+    width: 1px;
+    overflow: hidden;
+    clip-path: inset(50%);
+  }
+}
