@@ -17,8 +17,7 @@ pub fn all(outline: Outline) -> List<Gap> {
 pub fn of(outline: Outline, at: Size) -> List<Gap> {
   if not outline.is_structure(at) { return [] }
 
-  // A region can only be relied on to speak for a structure if it holds no other.
-  speakers = outline.lineage(at).filter(outer => outline.structures(outer).size == 1)
+  speakers = sole_holders(outline, at)
   [Mark.normal, :abnormal, :unseen].filter_map(mark => {
     has_whole = speakers.any(outer => is_worded(outline, outer, :both, mark))
     is_covered = if outline.is_sided(at) {
@@ -29,6 +28,20 @@ pub fn of(outline: Outline, at: Size) -> List<Gap> {
 
     if is_covered { none } else { Gap { at, mark, is_one_sided: has_whole } }
   })
+}
+
+// Returns the structure, and the regions that can be relied on to speak for it since they hold no
+// other.
+fn sole_holders(outline: Outline, structure: Size) -> List<Size> {
+  var holders: List<Size> = [structure], inner = structure
+  while outline.parent(inner) is some(outer)
+      and outer + 1 == inner
+      and outline.end(outer) == structure + 1 {
+    holders.push(outer)
+    inner = outer
+  }
+
+  holders
 }
 
 fn is_worded(outline: Outline, at: Size, sides: Sides, mark: Mark) -> Bool {
