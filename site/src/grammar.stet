@@ -53,7 +53,13 @@ pub fn capitalized(text: Str) -> Text {
 
 // Tidies the spaces, and adds the capital and the full stop if they were left out.
 pub fn as_sentence(text: Str) -> Text {
-  tidy = capitalized(text.words().list().join(" ").replace(" .", ".").replace(" ,", ","))
+  var joined = ""
+  for word in text.words() {
+    is_attached = joined.is_empty() or word is "." | ","
+    joined.add(if is_attached { word } else { " {word}" })
+  }
+
+  tidy = capitalized(joined)
   if [".", "!", "?"].any(stop => tidy.ends_with(stop)) { tidy } else { "{tidy}." }
 }
 
@@ -70,3 +76,4 @@ expect as_sentence(" no  effusion ") == "No effusion." and as_sentence("été ."
 expect ["ribs", "lungs and pleura", "heads of the pancreas"].all(name => looks_plural(name))
 expect not ["pancreas", "uterus", "pelvis", "circle of Willis"].any(name => looks_plural(name))
 expect ["Liver", "IVC", "L5", "É"].map(name => mid_sentence(name)) == ["liver", "IVC", "L5", "É"]
+expect as_sentence("a .5 cm cyst") == "A .5 cm cyst."

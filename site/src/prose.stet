@@ -66,12 +66,14 @@ pub fn say(outline: Outline, sentence: Sentence, subjects: [Subject], finding: F
     subject: names(outline, subjects),
     is_plural: subjects.size > 1 or subjects[0].is_plural(outline),
     side: side_word(outline, subjects[0], finding),
-    finding: if finding.description().is_empty() {
-      "an abnormality"
-    } else {
-      finding.description()
-    },
+    finding: description(finding),
   })
+}
+
+// The sentence supplies its own full stop.
+fn description(finding: Finding) -> Str {
+  typed = finding.description()
+  if typed.is_empty() { "an abnormality" } else { typed.strip_suffix(".") else typed }
 }
 
 // In "the left kidney and ureters", the side could be read as applying to both. So the names that

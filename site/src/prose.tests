@@ -29,6 +29,13 @@ test "two sides share a sentence only if their descriptions match" {
     == "The right renal cortex shows scarring. The left renal cortex shows an abnormality."
 }
 
+test "a description keeps its decimal point, and doesn't double the full stop" {
+  outline = worded_outline()
+  var case = Case("")
+  case.set(outline, liver, :both, :abnormal("a .5 cm cyst."))
+  expect text(outline, case) == "The liver shows a .5 cm cyst."
+}
+
 test "a part that remains alone says its own sentence" {
   outline = worded_outline()
   var case = Case("")
