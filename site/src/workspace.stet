@@ -1,6 +1,7 @@
 // The page's state: the saved templates, the part that's selected, and the report that they give.
 import storage
 import extra/undo
+import widgets/toasts
 import ./findings { Case, Mark, Sides }
 import ./invent
 import ./library { Library }
@@ -44,9 +45,20 @@ fn forget_history() {
 
 pub fn end_typing() { @typing_in = none }
 
+// Returns true if another tab had saved something that this one wasn't showing yet.
+fn catch_up() -> Bool {
+  shown = copy @library
+  @store.read_again()
+  @library != shown
+}
+
 // Makes a change that can be undone. `field` names the field that it was typed in, if it was.
 fn change(make_change: fn(edit Library), take field: Text? = none) {
-  @store.read_again()
+  // The change names parts by where they were on the screen, so it could now hit the wrong one.
+  if catch_up() {
+    return toasts.show("Another tab changed this first. Try again.", kind: :warning)
+  }
+
   var changed = copy @library
   make_change(edit changed)
   if changed == @library { return }
@@ -97,8 +109,8 @@ pub fn remove_template() {
 pub fn select(at: Size) { @selected_id = @outline.id(at) }
 
 pub fn mark(at: Size, sides: Sides, mark: Mark) {
-  change_template(it => it.change_case((case, outline) => case.mark(outline, at, sides, mark)))
   select(at)
+  change_template(it => it.change_case((case, outline) => case.mark(outline, at, sides, mark)))
 }
 
 pub fn describe(subject: Subject, description: Str) {
@@ -136,14 +148,20 @@ pub fn remove_part(at: Size) {
   change_outline(outline => outline.remove(at))
 }
 
-pub fn show_case(index: Size) { look(it => it.change_template(template => template.show_case(index))) }
+pub fn show_case(index: Size) {
+  look(it => it.change_template(template => template.show_case(index)))
+}
 
 pub fn add_case(case: Case) { change_template(it => it.add_case(case)) }
 
 pub fn try_case(case: Case) { change_template(it => it.replace_case(case)) }
 
-pub fn invent_case() { try_case(invent.case(@outline, Random.below(Int.max_value()))) }
+pub fn invent_case() {
+  try_case(invent.case(@outline, Random.below(Int.max_value())))
+}
 
-pub fn rename_case(name: Str) { change_template(it => it.change_case((case, _) => case.name = name)) }
+pub fn rename_case(name: Str) {
+  change_template(it => it.change_case((case, _) => case.name = name))
+}
 
 pub fn remove_case() { change_template(it => it.remove_case()) }

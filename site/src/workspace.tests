@@ -1,4 +1,4 @@
-import test_tabs { css, open_tab, role }
+import test_tabs { css, open_tab }
 import ./page { is_marked, sentences }
 
 with test_tabs
@@ -36,6 +36,18 @@ test "two tabs keep each other's changes, and neither can undo the other's" {
   }
 
   expect first.is_disabled("Undo") and second.is_enabled("Undo")
+}
+
+test "a change that was aimed at an out-of-date screen isn't made" {
+  tab = open_tab("/")
+  tab.type("Template", "Chest radiograph")
+  with_chest_open = tab.stored(:local, "library")
+  tab.type("Template", "CT abdomen and pelvis")
+  tab.store(:local, "library", with_chest_open, is_heard: false)
+
+  tab.click("Liver: not seen")
+  expect tab.is_visible("Another tab changed this first. Try again.")
+  expect tab.stored(:local, "library") == with_chest_open
 }
 
 test "a save that fails is reported, and the work stays on the page" {
