@@ -29,7 +29,14 @@ pub view OutlinePanel() {
 
   <section class="panel outline" aria-label="Outline">
     <header><h2>"Outline"</h2><Legend/></header>
-    <movable.Movable tree={@tree} label="Anatomy" class="anatomy" into_leaves on.keydown={press(event)} on.move={outline_tree.apply(value)}>
+    <movable.Movable
+      tree={@tree}
+      label="Anatomy"
+      class="anatomy"
+      into_leaves
+      on.keydown={press(event)}
+      on.move={outline_tree.apply(value)}
+    >
       view text(row) {
         if position_of(row.id) is some(at) { <PartName at={at}/> }
       }
@@ -38,7 +45,9 @@ pub view OutlinePanel() {
       }
     </movable.Movable>
     if workspace.outline.size() == 1 {
-      <p class="begin">"Add the first regions below, with commas between them. Then select one to add its parts."</p>
+      <p class="begin">
+        "Add the first regions below, with commas between them. Then select one to add its parts."
+      </p>
     }
     <OutlineTools/>
   </section>
@@ -51,9 +60,13 @@ view PartName(at: Size) {
   <span class="part-name">
     <span>{workspace.outline.part(at).title()}</span>
     if @lines.any(line => line.is_gap()) {
-      <span class="lacks" data-tip="No wording for this case"><Icon name={icons.triangle_alert}/></span>
+      <span class="lacks" data-tip="No wording for this case">
+        <Icon name={icons.triangle_alert}/>
+      </span>
     } else if not @lines.is_empty() {
-      <span class="said" data-tip="The report speaks of this part"><Icon name={icons.message_square_text}/></span>
+      <span class="said" data-tip="The report speaks of this part">
+        <Icon name={icons.message_square_text}/>
+      </span>
     }
   </span>
 }

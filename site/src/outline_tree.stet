@@ -1,7 +1,7 @@
 // The open outline as Stet's tree widget sees it. The widget knows a part by its id, as text.
-import widgets/toasts
 import extra/tree_view/movable { Move, Step }
 import extra/viewers/trees
+import widgets/toasts
 import ./outline { Outline, PartId }
 import ./workspace
 

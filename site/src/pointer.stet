@@ -6,7 +6,8 @@ import ./workspace
 var pointed: Statement? = none
 
 // A sentence can leave the report while it's being pointed at, and then it covers nothing.
-live subjects: List<Subject> = workspace.lines.first_where(line => line.statement == @pointed)?.statement.subjects else []
+live subjects: List<Subject> =
+  workspace.lines.first_where(line => line.statement == @pointed)?.statement.subjects else []
 
 pub fn point_at(take statement: Statement?) { @pointed = statement }
 

@@ -37,7 +37,10 @@ fn exception_examples(outline: Outline, at: Size, finding: Finding) -> List<Prev
   }
 
   // Two examples from the same region only need to credit it once.
-  if examples is [:says(text, lender), :says(_, same)] and lender == same { examples[0] = :says(text, none) }
+  if examples is [:says(text, lender), :says(_, same)] and lender == same {
+    examples[0] = :says(text, none)
+  }
+
   examples
 }
 
@@ -48,7 +51,8 @@ fn example(outline: Outline, at: Size, sides: Sides, finding: Finding) -> Previe
     return :says(prose.say(outline, found.sentence, [subject], finding), lender)
   }
 
-  is_gap = gaps.of(outline, at).any(gap => gap.mark == finding.mark() and (sides != :both or not gap.is_one_sided))
+  is_gap = gaps.of(outline, at)
+    .any(gap => gap.mark == finding.mark() and (sides != :both or not gap.is_one_sided))
   if is_gap { :gap(sides) } else { :unneeded }
 }
 
@@ -57,7 +61,9 @@ fn list_example(outline: Outline, region: Size) -> Preview {
   var listed = List<Subject>()
   for at in region + 1..outline.end(region) {
     subject = Subject { at, sides: :both }
-    if outline.parent(at) == region and wording.can_be_listed(outline, subject) { listed.push(subject) }
+    if outline.parent(at) == region and wording.can_be_listed(outline, subject) {
+      listed.push(subject)
+    }
   }
 
   if listed.size > 1 { listed.remove(0) }

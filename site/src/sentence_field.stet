@@ -48,7 +48,9 @@ pub view SentenceField(at: Size, slot: Slot) {
   <div class="sentence-field" data-slot={slot.name}>
     <label for="sentence-{slot.name}">{label(slot)}</label>
     if @text.is_blank() {
-      <button class="link" aria-label="Suggest: {label(slot)}" on.click={suggest()}>"Suggest"</button>
+      <button class="link" aria-label="Suggest: {label(slot)}" on.click={suggest()}>
+        "Suggest"
+      </button>
     }
     <textarea
       id="sentence-{slot.name}"
@@ -76,7 +78,9 @@ view Example(example: Preview, at: Size, slot: Slot) {
       <span>{text}</span>
       if lender is some(region) {
         " "
-        <button class="link" on.click={workspace.select(region)}>"from {workspace.outline.part(region).singular_name()}"</button>
+        <button class="link" on.click={workspace.select(region)}>
+          "from {workspace.outline.part(region).singular_name()}"
+        </button>
       }
     </p>
     :gap(:both) => <p class="missing">"No wording yet."</p>

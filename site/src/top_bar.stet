@@ -39,13 +39,20 @@ pub view TopBar() {
       >
         <Icon name={icons.redo_2}/>
       </button>
-      <button class="ghost icon" aria-label="How it works" data-tip="How it works" on.click={help.open()}>
+      <button
+        class="ghost icon"
+        aria-label="How it works"
+        data-tip="How it works"
+        on.click={help.open()}
+      >
         <Icon name={icons.circle_question_mark}/>
       </button>
     </div>
   </header>
   if workspace.has_save_failed {
-    <p class="alert danger" role="alert">"This browser couldn't save your changes. Download the template to keep them."</p>
+    <p class="alert danger" role="alert">
+      "This browser couldn't save your changes. Download the template to keep them."
+    </p>
   } else if workspace.is_unreadable {
     <p class="alert warning" role="alert">
       "The templates saved in this browser couldn't be read, so these are the samples."

@@ -10,7 +10,14 @@ pub view WordingPanel() {
   live all_gaps = gaps.all(workspace.outline)
 
   <section class="panel" aria-label="Wording">
-    <tabs.Tabs id="pane" class="pane-tabs" aria-label="Wording" items={Pane.all} selected={editing.pane} on.select={editing.show(value)}>
+    <tabs.Tabs
+      id="pane"
+      class="pane-tabs"
+      aria-label="Wording"
+      items={Pane.all}
+      selected={editing.pane}
+      on.select={editing.show(value)}
+    >
       view label(pane) {
         match pane {
           :wording => "Wording"
@@ -23,7 +30,10 @@ pub view WordingPanel() {
     </tabs.Tabs>
     <tabs.Panel id="pane" class="scrolls pane">
       match editing.pane {
-        :wording => <PartEditor key={workspace.outline.id(workspace.selected)} at={workspace.selected}/>
+        :wording => <PartEditor
+          key={workspace.outline.id(workspace.selected)}
+          at={workspace.selected}
+        />
         :gaps => <GapList gaps={@all_gaps}/>
       }
     </tabs.Panel>
