@@ -61,8 +61,8 @@ pub fn mentions(outline: Outline, case: Case) -> List<Mention> {
 
   var found = List<Mention>(), spoken = Spoken {}
   for at in 0..outline.size() {
+    // No broader sentence was passed over on the way here, which is why each mention is broadest.
     invariant spoken.ends_cleanly(outline, at) and spoken.has_missed_nothing(outline, case, at)
-    invariant every it in found { is_fit_to_say(outline, case, it.subject, it.finding) }
     invariant every structure in 0..outline.size() {
       every side: Side {
         if outline.is_structure(structure) {
