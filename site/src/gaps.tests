@@ -32,6 +32,13 @@ test "a region with a single structure speaks for it" {
   expect described(outline).is_empty()
 }
 
+test "a region with no sides can't speak for one side of the pair inside it" {
+  var outline = Outline(Part { name: "pelvis" })
+  outline.add(root, Part { name: "ovary", is_paired: true })
+  write(edit outline, root, :normal, `The {name} is normal.`)
+  expect described(outline)[0] == "ovary normal on one side"
+}
+
 type Written = (Position, Slot, Bool)
 
 // Any part may be paired here, and a sentence may or may not name its part.

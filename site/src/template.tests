@@ -28,3 +28,14 @@ test "a part that replaces another is unreviewed in every case" {
     expect case.shared_mark(template.outline, bladder, :both) == Mark.unreviewed
   }
 }
+
+test "a file can't slip in a finding for a part that's added later" {
+  outline = worded_outline()
+  file = Template("CT", outline, normal_but(outline, [])).to_file()
+  var template =
+    Template.from_file(file.replace(`"structure": 8`, `"structure": 9`)) else panic("unread")
+  expect template.case().shared_mark(template.outline, bladder, :both) == Mark.unreviewed
+
+  template.change_outline(it => it.add(abdomen, Part { name: "aorta" }))
+  expect template.case().shared_mark(template.outline, 9, :both) == Mark.unreviewed
+}
