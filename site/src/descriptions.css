@@ -16,5 +16,5 @@
   overflow-wrap: anywhere;
 }
 
-.description span { flex: 0 0 42% }
+.description span { flex: 0 0 10.25rem }
 .description input { flex: 1; min-width: 0 }
