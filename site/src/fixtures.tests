@@ -1,7 +1,8 @@
 // Small outlines and cases that several tests share.
 import ./findings { Case, Finding, Sides }
-import ./outline { Outline }
+import ./outline { Outline, root }
 import ./part { Part, Slot }
+import ./samples
 
 pub const abdomen = 0
 pub const liver = 1
@@ -43,6 +44,25 @@ pub fn worded_outline() -> Outline {
   write(edit outline, kidney, :normal, `The {name} {enhances|enhance} normally.`)
   for region in [abdomen, urinary_tract, kidney] {
     write(edit outline, region, :remaining, `The {parts} {is|are} normal.`)
+  }
+
+  outline
+}
+
+pub const medial = 1
+pub const medial_body = 3
+pub const medial_posterior = 4
+pub const lateral_anterior = 6
+
+// A blank template with two menisci, whose parts have the same names.
+pub fn knee(is_paired: Bool = false) -> Outline {
+  var outline = copy samples.blank().outline
+  for name in ["medial meniscus", "lateral meniscus"] {
+    meniscus = outline.add(root, Part { name, is_paired })
+    write(edit outline, meniscus, :remaining, `The {parts} {is|are} intact.`)
+    for inner in ["anterior horn", "body", "posterior horn"] {
+      outline.add(meniscus, Part { name: inner })
+    }
   }
 
   outline

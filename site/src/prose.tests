@@ -1,7 +1,7 @@
 import ./findings { Side }
 import ./fixtures {
-  Marking, Position, abdomen, bare_outline, bladder, cortex, kidney, liver, marked, normal_but,
-  pelvis, spleen, ureter, worded_outline, write,
+  Marking, Position, abdomen, bare_outline, bladder, cortex, kidney, knee, lateral_anterior, liver,
+  marked, medial_posterior, normal_but, pelvis, spleen, ureter, worded_outline, write,
 }
 import ./part { Part, Slot }
 
@@ -71,6 +71,18 @@ test "a finding with no wording leaves a note" {
   case.mark(outline, bladder, :both, :unseen)
   expect text(outline, case)
     == "[No wording: left ureter abnormal, a stone] [No wording: bladder not seen]"
+}
+
+const tear = Finding.abnormal("a tear")
+
+test "parts that share a name are told apart by their regions" {
+  outline = knee()
+  case = normal_but(outline, [(medial_posterior, :both, tear), (lateral_anterior, :both, tear)])
+  expect text(outline, case) == """
+    The posterior horn of the medial meniscus shows a tear. The anterior horn and body of the medial meniscus are intact.
+
+    The anterior horn of the lateral meniscus shows a tear. The body and posterior horn of the lateral meniscus are intact.
+    """
 }
 
 // Each of these ends with what it says was found, so that the test below can read the prose back.
