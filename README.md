@@ -34,6 +34,23 @@ has only been tried in Chromium. The sample wording is an illustration, and not 
 | `{parts}` | A region's remaining normal parts, as in "bladder, ureters and left kidney" |
 | `{finding}` | The case's description, or else "an abnormality" |
 
+### Parts that share a name
+
+A name is shared if another part anywhere in the outline has it, ignoring capitals and spacing. A
+part with sides also has its "both together" name and its name with a side, so a paired "lobe"
+shares "lobes" or "left lobe" with a part that's called that.
+
+- A shared name is followed by "of the" and its region, and by that one's region if its name is
+  shared too: "annulus of the disc of the L4-5 level". The verb agrees with the part.
+- A list with any shared name adds its region once, at the end.
+- The side goes on the outermost added region that has sides, and otherwise stays on the part:
+  "body of the left medial meniscus". For both sides, each name that has sides is plural. In a list
+  that mixes sides, they stay on the parts: "anterior horns and right body of the medial menisci".
+- Nothing is added if the sentence's own words name every region that would be, by either of its
+  names. The words that `{one|many}` gives are her own, and a case's description isn't.
+
+### Other choices
+
 The brief leaves these open, so they're this page's choices:
 
 - A sentence speaks for one side only if a placeholder says which, and it has no word such as
@@ -83,7 +100,7 @@ It's all in site/src.
 | | Files |
 |-|-|
 | What's saved | part, outline, findings, template, library, samples |
-| From a case to prose | wording finds a sentence, coverage chooses the parts, report groups them, and prose writes them out with sentence, subject and grammar |
+| From a case to prose | wording finds a sentence, coverage chooses the parts, report groups them, and prose writes them out with sentence, naming, subject and grammar |
 | Advice | gaps, withdrawn, preview, invent |
 | The page's state | workspace, editing, pointer, outline_tree |
 | The views | app, and the files that it draws |

@@ -63,6 +63,20 @@ pub fn as_sentence(text: Str) -> Text {
   if [".", "!", "?"].any(stop => tidy.ends_with(stop)) { tidy } else { "{tidy}." }
 }
 
+// Returns what's compared to tell whether two texts read alike, whatever their capitals and their
+// spacing. It has a space on each side of every word and every punctuation mark.
+pub fn key(text: Str) -> Text {
+  var spaced = ""
+  for letter in unicode.name_key(text).chars {
+    if unicode.is_word_char(letter) { spaced.push_char(letter) } else { spaced.add(" {letter} ") }
+  }
+
+  " {unicode.words(spaced).join(" ")} "
+}
+
+// Whether the name is in the text as whole words.
+pub fn has_name(text: Str, name: Str) -> Bool { key(text).contains(key(name)) }
+
 test "anatomical plurals" {
   names = "kidney,ovary,hilum,renal pelvis,renal cortex,main bronchus,maxillary sinus,axilla,lens"
   expect names.split(',').list().map(name => plural_of(name)).join(",")
@@ -77,3 +91,14 @@ expect ["ribs", "lungs and pleura", "heads of the pancreas"].all(name => looks_p
 expect not ["pancreas", "uterus", "pelvis", "circle of Willis"].any(name => looks_plural(name))
 expect ["Liver", "IVC", "L5", "É"].map(name => mid_sentence(name)) == ["liver", "IVC", "L5", "É"]
 expect as_sentence("a .5 cm cyst") == "A .5 cm cyst."
+expect key(" Épiploic\u{a0} FAT ") == key("épiploic fat") and key("L4-5") != key("L3-4")
+
+test has_name {
+  "In the Medial  Meniscus.", "medial meniscus" => true
+  "The ovaries' size", "ovaries"                => true
+  "The forearms", "arms"                        => false
+  "The armsling", "arms"                        => false
+  "At T12", "T1"                                => false
+  "At the L3-4 level", "L4-5 level"             => false
+  "Not medial. Meniscus", "medial meniscus"     => false
+}

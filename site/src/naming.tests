@@ -1,10 +1,8 @@
 // Reads reports back as a stranger would, in drawn outlines whose names often coincide.
-import ./findings { Sides }
 import ./fixtures { Marking, Position, marked, write }
-import ./outline { Outline, root }
+import ./outline { root }
 import ./part { Part }
 import ./prose
-import ./subject { Subject }
 
 // Besides being the same, one name can be another's plural, or another's with its side.
 table Word  | typed: Str {

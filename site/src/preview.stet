@@ -1,6 +1,7 @@
 // Works out what the editor shows beneath each of a part's sentences.
 import ./findings { Finding, Sides }
 import ./gaps
+import ./naming { Names }
 import ./outline { Outline }
 import ./part { Slot }
 import ./prose
@@ -48,7 +49,7 @@ fn example(outline: Outline, at: Size, sides: Sides, finding: Finding) -> Previe
   subject = Subject { at, sides }
   if wording.find(outline, subject, finding.mark()) is some(found) {
     lender = if found.at == at { none } else { some(found.at) }
-    return :says(prose.say(outline, found.sentence, [subject], finding), lender)
+    return :says(prose.say(Names(outline), found.sentence, [subject], finding), lender)
   }
 
   is_gap = gaps.of(outline, at)
@@ -68,5 +69,5 @@ fn list_example(outline: Outline, region: Size) -> Preview {
 
   if listed.size > 1 { listed.remove(0) }
   found = wording.list(outline, listed.first() else return :unneeded) else return :unneeded
-  :says(prose.say(outline, found.sentence, listed, :normal), none)
+  :says(prose.say(Names(outline), found.sentence, listed, :normal), none)
 }

@@ -1,6 +1,6 @@
 // Turns a report's statements into sentences and paragraphs.
 import ./findings { Case, Finding }
-import ./grammar
+import ./naming { Names }
 import ./outline { Outline, root }
 import ./part { Slot }
 import ./report { Statement }
@@ -27,11 +27,12 @@ pub fn Line.source(self) -> (Size, Slot) {
 pub data Paragraph { section: Size, lines: List<Line> }
 
 pub fn paragraphs(outline: Outline, case: Case) -> List<Paragraph> {
+  names = Names(outline)
   var written = List<Paragraph>()
   for statement in report.statements(outline, case) {
     section = section_of(outline, statement.region else statement.subjects[0].at)
     if written.last()?.section != section { written.push(Paragraph { section, lines: [] }) }
-    written[written.size - 1].lines.push(line(outline, statement))
+    written[written.size - 1].lines.push(line(names, statement))
   }
 
   written
@@ -46,26 +47,27 @@ fn section_of(outline: Outline, at: Size) -> Size {
 }
 
 // A list of one would be no shorter than the part's own sentence, so that's preferred.
-fn line(outline: Outline, statement: Statement) -> Line {
+fn line(names: Names, statement: Statement) -> Line {
   Statement { subjects, finding, .. } = statement
   found = match subjects {
-    [only] => wording.find(outline, only, finding.mark())
-    else => wording.list(outline, subjects[0])
+    [only] => wording.find(names.outline, only, finding.mark())
+    else => wording.list(names.outline, subjects[0])
   }
 
   text = match found {
-    some(it) => say(outline, it.sentence, subjects, finding)
-    none => gap_note(outline, subjects, finding)
+    some(it) => say(names, it.sentence, subjects, finding)
+    none => gap_note(names, subjects, finding)
   }
 
   Line { statement, wording: found, text }
 }
 
-pub fn say(outline: Outline, sentence: Sentence, subjects: [Subject], finding: Finding) -> Text {
+pub fn say(names: Names, sentence: Sentence, subjects: [Subject], finding: Finding) -> Text {
+  is_plural = subjects.size > 1 or subjects[0].is_plural(names.outline)
   sentence.fill(Filling {
-    subject: names(outline, subjects),
-    is_plural: subjects.size > 1 or subjects[0].is_plural(outline),
-    side: side_word(outline, subjects[0], finding),
+    subject: names.in_sentence(subjects, name => sentence.says(name, is_plural)),
+    is_plural,
+    side: side_word(names.outline, subjects[0], finding),
     finding: description(finding),
   })
 }
@@ -74,12 +76,6 @@ pub fn say(outline: Outline, sentence: Sentence, subjects: [Subject], finding: F
 fn description(finding: Finding) -> Str {
   typed = finding.description()
   if typed.is_empty() { "an abnormality" } else { typed.strip_suffix(".") else typed }
-}
-
-// In "the left kidney and ureters", the side could be read as applying to both. So the names that
-// have a side come last.
-fn names(outline: Outline, subjects: [Subject]) -> Text {
-  grammar.listed(subjects.sorted_by(it => it.sides != :both).map(it => it.name(outline)))
 }
 
 // "No bilateral effusion" would leave room for one on a single side, so only an abnormality is
@@ -91,7 +87,7 @@ fn side_word(outline: Outline, subject: Subject, finding: Finding) -> Text {
 }
 
 // The note stands in the report and is copied with it, so a finding never silently drops out.
-fn gap_note(outline: Outline, subjects: [Subject], finding: Finding) -> Text {
+fn gap_note(names: Names, subjects: [Subject], finding: Finding) -> Text {
   detail = if finding.description().is_empty() { "" } else { ", {finding.description()}" }
-  "[No wording: {names(outline, subjects)} {finding.mark().label}{detail}]"
+  "[No wording: {names.of(subjects)} {finding.mark().label}{detail}]"
 }

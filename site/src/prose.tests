@@ -1,9 +1,11 @@
 import ./findings { Side }
 import ./fixtures {
   Marking, Position, abdomen, bare_outline, bladder, cortex, kidney, knee, lateral_anterior, liver,
-  marked, medial_posterior, normal_but, pelvis, spleen, ureter, worded_outline, write,
+  marked, medial, medial_body, medial_posterior, normal_but, pelvis, spleen, ureter, worded_outline,
+  write,
 }
 import ./part { Part, Slot }
+import ./samples
 
 fn text(outline: Outline, case: Case) -> Text { plain_text(paragraphs(outline, case)) }
 
@@ -83,6 +85,113 @@ test "parts that share a name are told apart by their regions" {
 
     The anterior horn of the lateral meniscus shows a tear. The body and posterior horn of the lateral meniscus are intact.
     """
+}
+
+test "a region isn't added to a sentence that names it already" {
+  var outline = knee()
+  case = normal_but(outline, [(medial_posterior, :both, tear), (lateral_anterior, :both, tear)])
+  write(edit outline, medial, :remaining, `The {parts} of the medial meniscus {is|are} intact.`)
+  expect text(outline, case) == text(knee(), case)
+}
+
+test "her words name a region by either of its names, but a description doesn't" {
+  var outline = knee(is_paired: true), case = Case("")
+  write(edit outline, medial, :unseen, `The {name} of the Medial {Meniscus|Menisci} {is|are} gone.`)
+  case.mark(outline, medial_body, :both, :unseen)
+  expect text(outline, case) == "The bodies of the Medial Menisci are gone."
+  case.set(outline, medial_body, :right, :abnormal("a medial meniscus cyst"))
+  expect text(outline, case)
+    == "The body of the right medial meniscus shows a medial meniscus cyst. The left body of the Medial Meniscus is gone."
+}
+
+test "the side goes on the region" {
+  outline = knee(is_paired: true)
+  expect text(outline, normal_but(outline, [(medial_posterior, :left, tear)])) == """
+    The posterior horn of the left medial meniscus shows a tear. The anterior horn and body of the left medial meniscus are intact.
+
+    The lateral menisci and right medial meniscus are normal.
+    """
+}
+
+test "a region is plural for both sides, and in a list that mixes them" {
+  outline = knee(is_paired: true)
+  case = normal_but(outline, [(medial_posterior, :both, tear), (medial_body, :left, :unseen)])
+  expect text(outline, case) == """
+    The body of the left medial meniscus is not seen. The posterior horns of the medial menisci show a tear. The anterior horns and right body of the medial menisci are intact.
+
+    The lateral menisci are normal.
+    """
+}
+
+const upper_level = 1
+const upper_annulus = 3
+const lower_foramen = 10
+
+fn spine(is_paired: Bool = false) -> Outline {
+  var outline = copy samples.blank().outline
+  for name in ["L4-5 level", "L5-S1 level"] {
+    level = outline.add(root, Part { name, is_paired })
+    disc = outline.add(level, Part { name: "disc" })
+    outline.add(disc, Part { name: "annulus" })
+    outline.add(disc, Part { name: "nucleus" })
+    outline.add(level, Part { name: "foramen", is_paired: true })
+  }
+
+  outline
+}
+
+test "regions follow until one has a name of its own, and the side stays if none has sides" {
+  outline = spine()
+  var case = Case("")
+  case.set(outline, upper_annulus, :both, :abnormal("a fissure"))
+  case.set(outline, lower_foramen, :left, :abnormal("narrowing"))
+  expect text(outline, case) == """
+    The annulus of the disc of the L4-5 level shows a fissure.
+
+    The left foramen of the L5-S1 level shows narrowing.
+    """
+}
+
+test "of several regions with sides, the outermost takes the side and all are plural for both" {
+  outline = spine(is_paired: true)
+  var case = Case("")
+  case.mark(outline, upper_annulus, :left, :normal)
+  expect text(outline, case) == "[No wording: annulus of the disc of the left L4-5 level normal]"
+  case.mark(outline, upper_annulus, :both, :unseen)
+  expect text(outline, case) == "The annuli of the discs of the L4-5 levels are not seen."
+}
+
+test "all the regions are added unless her words name them all" {
+  var outline = spine(), case = Case("")
+  case.mark(outline, upper_annulus, :both, :unseen)
+  write(edit outline, upper_level, :unseen, `No {name} at the L4-5 level.`)
+  expect text(outline, case) == "No annulus of the disc of the L4-5 level at the L4-5 level."
+  write(edit outline, upper_level, :unseen, `No {name} in the disc at the L4-5 level.`)
+  expect text(outline, case) == "No annulus in the disc at the L4-5 level."
+}
+
+test "a name with its side is shared only where another part has those words" {
+  var outline = copy samples.blank().outline, case = Case("")
+  for (region, inner, is_paired) in [("thyroid", "lobe", true), ("liver", "Left lobe", false)] {
+    at = outline.add(root, Part { name: region })
+    outline.add(at, Part { name: inner, is_paired })
+    outline.add(at, Part { name: "{region} capsule" })
+    case.mark(outline, at + 1, :both, :unseen)
+  }
+
+  case.set(outline, 2, :right, :abnormal("a cyst"))
+  expect text(outline, case) == """
+    The right lobe shows a cyst. The left lobe of the thyroid is not seen.
+
+    The Left lobe of the liver is not seen.
+    """
+}
+
+test "the top part has no region to add" {
+  var outline = knee(), case = Case("")
+  outline.set_part(root, Part { ..outline.part(root), name: "body" })
+  case.mark(outline, root, :both, :unseen)
+  expect text(outline, case) == "The body is not seen."
 }
 
 // Each of these ends with what it says was found, so that the test below can read the prose back.

@@ -60,6 +60,13 @@ fn words_of(text: Str) -> List<Text> {
   spaced.words().list().map(word => Text(word))
 }
 
+// Whether the name is among her own words, as they read for a singular or a plural subject.
+pub fn Sentence.says(self, name: Str, is_plural: Bool) -> Bool {
+  // A brace stands in for each placeholder, so that a name isn't found across one.
+  own_words = @fill(Filling { subject: `{`, is_plural, side: `{`, finding: `{` })
+  grammar.has_name(own_words, name)
+}
+
 // What the placeholders stand for. `subject` fills both {name} and {parts}.
 pub data Filling { subject: Text, is_plural: Bool, side: Text = "", finding: Text = "" }
 

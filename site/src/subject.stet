@@ -15,7 +15,8 @@ pub fn Subject.includes(self, outline: Outline, other: Subject) -> Bool {
 
 pub fn Subject.is_pair(self, outline: Outline) -> Bool { @sides == :both and outline.is_sided(@at) }
 
-// Returns a name such as "spleen", "kidneys" or "left kidney".
+// Returns a short name such as "spleen", "kidneys" or "left kidney". Another part may have it too,
+// so anything that's read away from the outline takes its names from naming.stet.
 pub fn Subject.name(self, outline: Outline) -> Text {
   part = outline.part(@at)
   if @sides != :both { return "{@sides.name} {part.singular_name()}" }
@@ -32,4 +33,11 @@ pub fn halves(outline: Outline, at: Size) -> List<Subject> {
   if not outline.is_sided(at) { return [Subject { at, sides: :both }] }
 
   [Subject { at, sides: :right }, Subject { at, sides: :left }]
+}
+
+// Returns each subject that a part can be: all of it, and each side if it has them.
+pub fn on_any_sides(outline: Outline, at: Size) -> List<Subject> {
+  if not outline.is_sided(at) { return [Subject { at, sides: :both }] }
+
+  Sides.all.map(sides => Subject { at, sides })
 }

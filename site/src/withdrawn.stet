@@ -1,6 +1,7 @@
 // Explains which regions' normal sentences a case has withdrawn, and what's to blame.
 import ./findings { Case, Mark }
 import ./grammar
+import ./naming { Names }
 import ./outline { Outline }
 import ./prose
 import ./subject { Subject, halves }
@@ -12,6 +13,7 @@ const max_reasons = 2
 
 // A region that hasn't been looked at yet had no sentence to lose, so it's left out.
 pub fn all(outline: Outline, case: Case) -> List<Withdrawal> {
+  names = Names(outline)
   var withdrawals = List<Withdrawal>()
   for at in 0..outline.size() {
     if outline.is_structure(at) { continue }
@@ -19,7 +21,7 @@ pub fn all(outline: Outline, case: Case) -> List<Withdrawal> {
 
     whole = Subject { at, sides: :both }
     found = wording.own(outline, whole, :normal) else continue
-    sentence = prose.say(outline, found.sentence, [whole], :normal)
+    sentence = prose.say(names, found.sentence, [whole], :normal)
     withdrawals.push(Withdrawal { at, sentence, reason: reason(outline, case, at) })
   }
 
