@@ -48,6 +48,8 @@ shares "lobes" or "left lobe" with a part that's called that.
   that mixes sides, they stay on the parts: "anterior horns and right body of the medial menisci".
 - Nothing is added if the sentence's own words name every region that would be, by either of its
   names. The words that `{one|many}` gives are her own, and a case's description isn't.
+- Notes in brackets, previews, description fields, withdrawn sentences and the Gaps tab name parts
+  in the same way. The outline's rows, and the controls below them, keep the short names.
 
 ### Other choices
 

@@ -36,7 +36,7 @@ table opposite(sides: Sides) -> Sides {
 
 view Description(subject: Subject) {
   live outline = workspace.outline
-  live name = grammar.capitalized(subject.name(@outline))
+  live name = grammar.capitalized(workspace.names.of([subject]))
   live text = workspace.case.shared_description(@outline, subject.at, subject.sides)
   live other = Subject { at: subject.at, sides: opposite(subject.sides) }
   live can_mirror = not @text.is_blank()
@@ -57,8 +57,8 @@ view Description(subject: Subject) {
     if @can_mirror {
       <button
         class="ghost icon small"
-        aria-label="Use for the {@other.name(@outline)} too"
-        data-tip="Use for the {@other.name(@outline)} too"
+        aria-label="Use for the {workspace.names.of([@other])} too"
+        data-tip="Use for the {workspace.names.of([@other])} too"
         on.click={workspace.describe(@other, @text)}
       >
         <Icon name={icons.arrow_left_right}/>

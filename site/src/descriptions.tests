@@ -1,5 +1,6 @@
 import test_tabs { css, open_tab }
-import ./page { sentences }
+import ./fixtures { knee, lateral_anterior, medial_posterior, normal_but }
+import ./page { open_with, sentences }
 
 with test_tabs
 
@@ -35,4 +36,28 @@ test "a burst of typing is undone as one step" {
   for text in ["a 6", "a 6 mm", "a 6 mm stone"] { tab.type("Right ureter", text) }
   tab.click("Undo")
   expect tab.value("Right ureter") == "a 5 mm stone" and tab.is_disabled("Undo")
+}
+
+test "the fields tell shared names apart, while the outline's rows stay short" {
+  outline = knee()
+  tab = open_with(outline, normal_but(outline, [
+    (medial_posterior, :both, :abnormal("")),
+    (lateral_anterior, :both, :abnormal("")),
+  ]))
+  tab.type("Posterior horn of the medial meniscus", "a tear")
+  tab.type("Anterior horn of the lateral meniscus", "a tear")
+  expect tab.texts(css(".paper p")) == [
+    "The posterior horn of the medial meniscus shows a tear. The anterior horn and body of the medial meniscus are intact.",
+    "The anterior horn of the lateral meniscus shows a tear. The body and posterior horn of the lateral meniscus are intact.",
+  ]
+  expect tab.texts(css(".part-name"))[2..5] == ["Anterior horn", "Body", "Posterior horn"]
+  expect tab.texts(css(".badge")) == ["0"]
+}
+
+test "a description is copied to the other side of a part with a shared name" {
+  outline = knee(is_paired: true)
+  tab = open_with(outline, normal_but(outline, [(medial_posterior, :both, :abnormal(""))]))
+  tab.type("Posterior horn of the left medial meniscus", "a tear")
+  tab.click("Use for the posterior horn of the right medial meniscus too")
+  expect sentences(tab)[0] == "The posterior horns of the medial menisci show a tear."
 }

@@ -2,6 +2,7 @@
 import icons { Icon }
 import ./editing
 import ./gaps { Gap }
+import ./grammar
 import ./workspace
 
 pub view GapList(gaps: [Gap]) {
@@ -22,7 +23,7 @@ pub view GapList(gaps: [Gap]) {
 }
 
 view GapRow(gap: Gap) {
-  live title = workspace.outline.part(gap.at).title()
+  live title = grammar.capitalized(workspace.names.of_part(gap.at))
 
   <li>
     <div class="gap-name" data-mark={gap.mark.name}>

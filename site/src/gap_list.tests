@@ -1,9 +1,10 @@
-import test_tabs { BrowserTab, css, open_tab }
-import ./page { select, sentences }
+import test_tabs { css, open_tab }
+import ./findings { Case }
+import ./fixtures { knee, write }
+import ./outline { root }
+import ./page { open_gaps, open_with, select, sentences }
 
 with test_tabs
-
-fn open_gaps(tab: BrowserTab) { tab.click(css(".pane-tabs [role=tab]:has(.badge)")) }
 
 test "a gap can be tried, and then closed" {
   tab = open_tab("/")
@@ -42,4 +43,19 @@ test "a note in the report leads to the field that's missing" {
   select(tab, "Liver")
   tab.click("[No wording: peritoneum not seen]")
   expect tab.value("Name") == "peritoneum" and tab.is_focused("When not seen")
+}
+
+test "gaps of parts that share a name are told apart, and each gets a case of its own" {
+  var outline = knee(is_paired: true)
+  write(edit outline, root, :unseen, "")
+  tab = open_with(outline, Case("First"))
+  open_gaps(tab)
+  expect tab.texts(css(".gap-name strong"))[2..4]
+    == ["Posterior horn of the medial meniscus", "Anterior horn of the lateral meniscus"]
+
+  tab.click("Try: Body of the medial meniscus not seen")
+  tab.click("Try: Body of the lateral meniscus not seen")
+  expect sentences(tab)[0] == "[No wording: bodies of the lateral menisci not seen]"
+  expect tab.texts(css(".case-tabs [role=tab]"))
+    == ["First", "Body of the medial meniscus not seen", "Body of the lateral meniscus not seen"]
 }

@@ -1,5 +1,7 @@
 // Finds every combination that has no wording, without waiting for a case to run into it.
 import ./findings { Case, Mark, Sides }
+import ./grammar
+import ./naming { Names }
 import ./outline { Outline, root }
 import ./part { Slot }
 import ./subject { Subject }
@@ -58,7 +60,7 @@ pub fn Gap.slot(self) -> Slot { wording.slot_for(@mark, @is_one_sided) }
 // Returns a case that runs into the gap. The rest of it has to differ from the structure, or a
 // broader sentence would take over.
 pub fn Gap.example(self, outline: Outline) -> Case {
-  var case = Case("{outline.part(@at).title()} {@condition()}")
+  var case = Case("{grammar.capitalized(Names(outline).of_part(@at))} {@condition()}")
   if @mark != :normal { case.mark(outline, root, :both, :normal) }
   case.mark(outline, @at, if @is_one_sided { :right } else { :both }, @mark)
   case

@@ -26,6 +26,13 @@ pub fn Names.new(outline: Outline) -> Names {
 // Names one subject, or a list of them from the same region.
 pub fn Names.of(self, subjects: [Subject]) -> Text { @in_sentence(subjects, _ => false) }
 
+// Names a part without regard to its sides, as in "body of the medial meniscus".
+pub fn Names.of_part(self, at: Size) -> Text {
+  parts = @outline.lineage(at).map(outer => Text(@outline.part(outer).singular_name()))
+  last = parts.find_where(name => not @shared.has(grammar.key(name))) else (parts.size - 1)
+  parts[..=last].join(" of the ")
+}
+
 // `says` tells whether the sentence's own words include a name.
 pub fn Names.in_sentence(self, subjects: [Subject], says: fn(Str) -> Bool) -> Text {
   sides = if subjects.all(it => it.sides == subjects[0].sides) { subjects[0].sides } else { :both }

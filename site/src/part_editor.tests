@@ -1,5 +1,8 @@
 import test_tabs { BrowserTab, css, open_tab }
-import ./page { is_marked, select, sentences }
+import ./findings { Case }
+import ./fixtures { knee, medial_body, write }
+import ./part { Part }
+import ./page { is_marked, open_with, select, sentences }
 
 with test_tabs
 
@@ -68,4 +71,17 @@ test "a suggested sentence can be kept out of its region's list" {
   tab.click("Keep its normal sentence out of the region's list")
   expect sentences(tab)[2..4]
     == ["The pancreas is normal.", "The liver, spleen and adrenal glands are normal."]
+}
+
+test "the previews tell shared names apart" {
+  var outline = knee()
+  write(edit outline, medial_body, :unseen, `The {name} {is|are} obscured.`)
+  outline.add(medial_body, Part { name: "free edge" })
+  tab = open_with(outline, Case("First"))
+  select(tab, "Free edge")
+  tab.click(css("#preview-unseen button", text: "from body of the medial meniscus"))
+  expect previews(tab, "unseen") == ["The body of the medial meniscus is obscured."]
+  select(tab, "Medial meniscus")
+  expect previews(tab, "remaining")
+    == ["The body and posterior horn of the medial meniscus are intact."]
 }

@@ -79,7 +79,7 @@ view Example(example: Preview, at: Size, slot: Slot) {
       if lender is some(region) {
         " "
         <button class="link" on.click={workspace.select(region)}>
-          "from {workspace.outline.part(region).singular_name()}"
+          "from {workspace.names.of_part(region)}"
         </button>
       }
     </p>

@@ -22,14 +22,14 @@ pub fn all(outline: Outline, case: Case) -> List<Withdrawal> {
     whole = Subject { at, sides: :both }
     found = wording.own(outline, whole, :normal) else continue
     sentence = prose.say(names, found.sentence, [whole], :normal)
-    withdrawals.push(Withdrawal { at, sentence, reason: reason(outline, case, at) })
+    withdrawals.push(Withdrawal { at, sentence, reason: reason(names, case, at) })
   }
 
   withdrawals
 }
 
-fn reason(outline: Outline, case: Case, region: Size) -> Text {
-  var reasons = outline.structures(region).flat_map(at => exceptions(outline, case, at))
+fn reason(names: Names, case: Case, region: Size) -> Text {
+  var reasons = names.outline.structures(region).flat_map(at => exceptions(names, case, at))
   if reasons.size > max_reasons + 1 {
     others = reasons.split_off(max_reasons)
     reasons.push("{others.size} more")
@@ -39,7 +39,8 @@ fn reason(outline: Outline, case: Case, region: Size) -> Text {
 }
 
 // Returns phrases such as "left ovary not seen".
-fn exceptions(outline: Outline, case: Case, at: Size) -> List<Text> {
+fn exceptions(names: Names, case: Case, at: Size) -> List<Text> {
+  outline = names.outline
   is_even = case.finding(outline, at, :right) == case.finding(outline, at, :left)
   subjects: List<Subject> = if is_even {
     [Subject { at, sides: :both }]
@@ -49,6 +50,6 @@ fn exceptions(outline: Outline, case: Case, at: Size) -> List<Text> {
 
   subjects.filter_map(subject => {
     mark = try case.shared_mark(outline, at, subject.sides)
-    if mark == :normal { none } else { "{subject.name(outline)} {mark.label}" }
+    if mark == :normal { none } else { "{names.of([subject])} {mark.label}" }
   })
 }

@@ -1,4 +1,8 @@
-import ./fixtures { cortex, normal_but, spleen, ureter, urinary_tract, worded_outline }
+import ./fixtures {
+  cortex, knee, medial, medial_body, normal_but, spleen, ureter, urinary_tract, worded_outline,
+  write,
+}
+import ./part { Part }
 
 fn explained(outline: Outline, case: Case) -> List<Text> {
   all(outline, case).map(it => "{it.sentence} {it.reason}")
@@ -28,4 +32,15 @@ test "a long reason is cut short" {
   outline = worded_outline()
   expect explained(outline, normal_but(outline, [(urinary_tract, :both, :unreviewed)]))
     == ["Normal study. Renal cortices unreviewed, renal pelves unreviewed and 2 more"]
+}
+
+test "a withdrawn sentence and its reason tell shared names apart" {
+  var outline = knee(is_paired: true)
+  write(edit outline, medial_body, :normal, `The {name} {is|are} intact.`)
+  edge = outline.add(medial_body, Part { name: "free edge" })
+  case = normal_but(outline, [(edge, :both, :unseen), (medial + 1, :left, :unseen)])
+  expect explained(outline, case) == [
+    "Normal examination. Anterior horn of the left medial meniscus not seen and free edges not seen",
+    "The bodies of the medial menisci are intact. Free edges not seen",
+  ]
 }

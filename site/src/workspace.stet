@@ -5,6 +5,7 @@ import widgets/toasts
 import ./findings { Case, Mark, Sides }
 import ./invent
 import ./library { Library }
+import ./naming { Names }
 import ./outline { Outline, PartId, root }
 import ./part { Part, Slot }
 import ./prose
@@ -28,6 +29,7 @@ var typing_in: Text? = none
 pub live library = @store.value
 pub live template = @library.template()
 pub live outline = @template.outline
+pub live names = Names(@outline)
 pub live case = @template.case()
 pub live selected: Size = @outline.find(@selected_id) else root
 pub live paragraphs = prose.paragraphs(@outline, @case)
