@@ -50,6 +50,9 @@ shares "lobes" or "left lobe" with a part that's called that.
   names. The words that `{one|many}` gives are her own, and a case's description isn't.
 - Notes in brackets, previews, description fields, withdrawn sentences and the Gaps tab name parts
   in the same way. The outline's rows, and the controls below them, keep the short names.
+- Two parts with one name directly in the same region can't be told apart, and nor can what's inside
+  them. The Gaps tab points them out, and counts each such name once. It does the same if a name
+  such as "body of the pancreas" is just what the page would call another part.
 
 ### Other choices
 
@@ -103,7 +106,7 @@ It's all in site/src.
 |-|-|
 | What's saved | part, outline, findings, template, library, samples |
 | From a case to prose | wording finds a sentence, coverage chooses the parts, report groups them, and prose writes them out with sentence, naming, subject and grammar |
-| Advice | gaps, withdrawn, preview, invent |
+| Advice | gaps, twins, withdrawn, preview, invent |
 | The page's state | workspace, editing, pointer, outline_tree |
 | The views | app, and the files that it draws |
 

@@ -13,6 +13,11 @@ pub fn open_part(at: Size) {
   @pane = :wording
 }
 
+pub fn open_name(at: Size) {
+  open_part(at)
+  Window.focus("part-name")
+}
+
 pub fn open_sentence(at: Size, slot: Slot) {
   open_part(at)
   Window.focus("sentence-{slot.name}")

@@ -20,6 +20,8 @@
   border-top: 1px solid var(--border);
 }
 
+.twins { border-bottom: 1px solid var(--border) }
+
 .gap-name {
   flex: 1;
   min-width: 0;

@@ -1,11 +1,21 @@
-// The combinations that have no wording, each with a way to see it and a way to mend it.
+// The parts that can't be told apart and the combinations that have no wording, each with a way to
+// mend it.
 import icons { Icon }
 import ./editing
 import ./gaps { Gap }
 import ./grammar
+import ./twins { Twins }
 import ./workspace
 
-pub view GapList(gaps: [Gap]) {
+pub view GapList(gaps: [Gap], twins: [Twins]) {
+  if not twins.is_empty() {
+    <p class="about">"A reader couldn't tell these apart. Rename or remove one."</p>
+    <ul class="gaps twins">
+      for index, alike in twins key index { <TwinsRow twins={alike}/> }
+    </ul>
+    if gaps.is_empty() { return }
+  }
+
   if gaps.is_empty() {
     <div class="no-gaps">
       <Icon name={icons.circle_check_big}/>
@@ -20,6 +30,19 @@ pub view GapList(gaps: [Gap]) {
   <ul class="gaps">
     for gap in gaps key (gap.at, gap.mark) { <GapRow gap={gap}/> }
   </ul>
+}
+
+view TwinsRow(twins: Twins) {
+  <li>
+    <div class="gap-name">{twins.explanation(workspace.names)}</div>
+    <button
+      class="small"
+      aria-label="Rename: {twins.explanation(workspace.names)}"
+      on.click={editing.open_name(twins.parts[twins.parts.size - 1])}
+    >
+      "Rename"
+    </button>
+  </li>
 }
 
 view GapRow(gap: Gap) {

@@ -2,7 +2,7 @@ import test_tabs { css, open_tab }
 import ./findings { Case }
 import ./fixtures { knee, write }
 import ./outline { root }
-import ./page { open_gaps, open_with, select, sentences }
+import ./page { open_blank, open_gaps, open_with, select, sentences }
 
 with test_tabs
 
@@ -58,4 +58,35 @@ test "gaps of parts that share a name are told apart, and each gets a case of it
   expect sentences(tab)[0] == "[No wording: bodies of the lateral menisci not seen]"
   expect tab.texts(css(".case-tabs [role=tab]"))
     == ["First", "Body of the medial meniscus not seen", "Body of the lateral meniscus not seen"]
+}
+
+test "two parts with one name are a gap until one is renamed or removed" {
+  tab = open_blank("liver, spleen, liver")
+  open_gaps(tab)
+  expect tab.texts(css(".badge.warning")) == ["1"]
+  expect tab.texts(css(".gap-name")) == ["Two parts in the examination are called liver."]
+  expect not tab.is_visible("Every combination of findings has wording.")
+
+  tab.click(css(".twins button"))
+  expect tab.is_focused("Name")
+  tab.type("Name", "pancreas")
+  expect tab.texts(css(".part-name"))[1..] == ["Liver", "Spleen", "Pancreas"]
+  expect tab.texts(css(".badge")) == ["0"]
+
+  tab.type("Name", "Spleen ")
+  expect tab.texts(css(".badge")) == ["1"]
+  tab.click("Move or remove Spleen")
+  tab.click("Remove Spleen")
+  expect tab.texts(css(".badge")) == ["0"]
+}
+
+test "parts with one name are counted and listed along with the missing wording" {
+  tab = open_tab("/")
+  select(tab, "Bowel")
+  tab.type("Parts to add", "colon")
+  tab.click("Add")
+  open_gaps(tab)
+  expect tab.texts(css(".badge")) == ["4"]
+  expect tab.texts(css(".gap-name"))[..2]
+    == ["Two parts in the bowel are called colon.", "Peritoneum not seen"]
 }

@@ -54,7 +54,7 @@ pub view Help() {
       </li>
       <li>
         <strong>"Close the gaps."</strong>
-        " The Gaps tab lists whatever some case would leave without wording."
+        " The Gaps tab lists whatever some case would leave without wording, and any parts that can't be told apart."
       </li>
     </ol>
     <p class="muted">

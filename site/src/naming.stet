@@ -5,22 +5,34 @@ import ./grammar
 import ./outline { Outline }
 import ./subject { Subject, on_any_sides }
 
-// `shared` has the keys of the names that more than one part goes by. Finding them takes a pass
-// over the outline, so make one of these for many names.
-pub type Names { pub readonly outline: Outline, shared: Set<Text> }
+// Making one of these takes a pass over the outline, so keep it for as many names as you can.
+pub type Names {
+  pub readonly outline: Outline,
+  // The keys of the names that more than one part goes by.
+  shared: Set<Text>,
+  // The regions that such parts are directly in.
+  holds_shared: Set<Size>,
+}
 
 // A part with sides goes by several names, so "lobe" can be confused with "lobes" or "left lobe".
+pub fn short_names(outline: Outline, at: Size) -> List<Text> {
+  var names: List<Text> = [outline.part(at).singular_name()]
+  for subject in on_any_sides(outline, at) { names.push_unique(subject.name(outline)) }
+
+  names
+}
+
 pub fn Names.new(outline: Outline) -> Names {
-  var seen = Set<Text>(), shared = Set<Text>()
+  var owners = Map<Text, List<Size>>()
   for at in 0..outline.size() {
-    names =
-      on_any_sides(outline, at).map(it => it.name(outline)) + [outline.part(at).singular_name()]
-    for key in Set.of(names.map(name => grammar.key(name))) {
-      if not seen.add(key) { shared.add(key) }
+    for name in short_names(outline, at) {
+      owners.get_or_insert(grammar.key(name), []).push_unique(at)
     }
   }
 
-  Names { outline, shared }
+  owners.retain((_, parts) => parts.size > 1)
+  regions = owners.values().flat_map(parts => parts.filter_map(at => outline.parent(at)))
+  Names { outline, shared: Set.of(owners.keys()), holds_shared: Set.of(regions) }
 }
 
 // Names one subject, or a list of them from the same region.
@@ -41,6 +53,23 @@ pub fn Names.in_sentence(self, subjects: [Subject], says: fn(Str) -> Bool) -> Te
   var regions = @regions_round(subjects[0].at, sides)
   if regions.all(region => @is_named(region, says)) { regions.clear() }
   @phrase(subjects, regions, sides)
+}
+
+// Returns all that the page might call a part. In a list, another part's shared name can bring in
+// the region, which is plural if the list mixes sides.
+pub fn Names.every_name(self, at: Size) -> List<Text> {
+  var names: List<Text> = [@of_part(at)]
+  is_among_shared = @outline.parent(at) is some(region) and @holds_shared.has(region)
+  for subject in on_any_sides(@outline, at) {
+    names.push_unique(@of([subject]))
+    if not is_among_shared { continue }
+
+    for sides in [subject.sides, :both] {
+      names.push_unique(@phrase([subject], @regions_round(at, sides), sides))
+    }
+  }
+
+  names
 }
 
 fn Names.is_named(self, at: Size, says: fn(Str) -> Bool) -> Bool {

@@ -3,6 +3,7 @@ import ./fixtures { Marking, Position, marked, write }
 import ./outline { root }
 import ./part { Part }
 import ./prose
+import ./twins
 
 // Besides being the same, one name can be another's plural, or another's with its side.
 table Word  | typed: Str {
@@ -12,6 +13,7 @@ table Word  | typed: Str {
   left_horn | "left  horn"
   body      | "body"
   disc      | "disc"
+  long      | "horn of the disc"
 }
 
 data Sprig { inside: Position, word: Word, is_paired: Bool, has_list: Bool }
@@ -90,10 +92,35 @@ test "a sentence can be taken to mean only the parts and the sides that it's abo
   sprigs: Sprigs,
   markings: List<Marking>,
 ) {
-  outline = without_twins(grown(sprigs))
+  // This reader takes each "of the" for the start of a region. The next test has names with one.
+  outline = without_twins(grown(sprigs.filter(it => it.word != :long)))
+  expect twins.all(Names(outline)).is_empty()
+
   case = marked(outline, markings.map(it => Marking { ..it, at: it.at % outline.size() }))
   for line in prose.paragraphs(outline, case).flat_map(paragraph => paragraph.lines) {
     read = meanings(outline, line.text.replace("abnormal, ", ""))
     expect read.sorted_by(it => it.at) == line.statement.subjects
+  }
+}
+
+// Whether the Gaps tab points out these two parts, or else two regions that they're in.
+fn is_pointed_out(names: Names, first: Size, second: Size) -> Bool {
+  twins.all(names).any(alike => alike.parts.any(one => alike.parts.any(other => {
+    one != other and names.outline.contains(one, first) and names.outline.contains(other, second)
+  })))
+}
+
+test "two parts never read as one, unless the Gaps tab points them out" (sprigs: Sprigs) {
+  names = Names(grown(sprigs))
+  var called = List<(Size, Text)>()
+  for at in 0..names.outline.size() {
+    called.push((at, as_read(names.of_part(at))))
+    for it in on_any_sides(names.outline, at) { called.push((at, as_read(names.of([it])))) }
+  }
+
+  for (first, name) in called {
+    for (second, other) in called {
+      if first < second and name == other { expect is_pointed_out(names, first, second) }
+    }
   }
 }

@@ -21,3 +21,13 @@ pub fn open_with(outline: Outline, case: Case) -> BrowserTab {
   tab.type("Open a template file", "test.json")
   tab
 }
+
+// Opens a page that has a new blank template, with these parts added.
+pub fn open_blank(parts: Str) -> BrowserTab {
+  tab = open_tab("/")
+  tab.click("Template menu")
+  tab.click("New blank template")
+  tab.type("Parts to add", parts)
+  tab.click("Add")
+  tab
+}

@@ -1,5 +1,7 @@
 import ./gaps
+import ./naming { Names }
 import ./prose
+import ./twins
 import ./wording
 
 fn report_of(template: Template) -> Text {
@@ -38,4 +40,5 @@ test "every sample sentence can be read, and only the abdomen has gaps" {
   }
 
   expect [abdomen(), chest(), blank()].map(it => gaps.all(it.outline).size) == [3, 0, 0]
+  expect [abdomen(), chest(), blank()].all(it => twins.all(Names(it.outline)).is_empty())
 }

@@ -4,10 +4,13 @@ import ./editing { Pane }
 import ./gap_list { GapList }
 import ./gaps
 import ./part_editor { PartEditor }
+import ./twins
 import ./workspace
 
 pub view WordingPanel() {
   live all_gaps = gaps.all(workspace.outline)
+  live all_twins = twins.all(workspace.names)
+  live count = @all_gaps.size + @all_twins.size
 
   <section class="panel" aria-label="Wording">
     <tabs.Tabs
@@ -23,7 +26,7 @@ pub view WordingPanel() {
           :wording => "Wording"
           :gaps => {
             "Gaps "
-            <span class="badge" class.warning={not @all_gaps.is_empty()}>"{@all_gaps.size}"</span>
+            <span class="badge" class.warning={@count > 0}>"{@count}"</span>
           }
         }
       }
@@ -34,7 +37,7 @@ pub view WordingPanel() {
           key={workspace.outline.id(workspace.selected)}
           at={workspace.selected}
         />
-        :gaps => <GapList gaps={@all_gaps}/>
+        :gaps => <GapList gaps={@all_gaps} twins={@all_twins}/>
       }
     </tabs.Panel>
   </section>
