@@ -194,6 +194,23 @@ test "the top part has no region to add" {
   expect text(outline, case) == "The body is not seen."
 }
 
+test "a sentence that names the pair isn't said of one side" {
+  var outline = copy samples.blank().outline, case = Case("")
+  outline.add(root, Part { name: "uterus" })
+  ovary = outline.add(root, Part { name: "ovary", is_paired: true })
+  write(edit outline, ovary, :normal, `The ovaries are normal, with no {side} adnexal mass.`)
+  case.mark(outline, ovary, :right, :normal)
+  case.mark(outline, ovary, :left, :abnormal)
+  expect text(outline, case) == "The left ovary shows an abnormality.\n\nThe right ovary is normal."
+
+  write(edit outline, root, :remaining, "")
+  expect text(outline, case)
+    == "[No wording: right ovary normal] The left ovary shows an abnormality."
+
+  case.mark(outline, ovary, :both, :normal)
+  expect text(outline, case) == "The ovaries are normal, with no adnexal mass."
+}
+
 // Each of these ends with what it says was found, so that the test below can read the prose back.
 table telltale(slot: Slot) -> Str {
   :normal          => `Of {name} normal`
