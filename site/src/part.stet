@@ -44,4 +44,10 @@ pub fn Part.plural_name(self) -> Text {
   if @plural.is_blank() { @guessed_plural() } else { @plural.trim() }
 }
 
+// Returns the name for both sides together, unless one side is called that too, as with "ribs".
+pub fn Part.pair_name(self) -> Text? {
+  plural = @plural_name()
+  if grammar.key(plural) == grammar.key(@singular_name()) { none } else { plural }
+}
+
 pub fn Part.title(self) -> Text { grammar.capitalized(@singular_name()) }

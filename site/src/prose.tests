@@ -272,3 +272,32 @@ test "the prose says each reviewed finding once, and nothing else" (
     }
   }
 }
+
+const pairs: List<(Int, Str)> = [
+  (kidney, "KIDNEYS"),
+  (cortex, "Renal Cortices"),
+  (pelvis, "renal pelves"),
+  (ureter, "ureters"),
+]
+
+type Pair = Int where 0 <= it <= 3
+
+test "no line names a pair while it speaks for just one side of it" (
+  written: List<(Position, Slot, Pair?)>,
+  markings: List<Marking>,
+) {
+  var outline = worded_outline()
+  for (at, slot, pair) in written {
+    aside = if pair is some(index) { " (see {pairs[index].1})" } else { "" }
+    write(edit outline, at, slot, "{telltale(slot)}{aside}")
+  }
+
+  for line in paragraphs(outline, marked(outline, markings)).flat_map(it => it.lines) {
+    for (pair, name) in pairs {
+      if not line.text.contains("(see {name})") { continue }
+      expect line.statement.subjects.all(
+        it => it.sides == :both or not outline.contains(pair, it.at)
+      )
+    }
+  }
+}

@@ -1,7 +1,8 @@
-// The rules of a report, stated plainly. The claims in coverage.stet and report.stet are written
-// with these, and no code runs them.
+// The rules of a report, stated plainly. The claims in coverage.stet, report.stet and wording.stet
+// are written with these, and no code runs them.
 import ./findings { Case, Finding, Side }
 import ./outline { Outline }
+import ./sentence { Sentence }
 import ./subject { Subject }
 import ./wording
 
@@ -55,4 +56,14 @@ pub spec fn is_fit_to_say(
     and finding != :unreviewed
     and is_true_of(outline, case, subject, finding)
     and is_broadest(outline, case, subject, finding)
+}
+
+// The sentence names a pair, and the subject is on just one side of that pair.
+pub spec fn overstates(outline: Outline, sentence: Sentence, subject: Subject) -> Bool {
+  subject.sides != :both and any pair in 0..outline.size() {
+    outline.contains(pair, subject.at)
+      and outline.is_sided(pair)
+      and outline.part(pair).pair_name() is some(name)
+      and sentence.always_says(name)
+  }
 }

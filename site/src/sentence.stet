@@ -60,6 +60,11 @@ fn words_of(text: Str) -> List<Text> {
   spaced.words().list().map(word => Text(word))
 }
 
+// Whether the name is among the words outside braces.
+pub fn Sentence.always_says(self, name: Str) -> Bool {
+  @pieces.any(piece => piece is :words(text) and grammar.has_name(text, name))
+}
+
 // Whether the name is among her own words, as they read for a singular or a plural subject.
 pub fn Sentence.says(self, name: Str, is_plural: Bool) -> Bool {
   // A brace stands in for each placeholder, so that a name isn't found across one.

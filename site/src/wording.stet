@@ -2,6 +2,7 @@
 import ./findings { Mark }
 import ./outline { Outline }
 import ./part { Slot }
+import ./rules { overstates }
 import ./sentence { Placeholder, Sentence, Unreadable }
 import ./subject { Subject }
 
@@ -62,6 +63,7 @@ fn usable(outline: Outline, at: Size, slot: Slot, subject: Subject) -> Wording? 
 // Returns the sentence that speaks of the subject by itself.
 pub fn own(outline: Outline, subject: Subject, mark: Mark) -> Wording? {
   claim if result is some(found) and subject.sides != :both { found.sentence.can_be_one_sided() }
+  claim if result is some(found) { not overstates(outline, found.sentence, subject) }
 
   match mark {
     :normal => own_normal(outline, subject)
@@ -93,6 +95,7 @@ fn own_or_inherited(outline: Outline, subject: Subject, slot: Slot) -> Wording? 
 // Returns the sentence in which the subject's region lists its remaining normal parts.
 pub fn list(outline: Outline, subject: Subject) -> Wording? {
   claim if result is some(found) and subject.sides != :both { found.sentence.can_be_one_sided() }
+  claim if result is some(found) { not overstates(outline, found.sentence, subject) }
 
   usable(outline, try outline.parent(subject.at), :remaining, subject)
 }
@@ -104,6 +107,8 @@ pub fn can_be_listed(outline: Outline, subject: Subject) -> Bool {
 
 // Returns any sentence that could say this of the subject, whether by itself or in a list.
 pub fn find(outline: Outline, subject: Subject, mark: Mark) -> Wording? {
+  claim if result is some(found) { not overstates(outline, found.sentence, subject) }
+
   if own(outline, subject, mark) is some(found) { return found }
 
   if mark == :normal { list(outline, subject) } else { none }
