@@ -54,6 +54,14 @@ shares "lobes" or "left lobe" with a part that's called that.
   them. The Gaps tab points them out, and counts each such name once. It does the same if a name
   such as "body of the pancreas" is just what the page would call another part.
 
+### Sentences that name a pair
+
+A sentence isn't used for one side if its words outside braces include the "both together" name of
+the part, or of a region round it that has sides. So `The ovaries are normal, with no {side} mass.`
+is only said of both. Other wording takes over for one side, or else there's a gap. Whole words
+are matched, ignoring capitals. A name that's the same for one side and for both, such as "ribs",
+doesn't count.
+
 ### Other choices
 
 The brief leaves these open, so they're this page's choices:

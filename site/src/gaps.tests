@@ -39,18 +39,19 @@ test "a region with no sides can't speak for one side of the pair inside it" {
   expect described(outline)[0] == "ovary normal on one side"
 }
 
-type Written = (Position, Slot, Bool)
+type Written = (Position, Slot, Bool, Position?)
 
-// Any part may be paired here, and a sentence may or may not name its part.
+// Any part may be paired here. A sentence may or may not name its part, and may have any plural.
 fn generated(written: [Written], paired: [Position], is_pruned: Bool) -> Outline {
   var outline = bare_outline()
   for at in paired {
     outline.set_part(at, Part { ..outline.part(at), is_paired: not outline.part(at).is_paired })
   }
 
-  for (at, slot, is_named) in written {
+  for (at, slot, is_named, plural) in written {
     name = if slot == :remaining { `{parts}` } else if is_named { `{name}` } else { "It" }
-    write(edit outline, at, slot, if slot == :abnormal { name + ` {finding}` } else { name })
+    text = if plural is some(other) { "{name} {outline.part(other).plural_name()}" } else { name }
+    write(edit outline, at, slot, if slot == :abnormal { text + ` {finding}` } else { text })
   }
 
   // This leaves the kidney and the bladder with one structure each.

@@ -211,6 +211,15 @@ test "a sentence that names the pair isn't said of one side" {
   expect text(outline, case) == "The ovaries are normal, with no adnexal mass."
 }
 
+test "a name that's the same for one side and for both can be said of one" {
+  var outline = copy samples.blank().outline, case = Case("")
+  for added in part.from_names("ribs, sternum") { outline.add(root, added) }
+  outline.set_part(1, Part { ..outline.part(1), is_paired: true })
+  write(edit outline, 1, :normal, `The {side} ribs are intact.`)
+  case.mark(outline, 1, :right, :normal)
+  expect text(outline, case) == "The right ribs are intact."
+}
+
 // Each of these ends with what it says was found, so that the test below can read the prose back.
 table telltale(slot: Slot) -> Str {
   :normal          => `Of {name} normal`

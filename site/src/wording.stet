@@ -49,13 +49,32 @@ pub fn read(slot: Slot, text: Str) -> Sentence {
 // A sentence, and the part and the slot that it's written in.
 pub data Wording { at: Size, slot: Slot, sentence: Sentence }
 
+// Returns a name such as "ovaries", if the sentence has one for both sides of the part or of a
+// region round it.
+pub fn pair_named(outline: Outline, at: Size, sentence: Sentence) -> Text? {
+  for outer in 0..=at {
+    if outline.contains(outer, at)
+        and outline.is_sided(outer)
+        and outline.part(outer).pair_name() is some(name)
+        and sentence.always_says(name) {
+      return name
+    }
+  }
+
+  none
+}
+
 // Returns what's written in a slot, unless it's blank, has a problem or can't suit the subject.
 fn usable(outline: Outline, at: Size, slot: Slot, subject: Subject) -> Wording? {
+  claim if result is some(found) and subject.sides != :both { found.sentence.can_be_one_sided() }
+  claim if result is some(found) { not overstates(outline, found.sentence, subject) }
+
   text = outline.part(at).written(slot)
   if text.is_blank() { return none }
 
   parsed = read(slot, text) catch _ { return none }
   if subject.sides != :both and not parsed.can_be_one_sided() { return none }
+  if subject.sides != :both and pair_named(outline, subject.at, parsed) is not none { return none }
 
   Wording { at, slot, sentence: parsed }
 }

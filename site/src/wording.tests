@@ -1,5 +1,6 @@
 import ./findings { Sides }
-import ./fixtures { abdomen, bare_outline, cortex, kidney, liver, write }
+import ./fixtures { abdomen, bare_outline, cortex, kidney, liver, pelvis, urinary_tract, write }
+import ./part { Part }
 
 fn source(outline: Outline, at: Size, sides: Sides, mark: Mark) -> (Size, Slot)? {
   own(outline, Subject { at, sides }, mark).map(found => (found.at, found.slot))
@@ -23,6 +24,47 @@ test "a normal sentence that names no side is only used for both" {
   write(edit outline, kidney, :normal_one_side, `No {side} hydronephrosis.`)
   expect source(outline, kidney, :both, :normal) == some((kidney, Slot.normal))
   expect source(outline, kidney, :left, :normal) == some((kidney, Slot.normal_one_side))
+}
+
+test "a sentence isn't used for one side of a pair that it names" {
+  (text, is_used) = each(
+    (`The {name}, like all Renal  Cortices.`, false),
+    (`The {name}, within normal KIDNEYS.`, false),
+    (`The {name}, within a normal kidney.`, true),
+    (`The {name}, unlike subkidneys.`, true),
+    (`The {name}, within the {kidney|kidneys}.`, true),
+    (`Renal {name} cortices.`, true),
+    // These aren't pairs that the cortex is in.
+    (`The {name}, like the renal pelves.`, true),
+    (`The {name}, as in most urinary tracts.`, true),
+  )
+  var outline = bare_outline()
+  write(edit outline, cortex, :normal, text)
+  expect (source(outline, cortex, :left, :normal) is not none) == is_used
+  expect source(outline, cortex, :both, :normal) is not none
+}
+
+test "the name that counts is the one for both together, unless one side has it too" {
+  var outline = bare_outline()
+  outline.set_part(liver, Part { name: "ribs", is_plural: true, is_paired: true })
+  write(edit outline, liver, :normal, `The {side} ribs are intact, as are the rib cages.`)
+  expect source(outline, liver, :right, :normal) is not none
+  outline.set_part(liver, Part { ..outline.part(liver), plural: " Ribs" })
+  expect source(outline, liver, :right, :normal) is not none
+  outline.set_part(liver, Part { ..outline.part(liver), plural: "rib cages" })
+  expect source(outline, liver, :right, :normal) is none
+}
+
+test "a lent sentence or a list is passed over only for the pair that it names" {
+  var outline = bare_outline()
+  write(edit outline, abdomen, :unseen, `The {name} {is|are} not seen.`)
+  write(edit outline, urinary_tract, :unseen, `Gas hides the {name} and renal cortices.`)
+  expect source(outline, cortex, :left, :unseen) == some((abdomen, Slot.unseen))
+  expect source(outline, pelvis, :left, :unseen) == some((urinary_tract, Slot.unseen))
+
+  write(edit outline, kidney, :remaining, `The {parts} and renal cortices are normal.`)
+  expect list(outline, Subject { at: cortex, sides: :left }) is none
+  expect list(outline, Subject { at: pelvis, sides: :left }) is not none
 }
 
 test "the nearest region that would name a part lends it a sentence" {
