@@ -60,7 +60,7 @@ A sentence isn't used for one side if its words outside braces include the "both
 the part, or of a region round it that has sides. So `The ovaries are normal, with no {side} mass.`
 is only said of both. Other wording takes over for one side, or else there's a gap. Whole words
 are matched, ignoring capitals. A name that's the same for one side and for both, such as "ribs",
-doesn't count.
+doesn't count. The editor says which name keeps a sentence from serving one side.
 
 ### Other choices
 

@@ -2,7 +2,7 @@ import test_tabs { BrowserTab, css, open_tab }
 import ./findings { Case }
 import ./fixtures { knee, medial_body, write }
 import ./part { Part }
-import ./page { is_marked, open_with, select, sentences }
+import ./page { is_marked, open_blank, open_gaps, open_with, select, sentences }
 
 with test_tabs
 
@@ -84,4 +84,33 @@ test "the previews tell shared names apart" {
   select(tab, "Medial meniscus")
   expect previews(tab, "remaining")
     == ["The body and posterior horn of the medial meniscus are intact."]
+}
+
+test "the editor says why a sentence that names the pair can't serve one side" {
+  tab = open_blank("uterus, ovary")
+  select(tab, "Ovary")
+  tab.click("Has a right and a left")
+  tab.type("When normal", `The ovaries are normal, with no {side} adnexal mass.`)
+  tab.click("Right ovary: normal")
+  tab.click("Left ovary: abnormal")
+  expect sentences(tab) == ["The left ovary shows an abnormality.", "The right ovary is normal."]
+  expect previews(tab, "normal") == [
+    "The ovaries are normal, with no adnexal mass.",
+    "This isn't used for one side, because “ovaries” names both sides.",
+  ]
+  expect previews(tab, "normal_one_side") == ["The right ovary is normal. from examination"]
+
+  select(tab, "Examination")
+  tab.type("To list its remaining normal parts", "")
+  expect sentences(tab)[0] == "[No wording: right ovary normal]"
+  open_gaps(tab)
+  expect tab.texts(css(".gap-name")) == ["Uterus normal", "Ovary normal on one side"]
+  tab.click("Write: Ovary normal on one side")
+  expect previews(tab, "normal_one_side")
+    == ["No wording for one side, because “ovaries” names both sides."]
+
+  tab.type("When one side is normal", `The {side} of the ovaries is normal.`)
+  expect previews(tab, "normal_one_side")
+    == ["This isn't used, because “ovaries” names both sides."]
+  expect sentences(tab)[0] == "[No wording: right ovary normal]"
 }

@@ -1,5 +1,5 @@
 // Works out what the editor shows beneath each of a part's sentences.
-import ./findings { Finding, Sides }
+import ./findings { Finding, Mark, Sides }
 import ./gaps
 import ./naming { Names }
 import ./outline { Outline }
@@ -8,8 +8,13 @@ import ./prose
 import ./subject { Subject }
 import ./wording
 
-// `lender` is the region whose sentence it is, if it isn't the part's own.
-pub type Preview = says(text: Text, lender: Size?) | gap(Sides) | unneeded
+// `lender` is the region whose sentence it is, if it isn't the part's own. `names_pair` explains
+// why a sentence can't serve one side, and `is_gap` is true if no other does.
+pub type Preview =
+  | says(text: Text, lender: Size?)
+  | gap(Sides)
+  | unneeded
+  | names_pair(name: Text, is_gap: Bool)
 
 // Returns the slots that can have an effect for this part.
 pub fn slots(outline: Outline, at: Size) -> List<Slot> {
@@ -22,6 +27,54 @@ pub fn slots(outline: Outline, at: Size) -> List<Slot> {
 
 // Returns what the report would say in each situation that the slot is for.
 pub fn of(outline: Outline, at: Size, slot: Slot) -> List<Preview> {
+  var previews = examples_for(outline, at, slot)
+  name = pair_in_the_way(outline, at, slot) else return previews
+  if previews.find(:gap(:right)) is some(index) {
+    previews[index] = :names_pair(name, true)
+  } else if slot != :normal_one_side {
+    previews.push(:names_pair(name, false))
+  }
+
+  previews
+}
+
+table mark_for(slot: Slot) -> Mark {
+  :abnormal => :abnormal
+  :unseen   => :unseen
+  else      => :normal
+}
+
+// Returns the name that keeps a sentence from serving one side, when it otherwise could. That's the
+// sentence which the part has for both sides, or the one which this slot gives to a part inside it.
+fn pair_in_the_way(outline: Outline, at: Size, slot: Slot) -> Text? {
+  for inner in at..outline.end(at) {
+    if not outline.is_sided(inner) { continue }
+
+    pair = Subject { at: inner, sides: :both }
+    chosen = if slot == :remaining {
+      wording.list(outline, pair)
+    } else {
+      wording.find(outline, pair, mark_for(slot))
+    }
+
+    found = chosen else continue
+    is_shown_here = if inner == at {
+      slot != :remaining
+    } else {
+      found.at == at and found.slot == slot
+    }
+
+    if is_shown_here
+        and found.sentence.can_be_one_sided()
+        and wording.pair_named(outline, inner, found.sentence) is some(name) {
+      return name
+    }
+  }
+
+  none
+}
+
+fn examples_for(outline: Outline, at: Size, slot: Slot) -> List<Preview> {
   match slot {
     :normal => [example(outline, at, :both, :normal)]
     :normal_one_side => [example(outline, at, :right, :normal)]

@@ -1,4 +1,5 @@
 // The field for one of a part's sentences, with what it would say or why it can't be used.
+import ./outline { Outline }
 import ./part { Slot }
 import ./preview { Preview }
 import ./wording { Problem }
@@ -29,16 +30,22 @@ fn explain(problem: Problem) -> Text {
   }
 }
 
-fn problem_with(slot: Slot, text: Str) -> Problem? {
+fn names_both(name: Str) -> Text { "“{name}” names both sides" }
+
+// Returns why the sentence is never used, if it isn't.
+fn problem_with(outline: Outline, at: Size, slot: Slot) -> Text? {
+  text = outline.part(at).written(slot)
   if text.is_blank() { return none }
 
-  _ = wording.read(slot, text) catch problem { return problem }
-  none
+  sentence = wording.read(slot, text) catch problem { return explain(problem) }
+  if slot != :normal_one_side { return none }
+
+  wording.pair_named(outline, at, sentence).map(name => names_both(name))
 }
 
 pub view SentenceField(at: Size, slot: Slot) {
   live text = workspace.outline.part(at).written(slot)
-  live problem = problem_with(slot, @text)
+  live problem = problem_with(workspace.outline, at, slot)
 
   fn suggest() {
     workspace.write(at, slot, suggestion(slot))
@@ -62,7 +69,7 @@ pub view SentenceField(at: Size, slot: Slot) {
     ></textarea>
     <div id="preview-{slot.name}" class="previews">
       if @problem is some(problem) {
-        <p class="problem">"This isn't used, because {explain(problem)}."</p>
+        <p class="problem">"This isn't used, because {problem}."</p>
       } else {
         for index, example in preview.of(workspace.outline, at, slot) key index {
           <Example example={example} at={at} slot={slot}/>
@@ -85,6 +92,10 @@ view Example(example: Preview, at: Size, slot: Slot) {
     </p>
     :gap(:both) => <p class="missing">"No wording yet."</p>
     :gap(_) => <p class="missing">`No wording for one side, which needs {name} or {side}.`</p>
+    :names_pair(name, true) => <p class="missing">
+      "No wording for one side, because {names_both(name)}."
+    </p>
+    :names_pair(name, false) => <p>"This isn't used for one side, because {names_both(name)}."</p>
     :unneeded => <p>{fallback(workspace.outline.is_structure(at), slot)}</p>
   }
 }
