@@ -59,8 +59,18 @@ pub fn Outline.parent(self, at: Size) -> Size? {
 
 // Returns `at` and then each region round it, from the nearest outward.
 pub fn Outline.lineage(self, at: Size) -> List<Size> {
+  require at < @nodes.size
+  claim every outer in 0..=at {
+    if @contains(outer, at) { result.has(outer) }
+  }
+
   var lineage: List<Size> = [at], current = at
   while @parent(current) is some(parent) {
+    invariant @contains(current, at)
+    invariant every outer in current..=at {
+      if @contains(outer, at) { lineage.has(outer) }
+    }
+
     lineage.push(parent)
     current = parent
   }

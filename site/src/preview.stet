@@ -26,9 +26,9 @@ pub fn slots(outline: Outline, at: Size) -> List<Slot> {
 }
 
 // Returns what the report would say in each situation that the slot is for.
-pub fn of(outline: Outline, at: Size, slot: Slot) -> List<Preview> {
-  var previews = examples_for(outline, at, slot)
-  name = pair_in_the_way(outline, at, slot) else return previews
+pub fn of(names: Names, at: Size, slot: Slot) -> List<Preview> {
+  var previews = examples_for(names, at, slot)
+  name = pair_in_the_way(names.outline, at, slot) else return previews
   if previews.find(:gap(:right)) is some(index) {
     previews[index] = :names_pair(name, true)
   } else if slot != :normal_one_side {
@@ -74,20 +74,20 @@ fn pair_in_the_way(outline: Outline, at: Size, slot: Slot) -> Text? {
   none
 }
 
-fn examples_for(outline: Outline, at: Size, slot: Slot) -> List<Preview> {
+fn examples_for(names: Names, at: Size, slot: Slot) -> List<Preview> {
   match slot {
-    :normal => [example(outline, at, :both, :normal)]
-    :normal_one_side => [example(outline, at, :right, :normal)]
-    :remaining => [list_example(outline, at)]
-    :abnormal => exception_examples(outline, at, :abnormal("a lesion"))
-    :unseen => exception_examples(outline, at, :unseen)
+    :normal => [example(names, at, :both, :normal)]
+    :normal_one_side => [example(names, at, :right, :normal)]
+    :remaining => [list_example(names, at)]
+    :abnormal => exception_examples(names, at, :abnormal("a lesion"))
+    :unseen => exception_examples(names, at, :unseen)
   }
 }
 
-fn exception_examples(outline: Outline, at: Size, finding: Finding) -> List<Preview> {
-  var examples: List<Preview> = [example(outline, at, :both, finding)]
-  if outline.is_sided(at) and examples[0] is not :gap(_) {
-    examples.push_unique(example(outline, at, :right, finding))
+fn exception_examples(names: Names, at: Size, finding: Finding) -> List<Preview> {
+  var examples: List<Preview> = [example(names, at, :both, finding)]
+  if names.outline.is_sided(at) and examples[0] is not :gap(_) {
+    examples.push_unique(example(names, at, :right, finding))
   }
 
   // Two examples from the same region only need to credit it once.
@@ -98,11 +98,12 @@ fn exception_examples(outline: Outline, at: Size, finding: Finding) -> List<Prev
   examples
 }
 
-fn example(outline: Outline, at: Size, sides: Sides, finding: Finding) -> Preview {
+fn example(names: Names, at: Size, sides: Sides, finding: Finding) -> Preview {
+  outline = names.outline
   subject = Subject { at, sides }
   if wording.find(outline, subject, finding.mark()) is some(found) {
     lender = if found.at == at { none } else { some(found.at) }
-    return :says(prose.say(Names(outline), found.sentence, [subject], finding), lender)
+    return :says(prose.say(names, found.sentence, [subject], finding), lender)
   }
 
   is_gap = gaps.of(outline, at)
@@ -111,7 +112,8 @@ fn example(outline: Outline, at: Size, sides: Sides, finding: Finding) -> Previe
 }
 
 // The example takes the region's first part to be the exception.
-fn list_example(outline: Outline, region: Size) -> Preview {
+fn list_example(names: Names, region: Size) -> Preview {
+  outline = names.outline
   var listed = List<Subject>()
   for at in region + 1..outline.end(region) {
     subject = Subject { at, sides: :both }
@@ -122,5 +124,5 @@ fn list_example(outline: Outline, region: Size) -> Preview {
 
   if listed.size > 1 { listed.remove(0) }
   found = wording.list(outline, listed.first() else return :unneeded) else return :unneeded
-  :says(prose.say(Names(outline), found.sentence, listed, :normal), none)
+  :says(prose.say(names, found.sentence, listed, :normal), none)
 }

@@ -2,27 +2,27 @@ import ./fixtures { abdomen, bare_outline, cortex, kidney, pelvis, ureter, urina
 
 test "a missing sentence is a gap only for a structure that nothing else speaks for" {
   var outline = bare_outline()
-  expect of(outline, ureter, :normal) == [:gap(:both)]
-  expect of(outline, kidney, :normal) == [:unneeded]
+  expect of(Names(outline), ureter, :normal) == [:gap(:both)]
+  expect of(Names(outline), kidney, :normal) == [:unneeded]
 
   outline.remove(pelvis)
   write(edit outline, kidney, :normal, "No hydronephrosis.")
-  expect of(outline, cortex, :normal) == [:unneeded]
-  expect of(outline, cortex, :normal_one_side) == [:gap(:right)]
+  expect of(Names(outline), cortex, :normal) == [:unneeded]
+  expect of(Names(outline), cortex, :normal_one_side) == [:gap(:right)]
 }
 
 test "a lent sentence that names a pair is explained where it's written and where it's borrowed" {
   var outline = bare_outline()
   write(edit outline, abdomen, :unseen, `Gas hides the {name} and ureters.`)
-  expect of(outline, abdomen, :unseen)[1..] == [:names_pair("ureters", false)]
-  expect of(outline, ureter, :unseen)[1..] == [:names_pair("ureters", true)]
-  expect of(outline, kidney, :unseen).all(it => it is :says(_, _))
+  expect of(Names(outline), abdomen, :unseen)[1..] == [:names_pair("ureters", false)]
+  expect of(Names(outline), ureter, :unseen)[1..] == [:names_pair("ureters", true)]
+  expect of(Names(outline), kidney, :unseen).all(it => it is :says(_, _))
 }
 
 test "a list that names a pair is explained" {
   var outline = bare_outline()
   write(edit outline, urinary_tract, :remaining, `The {parts} drain the kidneys.`)
-  expect of(outline, urinary_tract, :remaining)[1..] == [:names_pair("kidneys", false)]
-  expect of(outline, urinary_tract, :normal) == [:unneeded]
-  expect of(outline, kidney, :remaining) == [:unneeded]
+  expect of(Names(outline), urinary_tract, :remaining)[1..] == [:names_pair("kidneys", false)]
+  expect of(Names(outline), urinary_tract, :normal) == [:unneeded]
+  expect of(Names(outline), kidney, :remaining) == [:unneeded]
 }

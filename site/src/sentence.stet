@@ -60,15 +60,20 @@ fn words_of(text: Str) -> List<Text> {
   spaced.words().list().map(word => Text(word))
 }
 
+// This stands in for what's in braces, so that a name isn't found across it.
+const hole = `{}`
+
 // Whether the name is among the words outside braces.
 pub fn Sentence.always_says(self, name: Str) -> Bool {
-  @pieces.any(piece => piece is :words(text) and grammar.has_name(text, name))
+  grammar.has_name(
+    @pieces.map(piece => if piece is :words(text) { text } else { hole }).join(""),
+    name,
+  )
 }
 
 // Whether the name is among her own words, as they read for a singular or a plural subject.
 pub fn Sentence.says(self, name: Str, is_plural: Bool) -> Bool {
-  // A brace stands in for each placeholder, so that a name isn't found across one.
-  own_words = @fill(Filling { subject: `{`, is_plural, side: `{`, finding: `{` })
+  own_words = @fill(Filling { subject: hole, is_plural, side: hole, finding: hole })
   grammar.has_name(own_words, name)
 }
 

@@ -71,7 +71,7 @@ pub view SentenceField(at: Size, slot: Slot) {
       if @problem is some(problem) {
         <p class="problem">"This isn't used, because {problem}."</p>
       } else {
-        for index, example in preview.of(workspace.outline, at, slot) key index {
+        for index, example in preview.of(workspace.names, at, slot) key index {
           <Example example={example} at={at} slot={slot}/>
         }
       }

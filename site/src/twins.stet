@@ -29,6 +29,10 @@ fn in_one_region(names: Names) -> List<Twins> {
 // One part may be called "body of the pancreas", when that's what the page calls another. Parts
 // with one name are left out, since they only read alike if their regions do.
 fn spelled_alike(names: Names) -> List<Twins> {
+  // Working out every full name is slow, and only a name with "of the" can pass for one.
+  typed = names.outline.nodes.map(node => "{node.part.name}, {node.part.plural}")
+  if not grammar.has_name(typed.join(", "), "of the") { return [] }
+
   var groups = Groups()
   for at in 0..names.outline.size() {
     for name in names.every_name(at) { join(edit groups, at, name, none) }

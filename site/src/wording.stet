@@ -52,9 +52,8 @@ pub data Wording { at: Size, slot: Slot, sentence: Sentence }
 // Returns a name such as "ovaries", if the sentence has one for both sides of the part or of a
 // region round it.
 pub fn pair_named(outline: Outline, at: Size, sentence: Sentence) -> Text? {
-  for outer in 0..=at {
-    if outline.contains(outer, at)
-        and outline.is_sided(outer)
+  for outer in outline.lineage(at) {
+    if outline.is_sided(outer)
         and outline.part(outer).pair_name() is some(name)
         and sentence.always_says(name) {
       return name
