@@ -20,7 +20,8 @@ has only been tried in Chromium. The sample wording is an illustration, and not 
   sentences that were withdrawn are listed below it, with the reasons.
 - **Build** the outline by adding parts inside the selected one, and dragging them into place.
 - **Close the gaps.** The Gaps tab lists each combination that has no wording, whether or not the
-  open case runs into it. Try opens a case that does, and Write goes to the missing sentence.
+  open case runs into it. Try opens a case that does, and Write goes to the missing sentence. It
+  also lists the parts that can't be told apart, until one is renamed or removed.
 - **Keep** several templates, each with its own cases. A template can be downloaded and opened
   again, and changes can be undone until the page is reloaded or another tab saves.
 
@@ -90,21 +91,30 @@ site/src/report.stet, and their terms are defined in site/src/rules.stet.
 4. No statement speaks of a part if a region round it has a usable sentence that would truly say
    the same.
 
-It's also proved that an outline stays properly nested, with no id used twice, however it's edited.
-The proofs are about calls that return, and don't rule out a panic.
+It's also proved that the sentence found for one side of a part never names the pair, or a pair
+round it, whether it's the part's own, a lent one or a list. Those claims are in
+site/src/wording.stet. And an outline stays properly nested, with no id used twice, however it's
+edited. The proofs are about calls that return, and don't rule out a panic.
 
 These are **only tested**:
 
-- Recording a mark and looking it up, and deciding which of her sentences is usable. The proofs
-  take those answers as given.
+- Recording a mark and looking it up, working out a pair's name and spotting it among her words,
+  and the rest of deciding which of her sentences is usable. The proofs take those answers as given.
 - Turning statements into prose, with its sides, plurals and lists. A generated test reads the prose
-  back and checks the first three rules against it.
+  back and checks the first three rules against it. Another checks that no finished sentence names
+  a pair while it speaks for one side of it.
+- That the names which the page supplies never make two parts read as one, unless the Gaps tab
+  points them out, or the regions that they're in. Generated tests read back reports of outlines
+  whose names often coincide.
 - That the Gaps tab is exact. Generated tests check that it lists each gap that a case runs into,
   and that each gap it lists shows in its example.
 - The page itself, including saving, undo, files and two tabs at once.
 
-The page can't tell what her words mean. If the liver's sentence also vouches for the spleen, it
-can still contradict the spleen's. Plurals are guessed, and can be corrected.
+The page can't tell what her words mean. The rules for shared names and for pairs only look for
+names, so other words of hers can still mislead, and that is hers to check. If the liver's sentence
+also vouches for the spleen, it can still contradict the spleen's. So can a sentence for one kidney
+that mentions "the renal cortices", which are inside it and not round it. A sentence with no
+`{name}` or `{parts}` gets no region added. Plurals are guessed, and can be corrected.
 
 ## The code
 
