@@ -3,6 +3,8 @@ import json { Json }
 import unicode
 import ./outline { Outline, PartId }
 
+part proofs/findings
+
 pub type Side = right | left
 
 // What a statement or a mark is about. For a part that has no sides, `both` means all of it.
@@ -28,6 +30,9 @@ pub table Mark | label: Str {
 }
 
 pub fn Finding.mark(self) -> Mark {
+  claim (result == :normal) == (self == :normal) and (result == :unseen) == (self == :unseen)
+  claim (result == :unreviewed) == (self == :unreviewed)
+
   match self {
     :normal => :normal
     :abnormal(_) => :abnormal
@@ -41,6 +46,8 @@ pub fn Finding.description(self) -> Str {
 }
 
 pub fn Mark.finding(self) -> Finding {
+  claim result.mark() == self and result.description() == ""
+
   match self {
     :normal => :normal
     :abnormal => :abnormal("")
@@ -62,7 +69,15 @@ pub type Case { pub name: Text, findings: Map<Site, Finding> = Map() }
 pub Case is Json
 
 // In a new case, nothing has been reviewed.
-pub fn Case.new(name: Str) -> Case { Case { name } }
+pub fn Case.new(name: Str) -> Case {
+  claim every outline: Outline {
+    every at in 0..outline.size() {
+      every side: Side { result.entered(outline, at, side) == :unreviewed }
+    }
+  }
+
+  Case { name }
+}
 
 // Returns the finding with its description just as it was typed.
 pub fn Case.entered(self, outline: Outline, at: Size, side: Side) -> Finding {
@@ -71,18 +86,61 @@ pub fn Case.entered(self, outline: Outline, at: Size, side: Side) -> Finding {
 
 // Spaces round a description can't be seen, so they don't make two findings differ.
 pub fn Case.finding(self, outline: Outline, at: Size, side: Side) -> Finding {
+  claim result.mark() == @entered(outline, at, side).mark()
+  claim result.description() == unicode.trim(@entered(outline, at, side).description())
+
   entered = @entered(outline, at, side)
   if entered is :abnormal(text) { :abnormal(unicode.trim(text)) } else { entered }
 }
 
+// Whether a mark that's aimed at these sides of a part is meant for that side of `inner`. A
+// structure without sides is all one, so either side means all of it.
+spec fn reaches(outline: Outline, at: Size, sides: Sides, inner: Size, side: Side) -> Bool {
+  is_aimed_away = (sides == :right and side == :left) or (sides == :left and side == :right)
+  outline.contains(at, inner)
+    and outline.is_structure(inner)
+    and not (is_aimed_away and outline.is_sided(inner))
+}
+
 // Returns each site in a part, as the position of a structure and a side.
 pub fn sites(outline: Outline, at: Size, sides: Sides) -> List<(Size, Side)> {
+  claim every (inner, side) in result {
+    outline.contains(at, inner) and outline.is_structure(inner) and sides.has(side)
+  }
+
+  claim every inner in 0..outline.size() {
+    every side: Side {
+      if outline.contains(at, inner) and outline.is_structure(inner) and sides.has(side) {
+        result.has((inner, side))
+      }
+    }
+  }
+
   chosen = Side.all.filter(side => sides.has(side))
   outline.structures(at).flat_map(structure => chosen.map(side => (structure, side)))
 }
 
 // Returns the mark that every structure in the part has on those sides, if they agree.
 pub fn Case.shared_mark(self, outline: Outline, at: Size, sides: Sides) -> Mark? {
+  require at < outline.size()
+  claim every mark: Mark {
+    (result == some(mark)) == every inner in 0..outline.size() {
+      every side: Side {
+        if reaches(outline, at, sides, inner, side) {
+          @entered(outline, inner, side).mark() == mark
+        }
+      }
+    }
+  }
+
+  // The last part in any region is a structure, so there's always a mark to share.
+  prove reaches(
+    outline,
+    at,
+    sides,
+    outline.end(at) - 1,
+    if sides == :left { :left } else { :right },
+  )
   marks = sites(outline, at, sides).map(((inner, side)) => @entered(outline, inner, side).mark())
   first = try marks.first()
   if marks.all(mark => mark == first) { first } else { none }
@@ -96,16 +154,52 @@ pub fn Case.shared_description(self, outline: Outline, at: Size, sides: Sides) -
 
 // Marks every structure in the part. One that has this mark already keeps its description.
 pub fn Case.mark(edit self, outline: Outline, at: Size, sides: Sides, mark: Mark) {
-  for (inner, side) in sites(outline, at, sides) {
+  claim every inner in 0..outline.size() {
+    every side: Side {
+      was = (old self).entered(outline, inner, side)
+      is_changed = reaches(outline, at, sides, inner, side) and was.mark() != mark
+      @entered(outline, inner, side) == if is_changed { mark.finding() } else { was }
+    }
+  }
+
+  chosen = sites(outline, at, sides)
+  for done, (inner, side) in chosen {
+    invariant @has_marked(old self, outline, chosen[..done], mark)
+
     if @entered(outline, inner, side).mark() != mark {
-      @findings[site(outline, inner, side)] = mark.finding()
+      @enter(outline, inner, side, mark.finding())
     }
   }
 }
 
 // Gives every structure in the part this finding.
 pub fn Case.set(edit self, outline: Outline, at: Size, sides: Sides, finding: Finding) {
-  for (inner, side) in sites(outline, at, sides) { @findings[site(outline, inner, side)] = finding }
+  claim every inner in 0..outline.size() {
+    every side: Side {
+      was = (old self).entered(outline, inner, side)
+      is_changed = reaches(outline, at, sides, inner, side)
+      @entered(outline, inner, side) == if is_changed { finding } else { was }
+    }
+  }
+
+  chosen = sites(outline, at, sides)
+  for done, (inner, side) in chosen {
+    invariant @has_set(old self, outline, chosen[..done], finding)
+
+    @enter(outline, inner, side, finding)
+  }
+}
+
+fn Case.enter(edit self, outline: Outline, at: Size, side: Side, take finding: Finding) {
+  claim every other in 0..outline.size() {
+    every other_side: Side {
+      is_same = other == at and (other_side == side or not outline.is_sided(at))
+      @entered(outline, other, other_side)
+        == if is_same { old finding } else { (old self).entered(outline, other, other_side) }
+    }
+  }
+
+  @findings[site(outline, at, side)] = finding
 }
 
 // Forgets the findings of sites that the outline no longer has. Otherwise a part that's added

@@ -52,3 +52,12 @@ test "a structure that gains sides has to be reviewed again" {
   expect outline.move(spleen, kidney, none)
   expect case.shared_mark(outline, spleen, :both) == Mark.unreviewed
 }
+
+test "a structure without sides is marked whole, from either side" {
+  outline = abdomen()
+  var case = Case("")
+  case.mark(outline, spleen, :left, :unseen)
+  expect case.finding(outline, spleen, :right) == :unseen
+  case.set(outline, spleen, :right, :abnormal("a cyst"))
+  expect case.finding(outline, spleen, :left) == :abnormal("a cyst")
+}

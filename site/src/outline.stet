@@ -80,6 +80,11 @@ pub fn Outline.lineage(self, at: Size) -> List<Size> {
 
 // Returns the structures that make up a part. A structure is made up of itself.
 pub fn Outline.structures(self, at: Size) -> List<Size> {
+  claim every inner in result { @contains(at, inner) and @is_structure(inner) }
+  claim every inner in 0..@nodes.size {
+    if @contains(at, inner) and @is_structure(inner) { result.has(inner) }
+  }
+
   var structures = List<Size>()
   for inner in at..@end(at) {
     if @is_structure(inner) { structures.push(inner) }
