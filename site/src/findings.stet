@@ -202,9 +202,35 @@ fn Case.enter(edit self, outline: Outline, at: Size, side: Side, take finding: F
   @findings[site(outline, at, side)] = finding
 }
 
+// However the outline is changed from here, a finding can only show on a structure that's in it
+// now, and that hasn't gained or lost its sides.
+pub spec fn Case.fits(self, outline: Outline) -> Bool {
+  every later: Outline {
+    every at in 0..later.size() {
+      every side: Side {
+        @entered(later, at, side) == :unreviewed or any now in 0..outline.size() {
+          outline.id(now) == later.id(at)
+            and outline.is_structure(now)
+            and outline.is_sided(now) == later.is_sided(at)
+            and @entered(outline, now, side) == @entered(later, at, side)
+        }
+      }
+    }
+  }
+}
+
 // Forgets the findings of sites that the outline no longer has. Otherwise a part that's added
 // later could take over an old id, and be called normal without having been reviewed.
 pub fn Case.fit_to(edit self, outline: Outline) {
+  claim @fits(outline)
+  claim every at in 0..outline.size() {
+    every side: Side {
+      if outline.is_structure(at) {
+        @entered(outline, at, side) == (old self).entered(outline, at, side)
+      }
+    }
+  }
+
   current = Set.of(sites(outline, 0, :both).map(((at, side)) => site(outline, at, side)))
   @findings.retain((key, _) => current.has(key))
 }

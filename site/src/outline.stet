@@ -109,6 +109,8 @@ pub fn Outline.set_part(edit self, at: Size, take part: Part) { @nodes[at].part 
 
 // Adds a part as the last one directly inside `parent`, and returns its position.
 pub fn Outline.add(edit self, parent: Size, take part: Part) -> ignorable Size {
+  claim result < @nodes.size and every node in old @nodes { node.id != @id(result) }
+
   at = @end(parent)
   id = (@nodes.map(node => node.id).max() else 0) + 1
   @nodes.insert(at, Node { id, depth: @nodes[parent].depth + 1, part })

@@ -20,12 +20,21 @@ pub fn Template.new(name: Str, take outline: Outline, take first_case: Case) -> 
 pub fn Template.to_file(self) -> Text { json.pretty(json.encode(self)) }
 
 pub fn Template.from_file(text: Str) -> Template? {
+  claim if result is some(opened) { opened.has_no_stray_findings() }
+
   var opened = try json.try_decode<Template>(text)
   opened.fit_cases()
   opened
 }
 
+// No case holds a finding that a part which is added later could take for its own.
+spec fn Template.has_no_stray_findings(self) -> Bool {
+  every case in @cases { case.fits(@outline) }
+}
+
 fn Template.fit_cases(edit self) {
+  claim @has_no_stray_findings()
+
   for edit case in @cases { case.fit_to(@outline) }
 }
 
@@ -33,6 +42,8 @@ pub fn Template.case(self) -> read Case { @cases[@open_case] }
 
 // Every change to the outline goes through here, so that the cases follow it.
 pub fn Template.change_outline(edit self, change: fn(edit Outline)) {
+  claim @has_no_stray_findings()
+
   change(edit @outline)
   @fit_cases()
 }

@@ -1,5 +1,5 @@
-import ./findings { Mark }
-import ./fixtures { abdomen, bladder, normal_but, worded_outline }
+import ./findings { Finding, Mark, Side, Sides }
+import ./fixtures { Position, abdomen, bare_outline, bladder, normal_but, worded_outline }
 import ./part { Part }
 
 test "a new case is opened, under a name of its own" {
@@ -38,4 +38,96 @@ test "a file can't slip in a finding for a part that's added later" {
 
   template.change_outline(it => it.add(abdomen, Part { name: "aorta" }))
   expect template.case().shared_mark(template.outline, 9, :both) == Mark.unreviewed
+}
+
+type Step =
+  | mark(Position, Sides, Mark)
+  | describe(Position, Sides)
+  | add(Position)
+  | remove(Position)
+  | move(Position, Position)
+  | toggle_sides(Position)
+  | switch_case
+  | reopen
+
+// The model knows a structure by its name, which is never used twice here, and not by its id.
+type Ledger = Map<(Text, Sides), Finding>
+
+// Returns each half of each structure in the part, going by the depths alone.
+fn halves_in(outline: Outline, region: Size) -> List<(Size, Sides)> {
+  var found = List<(Size, Sides)>(), path = List<Size>()
+  for at, node in outline.nodes {
+    path.truncate(node.depth)
+    path.push(at)
+    has_parts = outline.nodes.get(at + 1) is some(next) and next.depth > node.depth
+    if has_parts or not path.has(region) { continue }
+
+    is_sided = path.any(outer => outline.part(outer).is_paired)
+    for half in Sides.all.filter(it => (it != :both) == is_sided) { found.push((at, half)) }
+  }
+
+  found
+}
+
+fn entries_in(outline: Outline, region: Size, sides: Sides) -> List<(Text, Sides)> {
+  halves_in(outline, region)
+    .filter(((_, half)) => sides == :both or half == :both or half == sides)
+    .map(((at, half)) => (outline.part(at).name, half))
+}
+
+// `label` is a name or a description that no other step uses.
+fn take_step(edit template: Template, edit ledger: Ledger, step: Step, label: Str) {
+  size = template.outline.size()
+  match step {
+    :mark(at, sides, mark) => {
+      template.change_case((case, outline) => case.mark(outline, at % size, sides, mark))
+      for entry in entries_in(template.outline, at % size, sides) {
+        is_kept = mark == :abnormal and ledger.get(entry) is some(:abnormal(_))
+        if not is_kept { ledger[entry] = mark.finding() }
+      }
+    }
+    :describe(at, sides) => {
+      template.change_case((case, outline) => case.set(outline, at % size, sides, :abnormal(label)))
+      for entry in entries_in(template.outline, at % size, sides) {
+        ledger[entry] = :abnormal(label)
+      }
+    }
+    :add(at) => template.change_outline(it => it.add(at % size, Part { name: label }))
+    :remove(at) => if at % size != abdomen { template.change_outline(it => it.remove(at % size)) }
+    :move(at, into) => template.change_outline(it => _ = it.move(at % size, into % size, none))
+    :toggle_sides(at) => {
+      part = copy template.outline.part(at % size)
+      template.change_outline(it => it.set_part(at % size, Part {
+        ..part,
+        is_paired: not part.is_paired,
+      }))
+    }
+    :switch_case => template.show_case(1 - template.open_case)
+    :reopen => template = Template.from_file(template.to_file()) else panic("unread")
+  }
+}
+
+test "each case keeps its findings on their own structures, as the outline is edited" (
+  steps: List<Step>,
+) {
+  var template = Template("CT", bare_outline(), Case("First"))
+  template.add_case(normal_but(template.outline, []))
+  all_normal = Map.of(entries_in(template.outline, abdomen, :both), it => (it, Finding.normal))
+  var ledgers: List<Ledger> = [Ledger(), all_normal]
+  for number, step in steps {
+    open_case = template.open_case
+    take_step(edit template, edit ledgers[open_case], step, "step {number}")
+
+    outline = template.outline
+    current = entries_in(outline, abdomen, :both)
+    for edit ledger in ledgers { ledger.retain((entry, _) => current.has(entry)) }
+    for index, case in template.cases {
+      for (at, half) in halves_in(outline, abdomen) {
+        expected = ledgers[index].get((outline.part(at).name, half)) else :unreviewed
+        for side in Side.all.filter(it => half == :both or it.name == half.name) {
+          expect case.finding(outline, at, side) == expected
+        }
+      }
+    }
+  }
 }
