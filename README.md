@@ -68,7 +68,8 @@ doesn't count. The editor says which name keeps a sentence from serving one side
 The brief leaves these open, so they're this page's choices:
 
 - A sentence speaks for one side only if a placeholder says which, and it has no word such as
-  "both". So "No hydronephrosis." is never said of one kidney.
+  "both". So "No hydronephrosis." is never said of one kidney. A word in `{one|many}` counts if that
+  side could be given it, and a list can always be given `many`.
 - Two abnormalities match if their descriptions are the same, which includes two that have none.
 - A region lends its "abnormal" and "not seen" sentences to its parts, if they have `{name}`. Normal
   sentences aren't lent, and a list takes only the region's own parts.

@@ -114,3 +114,13 @@ test "the editor says why a sentence that names the pair can't serve one side" {
     == ["This isn't used, because “ovaries” names both sides."]
   expect sentences(tab)[0] == "[No wording: right ovary normal]"
 }
+
+test "the editor says why a plural part's sentence can't speak of both in braces" {
+  tab = open_blank("ribs, sternum")
+  select(tab, "Ribs")
+  tab.click("Has a right and a left")
+  tab.type("When one side is normal", `{The|Both} {name} {is|are} intact.`)
+  expect previews(tab, "normal_one_side") == [
+    `This isn't used, because it has to say which side with {name} or {side}, and not speak of both.`,
+  ]
+}

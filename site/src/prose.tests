@@ -220,6 +220,30 @@ test "a name that's the same for one side and for both can be said of one" {
   expect text(outline, case) == "The right ribs are intact."
 }
 
+test "a list isn't said of one side if its plural speaks of both" {
+  var outline = worded_outline()
+  outline.add(kidney, Part { name: "renal artery" })
+  write(edit outline, kidney, :remaining, `The {parts} {is normal|are normal bilaterally}.`)
+  var case = Case("")
+  case.mark(outline, kidney, :left, :normal)
+  case.mark(outline, cortex, :left, :unreviewed)
+  case.mark(outline, pelvis, :right, :unseen)
+  expect text(outline, case)
+    == "The right renal pelvis is not seen. [No wording: left renal pelvis normal] [No wording: left renal artery normal]"
+}
+
+test "a word for both that's in braces only counts where it would be read" {
+  var outline = bare_outline(), case = Case("")
+  write(edit outline, ureter, :normal, `{The|Both} {name} {is|are} normal.`)
+  case.mark(outline, ureter, :left, :normal)
+  expect text(outline, case) == "The left ureter is normal."
+
+  outline.set_part(ureter, Part { ..outline.part(ureter), name: "ribs", is_plural: true })
+  expect text(outline, case) == "[No wording: left ribs normal]"
+  case.mark(outline, ureter, :both, :normal)
+  expect text(outline, case) == "Both ribs are normal."
+}
+
 // Each of these ends with what it says was found, so that the test below can read the prose back.
 table telltale(slot: Slot) -> Str {
   :normal          => `Of {name} normal`

@@ -7,7 +7,14 @@ import ./part { Part, Slot }
 import ./prose
 
 // The ways in which a sentence might say what it's about.
-type Style = by_placeholder | by_side | by_no_placeholder | naming_the_pair | saying_both
+type Style =
+  | by_placeholder
+  | by_side
+  | by_no_placeholder
+  | naming_the_pair
+  | saying_both
+  | saying_both_if_one
+  | saying_both_if_many
 
 data Sprig {
   inside: Position,
@@ -32,6 +39,8 @@ fn sentence_for(part: Part, slot: Slot, style: Style) -> Text {
     :by_no_placeholder => part.name
     :naming_the_pair => "\{side} {part.plural_name()}"
     :saying_both => "both {placeholder}"
+    :saying_both_if_one => "\{both|} {placeholder}"
+    :saying_both_if_many => "\{|both} {placeholder}"
   }
 
   found = match slot {

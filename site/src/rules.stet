@@ -67,3 +67,8 @@ pub spec fn overstates(outline: Outline, sentence: Sentence, subject: Subject) -
       and sentence.always_says(name)
   }
 }
+
+// If the subject is on one side, the sentence can say which, and has no word such as "both".
+pub spec fn says_which_side(outline: Outline, sentence: Sentence, subject: Subject) -> Bool {
+  subject.sides == :both or sentence.can_be_one_sided(is_plural: outline.part(subject.at).is_plural)
+}

@@ -41,12 +41,15 @@ pub fn Sentence.has(self, placeholder: Placeholder) -> Bool {
 const two_sided_words = ["both", "bilateral", "bilaterally", "either", "neither"]
 
 // "No hydronephrosis" would speak for both kidneys, so a sentence about one has to say which.
-pub fn Sentence.can_be_one_sided(self) -> Bool {
-  (@has(:name) or @has(:side) or @has(:parts)) and not @insists_on_two_sides()
+// `is_plural` is true of a name such as "ribs", and any part may be one of several in a list.
+pub fn Sentence.can_be_one_sided(self, is_plural: Bool = false) -> Bool {
+  (@has(:name) or @has(:side) or @has(:parts))
+    and not @insists_on_two_sides(is_plural)
+    and not (@has(:parts) and @insists_on_two_sides(true))
 }
 
-fn Sentence.insists_on_two_sides(self) -> Bool {
-  @pieces.any(piece => piece is :words(text) and words_of(text).any(word => is_two_sided(word)))
+fn Sentence.insists_on_two_sides(self, is_plural: Bool) -> Bool {
+  words_of(@own_words(is_plural)).any(word => is_two_sided(word))
 }
 
 fn is_two_sided(word: Str) -> Bool { two_sided_words.has(word) }
@@ -71,16 +74,22 @@ pub fn Sentence.always_says(self, name: Str) -> Bool {
   )
 }
 
-// Whether the name is among her own words, as they read for a singular or a plural subject.
+// Returns her own words, as they read for a singular or a plural subject.
+fn Sentence.own_words(self, is_plural: Bool) -> Text {
+  @joined(Filling { subject: hole, is_plural, side: hole, finding: hole })
+}
+
+// Whether the name is among her own words.
 pub fn Sentence.says(self, name: Str, is_plural: Bool) -> Bool {
-  own_words = @fill(Filling { subject: hole, is_plural, side: hole, finding: hole })
-  grammar.has_name(own_words, name)
+  grammar.has_name(@own_words(is_plural), name)
 }
 
 // What the placeholders stand for. `subject` fills both {name} and {parts}.
 pub data Filling { subject: Text, is_plural: Bool, side: Text = "", finding: Text = "" }
 
-pub fn Sentence.fill(self, filling: Filling) -> Text {
+pub fn Sentence.fill(self, filling: Filling) -> Text { grammar.as_sentence(@joined(filling)) }
+
+fn Sentence.joined(self, filling: Filling) -> Text {
   var text = ""
   for piece in @pieces {
     text.add(match piece {
@@ -92,5 +101,5 @@ pub fn Sentence.fill(self, filling: Filling) -> Text {
     })
   }
 
-  grammar.as_sentence(text)
+  text
 }

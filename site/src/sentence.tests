@@ -29,6 +29,13 @@ test "a sentence can speak for one side only if it says which" {
   expect not parse(`The {name} {is|are} clear bilaterally.`).can_be_one_sided()
 }
 
+test "a word for both sides counts wherever one side could be given it" {
+  expect not parse(`The {name} {is clear bilaterally|are clear}.`).can_be_one_sided()
+  expect not parse(`The {parts} {is clear|are clear bilaterally}.`).can_be_one_sided()
+  expect parse(`{The|Both} {name} {is|are} clear.`).can_be_one_sided()
+  expect not parse(`{The|Both} {name} {is|are} clear.`).can_be_one_sided(is_plural: true)
+}
+
 test "any text is either read or refused" (text: Text) {
   sentence = parse(text) catch _ { return }
   expect not sentence.fill(Filling { subject: "liver", is_plural: false }).is_empty()

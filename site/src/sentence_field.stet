@@ -37,7 +37,11 @@ fn problem_with(outline: Outline, at: Size, slot: Slot) -> Text? {
   text = outline.part(at).written(slot)
   if text.is_blank() { return none }
 
-  sentence = wording.read(slot, text) catch problem { return explain(problem) }
+  is_plural = outline.part(at).is_plural
+  sentence = wording.read(slot, text, is_plural: is_plural) catch problem {
+    return explain(problem)
+  }
+
   if slot != :normal_one_side { return none }
 
   wording.pair_named(outline, at, sentence).map(name => names_both(name))

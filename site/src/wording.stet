@@ -2,7 +2,7 @@
 import ./findings { Mark }
 import ./outline { Outline }
 import ./part { Slot }
-import ./rules { overstates }
+import ./rules { overstates, says_which_side }
 import ./sentence { Placeholder, Sentence, Unreadable }
 import ./subject { Subject }
 
@@ -33,7 +33,8 @@ pub table slot_for(mark: Mark, is_one_sided: Bool) -> Slot {
   _         | false => :normal
 }
 
-pub fn read(slot: Slot, text: Str) -> Sentence {
+// `is_plural` is true if the part's name is a plural.
+pub fn read(slot: Slot, text: Str, is_plural: Bool = false) -> Sentence {
   parsed = sentence.parse(text) catch reason { fail Problem.unreadable(reason) }
   for placeholder in Placeholder.all {
     if parsed.has(placeholder) and not allows(slot, placeholder) {
@@ -42,7 +43,10 @@ pub fn read(slot: Slot, text: Str) -> Sentence {
   }
 
   if needs(slot) is some(needed) and not parsed.has(needed) { fail Problem.missing(needed) }
-  if slot == :normal_one_side and not parsed.can_be_one_sided() { fail Problem.no_side }
+  if slot == :normal_one_side and not parsed.can_be_one_sided(is_plural: is_plural) {
+    fail Problem.no_side
+  }
+
   parsed
 }
 
@@ -65,14 +69,15 @@ pub fn pair_named(outline: Outline, at: Size, sentence: Sentence) -> Text? {
 
 // Returns what's written in a slot, unless it's blank, has a problem or can't suit the subject.
 fn usable(outline: Outline, at: Size, slot: Slot, subject: Subject) -> Wording? {
-  claim if result is some(found) and subject.sides != :both { found.sentence.can_be_one_sided() }
+  claim if result is some(found) { says_which_side(outline, found.sentence, subject) }
   claim if result is some(found) { not overstates(outline, found.sentence, subject) }
 
   text = outline.part(at).written(slot)
   if text.is_blank() { return none }
 
-  parsed = read(slot, text) catch _ { return none }
-  if subject.sides != :both and not parsed.can_be_one_sided() { return none }
+  is_plural = outline.part(subject.at).is_plural
+  parsed = read(slot, text, is_plural: is_plural) catch _ { return none }
+  if subject.sides != :both and not parsed.can_be_one_sided(is_plural: is_plural) { return none }
   if subject.sides != :both and pair_named(outline, subject.at, parsed) is not none { return none }
 
   Wording { at, slot, sentence: parsed }
@@ -80,7 +85,7 @@ fn usable(outline: Outline, at: Size, slot: Slot, subject: Subject) -> Wording? 
 
 // Returns the sentence that speaks of the subject by itself.
 pub fn own(outline: Outline, subject: Subject, mark: Mark) -> Wording? {
-  claim if result is some(found) and subject.sides != :both { found.sentence.can_be_one_sided() }
+  claim if result is some(found) { says_which_side(outline, found.sentence, subject) }
   claim if result is some(found) { not overstates(outline, found.sentence, subject) }
 
   match mark {
@@ -112,7 +117,7 @@ fn own_or_inherited(outline: Outline, subject: Subject, slot: Slot) -> Wording? 
 
 // Returns the sentence in which the subject's region lists its remaining normal parts.
 pub fn list(outline: Outline, subject: Subject) -> Wording? {
-  claim if result is some(found) and subject.sides != :both { found.sentence.can_be_one_sided() }
+  claim if result is some(found) { says_which_side(outline, found.sentence, subject) }
   claim if result is some(found) { not overstates(outline, found.sentence, subject) }
 
   usable(outline, try outline.parent(subject.at), :remaining, subject)
