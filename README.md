@@ -47,8 +47,12 @@ shares "lobes" or "left lobe" with a part that's called that.
 - The side goes on the outermost added region that has sides, and otherwise stays on the part:
   "body of the left medial meniscus". For both sides, each name that has sides is plural. In a list
   that mixes sides, they stay on the parts: "anterior horns and right body of the medial menisci".
-- Nothing is added if the sentence's own words name every region that would be, by either of its
-  names. The words that `{one|many}` gives are her own, and a case's description isn't.
+- Nothing is added if the sentence's own words name every region that would be, by any of its
+  names. The words that `{one|many}` gives are her own, and a case's description isn't. A name
+  doesn't count inside another part's longer one, as "bowel" is in "small bowel", and one that's
+  shared needs its own region named too.
+- The exception is a lent sentence whose words fit two parts of one name, as in `Metal by the medial
+  meniscus and lateral meniscus hides the {name}.` Each then gets its region, or they'd read alike.
 - Notes in brackets, previews, description fields, withdrawn sentences and the Gaps tab name parts
   in the same way. The outline's rows, and the controls below them, keep the short names.
 - Two parts with one name directly in the same region can't be told apart, and nor can what's inside

@@ -77,6 +77,24 @@ pub fn key(text: Str) -> Text {
 // Whether the name is in the text as whole words.
 pub fn has_name(text: Str, name: Str) -> Bool { key(text).contains(key(name)) }
 
+// Whether the name is in the text anywhere but inside one of the longer names.
+pub fn has_name_outside(text: Str, name: Str, longer: [Text]) -> Bool {
+  hidden = longer.flat_map(other => spans(text, other))
+  spans(text, name)
+    .any(((from, to)) => not hidden.any(((start, end)) => start <= from and to <= end))
+}
+
+// Returns where the name starts and ends, each time that it's in the text's key.
+fn spans(text: Str, name: Str) -> List<(Int, Int)> {
+  (within, wanted) = (key(text), key(name))
+  var found = List<(Int, Int)>()
+  for at in 0..within.size {
+    if within.bytes[at..].starts_with(wanted) { found.push((at, at + wanted.size)) }
+  }
+
+  found
+}
+
 test "anatomical plurals" {
   names = "kidney,ovary,hilum,renal pelvis,renal cortex,main bronchus,maxillary sinus,axilla,lens"
   expect names.split(',').list().map(name => plural_of(name)).join(",")
@@ -101,4 +119,12 @@ test has_name {
   "At T12", "T1"                                => false
   "At the L3-4 level", "L4-5 level"             => false
   "Not medial. Meniscus", "medial meniscus"     => false
+}
+
+test has_name_outside {
+  "The small bowel", "bowel", []                            => true
+  "The Small  bowel", "bowel", ["small bowel"]              => false
+  "Small bowel small bowel", "bowel", ["small bowel"]       => false
+  "The small bowel and the bowel", "bowel", ["small bowel"] => true
+  "À l'L4-5", "L4", ["L4-5"]                                => false
 }

@@ -8,9 +8,9 @@ import ./subject { Subject, on_any_sides }
 // Making one of these takes a pass over the outline, so keep it for as many names as you can.
 pub type Names {
   pub readonly outline: Outline,
-  // The keys of the names that more than one part goes by.
-  shared: Set<Text>,
-  // The regions that such parts are directly in.
+  // The parts that go by each name, under the name's key.
+  owners: Map<Text, List<Size>>,
+  // The regions that directly hold a part whose name is shared.
   holds_shared: Set<Size>,
 }
 
@@ -30,28 +30,39 @@ pub fn Names.new(outline: Outline) -> Names {
     }
   }
 
-  owners.retain((_, parts) => parts.size > 1)
-  regions = owners.values().flat_map(parts => parts.filter_map(at => outline.parent(at)))
-  Names { outline, shared: Set.of(owners.keys()), holds_shared: Set.of(regions) }
+  var holds_shared = Set<Size>()
+  for _, parts in owners {
+    if parts.size == 1 { continue }
+    for region in parts.filter_map(at => outline.parent(at)) { holds_shared.add(region) }
+  }
+
+  Names { outline, owners, holds_shared }
+}
+
+fn Names.has_several_owners(self, name: Str) -> Bool {
+  @owners.get(grammar.key(name)) is some(parts) and parts.size > 1
 }
 
 // Names one subject, or a list of them from the same region.
-pub fn Names.of(self, subjects: [Subject]) -> Text { @in_sentence(subjects, _ => false) }
+pub fn Names.of(self, subjects: [Subject]) -> Text { @in_sentence(subjects, "", none) }
 
 // Names a part without regard to its sides, as in "body of the medial meniscus".
 pub fn Names.of_part(self, at: Size) -> Text {
   parts = @outline.lineage(at).map(outer => Text(@outline.part(outer).singular_name()))
-  last = parts.find_where(name => not @shared.has(grammar.key(name))) else (parts.size - 1)
+  last = parts.find_where(name => not @has_several_owners(name)) else (parts.size - 1)
   parts[..=last].join(" of the ")
 }
 
-// `says` tells whether the sentence's own words include a name.
-pub fn Names.in_sentence(self, subjects: [Subject], says: fn(Str) -> Bool) -> Text {
+// `words` are the sentence's own, and `lender` is the region that lent it, if one did.
+pub fn Names.in_sentence(self, subjects: [Subject], words: Str, lender: Size?) -> Text {
   sides = if subjects.all(it => it.sides == subjects[0].sides) { subjects[0].sides } else { :both }
   if not subjects.any(it => @is_shared(it)) { return @phrase(subjects, [], sides) }
 
   var regions = @regions_round(subjects[0].at, sides)
-  if regions.all(region => @is_named(region, says)) { regions.clear() }
+  is_said_already = regions.all(region => not @names_given(region, words).is_empty())
+    and @is_placed_by(subjects[0].at, words)
+    and not (lender is some(region) and @places_a_namesake(subjects[0], region, words))
+  if is_said_already { regions.clear() }
   @phrase(subjects, regions, sides)
 }
 
@@ -72,13 +83,47 @@ pub fn Names.every_name(self, at: Size) -> List<Text> {
   names
 }
 
-fn Names.is_named(self, at: Size, says: fn(Str) -> Bool) -> Bool {
-  says(@outline.part(at).singular_name()) or says(Subject { at, sides: :both }.name(@outline))
+// Returns which of a region's names are among the words. "Bowel" isn't, where it's only the end of
+// "small bowel" and that's a part too.
+fn Names.names_given(self, at: Size, words: Str) -> List<Text> {
+  if words.is_empty() { return [] }
+
+  short_names(@outline, at).filter(name => {
+    grammar.has_name(words, name) and grammar.has_name_outside(words, name, @longer_names(name))
+  })
+}
+
+// Returns the names in the outline that have this one inside them.
+fn Names.longer_names(self, name: Str) -> List<Text> {
+  key = grammar.key(name)
+  @owners.keys().filter(other => other != key and other.contains(key))
+}
+
+// Whether the words name each region round a part, out to one that they can't be mistaken about.
+fn Names.is_placed_by(self, at: Size, words: Str) -> Bool {
+  for region in @outline.lineage(at)[1..] {
+    given = @names_given(region, words)
+    if given.is_empty() { return false }
+    if given.any(name => not @has_several_owners(name)) { return true }
+  }
+
+  true
+}
+
+// A lent sentence would come out the same for two parts if its words placed them both. No region
+// could tell apart two that are in the same one.
+fn Names.places_a_namesake(self, subject: Subject, lender: Size, words: Str) -> Bool {
+  namesakes = @owners.get(grammar.key(subject.name(@outline))) else return false
+  namesakes.any(other => {
+    @outline.contains(lender, other)
+      and @outline.parent(other) != @outline.parent(subject.at)
+      and @is_placed_by(other, words)
+  })
 }
 
 fn Names.is_shared(self, subject: Subject) -> Bool {
-  @shared.has(grammar.key(@outline.part(subject.at).singular_name()))
-    or @shared.has(grammar.key(subject.name(@outline)))
+  @has_several_owners(@outline.part(subject.at).singular_name())
+    or @has_several_owners(subject.name(@outline))
 }
 
 // Returns the regions round a part, from the nearest out to the first whose name isn't shared.

@@ -1,19 +1,21 @@
 // Reads reports back as a stranger would, in drawn outlines whose names often coincide.
-import ./fixtures { Marking, Position, marked, write }
+import ./findings { Case }
+import ./fixtures { Marking, Position, marked, normal_but, write }
 import ./outline { root }
-import ./part { Part }
-import ./prose
+import ./part { Part, Slot }
+import ./prose { Line }
 import ./twins
 
 // Besides being the same, one name can be another's plural, or another's with its side.
-table Word  | typed: Str {
-  horn      | "horn"
-  capitals  | " HORN "
-  horns     | "horns"
-  left_horn | "left  horn"
-  body      | "body"
-  disc      | "disc"
-  long      | "horn of the disc"
+table Word   | typed: Str {
+  horn       | "horn"
+  capitals   | " HORN "
+  horns      | "horns"
+  left_horn  | "left  horn"
+  body       | "body"
+  disc       | "disc"
+  long       | "horn of the disc"
+  upper_disc | "upper disc"
 }
 
 data Sprig { inside: Position, word: Word, is_paired: Bool, has_list: Bool }
@@ -121,6 +123,99 @@ test "two parts never read as one, unless the Gaps tab points them out" (sprigs:
   for (first, name) in called {
     for (second, other) in called {
       if first < second and name == other { expect is_pointed_out(names, first, second) }
+    }
+  }
+}
+
+type Worded = list | abnormal | unseen
+
+// A sentence whose own words, in parentheses, name some parts. It may name the part that it's
+// written in and the regions round that, and any others. A pair's name gets to one side only in
+// braces.
+data Aside {
+  at: Position,
+  worded: Worded,
+  regions_named: Int where 0 <= it <= 3,
+  others: List<Position> where it.size <= 2,
+  is_plural: Bool,
+}
+
+fn Aside.write_in(self, edit outline: Outline) {
+  at = @at % outline.size()
+  lineage = outline.lineage(at)
+  named = lineage[..min(@regions_named, lineage.size)] + @others.map(it => it % outline.size())
+  names = named.map(it => {
+    name = Subject { at: it, sides: :both }.name(outline)
+    if @is_plural { "\{{name}|{name}}" } else { outline.part(it).name }
+  })
+
+  aside = " ({names.join("; ")})"
+  match @worded {
+    :list => write(edit outline, at, :remaining, `Of {parts} normal` + aside)
+    :abnormal => write(edit outline, at, :abnormal, `Of {name} {finding}` + aside)
+    :unseen => write(edit outline, at, :unseen, `Of {name} unseen` + aside)
+  }
+}
+
+fn goes_by(outline: Outline, at: Size, name: Str) -> Bool {
+  ways_to_say(outline, at).any(way => way.0 == name)
+}
+
+// Whether these names lead a reader to the part. They have to give each region round it, out to one
+// that can't be mistaken.
+fn is_placed_by(outline: Outline, at: Size, names: [Text]) -> Bool {
+  for region in outline.lineage(at)[1..] {
+    given = names.filter(name => goes_by(outline, region, name))
+    if given.is_empty() { return false }
+
+    positions = List.filled_by(outline.size(), it => it)
+    if given.any(name => positions.count(it => goes_by(outline, it, name)) == 1) { break }
+  }
+
+  true
+}
+
+// Where the page's names leave a reader with several parts to choose from, her words have to place
+// the right one. If the sentence was lent, they mustn't place another that it could be lent to.
+fn expect_told_apart(outline: Outline, line: Line) {
+  (start, aside) = line.text.replace("abnormal, ", "").cut('(')
+  subjects = line.statement.subjects
+  read = meanings(outline, start.trim())
+  expect subjects.all(subject => read.has(subject))
+
+  others = read.filter(it => not subjects.has(it))
+  if others.is_empty() { return }
+
+  names = (aside else "").replace(").", "").split(';').list().map(name => as_read(name))
+  expect is_placed_by(outline, subjects[0].at, names)
+  found = line.wording else panic("a note has no words of hers")
+  if found.slot != :remaining and found.at != subjects[0].at {
+    expect not others.any(
+      it => outline.contains(found.at, it.at) and is_placed_by(outline, it.at, names)
+    )
+  }
+}
+
+test "a region is left out only where her own words tell which part it is" (
+  sprigs: Sprigs,
+  asides: List<Aside>,
+  markings: List<Marking>,
+) {
+  var outline = without_twins(grown(sprigs.filter(it => it.word != :long)))
+  for aside in asides { aside.write_in(edit outline) }
+
+  // Besides the drawn case, each part is the one exception in turn, so that every sentence is used.
+  fitted = markings.map(it => Marking { ..it, at: it.at % outline.size() })
+  var cases: List<Case> = [marked(outline, fitted)]
+  for at in outline.structures(root) {
+    for it in on_any_sides(outline, at) {
+      cases.push(normal_but(outline, [(at, it.sides, :unseen)]))
+    }
+  }
+
+  for case in cases {
+    for line in prose.paragraphs(outline, case).flat_map(paragraph => paragraph.lines) {
+      expect_told_apart(outline, line)
     }
   }
 }

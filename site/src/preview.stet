@@ -103,7 +103,7 @@ fn example(names: Names, at: Size, sides: Sides, finding: Finding) -> Preview {
   subject = Subject { at, sides }
   if wording.find(outline, subject, finding.mark()) is some(found) {
     lender = if found.at == at { none } else { some(found.at) }
-    return :says(prose.say(names, found.sentence, [subject], finding), lender)
+    return :says(prose.say(names, found, [subject], finding), lender)
   }
 
   is_gap = gaps.of(outline, at)
@@ -124,5 +124,5 @@ fn list_example(names: Names, region: Size) -> Preview {
 
   if listed.size > 1 { listed.remove(0) }
   found = wording.list(outline, listed.first() else return :unneeded) else return :unneeded
-  :says(prose.say(names, found.sentence, listed, :normal), none)
+  :says(prose.say(names, found, listed, :normal), none)
 }

@@ -4,7 +4,7 @@ import ./naming { Names }
 import ./outline { Outline, root }
 import ./part { Slot }
 import ./report { Statement }
-import ./sentence { Filling, Sentence }
+import ./sentence { Filling }
 import ./subject { Subject }
 import ./wording { Wording }
 
@@ -55,17 +55,19 @@ fn line(names: Names, statement: Statement) -> Line {
   }
 
   text = match found {
-    some(it) => say(names, it.sentence, subjects, finding)
+    some(it) => say(names, it, subjects, finding)
     none => gap_note(names, subjects, finding)
   }
 
   Line { statement, wording: found, text }
 }
 
-pub fn say(names: Names, sentence: Sentence, subjects: [Subject], finding: Finding) -> Text {
+pub fn say(names: Names, found: Wording, subjects: [Subject], finding: Finding) -> Text {
   is_plural = subjects.size > 1 or subjects[0].is_plural(names.outline)
-  sentence.fill(Filling {
-    subject: names.in_sentence(subjects, name => sentence.says(name, is_plural)),
+  is_lent = found.slot != :remaining and found.at != subjects[0].at
+  words = found.sentence.own_words(is_plural)
+  found.sentence.fill(Filling {
+    subject: names.in_sentence(subjects, words, if is_lent { found.at } else { none }),
     is_plural,
     side: side_word(names.outline, subjects[0], finding),
     finding: description(finding),

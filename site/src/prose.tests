@@ -104,6 +104,75 @@ test "her words name a region by either of its names, but a description doesn't"
     == "The body of the right medial meniscus shows a medial meniscus cyst. The left body of the Medial Meniscus is gone."
 }
 
+test "a region isn't named by words that are part of another's longer name" {
+  var outline = copy samples.blank().outline, case = Case("")
+  for name in ["L4", "L4-5 disc"] {
+    region = outline.add(root, Part { name })
+    margin = outline.add(region, Part { name: "margin" })
+    write(edit outline, margin, :normal, `The {name} {is|are} smooth at the L4-5 disc.`)
+    case.mark(outline, margin, :both, :normal)
+  }
+
+  write(edit outline, root, :normal, "")
+  write(edit outline, root, :remaining, "")
+  expect text(outline, case)
+    == "The margin of the L4 is smooth at the L4-5 disc.\n\nThe margin is smooth at the L4-5 disc."
+
+  write(edit outline, 2, :normal, `The {name} of L4 {is|are} smooth at the L4-5 disc.`)
+  expect text(outline, case).starts_with("The margin of L4 is smooth at the L4-5 disc.")
+}
+
+test "a region isn't named by a plural that another region has too" {
+  var outline = copy samples.blank().outline, case = Case("")
+  outline.add(outline.add(root, Part { name: "lung", is_paired: true }), Part { name: "base" })
+  outline.add(outline.add(root, Part { name: "lungs" }), Part { name: "base", is_paired: true })
+  write(edit outline, 2, :unseen, `Of the {lungs|lungs}, the {name} {is|are} hidden.`)
+  case.mark(outline, 2, :left, :unseen)
+  write(edit outline, root, :unseen, "")
+  expect text(outline, case) == "Of the lungs, the base of the left lung is hidden."
+}
+
+test "her words can name a region with its side, which another part may be called too" {
+  var outline = copy samples.blank().outline, case = Case("")
+  horns = outline.add(root, Part { name: "horns", is_plural: true, is_paired: true })
+  outline.add(horns, Part { name: "left horn" })
+  write(edit outline, root, :unseen, `No {name} on this examination, by the left horns.`)
+  case.mark(outline, horns, :left, :unseen)
+  expect text(outline, case)
+    == "No left horns of the examination on this examination, by the left horns."
+}
+
+test "a lent sentence gets the region anyway if its words fit both parts of that name" {
+  var outline = knee(), case = Case("")
+  case.mark(outline, medial + 1, :both, :unseen)
+  case.mark(outline, lateral_anterior, :both, :unseen)
+  write(edit outline, root, :unseen, `Metal by the medial meniscus hides the {name}.`)
+  expect text(outline, case) == """
+    Metal by the medial meniscus hides the anterior horn.
+
+    Metal by the medial meniscus hides the anterior horn of the lateral meniscus.
+    """
+
+  write(
+    edit outline,
+    root,
+    :unseen,
+    `Metal by the medial meniscus and lateral meniscus hides the {name}.`,
+  )
+  expect text(outline, case) == """
+    Metal by the medial meniscus and lateral meniscus hides the anterior horn of the medial meniscus.
+
+    Metal by the medial meniscus and lateral meniscus hides the anterior horn of the lateral meniscus.
+    """
+}
+
+test "a region's own sentence needs no region added, though it mentions the other" {
+  var outline = knee(), case = Case("")
+  case.mark(outline, medial_body, :both, :unseen)
+  write(edit outline, medial, :unseen, `The lateral meniscus hides the medial meniscus {name}.`)
+  expect text(outline, case) == "The lateral meniscus hides the medial meniscus body."
+}
+
 test "the side goes on the region" {
   outline = knee(is_paired: true)
   expect text(outline, normal_but(outline, [(medial_posterior, :left, tear)])) == """

@@ -75,13 +75,8 @@ pub fn Sentence.always_says(self, name: Str) -> Bool {
 }
 
 // Returns her own words, as they read for a singular or a plural subject.
-fn Sentence.own_words(self, is_plural: Bool) -> Text {
+pub fn Sentence.own_words(self, is_plural: Bool) -> Text {
   @joined(Filling { subject: hole, is_plural, side: hole, finding: hole })
-}
-
-// Whether the name is among her own words.
-pub fn Sentence.says(self, name: Str, is_plural: Bool) -> Bool {
-  grammar.has_name(@own_words(is_plural), name)
 }
 
 // What the placeholders stand for. `subject` fills both {name} and {parts}.

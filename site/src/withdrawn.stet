@@ -21,7 +21,7 @@ pub fn all(outline: Outline, case: Case) -> List<Withdrawal> {
 
     whole = Subject { at, sides: :both }
     found = wording.own(outline, whole, :normal) else continue
-    sentence = prose.say(names, found.sentence, [whole], :normal)
+    sentence = prose.say(names, found, [whole], :normal)
     withdrawals.push(Withdrawal { at, sentence, reason: reason(names, case, at) })
   }
 
