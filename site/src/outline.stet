@@ -54,6 +54,13 @@ pub fn Outline.contains(self, outer: Size, inner: Size) -> Bool {
 pub fn Outline.is_structure(self, at: Size) -> Bool { @end(at) == at + 1 }
 
 pub fn Outline.parent(self, at: Size) -> Size? {
+  require at < @nodes.size
+  claim (result is none) == (at == root)
+  claim if result is some(region) {
+    @contains(region, at) and @nodes[region].depth + 1 == @nodes[at].depth
+  }
+
+  prove @nodes[..at].is_empty() or @nodes[..at][0].depth < @nodes[at].depth
   @nodes[..at].find_last_where(node => node.depth < @nodes[at].depth)
 }
 
@@ -63,6 +70,8 @@ pub fn Outline.lineage(self, at: Size) -> List<Size> {
   claim every outer in 0..=at {
     if @contains(outer, at) { result.has(outer) }
   }
+
+  claim every outer in result { @contains(outer, at) }
 
   var lineage: List<Size> = [at], current = at
   while @parent(current) is some(parent) {

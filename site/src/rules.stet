@@ -1,10 +1,11 @@
 // The rules of a report, stated plainly. The claims in coverage.stet, report.stet and wording.stet
 // are written with these, and no code runs them.
-import ./findings { Case, Finding, Side }
+import ./findings { Case, Finding, Mark, Side }
 import ./outline { Outline }
+import ./part { Slot }
 import ./sentence { Sentence }
 import ./subject { Subject }
-import ./wording
+import ./wording { Wording }
 
 // Every structure in the subject has this finding, on each side that the subject speaks for.
 pub spec fn is_true_of(outline: Outline, case: Case, subject: Subject, finding: Finding) -> Bool {
@@ -71,4 +72,43 @@ pub spec fn overstates(outline: Outline, sentence: Sentence, subject: Subject) -
 // If the subject is on one side, the sentence can say which, and has no word such as "both".
 pub spec fn says_which_side(outline: Outline, sentence: Sentence, subject: Subject) -> Bool {
   subject.sides == :both or sentence.can_be_one_sided(is_plural: outline.part(subject.at).is_plural)
+}
+
+// A sentence in that slot of that part is about this subject and this mark. Only "abnormal" and
+// "not seen" are lent, and only if they'd name the part that borrows them.
+spec fn is_about(outline: Outline, found: Wording, subject: Subject, mark: Mark) -> Bool {
+  is_own = found.at == subject.at
+  is_lent = outline.contains(found.at, subject.at) and found.sentence.has(:name)
+  match found.slot {
+    :normal => mark == :normal and is_own
+    :normal_one_side => mark == :normal and is_own and subject.sides != :both
+    :remaining => mark == :normal and outline.parent(subject.at) == found.at
+    :abnormal => mark == :abnormal and (is_own or is_lent)
+    :unseen => mark == :unseen and (is_own or is_lent)
+  }
+}
+
+// A list shows its parts, and an abnormality its description. A list has no {side} or {name}, which
+// could only be right for some of its parts.
+pub spec fn has_its_placeholders(slot: Slot, sentence: Sentence) -> Bool {
+  sentence.has(:parts) == (slot == :remaining)
+    and sentence.has(:finding) == (slot == :abnormal)
+    and if slot == :remaining { not sentence.has(:side) and not sentence.has(:name) }
+}
+
+// It's what she wrote in that slot, and the slot can take it.
+pub spec fn is_as_written(outline: Outline, found: Wording) -> Bool {
+  found.at < outline.size()
+    and not outline.part(found.at).written(found.slot).is_blank()
+    and sentence.parse(outline.part(found.at).written(found.slot)) returns parsed
+    and parsed == found.sentence
+    and has_its_placeholders(found.slot, found.sentence)
+}
+
+// It's her sentence for saying this of the subject, and it speaks for no other side.
+pub spec fn suits(outline: Outline, found: Wording, subject: Subject, mark: Mark) -> Bool {
+  is_as_written(outline, found)
+    and is_about(outline, found, subject, mark)
+    and says_which_side(outline, found.sentence, subject)
+    and not overstates(outline, found.sentence, subject)
 }

@@ -2,7 +2,7 @@
 import ./findings { Mark }
 import ./outline { Outline }
 import ./part { Slot }
-import ./rules { overstates, says_which_side }
+import ./rules { has_its_placeholders, is_as_written, overstates, says_which_side, suits }
 import ./sentence { Placeholder, Sentence, Unreadable }
 import ./subject { Subject }
 
@@ -35,6 +35,10 @@ pub table slot_for(mark: Mark, is_one_sided: Bool) -> Slot {
 
 // `is_plural` is true if the part's name is a plural.
 pub fn read(slot: Slot, text: Str, is_plural: Bool = false) -> Sentence {
+  claim if succeeds {
+    sentence.parse(text) == result and has_its_placeholders(slot, result)
+  }
+
   parsed = sentence.parse(text) catch reason { fail Problem.unreadable(reason) }
   for placeholder in Placeholder.all {
     if parsed.has(placeholder) and not allows(slot, placeholder) {
@@ -71,6 +75,17 @@ pub fn pair_named(outline: Outline, at: Size, sentence: Sentence) -> Text? {
 fn usable(outline: Outline, at: Size, slot: Slot, subject: Subject) -> Wording? {
   claim if result is some(found) { says_which_side(outline, found.sentence, subject) }
   claim if result is some(found) { not overstates(outline, found.sentence, subject) }
+  claim if result is some(found) {
+    found.at == at and found.slot == slot and is_as_written(outline, found)
+  }
+
+  claim if result is none and (slot != :normal_one_side or subject.sides != :both) {
+    every sentence: Sentence {
+      not (is_as_written(outline, Wording { at, slot, sentence })
+        and says_which_side(outline, sentence, subject)
+        and not overstates(outline, sentence, subject))
+    }
+  }
 
   text = outline.part(at).written(slot)
   if text.is_blank() { return none }
@@ -87,6 +102,15 @@ fn usable(outline: Outline, at: Size, slot: Slot, subject: Subject) -> Wording? 
 pub fn own(outline: Outline, subject: Subject, mark: Mark) -> Wording? {
   claim if result is some(found) { says_which_side(outline, found.sentence, subject) }
   claim if result is some(found) { not overstates(outline, found.sentence, subject) }
+  claim if result is some(found) {
+    suits(outline, found, subject, mark) and found.slot != :remaining
+  }
+
+  claim if result is none {
+    every other: Wording {
+      other.slot == :remaining or not suits(outline, other, subject, mark)
+    }
+  }
 
   match mark {
     :normal => own_normal(outline, subject)
@@ -98,6 +122,16 @@ pub fn own(outline: Outline, subject: Subject, mark: Mark) -> Wording? {
 
 // Normal wording isn't inherited, since what's normal differs from one part to the next.
 fn own_normal(outline: Outline, subject: Subject) -> Wording? {
+  claim if result is some(found) {
+    suits(outline, found, subject, :normal) and found.slot != :remaining
+  }
+
+  claim if result is none {
+    every other: Wording {
+      other.slot == :remaining or not suits(outline, other, subject, :normal)
+    }
+  }
+
   if subject.sides != :both and usable(outline, subject.at, :normal_one_side, subject) is some(it) {
     return it
   }
@@ -107,7 +141,19 @@ fn own_normal(outline: Outline, subject: Subject) -> Wording? {
 
 // A region lends its sentence to the parts inside it, but only one that would name them.
 fn own_or_inherited(outline: Outline, subject: Subject, slot: Slot) -> Wording? {
-  for at in outline.lineage(subject.at) {
+  proved require slot is :abnormal | :unseen
+  spec mark = if slot == :abnormal { Mark.abnormal } else { :unseen }
+  claim if result is some(found) { suits(outline, found, subject, mark) }
+  claim if result is none {
+    every other: Wording { not suits(outline, other, subject, mark) }
+  }
+
+  lineage = outline.lineage(subject.at)
+  for done, at in lineage {
+    invariant every other: Wording {
+      if suits(outline, other, subject, mark) { not lineage[..done].has(other.at) }
+    }
+
     found = usable(outline, at, slot, subject) else continue
     if at == subject.at or found.sentence.has(:name) { return found }
   }
@@ -119,6 +165,9 @@ fn own_or_inherited(outline: Outline, subject: Subject, slot: Slot) -> Wording? 
 pub fn list(outline: Outline, subject: Subject) -> Wording? {
   claim if result is some(found) { says_which_side(outline, found.sentence, subject) }
   claim if result is some(found) { not overstates(outline, found.sentence, subject) }
+  claim if result is some(found) {
+    suits(outline, found, subject, :normal) and found.slot == :remaining
+  }
 
   usable(outline, try outline.parent(subject.at), :remaining, subject)
 }
@@ -131,6 +180,12 @@ pub fn can_be_listed(outline: Outline, subject: Subject) -> Bool {
 // Returns any sentence that could say this of the subject, whether by itself or in a list.
 pub fn find(outline: Outline, subject: Subject, mark: Mark) -> Wording? {
   claim if result is some(found) { not overstates(outline, found.sentence, subject) }
+  claim if result is some(found) { suits(outline, found, subject, mark) }
+
+  // She's never told that wording is missing, or given a longer report, while a sentence would do.
+  claim if result is none {
+    every other: Wording { not suits(outline, other, subject, mark) }
+  }
 
   if own(outline, subject, mark) is some(found) { return found }
 
