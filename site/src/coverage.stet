@@ -2,7 +2,10 @@
 // as its structures agree and there's a sentence for it.
 import ./findings { Case, Finding, Side, Sides }
 import ./outline { Outline }
-import ./rules { could_be_said, is_fit_to_say, is_true_of, times_due }
+import ./rules {
+  could_be_said, is_broadest, is_split_for_a_reason, is_fit_to_say, is_taken_by_region, is_true_of,
+  is_worded_if_possible, times_due,
+}
 import ./subject { Subject }
 import ./wording
 
@@ -36,6 +39,11 @@ fn is_said_by_sides(outline: Outline, subject: Subject, finding: Finding) -> Boo
 }
 
 fn mention_of(outline: Outline, case: Case, subject: Subject) -> Mention? {
+  claim if result is some(it) { it.subject == subject and is_sound(outline, case, it) }
+  claim if result is none {
+    every finding: Finding { not could_be_said(outline, case, subject, finding) }
+  }
+
   finding = try shared_finding(outline, case, subject)
   if finding == :unreviewed { return none }
   if wording.find(outline, subject, finding.mark()) is not none {
@@ -63,6 +71,7 @@ pub fn mentions(outline: Outline, case: Case) -> List<Mention> {
   for at in 0..outline.size() {
     // No broader sentence was passed over on the way here, which is why each mention is broadest.
     invariant spoken.ends_cleanly(outline, at) and spoken.has_missed_nothing(outline, case, at)
+    invariant spoken.is_uneven_for_a_reason(outline, case, at)
     invariant every structure in 0..outline.size() {
       every side: Side {
         if outline.is_structure(structure) {
@@ -85,7 +94,9 @@ data Spoken { right: Size = 0, left: Size = 0 }
 fn visit(outline: Outline, case: Case, at: Size, edit spoken: Spoken) -> List<Mention> {
   proved require at < outline.size()
   proved require spoken.ends_cleanly(outline, at) and spoken.has_missed_nothing(outline, case, at)
+  proved require spoken.is_uneven_for_a_reason(outline, case, at)
   claim spoken.ends_cleanly(outline, at + 1) and spoken.has_missed_nothing(outline, case, at + 1)
+  claim spoken.is_uneven_for_a_reason(outline, case, at + 1)
   claim every it in result { is_fit_to_say(outline, case, it.subject, it.finding) }
   claim every structure in 0..outline.size() {
     every side: Side {
@@ -102,6 +113,7 @@ fn visit(outline: Outline, case: Case, at: Size, edit spoken: Spoken) -> List<Me
   if is_right_open
       and is_left_open
       and mention_of(outline, case, Subject { at, sides: :both }) is some(whole) {
+    proof is_fit_if_open(outline, case, old spoken, whole)
     spoken = Spoken { right: outline.end(at), left: outline.end(at) }
     return [whole]
   }
@@ -110,11 +122,13 @@ fn visit(outline: Outline, case: Case, at: Size, edit spoken: Spoken) -> List<Me
   if not outline.is_sided(at) { return found }
 
   if is_right_open and mention_of(outline, case, Subject { at, sides: :right }) is some(right) {
+    proof is_fit_if_open(outline, case, old spoken, right)
     found.push(right)
     spoken.right = outline.end(at)
   }
 
   if is_left_open and mention_of(outline, case, Subject { at, sides: :left }) is some(left) {
+    proof is_fit_if_open(outline, case, old spoken, left)
     found.push(left)
     spoken.left = outline.end(at)
   }

@@ -1,6 +1,6 @@
 // The rules of a report, stated plainly. The claims in coverage.stet, report.stet and wording.stet
 // are written with these, and no code runs them.
-import ./findings { Case, Finding, Mark, Side }
+import ./findings { Case, Finding, Mark, Side, Sides }
 import ./outline { Outline }
 import ./part { Slot }
 import ./sentence { Sentence }
@@ -35,13 +35,53 @@ pub spec fn could_be_said(
     and wording.find(outline, subject, finding.mark()) is not none
 }
 
-// The same couldn't be said of any region round the subject.
-spec fn is_broadest(outline: Outline, case: Case, subject: Subject, finding: Finding) -> Bool {
+// The same couldn't be said of any region round the subject, on the subject's sides or on one of
+// them.
+pub spec fn is_broadest(outline: Outline, case: Case, subject: Subject, finding: Finding) -> Bool {
   every outer in 0..subject.at {
     if outline.contains(outer, subject.at) {
       sides = if outline.is_sided(outer) { subject.sides } else { :both }
       not could_be_said(outline, case, Subject { at: outer, sides }, finding)
+        and if sides == :both and outline.is_sided(outer) {
+          not could_be_said(outline, case, Subject { at: outer, sides: :right }, finding)
+            and not could_be_said(outline, case, Subject { at: outer, sides: :left }, finding)
+        }
     }
+  }
+}
+
+// A region round the part has a sentence that's true of all of it on this side.
+pub spec fn is_taken_by_region(outline: Outline, case: Case, at: Size, sides: Sides) -> Bool {
+  any outer in 0..at {
+    outline.contains(outer, at) and outline.is_sided(outer) and any finding: Finding {
+      could_be_said(outline, case, Subject { at: outer, sides }, finding)
+    }
+  }
+}
+
+// One side is spoken of only in a part that has sides. If a sentence for both would be true, that's
+// because a broader one takes the other side.
+pub spec fn is_split_for_a_reason(
+  outline: Outline,
+  case: Case,
+  subject: Subject,
+  finding: Finding,
+) -> Bool {
+  other: Sides = if subject.sides == :right { :left } else { :right }
+  subject.sides == :both
+    or (outline.is_sided(subject.at)
+      and if could_be_said(outline, case, Subject { at: subject.at, sides: :both }, finding) {
+        is_taken_by_region(outline, case, subject.at, other)
+      })
+}
+
+// Only a structure goes without wording, and a pair only if its sides would too.
+pub spec fn is_worded_if_possible(outline: Outline, subject: Subject, mark: Mark) -> Bool {
+  if wording.find(outline, subject, mark) is none {
+    outline.is_structure(subject.at)
+      and if subject.is_pair(outline) {
+        wording.find(outline, Subject { at: subject.at, sides: :right }, mark) is none
+      }
   }
 }
 
@@ -53,10 +93,14 @@ pub spec fn is_fit_to_say(
   subject: Subject,
   finding: Finding,
 ) -> Bool {
+  opaque
+
   subject.at < outline.size()
     and finding != :unreviewed
     and is_true_of(outline, case, subject, finding)
     and is_broadest(outline, case, subject, finding)
+    and is_split_for_a_reason(outline, case, subject, finding)
+    and is_worded_if_possible(outline, subject, finding.mark())
 }
 
 // The sentence names a pair, and the subject is on just one side of that pair.

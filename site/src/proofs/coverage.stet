@@ -27,6 +27,14 @@ spec fn Spoken.has_missed_nothing(self, outline: Outline, case: Case, at: Size) 
   }
 }
 
+// From `at` on, one side is only ahead of the other where a region has spoken for it.
+spec fn Spoken.is_uneven_for_a_reason(self, outline: Outline, case: Case, at: Size) -> Bool {
+  every next in at..outline.size() {
+    (if @left <= next < @right { is_taken_by_region(outline, case, next, :right) })
+      and (if @right <= next < @left { is_taken_by_region(outline, case, next, :left) })
+  }
+}
+
 spec fn Spoken.has_passed(self, outline: Outline, subject: Subject) -> Bool {
   end = outline.end(subject.at)
   if not outline.is_sided(subject.at) { return subject.sides != :both or end <= min(@right, @left) }
@@ -55,4 +63,42 @@ proof fn sides_are_inherited(outline: Outline, outer: Size) {
   claim if outline.is_sided(outer) {
     every inner in outer..outline.end(outer) { outline.is_sided(inner) }
   }
+}
+
+// What's known of a mention from its own part, before the regions round it are looked at.
+spec fn is_sound(outline: Outline, case: Case, mention: Mention) -> Bool {
+  mention.finding != :unreviewed
+    and is_true_of(outline, case, mention.subject, mention.finding)
+    and is_worded_if_possible(outline, mention.subject, mention.finding.mark())
+}
+
+// A mention on sides that are still open is as broad as it can be, if both were tried first.
+proof fn is_fit_if_open(outline: Outline, case: Case, spoken: Spoken, mention: Mention) {
+  spec at = mention.subject.at
+  spec sides = mention.subject.sides
+
+  require at < outline.size() and is_sound(outline, case, mention)
+  require spoken.has_missed_nothing(outline, case, at) and spoken.ends_cleanly(outline, at)
+  require spoken.is_uneven_for_a_reason(outline, case, at)
+  require (sides == :left or spoken.right <= at) and (sides == :right or spoken.left <= at)
+  require sides == :both or outline.is_sided(at)
+  require if sides != :both and max(spoken.right, spoken.left) <= at {
+    not could_be_said(outline, case, Subject { at, sides: :both }, mention.finding)
+  }
+
+  claim is_fit_to_say(outline, case, mention.subject, mention.finding)
+
+  prove every outer in 0..at {
+    every some_sides: Sides {
+      region = Subject { at: outer, sides: some_sides }
+      if outline.contains(outer, at) and could_be_said(outline, case, region, mention.finding) {
+        spoken.has_passed(outline, region)
+      }
+    }
+  }
+
+  prove is_broadest(outline, case, mention.subject, mention.finding)
+  prove if spoken.left <= at < spoken.right { is_taken_by_region(outline, case, at, :right) }
+  prove if spoken.right <= at < spoken.left { is_taken_by_region(outline, case, at, :left) }
+  prove is_split_for_a_reason(outline, case, mention.subject, mention.finding) by { cases sides }
 }
