@@ -23,6 +23,8 @@ pub fn short_names(outline: Outline, at: Size) -> List<Text> {
 }
 
 pub fn Names.new(outline: Outline) -> Names {
+  claim identical(result.outline, outline)
+
   var owners = Map<Text, List<Size>>()
   for at in 0..outline.size() {
     for name in short_names(outline, at) {

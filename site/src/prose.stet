@@ -1,9 +1,10 @@
 // Turns a report's statements into sentences and paragraphs.
-import ./findings { Case, Finding }
+import ./findings { Case, Finding, Side }
 import ./naming { Names }
 import ./outline { Outline, root }
 import ./part { Slot }
 import ./report { Statement }
+import ./rules { is_side_word, suits }
 import ./sentence { Filling }
 import ./subject { Subject }
 import ./wording { Wording }
@@ -26,16 +27,46 @@ pub fn Line.source(self) -> (Size, Slot) {
 // `section` is the position of the top-level region that the paragraph is about.
 pub data Paragraph { section: Size, lines: List<Line> }
 
+// The line's sentence suits every one of its subjects, and not just the first. So does the word
+// that it's given for {side}. If it has no sentence, then none of hers would suit.
+spec fn Line.is_worded_rightly(self, names: Names) -> Bool {
+  Statement { subjects, finding, .. } = @statement
+  found = @wording
+    else return subjects.size == 1
+      and wording.find(names.outline, subjects[0], finding.mark()) is none
+
+  filling = filling_for(names, found, subjects, finding)
+  @text == found.sentence.fill(filling) and every subject in subjects {
+    suits(names.outline, found, subject, finding.mark())
+      and if found.sentence.has(:side) {
+        is_side_word(filling.side, names.outline, subject, finding)
+      }
+  }
+}
+
 pub fn paragraphs(outline: Outline, case: Case) -> List<Paragraph> {
-  names = Names(outline)
+  claim identical(result.flat_map(paragraph => paragraph.lines), lines(outline, case))
+
   var written = List<Paragraph>()
-  for statement in report.statements(outline, case) {
-    section = section_of(outline, statement.region else statement.subjects[0].at)
+  all_lines = lines(outline, case)
+  for done, line in all_lines {
+    invariant identical(written.flat_map(paragraph => paragraph.lines), all_lines[..done])
+
+    section = section_of(outline, line.statement.region else line.statement.subjects[0].at)
     if written.last()?.section != section { written.push(Paragraph { section, lines: [] }) }
-    written[written.size - 1].lines.push(line(names, statement))
+    written[written.size - 1].lines.push(line)
   }
 
   written
+}
+
+fn lines(outline: Outline, case: Case) -> List<Line> {
+  // Each statement becomes one line, so the claims about statements hold of the lines too.
+  claim result.map(line => line.statement) == report.statements(outline, case)
+  claim every line in result { line.is_worded_rightly(Names(outline)) }
+
+  names = Names(outline)
+  report.statements(outline, case).map(statement => line_for(names, statement))
 }
 
 pub fn plain_text(written: [Paragraph]) -> Text {
@@ -47,7 +78,10 @@ fn section_of(outline: Outline, at: Size) -> Size {
 }
 
 // A list of one would be no shorter than the part's own sentence, so that's preferred.
-fn line(names: Names, statement: Statement) -> Line {
+fn line_for(names: Names, statement: Statement) -> Line {
+  proved require statement.is_grouped_fairly(names.outline)
+  claim result.statement == statement and result.is_worded_rightly(names)
+
   Statement { subjects, finding, .. } = statement
   found = match subjects {
     [only] => wording.find(names.outline, only, finding.mark())
@@ -63,15 +97,21 @@ fn line(names: Names, statement: Statement) -> Line {
 }
 
 pub fn say(names: Names, found: Wording, subjects: [Subject], finding: Finding) -> Text {
+  found.sentence.fill(filling_for(names, found, subjects, finding))
+}
+
+fn filling_for(names: Names, found: Wording, subjects: [Subject], finding: Finding) -> Filling {
+  claim is_side_word(result.side, names.outline, subjects[0], finding)
+
   is_plural = subjects.size > 1 or subjects[0].is_plural(names.outline)
   is_lent = found.slot != :remaining and found.at != subjects[0].at
   words = found.sentence.own_words(is_plural)
-  found.sentence.fill(Filling {
+  Filling {
     subject: names.in_sentence(subjects, words, if is_lent { found.at } else { none }),
     is_plural,
     side: side_word(names.outline, subjects[0], finding),
     finding: description(finding),
-  })
+  }
 }
 
 // The sentence supplies its own full stop.
@@ -92,4 +132,28 @@ fn side_word(outline: Outline, subject: Subject, finding: Finding) -> Text {
 fn gap_note(names: Names, subjects: [Subject], finding: Finding) -> Text {
   detail = if finding.description().is_empty() { "" } else { ", {finding.description()}" }
   "[No wording: {names.of(subjects)} {finding.mark().label}{detail}]"
+}
+
+// The harm, in terms of her own sentences. While a structure isn't normal, a normal sentence that's
+// written for it, or for any region round it, only appears if it says that it's about the other
+// side.
+pub proof fn no_normal_sentence_hides_an_exception(
+  outline: Outline,
+  case: Case,
+  structure: Size,
+  side: Side,
+) {
+  require structure < outline.size() and outline.is_structure(structure)
+  require case.finding(outline, structure, side) != :normal
+  claim every line in lines(outline, case) {
+    if line.wording is some(found)
+        and found.slot is :normal | :normal_one_side
+        and outline.contains(found.at, structure) {
+      every subject in line.statement.subjects {
+        not subject.sides.has(side)
+          and outline.is_sided(found.at)
+          and (found.sentence.has(:name) or found.sentence.has(:side))
+      }
+    }
+  }
 }

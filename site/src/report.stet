@@ -15,11 +15,26 @@ pub fn Statement.times_covering(self, outline: Outline, inner: Size, side: Side)
   @subjects.count(subject => subject.covers(outline, inner, side))
 }
 
+// Only normal parts share a statement, and only in a list that their own region has for each of
+// them.
+pub spec fn Statement.is_grouped_fairly(self, outline: Outline) -> Bool {
+  match @region {
+    none => @subjects.size == 1
+    some(region) => @finding == :normal and every subject in @subjects {
+      subject.at < outline.size()
+        and outline.parent(subject.at) == region
+        and wording.list(outline, subject) is not none
+    }
+  }
+}
+
 pub fn statements(outline: Outline, case: Case) -> List<Statement> {
   // Each statement is true of all that it speaks of, and no broader one could have been made.
   claim every statement in result {
     every subject in statement.subjects { is_fit_to_say(outline, case, subject, statement.finding) }
   }
+
+  claim every statement in result { statement.is_grouped_fairly(outline) }
 
   // A reviewed structure is covered exactly once on each side, and an unreviewed one never is.
   claim every structure in 0..outline.size() {
@@ -40,6 +55,7 @@ pub fn statements(outline: Outline, case: Case) -> List<Statement> {
       }
     }
 
+    invariant every statement in gathered { statement.is_grouped_fairly(outline) }
     invariant every structure in 0..outline.size() {
       every side: Side {
         gathered.sum(statement => statement.times_covering(outline, structure, side))
@@ -69,6 +85,12 @@ fn gather(outline: Outline, edit gathered: List<Statement>, mention: Mention, re
         earlier.finding == statement.finding and earlier.subjects.has(subject)
       }
     }
+  }
+
+  spec alone = Statement { subjects: [mention.subject], finding: mention.finding, region }
+  claim if alone.is_grouped_fairly(outline)
+      and every it in old gathered { it.is_grouped_fairly(outline) } {
+    every it in gathered { it.is_grouped_fairly(outline) }
   }
 
   Mention { subject, finding } = mention

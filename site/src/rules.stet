@@ -156,3 +156,13 @@ pub spec fn suits(outline: Outline, found: Wording, subject: Subject, mark: Mark
     and says_which_side(outline, found.sentence, subject)
     and not overstates(outline, found.sentence, subject)
 }
+
+// What {side} has to become.
+pub spec fn is_side_word(word: Str, outline: Outline, subject: Subject, finding: Finding) -> Bool {
+  is_bilateral = outline.is_sided(subject.at) and finding.mark() == :abnormal
+  match subject.sides {
+    :right => word == "right"
+    :left => word == "left"
+    :both => word == if is_bilateral { "bilateral" } else { "" }
+  }
+}
