@@ -4,7 +4,7 @@ import ./naming { Names }
 import ./outline { Outline, root }
 import ./part { Slot }
 import ./report { Statement }
-import ./rules { is_side_word, suits }
+import ./rules { has_wording, is_side_word, suits }
 import ./sentence { Filling }
 import ./subject { Subject }
 import ./wording { Wording }
@@ -30,10 +30,11 @@ pub data Paragraph { section: Size, lines: List<Line> }
 // The line's sentence suits every one of its subjects, and not just the first. So does the word
 // that it's given for {side}. If it has no sentence, then none of hers would suit.
 spec fn Line.is_worded_rightly(self, names: Names) -> Bool {
+  opaque
+
   Statement { subjects, finding, .. } = @statement
   found = @wording
-    else return subjects.size == 1
-      and wording.find(names.outline, subjects[0], finding.mark()) is none
+    else return subjects.size == 1 and not has_wording(names.outline, subjects[0], finding.mark())
 
   filling = filling_for(names, found, subjects, finding)
   @text == found.sentence.fill(filling) and every subject in subjects {
@@ -66,7 +67,16 @@ fn lines(outline: Outline, case: Case) -> List<Line> {
   claim every line in result { line.is_worded_rightly(Names(outline)) }
 
   names = Names(outline)
-  report.statements(outline, case).map(statement => line_for(names, statement))
+  statements = report.statements(outline, case)
+  var written = List<Line>()
+  for done, statement in statements {
+    invariant written.map(line => line.statement) == statements[..done]
+    invariant every line in written { line.is_worded_rightly(names) }
+
+    written.push(line_for(names, statement))
+  }
+
+  written
 }
 
 pub fn plain_text(written: [Paragraph]) -> Text {

@@ -32,7 +32,7 @@ pub spec fn could_be_said(
 ) -> Bool {
   finding != :unreviewed
     and is_true_of(outline, case, subject, finding)
-    and wording.find(outline, subject, finding.mark()) is not none
+    and has_wording(outline, subject, finding.mark())
 }
 
 // The same couldn't be said of any region round the subject, on the subject's sides or on one of
@@ -77,10 +77,10 @@ pub spec fn is_split_for_a_reason(
 
 // Only a structure goes without wording, and a pair only if its sides would too.
 pub spec fn is_worded_if_possible(outline: Outline, subject: Subject, mark: Mark) -> Bool {
-  if wording.find(outline, subject, mark) is none {
+  if not has_wording(outline, subject, mark) {
     outline.is_structure(subject.at)
       and if subject.is_pair(outline) {
-        wording.find(outline, Subject { at: subject.at, sides: :right }, mark) is none
+        not has_wording(outline, Subject { at: subject.at, sides: :right }, mark)
       }
   }
 }
@@ -155,6 +155,13 @@ pub spec fn suits(outline: Outline, found: Wording, subject: Subject, mark: Mark
     and is_about(outline, found, subject, mark)
     and says_which_side(outline, found.sentence, subject)
     and not overstates(outline, found.sentence, subject)
+}
+
+// Somewhere in the outline, she has written a sentence that suits.
+pub spec fn has_wording(outline: Outline, subject: Subject, mark: Mark) -> Bool {
+  opaque
+
+  any found: Wording { suits(outline, found, subject, mark) }
 }
 
 // What {side} has to become.

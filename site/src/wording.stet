@@ -2,7 +2,9 @@
 import ./findings { Mark }
 import ./outline { Outline }
 import ./part { Slot }
-import ./rules { has_its_placeholders, is_as_written, overstates, says_which_side, suits }
+import ./rules {
+  has_its_placeholders, has_wording, is_as_written, overstates, says_which_side, suits,
+}
 import ./sentence { Placeholder, Sentence, Unreadable }
 import ./subject { Subject }
 
@@ -183,9 +185,7 @@ pub fn find(outline: Outline, subject: Subject, mark: Mark) -> Wording? {
   claim if result is some(found) { suits(outline, found, subject, mark) }
 
   // She's never told that wording is missing, or given a longer report, while a sentence would do.
-  claim if result is none {
-    every other: Wording { not suits(outline, other, subject, mark) }
-  }
+  claim (result is not none) == has_wording(outline, subject, mark)
 
   if own(outline, subject, mark) is some(found) { return found }
 
