@@ -94,3 +94,21 @@ test "every gap that's listed shows in its example" (
     expect met_in(outline, gap.example(outline)).has((subject, gap.mark))
   }
 }
+
+test "a sentence in the slot that Write opens closes the gap" (
+  written: List<Written>,
+  paired: List<Position>,
+  is_pruned: Bool,
+) {
+  outline = generated(written, paired, is_pruned)
+  for gap in all(outline) {
+    var mended = copy outline
+    write(
+      edit mended,
+      gap.at,
+      gap.slot(),
+      if gap.mark == :abnormal { `{name} {finding}` } else { `{name}` },
+    )
+    expect not of(mended, gap.at).any(it => it.mark == gap.mark)
+  }
+}

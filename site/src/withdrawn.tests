@@ -1,6 +1,6 @@
 import ./fixtures {
-  cortex, knee, medial, medial_body, normal_but, spleen, ureter, urinary_tract, worded_outline,
-  write,
+  Marking, cortex, knee, marked, medial, medial_body, normal_but, spleen, ureter, urinary_tract,
+  worded_outline, write,
 }
 import ./part { Part }
 
@@ -43,4 +43,21 @@ test "a withdrawn sentence and its reason tell shared names apart" {
     "Normal examination. Anterior horn of the left medial meniscus not seen and free edges not seen",
     "The bodies of the medial menisci are intact. Free edges not seen",
   ]
+}
+
+test "a region's sentence is withdrawn exactly when it's untrue of a case that's been begun" (
+  markings: List<Marking>,
+) {
+  outline = worded_outline()
+  case = marked(outline, markings)
+  expected = [fixtures.abdomen, urinary_tract, fixtures.kidney].filter(region => {
+    found = outline.structures(region)
+      .flat_map(at => [case.finding(outline, at, :right), case.finding(outline, at, :left)])
+    found.any(it => it != :normal) and found.any(it => it != :unreviewed)
+  })
+
+  withdrawals = all(outline, case)
+  expect withdrawals.map(it => Int(it.at)) == expected
+  report = prose.plain_text(prose.paragraphs(outline, case))
+  expect withdrawals.all(it => not report.contains(it.sentence) and not it.reason.is_empty())
 }

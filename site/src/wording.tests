@@ -10,6 +10,7 @@ test "a sentence has to suit its slot" {
   expect read(:remaining, "All else is normal.") fails :missing(:parts)
   expect read(:abnormal, `The {name} is abnormal.`) fails :missing(:finding)
   expect read(:normal, `The {parts} are normal.`) fails :misplaced(:parts)
+  expect read(:remaining, `The {side} {parts} are normal.`) fails :misplaced(:side)
   expect read(:unseen, `No {finding}.`) fails :misplaced(:finding)
   expect read(:normal_one_side, "No stones.") fails :no_side
   expect read(:normal, `The {name`) fails :unreadable(:unmatched_brace)
