@@ -44,6 +44,12 @@ fn mention_of(outline: Outline, case: Case, subject: Subject) -> Mention? {
     every finding: Finding { not could_be_said(outline, case, subject, finding) }
   }
 
+  claim if result is none and outline.is_structure(subject.at) and not subject.is_pair(outline) {
+    every side: Side {
+      if subject.sides.has(side) { times_due(outline, case, subject.at, side) == 0 }
+    }
+  }
+
   finding = try shared_finding(outline, case, subject)
   if finding == :unreviewed { return none }
   if wording.find(outline, subject, finding.mark()) is not none {
@@ -71,6 +77,8 @@ pub fn mentions(outline: Outline, case: Case) -> List<Mention> {
   for at in 0..outline.size() {
     // No broader sentence was passed over on the way here, which is why each mention is broadest.
     invariant spoken.ends_cleanly(outline, at) and spoken.has_missed_nothing(outline, case, at)
+
+    // Nor were two sides parted, unless a region took one of them.
     invariant spoken.is_uneven_for_a_reason(outline, case, at)
     invariant every structure in 0..outline.size() {
       every side: Side {

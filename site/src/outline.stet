@@ -60,7 +60,6 @@ pub fn Outline.parent(self, at: Size) -> Size? {
     @contains(region, at) and @nodes[region].depth + 1 == @nodes[at].depth
   }
 
-  prove @nodes[..at].is_empty() or @nodes[..at][0].depth < @nodes[at].depth
   @nodes[..at].find_last_where(node => node.depth < @nodes[at].depth)
 }
 

@@ -35,12 +35,6 @@ spec fn is_stranded(outline: Outline, subject: Subject, mark: Mark) -> Bool {
 proof fn sides_are_worded_alike(outline: Outline, at: Size, mark: Mark) {
   require at < outline.size()
   claim if is_unworded(outline, at, :left, mark) { is_unworded(outline, at, :right, mark) }
-
-  prove every found: Wording {
-    if suits(outline, found, Subject { at, sides: :right }, mark) {
-      suits(outline, found, Subject { at, sides: :left }, mark)
-    }
-  }
 }
 
 // A region with one structure is true whenever that is, so it would have spoken if it could.
