@@ -77,19 +77,20 @@ pub fn key(text: Str) -> Text {
 // Whether the name is in the text as whole words.
 pub fn has_name(text: Str, name: Str) -> Bool { key(text).contains(key(name)) }
 
-// Whether the name is in the text anywhere but inside one of the longer names.
-pub fn has_name_outside(text: Str, name: Str, longer: [Text]) -> Bool {
-  hidden = longer.flat_map(other => spans(text, other))
+// Whether the name is in the text anywhere but inside one of the longer names. All of them are
+// keys.
+pub fn has_key_outside(text: Str, name: Str, longer: [Text]) -> Bool {
+  hidden = longer.filter(other => text.contains(other)).flat_map(other => spans(text, other))
   spans(text, name)
     .any(((from, to)) => not hidden.any(((start, end)) => start <= from and to <= end))
 }
 
-// Returns where the name starts and ends, each time that it's in the text's key.
-fn spans(text: Str, name: Str) -> List<(Int, Int)> {
-  (within, wanted) = (key(text), key(name))
-  var found = List<(Int, Int)>()
-  for at in 0..within.size {
-    if within.bytes[at..].starts_with(wanted) { found.push((at, at + wanted.size)) }
+// Returns where the name starts and ends, each time that it's in the text.
+fn spans(text: [u8], name: [u8]) -> List<(Int, Int)> {
+  var found = List<(Int, Int)>(), from = 0
+  while from < text.size and text[from..].find_bytes(name) is some(offset) {
+    found.push((from + offset, from + offset + name.size))
+    from += offset + 1
   }
 
   found
@@ -121,10 +122,13 @@ test has_name {
   "Not medial. Meniscus", "medial meniscus"     => false
 }
 
-test has_name_outside {
-  "The small bowel", "bowel", []                            => true
-  "The Small  bowel", "bowel", ["small bowel"]              => false
-  "Small bowel small bowel", "bowel", ["small bowel"]       => false
-  "The small bowel and the bowel", "bowel", ["small bowel"] => true
-  "À l'L4-5", "L4", ["L4-5"]                                => false
+test "a name doesn't count inside a longer one" {
+  (text, name, longer, is_found) = each(
+    ("The small bowel", "bowel", "large bowel", true),
+    ("The Small  bowel", "bowel", "small bowel", false),
+    ("Small bowel small bowel", "bowel", "small bowel", false),
+    ("The small bowel and the bowel", "bowel", "small bowel", true),
+    ("À l'L4-5", "L4", "L4-5", false),
+  )
+  expect has_key_outside(key(text), key(name), [key(longer)]) == is_found
 }

@@ -61,10 +61,10 @@ pub fn Names.in_sentence(self, subjects: [Subject], words: Str, lender: Size?) -
   if not subjects.any(it => @is_shared(it)) { return @phrase(subjects, [], sides) }
 
   var regions = @regions_round(subjects[0].at, sides)
-  is_said_already = regions.all(region => not @names_given(region, words).is_empty())
-    and @is_placed_by(subjects[0].at, words)
-    and not (lender is some(region) and @places_a_namesake(subjects[0], region, words))
-  if is_said_already { regions.clear() }
+  if not words.is_empty() and @is_said_already(subjects[0], regions, grammar.key(words), lender) {
+    regions.clear()
+  }
+
   @phrase(subjects, regions, sides)
 }
 
@@ -85,20 +85,34 @@ pub fn Names.every_name(self, at: Size) -> List<Text> {
   names
 }
 
-// Returns which of a region's names are among the words. "Bowel" isn't, where it's only the end of
-// "small bowel" and that's a part too.
-fn Names.names_given(self, at: Size, words: Str) -> List<Text> {
-  if words.is_empty() { return [] }
+// Here and in its helpers, `words` is the key of the sentence's own words.
+fn Names.is_said_already(
+  self,
+  subject: Subject,
+  regions: [Size],
+  words: Str,
+  lender: Size?,
+) -> Bool {
+  regions.all(region => not @names_given(region, words).is_empty())
+    and @is_placed_by(subject.at, words)
+    and not (lender is some(region) and @places_a_namesake(subject, region, words))
+}
 
-  short_names(@outline, at).filter(name => {
-    grammar.has_name(words, name) and grammar.has_name_outside(words, name, @longer_names(name))
+// Returns the keys of the region's names that are among the words. "Bowel" isn't, where it's only
+// the end of "small bowel" and that's a part too.
+fn Names.names_given(self, at: Size, words: Str) -> List<Text> {
+  short_names(@outline, at).map(name => grammar.key(name)).filter(name => {
+    words.contains(name) and grammar.has_key_outside(words, name, @longer_names(name))
   })
 }
 
-// Returns the names in the outline that have this one inside them.
 fn Names.longer_names(self, name: Str) -> List<Text> {
-  key = grammar.key(name)
-  @owners.keys().filter(other => other != key and other.contains(key))
+  var longer = List<Text>()
+  for other, _ in @owners {
+    if other.size > name.size and other.contains(name) { longer.push(other) }
+  }
+
+  longer
 }
 
 // Whether the words name each region round a part, out to one that they can't be mistaken about.
@@ -106,7 +120,7 @@ fn Names.is_placed_by(self, at: Size, words: Str) -> Bool {
   for region in @outline.lineage(at)[1..] {
     given = @names_given(region, words)
     if given.is_empty() { return false }
-    if given.any(name => not @has_several_owners(name)) { return true }
+    if given.any(name => @owners[name].size == 1) { return true }
   }
 
   true

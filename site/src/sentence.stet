@@ -49,14 +49,14 @@ pub fn Sentence.can_be_one_sided(self, is_plural: Bool = false) -> Bool {
 }
 
 fn Sentence.insists_on_two_sides(self, is_plural: Bool) -> Bool {
-  words_of(@own_words(is_plural)).any(word => is_two_sided(word))
+  // Splitting a sentence into words is slow, and few have even the letters of one of these.
+  text = @own_words(is_plural).lower_ascii()
+  two_sided_words.any(word => text.contains(word) and words_of(text).has(word))
 }
-
-fn is_two_sided(word: Str) -> Bool { two_sided_words.has(word) }
 
 fn words_of(text: Str) -> List<Text> {
   var spaced = ""
-  for letter in text.lower_ascii().chars {
+  for letter in text.chars {
     spaced.push_char(if letter is 'a'..='z' { letter } else { ' ' })
   }
 
