@@ -1,5 +1,5 @@
-// The rules of a report, stated plainly. The claims in coverage.stet, report.stet and wording.stet
-// are written with these, and no code runs them.
+// The rules of a report, stated plainly. The claims about its statements, its sentences and its
+// gaps are written with these, and no code runs them.
 import ./findings { Case, Finding, Mark, Side, Sides }
 import ./outline { Outline }
 import ./part { Slot }
@@ -115,7 +115,10 @@ pub spec fn overstates(outline: Outline, sentence: Sentence, subject: Subject) -
 
 // If the subject is on one side, the sentence can say which, and has no word such as "both".
 pub spec fn says_which_side(outline: Outline, sentence: Sentence, subject: Subject) -> Bool {
-  subject.sides == :both or sentence.can_be_one_sided(is_plural: outline.part(subject.at).is_plural)
+  if subject.sides != :both {
+    (sentence.has(:name) or sentence.has(:side) or sentence.has(:parts))
+      and sentence.can_be_one_sided(is_plural: outline.part(subject.at).is_plural)
+  }
 }
 
 // A sentence in that slot of that part is about this subject and this mark. Only "abnormal" and
