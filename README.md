@@ -12,6 +12,12 @@ has only been tried in Chromium. The sample wording is an illustration, and not 
     stet prove
     stet release        # writes the site to site/dist
 
+## Open question
+
+Two rules for shared names conflict when a lent sentence names the regions of two parts with one
+name. One says to add nothing, and the other that two parts must never read as one. The page adds
+the regions, which is the safer. Would she rather have the Gaps tab point that sentence out?
+
 ## Using it
 
 - **Mark** a part normal, abnormal, not seen or unreviewed, with its buttons or the keys 1 to 4.
@@ -84,36 +90,68 @@ The brief leaves these open, so they're this page's choices:
 
 ## Rules
 
-These are **proved** for every outline and case, about the statements that a report is made from.
-Each statement names some parts and sides, and one finding. The claims are in
-site/src/report.stet, and their terms are defined in site/src/rules.stet.
+### Proved
+
+These hold for every outline and case. A report is made of statements, each with some parts, their
+sides and one finding. The claims' terms are defined in site/src/rules.stet.
+
+**What a report states** (report.stet):
 
 1. No statement calls a region normal if any structure in it is abnormal, not seen or unreviewed,
    on a side that the statement speaks for. More generally, each is true of all that it covers.
 2. Every reviewed structure is covered by exactly one statement on each side, and an unreviewed
    one by none.
 3. No statement covers both sides of a structure unless their findings match.
-4. No statement speaks of a part if a region round it has a usable sentence that would truly say
-   the same.
+4. No statement speaks of a part if a region round it has a sentence that would truly say the same.
+   Nor does one speak of a single side where the part's sentence for both would be true, unless a
+   region has one for the other side. A part without sides is never given one.
+5. Only normal parts share a statement, and only in the list of the region that they're directly in.
 
-It's also proved that the sentence found for one side of a part never names the pair, or a pair
-round it, whether it's the part's own, a lent one or a list. Those claims are in
-site/src/wording.stet. And an outline stays properly nested, with no id used twice, however it's
-edited. The proofs are about calls that return, and don't rule out a panic.
+**Which sentence says it** (wording.stet and prose.stet):
 
-These are **only tested**:
+6. Each statement becomes one line of the report. Its sentence is one that she wrote for that mark,
+   and it suits every part in the line. It's the part's own, or its region's list, or an "abnormal"
+   or "not seen" sentence with `{name}` that a region round it lends.
+7. A sentence for one side has `{name}`, `{side}` or `{parts}`. It has no word such as "both", and
+   its words outside braces don't name the pair, or a pair round it. Spotting such words and names
+   is only tested.
+8. `{side}` is given the right word for every part in the line, and a list never has `{side}`.
+9. A line goes without a sentence only if none of hers would suit. It's then about one structure,
+   and that gap is among those found for the Gaps tab (gaps.stet).
 
-- Recording a mark and looking it up, working out a pair's name and spotting it among her words,
-  and the rest of deciding which of her sentences is usable. The proofs take those answers as given.
-- Turning statements into prose, with its sides, plurals and lists. A generated test reads the prose
-  back and checks the first three rules against it. Another checks that no finished sentence names
-  a pair while it speaks for one side of it.
+**What a case holds** (findings.stet, template.stet and outline.stet):
+
+10. Marking or describing a part changes just the structures in it, on just the sides that were
+    chosen, and each then reads as it was marked. In a new case, nothing is reviewed. A part has a
+    mark to show exactly when all its structures have that mark.
+11. After the outline is edited or a file is opened, no case holds a finding for a structure that's
+    gone, or that has gained or lost its sides. A part that's added gets an id that no other has.
+12. An outline stays properly nested, with no id used twice, however it's edited.
+
+The proofs are about calls that return, and don't rule out a panic. They take as given how a
+sentence's braces are read, and they stop before its placeholders are filled in. None is about what
+the page draws, or which part and side a button passes on.
+
+### Checked as the page runs
+
+An outline's nesting and ids are checked whenever it's read from a file or from the browser's
+storage, and one that fails is refused.
+
+### Only tested
+
+- Reading a sentence's braces, spotting a word such as "both", and working out a pair's name and
+  spotting that. Also which sentence wins when several suit, and the order of the lines.
+- The finished text, with its names, plurals, verbs and lists. Generated tests read it back and
+  check the first three rules against it. One draws the outline too, and sentences with `{side}`,
+  with no placeholder, with a pair's name and with "both".
 - That the names which the page supplies never make two parts read as one, unless the Gaps tab
   points them out, or the regions that they're in. Generated tests read back reports of outlines
-  whose names often coincide.
-- That the Gaps tab is exact. Generated tests check that it lists each gap that a case runs into,
-  and that each gap it lists shows in its example.
-- The page itself, including saving, undo, files and two tabs at once.
+  whose names often coincide, including sentences whose own words name regions.
+- That findings stay with their structures while the outline is edited, and that a new part starts
+  unreviewed. A generated test compares two cases with a plain ledger.
+- That each gap which is listed shows in its example, and that a sentence in its slot closes it.
+- Which sentences are listed as withdrawn, and why.
+- The page itself, including its buttons, saving, undo, files and two tabs at once.
 
 The page can't tell what her words mean. The rules for shared names and for pairs only look for
 names, so other words of hers can still mislead, and that is hers to check. If the liver's sentence
@@ -129,6 +167,7 @@ It's all in site/src.
 |-|-|
 | What's saved | part, outline, findings, template, library, samples |
 | From a case to prose | wording finds a sentence, coverage chooses the parts, report groups them, and prose writes them out with sentence, naming, subject and grammar |
+| What's proved | rules defines the claims' terms, and proofs/ has their lemmas |
 | Advice | gaps, twins, withdrawn, preview, invent |
 | The page's state | workspace, editing, pointer, outline_tree |
 | The views | app, and the files that it draws |
