@@ -1,4 +1,4 @@
-import test_tabs { BrowserTab, css, open_tab }
+import test_tabs { BrowserTab, css, open_tab, role }
 import ./page { is_marked, select, sentences }
 
 with test_tabs
@@ -58,4 +58,30 @@ test "a part that's dragged into a region takes its finding there" {
   expect sentences(tab)[0] == "The upper abdominal organs are normal."
   expect not sentences(tab).has("The bowel, including the appendix, is normal.")
   expect is_marked(tab, "Gallbladder: not seen")
+}
+
+test "an abnormal part isn't called normal because a normal one was moved into it" {
+  tab = open_tab("/")
+  tab.click("Abdomen and pelvis: normal")
+  tab.click("Pancreas: abnormal")
+  tab.type(role(:field, "Pancreas"), "a mass")
+  select(tab, "Spleen")
+  tab.click("Move or remove spleen")
+  tab.click("Move into the part above")
+  expect sentences(tab)[0] == "The liver, biliary tree and adrenal glands are normal."
+  expect is_marked(tab, "Pancreas: unreviewed") and is_marked(tab, "Spleen: unreviewed")
+}
+
+test "a new part that's made to group others leaves their marks alone" {
+  tab = open_tab("/")
+  tab.click("Abdomen and pelvis: normal")
+  tab.type("Parts to add", "thorax")
+  tab.click("Add")
+  select(tab, "Lung base")
+  for step in ["Move down", "Move into the part above"] {
+    tab.click("Move or remove lung base")
+    tab.click(step)
+  }
+
+  expect sentences(tab) == ["Normal CT of the abdomen and pelvis."]
 }
