@@ -219,6 +219,29 @@ pub spec fn Case.fits(self, outline: Outline) -> Bool {
   }
 }
 
+// A part that was abnormal or not seen, in the earlier case and outline, doesn't read as normal
+// now.
+pub spec fn Case.hides_no_exception(self, outline: Outline, was: Case, earlier: Outline) -> Bool {
+  every before in 0..earlier.size() {
+    every at in 0..outline.size() {
+      every side: Side {
+        sides: Sides = if not earlier.is_sided(before) {
+          :both
+        } else if side == :right {
+          :right
+        } else {
+          :left
+        }
+
+        if earlier.id(before) == outline.id(at)
+            and was.entered(earlier, before, side) is :abnormal(_) | :unseen {
+          @shared_mark(outline, at, sides) != some(:normal)
+        }
+      }
+    }
+  }
+}
+
 // Forgets the findings of sites that the outline no longer has. Otherwise a part that's added
 // later could take over an old id, and be called normal without having been reviewed.
 pub fn Case.fit_to(edit self, outline: Outline) {

@@ -43,6 +43,9 @@ pub fn Template.case(self) -> read Case { @cases[@open_case] }
 // Every change to the outline goes through here, so that the cases follow it.
 pub fn Template.change_outline(edit self, change: fn(edit Outline)) {
   claim @has_no_stray_findings()
+  claim @cases.size == old @cases.size and every index in 0..@cases.size {
+    @cases[index].hides_no_exception(@outline, (old @cases)[index], old @outline)
+  }
 
   change(edit @outline)
   @fit_cases()
