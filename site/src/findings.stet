@@ -59,6 +59,12 @@ pub fn Mark.finding(self) -> Finding {
 // One side of a structure, or all of one that has no sides.
 data Site { structure: PartId, side: Side? }
 
+table sides_of(side: Side?) -> Sides {
+  some(:right) => :right
+  some(:left)  => :left
+  none         => :both
+}
+
 fn site(outline: Outline, at: Size, side: Side) -> Site {
   Site { structure: outline.id(at), side: if outline.is_sided(at) { side } else { none } }
 }
@@ -240,6 +246,38 @@ pub spec fn Case.hides_no_exception(self, outline: Outline, was: Case, earlier: 
       }
     }
   }
+}
+
+// Brings the case up to date after an edit to the outline. A structure that has become a region
+// loses its own finding, so if that was an exception, the normal parts that moved in need another
+// look before it's called normal.
+pub fn Case.follow(edit self, outline: Outline) {
+  claim @fits(outline)
+  claim every earlier: Outline { @hides_no_exception(outline, old self, earlier) }
+
+  exceptions = @exceptions(outline)
+  for done, (at, sides) in exceptions {
+    invariant @has_no_normal_among(outline, exceptions[..done])
+
+    if @shared_mark(outline, at, sides) == some(:normal) { @mark(outline, at, sides, :unreviewed) }
+  }
+
+  @fit_to(outline)
+  prove every earlier: Outline { @hides_no_exception(outline, old self, earlier) } by {
+    exceptions_still_show(self, outline, old self, earlier, exceptions)
+  }
+}
+
+// Returns each part and side that was marked abnormal or not seen, unless the part is gone.
+fn Case.exceptions(self, outline: Outline) -> List<(Size, Sides)> {
+  claim every (at, _) in result { at < outline.size() }
+  claim every earlier: Outline { @has_exceptions_among(outline, earlier, result) }
+
+  @findings.keys().filter_map(key => {
+    if @findings[key] is :normal | :unreviewed { return none }
+
+    (try outline.find(key.structure), sides_of(key.side))
+  })
 }
 
 // Forgets the findings of sites that the outline no longer has. Otherwise a part that's added

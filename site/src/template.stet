@@ -23,19 +23,13 @@ pub fn Template.from_file(text: Str) -> Template? {
   claim if result is some(opened) { opened.has_no_stray_findings() }
 
   var opened = try json.try_decode<Template>(text)
-  opened.fit_cases()
+  for edit case in opened.cases { case.fit_to(opened.outline) }
   opened
 }
 
 // No case holds a finding that a part which is added later could take for its own.
 spec fn Template.has_no_stray_findings(self) -> Bool {
   every case in @cases { case.fits(@outline) }
-}
-
-fn Template.fit_cases(edit self) {
-  claim @has_no_stray_findings()
-
-  for edit case in @cases { case.fit_to(@outline) }
 }
 
 pub fn Template.case(self) -> read Case { @cases[@open_case] }
@@ -48,7 +42,7 @@ pub fn Template.change_outline(edit self, change: fn(edit Outline)) {
   }
 
   change(edit @outline)
-  @fit_cases()
+  for edit case in @cases { case.follow(@outline) }
 }
 
 pub fn Template.change_case(edit self, change: fn(edit Case, Outline)) {

@@ -107,6 +107,19 @@ fn take_step(edit template: Template, edit ledger: Ledger, step: Step, label: St
   }
 }
 
+// Normal parts that have moved into an abnormal or unseen one mustn't make it normal.
+fn reopen_exceptions(edit ledger: Ledger, outline: Outline) {
+  for (name, half), finding in copy ledger {
+    if finding is :normal | :unreviewed { continue }
+
+    at = outline.nodes.find_where(node => node.part.name == name) else continue
+    inside = entries_in(outline, at, half)
+    if inside.all(entry => ledger.get(entry) == Finding.normal) {
+      ledger.retain((entry, _) => not inside.has(entry))
+    }
+  }
+}
+
 test "each case keeps its findings on their own structures, as the outline is edited" (
   steps: List<Step>,
 ) {
@@ -120,7 +133,11 @@ test "each case keeps its findings on their own structures, as the outline is ed
 
     outline = template.outline
     current = entries_in(outline, abdomen, :both)
-    for edit ledger in ledgers { ledger.retain((entry, _) => current.has(entry)) }
+    for edit ledger in ledgers {
+      reopen_exceptions(edit ledger, outline)
+      ledger.retain((entry, _) => current.has(entry))
+    }
+
     for index, case in template.cases {
       for (at, half) in halves_in(outline, abdomen) {
         expected = ledgers[index].get((outline.part(at).name, half)) else :unreviewed
