@@ -85,3 +85,17 @@ test "a new part that's made to group others leaves their marks alone" {
 
   expect sentences(tab) == ["Normal CT of the abdomen and pelvis."]
 }
+
+test "she's told when an edit clears findings in cases that aren't open" {
+  tab = open_tab("/")
+  tab.click("Normal")
+  select(tab, "Kidney")
+  tab.click("Has a right and a left")
+  expect tab.is_visible(
+    "That cleared findings in “Renal colic” and “Cysts”. Undo brings them back."
+  )
+
+  tab.click("Undo")
+  tab.click("Cysts")
+  expect sentences(tab).has("The renal cortices show simple cysts.")
+}
