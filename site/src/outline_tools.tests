@@ -1,4 +1,5 @@
 import test_tabs { BrowserTab, css, open_tab, role }
+import ./grammar
 import ./page { is_marked, select, sentences }
 
 with test_tabs
@@ -98,4 +99,42 @@ test "she's told when an edit clears findings in cases that aren't open" {
   tab.click("Undo")
   tab.click("Cysts")
   expect sentences(tab).has("The renal cortices show simple cysts.")
+}
+
+type Edit = add_inside | toggle_sides | move_up | move_out | move_in | reword
+
+fn make(tab: BrowserTab, name: Str, change: Edit) {
+  item = match change {
+    :add_inside => {
+      tab.type("Parts to add", "wall")
+      return tab.click("Add")
+    }
+    :toggle_sides => {
+      if tab.is_enabled("Has a right and a left") { tab.click("Has a right and a left") }
+      return
+    }
+    :reword => return tab.type("When normal", "Unremarkable.")
+    :move_up => "Move up"
+    :move_out => "Move out of its region"
+    :move_in => "Move into the part above"
+  }
+
+  tab.click("Move or remove {name}")
+  if tab.is_enabled(item) { tab.click(item) } else { tab.press("escape") }
+}
+
+test "whatever the edit, she's warned just when an abnormality or an unseen part drops out" {
+  set_time_limit(2m)
+  name = each("bile ducts", "collecting system", "ureter")
+  change = each(Edit.all)
+  tab = open_tab("/")
+  tab.click("Normal")
+  select(tab, grammar.capitalized(name))
+  make(tab, name, change)
+  is_warned = tab.screen().contains("That cleared findings in “Renal colic”")
+
+  tab.click("Renal colic")
+  report = sentences(tab).join(" ")
+  is_whole = ["not seen", "moderate dilatation", "a 5 mm stone"].all(it => report.contains(it))
+  expect is_warned == not is_whole
 }
