@@ -280,6 +280,13 @@ fn Case.exceptions(self, outline: Outline) -> List<(Size, Sides)> {
   })
 }
 
+// Whether a part that's abnormal or not seen would lose that finding in the edited outline, though
+// the part is still there.
+pub fn Case.loses_an_exception(self, edited: Outline) -> Bool {
+  @exceptions(edited)
+    .any(((at, sides)) => not edited.is_structure(at) or edited.is_sided(at) == (sides == :both))
+}
+
 // Forgets the findings of sites that the outline no longer has. Otherwise a part that's added
 // later could take over an old id, and be called normal without having been reviewed.
 pub fn Case.fit_to(edit self, outline: Outline) {

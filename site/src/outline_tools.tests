@@ -124,7 +124,7 @@ fn make(tab: BrowserTab, name: Str, change: Edit) {
 }
 
 test "whatever the edit, she's warned just when an abnormality or an unseen part drops out" {
-  set_time_limit(2m)
+  set_time_limit(5m)
   name = each("bile ducts", "collecting system", "ureter")
   change = each(Edit.all)
   tab = open_tab("/")

@@ -3,6 +3,7 @@ import storage
 import extra/undo
 import widgets/toasts
 import ./findings { Case, Mark, Sides }
+import ./grammar
 import ./invent
 import ./library { Library }
 import ./naming { Names }
@@ -74,8 +75,22 @@ fn change_template(make_change: fn(edit Template), take field: Text? = none) {
   change(it => it.change_template(make_change), field: field)
 }
 
+// An edit reaches the cases that aren't open too, where she wouldn't see a finding go.
 fn change_outline(make_change: fn(edit Outline), take field: Text? = none) {
-  change_template(it => it.change_outline(make_change), field: field)
+  var cleared = List<Text>()
+  change_template(
+    it => {
+      cases = copy it.cases
+      it.change_outline(make_change)
+      cleared = cases.filter(case => case.loses_an_exception(it.outline)).map(case => case.name)
+    },
+    field: field,
+  )
+
+  if cleared.is_empty() { return }
+
+  listed = grammar.listed(cleared.map(name => "“{name}”"))
+  toasts.show("That cleared findings in {listed}. Undo brings them back.", kind: :warning)
 }
 
 // Looking at something else is saved, but isn't a step to undo.
