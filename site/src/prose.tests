@@ -313,6 +313,16 @@ test "a word for both that's in braces only counts where it would be read" {
   expect text(outline, case) == "Both ribs are normal."
 }
 
+test "normal wording isn't said of one side if a second sentence in it speaks for both" {
+  var outline = worded_outline(), case = Case("")
+  write(edit outline, kidney, :normal, `The {name} {is|are} normal in size. No hydronephrosis.`)
+  case.mark(outline, kidney, :both, :normal)
+  expect text(outline, case) == "The kidneys are normal in size. No hydronephrosis."
+
+  case.set(outline, kidney, :right, :abnormal("hydronephrosis"))
+  expect text(outline, case) == "The right kidney shows hydronephrosis. The left kidney is normal."
+}
+
 // Each of these ends with what it says was found, so that the test below can read the prose back.
 table telltale(slot: Slot) -> Str {
   :normal          => `Of {name} normal`
