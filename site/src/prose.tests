@@ -413,3 +413,37 @@ test "no line names a pair while it speaks for just one side of it" (
     }
   }
 }
+
+// The ways in which one sentence of some normal wording might, or might not, say which side.
+type Clause = named | by_side | unplaced | unplaced_if_one | unplaced_if_many
+type Clauses = List<Clause> where 1 <= it.size <= 3
+type NormalSlot = Slot where it is :normal | :normal_one_side | :remaining
+
+table clause_text(clause: Clause, is_list: Bool) -> Str {
+  :named or :by_side | true => `Of {parts} normal.`
+  :named             | _    => `Of {name} normal.`
+  :by_side           | _    => `No {side} lesion.`
+  :unplaced          | _    => `No lesion.`
+  :unplaced_if_one   | _    => `{No lesion.|}`
+  :unplaced_if_many  | _    => `{|No lesion.}`
+}
+
+test "every sentence that calls one side normal says which side" (
+  written: List<(Position, NormalSlot, Clauses)>,
+  markings: List<Marking>,
+) {
+  var outline = worded_outline()
+  for (at, slot, clauses) in written {
+    write(edit outline, at, slot, clauses.map(it => clause_text(it, slot == :remaining)).join(" "))
+  }
+
+  for line in paragraphs(outline, marked(outline, markings)).flat_map(it => it.lines) {
+    if line.statement.finding != :normal { continue }
+
+    for subject in line.statement.subjects.filter(it => it.sides != :both) {
+      for sentence in line.text.split('.') {
+        expect sentence.is_blank() or sentence.contains(subject.sides.name)
+      }
+    }
+  }
+}
