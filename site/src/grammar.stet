@@ -60,7 +60,22 @@ pub fn as_sentence(text: Str) -> Text {
   }
 
   tidy = capitalized(joined)
-  if [".", "!", "?"].any(stop => tidy.ends_with(stop)) { tidy } else { "{tidy}." }
+  if ends_in_a_stop(tidy) { tidy } else { "{tidy}." }
+}
+
+fn ends_in_a_stop(text: Str) -> Bool { [".", "!", "?"].any(stop => text.ends_with(stop)) }
+
+const abbreviations = ["e.g.", "i.e.", "approx.", "cf.", "incl.", "max.", "vs."]
+
+// Splits text at its stops, apart from those of common abbreviations.
+pub fn sentences(text: Str) -> List<Text> {
+  var found = List<Text>(), is_open = false
+  for word in text.words() {
+    if is_open { found[found.size - 1].add(" {word}") } else { found.push(word) }
+    is_open = not ends_in_a_stop(word) or abbreviations.has(word.lower_ascii().replace("(", ""))
+  }
+
+  found
 }
 
 // Returns what's compared to tell whether two texts read alike, whatever their capitals and their
@@ -110,6 +125,10 @@ expect ["ribs", "lungs and pleura", "heads of the pancreas"].all(name => looks_p
 expect not ["pancreas", "uterus", "pelvis", "circle of Willis"].any(name => looks_plural(name))
 expect ["Liver", "IVC", "L5", "É"].map(name => mid_sentence(name)) == ["liver", "IVC", "L5", "É"]
 expect as_sentence("a .5 cm cyst") == "A .5 cm cyst."
+
+expect sentences("Intact (e.g. no tear).\nA 1.5 cm climax. Why?")
+  == ["Intact (e.g. no tear).", "A 1.5 cm climax.", "Why?"]
+
 expect key(" Épiploic\u{a0} FAT ") == key("épiploic fat") and key("L4-5") != key("L3-4")
 
 test has_name {

@@ -26,7 +26,7 @@ test "a sentence for one side has to say which" {
   tab = open_tab("/")
   tab.click("Left lung base: unreviewed")
   expect previews(tab, "normal_one_side")
-    == [`No wording for one side, which needs {name} or {side}.`]
+    == [`No wording for one side, which needs {name} or {side} in each sentence.`]
   tab.type("When one side is normal", "No consolidation.")
   expect sentences(tab).last() == "[No wording: right lung base normal]"
   tab.type("When one side is normal", `No {side} basal consolidation.`)
@@ -121,6 +121,6 @@ test "the editor says why a plural part's sentence can't speak of both in braces
   tab.click("Has a right and a left")
   tab.type("When one side is normal", `{The|Both} {name} {is|are} intact.`)
   expect previews(tab, "normal_one_side") == [
-    `This isn't used, because it has to say which side with {name} or {side}, and not speak of both.`,
+    `This isn't used, because each sentence has to say which side with {name} or {side}, and not speak of both.`,
   ]
 }

@@ -65,7 +65,7 @@ fn pair_in_the_way(outline: Outline, at: Size, slot: Slot) -> Text? {
     }
 
     if is_shown_here
-        and found.sentence.can_be_one_sided(is_plural: outline.part(inner).is_plural)
+        and wording.serves_one_side(found.slot, found.sentence, outline.part(inner).is_plural)
         and wording.pair_named(outline, inner, found.sentence) is some(name) {
       return name
     }

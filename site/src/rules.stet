@@ -113,11 +113,16 @@ pub spec fn overstates(outline: Outline, sentence: Sentence, subject: Subject) -
   }
 }
 
-// If the subject is on one side, the sentence can say which, and has no word such as "both".
-pub spec fn says_which_side(outline: Outline, sentence: Sentence, subject: Subject) -> Bool {
+// If the subject is on one side, the sentence can say which, and has no word such as "both". Normal
+// wording says which in each of its sentences.
+pub spec fn says_which_side(outline: Outline, found: Wording, subject: Subject) -> Bool {
+  (sentence, is_plural) = (found.sentence, outline.part(subject.at).is_plural)
   if subject.sides != :both {
     (sentence.has(:name) or sentence.has(:side) or sentence.has(:parts))
-      and sentence.can_be_one_sided(is_plural: outline.part(subject.at).is_plural)
+      and sentence.can_be_one_sided(is_plural: is_plural)
+      and if found.slot is :normal | :normal_one_side | :remaining {
+        sentence.says_side_throughout(is_plural)
+      }
   }
 }
 
@@ -156,7 +161,7 @@ pub spec fn is_as_written(outline: Outline, found: Wording) -> Bool {
 pub spec fn suits(outline: Outline, found: Wording, subject: Subject, mark: Mark) -> Bool {
   is_as_written(outline, found)
     and is_about(outline, found, subject, mark)
-    and says_which_side(outline, found.sentence, subject)
+    and says_which_side(outline, found, subject)
     and not overstates(outline, found.sentence, subject)
 }
 

@@ -63,6 +63,20 @@ fn words_of(text: Str) -> List<Text> {
   spaced.words().list().map(word => Text(word))
 }
 
+const pronouns = ["it", "its", "they", "their"]
+
+// One field can hold several sentences, as in "The {name} is normal. No hydronephrosis." Each needs
+// a placeholder of its own, unless it begins with a word such as "It".
+pub fn Sentence.says_side_throughout(self, is_plural: Bool) -> Bool {
+  is_placed_throughout(@own_words(is_plural))
+    and (not @has(:parts) or is_placed_throughout(@own_words(true)))
+}
+
+fn is_placed_throughout(text: Str) -> Bool {
+  grammar.sentences(text)
+    .all(it => it.contains(hole) or pronouns.has(it.cut(' ').0.lower_ascii()))
+}
+
 // This stands in for what's in braces, so that a name isn't found across it.
 const hole = `{}`
 

@@ -26,7 +26,7 @@ fn explain(problem: Problem) -> Text {
     :unreadable(:unknown_placeholder(word)) => "\{{word}} isn't a placeholder"
     :missing(placeholder) => "it needs \{{placeholder.name}}"
     :misplaced(placeholder) => "\{{placeholder.name}} doesn't belong in this sentence"
-    :no_side => `it has to say which side with {name} or {side}, and not speak of both`
+    :no_side => `each sentence has to say which side with {name} or {side}, and not speak of both`
   }
 }
 
@@ -95,7 +95,7 @@ view Example(example: Preview, at: Size, slot: Slot) {
       }
     </p>
     :gap(:both) => <p class="missing">"No wording yet."</p>
-    :gap(_) => <p class="missing">`No wording for one side, which needs {name} or {side}.`</p>
+    :gap(_) => <p class="missing">`No wording for one side, which needs {name} or {side} in each sentence.`</p>
     :names_pair(name, true) => <p class="missing">
       "No wording for one side, because {names_both(name)}."
     </p>

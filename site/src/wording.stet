@@ -35,6 +35,13 @@ pub table slot_for(mark: Mark, is_one_sided: Bool) -> Slot {
   _         | false => :normal
 }
 
+// A second sentence that calls something normal would vouch for the other side too. One that
+// follows an exception, such as "Follow-up is advised.", needn't say which side.
+pub fn serves_one_side(slot: Slot, sentence: Sentence, is_plural: Bool) -> Bool {
+  sentence.can_be_one_sided(is_plural: is_plural)
+    and (slot is :abnormal | :unseen or sentence.says_side_throughout(is_plural))
+}
+
 // `is_plural` is true if the part's name is a plural.
 pub fn read(slot: Slot, text: Str, is_plural: Bool = false) -> Sentence {
   claim if succeeds {
@@ -49,7 +56,7 @@ pub fn read(slot: Slot, text: Str, is_plural: Bool = false) -> Sentence {
   }
 
   if needs(slot) is some(needed) and not parsed.has(needed) { fail Problem.missing(needed) }
-  if slot == :normal_one_side and not parsed.can_be_one_sided(is_plural: is_plural) {
+  if slot == :normal_one_side and not serves_one_side(slot, parsed, is_plural) {
     fail Problem.no_side
   }
 
@@ -75,7 +82,7 @@ pub fn pair_named(outline: Outline, at: Size, sentence: Sentence) -> Text? {
 
 // Returns what's written in a slot, unless it's blank, has a problem or can't suit the subject.
 fn usable(outline: Outline, at: Size, slot: Slot, subject: Subject) -> Wording? {
-  claim if result is some(found) { says_which_side(outline, found.sentence, subject) }
+  claim if result is some(found) { says_which_side(outline, found, subject) }
   claim if result is some(found) { not overstates(outline, found.sentence, subject) }
   claim if result is some(found) {
     found.at == at and found.slot == slot and is_as_written(outline, found)
@@ -84,7 +91,7 @@ fn usable(outline: Outline, at: Size, slot: Slot, subject: Subject) -> Wording? 
   claim if result is none and (slot != :normal_one_side or subject.sides != :both) {
     every sentence: Sentence {
       not (is_as_written(outline, Wording { at, slot, sentence })
-        and says_which_side(outline, sentence, subject)
+        and says_which_side(outline, Wording { at, slot, sentence }, subject)
         and not overstates(outline, sentence, subject))
     }
   }
@@ -94,7 +101,7 @@ fn usable(outline: Outline, at: Size, slot: Slot, subject: Subject) -> Wording? 
 
   is_plural = outline.part(subject.at).is_plural
   parsed = read(slot, text, is_plural: is_plural) catch _ { return none }
-  if subject.sides != :both and not parsed.can_be_one_sided(is_plural: is_plural) { return none }
+  if subject.sides != :both and not serves_one_side(slot, parsed, is_plural) { return none }
   if subject.sides != :both and pair_named(outline, subject.at, parsed) is not none { return none }
 
   Wording { at, slot, sentence: parsed }
@@ -102,7 +109,7 @@ fn usable(outline: Outline, at: Size, slot: Slot, subject: Subject) -> Wording? 
 
 // Returns the sentence that speaks of the subject by itself.
 pub fn own(outline: Outline, subject: Subject, mark: Mark) -> Wording? {
-  claim if result is some(found) { says_which_side(outline, found.sentence, subject) }
+  claim if result is some(found) { says_which_side(outline, found, subject) }
   claim if result is some(found) { not overstates(outline, found.sentence, subject) }
   claim if result is some(found) {
     suits(outline, found, subject, mark) and found.slot != :remaining
@@ -165,7 +172,7 @@ fn own_or_inherited(outline: Outline, subject: Subject, slot: Slot) -> Wording? 
 
 // Returns the sentence in which the subject's region lists its remaining normal parts.
 pub fn list(outline: Outline, subject: Subject) -> Wording? {
-  claim if result is some(found) { says_which_side(outline, found.sentence, subject) }
+  claim if result is some(found) { says_which_side(outline, found, subject) }
   claim if result is some(found) { not overstates(outline, found.sentence, subject) }
   claim if result is some(found) {
     suits(outline, found, subject, :normal) and found.slot == :remaining

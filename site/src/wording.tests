@@ -27,6 +27,26 @@ test "a normal sentence that names no side is only used for both" {
   expect source(outline, kidney, :left, :normal) == some((kidney, Slot.normal_one_side))
 }
 
+test "each sentence of normal wording has to say which side, or refer back" {
+  (mark, slot, text, is_used) = each(
+    (Mark.normal, Slot.normal, `The {name} {is|are} normal. No stones.`, false),
+    (Mark.normal, Slot.normal_one_side, `No stones! The {name} is normal`, false),
+    (Mark.normal, Slot.normal, `The {name} {is|are} normal. No {side} stones.`, true),
+    (Mark.normal, Slot.normal, `The {name} {is|are} normal. {It has|They have} no stones.`, true),
+    (Mark.normal, Slot.normal, `The {name} {is|are} normal, at approx. 10.5 cm.`, true),
+    (
+      Mark.abnormal,
+      Slot.abnormal,
+      `The {name} {shows|show} {finding}. Follow-up is advised.`,
+      true,
+    ),
+    (Mark.unseen, Slot.unseen, `No {side} kidney is seen. Please check the history.`, true),
+  )
+  var outline = bare_outline()
+  write(edit outline, kidney, slot, text)
+  expect (source(outline, kidney, :left, mark) is not none) == is_used
+}
+
 test "a sentence isn't used for one side of a pair that it names" {
   (text, is_used) = each(
     (`The {name}, like all Renal  Cortices.`, false),
