@@ -78,14 +78,11 @@ fn change_template(make_change: fn(edit Template), take field: Text? = none) {
 // An edit reaches the cases that aren't open too, where she wouldn't see a finding go.
 fn change_outline(make_change: fn(edit Outline), take field: Text? = none) {
   var cleared = List<Text>()
-  change_template(
-    it => {
-      cases = copy it.cases
-      it.change_outline(make_change)
-      cleared = cases.filter(case => case.loses_an_exception(it.outline)).map(case => case.name)
-    },
-    field: field,
-  )
+  change_template(it => {
+    cases = copy it.cases
+    it.change_outline(make_change)
+    cleared = cases.filter(case => case.loses_an_exception(it.outline)).map(case => case.name)
+  }, field: field)
 
   if cleared.is_empty() { return }
 

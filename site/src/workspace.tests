@@ -67,3 +67,19 @@ test "saved text that can't be read is reported, and kept" {
   tab.click("Liver: not seen")
   expect tab.stored(:local, "library.unread") == `{"templates":[]}`
 }
+
+test "a tab that couldn't save doesn't later erase what another tab saved meanwhile" {
+  (first, second) = (open_tab("/"), open_tab("/"))
+  first.set_storage_full(true)
+  first.click("Liver: not seen")
+  first.set_storage_full(false)
+  second.click("Colon: not seen")
+  first.click("Spleen: not seen")
+
+  second.reload()
+  expect is_marked(second, "Liver: not seen") and is_marked(second, "Spleen: not seen")
+  expect second.texts(css("select option"))
+    == ["CT abdomen and pelvis", "Chest radiograph", "CT abdomen and pelvis 2"]
+  second.type("Template", "CT abdomen and pelvis 2")
+  expect is_marked(second, "Colon: not seen")
+}
