@@ -83,3 +83,30 @@ test "a tab that couldn't save doesn't later erase what another tab saved meanwh
   second.type("Template", "CT abdomen and pelvis 2")
   expect is_marked(second, "Colon: not seen")
 }
+
+type Turn = write | write_while_full | look
+
+test "nothing that two tabs write is lost, whichever of their saves fail" {
+  set_time_limit(5m)
+  tabs = [open_tab("/"), open_tab("/")]
+  var written = List<Text>()
+  for number in 0..3 {
+    tab = tabs[number % 2]
+    turn = each(Turn.all)
+    tab.set_storage_full(turn == :write_while_full)
+    if turn == :look {
+      tab.click("Cysts")
+    } else {
+      written.push("part {number}")
+      tab.type("Parts to add", "part {number}")
+      tab.click("Add")
+    }
+
+    tab.set_storage_full(false)
+  }
+
+  // There's room again, so any change saves what each tab is still holding.
+  for index, tab in tabs { tab.click(["Liver: not seen", "Colon: not seen"][index]) }
+  saved = tabs[0].stored(:local, "library") else panic("nothing was saved")
+  expect written.filter(name => not saved.contains(name)) == []
+}
