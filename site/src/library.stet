@@ -29,6 +29,18 @@ pub fn Library.add(edit self, take added: Template) {
   @open = @templates.size - 1
 }
 
+// Adds each template that's new or changed in `later`, without opening it. Returns whether there
+// were any.
+pub fn Library.keep_changes(edit self, earlier: Library, later: Library) -> Bool {
+  changed = later.templates.filter(it => not earlier.has(it) and not @has(it))
+  open = @open
+  for template in changed { @add(template) }
+  @show(open)
+  not changed.is_empty()
+}
+
+fn Library.has(self, wanted: Template) -> Bool { @templates.any(it => it.has_same_work(wanted)) }
+
 // Removes the open template, unless it's the only one.
 pub fn Library.remove(edit self) {
   if @templates.size == 1 { return }

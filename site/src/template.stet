@@ -32,6 +32,11 @@ spec fn Template.has_no_stray_findings(self) -> Bool {
   every case in @cases { case.fits(@outline) }
 }
 
+// Whether the two differ in nothing but which case is open.
+pub fn Template.has_same_work(self, other: Template) -> Bool {
+  @name == other.name and @outline == other.outline and @cases == other.cases
+}
+
 pub fn Template.case(self) -> read Case { @cases[@open_case] }
 
 // Every change to the outline goes through here, so that the cases follow it.

@@ -1,4 +1,5 @@
 // The page's state: the saved templates, the part that's selected, and the report that they give.
+import json
 import storage
 import extra/undo
 import widgets/toasts
@@ -13,9 +14,11 @@ import ./prose
 import ./subject { Subject }
 import ./template { Template }
 
+const storage_key = "library"
+
 // Undoing past another tab's change would erase it, so the history starts again there.
 live store = storage.slot(
-  "library",
+  storage_key,
   Library.of_samples(),
   shows_notice: false,
   on.outside_change: forget_history(),
@@ -23,6 +26,9 @@ live store = storage.slot(
 
 var history = undo.History<Library>.new(max_steps: 200)
 var selected_id: PartId = 0
+
+// What this tab last knew to be in the browser's storage.
+var last_stored = Library.of_samples()
 
 // The field that the latest change was typed in. More typing there is part of the same step.
 var typing_in: Text? = none
@@ -55,6 +61,23 @@ fn catch_up() -> Bool {
   @library != shown
 }
 
+// Once a save has failed, the slot stops taking in other tabs' saves, so it would write over them.
+fn save(take saved: Library) {
+  if @store.has_failed { keep_other_tabs_work(edit saved) } else { @last_stored = @library }
+
+  @store.set(saved)
+}
+
+fn keep_other_tabs_work(edit saved: Library) {
+  stored = json.try_decode<Library>(Storage.get(:local, storage_key) else return) else return
+  if saved.keep_changes(@last_stored, stored) {
+    forget_history()
+    toasts.show("Another tab saved while this one couldn't. Its templates are kept too.")
+  }
+
+  @last_stored = stored
+}
+
 // Makes a change that can be undone. `field` names the field that it was typed in, if it was.
 fn change(make_change: fn(edit Library), take field: Text? = none) {
   // The change names parts by where they were on the screen, so it could now hit the wrong one.
@@ -68,7 +91,7 @@ fn change(make_change: fn(edit Library), take field: Text? = none) {
 
   if field is none or field != @typing_in { @history.record(@library) }
   @typing_in = field
-  @store.set(changed)
+  save(changed)
 }
 
 fn change_template(make_change: fn(edit Template), take field: Text? = none) {
@@ -96,7 +119,7 @@ fn look(turn: fn(edit Library)) {
   var turned = copy @library
   turn(edit turned)
   end_typing()
-  @store.set(turned)
+  save(turned)
 }
 
 pub fn undo() { look(it => @history.undo(edit it)) }

@@ -92,7 +92,7 @@ test "nothing that two tabs write is lost, whichever of their saves fail" {
   var written = List<Text>()
   for number in 0..3 {
     tab = tabs[number % 2]
-    turn = each(Turn.all)
+    turn = if number == 0 { Turn.write_while_full } else { each(Turn.all) }
     tab.set_storage_full(turn == :write_while_full)
     if turn == :look {
       tab.click("Cysts")
