@@ -1,4 +1,4 @@
-import test_tabs { css, open_tab }
+import test_tabs { css, open_tab, role }
 import ./findings { Case }
 import ./fixtures { knee, write }
 import ./outline { root }
@@ -22,6 +22,20 @@ test "a gap can be tried, and then closed" {
   tab.type("When one side is normal", `The {name} is clear.`)
   expect sentences(tab) == ["The right lung base is clear."]
   expect tab.texts(css(".badge")) == ["2"]
+}
+
+test "trying a gap doesn't write over a case of that name that she has worked on" {
+  tab = open_tab("/")
+  open_gaps(tab)
+  tab.click("Try: Peritoneum not seen")
+  tab.click("Liver: abnormal")
+  tab.type(role(:field, "Liver"), "a mass")
+  for _ in 0..2 { tab.click("Try: Peritoneum not seen") }
+  expect tab.texts(css(".case-tabs [role=tab]"))[3..]
+    == ["Peritoneum not seen", "Peritoneum not seen 2"]
+
+  tab.click(role(:tab, "Peritoneum not seen"))
+  expect sentences(tab)[0] == "The liver shows a mass."
 }
 
 test "one sentence on a region closes the gaps of all its parts" {
