@@ -73,8 +73,7 @@ pub fn Sentence.says_side_throughout(self, is_plural: Bool) -> Bool {
 }
 
 fn is_placed_throughout(text: Str) -> Bool {
-  grammar.sentences(text)
-    .all(it => it.contains(hole) or pronouns.has(it.cut(' ').0.lower_ascii()))
+  grammar.sentences(text).all(it => it.contains(hole) or pronouns.has(it.cut(' ').0.lower_ascii()))
 }
 
 // This stands in for what's in braces, so that a name isn't found across it.

@@ -95,7 +95,9 @@ view Example(example: Preview, at: Size, slot: Slot) {
       }
     </p>
     :gap(:both) => <p class="missing">"No wording yet."</p>
-    :gap(_) => <p class="missing">`No wording for one side, which needs {name} or {side} in each sentence.`</p>
+    :gap(_) => <p class="missing">
+      `No wording for one side, which needs {name} or {side} in each sentence.`
+    </p>
     :names_pair(name, true) => <p class="missing">
       "No wording for one side, because {names_both(name)}."
     </p>

@@ -65,6 +65,14 @@ pub fn Template.add_case(edit self, take case: Case) {
   @open_case = @cases.size - 1
 }
 
+// Opens a case with these findings.
+pub fn Template.try_case(edit self, take case: Case) {
+  // Whatever she had made is still there.
+  claim every index, earlier in old @cases { @cases.get(index) == earlier }
+
+  @replace_case(case)
+}
+
 // Opens the case in place of the one that has its name, or else adds it.
 pub fn Template.replace_case(edit self, take case: Case) {
   index = @cases.find_where(it => it.name == case.name) else return @add_case(case)

@@ -191,10 +191,11 @@ pub fn show_case(index: Size) {
 
 pub fn add_case(case: Case) { change_template(it => it.add_case(case)) }
 
-pub fn try_case(case: Case) { change_template(it => it.replace_case(case)) }
+pub fn try_case(case: Case) { change_template(it => it.try_case(case)) }
 
 pub fn invent_case() {
-  try_case(invent.case(@outline, Random.below(Int.max_value())))
+  invented = invent.case(@outline, Random.below(Int.max_value()))
+  change_template(it => it.replace_case(invented))
 }
 
 pub fn rename_case(name: Str) {
