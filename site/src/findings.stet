@@ -85,6 +85,8 @@ pub fn Case.new(name: Str) -> Case {
   Case { name }
 }
 
+pub fn Case.has_same_findings(self, other: Case) -> Bool { @findings == other.findings }
+
 // Returns the finding with its description just as it was typed.
 pub fn Case.entered(self, outline: Outline, at: Size, side: Side) -> Finding {
   @findings.get(site(outline, at, side)) else :unreviewed

@@ -65,12 +65,14 @@ pub fn Template.add_case(edit self, take case: Case) {
   @open_case = @cases.size - 1
 }
 
-// Opens a case with these findings.
+// Opens a case that has these findings already, or else adds this one.
 pub fn Template.try_case(edit self, take case: Case) {
+  claim @case().has_same_findings(old case)
+
   // Whatever she had made is still there.
   claim every index, earlier in old @cases { @cases.get(index) == earlier }
 
-  @replace_case(case)
+  @open_case = @cases.find_where(it => it.has_same_findings(case)) else return @add_case(case)
 }
 
 // Opens the case in place of the one that has its name, or else adds it.
