@@ -110,3 +110,14 @@ test "nothing that two tabs write is lost, whichever of their saves fail" {
   saved = tabs[0].stored(:local, "library") else panic("nothing was saved")
   expect written.filter(name => not saved.contains(name)) == []
 }
+
+test "a rename doesn't land on what another tab has opened since it was begun" {
+  (first, second) = (open_tab("/"), open_tab("/"))
+  first.click("Template menu")
+  first.click("Rename this template…")
+  second.type("Template", "Chest radiograph")
+  first.type("New name", "CT KUB")
+  first.click("Rename")
+  expect first.texts(css("select option")) == ["CT abdomen and pelvis", "Chest radiograph"]
+  expect first.is_visible("Another tab changed this first. Try again.")
+}
