@@ -121,3 +121,27 @@ test "a rename doesn't land on what another tab has opened since it was begun" {
   expect first.texts(css("select option")) == ["CT abdomen and pelvis", "Chest radiograph"]
   expect first.is_visible("Another tab changed this first. Try again.")
 }
+
+test "a new name goes to what the dialog was opened for or to nothing, whatever another tab does" {
+  set_time_limit(5m)
+  (menu, item, was) = each(
+    ("Template menu", "Rename this template…", "CT abdomen and pelvis"),
+    ("Case menu", "Rename this case…", "Renal colic"),
+  )
+  clicks = each(
+    ["Case menu", "Remove this case"],
+    ["Case menu", "Duplicate this case"],
+    ["Template menu", "Duplicate this template"],
+  )
+  (first, second) = (open_tab("/"), open_tab("/"))
+  first.click(menu)
+  first.click(item)
+  for label in clicks { second.click(label) }
+
+  before = first.stored(:local, "library") else panic("nothing was saved")
+  first.type("New name", "Renamed")
+  first.click("Rename")
+  after = first.stored(:local, "library") else panic("nothing was saved")
+  (start, rest) = before.cut_text("\"{was}\"")
+  expect after == before or (rest is some(end) and after == "{start}\"Renamed\"{end}")
+}
