@@ -1,11 +1,15 @@
 // A dialog that asks for a name.
 import widgets/dialog
+import ./workspace
 
 pub view NameDialog(title: Str, current: Str, on.rename: Text, on.close) {
   var name = Text(current)
 
+  // Only another tab can change this while the dialog is open, and something else may be open then.
+  var opened_on = workspace.library
+
   fn submit() {
-    on.rename(@name.trim())
+    if workspace.library == @opened_on { on.rename(@name.trim()) } else { workspace.report_clash() }
     on.close()
   }
 

@@ -61,6 +61,10 @@ fn catch_up() -> Bool {
   @library != shown
 }
 
+pub fn report_clash() {
+  toasts.show("Another tab changed this first. Try again.", kind: :warning)
+}
+
 // Once a save has failed, the slot stops taking in other tabs' saves, so it would write over them.
 fn save(take saved: Library) {
   if @store.has_failed { keep_other_tabs_work(edit saved) } else { @last_stored = @library }
@@ -81,9 +85,7 @@ fn keep_other_tabs_work(edit saved: Library) {
 // Makes a change that can be undone. `field` names the field that it was typed in, if it was.
 fn change(make_change: fn(edit Library), take field: Text? = none) {
   // The change names parts by where they were on the screen, so it could now hit the wrong one.
-  if catch_up() {
-    return toasts.show("Another tab changed this first. Try again.", kind: :warning)
-  }
+  if catch_up() { return report_clash() }
 
   var changed = copy @library
   make_change(edit changed)
