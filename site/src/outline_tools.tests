@@ -1,6 +1,6 @@
 import test_tabs { BrowserTab, css, open_tab, role }
 import ./grammar
-import ./page { is_marked, select, sentences }
+import ./page { is_marked, open_blank, select, sentences }
 
 with test_tabs
 
@@ -19,6 +19,19 @@ test "new parts are unreviewed, so they withdraw their region's sentence" {
 
   tab.click("Ileal loops: not seen")
   expect sentences(tab).has("The ileal loops are not seen.")
+}
+
+test "parts go into the selected region, after the part that was selected has been undone" {
+  tab = open_blank("liver")
+  select(tab, "Liver")
+  tab.click("Undo")
+  for name in ["spleen", "pancreas"] {
+    tab.type("Parts to add", name)
+    tab.click("Add")
+  }
+
+  tab.click("Spleen: not seen")
+  expect sentences(tab) == ["The spleen is not seen."] and is_marked(tab, "Pancreas: unreviewed")
 }
 
 test "a structure that's given parts becomes a region, and shows them" {
