@@ -34,6 +34,31 @@ test "parts go into the selected region, after the part that was selected has be
   expect sentences(tab) == ["The spleen is not seen."] and is_marked(tab, "Pancreas: unreviewed")
 }
 
+type Loss = kept | removed | undone | removed_in_another_tab
+
+test "adding a part never moves the selection, whatever became of the last one selected" {
+  set_time_limit(2m)
+  tab = open_blank("liver")
+  select(tab, "Liver")
+  match each(Loss.all) {
+    :kept => {}
+    :removed => remove_liver(tab)
+    :undone => tab.click("Undo")
+    :removed_in_another_tab => remove_liver(open_tab("/"))
+  }
+
+  selected = tab.value("Name")
+  tab.type("Parts to add", "spleen")
+  tab.click("Add")
+  expect tab.value("Name") == selected
+}
+
+fn remove_liver(tab: BrowserTab) {
+  select(tab, "Liver")
+  tab.click("Move or remove liver")
+  tab.click("Remove liver")
+}
+
 test "a structure that's given parts becomes a region, and shows them" {
   tab = open_tab("/")
   select(tab, "Peritoneum")
