@@ -174,6 +174,9 @@ pub fn write(at: Size, slot: Slot, text: Str) {
 // Adds them inside the selected part, which stays selected so that more can follow.
 pub fn add_parts(parts: [Part]) {
   region = @selected
+
+  // The selected id may be that of a part that's gone, which a new one could be given.
+  select(region)
   change_outline(outline => for part in parts { outline.add(region, part) })
 }
 
