@@ -47,3 +47,13 @@ test "a part that's moved by the keys stays selected" {
   expect is_marked(tab, "Spleen: not seen") and is_marked(tab, "Pancreas: normal")
   expect tab.texts(css(".part-name"))[6..8] == ["Spleen", "Pancreas"]
 }
+
+test "Tab goes from the selected row to its own buttons, so that one side can be marked" {
+  tab = open_tab("/")
+  select(tab, "Lung base")
+  tab.press("tab")
+  expect tab.is_focused("Right lung base: normal")
+  tab.press("tab")
+  tab.press("enter")
+  expect is_marked(tab, "Right lung base: abnormal") and is_marked(tab, "Left lung base: normal")
+}
