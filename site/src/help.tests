@@ -1,5 +1,5 @@
 import test_tabs { css, open_tab, role }
-import ./page { is_marked, select }
+import ./page { is_marked, open_blank, select }
 
 with test_tabs
 
@@ -56,4 +56,24 @@ test "Tab goes from the selected row to its own buttons, so that one side can be
   tab.press("tab")
   tab.press("enter")
   expect is_marked(tab, "Right lung base: abnormal") and is_marked(tab, "Left lung base: normal")
+}
+
+test "from every row, Tab passes that row's buttons and then leaves the outline" {
+  set_time_limit(3m)
+  tab = open_blank("uterus, ovary, cervix")
+  select(tab, "Ovary")
+  tab.click("Has a right and a left")
+  select(tab, "Examination")
+  (steps_down, halves) =
+    each((0, "Examination"), (1, "Uterus"), (2, "Right ovary,Left ovary"), (3, "Cervix"))
+  for _ in 0..steps_down { tab.press("down") }
+  for half in halves.split(',') {
+    for mark in Mark.all {
+      tab.press("tab")
+      expect tab.is_focused("{half}: {mark.label}")
+    }
+  }
+
+  tab.press("tab")
+  expect tab.is_focused("Parts to add")
 }
