@@ -16,13 +16,14 @@ pub view MarkIcon(mark: Mark) {
 }
 
 // The patient's right comes first, since that's where it is on an image.
-pub view Marks(at: Size) {
+// Tab only stops in the row that the keys are on, since the arrows move between rows.
+pub view Marks(at: Size, is_current: Bool) {
   <span class="marks">
-    for half in halves(workspace.outline, at) key half.sides { <MarkGroup half={half}/> }
+    for half in halves(workspace.outline, at) key half.sides { <MarkGroup half={half} is_current={is_current}/> }
   </span>
 }
 
-view MarkGroup(half: Subject) {
+view MarkGroup(half: Subject, is_current: Bool) {
   live name = grammar.capitalized(half.name(workspace.outline))
   live shared = workspace.case.shared_mark(workspace.outline, half.at, half.sides)
 
@@ -35,6 +36,7 @@ view MarkGroup(half: Subject) {
     for mark in Mark.all {
       <button
         class="plain mark"
+        tabindex={if is_current { 0 } else { -1 }}
         data-mark={mark.name}
         aria-label="{@name}: {mark.label}"
         aria-pressed={@shared == mark}

@@ -41,7 +41,7 @@ pub view OutlinePanel() {
         if position_of(row.id) is some(at) { <PartName at={at}/> }
       }
       view buttons(row) {
-        if position_of(row.id) is some(at) { <Marks at={at}/> }
+        if position_of(row.id) is some(at) { <Marks at={at} is_current={row.is_current}/> }
       }
     </movable.Movable>
     if workspace.outline.size() == 1 {
