@@ -12,16 +12,35 @@ has only been tried in Chromium. The sample wording is an illustration, and not 
     stet prove
     stet release        # writes the site to site/dist
 
-## Open question
+## Open questions
 
-Two rules for shared names conflict when a lent sentence names the regions of two parts with one
-name. One says to add nothing, and the other that two parts must never read as one. The page adds
-the regions, which is the safer. Would she rather have the Gaps tab point that sentence out?
+1. Her own words can still make a report contradict itself, with nothing in the Gaps tab. She has
+   said that this is hers to check. Should the Gaps tab point out any of these?
+   - "The body is intact. The body shows a tear." Two parts share a name, and their sentences spell
+     it out, so no region is added.
+   - "The ribs are intact, with no right fracture. The left ribs show a fracture." The name is the
+     same for one side and for both.
+   - "The right renal cortex shows scarring. The left kidney is normal, with smooth renal cortices."
+     The pair is inside the part, and not round it.
+   - "No cyst, and the right ovary is normal", or "normal on each side". The page doesn't read
+     clauses, and knows only five words for both sides.
+2. Two rules for shared names conflict when a lent sentence names the regions of two parts with one
+   name. One says to add nothing, and the other that two parts must never read as one. The page adds
+   the regions, which is the safer. Would she rather have the Gaps tab point that sentence out?
+3. A structure loses its finding when it gains parts, or gains or loses its sides. Would she rather
+   have the finding passed on to them? That would mark things that she hasn't looked at.
+4. All tabs show the same template and case. So just looking at another in one tab switches the
+   others and ends their Undo, even for a template that was just removed. Should each tab keep its
+   own place?
+5. A browser that's killed can lose its last minute of saves, and saved templates that can't be read
+   are set aside where the page offers no way to them. Is downloading enough of a backup? Storage
+   that outlasts a crash would mean moving what's saved, which an older page then wouldn't find.
 
 ## Using it
 
 - **Mark** a part normal, abnormal, not seen or unreviewed, with its buttons or the keys 1 to 4.
-  Marking a region marks everything in it. Describe each abnormality below the report.
+  The keys mark both sides, and Tab reaches the buttons for one. Marking a region marks everything
+  in it. Describe each abnormality below the report.
 - **Read** the report. Point at a sentence to see what it covers, and click it to reword it. The
   sentences that were withdrawn are listed below it, with the reasons.
 - **Build** the outline by adding parts inside the selected one, and dragging them into place.
@@ -29,7 +48,8 @@ the regions, which is the safer. Would she rather have the Gaps tab point that s
   open case runs into it. Try opens a case that does, and Write goes to the missing sentence. It
   also lists the parts that can't be told apart, until one is renamed or removed.
 - **Keep** several templates, each with its own cases. A template can be downloaded and opened
-  again, and changes can be undone until the page is reloaded or another tab saves.
+  again. The last 200 changes can be undone, until the page is reloaded or another tab changes or
+  opens something.
 
 ### Wording
 
@@ -77,9 +97,13 @@ doesn't count. The editor says which name keeps a sentence from serving one side
 
 The brief leaves these open, so they're this page's choices:
 
-- A sentence speaks for one side only if a placeholder says which, and it has no word such as
-  "both". So "No hydronephrosis." is never said of one kidney. A word in `{one|many}` counts if that
-  side could be given it, and a list can always be given `many`.
+- A sentence speaks for one side only if a placeholder says which, and it doesn't have "both",
+  "bilateral", "bilaterally", "either" or "neither". So "No hydronephrosis." is never said of one
+  normal kidney. A word in `{one|many}` counts if that side could be given it, and a list can always
+  be given `many`.
+- If normal wording has several sentences, each needs such a placeholder, unless it begins with
+  "It", "Its", "They" or "Their". Wording for "abnormal" or "not seen" needs just one, so that it
+  can go on to say "Follow-up is advised."
 - Two abnormalities match if their descriptions are the same, which includes two that have none.
 - A region lends its "abnormal" and "not seen" sentences to its parts, if they have `{name}`. Normal
   sentences aren't lent, and a list takes only the region's own parts.
@@ -87,6 +111,12 @@ The brief leaves these open, so they're this page's choices:
 - A finding with no wording appears as a note in brackets, which is copied with the report. That
   note counts as its one statement.
 - A new part is unreviewed in every case, and so is one that gains or loses its sides.
+- A structure that gains parts loses its own finding. If that was abnormal or not seen, and the
+  parts that moved in are all normal, they become unreviewed.
+- When an edit clears an abnormal or unseen finding from a part that's still there, a warning names
+  the cases.
+- Try never changes a case of hers. The dice replace the case that's called "Random".
+- If a tab couldn't save, and another has saved since, both versions of a template are kept.
 
 ## Rules
 
@@ -113,8 +143,8 @@ sides and one finding. The claims' terms are defined in site/src/rules.stet.
    and it suits every part in the line. It's the part's own, or its region's list, or an "abnormal"
    or "not seen" sentence with `{name}` that a region round it lends.
 7. A sentence for one side has `{name}`, `{side}` or `{parts}`. It has no word such as "both", and
-   its words outside braces don't name the pair, or a pair round it. Spotting such words and names
-   is only tested.
+   its words outside braces don't name the pair, or a pair round it. In normal wording, each
+   sentence says which side or refers back. Spotting such words, names and sentences is only tested.
 8. `{side}` is given the right word for every part in the line, and a list never has `{side}`.
 9. A line goes without a sentence only if none of hers would suit. It's then about one structure,
    and that gap is among those found for the Gaps tab (gaps.stet).
@@ -126,7 +156,9 @@ sides and one finding. The claims' terms are defined in site/src/rules.stet.
     mark to show exactly when all its structures have that mark.
 11. After the outline is edited or a file is opened, no case holds a finding for a structure that's
     gone, or that has gained or lost its sides. A part that's added gets an id that no other has.
-12. An outline stays properly nested, with no id used twice, however it's edited.
+12. No edit to the outline makes a structure that was abnormal or not seen read as normal.
+13. Try opens a case with its example's findings, and leaves every case that she had as it was.
+14. An outline stays properly nested, with no id used twice, however it's edited.
 
 The proofs are about calls that return, and don't rule out a panic. They take as given how a
 sentence's braces are read, and they stop before its placeholders are filled in. None is about what
@@ -147,8 +179,9 @@ storage, and one that fails is refused.
 - That the names which the page supplies never make two parts read as one, unless the Gaps tab
   points them out, or the regions that they're in. Generated tests read back reports of outlines
   whose names often coincide, including sentences whose own words name regions.
-- That findings stay with their structures while the outline is edited, and that a new part starts
-  unreviewed. A generated test compares two cases with a plain ledger.
+- That a part is moved or removed as she asked. That findings stay with their structures while the
+  outline is edited, and that a new part starts unreviewed. A generated test compares two cases
+  with a plain ledger.
 - That each gap which is listed shows in its example, and that a sentence in its slot closes it.
 - Which sentences are listed as withdrawn, and why.
 - The page itself, including its buttons, saving, undo, files and two tabs at once.

@@ -19,7 +19,9 @@ pub view MarkIcon(mark: Mark) {
 // Tab only stops in the row that the keys are on, since the arrows move between rows.
 pub view Marks(at: Size, is_current: Bool) {
   <span class="marks">
-    for half in halves(workspace.outline, at) key half.sides { <MarkGroup half={half} is_current={is_current}/> }
+    for half in halves(workspace.outline, at) key half.sides {
+      <MarkGroup half={half} is_current={is_current}/>
+    }
   </span>
 }
 
