@@ -1,13 +1,15 @@
+import random
 import test_tabs { BrowserTab, css, role, wait }
 import ./page { is_marked, open_blank, select, sentences }
 
 with test_tabs
 
-// Presses each character's key, wherever the focus is.
+fn press_key(tab: BrowserTab, key: Char) {
+  tab.press(if key == ' ' { "space" } else { "{key}" })
+}
+
 fn type_keys(tab: BrowserTab, text: Str) {
-  for letter in text.chars {
-    tab.press(if letter == ' ' { "space" } else { "{letter}" })
-  }
+  for key in text.chars { press_key(tab, key) }
 }
 
 fn selected(tab: BrowserTab) -> Text { tab.texts(css("[aria-selected=true] .part-name"))[0] }
@@ -54,4 +56,59 @@ test "a name marks nothing even if no row has it, until a pause ends it" {
   wait(1100ms)
   tab.press("2")
   expect is_marked(tab, "L4-5 level: abnormal")
+}
+
+// Each of these begins with a letter, and none is the beginning of another.
+const rows = ["C1 arch", "L3-4 disc", "L5/S1 (2nd)", "T1 body", "T12 rib", "Épine 4"]
+
+const slips = ['1', '2', '3', '4', ' ', '?', 'x']
+
+test "typing a name that begins with a letter never changes a case, and goes to its row" {
+  set_time_limit(10m)
+  (is_from_button, gap) = (each(false, true), each(0ms, 900ms))
+  var rng = random.new(1)
+  tab = open_spine(rows.join(", "), "T1 body", "a fracture")
+  for name in rows {
+    for is_right in [true, false] {
+      if is_from_button {
+        // The focus is left on a button that would change the case if it were pressed again.
+        tab.click("C1 arch: not seen")
+        tab.press("1")
+      } else {
+        select(tab, "Examination")
+      }
+
+      before = tab.stored(:local, "library")
+      for index, key in name.chars.list() {
+        wait(gap)
+        press_key(tab, if is_right or index == 0 { key } else { slips[rng.below(slips.size)] })
+      }
+
+      expect tab.stored(:local, "library") == before
+      if is_right { expect selected(tab) == name }
+    }
+  }
+}
+
+type Ending = pause | arrow | click_on_row | click_on_button | click_elsewhere
+
+test "once a name has ended, a digit marks and a letter begins another name" {
+  set_time_limit(5m)
+  ending = each(Ending.all)
+  tab = open_spine(rows.join(", "), "T1 body", "a fracture")
+  for keys in ["3L5", "L5"] {
+    type_keys(tab, "C1")
+    match ending {
+      :pause => wait(1100ms)
+      :arrow => tab.press("right")
+      :click_on_row => select(tab, "C1 arch")
+      :click_on_button => tab.click("C1 arch: not seen")
+      :click_elsewhere => tab.click(css(".outline h2"))
+    }
+
+    if ending == :click_elsewhere { tab.focus(css("[role=tree]")) }
+    type_keys(tab, keys)
+    expect is_marked(tab, "C1 arch: not seen") and selected(tab) == "L5/S1 (2nd)"
+    wait(1100ms)
+  }
 }
