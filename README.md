@@ -41,6 +41,8 @@ has only been tried in Chromium. The sample wording is an illustration, and not 
 - **Mark** a part normal, abnormal, not seen or unreviewed, with its buttons or the keys 1 to 4.
   The keys mark both sides, and Tab reaches the buttons for one. Marking a region marks everything
   in it. Describe each abnormality below the report.
+- **Jump** to a row by typing its name in the outline. Once a letter is typed, the digits that follow
+  are part of the name and mark nothing, until a pause of a second, an arrow key or a click.
 - **Read** the report. Point at a sentence to see what it covers, and click it to reword it. The
   sentences that were withdrawn are listed below it, with the reasons.
 - **Build** the outline by adding parts inside the selected one, and dragging them into place.

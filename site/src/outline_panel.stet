@@ -7,6 +7,7 @@ import ./help
 import ./marks { Legend, Marks }
 import ./outline_tools { OutlineTools }
 import ./outline_tree { id_of, position_of }
+import ./typed_name { TypedName }
 import ./workspace
 
 pub view OutlinePanel() {
@@ -17,17 +18,42 @@ pub view OutlinePanel() {
     on.select: if position_of(value) is some(at) { editing.open_part(at) },
   )
 
-  // The tree keeps typed keys from the rest of the page, so the shortcuts are run from here. The
-  // selection follows its arrow keys, so that a shortcut marks the row that they're on.
-  fn press(key: KeyEvent) {
-    if help.press(key) { return key.stop_propagation() }
+  var typed = TypedName()
 
-    if key.target_is_self and position_of(@tree.row(@tree.shown.current).id) is some(at) {
-      workspace.select(at)
+  // The tree has had the key already, and keeps typed ones from the rest of the page. So the
+  // shortcuts are run from here, and wherever a character has taken the tree is overruled.
+  fn press(key: KeyEvent) {
+    if @typed.press(key) {
+      key.prevent_default()
+      key.stop_propagation()
+      return go_to_name()
     }
+
+    if typed_name.character(key) is some('0'..='9') { go_to_row(selected_row()) }
+    if help.press(key) { return key.stop_propagation() }
+    if key.target_is_self { select_current() }
   }
 
-  <section class="panel outline" aria-label="Outline">
+  fn go_to_name() {
+    labels = @tree.shown.rows.map(position => @tree.row(position).label)
+    go_to_row(@typed.row(selected_row(), labels) else selected_row())
+    select_current()
+    Window.focus(@tree.id)
+  }
+
+  // If the selected part is inside a closed region, this is the region's row.
+  fn selected_row() -> Size {
+    @tree.shown.rows.find_last_where(position => position <= workspace.selected) else 0
+  }
+
+  fn go_to_row(row: Size) { @tree.go_to(@tree.shown.rows[row]) }
+
+  // The selection follows the keys, so that a shortcut marks the row that they're on.
+  fn select_current() {
+    if position_of(@tree.row(@tree.shown.current).id) is some(at) { workspace.select(at) }
+  }
+
+  <section class="panel outline" aria-label="Outline" on.pointerup={@typed.end()}>
     <header><h2>"Outline"</h2><Legend/></header>
     <movable.Movable
       tree={@tree}

@@ -1,5 +1,5 @@
 import random
-import test_tabs { BrowserTab, css, role, wait }
+import test_tabs { BrowserTab, css, open_tab, role, wait }
 import ./page { is_marked, open_blank, select, sentences }
 
 with test_tabs
@@ -111,4 +111,38 @@ test "once a name has ended, a digit marks and a letter begins another name" {
     expect is_marked(tab, "C1 arch: not seen") and selected(tab) == "L5/S1 (2nd)"
     wait(1100ms)
   }
+}
+
+test "a digit that begins a name leaves the keys where they were" {
+  tab = open_blank("sternum, clavicle, 2nd rib, 5th rib")
+  select(tab, "Sternum")
+  type_keys(tab, "2")
+  wait(1100ms)
+  type_keys(tab, "5")
+  tab.press("down")
+  expect is_marked(tab, "Sternum: abnormal") and selected(tab) == "Clavicle"
+}
+
+test "Enter after a name presses no button, but Tab and then a space does" {
+  tab = open_tab("/")
+  tab.click("Colon: not seen")
+  tab.press("1")
+  type_keys(tab, "lung b")
+  tab.press("enter")
+  expect selected(tab) == "Lung base" and is_marked(tab, "Colon: normal")
+
+  for key in ["tab", "tab", "space"] { tab.press(key) }
+  expect is_marked(tab, "Right lung base: abnormal")
+}
+
+test "a name goes only to the rows that show, and opens no region" {
+  tab = open_tab("/")
+  select(tab, "Urinary tract")
+  tab.press("left")
+  type_keys(tab, "ure")
+  expect selected(tab) == "Urinary tract" and not tab.is_visible("Ureter")
+
+  tab.press("down")
+  type_keys(tab, "per")
+  expect selected(tab) == "Peritoneum"
 }
