@@ -1,4 +1,4 @@
-import test_tabs { BrowserTab, css, open_tab }
+import test_tabs { BrowserTab, css, open_tab, role }
 import ./findings { Case }
 import ./fixtures { knee, medial_body, write }
 import ./part { Part }
@@ -123,4 +123,34 @@ test "the editor says why a plural part's sentence can't speak of both in braces
   expect previews(tab, "normal_one_side") == [
     `This isn't used, because each sentence has to say which side with {name} or {side}, and not speak of both.`,
   ]
+}
+
+test "a sentence that names a pair inside the part isn't said of one side, and the editor says why" {
+  tab = open_blank("kidney, bladder")
+  select(tab, "Kidney")
+  tab.click("Has a right and a left")
+  tab.type("Parts to add", "renal cortex, collecting system")
+  tab.click("Add")
+  tab.type("When normal", `The {name} {is|are} normal, with smooth renal cortices.`)
+  tab.click("Left kidney: normal")
+  tab.click("Right renal cortex: abnormal")
+  tab.type(role(:field, "Right renal cortex"), "scarring")
+  expect tab.texts(css(".paper p"))
+    == ["The right renal cortex shows scarring.", "The left kidney is normal."]
+
+  select(tab, "Kidney")
+  expect previews(tab, "normal") == [
+    "The kidneys are normal, with smooth renal cortices.",
+    "This isn't used for one side, because “renal cortices” names both sides.",
+  ]
+
+  select(tab, "Examination")
+  tab.type("To list its remaining normal parts", "")
+  expect tab.texts(css(".paper p")) == [
+    "The right renal cortex shows scarring. [No wording: left renal cortex normal] [No wording: left collecting system normal]",
+  ]
+
+  tab.click("Undo")
+  tab.click("Right kidney: normal")
+  expect sentences(tab) == ["The kidneys are normal, with smooth renal cortices."]
 }
