@@ -1,8 +1,8 @@
 import ./findings { Side }
 import ./fixtures {
   Marking, Position, abdomen, bare_outline, bladder, cortex, kidney, knee, lateral_anterior, liver,
-  marked, medial, medial_body, medial_posterior, normal_but, pelvis, spleen, ureter, worded_outline,
-  write,
+  marked, medial, medial_body, medial_posterior, normal_but, pelvis, spleen, ureter, urinary_tract,
+  worded_outline, write,
 }
 import ./part { Part, Slot }
 import ./samples
@@ -394,11 +394,18 @@ const pairs: List<(Int, Str)> = [
 
 type Pair = Int where 0 <= it <= 3
 
-test "no line names a pair while it speaks for just one side of it" (
+// If the urinary tract has sides, the renal cortex is two deep in a part that can be on one.
+test "no line names a pair while it speaks for just one side of it, or of any of it" (
   written: List<(Position, Slot, Pair?)>,
   markings: List<Marking>,
+  is_tract_paired: Bool,
 ) {
   var outline = worded_outline()
+  outline.set_part(urinary_tract, Part {
+    ..outline.part(urinary_tract),
+    is_paired: is_tract_paired,
+  })
+
   for (at, slot, pair) in written {
     aside = if pair is some(index) { " (see {pairs[index].1})" } else { "" }
     write(edit outline, at, slot, "{telltale(slot)}{aside}")
@@ -407,9 +414,10 @@ test "no line names a pair while it speaks for just one side of it" (
   for line in paragraphs(outline, marked(outline, markings)).flat_map(it => it.lines) {
     for (pair, name) in pairs {
       if not line.text.contains("(see {name})") { continue }
-      expect line.statement.subjects.all(
-        it => it.sides == :both or not outline.contains(pair, it.at)
-      )
+
+      for subject in line.statement.subjects.filter(it => it.sides != :both) {
+        expect not outline.structures(subject.at).any(it => outline.contains(pair, it))
+      }
     }
   }
 }

@@ -103,10 +103,11 @@ pub spec fn is_fit_to_say(
     and is_worded_if_possible(outline, subject, finding.mark())
 }
 
-// The sentence names a pair, and the subject is on just one side of that pair.
+// The subject is on just one side, and the sentence names a pair that is the part, is round it or
+// is inside it.
 pub spec fn overstates(outline: Outline, sentence: Sentence, subject: Subject) -> Bool {
   subject.sides != :both and any pair in 0..outline.size() {
-    outline.contains(pair, subject.at)
+    (outline.contains(pair, subject.at) or outline.contains(subject.at, pair))
       and outline.is_sided(pair)
       and outline.part(pair).pair_name() is some(name)
       and sentence.always_says(name)
