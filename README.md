@@ -90,10 +90,11 @@ shares "lobes" or "left lobe" with a part that's called that.
 ### Sentences that name a pair
 
 A sentence isn't used for one side if its words outside braces include the "both together" name of
-the part, or of a region round it that has sides. So `The ovaries are normal, with no {side} mass.`
-is only said of both. Other wording takes over for one side, or else there's a gap. Whole words
-are matched, ignoring capitals. A name that's the same for one side and for both, such as "ribs",
-doesn't count. The editor says which name keeps a sentence from serving one side.
+the part, of a region round it that has sides, or of anything inside it at any depth. So `The
+ovaries are normal, with no {side} mass.` is only said of both, and so is a kidney's `The {name}
+{is|are} normal, with smooth renal cortices.` Other wording takes over for one side, or else there's
+a gap. Whole words are matched, ignoring capitals. A name that's the same for one side and for both,
+such as "ribs", doesn't count. The editor says which name keeps a sentence from serving one side.
 
 ### Other choices
 
@@ -145,8 +146,9 @@ sides and one finding. The claims' terms are defined in site/src/rules.stet.
    and it suits every part in the line. It's the part's own, or its region's list, or an "abnormal"
    or "not seen" sentence with `{name}` that a region round it lends.
 7. A sentence for one side has `{name}`, `{side}` or `{parts}`. It has no word such as "both", and
-   its words outside braces don't name the pair, or a pair round it. In normal wording, each
-   sentence says which side or refers back. Spotting such words, names and sentences is only tested.
+   its words outside braces don't name the pair, or a pair round it or inside it. In normal wording,
+   each sentence says which side or refers back. Spotting such words, names and sentences is only
+   tested.
 8. `{side}` is given the right word for every part in the line, and a list never has `{side}`.
 9. A line goes without a sentence only if none of hers would suit. It's then about one structure,
    and that gap is among those found for the Gaps tab (gaps.stet).
@@ -191,7 +193,7 @@ storage, and one that fails is refused.
 The page can't tell what her words mean. The rules for shared names and for pairs only look for
 names, so other words of hers can still mislead, and that is hers to check. If the liver's sentence
 also vouches for the spleen, it can still contradict the spleen's. So can a sentence for one kidney
-that mentions "the renal cortices", which are inside it and not round it. A sentence with no
+that mentions "the ureters", which are neither round it nor inside it. A sentence with no
 `{name}` or `{parts}` gets no region added. Plurals are guessed, and can be corrected.
 
 ## The code

@@ -26,3 +26,12 @@ test "a list that names a pair is explained" {
   expect of(Names(outline), urinary_tract, :normal) == [:unneeded]
   expect of(Names(outline), kidney, :remaining) == [:unneeded]
 }
+
+test "a list or a lent sentence is explained if it names a pair inside one of its parts" {
+  var outline = bare_outline()
+  write(edit outline, urinary_tract, :remaining, `The {parts} spare the renal pelves.`)
+  expect of(Names(outline), urinary_tract, :remaining)[1..] == [:names_pair("renal pelves", false)]
+
+  write(edit outline, abdomen, :unseen, `Gas hides the {name} and renal cortices.`)
+  expect of(Names(outline), kidney, :unseen).last() == Preview.names_pair("renal cortices", false)
+}

@@ -136,7 +136,9 @@ test "her words can name a region with its side, which another part may be calle
   var outline = copy samples.blank().outline, case = Case("")
   horns = outline.add(root, Part { name: "horns", is_plural: true, is_paired: true })
   outline.add(horns, Part { name: "left horn" })
-  write(edit outline, root, :unseen, `No {name} on this examination, by the left horns.`)
+
+  // Outside braces, these words would name the pair inside, and so couldn't be said of one side.
+  write(edit outline, root, :unseen, `No {name} on this examination, by the {|left horns}.`)
   case.mark(outline, horns, :left, :unseen)
   expect text(outline, case)
     == "No left horns of the examination on this examination, by the left horns."

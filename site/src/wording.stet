@@ -66,18 +66,27 @@ pub fn read(slot: Slot, text: Str, is_plural: Bool = false) -> Sentence {
 // A sentence, and the part and the slot that it's written in.
 pub data Wording { at: Size, slot: Slot, sentence: Sentence }
 
-// Returns a name such as "ovaries", if the sentence has one for both sides of the part or of a
-// region round it.
+// Returns a name such as "ovaries", if the sentence has one for both sides of the part, of a region
+// round it or of anything inside it.
 pub fn pair_named(outline: Outline, at: Size, sentence: Sentence) -> Text? {
+  claim (result is not none) == overstates(outline, sentence, Subject { at, sides: :right })
+
   for outer in outline.lineage(at) {
-    if outline.is_sided(outer)
-        and outline.part(outer).pair_name() is some(name)
-        and sentence.always_says(name) {
-      return name
-    }
+    if pair_name_in(sentence, outline, outer) is some(name) { return name }
+  }
+
+  for inner in at + 1..outline.end(at) {
+    if pair_name_in(sentence, outline, inner) is some(name) { return name }
   }
 
   none
+}
+
+fn pair_name_in(sentence: Sentence, outline: Outline, pair: Size) -> Text? {
+  if not outline.is_sided(pair) { return none }
+
+  name = try outline.part(pair).pair_name()
+  if sentence.always_says(name) { name } else { none }
 }
 
 // Returns what's written in a slot, unless it's blank, has a problem or can't suit the subject.

@@ -65,6 +65,27 @@ test "a sentence isn't used for one side of a pair that it names" {
   expect source(outline, cortex, :both, :normal) is not none
 }
 
+test "a pair inside the part counts at any depth, and is matched in the same way" {
+  (text, is_used) = each(
+    (`The {name}, with smooth Renal  CORTICES.`, false),
+    (`The {name}, down to the papillae.`, false),
+    (`The {name}, with a smooth renal cortex.`, true),
+    (`The {name}, with {a smooth cortex|smooth renal cortices}.`, true),
+    (`The {name}, with its pyramids.`, true),
+    // This pair is beside the kidney.
+    (`The {name}, above the ureters.`, true),
+  )
+  var outline = bare_outline()
+  pyramids = outline.add(cortex, Part { name: "pyramids", is_plural: true })
+  outline.add(pyramids, Part { name: "papilla" })
+  write(edit outline, kidney, :normal, text)
+  write(edit outline, abdomen, :unseen, text)
+  for mark in [Mark.normal, :unseen] {
+    expect (source(outline, kidney, :left, mark) is not none) == is_used
+    expect source(outline, kidney, :both, mark) is not none
+  }
+}
+
 test "the name that counts is the one for both together, unless one side has it too" {
   var outline = bare_outline()
   outline.set_part(liver, Part { name: "ribs", is_plural: true, is_paired: true })
