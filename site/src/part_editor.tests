@@ -154,3 +154,32 @@ test "a sentence that names a pair inside the part isn't said of one side, and t
   tab.click("Right kidney: normal")
   expect sentences(tab) == ["The kidneys are normal, with smooth renal cortices."]
 }
+
+test "“-sided” follows only right or left, in the report, the previews and what's withdrawn" {
+  tab = open_blank("pleural space, heart")
+  select(tab, "Pleural space")
+  tab.click("Has a right and a left")
+  tab.type("When normal", `No {side}-sided effusion.`)
+  tab.type("When abnormal", `There is {side}-sided {finding}.`)
+  expect previews(tab, "normal") == ["No effusion."]
+  expect previews(tab, "normal_one_side") == ["No right-sided effusion."]
+  expect previews(tab, "abnormal")
+    == ["There is bilateral a lesion.", "There is right-sided a lesion."]
+
+  for side in ["Right", "Left"] { tab.click("{side} pleural space: normal") }
+  expect sentences(tab) == ["No effusion."]
+
+  for side in ["Right", "Left"] {
+    tab.click("{side} pleural space: abnormal")
+    tab.type(role(:field, "{side} pleural space"), "pleural thickening")
+  }
+
+  expect sentences(tab) == ["There is bilateral pleural thickening."]
+  tab.click("Right pleural space: normal")
+  expect tab.texts(css(".paper p"))
+    == ["There is left-sided pleural thickening.", "No right-sided effusion."]
+
+  select(tab, "Examination")
+  tab.type("When normal", `No {side}-sided disease.`)
+  expect tab.texts(css(".withdrawn s")) == ["No disease."]
+}
