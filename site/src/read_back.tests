@@ -10,6 +10,7 @@ import ./prose
 type Style =
   | by_placeholder
   | by_side
+  | by_side_with_suffix
   | by_no_placeholder
   | naming_the_pair
   | saying_both
@@ -36,6 +37,7 @@ fn sentence_for(part: Part, slot: Slot, style: Style) -> Text {
   subject: Text = match style {
     :by_placeholder => placeholder
     :by_side => "\{side} {part.name}"
+    :by_side_with_suffix => "\{side}-sided {part.name}"
     :by_no_placeholder => part.name
     :naming_the_pair => "\{side} {part.plural_name()}"
     :saying_both => "both {placeholder}"
@@ -86,7 +88,12 @@ fn grown(whole: Sprig, sprigs: [Sprig]) -> Outline {
 // What a reader takes from one name in a sentence. `side` is none for all of the part.
 data Heard { at: Size, side: Side?, found: Text }
 
-fn hear_name(outline: Outline, words: [Str], says_both: Bool, found: Str) -> Heard {
+// Anything else before a name isn't English.
+const qualifiers = ["both", "bilateral", "right", "left", "right-sided", "left-sided"]
+
+fn hear_name(outline: Outline, written: [Str], says_both: Bool, found: Str) -> Heard {
+  expect written[..written.size - 1].all(word => qualifiers.has(word))
+  words = written.map(word => word.cut('-').0)
   name = words[words.size - 1]
   singular = name.strip_suffix("s") else name
   at = outline.nodes.find_where(node => node.part.name == singular) else panic("no part is {name}")

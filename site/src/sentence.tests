@@ -13,6 +13,39 @@ test "an empty side leaves no hole, and a description is never read as a templat
     == `A {name}.`
 }
 
+// Each of these is written as in the first column. It reads as in the second for the left side, and
+// as in the third for both, with a * in place of "bilateral" or nothing.
+table Phrase | written: Str            | left: Str         | both: Str {
+  bare       | `{side}`                | "left"            | "*"
+  suffixed   | `{side}-sided`          | "left-sided"      | "*"
+  capitals   | `{ Side }-SIDED`        | "left-SIDED"      | "*"
+  in_choice  | `{side}{-sided|-sided}` | "left-sided"      | "*"
+  then_comma | `{side}-sided,`         | "left-sided,"     | "*,"
+  her_own    | `two-sided`             | "two-sided"       | "two-sided"
+  later      | `{side} one-sided`      | "left one-sided"  | "* one-sided"
+  after_name | `{name}-sided`          | "cyst-sided"      | "cyst-sided"
+  longer     | `{side}-sidedness`      | "left-sidedness"  | "*-sidedness"
+  described  | `{side}{finding}`       | "left-sided cyst" | "*-sided cyst"
+}
+
+test "“-sided” is dropped just where it directly follows a side that isn't right or left" (
+  phrases: List<Phrase>,
+  is_plural: Bool,
+) {
+  side = each("right", "left", "bilateral", "")
+  sentence = parse(phrases.map(it => it.written).join(" "))
+  expected = phrases.map(it => {
+    if side is "right" | "left" {
+      it.left.replace("left", side)
+    } else {
+      it.both.replace("*", side)
+    }
+  })
+
+  expect sentence.fill(Filling { subject: "cyst", is_plural, side, finding: "-sided cyst" })
+    == grammar.as_sentence(expected.join(" "))
+}
+
 test "a slip in the braces is reported" {
   expect parse(`The {name is`) fails :unmatched_brace
   expect parse(`The name} is`) fails :unmatched_brace
