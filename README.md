@@ -63,6 +63,9 @@ has only been tried in Chromium. The sample wording is an illustration, and not 
 | `{parts}` | A region's remaining normal parts, as in "bladder, ureters and left kidney" |
 | `{finding}` | The case's description, or else "an abnormality" |
 
+Where "-sided" directly follows `{side}`, it's kept after "right" or "left", and is otherwise
+dropped. So `No {side}-sided effusion.` gives "No right-sided effusion." or "No effusion."
+
 ### Parts that share a name
 
 A name is shared if another part anywhere in the outline has it, ignoring capitals and spacing. A

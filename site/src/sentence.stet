@@ -98,16 +98,33 @@ pub data Filling { subject: Text, is_plural: Bool, side: Text = "", finding: Tex
 pub fn Sentence.fill(self, filling: Filling) -> Text { grammar.as_sentence(@joined(filling)) }
 
 fn Sentence.joined(self, filling: Filling) -> Text {
-  var text = ""
+  var text = "", drops_sided = false
   for piece in @pieces {
-    text.add(match piece {
+    if piece is :words("") { continue }
+
+    filled = match piece {
       :words(words) => words
       :choice(one, many) => if filling.is_plural { many } else { one }
       :placeholder(:name) | :placeholder(:parts) => filling.subject
       :placeholder(:side) => filling.side
       :placeholder(:finding) => filling.finding
-    })
+    }
+
+    text.add(
+      if drops_sided and piece is not :placeholder(_) { without_sided(filled) } else { filled }
+    )
+
+    // "Right-sided" is English, but "bilateral-sided" isn't.
+    drops_sided = piece is :placeholder(:side) and filling.side is not "right" | "left"
   }
 
   text
+}
+
+const sided = "-sided"
+
+// Takes "-sided" off the start, unless it's the start of a longer word.
+fn without_sided(words: Str) -> Str {
+  rest = words.lower_ascii().strip_prefix(sided) else return words
+  if rest.size > 0 and rest[0] is 'a'..='z' { words } else { words[sided.size..] }
 }
