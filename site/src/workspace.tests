@@ -1,5 +1,5 @@
-import test_tabs { css, open_tab }
-import ./page { is_marked, sentences }
+import test_tabs { BrowserTab, css, open_tab }
+import ./page { is_marked, open_blank, sentences }
 
 with test_tabs
 
@@ -36,6 +36,34 @@ test "two tabs keep each other's changes, and neither can undo the other's" {
   }
 
   expect first.is_disabled("Undo") and second.is_enabled("Undo")
+}
+
+// The first tab removes a new template, and the second then looks at another's case.
+fn remove_and_look() -> (BrowserTab, BrowserTab) {
+  (first, second) = (open_blank("liver, spleen"), open_tab("/"))
+  first.click("Template menu")
+  first.click("Remove this template")
+  second.type("Template", "CT abdomen and pelvis")
+  second.click("Cysts")
+  (first, second)
+}
+
+test "a removed template comes back, though another tab has looked at something else" {
+  (first, second) = remove_and_look()
+  expect first.is_enabled("Undo")
+  first.click("Undo")
+  expect first.texts(css(".part-name")) == ["Examination", "Liver", "Spleen"]
+  for tab in [first, second] {
+    expect tab.texts(css("select option"))
+      == ["CT abdomen and pelvis", "Chest radiograph", "New template"]
+  }
+}
+
+test "a change that another tab makes after looking still ends Undo" {
+  (first, second) = remove_and_look()
+  second.click("Colon: not seen")
+  expect first.is_disabled("Undo")
+  for tab in [first, second] { expect is_marked(tab, "Colon: not seen") }
 }
 
 test "a change that was aimed at an out-of-date screen isn't made" {
