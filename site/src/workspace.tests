@@ -1,5 +1,5 @@
 import test_tabs { BrowserTab, css, open_tab }
-import ./page { is_marked, open_blank, sentences }
+import ./page { is_marked, open_blank, open_gaps, sentences }
 
 with test_tabs
 
@@ -64,6 +64,75 @@ test "a change that another tab makes after looking still ends Undo" {
   second.click("Colon: not seen")
   expect first.is_disabled("Undo")
   for tab in [first, second] { expect is_marked(tab, "Colon: not seen") }
+}
+
+// A second tab that failed to save has heard nothing since, so it's holding older templates.
+type Looker = same_tab | other_tab | after_a_failed_look | after_a_failed_change
+
+test "no way of looking, in any tab, ends Undo or Redo" {
+  set_time_limit(5m)
+  looker = each(Looker.all)
+  first = open_tab("/")
+  open_gaps(first)
+  first.click("Try: Peritoneum not seen")
+  first.click("Renal colic")
+  tab = if looker == :same_tab { first } else { open_tab("/") }
+  open_gaps(tab)
+  tab.set_storage_full(true)
+  if looker == :after_a_failed_look { tab.click("Normal") }
+  if looker == :after_a_failed_change { tab.click("Colon: not seen") }
+  tab.set_storage_full(false)
+  for label in ["Liver: not seen", "Spleen: not seen", "Undo"] { first.click(label) }
+
+  for label in ["Cysts", "Try: Peritoneum not seen"] {
+    tab.click(label)
+    expect first.is_enabled("Undo") and first.is_enabled("Redo")
+  }
+
+  expect is_marked(tab, "Peritoneum: not seen")
+  tab.type("Template", "Chest radiograph")
+  expect sentences(tab)[0] == "The right lung is clear."
+  expect first.is_enabled("Undo") and first.is_enabled("Redo")
+
+  first.click("Redo")
+  expect is_marked(first, "Liver: not seen") and is_marked(first, "Spleen: not seen")
+  for _ in 0..2 { first.click("Undo") }
+  expect is_marked(first, "Liver: normal") and is_marked(first, "Spleen: normal")
+}
+
+test "every kind of change in another tab ends Undo and Redo" {
+  set_time_limit(5m)
+  (first, second) = (open_tab("/"), open_tab("/"))
+  changes: List<List<Str>> = [
+    ["Colon: not seen"],
+    ["Name is plural"],
+    ["Case menu", "Duplicate this case"],
+    ["Case menu", "Remove this case"],
+    ["Template menu", "Duplicate this template"],
+    ["Template menu", "Remove this template"],
+  ]
+  for clicks in changes {
+    first.type("Template", "CT abdomen and pelvis")
+    for label in ["Liver: not seen", "Liver: normal", "Liver: abnormal", "Undo"] {
+      first.click(label)
+    }
+
+    for label in clicks { second.click(label) }
+    expect first.is_disabled("Undo") and first.is_disabled("Redo")
+  }
+}
+
+test "Undo outlasts a look that the tab hadn't heard of, and never erases such a change" {
+  is_change = each(false, true)
+  (tab, elsewhere) = (open_tab("/"), open_tab("/", browser: "other"))
+  for it in [tab, elsewhere] { it.click("Liver: not seen") }
+  elsewhere.click(if is_change { "Colon: not seen" } else { "Cysts" })
+  tab.store(:local, "library", elsewhere.stored(:local, "library"), is_heard: false)
+
+  tab.click("Undo")
+  tab.reload()
+  expect is_marked(tab, "Liver: not seen") == is_change
+  expect is_marked(tab, "Colon: not seen") == is_change
 }
 
 test "a change that was aimed at an out-of-date screen isn't made" {
