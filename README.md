@@ -50,8 +50,8 @@ has only been tried in Chromium. The sample wording is an illustration, and not 
   open case runs into it. Try opens a case that does, and Write goes to the missing sentence. It
   also lists the parts that can't be told apart, until one is renamed or removed.
 - **Keep** several templates, each with its own cases. A template can be downloaded and opened
-  again. The last 200 changes can be undone, until the page is reloaded or another tab changes or
-  opens something.
+  again. The last 200 changes can be undone, until the page is reloaded or another tab changes
+  something. Opening a template or a case that's already there is no change.
 
 ### Wording
 
@@ -122,7 +122,10 @@ The brief leaves these open, so they're this page's choices:
 - When an edit clears an abnormal or unseen finding from a part that's still there, a warning names
   the cases.
 - Try never changes a case of hers. The dice replace the case that's called "Random".
-- If a tab couldn't save, and another has saved since, both versions of a template are kept.
+- All tabs show the same template and case.
+- If a tab couldn't save, and another has changed something since, its next change keeps both
+  versions of a template. Until then it saves nothing, wherever she looks. If no other tab has
+  changed anything, a look tries the save again, and that change then ends other tabs' Undo.
 
 ## Rules
 
@@ -166,6 +169,11 @@ sides and one finding. The claims' terms are defined in site/src/rules.stet.
 12. No edit to the outline makes a structure that was abnormal or not seen read as normal.
 13. Try opens a case with its example's findings, and leaves every case that she had as it was.
 14. An outline stays properly nested, with no id used twice, however it's edited.
+
+**What counts as a change** (library.stet and template.stet):
+
+15. Opening a template or a case isn't one, and nor is Try where its case is there already. Any other
+    difference in the templates is. That Undo and Redo go by this is only tested.
 
 The proofs are about calls that return, and don't rule out a panic. They take as given how a
 sentence's braces are read, and they stop before its placeholders are filled in. None is about what

@@ -12,6 +12,21 @@ pub fn Library.of_samples() -> Library {
   Library { templates: [samples.abdomen(), samples.chest()] }
 }
 
+// Whether the two differ in nothing but which template and which cases are open.
+pub fn Library.has_same_work(self, other: Library) -> Bool {
+  claim result == (@templates.size == other.templates.size and every index, template in @templates {
+    template.has_same_work(other.templates[index])
+  })
+
+  if @templates.size != other.templates.size { return false }
+
+  for index, template in @templates {
+    if not template.has_same_work(other.templates[index]) { return false }
+  }
+
+  true
+}
+
 pub fn Library.template(self) -> read Template { @templates[@open] }
 
 pub fn Library.change_template(edit self, change: fn(edit Template)) {
@@ -19,6 +34,8 @@ pub fn Library.change_template(edit self, change: fn(edit Template)) {
 }
 
 pub fn Library.show(edit self, index: Size) {
+  claim @has_same_work(old self)
+
   if index < @templates.size { @open = index }
 }
 

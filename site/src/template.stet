@@ -34,6 +34,8 @@ spec fn Template.has_no_stray_findings(self) -> Bool {
 
 // Whether the two differ in nothing but which case is open.
 pub fn Template.has_same_work(self, other: Template) -> Bool {
+  claim result == (Template { ..self, open_case: 0 } == Template { ..other, open_case: 0 })
+
   @name == other.name and @outline == other.outline and @cases == other.cases
 }
 
@@ -55,6 +57,8 @@ pub fn Template.change_case(edit self, change: fn(edit Case, Outline)) {
 }
 
 pub fn Template.show_case(edit self, index: Size) {
+  claim @has_same_work(old self)
+
   if index < @cases.size { @open_case = index }
 }
 
@@ -71,6 +75,7 @@ pub fn Template.try_case(edit self, take case: Case) {
 
   // Whatever she had made is still there.
   claim every index, earlier in old @cases { @cases.get(index) == earlier }
+  claim if (old @cases).any(it => it.has_same_findings(old case)) { @has_same_work(old self) }
 
   @open_case = @cases.find_where(it => it.has_same_findings(case)) else return @add_case(case)
 }

@@ -16,13 +16,8 @@ import ./template { Template }
 
 const storage_key = "library"
 
-// Undoing past another tab's change would erase it, so the history starts again there.
-live store = storage.slot(
-  storage_key,
-  Library.of_samples(),
-  shows_notice: false,
-  on.outside_change: forget_history(),
-)
+live store =
+  storage.slot(storage_key, Library.of_samples(), shows_notice: false, on.outside_change: take_in())
 
 var history = undo.History<Library>.new(max_steps: 200)
 var selected_id: PartId = 0
@@ -33,7 +28,9 @@ var last_stored = Library.of_samples()
 // The field that the latest change was typed in. More typing there is part of the same step.
 var typing_in: Text? = none
 
-pub live library = @store.value
+// This is what the slot holds, apart from a look that `save` has held back.
+pub var library = @store.value
+
 pub live template = @library.template()
 pub live outline = @template.outline
 pub live names = Names(@outline)
@@ -46,6 +43,13 @@ pub live can_undo = @history.can_undo()
 pub live can_redo = @history.can_redo()
 pub live has_save_failed = @store.has_failed
 pub live is_unreadable = @store.is_unreadable
+
+// Undoing past another tab's change would erase it, so the history starts again there.
+fn take_in() {
+  if not @store.value.has_same_work(@library) { forget_history() }
+  @library = @store.value
+  end_typing()
+}
 
 fn forget_history() {
   @history.clear()
@@ -67,13 +71,27 @@ pub fn report_clash() {
 
 // Once a save has failed, the slot stops taking in other tabs' saves, so it would write over them.
 fn save(take saved: Library) {
-  if @store.has_failed { keep_other_tabs_work(edit saved) } else { @last_stored = @library }
+  if not @store.has_failed {
+    @last_stored = @library
+  } else if read_stored() is some(stored) and not stored.has_same_work(@last_stored) {
+    // Saving this tab's older templates would end the other's Undo, which a look mustn't do.
+    if saved.has_same_work(@library) {
+      @library = saved
+      return
+    }
 
+    keep_other_tabs_work(edit saved, stored)
+  }
+
+  @library = saved
   @store.set(saved)
 }
 
-fn keep_other_tabs_work(edit saved: Library) {
-  stored = json.try_decode<Library>(Storage.get(:local, storage_key) else return) else return
+fn read_stored() -> Library? {
+  json.try_decode<Library>(try Storage.get(:local, storage_key))
+}
+
+fn keep_other_tabs_work(edit saved: Library, stored: Library) {
   if saved.keep_changes(@last_stored, stored) {
     forget_history()
     toasts.show("Another tab saved while this one couldn't. Its templates are kept too.")
@@ -91,7 +109,9 @@ fn change(make_change: fn(edit Library), take field: Text? = none) {
   make_change(edit changed)
   if changed == @library { return }
 
-  if field is none or field != @typing_in { @history.record(@library) }
+  // Try may only have opened a case that was there already, and a step would end Redo.
+  is_step = not changed.has_same_work(@library) and (field is none or field != @typing_in)
+  if is_step { @history.record(@library) }
   @typing_in = field
   save(changed)
 }
