@@ -14,9 +14,9 @@ pub fn Library.of_samples() -> Library {
 
 // Whether the two differ in nothing but which template and which cases are open.
 pub fn Library.has_same_work(self, other: Library) -> Bool {
-  claim result == (@templates.size == other.templates.size and every index, template in @templates {
-    template.has_same_work(other.templates[index])
-  })
+  claim result
+    == (@templates.size == other.templates.size
+      and every index, template in @templates { template.has_same_work(other.templates[index]) })
 
   if @templates.size != other.templates.size { return false }
 

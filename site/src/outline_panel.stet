@@ -41,7 +41,8 @@ pub view OutlinePanel() {
     Window.focus(@tree.id)
   }
 
-  // If the selected part is inside a closed region, this is the region's row.
+  // The tree numbers the parts in reading order, as the outline does. If the selected one is inside
+  // a closed region, this is the region's row.
   fn selected_row() -> Size {
     @tree.shown.rows.find_last_where(position => position <= workspace.selected) else 0
   }
