@@ -12,30 +12,6 @@ has only been tried in Chromium. The sample wording is an illustration, and not 
     stet prove
     stet release        # writes the site to site/dist
 
-## Open questions
-
-1. Her own words can still make a report contradict itself, with nothing in the Gaps tab. She has
-   said that this is hers to check. Should the Gaps tab point out any of these?
-   - "The body is intact. The body shows a tear." Two parts share a name, and their sentences spell
-     it out, so no region is added.
-   - "The ribs are intact, with no right fracture. The left ribs show a fracture." The name is the
-     same for one side and for both.
-   - "The right renal cortex shows scarring. The left kidney is normal, with smooth renal cortices."
-     The pair is inside the part, and not round it.
-   - "No cyst, and the right ovary is normal", or "normal on each side". The page doesn't read
-     clauses, and knows only five words for both sides.
-2. Two rules for shared names conflict when a lent sentence names the regions of two parts with one
-   name. One says to add nothing, and the other that two parts must never read as one. The page adds
-   the regions, which is the safer. Would she rather have the Gaps tab point that sentence out?
-3. A structure loses its finding when it gains parts, or gains or loses its sides. Would she rather
-   have the finding passed on to them? That would mark things that she hasn't looked at.
-4. All tabs show the same template and case. So just looking at another in one tab switches the
-   others and ends their Undo, even for a template that was just removed. Should each tab keep its
-   own place?
-5. A browser that's killed can lose its last minute of saves, and saved templates that can't be read
-   are set aside where the page offers no way to them. Is downloading enough of a backup? Storage
-   that outlasts a crash would mean moving what's saved, which an older page then wouldn't find.
-
 ## Using it
 
 - **Mark** a part normal, abnormal, not seen or unreviewed, with its buttons or the keys 1 to 4.
@@ -84,6 +60,7 @@ shares "lobes" or "left lobe" with a part that's called that.
   shared needs its own region named too.
 - The exception is a lent sentence whose words fit two parts of one name, as in `Metal by the medial
   meniscus and lateral meniscus hides the {name}.` Each then gets its region, or they'd read alike.
+  The Gaps tab doesn't list that sentence.
 - Notes in brackets, previews, description fields, withdrawn sentences and the Gaps tab name parts
   in the same way. The outline's rows, and the controls below them, keep the short names.
 - Two parts with one name directly in the same region can't be told apart, and nor can what's inside
@@ -119,13 +96,35 @@ The brief leaves these open, so they're this page's choices:
 - A new part is unreviewed in every case, and so is one that gains or loses its sides.
 - A structure that gains parts loses its own finding. If that was abnormal or not seen, and the
   parts that moved in are all normal, they become unreviewed.
+- A finding is never passed on to new parts or sides, since she hasn't looked at them.
 - When an edit clears an abnormal or unseen finding from a part that's still there, a warning names
-  the cases.
+  the cases, and Undo brings it back.
 - Try never changes a case of hers. The dice replace the case that's called "Random".
 - All tabs show the same template and case.
 - If a tab couldn't save, and another has changed something since, its next change keeps both
   versions of a template. Until then it saves nothing, wherever she looks. If no other tab has
   changed anything, a look tries the save again, and that change then ends other tabs' Undo.
+
+## Limits
+
+- The page can't tell what her words mean. The rules for shared names and for pairs only look for
+  names, so her own words can still make a report contradict itself. They're hers to check, and the
+  Gaps tab doesn't look at them:
+  - A shared name that she spells out gets no region added: "The body is intact. The body shows a
+    tear."
+  - A name such as "the ribs" is the same for one side and for both: "The ribs are intact, with no
+    right fracture. The left ribs show a fracture."
+  - The page doesn't read clauses, as in "No cyst, and the right ovary is normal". It knows only
+    five words for both sides, and "each side" isn't among them.
+  - A sentence can vouch for a part that's beside its own, as one for a kidney does if it mentions
+    "the ureters". So can a list or a lent sentence, if it names a pair beside the part that it's
+    said of.
+- Downloading is the backup. Templates are kept in the browser's local storage, where a browser
+  that's killed can lose its last minute of saves. Saved templates that can't be read are set aside,
+  and the page offers no way to them.
+- The page can't tell "Achilles" from "Liver", so a new name loses its capital, which she can put
+  back in the editor. Plurals are guessed, and can be corrected there too.
+- A name that begins with a digit can't be jumped to by typing. Nor can one in a closed region.
 
 ## Rules
 
@@ -188,9 +187,9 @@ storage, and one that fails is refused.
 
 - Reading a sentence's braces, spotting a word such as "both", and working out a pair's name and
   spotting that. Also which sentence wins when several suit, and the order of the lines.
-- The finished text, with its names, plurals, verbs and lists. Generated tests read it back and
-  check the first three rules against it. One draws the outline too, and sentences with `{side}`,
-  with no placeholder, with a pair's name and with "both".
+- The finished text, with its names, plurals, verbs, lists and "-sided". Generated tests read it back
+  and check the first three rules against it. One draws the outline too, and sentences with `{side}`,
+  with `{side}-sided`, with no placeholder, with a pair's name and with "both".
 - That the names which the page supplies never make two parts read as one, unless the Gaps tab
   points them out, or the regions that they're in. Generated tests read back reports of outlines
   whose names often coincide, including sentences whose own words name regions.
@@ -199,13 +198,9 @@ storage, and one that fails is refused.
   with a plain ledger.
 - That each gap which is listed shows in its example, and that a sentence in its slot closes it.
 - Which sentences are listed as withdrawn, and why.
+- That typing a name which begins with a letter in the outline never changes a case.
+- That looking at something in one tab never ends another's Undo or Redo, and that a change does.
 - The page itself, including its buttons, saving, undo, files and two tabs at once.
-
-The page can't tell what her words mean. The rules for shared names and for pairs only look for
-names, so other words of hers can still mislead, and that is hers to check. If the liver's sentence
-also vouches for the spleen, it can still contradict the spleen's. So can a sentence for one kidney
-that mentions "the ureters", which are neither round it nor inside it. A sentence with no
-`{name}` or `{parts}` gets no region added. Plurals are guessed, and can be corrected.
 
 ## The code
 
@@ -217,9 +212,10 @@ It's all in site/src.
 | From a case to prose | wording finds a sentence, coverage chooses the parts, report groups them, and prose writes them out with sentence, naming, subject and grammar |
 | What's proved | rules defines the claims' terms, and proofs/ has their lemmas |
 | Advice | gaps, twins, withdrawn, preview, invent |
-| The page's state | workspace, editing, pointer, outline_tree |
+| The page's state | workspace, editing, pointer, outline_tree, typed_name |
 | The views | app, and the files that it draws |
 
 It uses Stet's look, tree view, tabs, menus, dialog, toasts, tooltips, shortcuts, icons and undo.
 It leaves out extra/panes, which keeps its panes in one row or one column, because these three
-rearrange themselves for a tablet and a phone. Dragging is the tree view's own.
+rearrange themselves for a tablet and a phone. Dragging is the tree view's own. Its jump to a typed
+name is overruled, because an arrow doesn't end that name, and a digit can begin one.
