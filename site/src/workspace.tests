@@ -100,6 +100,21 @@ test "no way of looking, in any tab, ends Undo or Redo" {
   expect is_marked(first, "Liver: normal") and is_marked(first, "Spleen: normal")
 }
 
+test "a change that couldn't be saved waits for the next change, and not for a look" {
+  (first, second) = (open_tab("/"), open_tab("/"))
+  first.click("Liver: not seen")
+  second.set_storage_full(true)
+  second.click("Colon: not seen")
+  second.set_storage_full(false)
+  second.click("Cysts")
+  expect first.is_enabled("Undo") and second.has_text(css(".alert"), "couldn't save")
+
+  second.click("Renal colic")
+  second.click("Spleen: not seen")
+  expect first.is_disabled("Undo") and second.count(css(".alert")) == 0
+  for part in ["Liver", "Colon", "Spleen"] { expect is_marked(first, "{part}: not seen") }
+}
+
 test "every kind of change in another tab ends Undo and Redo" {
   set_time_limit(5m)
   (first, second) = (open_tab("/"), open_tab("/"))
