@@ -101,9 +101,8 @@ The brief leaves these open, so they're this page's choices:
   the cases, and Undo brings it back.
 - Try never changes a case of hers. The dice replace the case that's called "Random".
 - All tabs show the same template and case.
-- If a tab couldn't save, and another has changed something since, its next change keeps both
-  versions of a template. Until then it saves nothing, wherever she looks. If no other tab has
-  changed anything, a look tries the save again, and that change then ends other tabs' Undo.
+- A change that couldn't be saved is tried again with the next change, and not when she only looks
+  at something. If another tab has saved since, both versions of a template are kept.
 
 ## Limits
 

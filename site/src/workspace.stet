@@ -73,9 +73,9 @@ pub fn report_clash() {
 fn save(take saved: Library) {
   if not @store.has_failed {
     @last_stored = @library
-  } else if read_stored() is some(stored) and not stored.has_same_work(@last_stored) {
-    // Saving this tab's older templates would end the other's Undo, which a look mustn't do.
-    if saved.has_same_work(@library) {
+  } else if read_stored() is some(stored) {
+    // Changing the stored templates ends every other tab's Undo, which a look mustn't do.
+    if saved.has_same_work(@library) and not saved.has_same_work(stored) {
       @library = saved
       return
     }
