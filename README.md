@@ -18,7 +18,8 @@ has only been tried in Chromium. The sample wording is an illustration, and not 
   The keys mark both sides, and Tab reaches the buttons for one. Marking a region marks everything
   in it. Describe each abnormality below the report.
 - **Jump** to a row by typing its name in the outline. Once a letter is typed, the digits that follow
-  are part of the name and mark nothing, until a pause of a second, an arrow key or a click.
+  are part of the name and mark nothing, until a pause of a second, an arrow key or a click. That
+  holds wherever the focus is, though only the outline jumps.
 - **Read** the report. Point at a sentence to see what it covers, and click it to reword it. The
   sentences that were withdrawn are listed below it, with the reasons.
 - **Build** the outline by adding parts inside the selected one, and dragging them into place.
@@ -41,6 +42,43 @@ has only been tried in Chromium. The sample wording is an illustration, and not 
 
 Where "-sided" directly follows `{side}`, it's kept after "right" or "left", and is otherwise
 dropped. So `No {side}-sided effusion.` gives "No right-sided effusion." or "No effusion."
+
+### Otherwise normal
+
+A region can have a sentence for "When otherwise normal", such as `The {name} {is|are} otherwise
+clear.` It has normal wording's placeholders, and its rules for one side, pairs and shared names.
+Each of its sentences needs "otherwise", "other", "remaining", "remainder", "rest" or "elsewhere",
+as a whole word outside braces, ignoring capitals. Without that it isn't used, and the editor says
+why.
+
+- It's used when the region has a structure that's abnormal or not seen, and none that's unreviewed.
+- It takes over whatever the report would have called normal in the region, including notes in
+  brackets, a side named in an outer list, and inner regions' "otherwise" sentences. With nothing to
+  take over, it isn't used.
+- A part that's ticked to stay out of its region's list keeps any normal or "otherwise" sentence of
+  its own that it would have had. So a ticked lung keeps "The right lung is clear." even from its
+  own "otherwise" sentence. The tick is offered wherever a region round the part has such wording.
+- A region with sides says it of both if it takes over something on each. If it can't be said of
+  both, each side is tried by itself, and takes over only what would be named on that side alone.
+- It comes after everything else in its region, right before left. The whole examination's is in
+  the last paragraph. Pointing at it shows just what it covers, and clicking it opens its field.
+- If the region has normal, unreviewed, and abnormal or unseen structures, the sentence for all of
+  it is listed as withdrawn, with just the unreviewed ones as the reason. One side's may still be said.
+- It neither makes nor closes a gap in the Gaps tab.
+
+### Matching exceptions
+
+Parts directly in one region share a statement if they borrow the same sentence from the same
+region, and are all not seen, or all have the same description: "The mid zones and left lower zone
+show consolidation." `{name}` becomes their list, ordered and named as a normal list is, with a
+plural verb. The statement takes the place and paragraph of the earliest that it replaces, and
+clicking it opens the lent sentence. A region that can be spoken of whole still is, and matching
+sides are combined first. These stay separate:
+
+- a part's own sentence, and notes in brackets;
+- a sentence with `{side}`, or with any of the five words for both sides, even in braces;
+- a description that's empty, or begins with a digit or the word "a" or "an", ignoring capitals.
+  "The liver and spleen show a cyst" would read as one cyst.
 
 ### Parts that share a name
 
@@ -118,6 +156,10 @@ The brief leaves these open, so they're this page's choices:
   - A sentence can vouch for a part that's beside its own, as one for a kidney does if it mentions
     "the ureters". So can a list or a lent sentence, if it names a pair beside the part that it's
     said of.
+- Only a description's start is looked at to tell whether it counts something. So "one cyst", "two
+  cysts", "the stent" or "scarring and a cyst" is shared, and "The liver and spleen show two cysts"
+  doesn't say that each has two. To keep them apart, begin with a digit, "a" or "an", or give a part
+  its own sentence.
 - Downloading is the backup. Templates are kept in the browser's local storage, where a browser
   that's killed can lose its last minute of saves. Saved templates that can't be read are set aside,
   and the page offers no way to them.
