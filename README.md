@@ -19,7 +19,8 @@ has only been tried in Chromium. The sample wording is an illustration, and not 
   in it. Describe each abnormality below the report.
 - **Jump** to a row by typing its name in the outline. Once a letter is typed, the digits that follow
   are part of the name and mark nothing, until a pause of a second, an arrow key or a click. That
-  holds wherever the focus is, though only the outline jumps.
+  holds wherever the focus is, though only the outline jumps. What's typed in a menu or a dialog
+  ends when that closes.
 - **Read** the report. Point at a sentence to see what it covers, and click it to reword it. The
   sentences that were withdrawn are listed below it, with the reasons.
 - **Build** the outline by adding parts inside the selected one, and dragging them into place.

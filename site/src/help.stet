@@ -2,6 +2,7 @@
 import widgets/dialog
 import widgets/shortcuts { Command }
 import ./findings { Mark }
+import ./typed_name { TypedName }
 import ./workspace
 
 type Action = mark(Mark) | undo | redo | help
@@ -19,12 +20,22 @@ const commands: List<Command<Action>> = [
 var listener = shortcuts.Listener()
 var is_open = false
 
+// This follows her typing all over the page, so that the digit in "T1" never marks a part.
+var typed = TypedName()
+
 pub fn open() { @is_open = true }
+
+pub fn end_name() { @typed.end() }
+
+// Takes note of a key that has been used for something else.
+pub fn overhear(key: KeyEvent) { _ = @typed.press(key) }
 
 // Returns whether the key was a shortcut.
 pub fn press(key: KeyEvent) -> ignorable Bool {
+  is_in_name = @typed.press(key)
   chosen = @listener.press(key, commands) else return false
   match chosen {
+    :mark(_) if is_in_name => return false
     :mark(mark) => workspace.mark(workspace.selected, :both, mark)
     :undo => workspace.undo()
     :redo => workspace.redo()

@@ -1,4 +1,4 @@
-import test_tabs { css, open_tab, role }
+import test_tabs { css, open_tab, role, wait }
 import ./page { is_marked, open_blank, select }
 
 with test_tabs
@@ -29,6 +29,63 @@ test "a digit that's typed in a field marks nothing" {
   tab = open_tab("/")
   tab.press_in("Right ureter", "1")
   expect is_marked(tab, "Right ureter: abnormal")
+}
+
+test "just after loading, “T1” marks nothing, and a digit by itself does" {
+  tab = open_tab("/")
+  for key in ["T", "1", "2"] { tab.press(key) }
+  expect is_marked(tab, "Right ureter: abnormal") and tab.is_disabled("Undo")
+
+  match each("pause", "arrow", "click") {
+    "pause" => wait(1100ms)
+    "arrow" => tab.press("down")
+    else => tab.click(css(".report h2"))
+  }
+
+  tab.press("1")
+  expect is_marked(tab, "Abdomen and pelvis: normal")
+}
+
+const focusable = [
+  "[role=tree]",
+  ".case-tabs [aria-selected=true]",
+  ".paper p:last-child .sentence",
+  ".report header button",
+  ".names label:last-child [type=checkbox]",
+]
+
+test "a digit after a letter marks nothing, wherever the focus is for each" {
+  set_time_limit(3m)
+  tab = open_tab("/")
+  for for_letter in focusable {
+    for for_digit in focusable {
+      tab.focus(css(for_letter))
+      tab.press("T")
+      tab.focus(css(for_digit))
+      tab.press("3")
+      expect tab.is_disabled("Undo")
+      wait(1100ms)
+    }
+  }
+}
+
+test "nor does it in a menu, or just after a field" {
+  tab = open_tab("/")
+  tab.click("Case menu")
+  for key in ["T", "3", "escape"] { tab.press(key) }
+  expect tab.is_disabled("Undo")
+
+  wait(1100ms)
+  tab.press_in("Parts to add", "T")
+  tab.press_in("Copy", "3")
+  expect tab.is_disabled("Undo")
+}
+
+test "a letter that's typed elsewhere is no part of the name that the outline jumps to" {
+  tab = open_tab("/")
+  tab.press("T")
+  tab.press_in(css("[role=tree]"), "L")
+  expect tab.texts(css("[aria-selected=true] .part-name")) == ["Liver"]
 }
 
 test "the help opens and closes" {

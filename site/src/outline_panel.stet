@@ -24,6 +24,7 @@ pub view OutlinePanel() {
   // shortcuts are run from here, and wherever a character has taken the tree is overruled.
   fn press(key: KeyEvent) {
     if @typed.press(key) {
+      help.overhear(key)
       key.prevent_default()
       key.stop_propagation()
       return go_to_name()

@@ -1,5 +1,5 @@
-// The name that she's typing in the outline, to go to its row. The tree keeps one too, but an arrow
-// doesn't end that one, a digit can begin it, and it lapses in less than a second.
+// A name that she's typing, which in the outline goes to its row. The tree keeps one too, but an
+// arrow doesn't end that one, a digit can begin it, and it lapses in less than a second.
 import unicode
 import widgets/list_keys { Typeahead }
 
