@@ -10,7 +10,12 @@ import ./wording_panel { WordingPanel }
 import ./workspace
 
 view Page() {
-  <div class="app" on.keydown={help.press(event)} on.pointerup={help.end_name()} on.focusout={workspace.end_typing()}>
+  <div
+    class="app"
+    on.keydown={help.press(event)}
+    on.pointerup={help.end_name()}
+    on.focusout={workspace.end_typing()}
+  >
     <TopBar/>
     <main>
       <tabs.Panel id="cases" class="desk">

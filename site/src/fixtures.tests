@@ -2,6 +2,7 @@
 import ./findings { Case, Finding, Sides }
 import ./outline { Outline, root }
 import ./part { Part, Slot }
+import ./prose
 import ./samples
 
 pub const abdomen = 0
@@ -68,6 +69,22 @@ pub fn knee(is_paired: Bool = false) -> Outline {
   outline
 }
 
+pub const lung = 1
+pub const upper_zone = 2
+pub const mid_zone = 3
+pub const lower_zone = 4
+pub const heart = 5
+
+// A blank template with the parts above, in which the lung has a list.
+pub fn lung_and_heart() -> Outline {
+  var outline = copy samples.blank().outline
+  outline.add(root, Part { name: "lung", is_paired: true })
+  for name in ["upper zone", "mid zone", "lower zone"] { outline.add(lung, Part { name }) }
+  outline.add(root, Part { name: "heart" })
+  write(edit outline, lung, :remaining, `The {parts} {is|are} clear.`)
+  outline
+}
+
 // A case in which everything is normal apart from these.
 pub fn normal_but(outline: Outline, exceptions: [(Int, Sides, Finding)]) -> Case {
   var case = Case("")
@@ -75,6 +92,12 @@ pub fn normal_but(outline: Outline, exceptions: [(Int, Sides, Finding)]) -> Case
   for (at, sides, finding) in exceptions { case.set(outline, at, sides, finding) }
 
   case
+}
+
+// Returns the report of such a case, with a slash between its paragraphs.
+pub fn report_but(outline: Outline, exceptions: [(Int, Sides, Finding)]) -> Text {
+  prose.plain_text(prose.paragraphs(outline, normal_but(outline, exceptions)))
+    .replace("\n\n", " / ")
 }
 
 // These make generated templates and cases, out of few enough choices that they often coincide.

@@ -61,7 +61,7 @@ pub fn Names.in_sentence(self, subjects: [Subject], words: Str, lender: Size?) -
   if not subjects.any(it => @is_shared(it)) { return @phrase(subjects, [], sides) }
 
   var regions = @regions_round(subjects[0].at, sides)
-  if not words.is_empty() and @is_said_already(subjects[0], regions, grammar.key(words), lender) {
+  if not words.is_empty() and @is_said_already(subjects, regions, grammar.key(words), lender) {
     regions.clear()
   }
 
@@ -88,14 +88,14 @@ pub fn Names.every_name(self, at: Size) -> List<Text> {
 // Here and in its helpers, `words` is the key of the sentence's own words.
 fn Names.is_said_already(
   self,
-  subject: Subject,
+  subjects: [Subject],
   regions: [Size],
   words: Str,
   lender: Size?,
 ) -> Bool {
   regions.all(region => not @names_given(region, words).is_empty())
-    and @is_placed_by(subject.at, words)
-    and not (lender is some(region) and @places_a_namesake(subject, region, words))
+    and @is_placed_by(subjects[0].at, words)
+    and not (lender is some(region) and subjects.any(it => @places_a_namesake(it, region, words)))
 }
 
 // Returns the keys of the region's names that are among the words. "Bowel" isn't, where it's only

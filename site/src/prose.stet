@@ -14,11 +14,12 @@ pub data Line { statement: Statement, wording: Wording?, text: Text }
 
 pub fn Line.is_gap(self) -> Bool { @wording is none }
 
-// Returns the part and the slot in which to reword this line. For a list, that's the region.
+// Returns the part and the slot in which to reword this line. For a list, or a sentence that
+// several parts borrow, that's the region that it's written in.
 pub fn Line.source(self) -> (Size, Slot) {
   subject = @statement.subjects[0]
   match @wording {
-    some(it) if it.slot == :remaining => (it.at, it.slot)
+    some(it) if it.slot == :remaining or @statement.subjects.size > 1 => (it.at, it.slot)
     some(it) => (subject.at, it.slot)
     none => (subject.at, wording.slot_for(@statement.finding.mark(), subject.sides != :both))
   }
@@ -53,7 +54,7 @@ pub fn paragraphs(outline: Outline, case: Case) -> List<Paragraph> {
   for done, line in all_lines {
     invariant identical(written.flat_map(paragraph => paragraph.lines), all_lines[..done])
 
-    section = section_of(outline, line.statement.region else line.statement.subjects[0].at)
+    section = section_of(outline, line.statement.remainder_of() else line.statement.subjects[0].at)
     if written.last()?.section != section { written.push(Paragraph { section, lines: [] }) }
     written[written.size - 1].lines.push(line)
   }
@@ -92,10 +93,10 @@ fn line_for(names: Names, statement: Statement) -> Line {
   proved require statement.is_grouped_fairly(names.outline)
   claim result.statement == statement and result.is_worded_rightly(names)
 
-  Statement { subjects, finding, .. } = statement
-  found = match subjects {
-    [only] => wording.find(names.outline, only, finding.mark())
-    else => wording.list(names.outline, subjects[0])
+  Statement { subjects, finding, form } = statement
+  found = match form {
+    :listed(_) if subjects.size > 1 => wording.list(names.outline, subjects[0])
+    else => wording.find(names.outline, subjects[0], finding.mark())
   }
 
   text = match found {

@@ -1,31 +1,44 @@
-// Gathers the mentions into statements, so that a region's remaining normal parts share one list,
-// and puts the statements in reading order.
+// Gathers the mentions into statements, so that a region's remaining normal parts share one list
+// and its matching exceptions one sentence, and puts the statements in reading order.
 import ./coverage { Mention }
 import ./findings { Case, Finding, Side }
+import ./matching
 import ./outline { Outline }
 import ./rules { is_fit_to_say, times_due }
 import ./subject { Subject }
 import ./wording
 
-// One sentence of the report. `region` is the region that lists these subjects, if one does.
-pub data Statement { subjects: List<Subject>, finding: Finding, region: Size? }
-  where subjects.size > 0
+// How a statement speaks of its subjects: one by itself, in their region's list, or in a sentence
+// that they all borrow.
+pub type Form = alone | listed(region: Size) | matched(region: Size, lender: Size)
+
+// One sentence of the report.
+pub data Statement { subjects: List<Subject>, finding: Finding, form: Form } where subjects.size > 0
 
 pub fn Statement.times_covering(self, outline: Outline, inner: Size, side: Side) -> Int {
   @subjects.count(subject => subject.covers(outline, inner, side))
 }
 
-// Only normal parts share a statement, and only in a list that their own region has for each of
-// them.
-pub spec fn Statement.is_grouped_fairly(self, outline: Outline) -> Bool {
-  match @region {
-    none => @subjects.size == 1
-    some(region) => @finding == :normal and every subject in @subjects {
-      subject.at < outline.size()
-        and outline.parent(subject.at) == region
-        and wording.list(outline, subject) is not none
-    }
+// Returns the region whose remaining normal parts these are, if they are.
+pub fn Statement.remainder_of(self) -> Size? {
+  if @form is :listed(region) { region } else { none }
+}
+
+// Parts share a statement only in their own region, and in a sentence that each could have had.
+pub spec fn Form.admits(self, outline: Outline, subject: Subject, finding: Finding) -> Bool {
+  subject.at < outline.size() and match self {
+    :alone => true
+    :listed(region) => outline.parent(subject.at) == region
+      and finding == :normal
+      and wording.list(outline, subject) is not none
+    :matched(region, lender) => outline.parent(subject.at) == region
+      and matching.shareable(outline, subject, finding)?.at == lender
   }
+}
+
+pub spec fn Statement.is_grouped_fairly(self, outline: Outline) -> Bool {
+  (@form != :alone or @subjects.size == 1)
+    and every subject in @subjects { @form.admits(outline, subject, @finding) }
 }
 
 pub fn statements(outline: Outline, case: Case) -> List<Statement> {
@@ -63,14 +76,14 @@ pub fn statements(outline: Outline, case: Case) -> List<Statement> {
       }
     }
 
-    gather(outline, edit gathered, mention, listing_region(outline, mention))
+    gather(outline, edit gathered, mention, form_for(outline, mention))
   }
 
   gathered.sort_by(statement => reading_order(outline, statement))
   gathered
 }
 
-fn gather(outline: Outline, edit gathered: List<Statement>, mention: Mention, region: Size?) {
+fn gather(outline: Outline, edit gathered: List<Statement>, mention: Mention, form: Form) {
   claim every structure in 0..outline.size() {
     every side: Side {
       gathered.sum(it => it.times_covering(outline, structure, side))
@@ -87,31 +100,36 @@ fn gather(outline: Outline, edit gathered: List<Statement>, mention: Mention, re
     }
   }
 
-  spec alone = Statement { subjects: [mention.subject], finding: mention.finding, region }
+  spec alone = Statement { subjects: [mention.subject], finding: mention.finding, form }
   claim if alone.is_grouped_fairly(outline)
       and every it in old gathered { it.is_grouped_fairly(outline) } {
     every it in gathered { it.is_grouped_fairly(outline) }
   }
 
   Mention { subject, finding } = mention
-  shared = gathered.find_where(it => it.region == region and it.finding == finding)
-  if region is not none and shared is some(index) {
+  shared = gathered.find_where(it => it.form == form and it.finding == finding)
+  if form != :alone and shared is some(index) {
     gathered[index].subjects.push(subject)
   } else {
-    gathered.push(Statement { subjects: [subject], finding, region })
+    gathered.push(Statement { subjects: [subject], finding, form })
   }
 }
 
-// Returns the region that would list this mention among its remaining parts.
-fn listing_region(outline: Outline, mention: Mention) -> Size? {
-  is_listed = mention.finding == :normal and wording.can_be_listed(outline, mention.subject)
-  if is_listed { outline.parent(mention.subject.at) } else { none }
+fn form_for(outline: Outline, mention: Mention) -> Form {
+  claim result.admits(outline, mention.subject, mention.finding)
+
+  Mention { subject, finding } = mention
+  region = outline.parent(subject.at) else return :alone
+  if finding == :normal and wording.can_be_listed(outline, subject) { return :listed(region) }
+
+  lent = matching.shareable(outline, subject, finding) else return :alone
+  :matched(region, lent.at)
 }
 
 // A list comes after everything else in its region, since it speaks of what remains. Where two
 // regions end together, the inner one's list is first.
 fn reading_order(outline: Outline, statement: Statement) -> (Int, Int) {
-  region = statement.region else return (statement.subjects[0].at, 0)
+  region = statement.remainder_of() else return (statement.subjects[0].at, 0)
   (outline.end(region) - 1, outline.size() - region)
 }
 

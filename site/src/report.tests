@@ -25,8 +25,11 @@ test "a part that stands alone stays out of the list, but only if it has a sente
   expect groups(outline, case) == ["liver", "kidneys + ureters", "spleen"]
 }
 
-test "exceptions are never listed together" {
+test "matching exceptions are listed together, but only within one region" {
   outline = worded_outline()
-  case = normal_but(outline, [(liver, :both, :unseen), (spleen, :both, :unseen)])
-  expect groups(outline, case) == ["liver", "spleen", "urinary tract"]
+  var case = normal_but(outline, [(liver, :both, :unseen), (spleen, :both, :unseen)])
+  expect groups(outline, case) == ["liver + spleen", "urinary tract"]
+
+  case.mark(outline, bladder, :both, :unseen)
+  expect groups(outline, case) == ["liver + spleen", "bladder", "kidneys + ureters"]
 }

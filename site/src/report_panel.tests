@@ -36,6 +36,18 @@ test "the outline shows what a sentence covers" {
   expect tab.texts(css("[aria-selected=true] .part-name")) == ["Urinary tract"]
 }
 
+test "a click on matching exceptions opens the sentence that they borrow" {
+  tab = open_tab("/")
+  tab.click("Liver: not seen")
+  tab.click(css(".sentence", text: "The liver is not seen."))
+  expect tab.texts(css("[aria-selected=true] .part-name")) == ["Liver"]
+
+  tab.click("Spleen: not seen")
+  tab.click(css(".sentence", text: "The liver and spleen are not seen."))
+  expect tab.texts(css("[aria-selected=true] .part-name")) == ["Upper abdominal organs"]
+  expect tab.is_focused("When not seen")
+}
+
 test "the outline shows which parts speak, and which have no wording" {
   tab = open_tab("/")
   tab.click("Abdomen and pelvis: normal")

@@ -48,6 +48,11 @@ pub fn Sentence.can_be_one_sided(self, is_plural: Bool = false) -> Bool {
     and not (@has(:parts) and @insists_on_two_sides(true))
 }
 
+// Whether it has a word such as "both" for a singular subject or for a plural one.
+pub fn Sentence.has_word_for_both(self) -> Bool {
+  @insists_on_two_sides(false) or @insists_on_two_sides(true)
+}
+
 fn Sentence.insists_on_two_sides(self, is_plural: Bool) -> Bool {
   // Splitting a sentence into words is slow, and few have even the letters of one of these.
   text = @own_words(is_plural).lower_ascii()

@@ -1,0 +1,130 @@
+import ./findings { Case }
+import ./fixtures {
+  knee, lower_zone, lung, lung_and_heart, medial, mid_zone, normal_but, report_but, upper_zone,
+  write,
+}
+import ./outline { root }
+import ./part { Part }
+import ./prose
+import ./samples
+
+const consolidation = Finding.abnormal("consolidation")
+
+const liver = 1
+const pancreas = 2
+const kidney = 3
+const aorta = 4
+const spleen = 5
+
+fn organs() -> Outline {
+  var outline = copy samples.blank().outline
+  for name in ["liver", "pancreas", "kidney", "aorta", "spleen"] {
+    outline.add(root, Part { name, is_paired: name == "kidney" })
+  }
+
+  outline
+}
+
+fn with_three_unseen(outline: Outline) -> Text {
+  report_but(outline, [
+    (pancreas, :both, :unseen),
+    (kidney, :left, :unseen),
+    (aorta, :both, :unseen),
+  ])
+}
+
+test "parts that borrow one sentence share it, in the place of the earliest" {
+  var outline = organs()
+  expect with_three_unseen(outline)
+    == "The pancreas, aorta and left kidney are not seen. / The liver, spleen and right kidney are normal."
+
+  write(edit outline, pancreas, :unseen, "Gas hides the pancreas.")
+  expect with_three_unseen(outline)
+    == "Gas hides the pancreas. / The aorta and left kidney are not seen. / The liver, spleen and right kidney are normal."
+
+  expect report_but(outline, [
+    (kidney, :left, :unseen),
+    (aorta, :both, :abnormal("plaque")),
+    (spleen, :both, :unseen),
+  ])
+    == "The spleen and left kidney are not seen. / The aorta shows plaque. / The liver, pancreas and right kidney are normal."
+}
+
+test "a sentence that speaks of sides isn't shared, even if that's in braces" {
+  var outline = organs()
+  write(edit outline, root, :unseen, `The {name} {is|are both} obscured.`)
+  expect with_three_unseen(outline)
+    == "The pancreas is obscured. / The left kidney is obscured. / The aorta is obscured. / The liver, spleen and right kidney are normal."
+
+  write(edit outline, root, :unseen, `The {name} {is|are} hidden by {side} gas.`)
+  expect with_three_unseen(outline)
+    == "The pancreas is hidden by gas. / The left kidney is hidden by left gas. / The aorta is hidden by gas. / The liver, spleen and right kidney are normal."
+}
+
+test "notes in brackets aren't shared, and nor are parts' own sentences, though they read alike" {
+  var outline = organs()
+  write(edit outline, root, :unseen, "")
+  expect with_three_unseen(outline)
+    == "[No wording: pancreas not seen] / [No wording: left kidney not seen] / [No wording: aorta not seen] / The liver, spleen and right kidney are normal."
+
+  for at in [root, pancreas, aorta] { write(edit outline, at, :unseen, `No {name}.`) }
+  expect with_three_unseen(outline)
+    == "No pancreas. / No left kidney. / No aorta. / The liver, spleen and right kidney are normal."
+}
+
+test "sides are combined first, and a region is still spoken of whole" {
+  outline = lung_and_heart()
+  expect report_but(outline, [(mid_zone, :both, consolidation), (lower_zone, :left, consolidation)])
+    == "The mid zones and left lower zone show consolidation. The upper zones and right lower zone are clear. / The heart is normal."
+  expect report_but(outline, [(lung, :left, consolidation), (upper_zone, :right, consolidation)])
+    == "The left lung shows consolidation. The right upper zone shows consolidation. The right mid zone and right lower zone are clear. / The heart is normal."
+}
+
+test "only the same description is shared, and not if it counts something" {
+  expect report_but(organs(), [
+    (liver, :both, :abnormal("cysts")),
+    (pancreas, :both, :abnormal("a cyst")),
+    (kidney, :right, :abnormal("a cyst")),
+    (kidney, :left, :abnormal("scarring")),
+    (spleen, :both, :abnormal(" cysts ")),
+  ])
+    == "The liver and spleen show cysts. / The pancreas shows a cyst. / The right kidney shows a cyst. The left kidney shows scarring. / The aorta is normal."
+}
+
+test is_counted {
+  ""                 => true
+  "a cyst"           => true
+  "An\u{a0}abscess"  => true
+  "A"                => true
+  "5 mm stones"      => true
+  "2cm cysts"        => true
+  "atrophy"          => false
+  "anasarca"         => false
+  "A1 stenosis"      => false
+  "scars and a cyst" => false
+}
+
+test "parts that borrow from different regions stay apart" {
+  var outline = lung_and_heart()
+  write(edit outline, lung, :unseen, `In the lungs, the {name} {is|are} hidden.`)
+  expect report_but(outline, [
+    (upper_zone, :left, :unseen),
+    (mid_zone, :both, :unseen),
+    (lower_zone, :right, :unseen),
+  ])
+    == "The left upper zone and right lower zone are not seen. In the lungs, the mid zones are hidden. The right upper zone and left lower zone are clear. / The heart is normal."
+}
+
+test "a lent sentence whose words fit a namesake of any of its parts gets the region" {
+  var outline = knee(), case = Case("")
+  outline.set_part(medial + 1, Part { name: "root" })
+  write(
+    edit outline,
+    root,
+    :unseen,
+    `Metal by the medial meniscus and lateral meniscus hides the {name}.`,
+  )
+  for at in [medial + 1, medial + 2] { case.mark(outline, at, :both, :unseen) }
+  expect prose.plain_text(prose.paragraphs(outline, case))
+    == "Metal by the medial meniscus and lateral meniscus hides the root and body of the medial meniscus."
+}
