@@ -3,7 +3,7 @@ import json { Json }
 import ./grammar
 
 // The sentences that a part can have.
-pub type Slot = normal | normal_one_side | remaining | abnormal | unseen
+pub type Slot = normal | normal_one_side | remaining | otherwise | abnormal | unseen
 
 pub data Part {
   // The name as it reads in the middle of a sentence, without a side.

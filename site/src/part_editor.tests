@@ -183,3 +183,38 @@ test "“-sided” follows only right or left, in the report, the previews and w
   tab.type("When normal", `No {side}-sided disease.`)
   expect tab.texts(css(".withdrawn s")) == ["No disease."]
 }
+
+test "a region has a field for “otherwise”, which says why a sentence can't be used" {
+  tab = open_blank("lung, heart")
+  expect tab.value("When otherwise normal") == ""
+  select(tab, "Lung")
+  expect not tab.is_visible("When otherwise normal")
+  tab.type("Parts to add", "upper zone, mid zone, lower zone")
+  tab.click("Add")
+  tab.click("Suggest: When otherwise normal")
+  expect previews(tab, "otherwise") == ["The lung is otherwise normal."]
+  tab.click("Has a right and a left")
+  expect previews(tab, "otherwise")
+    == ["The lungs are otherwise normal.", "The right lung is otherwise normal."]
+
+  tab.type("When otherwise normal", `The {name} {is|are} otherwise clear. No consolidation.`)
+  expect previews(tab, "otherwise") == [
+    "This isn't used, because each sentence needs one of these words outside braces: otherwise, other, remaining, remainder, rest, elsewhere.",
+  ]
+
+  tab.type("When otherwise normal", `The other {parts} {is|are} clear.`)
+  expect previews(tab, "otherwise")
+    == [`This isn't used, because {parts} doesn't belong in this sentence.`]
+
+  tab.type("When otherwise normal", "The lungs are otherwise clear.")
+  expect previews(tab, "otherwise") == [
+    "The lungs are otherwise clear.",
+    `This isn't used for one side, because each sentence has to say which side with {name} or {side}, and not speak of both.`,
+  ]
+
+  tab.type("When otherwise normal", `No other {side} opacity in the lungs.`)
+  expect previews(tab, "otherwise") == [
+    "No other opacity in the lungs.",
+    "This isn't used for one side, because “lungs” names both sides.",
+  ]
+}

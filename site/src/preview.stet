@@ -9,18 +9,20 @@ import ./subject { Subject }
 import ./wording
 
 // `lender` is the region whose sentence it is, if it isn't the part's own. `names_pair` explains
-// why a sentence can't serve one side, and `is_gap` is true if no other does.
+// why a sentence can't serve one side, and `is_gap` is true if no other does. `names_no_side` is
+// the other reason, for a sentence that has no second field for one side.
 pub type Preview =
   | says(text: Text, lender: Size?)
   | gap(Sides)
   | unneeded
   | names_pair(name: Text, is_gap: Bool)
+  | names_no_side
 
 // Returns the slots that can have an effect for this part.
 pub fn slots(outline: Outline, at: Size) -> List<Slot> {
   Slot.all.filter(slot => match slot {
     :normal_one_side => outline.is_sided(at)
-    :remaining => not outline.is_structure(at)
+    :remaining | :otherwise => not outline.is_structure(at)
     else => true
   })
 }
@@ -51,10 +53,10 @@ fn pair_in_the_way(outline: Outline, at: Size, slot: Slot) -> Text? {
     if not outline.is_sided(inner) { continue }
 
     pair = Subject { at: inner, sides: :both }
-    chosen = if slot == :remaining {
-      wording.list(outline, pair)
-    } else {
-      wording.find(outline, pair, mark_for(slot))
+    chosen = match slot {
+      :remaining => wording.list(outline, pair)
+      :otherwise => if inner == at { wording.otherwise(outline, pair) } else { none }
+      else => wording.find(outline, pair, mark_for(slot))
     }
 
     found = chosen else continue
@@ -79,9 +81,26 @@ fn examples_for(names: Names, at: Size, slot: Slot) -> List<Preview> {
     :normal => [example(names, at, :both, :normal)]
     :normal_one_side => [example(names, at, :right, :normal)]
     :remaining => [list_example(names, at)]
+    :otherwise => otherwise_examples(names, at)
     :abnormal => exception_examples(names, at, :abnormal("a lesion"))
     :unseen => exception_examples(names, at, :unseen)
   }
+}
+
+fn otherwise_examples(names: Names, at: Size) -> List<Preview> {
+  outline = names.outline
+  (whole, right) = (Subject { at, sides: :both }, Subject { at, sides: :right })
+  found = wording.otherwise(outline, whole) else return [:unneeded]
+  var examples: List<Preview> = [:says(prose.say(names, found, [whole], :normal), none)]
+  if not outline.is_sided(at) { return examples }
+
+  if wording.otherwise(outline, right) is not none {
+    examples.push(:says(prose.say(names, found, [right], :normal), none))
+  } else if not wording.serves_one_side(:otherwise, found.sentence, outline.part(at).is_plural) {
+    examples.push(:names_no_side)
+  }
+
+  examples
 }
 
 fn exception_examples(names: Names, at: Size, finding: Finding) -> List<Preview> {

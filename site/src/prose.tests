@@ -330,6 +330,7 @@ table telltale(slot: Slot) -> Str {
   :normal          => `Of {name} normal`
   :normal_one_side => `Of {name} normal`
   :remaining       => `Of {parts} normal`
+  :otherwise       => `Of {name} otherwise`
   :abnormal        => `Of {name} {finding}`
   :unseen          => `Of {name} unseen`
 }

@@ -121,14 +121,15 @@ pub spec fn says_which_side(outline: Outline, found: Wording, subject: Subject) 
   if subject.sides != :both {
     (sentence.has(:name) or sentence.has(:side) or sentence.has(:parts))
       and sentence.can_be_one_sided(is_plural: is_plural)
-      and if found.slot is :normal | :normal_one_side | :remaining {
+      and if found.slot is :normal | :normal_one_side | :remaining | :otherwise {
         sentence.says_side_throughout(is_plural)
       }
   }
 }
 
 // A sentence in that slot of that part is about this subject and this mark. Only "abnormal" and
-// "not seen" are lent, and only if they'd name the part that borrows them.
+// "not seen" are lent, and only if they'd name the part that borrows them. An "otherwise" sentence
+// is about no part by itself, so it never counts as that part's wording.
 spec fn is_about(outline: Outline, found: Wording, subject: Subject, mark: Mark) -> Bool {
   is_own = found.at == subject.at
   is_lent = outline.contains(found.at, subject.at) and found.sentence.has(:name)
@@ -136,6 +137,7 @@ spec fn is_about(outline: Outline, found: Wording, subject: Subject, mark: Mark)
     :normal => mark == :normal and is_own
     :normal_one_side => mark == :normal and is_own and subject.sides != :both
     :remaining => mark == :normal and outline.parent(subject.at) == found.at
+    :otherwise => false
     :abnormal => mark == :abnormal and (is_own or is_lent)
     :unseen => mark == :unseen and (is_own or is_lent)
   }
@@ -156,6 +158,7 @@ pub spec fn is_as_written(outline: Outline, found: Wording) -> Bool {
     and sentence.parse(outline.part(found.at).written(found.slot)) returns parsed
     and parsed == found.sentence
     and has_its_placeholders(found.slot, found.sentence)
+    and if found.slot == :otherwise { found.sentence.allows_for_exceptions() }
 }
 
 // It's her sentence for saying this of the subject, and it speaks for no other side.
@@ -164,6 +167,16 @@ pub spec fn suits(outline: Outline, found: Wording, subject: Subject, mark: Mark
     and is_about(outline, found, subject, mark)
     and says_which_side(outline, found, subject)
     and not overstates(outline, found.sentence, subject)
+}
+
+// It's the region's own "otherwise" sentence, and it speaks for no other side.
+pub spec fn suits_the_rest(outline: Outline, found: Wording, region: Subject) -> Bool {
+  is_as_written(outline, found)
+    and found.at == region.at
+    and found.slot == :otherwise
+    and not outline.is_structure(region.at)
+    and says_which_side(outline, found, region)
+    and not overstates(outline, found.sentence, region)
 }
 
 // Somewhere in the outline, she has written a sentence that suits.

@@ -81,6 +81,39 @@ fn is_placed_throughout(text: Str) -> Bool {
   grammar.sentences(text).all(it => it.contains(hole) or pronouns.has(it.cut(' ').0.lower_ascii()))
 }
 
+pub const otherwise_words: List<Text> = [
+  "otherwise", "other", "remaining", "remainder", "rest", "elsewhere",
+]
+
+// Whether each of its sentences has a word such as "otherwise" outside braces. One without, such as
+// "No consolidation.", could deny an exception that has just been stated.
+pub fn Sentence.allows_for_exceptions(self) -> Bool {
+  // A choice can't supply the word, but it can begin another sentence.
+  masked = Sentence {
+    pieces: @pieces.map(piece => {
+      if piece is :choice(one, many) {
+        Piece.choice(without_otherwise(one), without_otherwise(many))
+      } else {
+        piece
+      }
+    }),
+  }
+
+  [false, true].all(is_plural => says_otherwise_throughout(masked.own_words(is_plural)))
+}
+
+fn without_otherwise(text: Str) -> Text {
+  var left = text.lower_ascii()
+  for word in otherwise_words { left = left.replace(word, hole) }
+
+  left
+}
+
+fn says_otherwise_throughout(text: Str) -> Bool {
+  keys = grammar.sentences(text).map(it => grammar.key(it))
+  not keys.is_empty() and keys.all(key => otherwise_words.any(word => key.contains(" {word} ")))
+}
+
 // This stands in for what's in braces, so that a name isn't found across it.
 const hole = `{}`
 

@@ -73,3 +73,20 @@ test "any text is either read or refused" (text: Text) {
   sentence = parse(text) catch _ { return }
   expect not sentence.fill(Filling { subject: "liver", is_plural: false }).is_empty()
 }
+
+test "each sentence needs a word such as “otherwise”, whole and outside braces" {
+  (text, is_allowed) = each(
+    (`The {name} {is|are} otherwise clear`, true),
+    ("No OTHER lesion. Normal elsewhere! The rest, e.g. the hila, is clear.", true),
+    (`Remaining {name} normal. The remainder {is|are} clear.`, true),
+    (`The {name} {is|are} otherwise clear. No consolidation.`, false),
+    (`The {name} {is|are} otherwise clear. It has no nodule.`, false),
+    (`The {name} {is Otherwise|are otherwise} clear.`, false),
+    (`The {name} {is|are} otherwise clear{|. No consolidation}.`, false),
+    (`The {name} {is|are} otherwise clear{. No consolidation|}.`, false),
+    ("Another study shows no others, no arrest and no restriction.", false),
+    ("Nada restó.", false),
+    (`{|}`, false),
+  )
+  expect parse(text).allows_for_exceptions() == is_allowed
+}

@@ -2,6 +2,7 @@
 import ./outline { Outline }
 import ./part { Slot }
 import ./preview { Preview }
+import ./sentence { otherwise_words }
 import ./wording { Problem }
 import ./workspace
 
@@ -9,6 +10,7 @@ table label(slot: Slot) -> Str {
   :normal          => "When normal"
   :normal_one_side => "When one side is normal"
   :remaining       => "To list its remaining normal parts"
+  :otherwise       => "When otherwise normal"
   :abnormal        => "When abnormal"
   :unseen          => "When not seen"
 }
@@ -16,6 +18,7 @@ table label(slot: Slot) -> Str {
 table suggestion(slot: Slot) -> Str {
   :normal or :normal_one_side => `The {name} {is|are} normal.`
   :remaining                  => `The {parts} {is|are} normal.`
+  :otherwise                  => `The {name} {is|are} otherwise normal.`
   :abnormal                   => `The {name} {shows|show} {finding}.`
   :unseen                     => `The {name} {is|are} not seen.`
 }
@@ -27,6 +30,7 @@ fn explain(problem: Problem) -> Text {
     :missing(placeholder) => "it needs \{{placeholder.name}}"
     :misplaced(placeholder) => "\{{placeholder.name}} doesn't belong in this sentence"
     :no_side => `each sentence has to say which side with {name} or {side}, and not speak of both`
+    :no_otherwise => "each sentence needs one of these words outside braces: {otherwise_words.join(", ")}"
   }
 }
 
@@ -102,12 +106,14 @@ view Example(example: Preview, at: Size, slot: Slot) {
       "No wording for one side, because {names_both(name)}."
     </p>
     :names_pair(name, false) => <p>"This isn't used for one side, because {names_both(name)}."</p>
+    :names_no_side => <p>"This isn't used for one side, because {explain(:no_side)}."</p>
     :unneeded => <p>{fallback(workspace.outline.is_structure(at), slot)}</p>
   }
 }
 
 table fallback(is_structure: Bool, slot: Slot) -> Str {
   _     | :remaining => "With no list, each part says its own sentence."
+  _     | :otherwise => "Optional. It follows the exceptions, in place of naming what's normal."
   false | _          => "Its parts are reported separately."
   true  | _          => "Other sentences cover this."
 }

@@ -62,3 +62,22 @@ test "a file that isn't a template changes nothing" {
   tab.type("Open a template file", "notes.json")
   expect tab.is_visible("That file isn't a template from this page.") and tab.is_disabled("Undo")
 }
+
+// This is how the page wrote a blank template with one part, before there was a slot for
+// "otherwise".
+const earlier_template = `{"name":"Earlier","outline":{"nodes":[{"id":0,"depth":0,"part":{"name":"examination","plural":"","is_plural":false,"is_paired":false,"stands_alone":false,"wording":[["normal","Normal examination."],["remaining","The {parts} {is|are} normal."],["abnormal","The {name} {shows|show} {finding}."],["unseen","The {name} {is|are} not seen."]]}},{"id":1,"depth":1,"part":{"name":"liver","plural":"","is_plural":false,"is_paired":false,"stands_alone":false,"wording":[]}}]},"cases":[{"name":"First case","findings":[]}],"open_case":0}`
+
+test "a template from before “otherwise” still opens, with that field empty" {
+  tab = open_tab("/")
+  if each("saved", "downloaded") == "saved" {
+    tab.store(:local, "library", `{"templates":[` + earlier_template + `],"open":0}`)
+    tab.reload()
+  } else {
+    tab.add_file("earlier.json", "application/json", earlier_template.bytes)
+    tab.type("Open a template file", "earlier.json")
+  }
+
+  expect tab.texts(css(".part-name")) == ["Examination", "Liver"]
+  expect tab.value("When otherwise normal") == ""
+  expect tab.value("When abnormal") == `The {name} {shows|show} {finding}.`
+}

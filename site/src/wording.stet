@@ -4,12 +4,18 @@ import ./outline { Outline }
 import ./part { Slot }
 import ./rules {
   has_its_placeholders, has_wording, is_as_written, overstates, says_which_side, suits,
+  suits_the_rest,
 }
 import ./sentence { Placeholder, Sentence, Unreadable }
 import ./subject { Subject }
 
 // Why a sentence can't be used in its slot.
-pub type Problem = unreadable(Unreadable) | missing(Placeholder) | misplaced(Placeholder) | no_side
+pub type Problem =
+  | unreadable(Unreadable)
+  | missing(Placeholder)
+  | misplaced(Placeholder)
+  | no_side
+  | no_otherwise
 
 table allows(slot: Slot, placeholder: Placeholder) -> Bool {
   :remaining | :parts   => true
@@ -45,7 +51,9 @@ pub fn serves_one_side(slot: Slot, sentence: Sentence, is_plural: Bool) -> Bool 
 // `is_plural` is true if the part's name is a plural.
 pub fn read(slot: Slot, text: Str, is_plural: Bool = false) -> Sentence {
   claim if succeeds {
-    sentence.parse(text) == result and has_its_placeholders(slot, result)
+    sentence.parse(text) == result
+      and has_its_placeholders(slot, result)
+      and if slot == :otherwise { result.allows_for_exceptions() }
   }
 
   parsed = sentence.parse(text) catch reason { fail Problem.unreadable(reason) }
@@ -59,6 +67,8 @@ pub fn read(slot: Slot, text: Str, is_plural: Bool = false) -> Sentence {
   if slot == :normal_one_side and not serves_one_side(slot, parsed, is_plural) {
     fail Problem.no_side
   }
+
+  if slot == :otherwise and not parsed.allows_for_exceptions() { fail Problem.no_otherwise }
 
   parsed
 }
@@ -188,6 +198,21 @@ pub fn list(outline: Outline, subject: Subject) -> Wording? {
   }
 
   usable(outline, try outline.parent(subject.at), :remaining, subject)
+}
+
+// Returns the sentence that calls the rest of a region normal. One that has lost its parts may
+// still have the text, but has no field for it.
+pub fn otherwise(outline: Outline, region: Subject) -> Wording? {
+  claim if result is some(found) { suits_the_rest(outline, found, region) }
+  claim if result is none {
+    every other: Wording { not suits_the_rest(outline, other, region) }
+  }
+
+  if outline.is_structure(region.at) {
+    none
+  } else {
+    usable(outline, region.at, :otherwise, region)
+  }
 }
 
 pub fn can_be_listed(outline: Outline, subject: Subject) -> Bool {
