@@ -100,6 +100,17 @@ pub fn report_but(outline: Outline, exceptions: [(Int, Sides, Finding)]) -> Text
     .replace("\n\n", " / ")
 }
 
+// Returns what a reader learns from the words that are said of a structure, in order. "Otherwise"
+// means normal, unless something has been said of it already.
+pub fn as_understood(words: [Text]) -> List<Text> {
+  var learned = List<Text>()
+  for word in words {
+    if word != "otherwise" { learned.push(word) } else if learned.is_empty() { learned.push("normal") }
+  }
+
+  learned
+}
+
 // These make generated templates and cases, out of few enough choices that they often coincide.
 pub type Position = Int where 0 <= it <= 8
 pub type Choice = normal | cyst | stone | unseen | unreviewed

@@ -83,7 +83,7 @@ pub view OutlinePanel() {
 
 // The icon shows the level at which the report speaks of each branch.
 view PartName(at: Size) {
-  live lines = workspace.lines.filter(line => line.statement.subjects.any(it => it.at == at))
+  live lines = workspace.lines.filter(line => line.statement.named().any(it => it.at == at))
 
   <span class="part-name">
     <span>{workspace.outline.part(at).title()}</span>

@@ -14,7 +14,8 @@ pub data Part {
   is_plural: Bool = false,
   // There's a right and a left of this part, and so of everything in it.
   is_paired: Bool = false,
-  // The part says its own normal sentence, even where its region could list it with others.
+  // The part says its own normal or "otherwise" sentence, even where a region's list or "otherwise"
+  // sentence could take it over.
   stands_alone: Bool = false,
   wording: Map<Slot, Text> = Map(),
 }

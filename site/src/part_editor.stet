@@ -72,11 +72,15 @@ view Names(at: Size) {
   </div>
 }
 
-// The choice only matters where the region has a list that could take the part.
-view StandsAlone(at: Size) {
-  region = workspace.outline.parent(at) else return
+// Whether its region has a list, or any region round it has "otherwise" wording.
+fn could_be_taken(outline: Outline, at: Size) -> Bool {
+  region = outline.parent(at) else return false
+  not outline.part(region).written(:remaining).is_blank()
+    or outline.lineage(region).any(outer => not outline.part(outer).written(:otherwise).is_blank())
+}
 
-  if workspace.outline.part(region).written(:remaining).is_blank() { return }
+view StandsAlone(at: Size) {
+  if not could_be_taken(workspace.outline, at) { return }
 
   <label>
     <input

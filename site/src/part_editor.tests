@@ -218,3 +218,17 @@ test "a region has a field for “otherwise”, which says why a sentence can't 
     "This isn't used for one side, because “lungs” names both sides.",
   ]
 }
+
+test "the tick is offered wherever a region round the part has “otherwise” wording" {
+  tick = "Keep its normal sentence out of the region's list"
+  tab = open_tab("/")
+  select(tab, "Bile ducts")
+  expect not tab.is_visible(tick)
+
+  select(tab, "Abdomen and pelvis")
+  tab.type("When otherwise normal", "No other abnormality.")
+  expect not tab.is_visible(tick) and not sentences(tab).has("The bile ducts are not dilated.")
+  select(tab, "Bile ducts")
+  tab.click(tick)
+  expect sentences(tab)[1] == "The bile ducts are not dilated."
+}

@@ -4,7 +4,7 @@ import ./naming { Names }
 import ./outline { Outline, root }
 import ./part { Slot }
 import ./report { Statement }
-import ./rules { has_wording, is_side_word, suits }
+import ./rules { has_wording, is_side_word, suits, suits_the_rest }
 import ./sentence { Filling }
 import ./subject { Subject }
 import ./wording { Wording }
@@ -14,12 +14,13 @@ pub data Line { statement: Statement, wording: Wording?, text: Text }
 
 pub fn Line.is_gap(self) -> Bool { @wording is none }
 
-// Returns the part and the slot in which to reword this line. For a list, or a sentence that
-// several parts borrow, that's the region that it's written in.
+// Returns the part and the slot in which to reword this line. For a list, an "otherwise" sentence
+// or one that several parts borrow, that's the region that it's written in.
 pub fn Line.source(self) -> (Size, Slot) {
   subject = @statement.subjects[0]
   match @wording {
-    some(it) if it.slot == :remaining or @statement.subjects.size > 1 => (it.at, it.slot)
+    some(it) if it.slot is :remaining | :otherwise or @statement.subjects.size > 1 =>
+      (it.at, it.slot)
     some(it) => (subject.at, it.slot)
     none => (subject.at, wording.slot_for(@statement.finding.mark(), subject.sides != :both))
   }
@@ -28,18 +29,26 @@ pub fn Line.source(self) -> (Size, Slot) {
 // `section` is the position of the top-level region that the paragraph is about.
 pub data Paragraph { section: Size, lines: List<Line> }
 
-// The line's sentence suits every one of its subjects, and not just the first. So does the word
+// The line's sentence suits every subject that it names, and not just the first. So does the word
 // that it's given for {side}. If it has no sentence, then none of hers would suit.
 spec fn Line.is_worded_rightly(self, names: Names) -> Bool {
   opaque
 
-  Statement { subjects, finding, .. } = @statement
-  found = @wording
-    else return subjects.size == 1 and not has_wording(names.outline, subjects[0], finding.mark())
+  (subjects, finding) = (@statement.named(), @statement.finding)
+  is_otherwise = @statement.form is :otherwise(_)
+  found = @wording else return not is_otherwise
+    and subjects.size == 1
+    and not has_wording(names.outline, subjects[0], finding.mark())
 
   filling = filling_for(names, found, subjects, finding)
   @text == found.sentence.fill(filling) and every subject in subjects {
-    suits(names.outline, found, subject, finding.mark())
+    is_suited = if is_otherwise {
+      suits_the_rest(names.outline, found, subject)
+    } else {
+      suits(names.outline, found, subject, finding.mark())
+    }
+
+    is_suited
       and if found.sentence.has(:side) {
         is_side_word(filling.side, names.outline, subject, finding)
       }
@@ -90,11 +99,12 @@ fn section_of(outline: Outline, at: Size) -> Size {
 
 // A list of one would be no shorter than the part's own sentence, so that's preferred.
 fn line_for(names: Names, statement: Statement) -> Line {
-  proved require statement.is_grouped_fairly(names.outline)
+  proved require any case: Case { statement.is_grouped_fairly(names.outline, case) }
   claim result.statement == statement and result.is_worded_rightly(names)
 
-  Statement { subjects, finding, form } = statement
-  found = match form {
+  (subjects, finding) = (statement.named(), statement.finding)
+  found = match statement.form {
+    :otherwise(region) => wording.otherwise(names.outline, region)
     :listed(_) if subjects.size > 1 => wording.list(names.outline, subjects[0])
     else => wording.find(names.outline, subjects[0], finding.mark())
   }

@@ -1,8 +1,8 @@
 import ./findings { Side }
 import ./fixtures {
-  Marking, Position, abdomen, bare_outline, bladder, cortex, kidney, knee, lateral_anterior, liver,
-  marked, medial, medial_body, medial_posterior, normal_but, pelvis, spleen, ureter, urinary_tract,
-  worded_outline, write,
+  Marking, Position, abdomen, as_understood, bare_outline, bladder, cortex, kidney, knee,
+  lateral_anterior, liver, marked, medial, medial_body, medial_posterior, normal_but, pelvis,
+  spleen, ureter, urinary_tract, worded_outline, write,
 }
 import ./part { Part, Slot }
 import ./samples
@@ -383,7 +383,8 @@ test "the prose says each reviewed finding once, and nothing else" (
         :unreviewed => []
       }
 
-      expect said.filter(it => names_for(structure, side).has(it.0)).map(it => it.1) == expected
+      words = said.filter(it => names_for(structure, side).has(it.0)).map(it => it.1)
+      expect as_understood(words) == expected
     }
   }
 }
@@ -418,7 +419,7 @@ test "no line names a pair while it speaks for just one side of it, or of any of
     for (pair, name) in pairs {
       if not line.text.contains("(see {name})") { continue }
 
-      for subject in line.statement.subjects.filter(it => it.sides != :both) {
+      for subject in line.statement.named().filter(it => it.sides != :both) {
         expect not outline.structures(subject.at).any(it => outline.contains(pair, it))
       }
     }

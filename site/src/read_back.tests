@@ -1,7 +1,7 @@
 // Checks the brief's three rules against finished prose, for drawn outlines and drawn sentences.
 // The reader here sees only the text, and takes it for both sides unless it says which.
 import ./findings { Case, Side }
-import ./fixtures { Marking, Position, marked }
+import ./fixtures { Marking, Position, as_understood, marked }
 import ./outline { Outline, root }
 import ./part { Part, Slot }
 import ./prose
@@ -25,6 +25,7 @@ data Sprig {
   normal: Style?,
   one_side: Style?,
   remaining: Style?,
+  otherwise: Style?,
   abnormal: Style?,
   unseen: Style?,
 }
@@ -48,6 +49,7 @@ fn sentence_for(part: Part, slot: Slot, style: Style) -> Text {
   found = match slot {
     :abnormal => `{finding}`
     :unseen => "unseen"
+    :otherwise => "otherwise"
     else => "normal"
   }
 
@@ -67,6 +69,7 @@ fn Sprig.part(self, number: Int) -> Part {
     (Slot.normal, @normal),
     (Slot.normal_one_side, @one_side),
     (Slot.remaining, @remaining),
+    (Slot.otherwise, @otherwise),
     (Slot.abnormal, @abnormal),
     (Slot.unseen, @unseen),
   ] {
@@ -153,7 +156,7 @@ fn expect_true_to_the_case(outline: Outline, case: Case) {
       }
 
       about = heard.filter(it => outline.contains(it.at, structure) and (it.side else side) == side)
-      expect about.map(it => it.found) == expected
+      expect as_understood(about.map(it => it.found)) == expected
     }
   }
 }

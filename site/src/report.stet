@@ -1,16 +1,22 @@
-// Gathers the mentions into statements, so that a region's remaining normal parts share one list
-// and its matching exceptions one sentence, and puts the statements in reading order.
+// Gathers the mentions into statements, and puts those in reading order. A region's remaining
+// normal parts share its list or an "otherwise" sentence, and its matching exceptions the one they
+// borrow.
 import ./coverage { Mention }
 import ./findings { Case, Finding, Side }
 import ./matching
+import ./otherwise
 import ./outline { Outline }
 import ./rules { is_fit_to_say, times_due }
 import ./subject { Subject }
 import ./wording
 
-// How a statement speaks of its subjects: one by itself, in their region's list, or in a sentence
-// that they all borrow.
-pub type Form = alone | listed(region: Size) | matched(region: Size, lender: Size)
+// How a statement speaks of its subjects: one by itself, in their region's list, in a sentence that
+// they all borrow, or without their names in the "otherwise" sentence of a region round them.
+pub type Form =
+  | alone
+  | listed(region: Size)
+  | matched(region: Size, lender: Size)
+  | otherwise(region: Subject)
 
 // One sentence of the report.
 pub data Statement { subjects: List<Subject>, finding: Finding, form: Form } where subjects.size > 0
@@ -21,11 +27,26 @@ pub fn Statement.times_covering(self, outline: Outline, inner: Size, side: Side)
 
 // Returns the region whose remaining normal parts these are, if they are.
 pub fn Statement.remainder_of(self) -> Size? {
-  if @form is :listed(region) { region } else { none }
+  match @form {
+    :listed(region) => region
+    :otherwise(region) => region.at
+    :alone | :matched(_, _) => none
+  }
 }
 
-// Parts share a statement only in their own region, and in a sentence that each could have had.
-pub spec fn Form.admits(self, outline: Outline, subject: Subject, finding: Finding) -> Bool {
+// Returns what its sentence names, which isn't always what it covers.
+pub fn Statement.named(self) -> List<Subject> {
+  if @form is :otherwise(region) { [region] } else { @subjects }
+}
+
+// Parts are named together only in their own region, and in a sentence that each could have had.
+pub spec fn Form.admits(
+  self,
+  outline: Outline,
+  case: Case,
+  subject: Subject,
+  finding: Finding,
+) -> Bool {
   subject.at < outline.size() and match self {
     :alone => true
     :listed(region) => outline.parent(subject.at) == region
@@ -33,12 +54,13 @@ pub spec fn Form.admits(self, outline: Outline, subject: Subject, finding: Findi
       and wording.list(outline, subject) is not none
     :matched(region, lender) => outline.parent(subject.at) == region
       and matching.shareable(outline, subject, finding)?.at == lender
+    :otherwise(region) => otherwise.may_take(outline, case, region, Mention { subject, finding })
   }
 }
 
-pub spec fn Statement.is_grouped_fairly(self, outline: Outline) -> Bool {
+pub spec fn Statement.is_grouped_fairly(self, outline: Outline, case: Case) -> Bool {
   (@form != :alone or @subjects.size == 1)
-    and every subject in @subjects { @form.admits(outline, subject, @finding) }
+    and every subject in @subjects { @form.admits(outline, case, subject, @finding) }
 }
 
 pub fn statements(outline: Outline, case: Case) -> List<Statement> {
@@ -47,7 +69,7 @@ pub fn statements(outline: Outline, case: Case) -> List<Statement> {
     every subject in statement.subjects { is_fit_to_say(outline, case, subject, statement.finding) }
   }
 
-  claim every statement in result { statement.is_grouped_fairly(outline) }
+  claim every statement in result { statement.is_grouped_fairly(outline, case) }
 
   // A reviewed structure is covered exactly once on each side, and an unreviewed one never is.
   claim every structure in 0..outline.size() {
@@ -61,6 +83,7 @@ pub fn statements(outline: Outline, case: Case) -> List<Statement> {
 
   var gathered = List<Statement>()
   mentions = coverage.mentions(outline, case)
+  takers = otherwise.takers(outline, case, mentions)
   for done, mention in mentions {
     invariant every statement in gathered {
       every subject in statement.subjects {
@@ -68,7 +91,7 @@ pub fn statements(outline: Outline, case: Case) -> List<Statement> {
       }
     }
 
-    invariant every statement in gathered { statement.is_grouped_fairly(outline) }
+    invariant every statement in gathered { statement.is_grouped_fairly(outline, case) }
     invariant every structure in 0..outline.size() {
       every side: Side {
         gathered.sum(statement => statement.times_covering(outline, structure, side))
@@ -76,7 +99,7 @@ pub fn statements(outline: Outline, case: Case) -> List<Statement> {
       }
     }
 
-    gather(outline, edit gathered, mention, form_for(outline, mention))
+    gather(outline, edit gathered, mention, form_for(outline, mention, takers[done]))
   }
 
   gathered.sort_by(statement => reading_order(outline, statement))
@@ -101,9 +124,11 @@ fn gather(outline: Outline, edit gathered: List<Statement>, mention: Mention, fo
   }
 
   spec alone = Statement { subjects: [mention.subject], finding: mention.finding, form }
-  claim if alone.is_grouped_fairly(outline)
-      and every it in old gathered { it.is_grouped_fairly(outline) } {
-    every it in gathered { it.is_grouped_fairly(outline) }
+  claim every case: Case {
+    if alone.is_grouped_fairly(outline, case)
+        and every it in old gathered { it.is_grouped_fairly(outline, case) } {
+      every it in gathered { it.is_grouped_fairly(outline, case) }
+    }
   }
 
   Mention { subject, finding } = mention
@@ -115,8 +140,8 @@ fn gather(outline: Outline, edit gathered: List<Statement>, mention: Mention, fo
   }
 }
 
-fn form_for(outline: Outline, mention: Mention) -> Form {
-  claim result.admits(outline, mention.subject, mention.finding)
+fn form_for(outline: Outline, mention: Mention, taker: Subject?) -> Form {
+  if taker is some(outer) { return :otherwise(outer) }
 
   Mention { subject, finding } = mention
   region = outline.parent(subject.at) else return :alone
@@ -126,11 +151,12 @@ fn form_for(outline: Outline, mention: Mention) -> Form {
   :matched(region, lent.at)
 }
 
-// A list comes after everything else in its region, since it speaks of what remains. Where two
-// regions end together, the inner one's list is first.
-fn reading_order(outline: Outline, statement: Statement) -> (Int, Int) {
-  region = statement.remainder_of() else return (statement.subjects[0].at, 0)
-  (outline.end(region) - 1, outline.size() - region)
+// A list comes after all that's inside its region, since it speaks of what remains, and "otherwise"
+// comes after that. Where two regions end together, the inner one's are first.
+fn reading_order(outline: Outline, statement: Statement) -> (Int, Int, Int) {
+  region = statement.remainder_of() else return (statement.subjects[0].at, 0, 0)
+  turn = if statement.form is :otherwise(it) { 1 + Int(it.sides) } else { 0 }
+  (outline.end(region) - 1, outline.size() - region, turn)
 }
 
 // The harm that must never happen: a reader takes a structure for normal when it isn't.

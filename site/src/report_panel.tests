@@ -1,4 +1,6 @@
 import test_tabs { css, open_tab }
+import ./fixtures { lower_zone, lung, lung_and_heart, normal_but, write }
+import ./page { open_with }
 
 with test_tabs
 
@@ -34,6 +36,22 @@ test "the outline shows what a sentence covers" {
 
   tab.click(list)
   expect tab.texts(css("[aria-selected=true] .part-name")) == ["Urinary tract"]
+}
+
+test "an “otherwise” sentence shows just what it covers, and opens its field" {
+  var outline = lung_and_heart()
+  write(edit outline, lung, :otherwise, `The {name} {is|are} otherwise clear.`)
+  tab = open_with(outline, normal_but(outline, [(lower_zone, :left, :unseen)]))
+  sentence = css(".sentence", text: "The lungs are otherwise clear.")
+  tab.hover(sentence)
+  expect tab.texts(css(".tree-row:has(.covered) .part-name"))
+    == ["Lung", "Upper zone", "Mid zone", "Lower zone"]
+  expect tab.texts(css(".covered .side")) == ["R", "R", "L", "R", "L", "R"]
+  expect tab.texts(css(".part-name:has(.said)")) == ["Lung", "Lower zone", "Heart"]
+
+  tab.click(sentence)
+  expect tab.texts(css("[aria-selected=true] .part-name")) == ["Lung"]
+  expect tab.is_focused("When otherwise normal")
 }
 
 test "a click on matching exceptions opens the sentence that they borrow" {

@@ -23,6 +23,20 @@ pub spec fn times_due(outline: Outline, case: Case, structure: Size, side: Side)
   if case.finding(outline, structure, side) == :unreviewed { 0 } else { 1 }
 }
 
+// On the region's sides, nothing in it is unreviewed, and something is abnormal or not seen.
+pub spec fn is_reviewed_with_exception(outline: Outline, case: Case, region: Subject) -> Bool {
+  not has_mark(outline, case, region, :unreviewed)
+    and (has_mark(outline, case, region, :abnormal) or has_mark(outline, case, region, :unseen))
+}
+
+pub spec fn has_mark(outline: Outline, case: Case, subject: Subject, mark: Mark) -> Bool {
+  any inner in 0..outline.size() {
+    any side: Side {
+      outline.is_structure(inner) and subject.covers(outline, inner, side) and case.finding(outline, inner, side).mark() == mark
+    }
+  }
+}
+
 // The radiologist has supplied a sentence that says this of the subject, and it would be true.
 pub spec fn could_be_said(
   outline: Outline,

@@ -215,9 +215,12 @@ pub fn otherwise(outline: Outline, region: Subject) -> Wording? {
   }
 }
 
+pub fn keeps_its_own(outline: Outline, subject: Subject) -> Bool {
+  outline.part(subject.at).stands_alone and own_normal(outline, subject) is not none
+}
+
 pub fn can_be_listed(outline: Outline, subject: Subject) -> Bool {
-  keeps_its_own = outline.part(subject.at).stands_alone and own_normal(outline, subject) is not none
-  list(outline, subject) is not none and not keeps_its_own
+  list(outline, subject) is not none and not keeps_its_own(outline, subject)
 }
 
 // Returns any sentence that could say this of the subject, whether by itself or in a list.

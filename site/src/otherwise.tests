@@ -1,0 +1,123 @@
+import ./findings { Finding, Sides }
+import ./fixtures {
+  heart, knee, lateral_anterior, lower_zone, lung, lung_and_heart, medial, medial_body,
+  medial_posterior, mid_zone, report_but, upper_zone, write,
+}
+import ./gaps
+import ./outline { root }
+import ./part { Part }
+
+const consolidation = Finding.abnormal("consolidation")
+const pneumonia: (Int, Sides, Finding) = (lower_zone, :left, consolidation)
+
+fn chest(sentence: Str = `The {name} {is|are} otherwise clear.`) -> Outline {
+  var outline = lung_and_heart()
+  write(edit outline, lung, :otherwise, sentence)
+  outline
+}
+
+fn tick(edit outline: Outline, at: Size) {
+  outline.set_part(at, Part { ..outline.part(at), stands_alone: true })
+}
+
+test "it's said of both sides if it takes over something on each" {
+  expect report_but(chest(), [pneumonia])
+    == "The left lower zone shows consolidation. The lungs are otherwise clear. / The heart is normal."
+}
+
+test "if not, each side is tried by itself" {
+  expect report_but(chest(), [pneumonia, (lung, :right, :unreviewed)])
+    == "The left lower zone shows consolidation. The left lung is otherwise clear. / The heart is normal."
+  expect report_but(chest(), [pneumonia, (lung, :right, :unseen)])
+    == "The right lung is not seen. The left lower zone shows consolidation. The left lung is otherwise clear. / The heart is normal."
+  expect report_but(chest(), [(lung, :right, :unseen)])
+    == "The right lung is not seen. / The heart and left lung are normal."
+}
+
+test "one side takes over only what would be named on that side alone" {
+  expect report_but(chest(), [pneumonia, (upper_zone, :right, :unreviewed)])
+    == "The left lower zone shows consolidation. The mid zones and right lower zone are clear. The left lung is otherwise clear. / The heart is normal."
+  expect report_but(chest(), [pneumonia, (lower_zone, :right, :unreviewed)])
+    == "The left lower zone shows consolidation. The upper zones and mid zones are clear. / The heart is normal."
+}
+
+test "wording that could deny the exception, or vouch for the other side, isn't used" {
+  expect report_but(chest(`The {name} {is|are} otherwise clear. No consolidation.`), [pneumonia])
+    == "The left lower zone shows consolidation. The left upper zone and left mid zone are clear. / The heart and right lung are normal."
+
+  for sentence in [
+    "The lungs are otherwise clear.",
+    `No other {side} opacity in the lungs.`,
+    `The {name} {is|are} otherwise clear. No other lesion.`,
+  ] {
+    expect report_but(chest(sentence), [pneumonia, (lung, :right, :unreviewed)])
+      == "The left lower zone shows consolidation. The left upper zone and left mid zone are clear. / The heart is normal."
+  }
+}
+
+test "it follows matching exceptions, and those that stay separate" {
+  expect report_but(chest(), [pneumonia, (mid_zone, :both, consolidation)])
+    == "The mid zones and left lower zone show consolidation. The lungs are otherwise clear. / The heart is normal."
+
+  nodule = Finding.abnormal("a nodule")
+  expect report_but(chest(), [(mid_zone, :left, nodule), (lower_zone, :left, nodule)])
+    == "The left mid zone shows a nodule. The left lower zone shows a nodule. The lungs are otherwise clear. / The heart is normal."
+}
+
+test "it takes over notes in brackets, though their gaps are still listed" {
+  var outline = knee()
+  for meniscus in [medial, lateral_anterior - 1] {
+    write(edit outline, meniscus, :remaining, "")
+    write(edit outline, meniscus, :otherwise, `The {name} {is|are} otherwise normal.`)
+  }
+
+  worn = Finding.abnormal("degeneration")
+  expect report_but(outline, [(medial_body, :both, worn), (medial_posterior, :both, worn)])
+    == "The body and posterior horn of the medial meniscus show degeneration. The medial meniscus is otherwise normal. / The lateral meniscus is normal."
+  expect gaps.all(outline).map(gap => gap.at) == [2, 3, 4, 6, 7, 8]
+  expect gaps.all(outline).all(gap => gap.mark == :normal)
+}
+
+test "an outer region takes over an inner one's sentence, unless that's ticked" {
+  var outline = chest()
+  write(edit outline, root, :otherwise, "No other abnormality.")
+  expect report_but(outline, [pneumonia])
+    == "The left lower zone shows consolidation. / No other abnormality."
+
+  // The heart has no sentence of its own to keep.
+  for at in [lung, heart] { tick(edit outline, at) }
+  expect report_but(outline, [pneumonia])
+    == "The left lower zone shows consolidation. The lungs are otherwise clear. / No other abnormality."
+
+  // That leaves the examination nothing to take over.
+  write(edit outline, heart, :normal, "No cardiomegaly.")
+  expect report_but(outline, [pneumonia])
+    == "The left lower zone shows consolidation. The lungs are otherwise clear. / No cardiomegaly."
+}
+
+test "a ticked region keeps the sentence for its normal side from its own “otherwise” too" {
+  var outline = chest()
+  write(edit outline, lung, :normal, `The {name} {is|are} clear.`)
+  tick(edit outline, lung)
+  expect report_but(outline, [pneumonia])
+    == "The right lung is clear. The left lower zone shows consolidation. The left lung is otherwise clear. / The heart is normal."
+}
+
+test "a region that has lost its parts doesn't use the sentence that it had" {
+  var outline = chest()
+  for _ in 0..3 { outline.remove(upper_zone) }
+  expect report_but(outline, [(lung, :left, consolidation)])
+    == "The left lung shows consolidation. / The heart and right lung are normal."
+}
+
+test "a region whose name is shared is followed by its own region" {
+  var outline = knee(is_paired: true)
+  edge = outline.add(medial_body, Part { name: "free edge" })
+  outline.add(medial_body, Part { name: "rim" })
+  write(edit outline, medial_body, :otherwise, `The {name} {is|are} otherwise intact.`)
+  expect report_but(outline, [
+    (root, :both, :unreviewed),
+    (medial_body, :left, :normal),
+    (edge, :left, :unseen),
+  ]) == "The left free edge is not seen. The body of the left medial meniscus is otherwise intact."
+}
