@@ -96,7 +96,7 @@ view Withdrawn() {
     <section class="aside">
       <h3>"Withdrawn, since they'd claim too much"</h3>
       <ul class="withdrawn">
-        for withdrawal in @withdrawals key withdrawal.at {
+        for withdrawal in @withdrawals key (withdrawal.at, withdrawal.slot) {
           <li><s>{withdrawal.sentence}</s> " " <small>{withdrawal.reason}</small></li>
         }
       </ul>

@@ -1,13 +1,16 @@
-// Explains which regions' normal sentences a case has withdrawn, and what's to blame.
+// Explains which regions' normal and "otherwise" sentences a case has withdrawn, and what's to
+// blame.
 import ./findings { Case, Mark }
 import ./grammar
 import ./naming { Names }
+import ./otherwise
 import ./outline { Outline }
+import ./part { Slot }
 import ./prose
 import ./subject { Subject, halves }
-import ./wording
+import ./wording { Wording }
 
-pub data Withdrawal { at: Size, sentence: Text, reason: Text }
+pub data Withdrawal { at: Size, slot: Slot, sentence: Text, reason: Text }
 
 const max_reasons = 2
 
@@ -20,16 +23,32 @@ pub fn all(outline: Outline, case: Case) -> List<Withdrawal> {
     if case.shared_mark(outline, at, :both) is some(:normal) | some(:unreviewed) { continue }
 
     whole = Subject { at, sides: :both }
-    found = wording.own(outline, whole, :normal) else continue
-    sentence = prose.say(names, found, [whole], :normal)
-    withdrawals.push(Withdrawal { at, sentence, reason: reason(names, case, at) })
+    if wording.own(outline, whole, :normal) is some(found) {
+      withdrawals.push(withdrawal(names, case, found, [:abnormal, :unseen, :unreviewed]))
+    }
+
+    if wording.otherwise(outline, whole) is some(found) and awaits_review(outline, case, whole) {
+      withdrawals.push(withdrawal(names, case, found, [:unreviewed]))
+    }
   }
 
   withdrawals
 }
 
-fn reason(names: Names, case: Case, region: Size) -> Text {
-  var reasons = names.outline.structures(region).flat_map(at => exceptions(names, case, at))
+// Without both an exception and something normal, there was no "otherwise" sentence to lose.
+fn awaits_review(outline: Outline, case: Case, region: Subject) -> Bool {
+  marks = otherwise.marks_in(outline, case, region)
+  marks.has(:normal) and marks.has(:unreviewed) and marks.any(mark => mark is :abnormal | :unseen)
+}
+
+fn withdrawal(names: Names, case: Case, found: Wording, blamed: [Mark]) -> Withdrawal {
+  Wording { at, slot, .. } = found
+  sentence = prose.say(names, found, [Subject { at, sides: :both }], :normal)
+  Withdrawal { at, slot, sentence, reason: reason(names, case, at, blamed) }
+}
+
+fn reason(names: Names, case: Case, region: Size, blamed: [Mark]) -> Text {
+  var reasons = names.outline.structures(region).flat_map(at => exceptions(names, case, at, blamed))
   if reasons.size > max_reasons + 1 {
     others = reasons.split_off(max_reasons)
     reasons.push("{others.size} more")
@@ -39,7 +58,7 @@ fn reason(names: Names, case: Case, region: Size) -> Text {
 }
 
 // Returns phrases such as "left ovary not seen".
-fn exceptions(names: Names, case: Case, at: Size) -> List<Text> {
+fn exceptions(names: Names, case: Case, at: Size, blamed: [Mark]) -> List<Text> {
   outline = names.outline
   is_even = case.finding(outline, at, :right) == case.finding(outline, at, :left)
   subjects: List<Subject> = if is_even {
@@ -50,6 +69,6 @@ fn exceptions(names: Names, case: Case, at: Size) -> List<Text> {
 
   subjects.filter_map(subject => {
     mark = try case.shared_mark(outline, at, subject.sides)
-    if mark == :normal { none } else { "{names.of([subject])} {mark.label}" }
+    if blamed.has(mark) { "{names.of([subject])} {mark.label}" } else { none }
   })
 }

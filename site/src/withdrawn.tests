@@ -1,6 +1,6 @@
 import ./fixtures {
-  Marking, cortex, knee, marked, medial, medial_body, normal_but, spleen, ureter, urinary_tract,
-  worded_outline, write,
+  Marking, bladder, cortex, kidney, knee, marked, medial, medial_body, normal_but, spleen, ureter,
+  urinary_tract, worded_outline, write,
 }
 import ./part { Part }
 
@@ -26,6 +26,23 @@ test "each region round an exception loses its sentence, and no other does" {
     "No urinary abnormality. Left renal cortex not seen and ureters abnormal",
     "The kidneys enhance normally. Left renal cortex not seen",
   ]
+}
+
+test "“otherwise” is withdrawn for just what's unreviewed, if there's an exception and a normal part" {
+  var outline = fixtures.bare_outline()
+  write(edit outline, urinary_tract, :otherwise, `The {name} {is|are} otherwise normal.`)
+  var case = normal_but(outline, [(bladder, :both, :unreviewed)])
+  expect explained(outline, case).is_empty()
+
+  case.mark(outline, ureter, :both, each(Mark.abnormal, :unseen))
+  expect explained(outline, case) == ["The urinary tract is otherwise normal. Bladder unreviewed"]
+  case.mark(outline, ureter, :left, :unreviewed)
+  expect explained(outline, case)
+    == ["The urinary tract is otherwise normal. Left ureter unreviewed and bladder unreviewed"]
+
+  case.mark(outline, kidney, :both, :unseen)
+  expect explained(outline, case).is_empty()
+  expect explained(outline, normal_but(outline, [(bladder, :both, :unseen)])).is_empty()
 }
 
 test "a long reason is cut short" {
