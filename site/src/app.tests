@@ -7,13 +7,50 @@ test "the page opens on a worked case" {
   tab = open_tab("/")
   expect tab.texts(css(".paper p")) == [
     "The gallbladder is not seen, and may have been removed. The bile ducts are not dilated. The liver, pancreas, spleen and adrenal glands are normal.",
-    "The right renal cortex enhances normally. The right collecting system shows moderate dilatation. The right ureter contains a 5 mm stone. The bladder, left kidney and left ureter are normal.",
+    "The right collecting system shows moderate dilatation. The right ureter contains a 5 mm stone. The urinary tract is otherwise normal.",
     "The bowel, including the appendix, is normal.",
     "No free fluid or gas.",
     "The lung bases are clear.",
   ]
   expect is_marked(tab, "Right ureter: abnormal") and is_marked(tab, "Left ureter: normal")
   expect is_marked(tab, "Left kidney: normal") and not is_marked(tab, "Right kidney: normal")
+}
+
+test "an unreviewed part withdraws “otherwise”, and what's normal is named again" {
+  tab = open_tab("/")
+  tab.click("Bladder: unreviewed")
+  expect tab.texts(css(".paper p"))[1]
+    == "The right renal cortex enhances normally. The right collecting system shows moderate dilatation. The right ureter contains a 5 mm stone. The left kidney and left ureter are normal."
+  expect tab.texts(css(".withdrawn li")).filter(it => it.starts_with("The urinary tract")) == [
+    "The urinary tract is normal, with no stone or obstruction. Right collecting system abnormal, right ureter abnormal and bladder unreviewed",
+    "The urinary tract is otherwise normal. Bladder unreviewed",
+  ]
+}
+
+test "the examination's “otherwise” takes over all but the ticked parts' sentences" {
+  tab = open_tab("/")
+  tab.type("When otherwise normal", "No other abnormality.")
+  expect tab.texts(css(".paper p")) == [
+    "The gallbladder is not seen, and may have been removed.",
+    "The right collecting system shows moderate dilatation. The right ureter contains a 5 mm stone.",
+    "No other abnormality.",
+  ]
+
+  for region in ["Urinary tract", "Bowel"] {
+    select(tab, region)
+    tab.click("Keep its normal sentence out of the region's list")
+  }
+
+  expect tab.texts(css(".paper p")) == [
+    "The gallbladder is not seen, and may have been removed.",
+    "The right collecting system shows moderate dilatation. The right ureter contains a 5 mm stone. The urinary tract is otherwise normal.",
+    "The bowel, including the appendix, is normal.",
+    "No other abnormality.",
+  ]
+
+  tab.click("Normal")
+  expect sentences(tab) == ["Normal CT of the abdomen and pelvis."]
+  expect tab.texts(css(".badge")) == ["3"]
 }
 
 test "any exception withdraws the broadest sentence, and mending it brings that back" {

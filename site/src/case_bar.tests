@@ -15,8 +15,8 @@ test "each case keeps its own findings" {
   tab.click("Cysts")
   expect sentences(tab)[1..4] == [
     "The renal cortices show simple cysts.",
-    "No hydronephrosis.",
-    "The ureters and bladder are normal.",
+    "The urinary tract is otherwise normal.",
+    "The bowel, including the appendix, is normal.",
   ]
 
   choose(tab, "Duplicate this case")

@@ -9,14 +9,14 @@ test "two abnormal sides are combined only once they're described alike" {
   tab.click("Left ureter: abnormal")
   expect tab.texts(css(".description"))
     == ["Right collecting system", "Right ureter", "Left ureter"]
-  expect sentences(tab)[5..7]
+  expect sentences(tab)[4..6]
     == ["The right ureter contains a 5 mm stone.", "The left ureter contains an abnormality."]
 
   tab.type("Left ureter", "stents ")
   expect tab.value("Left ureter") == "stents "
   tab.click("Use for the right ureter too")
-  expect sentences(tab)[5..7]
-    == ["The ureters contain stents.", "The bladder and left kidney are normal."]
+  expect sentences(tab)[4..6]
+    == ["The ureters contain stents.", "The urinary tract is otherwise normal."]
 }
 
 test "a whole region can be described at once" {

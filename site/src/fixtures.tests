@@ -105,7 +105,11 @@ pub fn report_but(outline: Outline, exceptions: [(Int, Sides, Finding)]) -> Text
 pub fn as_understood(words: [Text]) -> List<Text> {
   var learned = List<Text>()
   for word in words {
-    if word != "otherwise" { learned.push(word) } else if learned.is_empty() { learned.push("normal") }
+    if word != "otherwise" {
+      learned.push(word)
+    } else if learned.is_empty() {
+      learned.push("normal")
+    }
   }
 
   learned

@@ -64,6 +64,14 @@ pub view Help() {
         " The report uses the broadest sentence that's still true. Left and right are combined only if their findings match."
       </li>
       <li>
+        <strong>"Report by exception."</strong>
+        " A region's “When otherwise normal” sentence follows its exceptions and replaces its normal ones, once all of it is reviewed. A part that's ticked to stay out of the list keeps its own."
+      </li>
+      <li>
+        <strong>"Say matching exceptions once."</strong>
+        " A region's parts share a sentence that they borrow, if they're all not seen or have the same description. They stay apart if the sentence speaks of sides, or if the description is empty or begins with a digit, “a” or “an”."
+      </li>
+      <li>
         <strong>"Close the gaps."</strong>
         " The Gaps tab lists whatever some case would leave without wording, and any parts that can't be told apart."
       </li>

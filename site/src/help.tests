@@ -92,6 +92,7 @@ test "the help opens and closes" {
   tab = open_tab("/")
   tab.press("?")
   expect tab.is_visible("Mark it not seen")
+  expect tab.is_visible("Report by exception.") and tab.is_visible("Say matching exceptions once.")
   tab.click("Close")
   expect tab.count(role(:dialog)) == 0
 }

@@ -88,7 +88,7 @@ test "a part moves by the menu, but never out of the top one" {
   tab.click("Move or remove lung base")
   expect tab.is_disabled("Move out of its region") and tab.is_disabled("Move down")
   tab.click("Move up")
-  expect sentences(tab)[8..] == ["The lung bases are clear.", "No free fluid or gas."]
+  expect sentences(tab)[7..] == ["The lung bases are clear.", "No free fluid or gas."]
 }
 
 test "a part that's dragged into a region takes its finding there" {

@@ -57,7 +57,7 @@ test "a part that's given sides is unreviewed on both" {
   select(tab, "Colon")
   tab.click("Has a right and a left")
   expect is_marked(tab, "Right colon: unreviewed") and is_marked(tab, "Left colon: unreviewed")
-  expect sentences(tab)[7..9]
+  expect sentences(tab)[6..8]
     == ["The appendix is not inflamed.", "The small bowel is normal in caliber."]
 
   select(tab, "Renal cortex")

@@ -1,6 +1,6 @@
 import test_tabs { css, open_tab }
 import ./fixtures { lower_zone, lung, lung_and_heart, normal_but, write }
-import ./page { open_with }
+import ./page { open_with, select }
 
 with test_tabs
 
@@ -20,7 +20,7 @@ test "the withdrawn sentences are shown with their reasons" {
 
 test "the tally counts each side of a pair" {
   tab = open_tab("/")
-  expect tab.texts(css(".tally")) == ["20 of 20 reviewed, in 10 statements"]
+  expect tab.texts(css(".tally")) == ["20 of 20 reviewed, in 9 statements"]
   tab.click("Abdomen and pelvis: unreviewed")
   tab.click("Left kidney: normal")
   expect tab.texts(css(".tally")) == ["2 of 20 reviewed, in 1 statement"]
@@ -28,6 +28,9 @@ test "the tally counts each side of a pair" {
 
 test "the outline shows what a sentence covers" {
   tab = open_tab("/")
+  select(tab, "Urinary tract")
+  tab.type("When otherwise normal", "")
+  select(tab, "Liver")
   list = css(".sentence", text: "The bladder, left kidney and left ureter are normal.")
   tab.hover(list)
   expect tab.texts(css(".tree-row:has(.covered) .part-name"))

@@ -32,7 +32,9 @@ pub spec fn is_reviewed_with_exception(outline: Outline, case: Case, region: Sub
 pub spec fn has_mark(outline: Outline, case: Case, subject: Subject, mark: Mark) -> Bool {
   any inner in 0..outline.size() {
     any side: Side {
-      outline.is_structure(inner) and subject.covers(outline, inner, side) and case.finding(outline, inner, side).mark() == mark
+      outline.is_structure(inner)
+        and subject.covers(outline, inner, side)
+        and case.finding(outline, inner, side).mark() == mark
     }
   }
 }

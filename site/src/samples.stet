@@ -18,6 +18,7 @@ data Draft {
   normal: Text = "",
   one_side: Text = "",
   remaining: Text = "",
+  otherwise: Text = "",
   abnormal: Text = "",
   unseen: Text = "",
   parts: List<Draft> = [],
@@ -53,6 +54,7 @@ const urinary_tract = Draft {
   name: "urinary tract",
   normal: "The urinary tract is normal, with no stone or obstruction.",
   remaining: are_normal,
+  otherwise: `The {name} {is|are} otherwise normal.`,
   unseen: not_seen,
   parts: [
     Draft {
@@ -120,6 +122,7 @@ const lungs_and_pleura = Draft {
       is_paired: true,
       normal: `The {name} {is|are} clear.`,
       remaining: `The {parts} {is|are} clear.`,
+      otherwise: `The {name} {is|are} otherwise clear.`,
       abnormal: `There is {finding} in the {name}.`,
       parts: [
         Draft { name: "upper zone" },
@@ -207,6 +210,7 @@ fn Draft.part(self) -> Part {
   wording[:normal] = @normal
   wording[:normal_one_side] = @one_side
   wording[:remaining] = @remaining
+  wording[:otherwise] = @otherwise
   wording[:abnormal] = @abnormal
   wording[:unseen] = @unseen
   wording.retain((_, text) => not text.is_empty())

@@ -12,7 +12,7 @@ test "the abdomen's first case" {
   expect report_of(abdomen()) == """
     The gallbladder is not seen, and may have been removed. The bile ducts are not dilated. The liver, pancreas, spleen and adrenal glands are normal.
 
-    The right renal cortex enhances normally. The right collecting system shows moderate dilatation. The right ureter contains a 5 mm stone. The bladder, left kidney and left ureter are normal.
+    The right collecting system shows moderate dilatation. The right ureter contains a 5 mm stone. The urinary tract is otherwise normal.
 
     The bowel, including the appendix, is normal.
 
@@ -24,7 +24,7 @@ test "the abdomen's first case" {
 
 test "the chest's first case" {
   expect report_of(chest()) == """
-    The right lung is clear. There is consolidation in the left lower zone. The left upper zone and left mid zone are clear. No right pleural effusion or pneumothorax. The left pleural space contains a small effusion.
+    There is consolidation in the left lower zone. The lungs are otherwise clear. No right pleural effusion or pneumothorax. The left pleural space contains a small effusion.
 
     The cardiac, mediastinal and hilar contours are normal.
 

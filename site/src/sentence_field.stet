@@ -30,7 +30,8 @@ fn explain(problem: Problem) -> Text {
     :missing(placeholder) => "it needs \{{placeholder.name}}"
     :misplaced(placeholder) => "\{{placeholder.name}} doesn't belong in this sentence"
     :no_side => `each sentence has to say which side with {name} or {side}, and not speak of both`
-    :no_otherwise => "each sentence needs one of these words outside braces: {otherwise_words.join(", ")}"
+    :no_otherwise =>
+      "each sentence needs one of these words outside braces: {otherwise_words.join(", ")}"
   }
 }
 

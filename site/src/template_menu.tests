@@ -38,7 +38,7 @@ test "a template is duplicated, renamed, removed and brought back" {
 
   choose(tab, "Remove this template")
   expect templates(tab) == ["CT abdomen and pelvis", "Chest radiograph"]
-  expect sentences(tab)[0] == "The right lung is clear."
+  expect sentences(tab)[0] == "There is consolidation in the left lower zone."
   tab.click("Undo")
   expect templates(tab)[2] == "CT KUB" and tab.value("Template") == "2"
 }

@@ -91,7 +91,7 @@ test "no way of looking, in any tab, ends Undo or Redo" {
 
   expect is_marked(tab, "Peritoneum: not seen")
   tab.type("Template", "Chest radiograph")
-  expect sentences(tab)[0] == "The right lung is clear."
+  expect sentences(tab)[0] == "There is consolidation in the left lower zone."
   expect first.is_enabled("Undo") and first.is_enabled("Redo")
 
   first.click("Redo")
