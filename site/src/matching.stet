@@ -3,6 +3,7 @@ import unicode
 import ./findings { Finding }
 import ./grammar
 import ./outline { Outline }
+import ./rules { suits }
 import ./subject { Subject }
 import ./wording { Wording }
 
@@ -23,6 +24,15 @@ pub fn shareable(outline: Outline, subject: Subject, finding: Finding) -> Wordin
   found = try wording.find(outline, subject, finding.mark())
   speaks_of_sides = found.sentence.has(:side) or found.sentence.has_word_for_both()
   if found.at == subject.at or speaks_of_sides { none } else { found }
+}
+
+// Parts that borrow from one region for one finding have the same sentence, so it suits them all.
+pub proof fn is_lent_alike(outline: Outline, first: Subject, other: Subject, finding: Finding) {
+  require first.at < outline.size() and other.at < outline.size()
+  claim if shareable(outline, first, finding) is some(found)
+      and shareable(outline, other, finding)?.at == found.at {
+    suits(outline, found, other, finding.mark())
+  }
 }
 
 fn suits_several(finding: Finding) -> Bool {

@@ -2,7 +2,7 @@
 import ./coverage { Mention }
 import ./findings { Case, Mark, Side, sites }
 import ./outline { Outline }
-import ./rules { is_reviewed_with_exception }
+import ./rules { has_mark, is_reviewed_with_exception }
 import ./subject { Subject, on_any_sides }
 import ./wording
 
@@ -94,11 +94,13 @@ fn is_called_for(outline: Outline, case: Case, region: Subject) -> Bool {
   claim result == is_reviewed_with_exception(outline, case, region)
 
   marks = marks_in(outline, case, region)
-  marks.any(mark => mark is :abnormal | :unseen) and not marks.has(:unreviewed)
+  (marks.has(:abnormal) or marks.has(:unseen)) and not marks.has(:unreviewed)
 }
 
 // Returns the mark of each structure in the region, on each of those sides.
 pub fn marks_in(outline: Outline, case: Case, region: Subject) -> List<Mark> {
+  claim every mark: Mark { result.has(mark) == has_mark(outline, case, region, mark) }
+
   sites(outline, region.at, region.sides)
     .map(((at, side)) => case.entered(outline, at, side).mark())
 }

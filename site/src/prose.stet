@@ -1,5 +1,6 @@
 // Turns a report's statements into sentences and paragraphs.
 import ./findings { Case, Finding, Side }
+import ./matching
 import ./naming { Names }
 import ./outline { Outline, root }
 import ./part { Slot }
@@ -107,6 +108,14 @@ fn line_for(names: Names, statement: Statement) -> Line {
     :otherwise(region) => wording.otherwise(names.outline, region)
     :listed(_) if subjects.size > 1 => wording.list(names.outline, subjects[0])
     else => wording.find(names.outline, subjects[0], finding.mark())
+  }
+
+  prove every subject in subjects {
+    if statement.form is :matched(_, _) and found is some(it) {
+      suits(names.outline, it, subject, finding.mark())
+    }
+  } by {
+    matching.is_lent_alike(names.outline, subjects[0], subject, finding)
   }
 
   text = match found {

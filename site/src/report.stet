@@ -10,6 +10,8 @@ import ./rules { is_fit_to_say, times_due }
 import ./subject { Subject }
 import ./wording
 
+part proofs/report
+
 // How a statement speaks of its subjects: one by itself, in their region's list, in a sentence that
 // they all borrow, or without their names in the "otherwise" sentence of a region round them.
 pub type Form =
@@ -78,6 +80,12 @@ pub fn statements(outline: Outline, case: Case) -> List<Statement> {
         result.sum(statement => statement.times_covering(outline, structure, side))
           == times_due(outline, case, structure, side)
       }
+    }
+  }
+
+  claim every later in 0..result.size {
+    every earlier in 0..later {
+      reading_order(outline, result[earlier]) <= reading_order(outline, result[later])
     }
   }
 
@@ -154,7 +162,8 @@ fn form_for(outline: Outline, mention: Mention, taker: Subject?) -> Form {
 // A list comes after all that's inside its region, since it speaks of what remains, and "otherwise"
 // comes after that. Where two regions end together, the inner one's are first.
 fn reading_order(outline: Outline, statement: Statement) -> (Int, Int, Int) {
-  region = statement.remainder_of() else return (statement.subjects[0].at, 0, 0)
+  earliest = statement.subjects.min_by(it => it.at) else panic("a statement has a subject")
+  region = statement.remainder_of() else return (earliest.at, 0, 0)
   turn = if statement.form is :otherwise(it) { 1 + Int(it.sides) } else { 0 }
   (outline.end(region) - 1, outline.size() - region, turn)
 }
@@ -185,5 +194,42 @@ pub proof fn only_matching_sides_are_combined(outline: Outline, case: Case, stru
         not (right.covers(outline, structure, :right) and left.covers(outline, structure, :left))
       }
     }
+  }
+}
+
+// A reader takes "otherwise" to mean all of the region that hasn't been spoken of yet. So whatever
+// isn't normal there has been, truly.
+pub proof fn otherwise_follows_every_exception(
+  outline: Outline,
+  case: Case,
+  place: Size,
+  structure: Size,
+  side: Side,
+) {
+  spec said = statements(outline, case)
+  spec finding = case.finding(outline, structure, side)
+
+  require structure < outline.size() and outline.is_structure(structure) and finding != :normal
+  require place < said.size
+    and said[place].form is :otherwise(region)
+    and region.covers(outline, structure, side)
+
+  claim finding != :unreviewed
+  claim any earlier in 0..place {
+    said[earlier].finding == finding and said[earlier].times_covering(outline, structure, side) > 0
+  }
+
+  prove finding != :unreviewed
+  prove any index in 0..said.size { said[index].times_covering(outline, structure, side) > 0 }
+  prove every index in 0..said.size {
+    if said[index].times_covering(outline, structure, side) > 0 { said[index].finding == finding }
+  } by {
+    says_what_it_covers(outline, case, said[index], structure, side)
+  }
+
+  prove every index in 0..said.size {
+    if said[index].times_covering(outline, structure, side) > 0 { index < place }
+  } by {
+    exception_is_read_first(outline, case, said[index], said[place], structure, side)
   }
 }
