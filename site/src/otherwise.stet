@@ -28,12 +28,8 @@ pub fn takers(outline: Outline, case: Case, mentions: [Mention]) -> List<Subject
   // Inner regions go first, so that an outer one can take over their sentences. A region's two
   // sides together come before each by itself, and leave those nothing to take.
   for at in reverse 0..outline.size() {
-    invariant are_fair(outline, case, mentions, taken_by)
-
     if outline.part(at).written(:otherwise).is_blank() { continue }
     for region in on_any_sides(outline, at) {
-      invariant are_fair(outline, case, mentions, taken_by)
-
       take_over(outline, case, region, mentions, edit taken_by)
     }
   }

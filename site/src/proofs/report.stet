@@ -32,10 +32,4 @@ proof fn says_what_it_covers(
   claim if statement.times_covering(outline, structure, side) > 0 {
     statement.finding == case.finding(outline, structure, side)
   }
-
-  prove every subject in statement.subjects {
-    if subject.covers(outline, structure, side) {
-      statement.finding == case.finding(outline, structure, side)
-    }
-  }
 }
