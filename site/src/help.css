@@ -1,5 +1,7 @@
 .help { width: min(34rem, 100% - 2rem) }
 
+h2:focus { outline: none }
+
 ol {
   margin: 0.75rem 0;
   padding-left: 1.25rem;

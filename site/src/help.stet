@@ -49,7 +49,8 @@ pub view Help() {
   if not @is_open { return }
 
   <dialog.Dialog class="help" aria-label="How it works" on.close={@is_open = false}>
-    <h2>"How it works"</h2>
+    // If Close had the focus, a short window would open on the end of the help.
+    <h2 tabindex="-1" autofocus>"How it works"</h2>
     <ol>
       <li>
         <strong>"Nest the anatomy."</strong>

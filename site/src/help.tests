@@ -91,7 +91,7 @@ test "a letter that's typed elsewhere is no part of the name that the outline ju
 test "the help opens and closes" {
   tab = open_tab("/")
   tab.press("?")
-  expect tab.is_visible("Mark it not seen")
+  expect tab.is_visible("Mark it not seen") and tab.is_focused(css(".help h2"))
   expect tab.is_visible("Report by exception.") and tab.is_visible("Say matching exceptions once.")
   tab.click("Close")
   expect tab.count(role(:dialog)) == 0
