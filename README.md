@@ -19,8 +19,8 @@ has only been tried in Chromium. The sample wording is an illustration, and not 
   in it. Describe each abnormality below the report.
 - **Jump** to a row by typing its name in the outline. Once a letter is typed, the digits that follow
   are part of the name and mark nothing, until a pause of a second, an arrow key or a click. That
-  holds wherever the focus is, though only the outline jumps. What's typed in a menu or a dialog
-  ends when that closes.
+  holds wherever the focus is, though only the outline jumps. A name that's typed in a menu or a
+  dialog also ends when that closes.
 - **Read** the report. Point at a sentence to see what it covers, and click it to reword it. The
   sentences that were withdrawn are listed below it, with the reasons.
 - **Build** the outline by adding parts inside the selected one, and dragging them into place.
@@ -64,7 +64,8 @@ why.
 - It comes after everything else in its region, right before left. The whole examination's is in
   the last paragraph. Pointing at it shows just what it covers, and clicking it opens its field.
 - If the region has normal, unreviewed, and abnormal or unseen structures, the sentence for all of
-  it is listed as withdrawn, with just the unreviewed ones as the reason. One side's may still be said.
+  it is listed as withdrawn, with just the unreviewed ones as the reason. One side's may still be
+  said.
 - It neither makes nor closes a gap in the Gaps tab.
 
 ### Matching exceptions
@@ -131,7 +132,7 @@ The brief leaves these open, so they're this page's choices:
   sentences aren't lent, and a list takes only the region's own parts.
 - A region whose structures all have the same abnormality, or are all not seen, is spoken of whole.
 - A finding with no wording appears as a note in brackets, which is copied with the report. That
-  note counts as its one statement.
+  note counts as its one statement. An "otherwise" sentence can take over a normal part's.
 - A new part is unreviewed in every case, and so is one that gains or loses its sides.
 - A structure that gains parts loses its own finding. If that was abnormal or not seen, and the
   parts that moved in are all normal, they become unreviewed.
@@ -154,6 +155,8 @@ The brief leaves these open, so they're this page's choices:
     right fracture. The left ribs show a fracture."
   - The page doesn't read clauses, as in "No cyst, and the right ovary is normal". It knows only
     five words for both sides, and "each side" isn't among them.
+  - An "otherwise" sentence only needs one of its six words somewhere, so "No consolidation, and
+    the lungs are otherwise clear" is said after a consolidation.
   - A sentence can vouch for a part that's beside its own, as one for a kidney does if it mentions
     "the ureters". So can a list or a lent sentence, if it names a pair beside the part that it's
     said of.
@@ -184,36 +187,44 @@ sides and one finding. The claims' terms are defined in site/src/rules.stet.
 3. No statement covers both sides of a structure unless their findings match.
 4. No statement speaks of a part if a region round it has a sentence that would truly say the same.
    Nor does one speak of a single side where the part's sentence for both would be true, unless a
-   region has one for the other side. A part without sides is never given one.
-5. Only normal parts share a statement, and only in the list of the region that they're directly in.
+   region has one for the other side. A part without sides is never given one. This is about the
+   parts that a statement covers, and leaves out which "otherwise" sentence takes them over.
+5. Parts share a statement only if their findings match. Those that are named together are directly
+   in one region. They're normal and in its list, or else they all borrow one sentence from one
+   region, and it has no `{side}` or word such as "both".
+6. An "otherwise" sentence covers only normal structures in its region. On the sides that it speaks
+   for, nothing there is unreviewed, something is abnormal or not seen, and every such exception has
+   been stated before it.
 
 **Which sentence says it** (wording.stet and prose.stet):
 
-6. Each statement becomes one line of the report. Its sentence is one that she wrote for that mark,
+7. Each statement becomes one line of the report. Its sentence is one that she wrote for that mark,
    and it suits every part in the line. It's the part's own, or its region's list, or an "abnormal"
-   or "not seen" sentence with `{name}` that a region round it lends.
-7. A sentence for one side has `{name}`, `{side}` or `{parts}`. It has no word such as "both", and
+   or "not seen" sentence with `{name}` that a region round it lends. An "otherwise" line has its
+   region's own, with a word such as "other" in each sentence, and the next two rules take that
+   region as its part.
+8. A sentence for one side has `{name}`, `{side}` or `{parts}`. It has no word such as "both", and
    its words outside braces don't name the pair, or a pair round it or inside it. In normal wording,
    each sentence says which side or refers back. Spotting such words, names and sentences is only
    tested.
-8. `{side}` is given the right word for every part in the line, and a list never has `{side}`.
-9. A line goes without a sentence only if none of hers would suit. It's then about one structure,
-   and that gap is among those found for the Gaps tab (gaps.stet).
+9. `{side}` is given the right word for every part in the line, and a list never has `{side}`.
+10. A line goes without a sentence only if none of hers would suit. It's then about one structure,
+    and that gap is among those found for the Gaps tab (gaps.stet).
 
 **What a case holds** (findings.stet, template.stet and outline.stet):
 
-10. Marking or describing a part changes just the structures in it, on just the sides that were
+11. Marking or describing a part changes just the structures in it, on just the sides that were
     chosen, and each then reads as it was marked. In a new case, nothing is reviewed. A part has a
     mark to show exactly when all its structures have that mark.
-11. After the outline is edited or a file is opened, no case holds a finding for a structure that's
+12. After the outline is edited or a file is opened, no case holds a finding for a structure that's
     gone, or that has gained or lost its sides. A part that's added gets an id that no other has.
-12. No edit to the outline makes a structure that was abnormal or not seen read as normal.
-13. Try opens a case with its example's findings, and leaves every case that she had as it was.
-14. An outline stays properly nested, with no id used twice, however it's edited.
+13. No edit to the outline makes a structure that was abnormal or not seen read as normal.
+14. Try opens a case with its example's findings, and leaves every case that she had as it was.
+15. An outline stays properly nested, with no id used twice, however it's edited.
 
 **What counts as a change** (library.stet and template.stet):
 
-15. Opening a template or a case isn't one, and nor is Try where its case is there already. Any other
+16. Opening a template or a case isn't one, and nor is Try where its case is there already. Any other
     difference in the templates is. That Undo and Redo go by this is only tested.
 
 The proofs are about calls that return, and don't rule out a panic. They take as given how a
@@ -227,8 +238,12 @@ storage, and one that fails is refused.
 
 ### Only tested
 
-- Reading a sentence's braces, spotting a word such as "both", and working out a pair's name and
-  spotting that. Also which sentence wins when several suit, and the order of the lines.
+- Reading a sentence's braces, spotting a word such as "both" or "otherwise", and working out a
+  pair's name and spotting that. Also which sentence wins when several suit, and the order of the
+  lines, beyond rule 6.
+- That an "otherwise" sentence is said wherever it's due, of the right sides, and takes over all but
+  what's ticked. That matching exceptions always do share a statement. Generated tests compare both
+  with a plain model. Which descriptions stay separate is tested by examples.
 - The finished text, with its names, plurals, verbs, lists and "-sided". Generated tests read it back
   and check the first three rules against it. One draws the outline too, and sentences with `{side}`,
   with `{side}-sided`, with no placeholder, with a pair's name and with "both".
@@ -240,7 +255,8 @@ storage, and one that fails is refused.
   with a plain ledger.
 - That each gap which is listed shows in its example, and that a sentence in its slot closes it.
 - Which sentences are listed as withdrawn, and why.
-- That typing a name which begins with a letter in the outline never changes a case.
+- That typing a name which begins with a letter in the outline never changes a case, and that a
+  digit after a letter marks nothing elsewhere.
 - That looking at something in one tab never ends another's Undo or Redo, and that a change does.
 - The page itself, including its buttons, saving, undo, files and two tabs at once.
 
@@ -251,7 +267,7 @@ It's all in site/src.
 | | Files |
 |-|-|
 | What's saved | part, outline, findings, template, library, samples |
-| From a case to prose | wording finds a sentence, coverage chooses the parts, report groups them, and prose writes them out with sentence, naming, subject and grammar |
+| From a case to prose | wording finds a sentence, coverage chooses the parts, report groups them with otherwise and matching, and prose writes them out with sentence, naming, subject and grammar |
 | What's proved | rules defines the claims' terms, and proofs/ has their lemmas |
 | Advice | gaps, twins, withdrawn, preview, invent |
 | The page's state | workspace, editing, pointer, outline_tree, typed_name |
