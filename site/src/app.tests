@@ -1,4 +1,4 @@
-import test_tabs { css, open_tab }
+import test_tabs { css, open_tab, role }
 import ./page { is_marked, select, sentences }
 
 with test_tabs
@@ -25,6 +25,17 @@ test "an unreviewed part withdraws “otherwise”, and what's normal is named a
     "The urinary tract is normal, with no stone or obstruction. Right collecting system abnormal, right ureter abnormal and bladder unreviewed",
     "The urinary tract is otherwise normal. Bladder unreviewed",
   ]
+}
+
+test "the urinary tract is “otherwise normal” though only its left side is left" {
+  tab = open_tab("/")
+  for (part, description) in [("Right renal cortex", "scarring"), ("Bladder", "wall thickening")] {
+    tab.click("{part}: abnormal")
+    tab.type(role(:field, part), description)
+  }
+
+  expect tab.texts(css(".paper p"))[1]
+    == "The right renal cortex shows scarring. The right collecting system shows moderate dilatation. The right ureter contains a 5 mm stone. The bladder shows wall thickening. The urinary tract is otherwise normal."
 }
 
 test "the examination's “otherwise” takes over all but the ticked parts' sentences" {

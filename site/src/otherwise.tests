@@ -6,6 +6,7 @@ import ./fixtures {
 import ./gaps
 import ./outline { root }
 import ./part { Part }
+import ./samples
 
 const consolidation = Finding.abnormal("consolidation")
 const pneumonia: (Int, Sides, Finding) = (lower_zone, :left, consolidation)
@@ -120,4 +121,55 @@ test "a region whose name is shared is followed by its own region" {
     (medial_body, :left, :normal),
     (edge, :left, :unseen),
   ]) == "The left free edge is not seen. The body of the left medial meniscus is otherwise intact."
+}
+
+const uterus = 1
+const ovary = 2
+const fibroids: (Int, Sides, Finding) = (uterus, :both, :abnormal("fibroids"))
+const right_cyst: (Int, Sides, Finding) = (ovary, :right, :abnormal("a cyst"))
+
+fn pelvic_ultrasound() -> Outline {
+  var outline = copy samples.blank().outline
+  outline.add(root, Part { name: "uterus" })
+  outline.add(root, Part { name: "ovary", is_paired: true })
+  write(edit outline, root, :otherwise, "No other abnormality.")
+  outline
+}
+
+test "a region without sides says it though all that's left is on one side" {
+  expect report_but(pelvic_ultrasound(), [fibroids, right_cyst])
+    == "The uterus shows fibroids. / The right ovary shows a cyst. / No other abnormality."
+  expect report_but(pelvic_ultrasound(), [fibroids, (ovary, :left, :unseen)])
+    == "The uterus shows fibroids. / The left ovary is not seen. / No other abnormality."
+}
+
+test "but not if that's unreviewed, or if nothing is left" {
+  expect report_but(pelvic_ultrasound(), [fibroids, right_cyst, (ovary, :left, :unreviewed)])
+    == "The uterus shows fibroids. / The right ovary shows a cyst."
+  expect report_but(pelvic_ultrasound(), [fibroids, right_cyst, (ovary, :left, :unseen)])
+    == "The uterus shows fibroids. / The right ovary shows a cyst. The left ovary is not seen."
+}
+
+test "a region without sides takes over one side's notes in brackets, and is taken over in turn" {
+  var outline = copy samples.blank().outline
+  thorax = outline.add(root, Part { name: "thorax" })
+  lungs = outline.add(thorax, Part { name: "lung", is_paired: true })
+  pleural_spaces = outline.add(thorax, Part { name: "pleural space", is_paired: true })
+  outline.add(root, Part { name: "heart" })
+  on_the_left: List<(Int, Sides, Finding)> = [
+    (lungs, :left, consolidation),
+    (pleural_spaces, :left, :abnormal("an effusion")),
+  ]
+
+  write(edit outline, thorax, :otherwise, `The {name} {is|are} otherwise clear.`)
+  expect report_but(outline, on_the_left)
+    == "The left lung shows consolidation. The left pleural space shows an effusion. The thorax is otherwise clear. / The heart is normal."
+
+  write(edit outline, root, :otherwise, "No other abnormality.")
+  expect report_but(outline, on_the_left)
+    == "The left lung shows consolidation. The left pleural space shows an effusion. / No other abnormality."
+
+  tick(edit outline, thorax)
+  expect report_but(outline, on_the_left)
+    == "The left lung shows consolidation. The left pleural space shows an effusion. The thorax is otherwise clear. / No other abnormality."
 }
