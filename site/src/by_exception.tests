@@ -1,6 +1,6 @@
 // Compares the report's statements with a plain model of the rules for "otherwise" sentences and
-// for matching exceptions. The proofs say that each is only used where it's safe, and this that it
-// is used wherever it should be.
+// for matching exceptions. The proofs mostly say that each is only used where it's safe, and this
+// that it is used wherever it should be.
 import ./coverage { Mention }
 import ./findings { Case, Side, Sides }
 import ./fixtures {
@@ -72,7 +72,10 @@ fn after_saying(outline: Outline, case: Case, region: Subject, calls: [Call]) ->
   taken = calls.filter(
     it => not is_kept(outline, it) and (region.sides == :both or it.named.sides == region.sides)
   )
-  if not sides.all(side => taken.any(it => it.named.sides.has(side))) { return none }
+  if taken.is_empty() { return none }
+
+  is_on_each_side = sides.all(side => taken.any(it => it.named.sides.has(side)))
+  if outline.is_sided(region.at) and not is_on_each_side { return none }
 
   said = Call { named: region, is_otherwise: true, covered: taken.flat_map(it => it.covered) }
   calls.filter(it => not taken.has(it)) + [said]

@@ -19,17 +19,61 @@ pub spec fn may_take(outline: Outline, case: Case, region: Subject, mention: Men
     and not wording.keeps_its_own(outline, mention.subject)
 }
 
+// The region has no sides, and says its sentence if there's anything for it to take over.
+spec fn is_due(outline: Outline, case: Case, at: Size) -> Bool {
+  region = Subject { at, sides: :both }
+  not outline.is_sided(at)
+    and wording.otherwise(outline, region) is not none
+    and is_reviewed_with_exception(outline, case, region)
+}
+
+// If the mention calls something in the region normal, it's taken over by that region or by one
+// round it, unless a tick keeps it.
+spec fn is_settled_for(outline: Outline, at: Size, mention: Mention, taker: Subject?) -> Bool {
+  if mention.finding == :normal and outline.contains(at, mention.subject.at) {
+    match taker {
+      some(region) => outline.contains(region.at, at) or outline.part(region.at).stands_alone
+      none => wording.keeps_its_own(outline, mention.subject)
+    }
+  }
+}
+
+// No region without sides leaves its sentence unsaid while it could stand for the mention.
+pub spec fn is_taken_if_due(
+  outline: Outline,
+  case: Case,
+  mention: Mention,
+  taker: Subject?,
+) -> Bool {
+  opaque
+
+  every at in 0..outline.size() {
+    if is_due(outline, case, at) { is_settled_for(outline, at, mention, taker) }
+  }
+}
+
 // Returns the region, and the sides of it, that take over each mention, if any do.
 pub fn takers(outline: Outline, case: Case, mentions: [Mention]) -> List<Subject?> {
   claim are_fair(outline, case, mentions, result)
+  claim every index, taker in result { is_taken_if_due(outline, case, mentions[index], taker) }
 
   var taken_by: List<Subject?> = List.filled(mentions.size, none)
 
   // Inner regions go first, so that an outer one can take over their sentences. A region's two
   // sides together come before each by itself, and leave those nothing to take.
   for at in reverse 0..outline.size() {
+    invariant are_settled_from(outline, case, at, mentions, taken_by)
+
     if outline.part(at).written(:otherwise).is_blank() { continue }
-    for region in on_any_sides(outline, at) {
+    for done, region in on_any_sides(outline, at) {
+      invariant are_settled_from(
+        outline,
+        case,
+        if done == 0 { at + 1 } else { at },
+        mentions,
+        taken_by,
+      )
+
       take_over(outline, case, region, mentions, edit taken_by)
     }
   }
@@ -43,6 +87,21 @@ spec fn are_fair(outline: Outline, case: Case, mentions: [Mention], taken_by: [S
   }
 }
 
+// Each region from this position on has had its turn.
+spec fn are_settled_from(
+  outline: Outline,
+  case: Case,
+  first: Int,
+  mentions: [Mention],
+  taken_by: [Subject?],
+) -> Bool {
+  every at in first..outline.size() {
+    every index, taker in taken_by {
+      if is_due(outline, case, at) { is_settled_for(outline, at, mentions[index], taker) }
+    }
+  }
+}
+
 fn take_over(
   outline: Outline,
   case: Case,
@@ -53,7 +112,9 @@ fn take_over(
   proved require region.at < outline.size()
     and (region.sides == :both or outline.is_sided(region.at))
   proved require are_fair(outline, case, mentions, taken_by)
+  proved require are_settled_from(outline, case, region.at + 1, mentions, taken_by)
   claim are_fair(outline, case, mentions, taken_by)
+  claim are_settled_from(outline, case, region.at, mentions, taken_by)
 
   if not is_called_for(outline, case, region) or wording.otherwise(outline, region) is none {
     return
@@ -68,8 +129,11 @@ fn take_over(
     }
   }
 
-  for index in open {
+  for done, index in open {
     invariant are_fair(outline, case, mentions, taken_by)
+    invariant every it in 0..mentions.size {
+      taken_by[it] == if open[..done].has(it) { some(region) } else { (old taken_by)[it] }
+    }
 
     taken_by[index] = region
   }

@@ -41,6 +41,10 @@ pub fn Statement.named(self) -> List<Subject> {
   if @form is :otherwise(region) { [region] } else { @subjects }
 }
 
+spec fn Form.taker(self) -> Subject? {
+  if self is :otherwise(region) { region } else { none }
+}
+
 // Parts are named together only in their own region, and in a sentence that each could have had.
 pub spec fn Form.admits(
   self,
@@ -65,6 +69,13 @@ pub spec fn Statement.is_grouped_fairly(self, outline: Outline, case: Case) -> B
     and every subject in @subjects { @form.admits(outline, case, subject, @finding) }
 }
 
+// It names nothing that an "otherwise" sentence of a region without sides should have taken over.
+spec fn Statement.defers_to_otherwise(self, outline: Outline, case: Case) -> Bool {
+  every subject in @subjects {
+    otherwise.is_taken_if_due(outline, case, Mention { subject, finding: @finding }, @form.taker())
+  }
+}
+
 pub fn statements(outline: Outline, case: Case) -> List<Statement> {
   // Each statement is true of all that it speaks of, and no broader one could have been made.
   claim every statement in result {
@@ -72,6 +83,7 @@ pub fn statements(outline: Outline, case: Case) -> List<Statement> {
   }
 
   claim every statement in result { statement.is_grouped_fairly(outline, case) }
+  claim every statement in result { statement.defers_to_otherwise(outline, case) }
 
   // A reviewed structure is covered exactly once on each side, and an unreviewed one never is.
   claim every structure in 0..outline.size() {
@@ -100,6 +112,7 @@ pub fn statements(outline: Outline, case: Case) -> List<Statement> {
     }
 
     invariant every statement in gathered { statement.is_grouped_fairly(outline, case) }
+    invariant every statement in gathered { statement.defers_to_otherwise(outline, case) }
     invariant every structure in 0..outline.size() {
       every side: Side {
         gathered.sum(statement => statement.times_covering(outline, structure, side))
@@ -125,9 +138,12 @@ fn gather(outline: Outline, edit gathered: List<Statement>, mention: Mention, fo
 
   claim every statement in gathered {
     every subject in statement.subjects {
-      Mention { subject, finding: statement.finding } == mention or any earlier in old gathered {
-        earlier.finding == statement.finding and earlier.subjects.has(subject)
-      }
+      (Mention { subject, finding: statement.finding } == mention and statement.form == form)
+        or any earlier in old gathered {
+          earlier.finding == statement.finding
+            and earlier.form == statement.form
+            and earlier.subjects.has(subject)
+        }
     }
   }
 
