@@ -59,6 +59,7 @@ why.
 - A part that's ticked to stay out of its region's list keeps any normal or "otherwise" sentence of
   its own that it would have had. So a ticked lung keeps "The right lung is clear." even from its
   own "otherwise" sentence. The tick is offered wherever a region round the part has such wording.
+- A region without sides says it if it takes over anything, even if all of that is on one side.
 - A region with sides says it of both if it takes over something on each. If it can't be said of
   both, each side is tried by itself, and takes over only what would be named on that side alone.
 - It comes after everything else in its region, right before left. The whole examination's is in
@@ -194,7 +195,9 @@ sides and one finding. The claims' terms are defined in site/src/rules.stet.
    region, and it has no `{side}` or word such as "both".
 6. An "otherwise" sentence covers only normal structures in its region. On the sides that it speaks
    for, nothing there is unreviewed, something is abnormal or not seen, and every such exception has
-   been stated before it.
+   been stated before it. If a region without sides has a usable one, an exception and nothing
+   unreviewed, then all that's normal in it is covered by that sentence or an outer region's, apart
+   from what a ticked part's own sentence covers.
 
 **Which sentence says it** (wording.stet and prose.stet):
 
@@ -241,9 +244,10 @@ storage, and one that fails is refused.
 - Reading a sentence's braces, spotting a word such as "both" or "otherwise", and working out a
   pair's name and spotting that. Also which sentence wins when several suit, and the order of the
   lines, beyond rule 6.
-- That an "otherwise" sentence is said wherever it's due, of the right sides, and takes over all but
-  what's ticked. That matching exceptions always do share a statement. Generated tests compare both
-  with a plain model. Which descriptions stay separate is tested by examples.
+- That a region with sides says its "otherwise" sentence wherever it's due, and of the right sides.
+  That an outer region's takes over an inner one's just if that isn't ticked. That matching
+  exceptions always do share a statement. Generated tests compare these with a plain model. Which
+  descriptions stay separate is tested by examples.
 - The finished text, with its names, plurals, verbs, lists and "-sided". Generated tests read it back
   and check the first three rules against it. One draws the outline too, and sentences with `{side}`,
   with `{side}-sided`, with no placeholder, with a pair's name and with "both".

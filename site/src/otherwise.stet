@@ -123,11 +123,13 @@ fn take_over(
   open = List
     .filled_by(mentions.size, index => index)
     .filter(index => is_open_to(outline, region, mentions[index], taken_by[index]))
-  for side in Side.all {
-    if region.sides.has(side) and not open.any(index => mentions[index].subject.sides.has(side)) {
-      return
-    }
+  prove every it in 0..mentions.size {
+    open.has(it) == is_open_to(outline, region, mentions[it], taken_by[it])
   }
+
+  // A pair with something on just one side is left for that side's own sentence.
+  is_on_each_side = Side.all.all(side => open.any(it => mentions[it].subject.sides.has(side)))
+  if region.is_pair(outline) and not is_on_each_side { return }
 
   for done, index in open {
     invariant are_fair(outline, case, mentions, taken_by)
