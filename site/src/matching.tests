@@ -1,10 +1,10 @@
-import ./findings { Case }
+import ./findings { Case, Sides }
 import ./fixtures {
   knee, lower_zone, lung, lung_and_heart, medial, mid_zone, normal_but, report_but, upper_zone,
   write,
 }
 import ./outline { root }
-import ./part { Part }
+import ./part { Part, Slot }
 import ./prose
 import ./samples
 
@@ -127,4 +127,52 @@ test "a lent sentence whose words fit a namesake of any of its parts gets the re
   for at in [medial + 1, medial + 2] { case.mark(outline, at, :both, :unseen) }
   expect prose.plain_text(prose.paragraphs(outline, case))
     == "Metal by the medial meniscus and lateral meniscus hides the root and body of the medial meniscus."
+}
+
+// The parts of organs(), without the kidney, and with that sentence in the examination's slot.
+fn upper_abdomen(slot: Slot, sentence: Str) -> Outline {
+  var outline = organs()
+  outline.remove(kidney)
+  write(edit outline, root, slot, sentence)
+  outline
+}
+
+fn report_of(outline: Outline, names: [Str], finding: Finding) -> Text {
+  report_but(outline, names.map(name => {
+    at = outline.nodes.find_where(node => node.part.name == name) else panic("no part is {name}")
+    (Int(at), Sides.both, finding)
+  }))
+}
+
+test "a “not seen” sentence whose verb is always singular is said of each part by itself" {
+  (sentence, said) = each(
+    (`The {name} is not seen.`, "The pancreas is not seen. / The aorta is not seen."),
+    (`The {name} {is|are} not seen.`, "The pancreas and aorta are not seen."),
+    (`{name} not seen.`, "Pancreas and aorta not seen."),
+    (`Gas hides the {name}.`, "Gas hides the pancreas and aorta."),
+  )
+  expect report_of(upper_abdomen(:unseen, sentence), ["pancreas", "aorta"], :unseen)
+    == "{said} / The liver and spleen are normal."
+}
+
+test "so is an “abnormal” one" {
+  (sentence, said) = each(
+    (
+      `The {name} shows {finding}.`,
+      "The liver shows calcification. / The spleen shows calcification.",
+    ),
+    (`There is {finding} in the {name}.`, "There is calcification in the liver and spleen."),
+  )
+  expect report_of(
+    upper_abdomen(:abnormal, sentence),
+    ["liver", "spleen"],
+    :abnormal("calcification"),
+  ) == "{said} / The pancreas and aorta are normal."
+}
+
+test "it's still lent to a pair, as it's written" {
+  var outline = organs()
+  write(edit outline, root, :unseen, `The {name} is not seen.`)
+  expect report_but(outline, [(kidney, :both, :unseen), (aorta, :both, :unseen)])
+    == "The kidneys is not seen. / The aorta is not seen. / The liver, pancreas and spleen are normal."
 }
