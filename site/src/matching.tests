@@ -176,3 +176,55 @@ test "it's still lent to a pair, as it's written" {
   expect report_but(outline, [(kidney, :both, :unseen), (aorta, :both, :unseen)])
     == "The kidneys is not seen. / The aorta is not seen. / The liver, pancreas and spleen are normal."
 }
+
+// Things that she might write. Each says whether several parts can be put in for its name.
+table Clause     | written: Str                     | is_shared: Bool {
+  is_verb        | `the {name} is hidden`           | false
+  has_verb       | `{name} has gas over it`         | false
+  capitals       | `THE { Name } WAS HIDDEN`        | false
+  last_word      | `the {name} vanishes`            | false
+  then_comma     | `the {name} is, sadly, hidden`   | false
+  then_dash      | `the {name} is—sadly—hidden`     | false
+  then_hyphens   | `the {name} is--sadly--hidden`   | false
+  then_braces    | `the {name} is{ all| each} gone` | false
+  hyphenated     | `the {name} re-enters the gas`   | false
+  accented       | `the {name} débrides`            | false
+  not_a_verb     | `the {name} margins blur`        | false
+  in_braces      | `the {name} {is|are} hidden`     | true
+  ends_in_braces | `the {name} fade{s|} away`       | true
+  stem_in_s      | `the {name} pass{es|} unseen`    | true
+  later_word     | `the {name} also is hidden`      | true
+  after_braces   | `the {name} {has|have} gas`      | true
+  after_comma    | `gas hides the {name}, as ever`  | true
+  possessive     | `the {name}'s outline blurs`     | true
+  suffixed       | `the {name}s blur`               | true
+  compound       | `the {name} gas-filled`          | true
+  contracted     | `the {name} isn't seen`          | true
+  other_ending   | `{name} not seen`                | true
+  at_the_end     | `gas hides the {name}`           | true
+  no_name        | `it is dark`                     | true
+}
+
+table Space | written: Str {
+  single    | " "
+  several   | "   "
+  no_break  | "\u{a0}"
+  new_line  | " \n"
+}
+
+test "parts share a lent sentence just if no word that ends in “s” directly follows a name" (
+  first: Clause,
+  others: List<Clause>,
+  space: Space,
+  is_abnormal: Bool,
+) {
+  clauses = [first] + others[..min(others.size, 2)]
+  start = if is_abnormal { `With {finding} by the {name}: ` } else { `As for the {name}: ` }
+  sentence = start + clauses.map(it => it.written).join(". ").replace("} ", "}" + space.written)
+  outline = upper_abdomen(if is_abnormal { :abnormal } else { :unseen }, sentence)
+  said =
+    report_of(outline, ["pancreas", "aorta"], if is_abnormal { consolidation } else { :unseen })
+  expect said.contains("the pancreas and aorta:") == clauses.all(it => it.is_shared)
+  expect (said.contains("the pancreas:") and said.contains("the aorta:"))
+    == clauses.any(it => not it.is_shared)
+}

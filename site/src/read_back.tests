@@ -22,6 +22,8 @@ data Sprig {
   is_paired: Bool,
   is_plural: Bool,
   stands_alone: Bool,
+  // Its "abnormal" and "not seen" sentences have only a singular verb.
+  has_fixed_verb: Bool,
   normal: Style?,
   one_side: Style?,
   remaining: Style?,
@@ -33,7 +35,7 @@ data Sprig {
 type Sprigs = List<Sprig> where it.size <= 10
 
 // Every sentence is its subject, its verb and one word for what was found.
-fn sentence_for(part: Part, slot: Slot, style: Style) -> Text {
+fn sentence_for(part: Part, slot: Slot, style: Style, has_fixed_verb: Bool) -> Text {
   placeholder = if slot == :remaining { `{parts}` } else { `{name}` }
   subject: Text = match style {
     :by_placeholder => placeholder
@@ -53,7 +55,8 @@ fn sentence_for(part: Part, slot: Slot, style: Style) -> Text {
     else => "normal"
   }
 
-  "{subject} \{is|are} {found}"
+  verb = if has_fixed_verb and slot is :abnormal | :unseen { "looks" } else { `{is|are}` }
+  "{subject} {verb} {found}"
 }
 
 // The parts are called p0, p1 and so on, so a pair is p1s unless its name is a plural already.
@@ -73,7 +76,9 @@ fn Sprig.part(self, number: Int) -> Part {
     (Slot.abnormal, @abnormal),
     (Slot.unseen, @unseen),
   ] {
-    if style is some(it) { part.wording[slot] = sentence_for(part, slot, it) }
+    if style is some(it) {
+      part.wording[slot] = sentence_for(part, slot, it, @has_fixed_verb)
+    }
   }
 
   part
@@ -117,7 +122,9 @@ fn hear_sentence(outline: Outline, sentence: Str) -> List<Heard> {
   (at, side) = (heard[0].at, heard[0].side)
   is_plural =
     heard.size > 1 or outline.part(at).is_plural or (outline.is_sided(at) and side is none)
-  if verb != "noted" {
+  if verb == "looks" {
+    expect heard.size == 1
+  } else if verb != "noted" {
     expect verb == if is_plural { "are" } else { "is" }
   }
 
