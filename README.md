@@ -80,6 +80,10 @@ sides are combined first. These stay separate:
 
 - a part's own sentence, and notes in brackets;
 - a sentence with `{side}`, or with any of the five words for both sides, even in braces;
+- a sentence in which the next word after any `{name}` is outside braces and ends in "s", ignoring
+  capitals, with only spaces between. So `The {name} is not seen.` is lent to each part by itself,
+  and `The {name} {is|are} not seen.` is shared. A word runs on through a hyphen or an apostrophe,
+  and one that ends in braces, as `pass{es|}` does, isn't outside them;
 - a description that's empty, or begins with a digit or the word "a" or "an", ignoring capitals.
   "The liver and spleen show a cyst" would read as one cyst.
 
@@ -165,6 +169,11 @@ The brief leaves these open, so they're this page's choices:
   cysts", "the stent" or "scarring and a cyst" is shared, and "The liver and spleen show two cysts"
   doesn't say that each has two. To keep them apart, begin with a digit, "a" or "an", or give a part
   its own sentence.
+- Only the word directly after `{name}` is looked at to tell whether a sentence's verb is singular.
+  So `The {name} also shows {finding}.`, `The {name} isn't seen.` and `Nor is the {name} seen.` are
+  shared with the wrong verb, and `The {name} margins are blurred.` stays separate though it needn't.
+  A pair, a plural name and a list of normal parts still get their sentence as it's written: "The
+  kidneys is not seen." A verb that's written as `{is|are}` always agrees.
 - Downloading is the backup. Templates are kept in the browser's local storage, where a browser
   that's killed can lose its last minute of saves. Saved templates that can't be read are set aside,
   and the page offers no way to them.
@@ -192,7 +201,8 @@ sides and one finding. The claims' terms are defined in site/src/rules.stet.
    parts that a statement covers, and leaves out which "otherwise" sentence takes them over.
 5. Parts share a statement only if their findings match. Those that are named together are directly
    in one region. They're normal and in its list, or else they all borrow one sentence from one
-   region, and it has no `{side}` or word such as "both".
+   region, and it has no `{side}`, no word such as "both", and no word such as "is" directly after
+   `{name}`. Spotting those words is only tested.
 6. An "otherwise" sentence covers only normal structures in its region. On the sides that it speaks
    for, nothing there is unreviewed, something is abnormal or not seen, and every such exception has
    been stated before it. If a region without sides has a usable one, an exception and nothing
@@ -241,16 +251,17 @@ storage, and one that fails is refused.
 
 ### Only tested
 
-- Reading a sentence's braces, spotting a word such as "both" or "otherwise", and working out a
-  pair's name and spotting that. Also which sentence wins when several suit, and the order of the
-  lines, beyond rule 6.
+- Reading a sentence's braces, spotting a word such as "both" or "otherwise", or one that ends in
+  "s" after `{name}`, and working out a pair's name and spotting that. Also which sentence wins when
+  several suit, and the order of the lines, beyond rule 6.
 - That a region with sides says its "otherwise" sentence wherever it's due, and of the right sides.
   That an outer region's takes over an inner one's just if that isn't ticked. That matching
   exceptions always do share a statement. Generated tests compare these with a plain model. Which
   descriptions stay separate is tested by examples.
 - The finished text, with its names, plurals, verbs, lists and "-sided". Generated tests read it back
   and check the first three rules against it. One draws the outline too, and sentences with `{side}`,
-  with `{side}-sided`, with no placeholder, with a pair's name and with "both".
+  with `{side}-sided`, with no placeholder, with a pair's name, with "both" and with only a singular
+  verb.
 - That the names which the page supplies never make two parts read as one, unless the Gaps tab
   points them out, or the regions that they're in. Generated tests read back reports of outlines
   whose names often coincide, including sentences whose own words name regions.

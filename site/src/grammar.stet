@@ -78,6 +78,24 @@ pub fn sentences(text: Str) -> List<Text> {
   found
 }
 
+// Returns the word that the text begins with, which may be empty. One such as "re-enters" or
+// "isn't" is kept whole.
+pub fn first_word(text: Str) -> Text {
+  var word = "", joint = ""
+  for letter in text.chars {
+    if unicode.is_word_char(letter) {
+      word.add("{joint}{letter}")
+      joint = ""
+    } else if letter is '-' | '\'' | '’' and joint.is_empty() and not word.is_empty() {
+      joint.push_char(letter)
+    } else {
+      break
+    }
+  }
+
+  word
+}
+
 // Returns what's compared to tell whether two texts read alike, whatever their capitals and their
 // spacing. It has a space on each side of every word and every punctuation mark.
 pub fn key(text: Str) -> Text {

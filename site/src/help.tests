@@ -93,6 +93,7 @@ test "the help opens and closes" {
   tab.press("?")
   expect tab.is_visible("Mark it not seen") and tab.is_focused(css(".help h2"))
   expect tab.is_visible("Report by exception.") and tab.is_visible("Say matching exceptions once.")
+  expect tab.screen().contains(`the word after {name} ends in “s”`)
   tab.click("Close")
   expect tab.count(role(:dialog)) == 0
 }

@@ -16,6 +16,7 @@ pub fn shareable(outline: Outline, subject: Subject, finding: Finding) -> Wordin
       and found.at != subject.at
       and not found.sentence.has(:side)
       and not found.sentence.has_word_for_both()
+      and not found.sentence.has_singular_verb()
       and suits_several(finding)
   }
 
@@ -23,7 +24,9 @@ pub fn shareable(outline: Outline, subject: Subject, finding: Finding) -> Wordin
 
   found = try wording.find(outline, subject, finding.mark())
   speaks_of_sides = found.sentence.has(:side) or found.sentence.has_word_for_both()
-  if found.at == subject.at or speaks_of_sides { none } else { found }
+  if found.at == subject.at or speaks_of_sides or found.sentence.has_singular_verb() { return none }
+
+  found
 }
 
 // Parts that borrow from one region for one finding have the same sentence, so it suits them all.

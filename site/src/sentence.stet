@@ -1,6 +1,7 @@
 // A sentence as it's written in a template, with placeholders in braces:
 //
 //     The {name} {is|are} normal.
+import unicode
 import ./grammar
 
 pub type Placeholder = name | side | parts | finding
@@ -66,6 +67,29 @@ fn words_of(text: Str) -> List<Text> {
   }
 
   spaced.words().list().map(word => Text(word))
+}
+
+// Whether any {name} is followed by a word such as "is" or "shows", which a list can't be given.
+// The page can't know her grammar, so that's any word outside braces that ends in "s".
+pub fn Sentence.has_singular_verb(self) -> Bool {
+  for at, piece in @pieces {
+    if piece is :placeholder(:name) and next_word(@pieces[at + 1..]).lower_ascii().ends_with("s") {
+      return true
+    }
+  }
+
+  false
+}
+
+// Returns the word that comes after some spaces, or nothing if any of it is in braces, as in
+// "pass{es|}".
+fn next_word(pieces: [Piece]) -> Text {
+  [:words(text), ..] = pieces else return ""
+  (spaces, rest) = unicode.split_prefix_where(text, letter => letter.is_space())
+  word = grammar.first_word(rest)
+  runs_into_braces = pieces.get(1) is some(:choice(one, many))
+    and [one, many].any(ending => grammar.first_word(rest + ending) != word)
+  if spaces.is_empty() or runs_into_braces { "" } else { word }
 }
 
 const pronouns = ["it", "its", "they", "their"]
