@@ -56,9 +56,10 @@ why.
 - It takes over whatever the report would have called normal in the region, including notes in
   brackets, a side named in an outer list, and inner regions' "otherwise" sentences. With nothing to
   take over, it isn't used.
-- A part that's ticked to stay out of its region's list keeps any normal or "otherwise" sentence of
-  its own that it would have had. So a ticked lung keeps "The right lung is clear." even from its
-  own "otherwise" sentence. The tick is offered wherever a region round the part has such wording.
+- A part that's ticked "Keep its own sentence out of lists and “otherwise” sentences" keeps any
+  normal or "otherwise" sentence of its own that it would have had. So a ticked lung keeps "The
+  right lung is clear." even from its own "otherwise" sentence. The tick is offered wherever a
+  region round the part has such wording.
 - A region without sides says it if it takes over anything, even if all of that is on one side.
 - A region with sides says it of both if it takes over something on each. If it can't be said of
   both, each side is tried by itself, and takes over only what would be named on that side alone.

@@ -1,5 +1,5 @@
 import test_tabs { css, open_tab, role }
-import ./page { is_marked, select, sentences }
+import ./page { is_marked, open_blank, select, sentences }
 
 with test_tabs
 
@@ -49,7 +49,7 @@ test "the examination's “otherwise” takes over all but the ticked parts' sen
 
   for region in ["Urinary tract", "Bowel"] {
     select(tab, region)
-    tab.click("Keep its normal sentence out of the region's list")
+    tab.click("Keep its own sentence out of lists and “otherwise” sentences")
   }
 
   expect tab.texts(css(".paper p")) == [
@@ -62,6 +62,36 @@ test "the examination's “otherwise” takes over all but the ticked parts' sen
   tab.click("Normal")
   expect sentences(tab) == ["Normal CT of the abdomen and pelvis."]
   expect tab.texts(css(".badge")) == ["3"]
+}
+
+test "a ticked thorax keeps its “otherwise” sentence, though only its right side is left" {
+  tab = open_blank("thorax, heart")
+  select(tab, "Examination")
+  tab.type("When otherwise normal", "No other abnormality.")
+  select(tab, "Thorax")
+  tab.type("Parts to add", "lung, pleural space")
+  tab.click("Add")
+  tab.type("When otherwise normal", `The {name} {is|are} otherwise clear.`)
+  for part in ["Lung", "Pleural space"] {
+    select(tab, part)
+    tab.click("Has a right and a left")
+  }
+
+  tab.click("Examination: normal")
+  for (part, description) in [
+    ("Left lung", "consolidation"), ("Left pleural space", "an effusion"),
+  ] {
+    tab.click("{part}: abnormal")
+    tab.type(role(:field, part), description)
+  }
+
+  exceptions = "The left lung shows consolidation. The left pleural space shows an effusion."
+  expect tab.texts(css(".paper p")) == [exceptions, "No other abnormality."]
+
+  select(tab, "Thorax")
+  tab.click("Keep its own sentence out of lists and “otherwise” sentences")
+  expect tab.texts(css(".paper p"))
+    == ["{exceptions} The thorax is otherwise clear.", "No other abnormality."]
 }
 
 test "any exception withdraws the broadest sentence, and mending it brings that back" {

@@ -66,7 +66,7 @@ pub view Help() {
       </li>
       <li>
         <strong>"Report by exception."</strong>
-        " A region's “When otherwise normal” sentence follows its exceptions and replaces its normal ones, once all of it is reviewed. A part that's ticked to stay out of the list keeps its own."
+        " A region's “When otherwise normal” sentence follows its exceptions and replaces its normal ones, once all of it is reviewed. A part can be ticked to keep its own sentence out of it."
       </li>
       <li>
         <strong>"Say matching exceptions once."</strong>

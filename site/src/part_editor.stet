@@ -88,7 +88,7 @@ view StandsAlone(at: Size) {
       checked={workspace.outline.part(at).stands_alone}
       on.change={workspace.change_part(at, it => it.stands_alone = checked)}
     />
-    "Keep its normal sentence out of the region's list"
+    "Keep its own sentence out of lists and “otherwise” sentences"
   </label>
 }
 

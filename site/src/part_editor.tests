@@ -68,7 +68,7 @@ test "a suggested sentence can be kept out of its region's list" {
   tab = open_tab("/")
   select(tab, "Pancreas")
   tab.click("Suggest: When normal")
-  tab.click("Keep its normal sentence out of the region's list")
+  tab.click("Keep its own sentence out of lists and “otherwise” sentences")
   expect sentences(tab)[2..4]
     == ["The pancreas is normal.", "The liver, spleen and adrenal glands are normal."]
 }
@@ -220,7 +220,7 @@ test "a region has a field for “otherwise”, which says why a sentence can't 
 }
 
 test "the tick is offered wherever a region round the part has “otherwise” wording" {
-  tick = "Keep its normal sentence out of the region's list"
+  tick = "Keep its own sentence out of lists and “otherwise” sentences"
   tab = open_tab("/")
   select(tab, "Bile ducts")
   expect not tab.is_visible(tick)
