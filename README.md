@@ -207,8 +207,8 @@ sides and one finding. The claims' terms are defined in site/src/rules.stet.
 6. An "otherwise" sentence covers only normal structures in its region. On the sides that it speaks
    for, nothing there is unreviewed, something is abnormal or not seen, and every such exception has
    been stated before it. If a region without sides has a usable one, an exception and nothing
-   unreviewed, then all that's normal in it is covered by that sentence or an outer region's, apart
-   from what a ticked part's own sentence covers.
+   unreviewed, then all that's normal in it is covered by that sentence or an outer region's, unless
+   a tick keeps it out.
 
 **Which sentence says it** (wording.stet and prose.stet):
 

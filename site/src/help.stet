@@ -71,7 +71,7 @@ pub view Help() {
       <li>
         <strong>"Say matching exceptions once."</strong>
         " A region's parts share a sentence that they borrow, if they're all not seen or have the same description. They stay apart if the sentence speaks of sides, or if the description is empty or begins with a digit, “a” or “an”."
-        ` They also do if the word after {name} ends in “s”, as “is” and “shows” do, so write {is|are} to let them share.`
+        ` They stay apart too if the word after {name} ends in “s”, as “is” and “shows” do, so write {is|are} to let them share.`
       </li>
       <li>
         <strong>"Close the gaps."</strong>
