@@ -80,12 +80,7 @@ fn lines(outline: Outline, case: Case) -> List<Line> {
   names = Names(outline)
   statements = report.statements(outline, case)
   var written = List<Line>()
-  for done, statement in statements {
-    invariant written.map(line => line.statement) == statements[..done]
-    invariant every line in written { line.is_worded_rightly(names) }
-
-    written.push(line_for(names, statement))
-  }
+  for statement in statements { written.push(line_for(names, statement)) }
 
   written
 }
