@@ -12,6 +12,13 @@ has only been tried in Chromium. The sample wording is an illustration, and not 
     stet prove
     stet release        # writes the site to site/dist
 
+## Open question
+
+Should an "otherwise" sentence that opens the report bring its exceptions with it? Moving only what
+covers a ticked bladder would open "Renal colic" with "The urinary tract is otherwise normal.", and
+leave the stone for later. That breaks rule 6 below, so for now the exceptions move too. The other
+way to keep that rule is to leave the sentence where it is, and then the answer isn't at the top.
+
 ## Using it
 
 - **Mark** a part normal, abnormal, not seen or unreviewed, with its buttons or the keys 1 to 4.
@@ -24,6 +31,7 @@ has only been tried in Chromium. The sample wording is an illustration, and not 
 - **Read** the report. Point at a sentence to see what it covers, and click it to reword it. The
   sentences that were withdrawn are listed below it, with the reasons.
 - **Build** the outline by adding parts inside the selected one, and dragging them into place.
+- **Answer the question first** by ticking "Open the report with it" in a part's editor.
 - **Close the gaps.** The Gaps tab lists each combination that has no wording, whether or not the
   open case runs into it. Try opens a case that does, and Write goes to the missing sentence. It
   also lists the parts that can't be told apart, until one is renamed or removed.
@@ -57,14 +65,15 @@ why.
   brackets, a side named in an outer list, and inner regions' "otherwise" sentences. With nothing to
   take over, it isn't used.
 - A part that's ticked "Keep its own sentence out of lists and “otherwise” sentences" keeps any
-  normal or "otherwise" sentence of its own that it would have had. So a ticked lung keeps "The
-  right lung is clear." even from its own "otherwise" sentence. The tick is offered wherever a
+  normal or "otherwise" sentence of its own that it would have had. So such a lung keeps "The
+  right lung is clear." even from its own "otherwise" sentence. That tick is offered wherever a
   region round the part has such wording.
 - A region without sides says it if it takes over anything, even if all of that is on one side.
 - A region with sides says it of both if it takes over something on each. If it can't be said of
   both, each side is tried by itself, and takes over only what would be named on that side alone.
 - It comes after everything else in its region, right before left. The whole examination's is in
-  the last paragraph. Pointing at it shows just what it covers, and clicking it opens its field.
+  the last paragraph. Opening the report with a part can change both, but never puts it ahead of
+  its exceptions. Pointing at it shows just what it covers, and clicking it opens its field.
 - If the region has normal, unreviewed, and abnormal or unseen structures, the sentence for all of
   it is listed as withdrawn, with just the unreviewed ones as the reason. One side's may still be
   said.
@@ -87,6 +96,25 @@ sides are combined first. These stay separate:
   and one that ends in braces, as `pass{es|}` does, isn't outside them;
 - a description that's empty, or begins with a digit or the word "a" or "an", ignoring capitals.
   "The liver and spleen show a cyst" would read as one cyst.
+
+### The opening paragraph
+
+Every part but the whole examination can be ticked "Open the report with it", and the outline then
+shows a pin beside it. The tick belongs to the template, so it holds in every case. It's saved and
+downloaded, stays with a part that's moved or renamed, and can be undone. New parts, the samples and
+earlier templates have nothing ticked.
+
+- The report opens with one paragraph, which has each sentence that covers any structure of any
+  ticked part, on either side and whatever its finding. A note in brackets counts as a sentence. A
+  part that's wholly unreviewed moves nothing.
+- A sentence moves whole, even if it's a list or a broader region's. None is added, dropped,
+  repeated or reworded, and those that move keep their order.
+- An "otherwise" sentence that moves brings each sentence about something abnormal or not seen in
+  its region, on the sides that it speaks for: "The right ureter contains a 5 mm stone. The urinary
+  tract is otherwise normal." An exception that moves brings nothing.
+- The sentences that are left keep their order and their paragraphs, and a paragraph that's left
+  empty goes. Copy gives the report as it's shown.
+- If a file that was edited by hand ticks the whole examination, that tick is ignored.
 
 ### Parts that share a name
 
@@ -208,7 +236,7 @@ sides and one finding. The claims' terms are defined in site/src/rules.stet.
    for, nothing there is unreviewed, something is abnormal or not seen, and every such exception has
    been stated before it. If a region without sides has a usable one, an exception and nothing
    unreviewed, then all that's normal in it is covered by that sentence or an outer region's, unless
-   a tick keeps it out.
+   a part is ticked to keep its own sentence.
 
 **Which sentence says it** (wording.stet and prose.stet):
 
@@ -256,9 +284,9 @@ storage, and one that fails is refused.
   "s" after `{name}`, and working out a pair's name and spotting that. Also which sentence wins when
   several suit, and the order of the lines, beyond rule 6.
 - That a region with sides says its "otherwise" sentence wherever it's due, and of the right sides.
-  That an outer region's takes over an inner one's just if that isn't ticked. That matching
-  exceptions always do share a statement. Generated tests compare these with a plain model. Which
-  descriptions stay separate is tested by examples.
+  That an outer region's takes over an inner one's just if that isn't ticked to keep it. That
+  matching exceptions always do share a statement. Generated tests compare these with a plain model.
+  Which descriptions stay separate is tested by examples.
 - The finished text, with its names, plurals, verbs, lists and "-sided". Generated tests read it back
   and check the first three rules against it. One draws the outline too, and sentences with `{side}`,
   with `{side}-sided`, with no placeholder, with a pair's name, with "both" and with only a singular
