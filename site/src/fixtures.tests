@@ -35,6 +35,10 @@ pub fn write(edit outline: Outline, at: Size, slot: Slot, text: Str) {
   outline.set_part(at, part)
 }
 
+pub fn open_report_with(edit outline: Outline, at: Size) {
+  outline.set_part(at, Part { ..outline.part(at), opens_report: true })
+}
+
 // The same parts, with a normal sentence for each region and one of each other kind for them all.
 pub fn worded_outline() -> Outline {
   var outline = bare_outline()

@@ -17,6 +17,8 @@ pub data Part {
   // The part says its own normal or "otherwise" sentence, even where a region's list or "otherwise"
   // sentence could take it over.
   stands_alone: Bool = false,
+  // The sentences that cover this part go in the report's opening paragraph.
+  opens_report: Bool = false,
   wording: Map<Slot, Text> = Map(),
 }
 

@@ -2,6 +2,7 @@
 import ./findings { Case, Finding, Side }
 import ./matching
 import ./naming { Names }
+import ./opening { Opening }
 import ./outline { Outline, root }
 import ./part { Slot }
 import ./report { Statement }
@@ -27,7 +28,8 @@ pub fn Line.source(self) -> (Size, Slot) {
   }
 }
 
-// `section` is the position of the top-level region that the paragraph is about.
+// `section` is the position of the top-level region that the paragraph is about. The opening
+// paragraph can be about any, so it has the whole examination's.
 pub data Paragraph { section: Size, lines: List<Line> }
 
 // The line's sentence suits every subject that it names, and not just the first. So does the word
@@ -57,6 +59,23 @@ spec fn Line.is_worded_rightly(self, names: Names) -> Bool {
 }
 
 pub fn paragraphs(outline: Outline, case: Case) -> List<Paragraph> {
+  usual = by_section(outline, case)
+  first = Opening(outline)
+  moved = usual.flat_map(it => it.lines).filter(line => first.has(outline, line.statement))
+  var written = List<Paragraph>()
+  if not moved.is_empty() { written.push(Paragraph { section: root, lines: moved }) }
+  for paragraph in usual {
+    left = paragraph.lines.filter(line => not first.has(outline, line.statement))
+    if not left.is_empty() {
+      written.push(Paragraph { section: paragraph.section, lines: left })
+    }
+  }
+
+  written
+}
+
+// Returns the paragraphs as they are before any line moves to the opening one.
+fn by_section(outline: Outline, case: Case) -> List<Paragraph> {
   claim identical(result.flat_map(paragraph => paragraph.lines), lines(outline, case))
 
   var written = List<Paragraph>()

@@ -7,7 +7,7 @@ import ./part { Part, Slot }
 import ./prose
 
 // The ways in which a sentence might say what it's about.
-type Style =
+pub type Style =
   | by_placeholder
   | by_side
   | by_side_with_suffix
@@ -17,7 +17,7 @@ type Style =
   | saying_both_if_one
   | saying_both_if_many
 
-data Sprig {
+pub data Sprig {
   inside: Position,
   is_paired: Bool,
   is_plural: Bool,
@@ -32,7 +32,7 @@ data Sprig {
   unseen: Style?,
 }
 
-type Sprigs = List<Sprig> where it.size <= 10
+pub type Sprigs = List<Sprig> where it.size <= 10
 
 // Every sentence is its subject, its verb and one word for what was found.
 fn sentence_for(part: Part, slot: Slot, style: Style, has_fixed_verb: Bool) -> Text {
@@ -84,7 +84,7 @@ fn Sprig.part(self, number: Int) -> Part {
   part
 }
 
-fn grown(whole: Sprig, sprigs: [Sprig]) -> Outline {
+pub fn grown(whole: Sprig, sprigs: [Sprig]) -> Outline {
   var outline = Outline(whole.part(0))
   for sprig in sprigs {
     outline.add(sprig.inside % outline.size(), sprig.part(outline.size()))

@@ -13,6 +13,12 @@ pub fn Subject.includes(self, outline: Outline, other: Subject) -> Bool {
   (@sides == :both or @sides == other.sides) and outline.contains(@at, other.at)
 }
 
+// Whether the two have a structure in common, on a side that both speak for.
+pub fn Subject.overlaps(self, outline: Outline, other: Subject) -> Bool {
+  (@sides == :both or other.sides == :both or @sides == other.sides)
+    and (outline.contains(@at, other.at) or outline.contains(other.at, @at))
+}
+
 pub fn Subject.is_pair(self, outline: Outline) -> Bool { @sides == :both and outline.is_sided(@at) }
 
 // Returns a short name such as "spleen", "kidneys" or "left kidney". Another part may have it too,

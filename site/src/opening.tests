@@ -1,0 +1,121 @@
+import ./findings { Case, Finding, Side, Sides }
+import ./fixtures { Marking, Position, marked, open_report_with, report_but }
+import ./part { Part }
+import ./prose { Line }
+import ./read_back { Sprig, Sprigs, grown }
+import ./samples
+
+fn position(outline: Outline, name: Str) -> Size {
+  outline.nodes.find_where(node => node.part.name == name) else panic("no part is {name}")
+}
+
+// Returns the report with these parts ticked, and everything normal but the exceptions.
+fn report_with(take outline: Outline, ticked: [Str], exceptions: [(Str, Sides, Finding)]) -> Text {
+  for name in ticked { open_report_with(edit outline, position(outline, name)) }
+  report_but(
+    outline,
+    exceptions.map(((name, sides, found)) => (Int(position(outline, name)), sides, found)),
+  )
+}
+
+fn blank_with(names: [Str], paired: Str = "") -> Outline {
+  var outline = copy samples.blank().outline
+  for name in names { outline.add(root, Part { name, is_paired: name == paired }) }
+  outline
+}
+
+fn ct() -> Outline { samples.abdomen().outline }
+
+const colic: List<(Str, Sides, Finding)> = [
+  ("gallbladder", :both, :unseen),
+  ("collecting system", :right, :abnormal("moderate dilatation")),
+  ("ureter", :right, :abnormal("a 5 mm stone")),
+]
+
+const appendicitis: List<(Str, Sides, Finding)> = [
+  ("appendix", :both, :abnormal("wall thickening")),
+  ("peritoneum", :both, :abnormal("free fluid")),
+]
+
+const steatosis: (Str, Sides, Finding) = ("liver", :both, :abnormal("steatosis"))
+
+test "a broader region's sentence moves whole" {
+  expect report_with(ct(), ["appendix"], colic)
+    == "The bowel, including the appendix, is normal. / The gallbladder is not seen, and may have been removed. The bile ducts are not dilated. The liver, pancreas, spleen and adrenal glands are normal. / The right collecting system shows moderate dilatation. The right ureter contains a 5 mm stone. The urinary tract is otherwise normal. / No free fluid or gas. / The lung bases are clear."
+  expect report_with(ct(), ["appendix"], []) == "Normal CT of the abdomen and pelvis."
+}
+
+test "the rest of a paragraph stays where it was" {
+  expect report_with(ct(), ["appendix"], appendicitis)
+    == "The appendix shows wall thickening. / The upper abdominal organs are normal. / The urinary tract is normal, with no stone or obstruction. / The small bowel and colon are normal in caliber. / The peritoneum shows free fluid. / The lung bases are clear."
+}
+
+test "several parts share the opening paragraph, even if one is inside another" {
+  expect report_with(ct(), ["appendix", "peritoneum", "bowel"], appendicitis)
+    == "The appendix shows wall thickening. The small bowel and colon are normal in caliber. The peritoneum shows free fluid. / The upper abdominal organs are normal. / The urinary tract is normal, with no stone or obstruction. / The lung bases are clear."
+}
+
+test "a note in brackets moves as a sentence does" {
+  expect report_with(ct(), ["lung base"], [("lung base", :both, :unseen)])
+    == "[No wording: lung bases not seen] / The upper abdominal organs are normal. / The urinary tract is normal, with no stone or obstruction. / The bowel, including the appendix, is normal. / No free fluid or gas."
+}
+
+test "each side's sentence moves, and an unreviewed part moves nothing" {
+  outline = blank_with(["liver", "uterus", "ovary"], paired: "ovary")
+  expect report_with(outline, ["ovary"], [steatosis, ("ovary", :right, :abnormal("a cyst"))])
+    == "The right ovary shows a cyst. The uterus and left ovary are normal. / The liver shows steatosis."
+  expect report_with(outline, ["ovary"], [steatosis, ("ovary", :both, :unreviewed)])
+    == "The liver shows steatosis. / The uterus is normal."
+  expect report_with(outline, ["ovary"], [("examination", :both, :unreviewed)]) == ""
+}
+
+test "matching exceptions move together, though the ticked part isn't the first of them" {
+  outline = blank_with(["liver", "pancreas", "aorta", "spleen"])
+  expect report_with(
+    outline,
+    ["aorta"],
+    [steatosis, ("pancreas", :both, :unseen), ("aorta", :both, :unseen)],
+  ) == "The pancreas and aorta are not seen. / The liver shows steatosis. / The spleen is normal."
+}
+
+test "a tick on the whole examination is ignored" {
+  expect report_with(ct(), ["abdomen and pelvis"], colic) == report_with(ct(), [], colic)
+}
+
+fn covers(outline: Outline, line: Line, structure: Size, side: Side) -> Bool {
+  line.statement.times_covering(outline, structure, side) > 0
+}
+
+// A plain model, which rearranges the report of an outline that has nothing ticked.
+fn rearranged(outline: Outline, case: Case, ticked: [Int]) -> List<List<Line>> {
+  usual = prose.paragraphs(outline, case).map(it => it.lines)
+  lines = usual.flat_map(it => it)
+  asked = ticked.flat_map(at => outline.structures(at))
+  moved =
+    lines.filter(line => asked.any(at => Side.all.any(side => covers(outline, line, at, side))))
+  left = usual.map(paragraph => paragraph.filter(line => not moved.has(line)))
+  ([moved] + left).filter(it => not it.is_empty())
+}
+
+fn expect_as_modeled(outline: Outline, case: Case, ticked: [Int]) {
+  var with_ticks = copy outline
+  for at in ticked { open_report_with(edit with_ticks, at) }
+  expect prose.paragraphs(with_ticks, case).map(it => it.lines) == rearranged(outline, case, ticked)
+}
+
+type Ticks = List<Position> where 1 <= it.size <= 3
+
+test "ticks only rearrange the sentences that there were, as a plain model does" (
+  whole: Sprig,
+  first: Sprig,
+  others: Sprigs,
+  ticks: Ticks,
+  markings: List<Marking>,
+) {
+  outline = grown(whole, [first] + others)
+  ticked = ticks.map(at => 1 + at % (outline.size() - 1))
+  fitted = markings.map(it => Marking { ..it, at: it.at % outline.size() })
+  for count in 0..=min(fitted.size, 6) {
+    expect_as_modeled(outline, marked(outline, fitted[..count]), ticked)
+  }
+}
