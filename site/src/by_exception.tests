@@ -11,14 +11,14 @@ import ./part { Part }
 import ./report
 import ./subject { Subject }
 
-table Worded   | text: Str {
-  blank        | ""
-  for_both     | "No other lesion."
-  for_any_side | `The {name} {is|are} otherwise normal.`
+pub table Worded | text: Str {
+  blank          | ""
+  for_both       | "No other lesion."
+  for_any_side   | `The {name} {is|are} otherwise normal.`
 }
 
 // With sides on the urinary tract, one region that has them is inside another.
-data Drawn {
+pub data Drawn {
   outer: Worded,
   middle: Worded,
   inner: Worded,
@@ -27,7 +27,7 @@ data Drawn {
   with_own_sentences: List<Position> where it.size <= 3,
 }
 
-fn Drawn.outline(self) -> Outline {
+pub fn Drawn.outline(self) -> Outline {
   var outline = worded_outline()
   outline.set_part(urinary_tract, Part {
     ..outline.part(urinary_tract),
@@ -100,7 +100,7 @@ fn calls_in(outline: Outline, case: Case, mentions: [Mention], at: Size) -> List
 }
 
 // The first few markings leave most of the case normal, which is when these rules matter.
-fn cases_from(outline: Outline, markings: [Marking]) -> List<Case> {
+pub fn cases_from(outline: Outline, markings: [Marking]) -> List<Case> {
   List.filled_by(min(markings.size, 6), last => marked(outline, markings[..=last]))
 }
 

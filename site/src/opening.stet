@@ -8,19 +8,29 @@ pub fn is_ticked(outline: Outline, at: Size) -> Bool {
   at != root and outline.part(at).opens_report
 }
 
-pub type Opening { ticked: List<Subject> }
+// `regions` are those whose "otherwise" sentences cover something that's ticked.
+pub type Opening { ticked: List<Subject>, regions: List<Subject> }
 
-pub fn Opening.new(outline: Outline) -> Opening {
-  var ticked = List<Subject>()
+pub fn Opening.new(outline: Outline, statements: [Statement]) -> Opening {
+  var ticked = List<Subject>(), regions = List<Subject>()
   for at in 0..outline.size() {
     if is_ticked(outline, at) { ticked.push(Subject { at, sides: :both }) }
   }
 
-  Opening { ticked }
+  for statement in statements {
+    if statement.form is :otherwise(region) and speaks_of_any(outline, statement, ticked) {
+      regions.push(region)
+    }
+  }
+
+  Opening { ticked, regions }
 }
 
+// An "otherwise" sentence brings its exceptions, since it would mislead if it were read before
+// them.
 pub fn Opening.has(self, outline: Outline, statement: Statement) -> Bool {
   speaks_of_any(outline, statement, @ticked)
+    or (statement.finding != :normal and speaks_of_any(outline, statement, @regions))
 }
 
 fn speaks_of_any(outline: Outline, statement: Statement, wanted: [Subject]) -> Bool {

@@ -1,5 +1,8 @@
+import ./by_exception { Drawn, cases_from }
 import ./findings { Case, Finding, Side, Sides }
-import ./fixtures { Marking, Position, marked, open_report_with, report_but }
+import ./fixtures {
+  Marking, Position, lung, lung_and_heart, marked, open_report_with, report_but, write,
+}
 import ./part { Part }
 import ./prose { Line }
 import ./read_back { Sprig, Sprigs, grown }
@@ -82,6 +85,44 @@ test "a tick on the whole examination is ignored" {
   expect report_with(ct(), ["abdomen and pelvis"], colic) == report_with(ct(), [], colic)
 }
 
+test "an “otherwise” sentence brings the exceptions in its region, and no others" {
+  expect report_with(ct(), ["bladder"], colic)
+    == "The right collecting system shows moderate dilatation. The right ureter contains a 5 mm stone. The urinary tract is otherwise normal. / The gallbladder is not seen, and may have been removed. The bile ducts are not dilated. The liver, pancreas, spleen and adrenal glands are normal. / The bowel, including the appendix, is normal. / No free fluid or gas. / The lung bases are clear."
+}
+
+fn chest() -> Outline {
+  var outline = lung_and_heart()
+  write(edit outline, lung, :otherwise, `The {name} {is|are} otherwise clear.`)
+  outline
+}
+
+const pneumonia: (Str, Sides, Finding) = ("lower zone", :left, :abnormal("consolidation"))
+
+test "one side's “otherwise” sentence brings nothing from the other side" {
+  expect report_with(
+    chest(),
+    ["mid zone"],
+    [("lung", :right, :unreviewed), ("upper zone", :right, :unseen), pneumonia],
+  )
+    == "The left lower zone shows consolidation. The left lung is otherwise clear. / The right upper zone is not seen. / The heart is normal."
+}
+
+test "an exception leaves its “otherwise” sentence behind, if that covers nothing ticked" {
+  expect report_with(
+    chest(),
+    ["lower zone"],
+    [("upper zone", :left, :unseen), ("lower zone", :both, :abnormal("atelectasis"))],
+  )
+    == "The lower zones show atelectasis. / The left upper zone is not seen. The lungs are otherwise clear. / The heart is normal."
+}
+
+test "a normal sentence that a part keeps out of “otherwise” isn't brought" {
+  var outline = ct()
+  write(edit outline, position(outline, "bowel"), :otherwise, "The bowel is otherwise normal.")
+  expect report_with(outline, ["colon"], [("small bowel", :both, :abnormal("dilatation"))])
+    == "The small bowel shows dilatation. The bowel is otherwise normal. / The upper abdominal organs are normal. / The urinary tract is normal, with no stone or obstruction. / The appendix is not inflamed. / No free fluid or gas. / The lung bases are clear."
+}
+
 fn covers(outline: Outline, line: Line, structure: Size, side: Side) -> Bool {
   line.statement.times_covering(outline, structure, side) > 0
 }
@@ -90,11 +131,25 @@ fn covers(outline: Outline, line: Line, structure: Size, side: Side) -> Bool {
 fn rearranged(outline: Outline, case: Case, ticked: [Int]) -> List<List<Line>> {
   usual = prose.paragraphs(outline, case).map(it => it.lines)
   lines = usual.flat_map(it => it)
-  asked = ticked.flat_map(at => outline.structures(at))
-  moved =
-    lines.filter(line => asked.any(at => Side.all.any(side => covers(outline, line, at, side))))
+  var moved = List<Line>()
+  for at in ticked.flat_map(part => outline.structures(part)) {
+    for side in Side.all {
+      moved.append(lines.filter(line => covers(outline, line, at, side)))
+    }
+  }
+
+  for line in copy moved {
+    :otherwise(region) = line.statement.form else continue
+    for at in outline.structures(region.at) {
+      for side in Side.all {
+        if not region.sides.has(side) or case.finding(outline, at, side) == :normal { continue }
+        moved.append(lines.filter(it => covers(outline, it, at, side)))
+      }
+    }
+  }
+
   left = usual.map(paragraph => paragraph.filter(line => not moved.has(line)))
-  ([moved] + left).filter(it => not it.is_empty())
+  ([lines.filter(line => moved.has(line))] + left).filter(it => not it.is_empty())
 }
 
 fn expect_as_modeled(outline: Outline, case: Case, ticked: [Int]) {
@@ -118,4 +173,14 @@ test "ticks only rearrange the sentences that there were, as a plain model does"
   for count in 0..=min(fitted.size, 6) {
     expect_as_modeled(outline, marked(outline, fitted[..count]), ticked)
   }
+}
+
+test "ticks follow the same model in outlines that are full of “otherwise” sentences" (
+  drawn: Drawn,
+  ticks: Ticks,
+  markings: List<Marking>,
+) {
+  outline = drawn.outline()
+  ticked = ticks.map(at => 1 + at % (outline.size() - 1))
+  for case in cases_from(outline, markings) { expect_as_modeled(outline, case, ticked) }
 }

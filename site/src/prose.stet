@@ -60,8 +60,9 @@ spec fn Line.is_worded_rightly(self, names: Names) -> Bool {
 
 pub fn paragraphs(outline: Outline, case: Case) -> List<Paragraph> {
   usual = by_section(outline, case)
-  first = Opening(outline)
-  moved = usual.flat_map(it => it.lines).filter(line => first.has(outline, line.statement))
+  all_lines = usual.flat_map(it => it.lines)
+  first = Opening(outline, all_lines.map(line => line.statement))
+  moved = all_lines.filter(line => first.has(outline, line.statement))
   var written = List<Paragraph>()
   if not moved.is_empty() { written.push(Paragraph { section: root, lines: moved }) }
   for paragraph in usual {
