@@ -74,6 +74,10 @@ pub view Help() {
         ` They stay apart too if the word after {name} ends in “s”, as “is” and “shows” do, so write {is|are} to let them share.`
       </li>
       <li>
+        <strong>"Answer the question first."</strong>
+        " Tick “Open the report with it” in a part's editor, and the outline shows a pin beside it. Each sentence that covers a pinned part moves to an opening paragraph. An “otherwise” sentence brings its exceptions with it."
+      </li>
+      <li>
         <strong>"Close the gaps."</strong>
         " The Gaps tab lists whatever some case would leave without wording, and any parts that can't be told apart."
       </li>

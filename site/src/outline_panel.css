@@ -32,9 +32,11 @@
   white-space: nowrap;
 }
 
+.opens { color: var(--primary-text) }
 .said { color: var(--primary-text); opacity: 0.7 }
 .lacks { color: var(--missing) }
 
+.opens,
 .said,
 .lacks {
   display: flex;

@@ -5,6 +5,7 @@ import extra/tree_view/movable
 import ./editing
 import ./help
 import ./marks { Legend, Marks }
+import ./opening
 import ./outline_tools { OutlineTools }
 import ./outline_tree { id_of, position_of }
 import ./typed_name { TypedName }
@@ -81,12 +82,17 @@ pub view OutlinePanel() {
   </section>
 }
 
-// The icon shows the level at which the report speaks of each branch.
+// The last icon shows the level at which the report speaks of each branch.
 view PartName(at: Size) {
   live lines = workspace.lines.filter(line => line.statement.named().any(it => it.at == at))
 
   <span class="part-name">
     <span>{workspace.outline.part(at).title()}</span>
+    if opening.is_ticked(workspace.outline, at) {
+      <span class="opens" role="img" aria-label="Opens the report" data-tip="Opens the report">
+        <Icon name={icons.pin}/>
+      </span>
+    }
     if @lines.any(line => line.is_gap()) {
       <span class="lacks" data-tip="No wording for this case">
         <Icon name={icons.triangle_alert}/>

@@ -1,5 +1,5 @@
 // The editor for the selected part: its names, and then its sentences.
-import ./outline { Outline }
+import ./outline { Outline, root }
 import ./preview
 import ./sentence_field { SentenceField }
 import ./workspace
@@ -68,6 +68,16 @@ view Names(at: Size) {
         />
         "Name is plural"
       </label>
+      if at != root {
+        <label>
+          <input
+            type="checkbox"
+            checked={@part.opens_report}
+            on.change={workspace.change_part(at, it => it.opens_report = checked)}
+          />
+          "Open the report with it"
+        </label>
+      }
     </div>
   </div>
 }
