@@ -11,6 +11,8 @@ import ./sentence { Filling }
 import ./subject { Subject }
 import ./wording { Wording }
 
+part proofs/prose
+
 // `wording` is none if she has supplied none, and the text is then a note in brackets.
 pub data Line { statement: Statement, wording: Wording?, text: Text }
 
@@ -59,14 +61,59 @@ spec fn Line.is_worded_rightly(self, names: Names) -> Bool {
 }
 
 pub fn paragraphs(outline: Outline, case: Case) -> List<Paragraph> {
-  usual = by_section(outline, case)
+  // No line is added, dropped, repeated or reworded by being moved.
+  claim is_permutation(result.flat_map(paragraph => paragraph.lines), lines(outline, case))
+  claim if every at in 1..outline.size() { not outline.part(at).opens_report } {
+    result == by_section(outline, case)
+  }
+
+  with_opening(outline, by_section(outline, case))
+}
+
+fn with_opening(outline: Outline, usual: [Paragraph]) -> List<Paragraph> {
+  spec said = usual.flat_map(paragraph => paragraph.lines)
+  spec statements = said.map(line => line.statement)
+  spec moving = said.filter(line => opening.belongs(outline, statements, line.statement))
+  spec kept = usual.map(paragraph => staying(outline, statements, paragraph.lines))
+
+  // The lines that move come first. The rest keep their paragraphs, and each kind keeps its order.
+  claim identical(result.flat_map(it => it.lines), moving + staying(outline, statements, said))
+  claim result.map(it => it.lines) == ([moving] + kept).filter(it => it.size > 0)
+  claim if moving.is_empty() and every it in usual { not it.lines.is_empty() } { result == usual }
+
   all_lines = usual.flat_map(it => it.lines)
   first = Opening(outline, all_lines.map(line => line.statement))
   moved = all_lines.filter(line => first.has(outline, line.statement))
+  proof filter_same(
+    said,
+    line => first.has(outline, line.statement),
+    line => opening.belongs(outline, statements, line.statement),
+  )
+  prove identical(moved, moving)
   var written = List<Paragraph>()
   if not moved.is_empty() { written.push(Paragraph { section: root, lines: moved }) }
-  for paragraph in usual {
+  for done, paragraph in usual {
+    invariant identical(
+      written.flat_map(it => it.lines),
+      moving + staying(outline, statements, usual[..done].flat_map(it => it.lines)),
+    )
+    invariant written.map(it => it.lines) == ([moving] + kept[..done]).filter(it => it.size > 0)
+    invariant if moving.is_empty() and every it in usual { not it.lines.is_empty() } {
+      written == usual[..done]
+    }
+
     left = paragraph.lines.filter(line => not first.has(outline, line.statement))
+    proof filter_same(
+      paragraph.lines,
+      line => not first.has(outline, line.statement),
+      line => not opening.belongs(outline, statements, line.statement),
+    )
+    prove identical(left, staying(outline, statements, paragraph.lines))
+    prove if moving.is_empty() {
+      every line in paragraph.lines { said.has(line) }
+    }
+
+    prove if moving.is_empty() { identical(left, paragraph.lines) }
     if not left.is_empty() {
       written.push(Paragraph { section: paragraph.section, lines: left })
     }
@@ -75,9 +122,14 @@ pub fn paragraphs(outline: Outline, case: Case) -> List<Paragraph> {
   written
 }
 
+spec fn staying(outline: Outline, statements: [Statement], among: [Line]) -> [Line] {
+  among.filter(line => not opening.belongs(outline, statements, line.statement))
+}
+
 // Returns the paragraphs as they are before any line moves to the opening one.
 fn by_section(outline: Outline, case: Case) -> List<Paragraph> {
   claim identical(result.flat_map(paragraph => paragraph.lines), lines(outline, case))
+  claim every paragraph in result { not paragraph.lines.is_empty() }
 
   var written = List<Paragraph>()
   all_lines = lines(outline, case)
@@ -201,4 +253,62 @@ pub proof fn no_normal_sentence_hides_an_exception(
       }
     }
   }
+}
+
+// Whichever parts open the report, nobody reads "otherwise" before what it's otherwise than.
+pub proof fn otherwise_is_never_shown_ahead_of_an_exception(
+  outline: Outline,
+  case: Case,
+  place: Size,
+  structure: Size,
+  side: Side,
+) {
+  spec shown = paragraphs(outline, case).flat_map(paragraph => paragraph.lines)
+  spec finding = case.finding(outline, structure, side)
+
+  require structure < outline.size() and outline.is_structure(structure) and finding != :normal
+  require place < shown.size
+    and shown[place].statement.form is :otherwise(region)
+    and region.covers(outline, structure, side)
+
+  claim any earlier in 0..place {
+    shown[earlier].statement.finding == finding
+      and shown[earlier].statement.times_covering(outline, structure, side) > 0
+  }
+
+  spec said = lines(outline, case)
+  spec statements = report.statements(outline, case)
+  prove every index in 0..said.size {
+    if said[index].is_otherwise_of(outline, structure, side) {
+      any earlier in 0..index { said[earlier].states(outline, structure, side, finding) }
+    }
+  } by {
+    report.otherwise_follows_every_exception(outline, case, index, structure, side)
+  }
+
+  prove every one in said {
+    every other in said {
+      if one.is_otherwise_of(outline, structure, side)
+          and opening.belongs(outline, statements, one.statement)
+          and other.states(outline, structure, side, finding) {
+        opening.belongs(outline, statements, other.statement)
+      }
+    }
+  } by {
+    opening.otherwise_brings_its_exceptions(
+      outline, case, one.statement, other.statement, structure, side,
+    )
+  }
+
+  moving_keeps_precedence(
+    said,
+    it => it.is_otherwise_of(outline, structure, side),
+    it => it.states(outline, structure, side, finding),
+    it => opening.belongs(outline, statements, it.statement),
+  )
+  prove identical(
+    shown,
+    said.filter(it => opening.belongs(outline, statements, it.statement))
+      + staying(outline, statements, said),
+  )
 }

@@ -15,6 +15,17 @@ pub fn Subject.includes(self, outline: Outline, other: Subject) -> Bool {
 
 // Whether the two have a structure in common, on a side that both speak for.
 pub fn Subject.overlaps(self, outline: Outline, other: Subject) -> Bool {
+  claim result == any structure in 0..outline.size() {
+    any side: Side {
+      outline.is_structure(structure)
+        and @covers(outline, structure, side)
+        and other.covers(outline, structure, side)
+    }
+  }
+
+  // The last part in any region is a structure.
+  spec inner = max(@at, other.at)
+  prove if inner < outline.size() { outline.is_structure(outline.end(inner) - 1) }
   (@sides == :both or other.sides == :both or @sides == other.sides)
     and (outline.contains(@at, other.at) or outline.contains(other.at, @at))
 }
