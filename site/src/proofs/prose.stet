@@ -34,28 +34,7 @@ proof fn moving_keeps_precedence(
 
   if said.size > 0 {
     spec before = said[..said.size - 1]
-    spec last = said[said.size - 1]
     moving_keeps_precedence(before, later, earlier, moves)
-    prove if later(last) { before.any(earlier) }
-    prove if later(last) and moves(last) { before.filter(moves).any(earlier) }
-    prove if later(last) {
-      before.filter(moves).any(earlier) or before.filter(it => not moves(it)).any(earlier)
-    }
-
-    prove identical(
-      moving,
-      if moves(last) { before.filter(moves) + [last] } else { before.filter(moves) },
-    )
-    prove identical(
-      left,
-      if moves(last) {
-        before.filter(it => not moves(it))
-      } else {
-        before.filter(it => not moves(it)) + [last]
-      },
-    )
-    prove is_preceded(moving, later, earlier)
-    prove moving.any(earlier) or is_preceded(left, later, earlier)
   }
 }
 
