@@ -89,7 +89,6 @@ fn with_opening(outline: Outline, usual: [Paragraph]) -> List<Paragraph> {
     line => first.has(outline, line.statement),
     line => opening.belongs(outline, statements, line.statement),
   )
-  prove identical(moved, moving)
   var written = List<Paragraph>()
   if not moved.is_empty() { written.push(Paragraph { section: root, lines: moved }) }
   for done, paragraph in usual {
@@ -103,16 +102,6 @@ fn with_opening(outline: Outline, usual: [Paragraph]) -> List<Paragraph> {
     }
 
     left = paragraph.lines.filter(line => not first.has(outline, line.statement))
-    proof filter_same(
-      paragraph.lines,
-      line => not first.has(outline, line.statement),
-      line => not opening.belongs(outline, statements, line.statement),
-    )
-    prove identical(left, staying(outline, statements, paragraph.lines))
-    prove if moving.is_empty() {
-      every line in paragraph.lines { said.has(line) }
-    }
-
     prove if moving.is_empty() { identical(left, paragraph.lines) }
     if not left.is_empty() {
       written.push(Paragraph { section: paragraph.section, lines: left })
@@ -305,10 +294,5 @@ pub proof fn otherwise_is_never_shown_ahead_of_an_exception(
     it => it.is_otherwise_of(outline, structure, side),
     it => it.states(outline, structure, side, finding),
     it => opening.belongs(outline, statements, it.statement),
-  )
-  prove identical(
-    shown,
-    said.filter(it => opening.belongs(outline, statements, it.statement))
-      + staying(outline, statements, said),
   )
 }
