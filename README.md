@@ -16,8 +16,9 @@ has only been tried in Chromium. The sample wording is an illustration, and not 
 
 Should an "otherwise" sentence that opens the report bring its exceptions with it? Moving only what
 covers a ticked bladder would open "Renal colic" with "The urinary tract is otherwise normal.", and
-leave the stone for later. That breaks rule 6 below, so for now the exceptions move too. The other
-way to keep that rule is to leave the sentence where it is, and then the answer isn't at the top.
+leave the stone for later. That breaks rule 6 below, so for now the exceptions move too. If it's the
+whole examination's "No other abnormality." that moves, every exception in the report comes first.
+The other way to keep that rule is to leave the sentence where it is, out of the opening paragraph.
 
 ## Using it
 
@@ -111,7 +112,8 @@ earlier templates have nothing ticked.
   repeated or reworded, and those that move keep their order.
 - An "otherwise" sentence that moves brings each sentence about something abnormal or not seen in
   its region, on the sides that it speaks for: "The right ureter contains a 5 mm stone. The urinary
-  tract is otherwise normal." An exception that moves brings nothing.
+  tract is otherwise normal." It doesn't bring a normal sentence that a part keeps, and an exception
+  that moves brings nothing.
 - The sentences that are left keep their order and their paragraphs, and a paragraph that's left
   empty goes. Copy gives the report as it's shown.
 - If a file that was edited by hand ticks the whole examination, that tick is ignored.
@@ -191,6 +193,8 @@ The brief leaves these open, so they're this page's choices:
     five words for both sides, and "each side" isn't among them.
   - An "otherwise" sentence only needs one of its six words somewhere, so "No consolidation, and
     the lungs are otherwise clear" is said after a consolidation.
+  - A sentence that leans on the one before it, as a list does if it begins "The other", moves to
+    the opening paragraph without it.
   - A sentence can vouch for a part that's beside its own, as one for a kidney does if it mentions
     "the ureters". So can a list or a lent sentence, if it names a pair beside the part that it's
     said of.
@@ -234,9 +238,9 @@ sides and one finding. The claims' terms are defined in site/src/rules.stet.
    `{name}`. Spotting those words is only tested.
 6. An "otherwise" sentence covers only normal structures in its region. On the sides that it speaks
    for, nothing there is unreviewed, something is abnormal or not seen, and every such exception has
-   been stated before it. If a region without sides has a usable one, an exception and nothing
-   unreviewed, then all that's normal in it is covered by that sentence or an outer region's, unless
-   a part is ticked to keep its own sentence.
+   been stated before it, whichever parts open the report. If a region without sides has a usable
+   one, an exception and nothing unreviewed, then all that's normal in it is covered by that
+   sentence or an outer region's, unless a part is ticked to keep its own sentence.
 
 **Which sentence says it** (wording.stet and prose.stet):
 
@@ -269,6 +273,15 @@ sides and one finding. The claims' terms are defined in site/src/rules.stet.
 16. Opening a template or a case isn't one, and nor is Try where its case is there already. Any other
     difference in the templates is. That Undo and Redo go by this is only tested.
 
+**What opens the report** (opening.stet and prose.stet):
+
+17. A line moves just if it covers a structure of a part that's ticked "Open the report with it", or
+    states an exception to an "otherwise" sentence that does. Those lines make the first paragraph,
+    in the order that they had. The rest keep their order and paragraphs, and none is left empty.
+18. Moving lines never adds, drops, repeats or rewords one, and with nothing ticked the paragraphs
+    are left as they were. That the tick has no say in which lines there are to move, or in their
+    words, is only tested.
+
 The proofs are about calls that return, and don't rule out a panic. They take as given how a
 sentence's braces are read, and they stop before its placeholders are filled in. None is about what
 the page draws, or which part and side a button passes on.
@@ -282,7 +295,9 @@ storage, and one that fails is refused.
 
 - Reading a sentence's braces, spotting a word such as "both" or "otherwise", or one that ends in
   "s" after `{name}`, and working out a pair's name and spotting that. Also which sentence wins when
-  several suit, and the order of the lines, beyond rule 6.
+  several suit, and the order of the lines, beyond rules 6 and 17.
+- That a template gives the same sentences with parts ticked to open the report as without.
+  Generated tests rearrange the unticked report by a plain model, and compare the two.
 - That a region with sides says its "otherwise" sentence wherever it's due, and of the right sides.
   That an outer region's takes over an inner one's just if that isn't ticked to keep it. That
   matching exceptions always do share a statement. Generated tests compare these with a plain model.
@@ -311,7 +326,7 @@ It's all in site/src.
 | | Files |
 |-|-|
 | What's saved | part, outline, findings, template, library, samples |
-| From a case to prose | wording finds a sentence, coverage chooses the parts, report groups them with otherwise and matching, and prose writes them out with sentence, naming, subject and grammar |
+| From a case to prose | wording finds a sentence, coverage chooses the parts, report groups them with otherwise and matching, opening picks those that come first, and prose writes them out with sentence, naming, subject and grammar |
 | What's proved | rules defines the claims' terms, and proofs/ has their lemmas |
 | Advice | gaps, twins, withdrawn, preview, invent |
 | The page's state | workspace, editing, pointer, outline_tree, typed_name |
