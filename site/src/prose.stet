@@ -89,6 +89,7 @@ fn with_opening(outline: Outline, usual: [Paragraph]) -> List<Paragraph> {
     line => first.has(outline, line.statement),
     line => opening.belongs(outline, statements, line.statement),
   )
+  prove identical(moved, moving)
   var written = List<Paragraph>()
   if not moved.is_empty() { written.push(Paragraph { section: root, lines: moved }) }
   for done, paragraph in usual {
@@ -102,6 +103,12 @@ fn with_opening(outline: Outline, usual: [Paragraph]) -> List<Paragraph> {
     }
 
     left = paragraph.lines.filter(line => not first.has(outline, line.statement))
+    proof filter_same(
+      paragraph.lines,
+      line => not first.has(outline, line.statement),
+      line => not opening.belongs(outline, statements, line.statement),
+    )
+    prove identical(left, staying(outline, statements, paragraph.lines))
     prove if moving.is_empty() { identical(left, paragraph.lines) }
     if not left.is_empty() {
       written.push(Paragraph { section: paragraph.section, lines: left })
