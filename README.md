@@ -218,73 +218,85 @@ The brief leaves these open, so they're this page's choices:
 
 ### Proved
 
-These hold for every outline and case. A report is made of statements, each with some parts, their
-sides and one finding. The claims' terms are defined in site/src/rules.stet.
+These hold for every outline and case. A report is made of statements. Each *covers* some parts, on
+one side or both, and gives them one finding. An *exception* is a structure that's abnormal or not
+seen. The claims' terms are defined in site/src/rules.stet.
+
+The proofs stop short in three ways:
+
+- **They don't read her words.** Reading braces, telling where a sentence ends, and spotting a name
+  or a word such as "both" are only tested. So a report can meet every rule here and still
+  contradict itself. Limits, above, has examples, and REVIEWS.md has the sentence endings that the
+  page misses.
+- **They end before the placeholders are filled in.** The finished text is only tested. So is the
+  page: what it draws and copies, and which part and side a button passes on.
+- **They don't rule out a panic,** since they're about calls that return.
 
 **What a report states** (report.stet):
 
-1. No statement calls a region normal if any structure in it is abnormal, not seen or unreviewed,
-   on a side that the statement speaks for. More generally, each is true of all that it covers.
+1. Each statement is true of all that it covers. So none calls a region normal if any structure in
+   it is abnormal, not seen or unreviewed, on a side that the statement speaks for.
 2. Every reviewed structure is covered by exactly one statement on each side, and an unreviewed
    one by none.
 3. No statement covers both sides of a structure unless their findings match.
-4. No statement speaks of a part if a region round it has a sentence that would truly say the same.
-   Nor does one speak of a single side where the part's sentence for both would be true, unless a
-   region has one for the other side. A part without sides is never given one. This is about the
-   parts that a statement covers, and leaves out which "otherwise" sentence takes them over.
+4. The broadest true wording is used. A part isn't covered by itself if a region round it has a
+   usable sentence that says the same. Two sides aren't split if a sentence for both would be true,
+   unless a region's sentence can cover one of them. A part without sides is never given a side.
+   Which "otherwise" sentence then takes a part over is left to rule 6.
 5. Parts share a statement only if their findings match. Those that are named together are directly
-   in one region. They're normal and in its list, or else they all borrow one sentence from one
-   region, and it has no `{side}`, no word such as "both", and no word such as "is" directly after
-   `{name}`. Spotting those words is only tested.
+   in one region. Either they're normal and in its list, or they all borrow the same sentence. That
+   sentence has no `{side}`, no word such as "both", and no word such as "is" right after `{name}`.
 6. An "otherwise" sentence covers only normal structures in its region. On the sides that it speaks
-   for, nothing there is unreviewed, something is abnormal or not seen, and every such exception has
-   been stated before it, whichever parts open the report. If a region without sides has a usable
-   one, an exception and nothing unreviewed, then all that's normal in it is covered by that
-   sentence or an outer region's, unless a part is ticked to keep its own sentence.
+   for, the region has an exception and nothing unreviewed. Each of those exceptions is stated
+   before it, whichever parts open the report.
+
+   Suppose a region without sides has a usable "otherwise" sentence, an exception and nothing
+   unreviewed. Then that sentence, or an outer region's, covers all that's normal there, unless a
+   part is ticked to keep its own sentence.
 
 **Which sentence says it** (wording.stet and prose.stet):
 
-7. Each statement becomes one line of the report. Its sentence is one that she wrote for that mark,
-   and it suits every part in the line. It's the part's own, or its region's list, or an "abnormal"
-   or "not seen" sentence with `{name}` that a region round it lends. An "otherwise" line has its
-   region's own, with a word such as "other" in each sentence, and the next two rules take that
-   region as its part.
-8. A sentence for one side has `{name}`, `{side}` or `{parts}`. It has no word such as "both", and
-   its words outside braces don't name the pair, or a pair round it or inside it. In normal wording,
-   each sentence says which side or refers back. Spotting such words, names and sentences is only
-   tested.
-9. `{side}` is given the right word for every part in the line, and a list never has `{side}`.
-10. A line goes without a sentence only if none of hers would suit. It's then about one structure,
-    and that gap is among those found for the Gaps tab (gaps.stet).
+7. Each statement becomes one line of the report, in wording that she wrote for that mark. It's the
+   part's own, or its region's list, or an "abnormal" or "not seen" sentence with `{name}` that a
+   region round it lends. An "otherwise" line has its region's own wording, with a word such as
+   "other" in each sentence.
+8. Wording that's used for one side has `{name}`, `{side}` or `{parts}`, and no word such as "both".
+   Its words outside braces don't name the pair, or a pair round it or inside it. In normal and
+   "otherwise" wording, each sentence says which side, or begins with a word such as "It".
+9. `{side}` is given the right word for every part that the line names, and a list never has
+   `{side}`.
+10. A line goes without wording only if rules 7 and 8 leave none of hers to use. It's then about one
+    structure, and that gap is among those found for the Gaps tab (gaps.stet).
 
 **What a case holds** (findings.stet, template.stet and outline.stet):
 
-11. Marking or describing a part changes just the structures in it, on just the sides that were
-    chosen, and each then reads as it was marked. In a new case, nothing is reviewed. A part has a
-    mark to show exactly when all its structures have that mark.
+11. Marking or describing a part sets just the structures in it, on just the sides that were chosen.
+    In a new case, nothing is reviewed. A part has a mark to show exactly when all its structures
+    have that mark.
 12. After the outline is edited or a file is opened, no case holds a finding for a structure that's
     gone, or that has gained or lost its sides. A part that's added gets an id that no other has.
-13. No edit to the outline makes a structure that was abnormal or not seen read as normal.
-14. Try opens a case with its example's findings, and leaves every case that she had as it was.
+13. No edit to the outline leaves a part that was an exception wholly normal. An edit can still
+    clear its finding, and the report may then call some of it normal, or say "No other
+    abnormality." The warning that she gets is only tested.
+14. Try, in the Gaps tab, opens a case with the example's findings, and leaves every case that she
+    had as it was.
 15. An outline stays properly nested, with no id used twice, however it's edited.
 
 **What counts as a change** (library.stet and template.stet):
 
-16. Opening a template or a case isn't one, and nor is Try where its case is there already. Any other
-    difference in the templates is. That Undo and Redo go by this is only tested.
+16. Opening a template or a case isn't a change, and nor is Try where its case is there already. Any
+    other difference in the templates is. That Undo and Redo go by this is only tested.
 
 **What opens the report** (opening.stet and prose.stet):
 
-17. A line moves just if it covers a structure of a part that's ticked "Open the report with it", or
-    states an exception to an "otherwise" sentence that does. Those lines make the first paragraph,
-    in the order that they had. The rest keep their order and paragraphs, and none is left empty.
+17. Two kinds of line move, and no others: those that cover a structure of a part that's ticked
+    "Open the report with it", and the exceptions to any "otherwise" sentence among those. They make
+    the first paragraph, in the order that they had. The rest keep their order and paragraphs, and
+    no paragraph is left empty. This is proved of the step that moves the lines. That the report is
+    put through that step is only tested.
 18. Moving lines never adds, drops, repeats or rewords one, and with nothing ticked the paragraphs
     are left as they were. That the tick has no say in which lines there are to move, or in their
     words, is only tested.
-
-The proofs are about calls that return, and don't rule out a panic. They take as given how a
-sentence's braces are read, and they stop before its placeholders are filled in. None is about what
-the page draws, or which part and side a button passes on.
 
 ### Checked as the page runs
 
@@ -293,9 +305,8 @@ storage, and one that fails is refused.
 
 ### Only tested
 
-- Reading a sentence's braces, spotting a word such as "both" or "otherwise", or one that ends in
-  "s" after `{name}`, and working out a pair's name and spotting that. Also which sentence wins when
-  several suit, and the order of the lines, beyond rules 6 and 17.
+- Reading her words, as above, and working out a pair's name. Also which sentence wins when several
+  could be used, and the order of the lines, beyond rules 6 and 17.
 - That a template gives the same sentences with parts ticked to open the report as without.
   Generated tests rearrange the unticked report by a plain model, and compare the two.
 - That a region with sides says its "otherwise" sentence wherever it's due, and of the right sides.
