@@ -39,6 +39,10 @@ The other way to keep that rule is to leave the sentence where it is, out of the
 - **Keep** several templates, each with its own cases. A template can be downloaded and opened
   again. The last 200 changes can be undone, until the page is reloaded or another tab changes
   something. Opening a template or a case that's already there is no change.
+- **Undo** with Ctrl+Z, and redo with Ctrl+Shift+Z. In a part's names, its wording and a description,
+  they do just what the buttons do. In "Parts to add" and the renaming dialogs, they go through only
+  what was typed in that field. In any field, Ctrl+Y redoes too. So text never lands in a template,
+  case or part that it wasn't typed in.
 
 ### Wording
 
@@ -207,6 +211,8 @@ The brief leaves these open, so they're this page's choices:
   shared with the wrong verb, and `The {name} margins are blurred.` stays separate though it needn't.
   A pair, a plural name and a list of normal parts still get their sentence as it's written: "The
   kidneys is not seen." A verb that's written as `{is|are}` always agrees.
+- Undo and Redo in the browser's own menus do nothing. It keeps one history for all of the page's
+  fields, whichever template they were showing.
 - Downloading is the backup. Templates are kept in the browser's local storage, where a browser
   that's killed can lose its last minute of saves. Saved templates that can't be read are set aside,
   and the page offers no way to them.
@@ -328,6 +334,8 @@ storage, and one that fails is refused.
 - That typing a name which begins with a letter in the outline never changes a case, and that a
   digit after a letter marks nothing elsewhere.
 - That looking at something in one tab never ends another's Undo or Redo, and that a change does.
+- That the undo keys take one whole step or leave the templates alone, from every kind of field and
+  dialog. That's tested in Chromium.
 - The page itself, including its buttons, saving, undo, files and two tabs at once.
 
 ## The code
@@ -340,7 +348,7 @@ It's all in site/src.
 | From a case to prose | wording finds a sentence, coverage chooses the parts, report groups them with otherwise and matching, opening picks those that come first, and prose writes them out with sentence, naming, subject and grammar |
 | What's proved | rules defines the claims' terms, and proofs/ has their lemmas |
 | Advice | gaps, twins, withdrawn, preview, invent |
-| The page's state | workspace, editing, pointer, outline_tree, typed_name |
+| The page's state | workspace, editing, pointer, outline_tree, typed_name, undo_keys |
 | The views | app, and the files that it draws |
 
 It uses Stet's look, tree view, tabs, menus, dialog, toasts, tooltips, shortcuts, icons and undo.

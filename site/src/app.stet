@@ -6,6 +6,7 @@ import ./help
 import ./outline_panel { OutlinePanel }
 import ./report_panel { ReportPanel }
 import ./top_bar { TopBar }
+import ./undo_keys
 import ./wording_panel { WordingPanel }
 import ./workspace
 
@@ -13,6 +14,7 @@ view Page() {
   <div
     class="app"
     on.keydown={help.press(event)}
+    on.beforeinput={undo_keys.refuse_browser_step(event)}
     on.pointerup={help.end_name()}
     on.focusout={workspace.end_typing()}
   >

@@ -3,6 +3,7 @@ import widgets/dialog
 import widgets/shortcuts { Command }
 import ./findings { Mark }
 import ./typed_name { TypedName }
+import ./undo_keys
 import ./workspace
 
 type Action = mark(Mark) | undo | redo | help
@@ -33,6 +34,13 @@ pub fn overhear(key: KeyEvent) { _ = @typed.press(key) }
 // Returns whether the key was a shortcut.
 pub fn press(key: KeyEvent) -> ignorable Bool {
   is_in_name = @typed.press(key)
+
+  // The listener leaves these keys to the browser in a field.
+  if key.in_text_field and undo_keys.take_step(key) is some(step) {
+    if step == :undo { workspace.undo() } else { workspace.redo() }
+    return true
+  }
+
   chosen = @listener.press(key, commands) else return false
   match chosen {
     :mark(_) if is_in_name => return false

@@ -6,6 +6,7 @@ import widgets/toasts
 import ./outline { root }
 import ./outline_tree
 import ./part
+import ./undo_keys { Draft }
 import ./workspace
 
 table step_label(step: Step) -> Str {
@@ -16,12 +17,12 @@ table step_label(step: Step) -> Str {
 }
 
 pub view OutlineTools() {
-  var names = ""
+  var names = Draft()
   live region = workspace.outline.part(workspace.selected).singular_name()
 
   fn add() {
-    workspace.add_parts(part.from_names(@names))
-    @names = ""
+    workspace.add_parts(part.from_names(@names.text))
+    @names = Draft()
   }
 
   <div class="outline-tools">
@@ -31,9 +32,13 @@ pub view OutlineTools() {
         placeholder="Add parts inside {@region}"
         autocomplete="off"
         autocapitalize="none"
-        value={edit @names}
+        value={@names.text}
+        on.input={@names.write(value, event)}
+        on.keydown={@names.press(event)}
       />
-      <button disabled={part.from_names(@names).is_empty()}><Icon name={icons.plus}/>"Add"</button>
+      <button disabled={part.from_names(@names.text).is_empty()}>
+        <Icon name={icons.plus}/>"Add"
+      </button>
     </form>
     <PartMenu at={workspace.selected}/>
   </div>
