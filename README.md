@@ -12,14 +12,6 @@ has only been tried in Chromium. The sample wording is an illustration, and not 
     stet prove
     stet release        # writes the site to site/dist
 
-## Open question
-
-Should an "otherwise" sentence that opens the report bring its exceptions with it? Moving only what
-covers a ticked bladder would open "Renal colic" with "The urinary tract is otherwise normal.", and
-leave the stone for later. That breaks rule 6 below, so for now the exceptions move too. If it's the
-whole examination's "No other abnormality." that moves, every exception in the report comes first.
-The other way to keep that rule is to leave the sentence where it is, out of the opening paragraph.
-
 ## Using it
 
 - **Mark** a part normal, abnormal, not seen or unreviewed, with its buttons or the keys 1 to 4.
