@@ -104,6 +104,21 @@ pub fn report_but(outline: Outline, exceptions: [(Int, Sides, Finding)]) -> Text
     .replace("\n\n", " / ")
 }
 
+pub const chest_lung = 2
+pub const chest_lower_zone = 5
+pub const pleural_space = 6
+
+// The chest sample, with one of its sentences reworded.
+pub fn chest_with(at: Size, slot: Slot, text: Str) -> Outline {
+  var outline = copy samples.chest().outline
+  write(edit outline, at, slot, text)
+  outline
+}
+
+pub fn first_paragraph_but(outline: Outline, exceptions: [(Int, Sides, Finding)]) -> Text {
+  report_but(outline, exceptions).cut_text(" / ").0
+}
+
 // Returns what a reader learns from the words that are said of a structure, in order. "Otherwise"
 // means normal, unless something has been said of it already.
 pub fn as_understood(words: [Text]) -> List<Text> {

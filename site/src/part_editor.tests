@@ -232,3 +232,19 @@ test "the tick is offered wherever a region round the part has “otherwise” w
   tab.click(tick)
   expect sentences(tab)[1] == "The bile ducts are not dilated."
 }
+
+test "a pasted second sentence keeps “otherwise” wording out, and the editor says why" {
+  tab = open_tab("/")
+  tab.type("Template", "Chest radiograph")
+  select(tab, "Lung")
+  tab.type("When otherwise normal", "")
+  tab.paste(
+    "When otherwise normal",
+    "The \{name} \{is|are} otherwise clear.\u{a0} No consolidation.",
+  )
+  expect previews(tab, "otherwise") == [
+    "This isn't used, because each sentence needs one of these words outside braces: otherwise, other, remaining, remainder, rest, elsewhere.",
+  ]
+  expect tab.texts(css(".paper p"))[0]
+    == "The right lung is clear. There is consolidation in the left lower zone. The left upper zone and left mid zone are clear. No right pleural effusion or pneumothorax. The left pleural space contains a small effusion."
+}
