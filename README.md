@@ -49,6 +49,21 @@ has only been tried in Chromium. The sample wording is an illustration, and not 
 Where "-sided" directly follows `{side}`, it's kept after "right" or "left", and is otherwise
 dropped. So `No {side}-sided effusion.` gives "No right-sided effusion." or "No effusion."
 
+### Where a sentence ends
+
+The rules for one side and for "otherwise" apply to each sentence in a field. Every kind of space,
+such as a no-break or a zero-width one, counts as an ordinary one, in wording, names and
+descriptions. A sentence ends:
+
+- at ".", "!" or "?" and a space, unless the word is "e.g.", "i.e.", "cf.", "incl.", "vs.", "max."
+  or "approx.";
+- wherever a capital follows a line break, ".", "!" or "?", with only spaces, closing brackets and
+  closing quotation marks between. That goes for "max." and "approx." too, but not for the stops of
+  the other five.
+
+Only her own words count, including those that `{one|many}` gives. A name or a description that's
+put in never ends a sentence, and its capital never begins one.
+
 ### Otherwise normal
 
 A region can have a sentence for "When otherwise normal", such as `The {name} {is|are} otherwise
@@ -194,6 +209,13 @@ The brief leaves these open, so they're this page's choices:
   - A sentence can vouch for a part that's beside its own, as one for a kidney does if it mentions
     "the ureters". So can a list or a lent sentence, if it names a pair beside the part that it's
     said of.
+- Where a sentence ends is judged only by stops, line breaks and capitals:
+  - One is seen where there's none in "approx. L4", "St. Jude", "A.P.", "?PE" and "[cf. CT]", and
+    where a line is wrapped just before a word such as "CT". That can keep wording from being used.
+  - One is missed if it begins with a small letter, a digit, an opening bracket or a placeholder
+    such as `{name}`, unless a stop and a space come just before it. So is one that follows "vs." or
+    another of those five on the same line, or "max." without a capital. `No {side} effusion` with
+    `no pneumothorax` on the next line is one sentence, and is said of one side.
 - Only a description's start is looked at to tell whether it counts something. So "one cyst", "two
   cysts", "the stent" or "scarring and a cyst" is shared, and "The liver and spleen show two cysts"
   doesn't say that each has two. To keep them apart, begin with a digit, "a" or "an", or give a part
@@ -224,8 +246,7 @@ The proofs stop short in three ways:
 
 - **They don't read her words.** Reading braces, telling where a sentence ends, and spotting a name
   or a word such as "both" are only tested. So a report can meet every rule here and still
-  contradict itself. Limits, above, has examples, and REVIEWS.md has the sentence endings that the
-  page misses.
+  contradict itself. Limits, above, has examples.
 - **They end before the placeholders are filled in.** The finished text is only tested. So is the
   page: what it draws and copies, and which part and side a button passes on.
 - **They don't rule out a panic,** since they're about calls that return.
@@ -305,6 +326,8 @@ storage, and one that fails is refused.
 
 - Reading her words, as above, and working out a pair's name. Also which sentence wins when several
   could be used, and the order of the lines, beyond rules 6 and 17.
+- Where a sentence ends. Generated tests join two runs of words by every kind of stop, space and
+  bracket, and compare the result with the rule. The samples are tried with each kind of space.
 - That a template gives the same sentences with parts ticked to open the report as without.
   Generated tests rearrange the unticked report by a plain model, and compare the two.
 - That a region with sides says its "otherwise" sentence wherever it's due, and of the right sides.

@@ -1,6 +1,6 @@
 // An invented case: what was found in each structure, on each side.
 import json { Json }
-import unicode
+import ./grammar
 import ./outline { Outline, PartId }
 
 part proofs/findings
@@ -92,13 +92,14 @@ pub fn Case.entered(self, outline: Outline, at: Size, side: Side) -> Finding {
   @findings.get(site(outline, at, side)) else :unreviewed
 }
 
-// Spaces round a description can't be seen, so they don't make two findings differ.
+// She can't see the spaces round a description, or what kind are inside it, so those don't make two
+// findings differ.
 pub fn Case.finding(self, outline: Outline, at: Size, side: Side) -> Finding {
   claim result.mark() == @entered(outline, at, side).mark()
-  claim result.description() == unicode.trim(@entered(outline, at, side).description())
+  claim result.description() == grammar.trimmed(@entered(outline, at, side).description())
 
   entered = @entered(outline, at, side)
-  if entered is :abnormal(text) { :abnormal(unicode.trim(text)) } else { entered }
+  if entered is :abnormal(text) { :abnormal(grammar.trimmed(text)) } else { entered }
 }
 
 // Whether a mark that's aimed at these sides of a part is meant for that side of `inner`. A

@@ -134,7 +134,9 @@ pub proof fn no_case_runs_into_an_unlisted_gap(
   require report.statements(outline, case).has(statement) and statement.subjects.has(subject)
   require not has_wording(outline, subject, mark)
 
-  claim any gap in all(outline) { gap.explains(subject, mark) }
+  claim if all(outline) returns listed {
+    any gap in listed { gap.explains(subject, mark) }
+  }
 
   is_stranded_if_unworded(outline, case, subject, statement.finding)
 }

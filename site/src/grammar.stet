@@ -51,6 +51,39 @@ pub fn capitalized(text: Str) -> Text {
   result
 }
 
+// Makes every kind of space an ordinary one, and every kind of line break a line feed.
+pub fn with_plain_spaces(text: Str) -> Text {
+  claim never panics
+  claim terminates
+  claim result.size <= text.size
+
+  // Most text is printable ASCII, and going through it by letters is slow.
+  if text.bytes.all(byte => byte is ' '..='~') { return text }
+
+  var plain = ""
+  for letter in text.chars {
+    invariant plain.size + _rest.size <= text.size
+
+    plain.push_char(match letter {
+      '\n'..='\r' | '\u{85}' | '\u{2028}' | '\u{2029}' => '\n'
+      '\u{200b}' | '\u{feff}' => ' '
+      else => if letter.is_space() { ' ' } else { letter }
+    })
+  }
+
+  plain
+}
+
+// Returns a name or a description with plain spaces inside it, and none round it. The proofs about
+// findings need to know that it always returns.
+pub fn trimmed(text: Str) -> Text {
+  claim never panics
+  claim terminates
+  claim result.size <= text.size
+
+  unicode.trim(with_plain_spaces(text))
+}
+
 // Tidies the spaces, and adds the capital and the full stop if they were left out.
 pub fn as_sentence(text: Str) -> Text {
   var joined = ""
@@ -65,17 +98,58 @@ pub fn as_sentence(text: Str) -> Text {
 
 fn ends_in_a_stop(text: Str) -> Bool { [".", "!", "?"].any(stop => text.ends_with(stop)) }
 
-const abbreviations = ["e.g.", "i.e.", "approx.", "cf.", "incl.", "max.", "vs."]
+// These lead on to something, which may well have a capital, as in "cf. CT".
+const leading_abbreviations = ["e.g.", "i.e.", "cf.", "incl.", "vs."]
 
-// Splits text at its stops, apart from those of common abbreviations.
-pub fn sentences(text: Str) -> List<Text> {
-  var found = List<Text>(), is_open = false
-  for word in text.words() {
-    if is_open { found[found.size - 1].add(" {word}") } else { found.push(word) }
-    is_open = not ends_in_a_stop(word) or abbreviations.has(word.lower_ascii().replace("(", ""))
+// These can be a sentence's last word, so they end it if a capital follows.
+const other_abbreviations = ["approx.", "max."]
+
+// Splits text that has plain spaces into sentences, and leaves nothing out. The space between two
+// goes with the second.
+pub fn sentences(text: Str) -> List<Str> {
+  var found = List<Str>(), start = 0, gap_start = 0
+  for (at, letter) in unicode.char_indices(text) {
+    if is_between_sentences(letter) { continue }
+
+    gap = text[gap_start..at]
+    if gap_start > 0 and ends_a_sentence(text, gap_start, gap, letter) {
+      end = gap_start + (gap.replace("\n", " ").find_last(' ') else gap.size)
+      found.push(text[start..end])
+      start = end
+    }
+
+    gap_start = at + letter.utf8_size()
   }
 
+  found.push(text[start..])
   found
+}
+
+// A space, a closing bracket or a closing quotation mark.
+fn is_between_sentences(letter: Char) -> Bool {
+  letter is ' ' | '\n' | '"' | '\''
+    or unicode.category(letter) is :close_punctuation | :final_punctuation
+}
+
+// `gap` is the run of such characters that begins at `at`, and `next` is what follows it.
+fn ends_a_sentence(text: Str, at: Size, gap: Str, next: Char) -> Bool {
+  if gap.has('\n') and unicode.is_upper(next) { return true }
+  if text[at - 1] is not '.' | '!' | '?' { return false }
+  if unicode.is_upper(next) and not is_in_leading_abbreviation(text, at - 1) { return true }
+
+  word = unicode.split_suffix_where(text[..at], it => not it.is_space()).1
+  bare = word.lower_ascii().replace("(", "")
+  text[at] is ' ' | '\n'
+    and not leading_abbreviations.has(bare)
+    and not other_abbreviations.has(bare)
+}
+
+fn is_in_leading_abbreviation(text: Str, stop: Size) -> Bool {
+  lower = text.lower_ascii()
+  leading_abbreviations.flat_map(it => spans(lower, it)).any(((from, to)) => {
+    from <= stop < to
+      and unicode.split_suffix_where(text[..from], unicode.is_word_char).1.is_empty()
+  })
 }
 
 // Returns the word that the text begins with, which may be empty. One such as "re-enters" or
@@ -145,7 +219,9 @@ expect ["Liver", "IVC", "L5", "É"].map(name => mid_sentence(name)) == ["liver",
 expect as_sentence("a .5 cm cyst") == "A .5 cm cyst."
 
 expect sentences("Intact (e.g. no tear).\nA 1.5 cm climax. Why?")
-  == ["Intact (e.g. no tear).", "A 1.5 cm climax.", "Why?"]
+  == ["Intact (e.g. no tear).", "\nA 1.5 cm climax.", " Why?"]
+
+expect sentences("Clear (or not. ) No cyst.No gas") == ["Clear (or not. )", " No cyst.", "No gas"]
 
 expect key(" Épiploic\u{a0} FAT ") == key("épiploic fat") and key("L4-5") != key("L3-4")
 

@@ -10,7 +10,12 @@ pub view NameDialog(title: Str, current: Str, on.rename: Text, on.close) {
   var opened_on = workspace.library
 
   fn submit() {
-    if workspace.library == @opened_on { on.rename(@name.text.trim()) } else { workspace.report_clash() }
+    if workspace.library == @opened_on {
+      on.rename(@name.text.trim())
+    } else {
+      workspace.report_clash()
+    }
+
     on.close()
   }
 

@@ -26,17 +26,21 @@ pub Part is Json
 
 // Makes a part for each name in a list such as "Liver, bile ducts".
 pub fn from_names(names: Str) -> List<Part> {
-  names.split(',').list().filter(name => not name.is_blank()).map(typed => {
-    name = grammar.mid_sentence(typed.trim())
-    Part { name, is_plural: grammar.looks_plural(name) }
-  })
+  grammar.with_plain_spaces(names)
+    .split(',')
+    .list()
+    .filter(name => not name.is_blank())
+    .map(typed => {
+      name = grammar.mid_sentence(typed.trim())
+      Part { name, is_plural: grammar.looks_plural(name) }
+    })
 }
 
 // Returns what was written for the slot, which is empty if nothing was.
 pub fn Part.written(self, slot: Slot) -> Text { @wording.get(slot) else "" }
 
-pub fn Part.singular_name(self) -> Str {
-  if @name.is_blank() { "unnamed part" } else { @name.trim() }
+pub fn Part.singular_name(self) -> Text {
+  if @name.is_blank() { "unnamed part" } else { grammar.trimmed(@name) }
 }
 
 pub fn Part.guessed_plural(self) -> Text {
@@ -44,7 +48,7 @@ pub fn Part.guessed_plural(self) -> Text {
 }
 
 pub fn Part.plural_name(self) -> Text {
-  if @plural.is_blank() { @guessed_plural() } else { @plural.trim() }
+  if @plural.is_blank() { @guessed_plural() } else { grammar.trimmed(@plural) }
 }
 
 // Returns the name for both sides together, unless one side is called that too, as with "ribs".

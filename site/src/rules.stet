@@ -9,6 +9,8 @@ import ./wording { Wording }
 
 // Every structure in the subject has this finding, on each side that the subject speaks for.
 pub spec fn is_true_of(outline: Outline, case: Case, subject: Subject, finding: Finding) -> Bool {
+  opaque
+
   every inner in 0..outline.size() {
     every side: Side {
       if outline.is_structure(inner) and subject.covers(outline, inner, side) {
@@ -30,6 +32,8 @@ pub spec fn is_reviewed_with_exception(outline: Outline, case: Case, region: Sub
 }
 
 pub spec fn has_mark(outline: Outline, case: Case, subject: Subject, mark: Mark) -> Bool {
+  opaque
+
   any inner in 0..outline.size() {
     any side: Side {
       outline.is_structure(inner)

@@ -14,7 +14,8 @@ pub type Sentence { pieces: List<Piece> }
 pub type Unreadable = unmatched_brace | unknown_placeholder(Text)
 
 pub fn parse(text: Str) -> Sentence {
-  var pieces = List<Piece>(), rest = text
+  plain = grammar.with_plain_spaces(text)
+  var pieces = List<Piece>(), rest = plain[..]
   loop {
     (words, opened) = rest.cut('{')
     if words.has('}') { fail Unreadable.unmatched_brace }
@@ -102,7 +103,11 @@ pub fn Sentence.says_side_throughout(self, is_plural: Bool) -> Bool {
 }
 
 fn is_placed_throughout(text: Str) -> Bool {
-  grammar.sentences(text).all(it => it.contains(hole) or pronouns.has(it.cut(' ').0.lower_ascii()))
+  grammar.sentences(text).all(it => it.contains(hole) or begins_with_pronoun(it))
+}
+
+fn begins_with_pronoun(text: Str) -> Bool {
+  text.words().list().first() is some(word) and pronouns.has(word.lower_ascii())
 }
 
 pub const otherwise_words: List<Text> = [
@@ -112,7 +117,11 @@ pub const otherwise_words: List<Text> = [
 // Whether each of its sentences has a word such as "otherwise" outside braces. One without, such as
 // "No consolidation.", could deny an exception that has just been stated.
 pub fn Sentence.allows_for_exceptions(self) -> Bool {
-  // A choice can't supply the word, but it can begin another sentence.
+  [false, true].all(is_plural => @split(is_plural).all(it => it.says_otherwise(is_plural)))
+}
+
+fn Sentence.says_otherwise(self, is_plural: Bool) -> Bool {
+  // A choice can't supply the word, but it can make a longer one of it.
   masked = Sentence {
     pieces: @pieces.map(piece => {
       if piece is :choice(one, many) {
@@ -123,7 +132,8 @@ pub fn Sentence.allows_for_exceptions(self) -> Bool {
     }),
   }
 
-  [false, true].all(is_plural => says_otherwise_throughout(masked.own_words(is_plural)))
+  key = grammar.key(masked.own_words(is_plural))
+  otherwise_words.any(word => key.contains(" {word} "))
 }
 
 fn without_otherwise(text: Str) -> Text {
@@ -131,11 +141,6 @@ fn without_otherwise(text: Str) -> Text {
   for word in otherwise_words { left = left.replace(word, hole) }
 
   left
-}
-
-fn says_otherwise_throughout(text: Str) -> Bool {
-  keys = grammar.sentences(text).map(it => grammar.key(it))
-  not keys.is_empty() and keys.all(key => otherwise_words.any(word => key.contains(" {word} ")))
 }
 
 // This stands in for what's in braces, so that a name isn't found across it.
@@ -154,6 +159,46 @@ pub fn Sentence.own_words(self, is_plural: Bool) -> Text {
   @joined(Filling { subject: hole, is_plural, side: hole, finding: hole })
 }
 
+// Returns each of its sentences, as they read for a singular or a plural subject. Only her own
+// words decide where they end, and not a name or a description that's put in.
+fn Sentence.split(self, is_plural: Bool) -> List<Sentence> {
+  texts = @pieces.map(piece => piece.own_words(is_plural))
+  sizes = grammar.sentences(texts.join("")).map(it => it.size)
+  var found = List<Sentence>(), pieces = List<Piece>(), room = sizes[0]
+  for index, piece in @pieces {
+    var rest = texts[index][..]
+    while rest.size > room {
+      found.push(Sentence { pieces: pieces + [piece.cut_to(rest[..room])] })
+      pieces.clear()
+      rest = rest[room..]
+      room = sizes[found.size]
+    }
+
+    pieces.push(piece.cut_to(rest))
+    room -= rest.size
+  }
+
+  found + [Sentence { pieces }]
+}
+
+fn Piece.own_words(self, is_plural: Bool) -> Text {
+  match self {
+    :words(words) => words
+    :choice(one, many) => if is_plural { many } else { one }
+    :placeholder(_) => hole
+  }
+}
+
+// Returns the piece with just some of its words. No sentence ends at a placeholder, so that's
+// whole.
+fn Piece.cut_to(self, words: Str) -> Piece {
+  match self {
+    :words(_) => :words(words)
+    :choice(_, _) => :choice(words, words)
+    :placeholder(_) => self
+  }
+}
+
 // What the placeholders stand for. `subject` fills both {name} and {parts}.
 pub data Filling { subject: Text, is_plural: Bool, side: Text = "", finding: Text = "" }
 
@@ -165,8 +210,7 @@ fn Sentence.joined(self, filling: Filling) -> Text {
     if piece is :words("") { continue }
 
     filled = match piece {
-      :words(words) => words
-      :choice(one, many) => if filling.is_plural { many } else { one }
+      :words(_) | :choice(_, _) => piece.own_words(filling.is_plural)
       :placeholder(:name) | :placeholder(:parts) => filling.subject
       :placeholder(:side) => filling.side
       :placeholder(:finding) => filling.finding

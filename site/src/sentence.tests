@@ -84,9 +84,18 @@ test "each sentence needs a word such as “otherwise”, whole and outside brac
     (`The {name} {is Otherwise|are otherwise} clear.`, false),
     (`The {name} {is|are} otherwise clear{|. No consolidation}.`, false),
     (`The {name} {is|are} otherwise clear{. No consolidation|}.`, false),
+    ("No other cyst\n\{Other|Others} absent", false),
     ("Another study shows no others, no arrest and no restriction.", false),
     ("Nada restó.", false),
     (`{|}`, false),
   )
   expect parse(text).allows_for_exceptions() == is_allowed
+}
+
+const scraps = [".", "?", " ", "\n", ")", "’", "No", "É", "e.g.", `{name}`, `{|}`, `{a. B|.}`]
+
+test "splitting into sentences loses none of her words" (drawn: List<u8>, is_plural: Bool) {
+  sentence = parse(drawn.map(it => scraps[Int(it) % scraps.size]).join(""))
+  expect sentence.split(is_plural).map(it => it.own_words(is_plural)).join("")
+    == sentence.own_words(is_plural)
 }
