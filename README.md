@@ -64,6 +64,13 @@ descriptions. A sentence ends:
 Only her own words count, including those that `{one|many}` gives. A name or a description that's
 put in never ends a sentence, and its capital never begins one.
 
+- A field's first sentence gets a capital, and so does a later one that begins with something in
+  braces. Her own words in a later sentence keep the capitals that she typed.
+- A field's end, and a line break that ends a sentence, get a full stop if there's no stop yet. One
+  that only closing brackets or quotation marks follow will do: "(The lungs are clear.)"
+- No full stop is printed directly after "?" or "!", even if the wording has one. So `The {name}
+  {contains|contain} {finding}.` can end in "fluid or thickening?"
+
 ### Otherwise normal
 
 A region can have a sentence for "When otherwise normal", such as `The {name} {is|are} otherwise
@@ -212,6 +219,7 @@ The brief leaves these open, so they're this page's choices:
 - Where a sentence ends is judged only by stops, line breaks and capitals:
   - One is seen where there's none in "approx. L4", "St. Jude", "A.P.", "?PE" and "[cf. CT]", and
     where a line is wrapped just before a word such as "CT". That can keep wording from being used.
+    It also puts a full stop at the end of the wrapped line, even after a comma or a colon.
   - One is missed if it begins with a small letter, a digit, an opening bracket or a placeholder
     such as `{name}`, unless a stop and a space come just before it. So is one that follows "vs." or
     another of those five on the same line, or "max." without a capital. `No {side} effusion` with
@@ -337,7 +345,7 @@ storage, and one that fails is refused.
 - The finished text, with its names, plurals, verbs, lists and "-sided". Generated tests read it back
   and check the first three rules against it. One draws the outline too, and sentences with `{side}`,
   with `{side}-sided`, with no placeholder, with a pair's name, with "both" and with only a singular
-  verb.
+  verb. Another draws fields of several sentences, and checks their capitals and stops.
 - That the names which the page supplies never make two parts read as one, unless the Gaps tab
   points them out, or the regions that they're in. Generated tests read back reports of outlines
   whose names often coincide, including sentences whose own words name regions.

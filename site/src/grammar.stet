@@ -85,18 +85,32 @@ pub fn trimmed(text: Str) -> Text {
 }
 
 // Tidies the spaces, and adds the capital and the full stop if they were left out.
-pub fn as_sentence(text: Str) -> Text {
+pub fn as_sentence(text: Str) -> Text { capitalized(with_a_stop(text)) }
+
+// Tidies the spaces and the stops. One that's inside closing brackets or quotation marks will do.
+pub fn with_a_stop(text: Str) -> Text {
   var joined = ""
   for word in text.words() {
     is_attached = joined.is_empty() or word is "." | ","
     joined.add(if is_attached { word } else { " {word}" })
   }
 
-  tidy = capitalized(joined)
-  if ends_in_a_stop(tidy) { tidy } else { "{tidy}." }
+  tidy = without_second_stops(joined)
+  words = unicode.split_suffix_where(tidy, is_between_sentences).0
+  if words.bytes.last() is some('.' | '!' | '?') { tidy } else { "{tidy}." }
 }
 
-fn ends_in_a_stop(text: Str) -> Bool { [".", "!", "?"].any(stop => text.ends_with(stop)) }
+// Drops each full stop that directly follows "?" or "!". The point in "?.5 cm" isn't one.
+fn without_second_stops(text: Str) -> Text {
+  var kept = ""
+  for index, part in text.split('.').list() {
+    is_decimal = part.size > 0 and part[0].is_digit()
+    if index > 0 and (is_decimal or kept.bytes.last() is not some('!' | '?')) { kept.push('.') }
+    kept.add(part)
+  }
+
+  kept
+}
 
 // These lead on to something, which may well have a capital, as in "cf. CT".
 const leading_abbreviations = ["e.g.", "i.e.", "cf.", "incl.", "vs."]
@@ -113,7 +127,7 @@ pub fn sentences(text: Str) -> List<Str> {
 
     gap = text[gap_start..at]
     if gap_start > 0 and ends_a_sentence(text, gap_start, gap, letter) {
-      end = gap_start + (gap.replace("\n", " ").find_last(' ') else gap.size)
+      end = gap_start + closing_part(gap).size
       found.push(text[start..end])
       start = end
     }
@@ -129,6 +143,12 @@ pub fn sentences(text: Str) -> List<Str> {
 fn is_between_sentences(letter: Char) -> Bool {
   letter is ' ' | '\n' | '"' | '\''
     or unicode.category(letter) is :close_punctuation | :final_punctuation
+}
+
+// Returns what comes before the last spaces. A straight quotation mark after those opens something.
+fn closing_part(gap: Str) -> Str {
+  spaced = unicode.split_suffix_where(gap, letter => not letter.is_space()).0
+  if spaced.is_empty() { gap } else { unicode.split_suffix_where(spaced, it => it.is_space()).0 }
 }
 
 // `gap` is the run of such characters that begins at `at`, and `next` is what follows it.

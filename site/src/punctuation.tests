@@ -102,3 +102,9 @@ test "a name or a description begins no sentence, though it has a capital" {
       .fill(Filling { subject: "IVC", is_plural: false, finding: "Clot" })
     == "The IVC shows Clot."
 }
+
+test "her own word keeps its small letter after a choice that ends a sentence" {
+  expect sentence.parse(`{It is. |They are. }pH is low`)
+      .fill(Filling { subject: "", is_plural: true })
+    == "They are. pH is low."
+}

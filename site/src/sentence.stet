@@ -202,7 +202,36 @@ fn Piece.cut_to(self, words: Str) -> Piece {
 // What the placeholders stand for. `subject` fills both {name} and {parts}.
 pub data Filling { subject: Text, is_plural: Bool, side: Text = "", finding: Text = "" }
 
-pub fn Sentence.fill(self, filling: Filling) -> Text { grammar.as_sentence(@joined(filling)) }
+pub fn Sentence.fill(self, filling: Filling) -> Text {
+  var text = ""
+  for one in @split(filling.is_plural) {
+    filled = one.joined(filling)
+    (spaces, words) = unicode.split_prefix_where(filled, letter => letter.is_space())
+    text.add(spaces)
+    if words.is_empty() { continue }
+
+    // She can type a capital for her own words, but not for a placeholder.
+    text.add(
+      grammar.with_a_stop(if one.begins_in_braces() { grammar.capitalized(words) } else { words })
+    )
+  }
+
+  grammar.as_sentence(text)
+}
+
+fn Sentence.begins_in_braces(self) -> Bool {
+  for piece in @pieces {
+    match piece {
+      :words(words) => if not words.is_blank() { return false }
+
+      // A choice that ends one sentence can leave its spaces to the next.
+      :choice(words, _) => if words.is_empty() or not words.is_blank() { return true }
+      :placeholder(_) => return true
+    }
+  }
+
+  false
+}
 
 fn Sentence.joined(self, filling: Filling) -> Text {
   var text = "", drops_sided = false
