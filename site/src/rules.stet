@@ -147,6 +147,11 @@ pub spec fn says_which_side(outline: Outline, found: Wording, subject: Subject) 
   }
 }
 
+// The sentence only reads properly with "right" or "left", and the subject is both sides or has none.
+pub spec fn lacks_its_side(outline: Outline, sentence: Sentence, subject: Subject) -> Bool {
+  subject.sides == :both and sentence.needs_a_side(subject.is_plural(outline))
+}
+
 // A sentence in that slot of that part is about this subject and this mark. Only "abnormal" and
 // "not seen" are lent, and only if they'd name the part that borrows them. An "otherwise" sentence
 // is about no part by itself, so it never counts as that part's wording.
@@ -187,6 +192,7 @@ pub spec fn suits(outline: Outline, found: Wording, subject: Subject, mark: Mark
     and is_about(outline, found, subject, mark)
     and says_which_side(outline, found, subject)
     and not overstates(outline, found.sentence, subject)
+    and not lacks_its_side(outline, found.sentence, subject)
 }
 
 // It's the region's own "otherwise" sentence, and it speaks for no other side.
@@ -197,6 +203,7 @@ pub spec fn suits_the_rest(outline: Outline, found: Wording, region: Subject) ->
     and not outline.is_structure(region.at)
     and says_which_side(outline, found, region)
     and not overstates(outline, found.sentence, region)
+    and not lacks_its_side(outline, found.sentence, region)
 }
 
 // Somewhere in the outline, she has written a sentence that suits.

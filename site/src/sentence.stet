@@ -70,6 +70,27 @@ fn words_of(text: Str) -> List<Text> {
   spaced.words().list().map(word => Text(word))
 }
 
+// Whether it only reads properly with "right" or "left" for a {side}, as "on the {side}" does.
+// `is_plural` is true if the subject is.
+pub fn Sentence.needs_a_side(self, is_plural: Bool) -> Bool {
+  for at, piece in @pieces {
+    if piece is not :placeholder(:side) { continue }
+
+    before = Sentence { pieces: @pieces[..at] }.own_words(is_plural)
+    word = unicode.split_suffix_where(before.trim(), unicode.is_word_char).1
+    if word.equals_no_case_ascii("the") and not allows_for_both(@pieces[at + 1..]) { return true }
+  }
+
+  false
+}
+
+// Whether what follows a {side} begins with "-sided" or a choice, which shows that she has written
+// it for both sides too.
+fn allows_for_both(pieces: [Piece]) -> Bool {
+  [:words(words), ..] = pieces else return false
+  without_sided(words) != words or (words.is_blank() and pieces.get(1) is some(:choice(_, _)))
+}
+
 // Whether any {name} is followed by a word such as "is" or "shows", which a list can't be given.
 // The page can't know her grammar, so that's any word outside braces that ends in "s".
 pub fn Sentence.has_singular_verb(self) -> Bool {

@@ -3,7 +3,7 @@ import ./findings { Mark }
 import ./outline { Outline }
 import ./part { Slot }
 import ./rules {
-  has_its_placeholders, has_wording, is_as_written, overstates, says_which_side, suits,
+  has_its_placeholders, has_wording, is_as_written, lacks_its_side, overstates, says_which_side, suits,
   suits_the_rest,
 }
 import ./sentence { Placeholder, Sentence, Unreadable }
@@ -103,6 +103,7 @@ fn pair_name_in(sentence: Sentence, outline: Outline, pair: Size) -> Text? {
 fn usable(outline: Outline, at: Size, slot: Slot, subject: Subject) -> Wording? {
   claim if result is some(found) { says_which_side(outline, found, subject) }
   claim if result is some(found) { not overstates(outline, found.sentence, subject) }
+  claim if result is some(found) { not lacks_its_side(outline, found.sentence, subject) }
   claim if result is some(found) {
     found.at == at and found.slot == slot and is_as_written(outline, found)
   }
@@ -111,7 +112,8 @@ fn usable(outline: Outline, at: Size, slot: Slot, subject: Subject) -> Wording? 
     every sentence: Sentence {
       not (is_as_written(outline, Wording { at, slot, sentence })
         and says_which_side(outline, Wording { at, slot, sentence }, subject)
-        and not overstates(outline, sentence, subject))
+        and not overstates(outline, sentence, subject)
+        and not lacks_its_side(outline, sentence, subject))
     }
   }
 
