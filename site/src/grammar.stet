@@ -102,11 +102,12 @@ pub fn with_a_stop(text: Str) -> Text {
 
 // Drops each full stop that directly follows "?" or "!". The point in "?.5 cm" isn't one.
 fn without_second_stops(text: Str) -> Text {
-  var kept = ""
+  var kept = "", is_stopped = false
   for index, part in text.split('.').list() {
     is_decimal = part.size > 0 and part[0].is_digit()
-    if index > 0 and (is_decimal or kept.bytes.last() is not some('!' | '?')) { kept.push('.') }
+    if index > 0 and (is_decimal or not is_stopped) { kept.push('.') }
     kept.add(part)
+    if part.bytes.last() is some(last) { is_stopped = last is '!' | '?' }
   }
 
   kept
@@ -237,6 +238,7 @@ expect ["ribs", "lungs and pleura", "heads of the pancreas"].all(name => looks_p
 expect not ["pancreas", "uterus", "pelvis", "circle of Willis"].any(name => looks_plural(name))
 expect ["Liver", "IVC", "L5", "É"].map(name => mid_sentence(name)) == ["liver", "IVC", "L5", "É"]
 expect as_sentence("a .5 cm cyst") == "A .5 cm cyst."
+expect as_sentence("gas?... or not!. Wait...") == "Gas? or not! Wait..."
 
 expect sentences("Intact (e.g. no tear).\nA 1.5 cm climax. Why?")
   == ["Intact (e.g. no tear).", "\nA 1.5 cm climax.", " Why?"]
