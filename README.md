@@ -49,6 +49,13 @@ has only been tried in Chromium. The sample wording is an illustration, and not 
 Where "-sided" directly follows `{side}`, it's kept after "right" or "left", and is otherwise
 dropped. So `No {side}-sided effusion.` gives "No right-sided effusion." or "No effusion."
 
+Where `{side}` follows the word "the", ignoring capitals and with only spaces between, the field's
+wording serves one side only, unless "-sided" or a `{one|many}` comes next. So `No effusion on the
+{side}.` is never used for both sides or for a part without sides, and the editor says why. Other
+wording takes over, or else each side gets its own statement, or else there's a gap. `The {side}
+{space is|spaces are} clear.` still serves both. A "the" in `{one|many}` counts where it would be
+read.
+
 ### Where a sentence ends
 
 The rules for one side and for "otherwise" apply to each sentence in a field. Every kind of space,
@@ -224,6 +231,10 @@ The brief leaves these open, so they're this page's choices:
     such as `{name}`, unless a stop and a space come just before it. So is one that follows "vs." or
     another of those five on the same line, or "max." without a capital. `No {side} effusion` with
     `no pneumothorax` on the next line is one sentence, and is said of one side.
+- `{side}` is only looked at after "the". Anywhere else that it needs "right" or "left", it's garbled
+  for both sides: `No effusion on her {side}.` gives "No effusion on her.", and `Clear ({side}).`
+  gives "Clear ()." Nor is it looked at before "-sided" or a `{one|many}`, so `No effusion on the
+  {side} {is|are} seen.` is garbled too, and `The {side}-sided ovary is normal.` reads as one ovary.
 - Only a description's start is looked at to tell whether it counts something. So "one cyst", "two
   cysts", "the stent" or "scarring and a cyst" is shared, and "The liver and spleen show two cysts"
   doesn't say that each has two. To keep them apart, begin with a digit, "a" or "an", or give a part
@@ -252,8 +263,8 @@ seen. The claims' terms are defined in site/src/rules.stet.
 
 The proofs stop short in three ways:
 
-- **They don't read her words.** Reading braces, telling where a sentence ends, and spotting a name
-  or a word such as "both" are only tested. So a report can meet every rule here and still
+- **They don't read her words.** Reading braces, telling where a sentence ends, and spotting a name,
+  a word such as "both" or a "the" before `{side}` are only tested. So a report can meet every rule here and still
   contradict itself. Limits, above, has examples.
 - **They end before the placeholders are filled in.** The finished text is only tested. So is the
   page: what it draws and copies, and which part and side a button passes on.
@@ -289,7 +300,9 @@ The proofs stop short in three ways:
    "other" in each sentence.
 8. Wording that's used for one side has `{name}`, `{side}` or `{parts}`, and no word such as "both".
    Its words outside braces don't name the pair, or a pair round it or inside it. In normal and
-   "otherwise" wording, each sentence says which side, or begins with a word such as "It".
+   "otherwise" wording, each sentence says which side, or begins with a word such as "It". Wording
+   that serves one side only, as `on the {side}` does, is never used for both sides or for a part
+   without sides.
 9. `{side}` is given the right word for every part that the line names, and a list never has
    `{side}`.
 10. A line goes without wording only if rules 7 and 8 leave none of hers to use. It's then about one

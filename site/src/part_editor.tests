@@ -248,3 +248,24 @@ test "a pasted second sentence keeps “otherwise” wording out, and the editor
   expect tab.texts(css(".paper p"))[0]
     == "The right lung is clear. There is consolidation in the left lower zone. The left upper zone and left mid zone are clear. No right pleural effusion or pneumothorax. The left pleural space contains a small effusion."
 }
+
+test "the editor says why a sentence with a side after “the” serves only one" {
+  why = `This isn't used for both sides or for a part without sides, because {side} follows “the”.`
+  tab = open_tab("/")
+  tab.type("Template", "Chest radiograph")
+  tab.click("Left pleural space: normal")
+  tab.type("When normal", `No effusion on the {side}.`)
+  tab.type("When abnormal", `There is {finding} on the {side}.`)
+  expect sentences(tab)[2..4] == ["No effusion on the right.", "No effusion on the left."]
+  expect previews(tab, "normal") == [why] and tab.texts(css(".badge")) == ["0"]
+  expect previews(tab, "normal_one_side") == ["No effusion on the right."]
+  expect previews(tab, "abnormal")
+    == ["The pleural spaces show a lesion. from chest", "There is a lesion on the right.", why]
+
+  tab.click("Has a right and a left")
+  tab.click("Pleural space: normal")
+  expect sentences(tab)[2] == "[No wording: pleural space normal]"
+  expect previews(tab, "normal") == ["No wording yet.", why]
+  open_gaps(tab)
+  expect tab.texts(css(".gap-name")) == ["Pleural space normal"]
+}

@@ -6,17 +6,19 @@ import ./outline { Outline }
 import ./part { Slot }
 import ./prose
 import ./subject { Subject }
-import ./wording
+import ./wording { Wording }
 
 // `lender` is the region whose sentence it is, if it isn't the part's own. `names_pair` explains
 // why a sentence can't serve one side, and `is_gap` is true if no other does. `names_no_side` is
-// the other reason, for a sentence that has no second field for one side.
+// the other reason, for a sentence that has no second field for one side. `needs_a_side` explains
+// why a sentence serves nothing but one side.
 pub type Preview =
   | says(text: Text, lender: Size?)
   | gap(Sides)
   | unneeded
   | names_pair(name: Text, is_gap: Bool)
   | names_no_side
+  | needs_a_side
 
 // Returns the slots that can have an effect for this part.
 pub fn slots(outline: Outline, at: Size) -> List<Slot> {
@@ -30,6 +32,11 @@ pub fn slots(outline: Outline, at: Size) -> List<Slot> {
 // Returns what the report would say in each situation that the slot is for.
 pub fn of(names: Names, at: Size, slot: Slot) -> List<Preview> {
   var previews = examples_for(names, at, slot)
+  if slot != :normal_one_side and for_one_side_only(names.outline, at, slot) is not none {
+    previews.retain(it => it != :unneeded)
+    previews.push(:needs_a_side)
+  }
+
   name = pair_in_the_way(names.outline, at, slot) else return previews
   if previews.find(:gap(:right)) is some(index) {
     previews[index] = :names_pair(name, true)
@@ -38,6 +45,13 @@ pub fn of(names: Names, at: Size, slot: Slot) -> List<Preview> {
   }
 
   previews
+}
+
+// Returns what the part has in the slot, if that can't be said of all of it for want of a side.
+fn for_one_side_only(outline: Outline, at: Size, slot: Slot) -> Wording? {
+  sentence = wording.read(slot, outline.part(at).written(slot)) catch _ { return none }
+  is_plural = Subject { at, sides: :both }.is_plural(outline)
+  if sentence.needs_a_side(is_plural) { Wording { at, slot, sentence } } else { none }
 }
 
 table mark_for(slot: Slot) -> Mark {
@@ -49,11 +63,15 @@ table mark_for(slot: Slot) -> Mark {
 // Returns the name that keeps a sentence from serving one side, when it otherwise could. That's the
 // sentence which the part has for both sides, or the one which this slot gives to a part inside it.
 fn pair_in_the_way(outline: Outline, at: Size, slot: Slot) -> Text? {
+  // Such a sentence is never the one for both sides, so the search below wouldn't find it.
+  own = for_one_side_only(outline, at, if slot == :normal_one_side { :normal } else { slot })
+  is_lent = slot is :abnormal | :unseen and own is some(it) and it.sentence.has(:name)
   for inner in at..outline.end(at) {
     if not outline.is_sided(inner) { continue }
 
     pair = Subject { at: inner, sides: :both }
     chosen = match slot {
+      _ if own is not none and (inner == at or is_lent) => copy own
       :remaining => wording.list(outline, pair)
       :otherwise => if inner == at { wording.otherwise(outline, pair) } else { none }
       else => wording.find(outline, pair, mark_for(slot))
@@ -90,8 +108,13 @@ fn examples_for(names: Names, at: Size, slot: Slot) -> List<Preview> {
 fn otherwise_examples(names: Names, at: Size) -> List<Preview> {
   outline = names.outline
   (whole, right) = (Subject { at, sides: :both }, Subject { at, sides: :right })
-  found = wording.otherwise(outline, whole) else return [:unneeded]
-  var examples: List<Preview> = [:says(prose.say(names, found, [whole], :normal), none)]
+  for_both = wording.otherwise(outline, whole)
+  found = for_both else for_one_side_only(outline, at, :otherwise) else return [:unneeded]
+  var examples = List<Preview>()
+  if for_both is not none {
+    examples.push(:says(prose.say(names, found, [whole], :normal), none))
+  }
+
   if not outline.is_sided(at) { return examples }
 
   if wording.otherwise(outline, right) is not none {

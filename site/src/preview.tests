@@ -35,3 +35,21 @@ test "a list or a lent sentence is explained if it names a pair inside one of it
   write(edit outline, abdomen, :unseen, `Gas hides the {name} and renal cortices.`)
   expect of(Names(outline), kidney, :unseen).last() == Preview.names_pair("renal cortices", false)
 }
+
+test "a sentence that only serves one side is explained, along with anything that keeps it from that" {
+  var outline = bare_outline()
+  write(edit outline, kidney, :otherwise, `The {side} kidney is otherwise normal.`)
+  expect of(Names(outline), kidney, :otherwise)
+    == [:says("The right kidney is otherwise normal.", none), :needs_a_side]
+
+  write(edit outline, kidney, :otherwise, `The {side} kidney is otherwise normal. No other cyst.`)
+  expect of(Names(outline), kidney, :otherwise) == [:names_no_side, :needs_a_side]
+
+  write(edit outline, ureter, :normal, `The ureters are normal on the {side}.`)
+  expect of(Names(outline), ureter, :normal)
+    == [:gap(:both), :needs_a_side, :names_pair("ureters", false)]
+  expect of(Names(outline), ureter, :normal_one_side) == [:names_pair("ureters", true)]
+
+  write(edit outline, abdomen, :unseen, `Gas on the {side} hides the {name} and ureters.`)
+  expect of(Names(outline), abdomen, :unseen) == [:needs_a_side, :names_pair("ureters", false)]
+}

@@ -76,7 +76,7 @@ pub fn Sentence.needs_a_side(self, is_plural: Bool) -> Bool {
   for at, piece in @pieces {
     if piece is not :placeholder(:side) { continue }
 
-    before = Sentence { pieces: @pieces[..at] }.own_words(is_plural)
+    before = @pieces[..at].map(it => it.own_words(is_plural)).join("")
     word = unicode.split_suffix_where(before.trim(), unicode.is_word_char).1
     if word.equals_no_case_ascii("the") and not allows_for_both(@pieces[at + 1..]) { return true }
   }

@@ -108,6 +108,9 @@ view Example(example: Preview, at: Size, slot: Slot) {
     </p>
     :names_pair(name, false) => <p>"This isn't used for one side, because {names_both(name)}."</p>
     :names_no_side => <p>"This isn't used for one side, because {explain(:no_side)}."</p>
+    :needs_a_side => <p>
+      `This isn't used for both sides or for a part without sides, because {side} follows “the”.`
+    </p>
     :unneeded => <p>{fallback(workspace.outline.is_structure(at), slot)}</p>
   }
 }

@@ -124,6 +124,7 @@ fn usable(outline: Outline, at: Size, slot: Slot, subject: Subject) -> Wording? 
   parsed = read(slot, text, is_plural: is_plural) catch _ { return none }
   if subject.sides != :both and not serves_one_side(slot, parsed, is_plural) { return none }
   if subject.sides != :both and pair_named(outline, subject.at, parsed) is not none { return none }
+  if subject.sides == :both and parsed.needs_a_side(subject.is_plural(outline)) { return none }
 
   Wording { at, slot, sentence: parsed }
 }
