@@ -269,3 +269,24 @@ test "the editor says why a sentence with a side after “the” serves only one
   open_gaps(tab)
   expect tab.texts(css(".gap-name")) == ["Pleural space normal"]
 }
+
+test "the tick is still shown after the sentence that it was ticked for has gone" {
+  tick = "Keep its own sentence out of lists and “otherwise” sentences"
+  tab = open_tab("/")
+  tab.type("Template", "Chest radiograph")
+  tab.type("When otherwise normal", "No other abnormality.")
+  select(tab, "Lung")
+  tab.click(tick)
+  select(tab, "Chest")
+  tab.type("When otherwise normal", "")
+  select(tab, "Lung")
+  expect tab.is_visible(tick) and sentences(tab)[0] == "The right lung is clear."
+
+  tab.reload()
+  select(tab, "Lung")
+  expect tab.is_checked(tick)
+  tab.click(tick)
+  expect not tab.is_visible(tick)
+  expect sentences(tab)[..2]
+    == ["There is consolidation in the left lower zone.", "The lungs are otherwise clear."]
+}
