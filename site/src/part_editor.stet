@@ -82,15 +82,8 @@ view Names(at: Size) {
   </div>
 }
 
-// Whether its region has a list, or any region round it has "otherwise" wording.
-fn could_be_taken(outline: Outline, at: Size) -> Bool {
-  region = outline.parent(at) else return false
-  not outline.part(region).written(:remaining).is_blank()
-    or outline.lineage(region).any(outer => not outline.part(outer).written(:otherwise).is_blank())
-}
-
 view StandsAlone(at: Size) {
-  if not could_be_taken(workspace.outline, at) { return }
+  if not preview.shows_stands_alone(workspace.outline, at) { return }
 
   <label>
     <input

@@ -29,6 +29,13 @@ pub fn slots(outline: Outline, at: Size) -> List<Slot> {
   })
 }
 
+// Whether its region has a list, or any region round it has "otherwise" wording.
+pub fn shows_stands_alone(outline: Outline, at: Size) -> Bool {
+  region = outline.parent(at) else return false
+  not outline.part(region).written(:remaining).is_blank()
+    or outline.lineage(region).any(outer => not outline.part(outer).written(:otherwise).is_blank())
+}
+
 // Returns what the report would say in each situation that the slot is for.
 pub fn of(names: Names, at: Size, slot: Slot) -> List<Preview> {
   var previews = examples_for(names, at, slot)

@@ -1,4 +1,7 @@
-import ./fixtures { abdomen, bare_outline, cortex, kidney, pelvis, ureter, urinary_tract, write }
+import ./fixtures {
+  Marking, abdomen, bare_outline, cortex, kidney, marked, pelvis, ureter, urinary_tract, write,
+}
+import ./read_back { Sprig, Sprigs, grown }
 
 test "a missing sentence is a gap only for a structure that nothing else speaks for" {
   var outline = bare_outline()
@@ -52,4 +55,32 @@ test "a sentence that only serves one side is explained, along with anything tha
 
   write(edit outline, abdomen, :unseen, `Gas on the {side} hides the {name} and ureters.`)
   expect of(Names(outline), abdomen, :unseen) == [:needs_a_side, :names_pair("ureters", false)]
+}
+
+// Returns the outline without any setting that its part's editor doesn't show.
+fn as_shown(outline: Outline) -> Outline {
+  var shown = copy outline
+  for at in 0..outline.size() {
+    var part = copy outline.part(at)
+    part.wording.retain((slot, _) => slots(outline, at).has(slot))
+    if not shows_stands_alone(outline, at) { part.stands_alone = false }
+    shown.set_part(at, part)
+  }
+
+  shown
+}
+
+test "nothing that the editor hides changes a report or its gaps" (
+  whole: Sprig,
+  sprigs: Sprigs,
+  markings: List<Marking>,
+) {
+  outline = grown(whole, sprigs)
+  shown = as_shown(outline)
+  expect gaps.all(shown) == gaps.all(outline)
+  for marking in markings {
+    case = marked(outline, [Marking { ..marking, at: marking.at % outline.size() }])
+    expect prose.plain_text(prose.paragraphs(shown, case))
+      == prose.plain_text(prose.paragraphs(outline, case))
+  }
 }
