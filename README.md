@@ -93,7 +93,7 @@ why.
 - A part that's ticked "Keep its own sentence out of lists and “otherwise” sentences" keeps any
   normal or "otherwise" sentence of its own that it would have had. So such a lung keeps "The
   right lung is clear." even from its own "otherwise" sentence. That tick is offered wherever a
-  region round the part has such wording.
+  region round the part has such wording, and is shown for as long as it's ticked.
 - A region without sides says it if it takes over anything, even if all of that is on one side.
 - A region with sides says it of both if it takes over something on each. If it can't be said of
   both, each side is tried by itself, and takes over only what would be named on that side alone.
@@ -366,6 +366,7 @@ storage, and one that fails is refused.
   outline is edited, and that a new part starts unreviewed. A generated test compares two cases
   with a plain ledger.
 - That each gap which is listed shows in its example, and that a sentence in its slot closes it.
+- That no field or tick which the editor hides changes a report or its gaps.
 - Which sentences are listed as withdrawn, and why.
 - That typing a name which begins with a letter in the outline never changes a case, and that a
   digit after a letter marks nothing elsewhere.

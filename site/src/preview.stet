@@ -29,8 +29,11 @@ pub fn slots(outline: Outline, at: Size) -> List<Slot> {
   })
 }
 
-// Whether its region has a list, or any region round it has "otherwise" wording.
+// The tick is offered if the part's region has a list, or any region round it has "otherwise"
+// wording. Once ticked it can change the report without those, so it stays until she clears it.
 pub fn shows_stands_alone(outline: Outline, at: Size) -> Bool {
+  if outline.part(at).stands_alone { return true }
+
   region = outline.parent(at) else return false
   not outline.part(region).written(:remaining).is_blank()
     or outline.lineage(region).any(outer => not outline.part(outer).written(:otherwise).is_blank())
