@@ -165,13 +165,22 @@ fn ends_a_sentence(text: Str, at: Size, gap: Str, next: Char) -> Bool {
     and not other_abbreviations.has(bare)
 }
 
+// The stop may be its last, or the one in the middle of "E.G."
 fn is_in_leading_abbreviation(text: Str, stop: Size) -> Bool {
-  lower = text.lower_ascii()
-  leading_abbreviations.flat_map(it => spans(lower, it)).any(((from, to)) => {
-    from <= stop < to
-      and unicode.split_suffix_where(text[..from], unicode.is_word_char).1.is_empty()
-  })
+  for abbreviation in leading_abbreviations {
+    for from in max(stop + 1 - abbreviation.size, 0)..stop {
+      letters = text.bytes[from..min(from + abbreviation.size, text.size)]
+      if letters.equals_no_case_ascii(abbreviation) and last_word(text[..from]).is_empty() {
+        return true
+      }
+    }
+  }
+
+  false
 }
+
+// Returns the letters and digits that the text ends with, if any.
+pub fn last_word(text: Str) -> Str { unicode.split_suffix_where(text, unicode.is_word_char).1 }
 
 // Returns the word that the text begins with, which may be empty. One such as "re-enters" or
 // "isn't" is kept whole.

@@ -147,7 +147,7 @@ pub spec fn says_which_side(outline: Outline, found: Wording, subject: Subject) 
   }
 }
 
-// The sentence only reads properly with "right" or "left", and the subject is both sides or has none.
+// The sentence needs "right" or "left", and the subject is both sides or has none.
 pub spec fn lacks_its_side(outline: Outline, sentence: Sentence, subject: Subject) -> Bool {
   subject.sides == :both and sentence.needs_a_side(subject.is_plural(outline))
 }

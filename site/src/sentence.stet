@@ -77,7 +77,7 @@ pub fn Sentence.needs_a_side(self, is_plural: Bool) -> Bool {
     if piece is not :placeholder(:side) { continue }
 
     before = @pieces[..at].map(it => it.own_words(is_plural)).join("")
-    word = unicode.split_suffix_where(before.trim(), unicode.is_word_char).1
+    word = grammar.last_word(before.trim())
     if word.equals_no_case_ascii("the") and not allows_for_both(@pieces[at + 1..]) { return true }
   }
 

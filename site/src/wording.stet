@@ -3,8 +3,8 @@ import ./findings { Mark }
 import ./outline { Outline }
 import ./part { Slot }
 import ./rules {
-  has_its_placeholders, has_wording, is_as_written, lacks_its_side, overstates, says_which_side, suits,
-  suits_the_rest,
+  has_its_placeholders, has_wording, is_as_written, lacks_its_side, overstates, says_which_side,
+  suits, suits_the_rest,
 }
 import ./sentence { Placeholder, Sentence, Unreadable }
 import ./subject { Subject }
