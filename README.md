@@ -68,8 +68,10 @@ descriptions. A sentence ends:
   closing quotation marks between. That goes for "max." and "approx." too, but not for the stops of
   the other five.
 
-Only her own words count, including those that `{one|many}` gives. A name or a description that's
-put in never ends a sentence, and its capital never begins one.
+For this, only her own words count, including those that `{one|many}` gives. A name or a
+description that's put in never ends a sentence, and its capital never begins one.
+
+The page supplies capitals and full stops:
 
 - A field's first sentence gets a capital, and so does a later one that begins with something in
   braces. Her own words in a later sentence keep the capitals that she typed.
@@ -264,8 +266,8 @@ seen. The claims' terms are defined in site/src/rules.stet.
 The proofs stop short in three ways:
 
 - **They don't read her words.** Reading braces, telling where a sentence ends, and spotting a name,
-  a word such as "both" or a "the" before `{side}` are only tested. So a report can meet every rule here and still
-  contradict itself. Limits, above, has examples.
+  a word such as "both" or a "the" before `{side}` are only tested. So a report can meet every rule
+  here and still contradict itself. Limits, above, has examples.
 - **They end before the placeholders are filled in.** The finished text is only tested. So is the
   page: what it draws and copies, and which part and side a button passes on.
 - **They don't rule out a panic,** since they're about calls that return.
