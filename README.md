@@ -246,6 +246,16 @@ The brief leaves these open, so they're this page's choices:
   shared with the wrong verb, and `The {name} margins are blurred.` stays separate though it needn't.
   A pair, a plural name and a list of normal parts still get their sentence as it's written: "The
   kidneys is not seen." A verb that's written as `{is|are}` always agrees.
+- A region that's spoken of whole loses where the finding is, and how many there are. With "a 5 mm
+  stone" in both the gallbladder and the bile ducts, the CT sample says "The biliary tree shows a 5
+  mm stone."
+- Descriptions that differ by a stop, a capital or a doubled space don't match. So "a stone" and "a
+  stone." give "The right ureter contains a stone. The left ureter contains a stone."
+- Redo can make its change in a template that it doesn't open. Remove the CT sample's colon, open the
+  chest sample and click Undo, and the CT opens with its colon. Redo removes it again, but opens the
+  chest. The same goes for cases.
+- A key marks the selected part even when its region is closed. Select the liver, close the upper
+  abdominal organs by their arrow and press 2, and only the hidden liver is marked.
 - Undo and Redo in the browser's own menus do nothing. It keeps one history for all of the page's
   fields, whichever template they were showing.
 - Downloading is the backup. Templates are kept in the browser's local storage, where a browser
