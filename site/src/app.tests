@@ -1,11 +1,14 @@
-import test_tabs { css, open_tab, role }
-import ./page { is_marked, open_blank, select, sentences }
+import test_tabs { css, open_tab }
+import ./page {
+  add_to_selected, describe, gap_count, is_marked, keep_own_label, open_blank, paragraphs, select,
+  sentences,
+}
 
 with test_tabs
 
 test "the page opens on a worked case" {
   tab = open_tab("/")
-  expect tab.texts(css(".paper p")) == [
+  expect paragraphs(tab) == [
     "The gallbladder is not seen, and may have been removed. The bile ducts are not dilated. The liver, pancreas, spleen and adrenal glands are normal.",
     "The right collecting system shows moderate dilatation. The right ureter contains a 5 mm stone. The urinary tract is otherwise normal.",
     "The bowel, including the appendix, is normal.",
@@ -19,7 +22,7 @@ test "the page opens on a worked case" {
 test "an unreviewed part withdraws “otherwise”, and what's normal is named again" {
   tab = open_tab("/")
   tab.click("Bladder: unreviewed")
-  expect tab.texts(css(".paper p"))[1]
+  expect paragraphs(tab)[1]
     == "The right renal cortex enhances normally. The right collecting system shows moderate dilatation. The right ureter contains a 5 mm stone. The left kidney and left ureter are normal."
   expect tab.texts(css(".withdrawn li")).filter(it => it.starts_with("The urinary tract")) == [
     "The urinary tract is normal, with no stone or obstruction. Right collecting system abnormal, right ureter abnormal and bladder unreviewed",
@@ -29,19 +32,16 @@ test "an unreviewed part withdraws “otherwise”, and what's normal is named a
 
 test "the urinary tract is “otherwise normal” though only its left side is left" {
   tab = open_tab("/")
-  for (part, description) in [("Right renal cortex", "scarring"), ("Bladder", "wall thickening")] {
-    tab.click("{part}: abnormal")
-    tab.type(role(:field, part), description)
-  }
-
-  expect tab.texts(css(".paper p"))[1]
+  describe(tab, "Right renal cortex", "scarring")
+  describe(tab, "Bladder", "wall thickening")
+  expect paragraphs(tab)[1]
     == "The right renal cortex shows scarring. The right collecting system shows moderate dilatation. The right ureter contains a 5 mm stone. The bladder shows wall thickening. The urinary tract is otherwise normal."
 }
 
 test "the examination's “otherwise” takes over all but the ticked parts' sentences" {
   tab = open_tab("/")
   tab.type("When otherwise normal", "No other abnormality.")
-  expect tab.texts(css(".paper p")) == [
+  expect paragraphs(tab) == [
     "The gallbladder is not seen, and may have been removed.",
     "The right collecting system shows moderate dilatation. The right ureter contains a 5 mm stone.",
     "No other abnormality.",
@@ -49,10 +49,10 @@ test "the examination's “otherwise” takes over all but the ticked parts' sen
 
   for region in ["Urinary tract", "Bowel"] {
     select(tab, region)
-    tab.click("Keep its own sentence out of lists and “otherwise” sentences")
+    tab.click(keep_own_label)
   }
 
-  expect tab.texts(css(".paper p")) == [
+  expect paragraphs(tab) == [
     "The gallbladder is not seen, and may have been removed.",
     "The right collecting system shows moderate dilatation. The right ureter contains a 5 mm stone. The urinary tract is otherwise normal.",
     "The bowel, including the appendix, is normal.",
@@ -61,7 +61,7 @@ test "the examination's “otherwise” takes over all but the ticked parts' sen
 
   tab.click("Normal")
   expect sentences(tab) == ["Normal CT of the abdomen and pelvis."]
-  expect tab.texts(css(".badge")) == ["3"]
+  expect gap_count(tab) == "3"
 }
 
 test "a ticked thorax keeps its “otherwise” sentence, though only its right side is left" {
@@ -69,8 +69,7 @@ test "a ticked thorax keeps its “otherwise” sentence, though only its right 
   select(tab, "Examination")
   tab.type("When otherwise normal", "No other abnormality.")
   select(tab, "Thorax")
-  tab.type("Parts to add", "lung, pleural space")
-  tab.click("Add")
+  add_to_selected(tab, "lung, pleural space")
   tab.type("When otherwise normal", `The {name} {is|are} otherwise clear.`)
   for part in ["Lung", "Pleural space"] {
     select(tab, part)
@@ -78,20 +77,14 @@ test "a ticked thorax keeps its “otherwise” sentence, though only its right 
   }
 
   tab.click("Examination: normal")
-  for (part, description) in [
-    ("Left lung", "consolidation"), ("Left pleural space", "an effusion"),
-  ] {
-    tab.click("{part}: abnormal")
-    tab.type(role(:field, part), description)
-  }
-
+  describe(tab, "Left lung", "consolidation")
+  describe(tab, "Left pleural space", "an effusion")
   exceptions = "The left lung shows consolidation. The left pleural space shows an effusion."
-  expect tab.texts(css(".paper p")) == [exceptions, "No other abnormality."]
+  expect paragraphs(tab) == [exceptions, "No other abnormality."]
 
   select(tab, "Thorax")
-  tab.click("Keep its own sentence out of lists and “otherwise” sentences")
-  expect tab.texts(css(".paper p"))
-    == ["{exceptions} The thorax is otherwise clear.", "No other abnormality."]
+  tab.click(keep_own_label)
+  expect paragraphs(tab) == ["{exceptions} The thorax is otherwise clear.", "No other abnormality."]
 }
 
 test "any exception withdraws the broadest sentence, and mending it brings that back" {

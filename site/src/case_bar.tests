@@ -1,14 +1,7 @@
-import test_tabs { BrowserTab, css, open_tab }
-import ./page { sentences }
+import test_tabs { css, open_tab }
+import ./page { cases, choose, sentences }
 
 with test_tabs
-
-fn cases(tab: BrowserTab) -> List<Text> { tab.texts(css(".case-tabs [role=tab]")) }
-
-fn choose(tab: BrowserTab, item: Str) {
-  tab.click("Case menu")
-  tab.click(item)
-}
 
 test "each case keeps its own findings" {
   tab = open_tab("/")
@@ -19,7 +12,7 @@ test "each case keeps its own findings" {
     "The bowel, including the appendix, is normal.",
   ]
 
-  choose(tab, "Duplicate this case")
+  choose(tab, "Case menu", "Duplicate this case")
   tab.click("Urinary tract: normal")
   expect cases(tab) == ["Renal colic", "Cysts", "Normal", "Cysts 2"]
   expect sentences(tab) == ["Normal CT of the abdomen and pelvis."]
@@ -29,20 +22,20 @@ test "each case keeps its own findings" {
 
 test "a new case is all normal or all unreviewed" {
   tab = open_tab("/")
-  choose(tab, "New, with everything normal")
+  choose(tab, "Case menu", "New, with everything normal")
   expect sentences(tab) == ["Normal CT of the abdomen and pelvis."]
-  choose(tab, "New, with nothing reviewed")
+  choose(tab, "Case menu", "New, with nothing reviewed")
   expect sentences(tab).is_empty() and cases(tab)[3..] == ["New case", "New case 2"]
 }
 
 test "a rename needs a name, and can be abandoned" {
   tab = open_tab("/")
-  choose(tab, "Rename this case…")
+  choose(tab, "Case menu", "Rename this case…")
   tab.type("New name", " ")
   expect tab.is_disabled("Rename")
   tab.press("escape")
 
-  choose(tab, "Rename this case…")
+  choose(tab, "Case menu", "Rename this case…")
   expect tab.value("New name") == "Renal colic"
   tab.type("New name", " Stone ")
   tab.click("Rename")
@@ -51,8 +44,8 @@ test "a rename needs a name, and can be abandoned" {
 
 test "every case but the last can be removed" {
   tab = open_tab("/")
-  choose(tab, "Remove this case")
-  choose(tab, "Remove this case")
+  choose(tab, "Case menu", "Remove this case")
+  choose(tab, "Case menu", "Remove this case")
   tab.click("Case menu")
   expect cases(tab) == ["Normal"] and tab.is_disabled("Remove this case")
 }

@@ -1,6 +1,6 @@
 import test_tabs { css, open_tab }
 import ./fixtures { knee, lateral_anterior, medial_posterior, normal_but }
-import ./page { open_with, sentences }
+import ./page { gap_count, open_with, paragraphs, part_names, sentences }
 
 with test_tabs
 
@@ -46,12 +46,12 @@ test "the fields tell shared names apart, while the outline's rows stay short" {
   ]))
   tab.type("Posterior horn of the medial meniscus", "a tear")
   tab.type("Anterior horn of the lateral meniscus", "a tear")
-  expect tab.texts(css(".paper p")) == [
+  expect paragraphs(tab) == [
     "The posterior horn of the medial meniscus shows a tear. The anterior horn and body of the medial meniscus are intact.",
     "The anterior horn of the lateral meniscus shows a tear. The body and posterior horn of the lateral meniscus are intact.",
   ]
-  expect tab.texts(css(".part-name"))[2..5] == ["Anterior horn", "Body", "Posterior horn"]
-  expect tab.texts(css(".badge")) == ["0"]
+  expect part_names(tab)[2..5] == ["Anterior horn", "Body", "Posterior horn"]
+  expect gap_count(tab) == "0"
 }
 
 test "a description is copied to the other side of a part with a shared name" {

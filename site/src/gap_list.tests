@@ -2,14 +2,17 @@ import test_tabs { css, open_tab, role }
 import ./findings { Case }
 import ./fixtures { knee, write }
 import ./outline { root }
-import ./page { open_blank, open_gaps, open_with, select, sentences }
+import ./page {
+  add_to_selected, cases, choose, describe, gap_count, gap_names, open_blank, open_gaps, open_with,
+  part_names, select, sentences,
+}
 
 with test_tabs
 
 test "a gap can be tried, and then closed" {
   tab = open_tab("/")
   open_gaps(tab)
-  expect tab.texts(css(".gap-name"))
+  expect gap_names(tab)
     == ["Peritoneum not seen", "Lung base normal on one side", "Lung base not seen"]
 
   tab.click("Try: Lung base normal on one side")
@@ -21,18 +24,16 @@ test "a gap can be tried, and then closed" {
   expect tab.is_focused("When one side is normal")
   tab.type("When one side is normal", `The {name} is clear.`)
   expect sentences(tab) == ["The right lung base is clear."]
-  expect tab.texts(css(".badge")) == ["2"]
+  expect gap_count(tab) == "2"
 }
 
 test "trying a gap doesn't write over a case of that name that she has worked on" {
   tab = open_tab("/")
   open_gaps(tab)
   tab.click("Try: Peritoneum not seen")
-  tab.click("Liver: abnormal")
-  tab.type(role(:field, "Liver"), "a mass")
+  describe(tab, "Liver", "a mass")
   for _ in 0..2 { tab.click("Try: Peritoneum not seen") }
-  expect tab.texts(css(".case-tabs [role=tab]"))[3..]
-    == ["Peritoneum not seen", "Peritoneum not seen 2"]
+  expect cases(tab)[3..] == ["Peritoneum not seen", "Peritoneum not seen 2"]
 
   tab.click(role(:tab, "Peritoneum not seen"))
   expect sentences(tab)[0] == "The liver shows a mass."
@@ -42,7 +43,7 @@ test "one sentence on a region closes the gaps of all its parts" {
   tab = open_tab("/")
   tab.click("Suggest: When not seen")
   open_gaps(tab)
-  expect tab.texts(css(".gap-name")) == ["Lung base normal on one side"]
+  expect gap_names(tab) == ["Lung base normal on one side"]
 
   select(tab, "Lung base")
   tab.click("Suggest: When one side is normal")
@@ -70,7 +71,7 @@ test "gaps of parts that share a name are told apart, and each gets a case of it
   tab.click("Try: Body of the medial meniscus not seen")
   tab.click("Try: Body of the lateral meniscus not seen")
   expect sentences(tab)[0] == "[No wording: bodies of the lateral menisci not seen]"
-  expect tab.texts(css(".case-tabs [role=tab]"))
+  expect cases(tab)
     == ["First", "Body of the medial meniscus not seen", "Body of the lateral meniscus not seen"]
 }
 
@@ -78,29 +79,26 @@ test "two parts with one name are a gap until one is renamed or removed" {
   tab = open_blank("liver, spleen, liver")
   open_gaps(tab)
   expect tab.texts(css(".badge.warning")) == ["1"]
-  expect tab.texts(css(".gap-name")) == ["Two parts in the examination are called liver."]
+  expect gap_names(tab) == ["Two parts in the examination are called liver."]
   expect not tab.is_visible("Every combination of findings has wording.")
 
   tab.click(css(".twins button"))
   expect tab.is_focused("Name")
   tab.type("Name", "pancreas")
-  expect tab.texts(css(".part-name"))[1..] == ["Liver", "Spleen", "Pancreas"]
-  expect tab.texts(css(".badge")) == ["0"]
+  expect part_names(tab)[1..] == ["Liver", "Spleen", "Pancreas"]
+  expect gap_count(tab) == "0"
 
   tab.type("Name", "Spleen ")
-  expect tab.texts(css(".badge")) == ["1"]
-  tab.click("Move or remove Spleen")
-  tab.click("Remove Spleen")
-  expect tab.texts(css(".badge")) == ["0"]
+  expect gap_count(tab) == "1"
+  choose(tab, "Move or remove Spleen", "Remove Spleen")
+  expect gap_count(tab) == "0"
 }
 
 test "parts with one name are counted and listed along with the missing wording" {
   tab = open_tab("/")
   select(tab, "Bowel")
-  tab.type("Parts to add", "colon")
-  tab.click("Add")
+  add_to_selected(tab, "colon")
   open_gaps(tab)
-  expect tab.texts(css(".badge")) == ["4"]
-  expect tab.texts(css(".gap-name"))[..2]
-    == ["Two parts in the bowel are called colon.", "Peritoneum not seen"]
+  expect gap_count(tab) == "4"
+  expect gap_names(tab)[..2] == ["Two parts in the bowel are called colon.", "Peritoneum not seen"]
 }

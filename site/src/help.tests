@@ -1,5 +1,5 @@
 import test_tabs { css, open_tab, role, wait }
-import ./page { is_marked, open_blank, select }
+import ./page { is_marked, open_blank, part_names, select, selected }
 
 with test_tabs
 
@@ -85,7 +85,7 @@ test "a letter that's typed elsewhere is no part of the name that the outline ju
   tab = open_tab("/")
   tab.press("T")
   tab.press_in(css("[role=tree]"), "L")
-  expect tab.texts(css("[aria-selected=true] .part-name")) == ["Liver"]
+  expect selected(tab) == "Liver"
 }
 
 test "the help opens and closes" {
@@ -105,7 +105,7 @@ test "a part that's moved by the keys stays selected" {
   tab.press("alt+shift+up")
   tab.press("3")
   expect is_marked(tab, "Spleen: not seen") and is_marked(tab, "Pancreas: normal")
-  expect tab.texts(css(".part-name"))[6..8] == ["Spleen", "Pancreas"]
+  expect part_names(tab)[6..8] == ["Spleen", "Pancreas"]
 }
 
 test "Tab goes from the selected row to its own buttons, so that one side can be marked" {

@@ -1,6 +1,9 @@
 // The tick "Open the report with it", as she meets it on the page.
-import test_tabs { BrowserTab, css, open_tab, role }
-import ./page { open_blank, open_gaps, select, sentences }
+import test_tabs { BrowserTab, css, open_tab }
+import ./page {
+  Kept, add_to_selected, choose, covered, describe, open_blank, open_earlier, open_file, open_gaps,
+  paragraphs, part_names, select, selected, sentences,
+}
 
 with test_tabs
 
@@ -11,14 +14,7 @@ fn toggle(tab: BrowserTab, part: Str) {
   tab.click(label)
 }
 
-fn paragraphs(tab: BrowserTab) -> List<Text> { tab.texts(css(".paper p")) }
-
 fn pinned(tab: BrowserTab) -> List<Text> { tab.texts(css(".part-name:has(.opens)")) }
-
-fn describe(tab: BrowserTab, part: Str, description: Str) {
-  tab.click("{part}: abnormal")
-  tab.type(role(:field, part), description)
-}
 
 test "the whole examination has no such tick, and the samples and new parts have none ticked" {
   tab = open_tab("/")
@@ -27,8 +23,7 @@ test "the whole examination has no such tick, and the samples and new parts have
   expect pinned(tab).is_empty()
 
   toggle(tab, "Bones")
-  tab.type("Parts to add", "sternum")
-  tab.click("Add")
+  add_to_selected(tab, "sternum")
   select(tab, "Sternum")
   expect tab.is_visible(label) and not tab.is_checked(label) and pinned(tab) == ["Bones"]
 }
@@ -63,11 +58,10 @@ test "a sentence that has moved still shows what it covers, and opens its field"
   toggle(tab, "Appendix")
   first = css(".paper p:first-child .sentence")
   tab.hover(first)
-  expect tab.texts(css(".tree-row:has(.covered) .part-name"))
-    == ["Bowel", "Small bowel", "Appendix", "Colon"]
+  expect covered(tab) == ["Bowel", "Small bowel", "Appendix", "Colon"]
 
   tab.click(first)
-  expect tab.texts(css("[aria-selected=true] .part-name")) == ["Bowel"]
+  expect selected(tab) == "Bowel"
   expect tab.is_focused("When normal")
 }
 
@@ -89,12 +83,11 @@ test "a tick stays with a part that's moved or renamed, and goes with one that's
   select(tab, "Colon")
   tab.press("alt+shift+up")
   tab.type("Name", "large bowel")
-  expect tab.texts(css(".part-name"))[17..19] == ["Large bowel", "Appendix"]
+  expect part_names(tab)[17..19] == ["Large bowel", "Appendix"]
   expect pinned(tab) == ["Large bowel"]
   expect sentences(tab)[0] == "The bowel, including the appendix, is normal."
 
-  tab.click("Move or remove large bowel")
-  tab.click("Remove large bowel")
+  choose(tab, "Move or remove large bowel", "Remove large bowel")
   expect pinned(tab).is_empty() and sentences(tab)[0].starts_with("The gallbladder")
 }
 
@@ -134,8 +127,7 @@ test "a tick is still there after a reload, and in a downloaded file" {
   here.reload()
   here.click("Download this template")
   there = open_tab("/", browser: "other")
-  there.add_file("mine.json", "application/json", here.downloads()[0].body)
-  there.type("Open a template file", "mine.json")
+  open_file(there, here.downloads()[0].body)
   for tab in [here, there] {
     select(tab, "Aorta")
     expect paragraphs(tab) == aorta_first and tab.is_checked(label) and pinned(tab) == ["Aorta"]
@@ -146,14 +138,6 @@ test "a tick is still there after a reload, and in a downloaded file" {
 const earlier_template = `{"name":"New template","outline":{"nodes":[{"id":0,"depth":0,"part":{"name":"examination","plural":"","is_plural":false,"is_paired":false,"stands_alone":false,"wording":[["normal","Normal examination."],["remaining","The {parts} {is|are} normal."],["abnormal","The {name} {shows|show} {finding}."],["unseen","The {name} {is|are} not seen."]]}},{"id":1,"depth":1,"part":{"name":"liver","plural":"","is_plural":false,"is_paired":false,"stands_alone":false,"wording":[]}},{"id":2,"depth":1,"part":{"name":"pancreas","plural":"","is_plural":false,"is_paired":false,"stands_alone":false,"wording":[]}},{"id":3,"depth":1,"part":{"name":"aorta","plural":"","is_plural":false,"is_paired":false,"stands_alone":false,"wording":[]}},{"id":4,"depth":1,"part":{"name":"spleen","plural":"","is_plural":false,"is_paired":false,"stands_alone":false,"wording":[]}}]},"cases":[{"name":"First case","findings":[[{"structure":1},{"abnormal":"steatosis"}],[{"structure":2},"unseen"],[{"structure":3},"unseen"],[{"structure":4},"normal"]]}],"open_case":0}`
 
 test "an earlier template has nothing ticked, and gives the report that it did" {
-  tab = open_tab("/")
-  if each("saved", "downloaded") == "saved" {
-    tab.store(:local, "library", `{"templates":[` + earlier_template + `],"open":0}`)
-    tab.reload()
-  } else {
-    tab.add_file("earlier.json", "application/json", earlier_template.bytes)
-    tab.type("Open a template file", "earlier.json")
-  }
-
+  tab = open_earlier(earlier_template, each(Kept.all))
   expect paragraphs(tab) == unticked and pinned(tab).is_empty()
 }

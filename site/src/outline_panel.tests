@@ -1,6 +1,6 @@
 import random
-import test_tabs { BrowserTab, css, open_tab, role, wait }
-import ./page { is_marked, open_blank, select, sentences }
+import test_tabs { BrowserTab, css, open_tab, wait }
+import ./page { describe, is_marked, open_blank, paragraphs, select, selected, sentences }
 
 with test_tabs
 
@@ -12,14 +12,11 @@ fn type_keys(tab: BrowserTab, text: Str) {
   for key in text.chars { press_key(tab, key) }
 }
 
-fn selected(tab: BrowserTab) -> Text { tab.texts(css("[aria-selected=true] .part-name"))[0] }
-
 // Opens a new template in which all is normal but one part, with the examination's row clicked.
 fn open_spine(parts: Str, abnormal: Str, description: Str) -> BrowserTab {
   tab = open_blank(parts)
   tab.click("Examination: normal")
-  tab.click("{abnormal}: abnormal")
-  tab.type(role(:field, abnormal), description)
+  describe(tab, abnormal, description)
   select(tab, "Examination")
   tab
 }
@@ -32,7 +29,7 @@ test "the digits in a name carry on the jump, until an arrow ends it" {
   tab = open_vertebrae()
   type_keys(tab, "T12")
   expect selected(tab) == "T12 vertebra"
-  expect tab.texts(css(".paper p"))
+  expect paragraphs(tab)
     == ["The T1 vertebra shows a fracture.", "The T2 vertebra and T12 vertebra are normal."]
 
   tab.press("up")

@@ -1,10 +1,11 @@
-import test_tabs { BrowserTab, css, open_tab, role }
+import test_tabs { BrowserTab, css, open_tab }
 import ./grammar
-import ./page { is_marked, open_blank, select, sentences }
+import ./page {
+  add_to_selected, choose, describe, is_marked, open_blank, part_names, remove_part, select,
+  sentences,
+}
 
 with test_tabs
-
-fn parts(tab: BrowserTab) -> List<Text> { tab.texts(css(".part-name")) }
 
 test "new parts are unreviewed, so they withdraw their region's sentence" {
   tab = open_tab("/")
@@ -13,7 +14,7 @@ test "new parts are unreviewed, so they withdraw their region's sentence" {
   expect tab.is_disabled("Add")
   tab.type("Parts to add", "Stomach, ileal loops,")
   tab.press("enter")
-  expect parts(tab)[18..21] == ["Colon", "Stomach", "Ileal loops"]
+  expect part_names(tab)[18..21] == ["Colon", "Stomach", "Ileal loops"]
   expect tab.value("Parts to add") == "" and is_marked(tab, "Stomach: unreviewed")
   expect not sentences(tab).has("The bowel, including the appendix, is normal.")
 
@@ -25,10 +26,7 @@ test "parts go into the selected region, after the part that was selected has be
   tab = open_blank("liver")
   select(tab, "Liver")
   tab.click("Undo")
-  for name in ["spleen", "pancreas"] {
-    tab.type("Parts to add", name)
-    tab.click("Add")
-  }
+  for name in ["spleen", "pancreas"] { add_to_selected(tab, name) }
 
   tab.click("Spleen: not seen")
   expect sentences(tab) == ["The spleen is not seen."] and is_marked(tab, "Pancreas: unreviewed")
@@ -42,40 +40,27 @@ test "adding a part never moves the selection, whatever became of the last one s
   select(tab, "Liver")
   match each(Loss.all) {
     :kept => {}
-    :removed => remove_liver(tab)
+    :removed => remove_part(tab, "Liver")
     :undone => tab.click("Undo")
-    :removed_in_another_tab => remove_liver(open_tab("/"))
+    :removed_in_another_tab => remove_part(open_tab("/"), "Liver")
   }
 
-  selected = tab.value("Name")
-  tab.type("Parts to add", "spleen")
-  tab.click("Add")
-  expect tab.value("Name") == selected
-}
-
-fn remove_liver(tab: BrowserTab) {
-  select(tab, "Liver")
-  tab.click("Move or remove liver")
-  tab.click("Remove liver")
+  name = tab.value("Name")
+  add_to_selected(tab, "spleen")
+  expect tab.value("Name") == name
 }
 
 test "a structure that's given parts becomes a region, and shows them" {
   tab = open_tab("/")
   select(tab, "Peritoneum")
-  tab.type("Parts to add", "omentum")
-  tab.click("Add")
+  add_to_selected(tab, "omentum")
   expect is_marked(tab, "Omentum: unreviewed") and is_marked(tab, "Peritoneum: unreviewed")
 }
 
 test "removing the exceptions restores the broad sentence, and can be undone" {
   tab = open_tab("/")
   expect tab.is_disabled("Move or remove abdomen and pelvis")
-  for name in ["Urinary tract", "Gallbladder"] {
-    select(tab, name)
-    tab.click("Move or remove {name.lower_ascii()}")
-    tab.click("Remove {name.lower_ascii()}")
-  }
-
+  for name in ["Urinary tract", "Gallbladder"] { remove_part(tab, name) }
   expect sentences(tab) == ["Normal CT of the abdomen and pelvis."]
   tab.click("Undo")
   tab.click("Undo")
@@ -102,11 +87,9 @@ test "a part that's dragged into a region takes its finding there" {
 test "an abnormal part isn't called normal because a normal one was moved into it" {
   tab = open_tab("/")
   tab.click("Abdomen and pelvis: normal")
-  tab.click("Pancreas: abnormal")
-  tab.type(role(:field, "Pancreas"), "a mass")
+  describe(tab, "Pancreas", "a mass")
   select(tab, "Spleen")
-  tab.click("Move or remove spleen")
-  tab.click("Move into the part above")
+  choose(tab, "Move or remove spleen", "Move into the part above")
   expect sentences(tab)[0] == "The liver, biliary tree and adrenal glands are normal."
   expect is_marked(tab, "Pancreas: unreviewed") and is_marked(tab, "Spleen: unreviewed")
 }
@@ -114,12 +97,10 @@ test "an abnormal part isn't called normal because a normal one was moved into i
 test "a new part that's made to group others leaves their marks alone" {
   tab = open_tab("/")
   tab.click("Abdomen and pelvis: normal")
-  tab.type("Parts to add", "thorax")
-  tab.click("Add")
+  add_to_selected(tab, "thorax")
   select(tab, "Lung base")
   for step in ["Move down", "Move into the part above"] {
-    tab.click("Move or remove lung base")
-    tab.click(step)
+    choose(tab, "Move or remove lung base", step)
   }
 
   expect sentences(tab) == ["Normal CT of the abdomen and pelvis."]
@@ -143,10 +124,7 @@ type Edit = add_inside | toggle_sides | move_up | move_out | move_in | reword
 
 fn make(tab: BrowserTab, name: Str, change: Edit) {
   item = match change {
-    :add_inside => {
-      tab.type("Parts to add", "wall")
-      return tab.click("Add")
-    }
+    :add_inside => return add_to_selected(tab, "wall")
     :toggle_sides => {
       if tab.is_enabled("Has a right and a left") { tab.click("Has a right and a left") }
       return

@@ -1,8 +1,11 @@
-import test_tabs { BrowserTab, css, open_tab, role }
+import test_tabs { BrowserTab, css, open_tab }
 import ./findings { Case }
 import ./fixtures { knee, medial_body, write }
 import ./part { Part }
-import ./page { is_marked, open_blank, open_gaps, open_with, select, sentences }
+import ./page {
+  add_to_selected, describe, gap_count, gap_names, is_marked, keep_own_label, open_blank, open_gaps,
+  open_with, paragraphs, select, sentences,
+}
 
 with test_tabs
 
@@ -68,7 +71,7 @@ test "a suggested sentence can be kept out of its region's list" {
   tab = open_tab("/")
   select(tab, "Pancreas")
   tab.click("Suggest: When normal")
-  tab.click("Keep its own sentence out of lists and “otherwise” sentences")
+  tab.click(keep_own_label)
   expect sentences(tab)[2..4]
     == ["The pancreas is normal.", "The liver, spleen and adrenal glands are normal."]
 }
@@ -104,7 +107,7 @@ test "the editor says why a sentence that names the pair can't serve one side" {
   tab.type("To list its remaining normal parts", "")
   expect sentences(tab)[0] == "[No wording: right ovary normal]"
   open_gaps(tab)
-  expect tab.texts(css(".gap-name")) == ["Uterus normal", "Ovary normal on one side"]
+  expect gap_names(tab) == ["Uterus normal", "Ovary normal on one side"]
   tab.click("Write: Ovary normal on one side")
   expect previews(tab, "normal_one_side")
     == ["No wording for one side, because “ovaries” names both sides."]
@@ -129,14 +132,11 @@ test "a sentence that names a pair inside the part isn't said of one side, and t
   tab = open_blank("kidney, bladder")
   select(tab, "Kidney")
   tab.click("Has a right and a left")
-  tab.type("Parts to add", "renal cortex, collecting system")
-  tab.click("Add")
+  add_to_selected(tab, "renal cortex, collecting system")
   tab.type("When normal", `The {name} {is|are} normal, with smooth renal cortices.`)
   tab.click("Left kidney: normal")
-  tab.click("Right renal cortex: abnormal")
-  tab.type(role(:field, "Right renal cortex"), "scarring")
-  expect tab.texts(css(".paper p"))
-    == ["The right renal cortex shows scarring.", "The left kidney is normal."]
+  describe(tab, "Right renal cortex", "scarring")
+  expect paragraphs(tab) == ["The right renal cortex shows scarring.", "The left kidney is normal."]
 
   select(tab, "Kidney")
   expect previews(tab, "normal") == [
@@ -146,7 +146,7 @@ test "a sentence that names a pair inside the part isn't said of one side, and t
 
   select(tab, "Examination")
   tab.type("To list its remaining normal parts", "")
-  expect tab.texts(css(".paper p")) == [
+  expect paragraphs(tab) == [
     "The right renal cortex shows scarring. [No wording: left renal cortex normal] [No wording: left collecting system normal]",
   ]
 
@@ -169,15 +169,11 @@ test "“-sided” follows only right or left, in the report, the previews and w
   for side in ["Right", "Left"] { tab.click("{side} pleural space: normal") }
   expect sentences(tab) == ["No effusion."]
 
-  for side in ["Right", "Left"] {
-    tab.click("{side} pleural space: abnormal")
-    tab.type(role(:field, "{side} pleural space"), "pleural thickening")
-  }
+  for side in ["Right", "Left"] { describe(tab, "{side} pleural space", "pleural thickening") }
 
   expect sentences(tab) == ["There is bilateral pleural thickening."]
   tab.click("Right pleural space: normal")
-  expect tab.texts(css(".paper p"))
-    == ["There is left-sided pleural thickening.", "No right-sided effusion."]
+  expect paragraphs(tab) == ["There is left-sided pleural thickening.", "No right-sided effusion."]
 
   select(tab, "Examination")
   tab.type("When normal", `No {side}-sided disease.`)
@@ -189,8 +185,7 @@ test "a region has a field for “otherwise”, which says why a sentence can't 
   expect tab.value("When otherwise normal") == ""
   select(tab, "Lung")
   expect not tab.is_visible("When otherwise normal")
-  tab.type("Parts to add", "upper zone, mid zone, lower zone")
-  tab.click("Add")
+  add_to_selected(tab, "upper zone, mid zone, lower zone")
   tab.click("Suggest: When otherwise normal")
   expect previews(tab, "otherwise") == ["The lung is otherwise normal."]
   tab.click("Has a right and a left")
@@ -220,16 +215,16 @@ test "a region has a field for “otherwise”, which says why a sentence can't 
 }
 
 test "the tick is offered wherever a region round the part has “otherwise” wording" {
-  tick = "Keep its own sentence out of lists and “otherwise” sentences"
   tab = open_tab("/")
   select(tab, "Bile ducts")
-  expect not tab.is_visible(tick)
+  expect not tab.is_visible(keep_own_label)
 
   select(tab, "Abdomen and pelvis")
   tab.type("When otherwise normal", "No other abnormality.")
-  expect not tab.is_visible(tick) and not sentences(tab).has("The bile ducts are not dilated.")
+  expect not tab.is_visible(keep_own_label)
+    and not sentences(tab).has("The bile ducts are not dilated.")
   select(tab, "Bile ducts")
-  tab.click(tick)
+  tab.click(keep_own_label)
   expect sentences(tab)[1] == "The bile ducts are not dilated."
 }
 
@@ -245,7 +240,7 @@ test "a pasted second sentence keeps “otherwise” wording out, and the editor
   expect previews(tab, "otherwise") == [
     "This isn't used, because each sentence needs one of these words outside braces: otherwise, other, remaining, remainder, rest, elsewhere.",
   ]
-  expect tab.texts(css(".paper p"))[0]
+  expect paragraphs(tab)[0]
     == "The right lung is clear. There is consolidation in the left lower zone. The left upper zone and left mid zone are clear. No right pleural effusion or pneumothorax. The left pleural space contains a small effusion."
 }
 
@@ -257,7 +252,7 @@ test "the editor says why a sentence with a side after “the” serves only one
   tab.type("When normal", `No effusion on the {side}.`)
   tab.type("When abnormal", `There is {finding} on the {side}.`)
   expect sentences(tab)[2..4] == ["No effusion on the right.", "No effusion on the left."]
-  expect previews(tab, "normal") == [why] and tab.texts(css(".badge")) == ["0"]
+  expect previews(tab, "normal") == [why] and gap_count(tab) == "0"
   expect previews(tab, "normal_one_side") == ["No effusion on the right."]
   expect previews(tab, "abnormal")
     == ["The pleural spaces show a lesion. from chest", "There is a lesion on the right.", why]
@@ -267,26 +262,25 @@ test "the editor says why a sentence with a side after “the” serves only one
   expect sentences(tab)[2] == "[No wording: pleural space normal]"
   expect previews(tab, "normal") == ["No wording yet.", why]
   open_gaps(tab)
-  expect tab.texts(css(".gap-name")) == ["Pleural space normal"]
+  expect gap_names(tab) == ["Pleural space normal"]
 }
 
 test "the tick is still shown after the sentence that it was ticked for has gone" {
-  tick = "Keep its own sentence out of lists and “otherwise” sentences"
   tab = open_tab("/")
   tab.type("Template", "Chest radiograph")
   tab.type("When otherwise normal", "No other abnormality.")
   select(tab, "Lung")
-  tab.click(tick)
+  tab.click(keep_own_label)
   select(tab, "Chest")
   tab.type("When otherwise normal", "")
   select(tab, "Lung")
-  expect tab.is_visible(tick) and sentences(tab)[0] == "The right lung is clear."
+  expect tab.is_visible(keep_own_label) and sentences(tab)[0] == "The right lung is clear."
 
   tab.reload()
   select(tab, "Lung")
-  expect tab.is_checked(tick)
-  tab.click(tick)
-  expect not tab.is_visible(tick)
+  expect tab.is_checked(keep_own_label)
+  tab.click(keep_own_label)
+  expect not tab.is_visible(keep_own_label)
   expect sentences(tab)[..2]
     == ["There is consolidation in the left lower zone.", "The lungs are otherwise clear."]
 }

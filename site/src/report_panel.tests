@@ -1,6 +1,6 @@
 import test_tabs { css, open_tab }
 import ./fixtures { lower_zone, lung, lung_and_heart, normal_but, write }
-import ./page { open_with, select }
+import ./page { covered, open_with, select, selected }
 
 with test_tabs
 
@@ -33,12 +33,11 @@ test "the outline shows what a sentence covers" {
   select(tab, "Liver")
   list = css(".sentence", text: "The bladder, left kidney and left ureter are normal.")
   tab.hover(list)
-  expect tab.texts(css(".tree-row:has(.covered) .part-name"))
-    == ["Kidney", "Renal cortex", "Collecting system", "Ureter", "Bladder"]
+  expect covered(tab) == ["Kidney", "Renal cortex", "Collecting system", "Ureter", "Bladder"]
   expect tab.texts(css(".covered .side")) == ["L", "L", "L", "L"]
 
   tab.click(list)
-  expect tab.texts(css("[aria-selected=true] .part-name")) == ["Urinary tract"]
+  expect selected(tab) == "Urinary tract"
 }
 
 test "an “otherwise” sentence shows just what it covers, and opens its field" {
@@ -47,13 +46,12 @@ test "an “otherwise” sentence shows just what it covers, and opens its field
   tab = open_with(outline, normal_but(outline, [(lower_zone, :left, :unseen)]))
   sentence = css(".sentence", text: "The lungs are otherwise clear.")
   tab.hover(sentence)
-  expect tab.texts(css(".tree-row:has(.covered) .part-name"))
-    == ["Lung", "Upper zone", "Mid zone", "Lower zone"]
+  expect covered(tab) == ["Lung", "Upper zone", "Mid zone", "Lower zone"]
   expect tab.texts(css(".covered .side")) == ["R", "R", "L", "R", "L", "R"]
   expect tab.texts(css(".part-name:has(.said)")) == ["Lung", "Lower zone", "Heart"]
 
   tab.click(sentence)
-  expect tab.texts(css("[aria-selected=true] .part-name")) == ["Lung"]
+  expect selected(tab) == "Lung"
   expect tab.is_focused("When otherwise normal")
 }
 
@@ -61,11 +59,11 @@ test "a click on matching exceptions opens the sentence that they borrow" {
   tab = open_tab("/")
   tab.click("Liver: not seen")
   tab.click(css(".sentence", text: "The liver is not seen."))
-  expect tab.texts(css("[aria-selected=true] .part-name")) == ["Liver"]
+  expect selected(tab) == "Liver"
 
   tab.click("Spleen: not seen")
   tab.click(css(".sentence", text: "The liver and spleen are not seen."))
-  expect tab.texts(css("[aria-selected=true] .part-name")) == ["Upper abdominal organs"]
+  expect selected(tab) == "Upper abdominal organs"
   expect tab.is_focused("When not seen")
 }
 

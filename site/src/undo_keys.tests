@@ -1,5 +1,5 @@
 import test_tabs { BrowserTab, css, open_tab, role }
-import ./page { select, sentences }
+import ./page { saved, select, sentences }
 
 with test_tabs
 
@@ -89,10 +89,6 @@ table Place    | opened_by: List<Str>                       | target: Str       
   new_name     | ["Template menu", "Rename this template…"] | "dialog input"                   | false
   cancel       | ["Case menu", "Rename this case…"]         | "dialog [type=button]"           | false
   help         | ["How it works"]                           | "dialog h2"                      | false
-}
-
-fn saved(tab: BrowserTab) -> Text {
-  tab.stored(:local, "library") else panic("nothing was saved")
 }
 
 test "wherever she typed and wherever she is, the keys take one whole step or change nothing" {

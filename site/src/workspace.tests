@@ -1,5 +1,8 @@
 import test_tabs { BrowserTab, css, open_tab }
-import ./page { is_marked, open_blank, open_gaps, sentences }
+import ./page {
+  add_to_selected, choose, is_marked, open_blank, open_gaps, part_names, saved, sentences,
+  templates,
+}
 
 with test_tabs
 
@@ -41,8 +44,7 @@ test "two tabs keep each other's changes, and neither can undo the other's" {
 // The first tab removes a new template, and the second then looks at another's case.
 fn remove_and_look() -> (BrowserTab, BrowserTab) {
   (first, second) = (open_blank("liver, spleen"), open_tab("/"))
-  first.click("Template menu")
-  first.click("Remove this template")
+  choose(first, "Template menu", "Remove this template")
   second.type("Template", "CT abdomen and pelvis")
   second.click("Cysts")
   (first, second)
@@ -52,10 +54,9 @@ test "a removed template comes back, though another tab has looked at something 
   (first, second) = remove_and_look()
   expect first.is_enabled("Undo")
   first.click("Undo")
-  expect first.texts(css(".part-name")) == ["Examination", "Liver", "Spleen"]
+  expect part_names(first) == ["Examination", "Liver", "Spleen"]
   for tab in [first, second] {
-    expect tab.texts(css("select option"))
-      == ["CT abdomen and pelvis", "Chest radiograph", "New template"]
+    expect templates(tab) == ["CT abdomen and pelvis", "Chest radiograph", "New template"]
   }
 }
 
@@ -190,7 +191,7 @@ test "a tab that couldn't save doesn't later erase what another tab saved meanwh
 
   second.reload()
   expect is_marked(second, "Liver: not seen") and is_marked(second, "Spleen: not seen")
-  expect second.texts(css("select option"))
+  expect templates(second)
     == ["CT abdomen and pelvis", "Chest radiograph", "CT abdomen and pelvis 2"]
   second.type("Template", "CT abdomen and pelvis 2")
   expect is_marked(second, "Colon: not seen")
@@ -210,8 +211,7 @@ test "nothing that two tabs write is lost, whichever of their saves fail" {
       tab.click("Cysts")
     } else {
       written.push("part {number}")
-      tab.type("Parts to add", "part {number}")
-      tab.click("Add")
+      add_to_selected(tab, "part {number}")
     }
 
     tab.set_storage_full(false)
@@ -219,18 +219,16 @@ test "nothing that two tabs write is lost, whichever of their saves fail" {
 
   // There's room again, so any change saves what each tab is still holding.
   for index, tab in tabs { tab.click(["Liver: not seen", "Colon: not seen"][index]) }
-  saved = tabs[0].stored(:local, "library") else panic("nothing was saved")
-  expect written.filter(name => not saved.contains(name)) == []
+  expect written.filter(name => not saved(tabs[0]).contains(name)) == []
 }
 
 test "a rename doesn't land on what another tab has opened since it was begun" {
   (first, second) = (open_tab("/"), open_tab("/"))
-  first.click("Template menu")
-  first.click("Rename this template…")
+  choose(first, "Template menu", "Rename this template…")
   second.type("Template", "Chest radiograph")
   first.type("New name", "CT KUB")
   first.click("Rename")
-  expect first.texts(css("select option")) == ["CT abdomen and pelvis", "Chest radiograph"]
+  expect templates(first) == ["CT abdomen and pelvis", "Chest radiograph"]
   expect first.is_visible("Another tab changed this first. Try again.")
 }
 
@@ -246,14 +244,13 @@ test "a new name goes to what the dialog was opened for or to nothing, whatever 
     ["Template menu", "Duplicate this template"],
   )
   (first, second) = (open_tab("/"), open_tab("/"))
-  first.click(menu)
-  first.click(item)
+  choose(first, menu, item)
   for label in clicks { second.click(label) }
 
-  before = first.stored(:local, "library") else panic("nothing was saved")
+  before = saved(first)
   first.type("New name", "Renamed")
   first.click("Rename")
-  after = first.stored(:local, "library") else panic("nothing was saved")
+  after = saved(first)
   (start, rest) = before.cut_text("\"{was}\"")
   expect after == before or (rest is some(end) and after == "{start}\"Renamed\"{end}")
 }
