@@ -1,6 +1,6 @@
 import test_tabs { css, open_tab }
 import ./fixtures { knee, lateral_anterior, medial_posterior, normal_but }
-import ./page { gap_count, open_with, paragraphs, part_names, sentences }
+import ./page { describe, gap_count, open_with, paragraphs, part_names, sentences }
 
 with test_tabs
 
@@ -60,4 +60,23 @@ test "a description is copied to the other side of a part with a shared name" {
   tab.type("Posterior horn of the left medial meniscus", "a tear")
   tab.click("Use for the posterior horn of the right medial meniscus too")
   expect sentences(tab)[0] == "The posterior horns of the medial menisci show a tear."
+}
+
+test "a region whose structures have one description is spoken of whole" {
+  tab = open_tab("/")
+  tab.click("Normal")
+  for part in ["Gallbladder", "Bile ducts"] { describe(tab, part, "a 5 mm stone") }
+  expect paragraphs(tab)[0]
+    == "The biliary tree shows a 5 mm stone. The liver, pancreas, spleen and adrenal glands are normal."
+}
+
+test "descriptions that differ by a stop, a capital or a doubled space don't match" {
+  tab = open_tab("/")
+  tab.click("Normal")
+  describe(tab, "Right ureter", "a stone")
+  for (typed, said) in [("a stone.", "a stone"), ("A stone", "A stone"), ("a  stone", "a stone")] {
+    describe(tab, "Left ureter", typed)
+    expect paragraphs(tab)[1]
+      == "The right ureter contains a stone. The left ureter contains {said}. The urinary tract is otherwise normal."
+  }
 }

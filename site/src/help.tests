@@ -1,5 +1,5 @@
 import test_tabs { css, open_tab, role, wait }
-import ./page { is_marked, open_blank, part_names, select, selected }
+import ./page { is_marked, open_blank, part_names, select, selected, sentences }
 
 with test_tabs
 
@@ -23,6 +23,16 @@ test "a key marks the part whose button was last clicked" {
   tab.click("Colon: abnormal")
   tab.press("3")
   expect is_marked(tab, "Colon: not seen") and is_marked(tab, "Spleen: normal")
+}
+
+test "a key marks the selected part even when its region is closed" {
+  tab = open_tab("/")
+  select(tab, "Liver")
+  tab.click(css(".tree-row:has([aria-label^='Upper abdominal']) .tree-arrow"))
+  expect not part_names(tab).has("Liver")
+  tab.press("2")
+  expect sentences(tab)[0] == "The liver shows an abnormality."
+  expect sentences(tab).has("The pancreas, spleen and adrenal glands are normal.")
 }
 
 test "a digit that's typed in a field marks nothing" {

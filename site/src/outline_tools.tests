@@ -1,9 +1,6 @@
 import test_tabs { BrowserTab, css, open_tab }
 import ./grammar
-import ./page {
-  add_to_selected, choose, describe, is_marked, open_blank, part_names, remove_part, select,
-  sentences,
-}
+import ./page { add_to_selected, choose, describe, is_marked, open_blank, part_names, select_and_remove, select, sentences }
 
 with test_tabs
 
@@ -40,9 +37,9 @@ test "adding a part never moves the selection, whatever became of the last one s
   select(tab, "Liver")
   match each(Loss.all) {
     :kept => {}
-    :removed => remove_part(tab, "Liver")
+    :removed => select_and_remove(tab, "Liver")
     :undone => tab.click("Undo")
-    :removed_in_another_tab => remove_part(open_tab("/"), "Liver")
+    :removed_in_another_tab => select_and_remove(open_tab("/"), "Liver")
   }
 
   name = tab.value("Name")
@@ -60,7 +57,7 @@ test "a structure that's given parts becomes a region, and shows them" {
 test "removing the exceptions restores the broad sentence, and can be undone" {
   tab = open_tab("/")
   expect tab.is_disabled("Move or remove abdomen and pelvis")
-  for name in ["Urinary tract", "Gallbladder"] { remove_part(tab, name) }
+  for name in ["Urinary tract", "Gallbladder"] { select_and_remove(tab, name) }
   expect sentences(tab) == ["Normal CT of the abdomen and pelvis."]
   tab.click("Undo")
   tab.click("Undo")

@@ -90,7 +90,7 @@ pub fn add_to_selected(tab: BrowserTab, names: Str) {
   tab.click("Add")
 }
 
-pub fn remove_part(tab: BrowserTab, part: Str) {
+pub fn select_and_remove(tab: BrowserTab, part: Str) {
   select(tab, part)
   choose(tab, "Move or remove {part.lower_ascii()}", "Remove {part.lower_ascii()}")
 }

@@ -284,3 +284,58 @@ test "the tick is still shown after the sentence that it was ticked for has gone
   expect sentences(tab)[..2]
     == ["There is consolidation in the left lower zone.", "The lungs are otherwise clear."]
 }
+
+test "a field gives each reason why its sentence isn't used, after the gap that it leaves" {
+  not_for_both =
+    `This isn't used for both sides or for a part without sides, because {side} follows “the”.`
+  tab = open_tab("/")
+  select(tab, "Lung base")
+  tab.type("When not seen", `Gas on the {side} hides the lung bases.`)
+  expect previews(tab, "unseen") == [
+    "No wording yet.",
+    not_for_both,
+    "This isn't used for one side, because “lung bases” names both sides.",
+  ]
+
+  tab.type("When not seen", `The {side} base is hidden.`)
+  expect previews(tab, "unseen") == ["The right base is hidden.", not_for_both]
+}
+
+test "a region's optional fields say what they're for, and a slip in a sentence is named" {
+  tab = open_tab("/")
+  select(tab, "Biliary tree")
+  expect previews(tab, "remaining") == ["With no list, each part says its own sentence."]
+  expect previews(tab, "otherwise")
+    == ["Optional. It follows the exceptions, in place of naming what's normal."]
+  expect tab.attribute("When abnormal", "aria-invalid") == "false"
+
+  tab.type("When abnormal", `The {name} is abnormal.`)
+  expect previews(tab, "abnormal") == [`This isn't used, because it needs {finding}.`]
+  tab.type("When abnormal", `The {name shows {finding}.`)
+  expect previews(tab, "abnormal") == ["This isn't used, because a brace has no partner."]
+  expect tab.attribute("When abnormal", "aria-invalid") == "true"
+}
+
+test "an empty field that leaves no gap says what's reported instead" {
+  tab = open_tab("/")
+  select(tab, "Bowel")
+  tab.type("When normal", "")
+  expect previews(tab, "normal") == ["Its parts are reported separately."]
+
+  select(tab, "Peritoneum")
+  add_to_selected(tab, "omentum")
+  select(tab, "Omentum")
+  expect previews(tab, "normal") == ["Other sentences cover this."]
+}
+
+test "a part whose name is cleared is still reported" {
+  tab = open_tab("/")
+  tab.click("Normal")
+  select(tab, "Liver")
+  tab.type("Name", "")
+  tab.click("Unnamed part: not seen")
+  expect paragraphs(tab)[0]
+    == "The unnamed part is not seen. The biliary tree, pancreas, spleen and adrenal glands are normal."
+  tab.click("Copy")
+  expect tab.is_visible("Report copied.")
+}

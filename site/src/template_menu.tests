@@ -1,7 +1,7 @@
 import test_tabs { open_tab }
 import ./page {
-  Kept, add_to_selected, choose, describe, open_earlier, open_file, part_names, select, sentences,
-  templates,
+  Kept, add_to_selected, choose, describe, is_marked, open_earlier, open_file, paragraphs,
+  part_names, select, sentences, templates,
 }
 
 with test_tabs
@@ -20,6 +20,17 @@ test "a template is built from nothing" {
   tab.click("Left ovary: not seen")
   expect sentences(tab)[1..]
     == ["The left ovary is not seen.", "The cervix and right ovary are normal."]
+}
+
+test "a template that's made from a sample has none of her changes to the first" {
+  tab = open_tab("/")
+  untouched = paragraphs(tab)
+  tab.click("Liver: not seen")
+  choose(tab, "Template menu", "New from a sample")
+  tab.click("Abdomen sample")
+  expect templates(tab) == ["CT abdomen and pelvis", "Chest radiograph", "CT abdomen and pelvis 2"]
+  expect tab.value("Template") == "2"
+  expect paragraphs(tab) == untouched and is_marked(tab, "Liver: normal")
 }
 
 test "a template is duplicated, renamed, removed and brought back" {
