@@ -1,5 +1,8 @@
 import test_tabs { css, open_tab }
-import ./page { add_to_selected, describe, gap_count, is_marked, keep_own_label, open_blank, paragraphs, select, sentences }
+import ./page {
+  add_to_selected, describe, gap_count, is_marked, keep_own_label, open_blank, paragraphs, select,
+  sentences,
+}
 
 with test_tabs
 

@@ -2,7 +2,10 @@ import test_tabs { css, open_tab, role }
 import ./findings { Case }
 import ./fixtures { knee, write }
 import ./outline { root }
-import ./page { add_to_selected, cases, choose, describe, gap_count, gap_names, open_blank, open_gaps, open_with, part_names, select, sentences }
+import ./page {
+  add_to_selected, cases, choose, describe, gap_count, gap_names, open_blank, open_gaps, open_with,
+  part_names, select, sentences,
+}
 
 with test_tabs
 

@@ -51,7 +51,7 @@ test "a sentence needs a side just if its placeholder follows “the”, with no
     (`In the ({side}) lung`, false),
     (`The {name} {side}`, false),
   )
-  expect sentence.parse(written).needs_a_side(true) == is_needed
+  expect sentence.parse(written).has_side_after_the(true) == is_needed
 }
 
 table on_the_side(slot: Slot) -> Str {

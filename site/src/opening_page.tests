@@ -1,6 +1,9 @@
 // The tick "Open the report with it", as she meets it on the page.
 import test_tabs { BrowserTab, css, open_tab }
-import ./page { Kept, add_to_selected, choose, covered, describe, open_blank, open_earlier, open_file, open_gaps, paragraphs, part_names, select, selected, sentences }
+import ./page {
+  Kept, add_to_selected, choose, covered, describe, open_blank, open_earlier, open_file, open_gaps,
+  paragraphs, part_names, select, selected, sentences,
+}
 
 with test_tabs
 

@@ -1,6 +1,9 @@
 import test_tabs { BrowserTab, css, open_tab }
 import ./grammar
-import ./page { add_to_selected, choose, describe, is_marked, open_blank, part_names, select_and_remove, select, sentences }
+import ./page {
+  add_to_selected, choose, describe, is_marked, open_blank, part_names, select_and_remove, select,
+  sentences,
+}
 
 with test_tabs
 

@@ -1,24 +1,27 @@
 // Works out what the editor shows beneath each of a part's sentences.
-import ./findings { Finding, Mark, Sides }
+import ./findings { Finding, Sides }
 import ./gaps
 import ./naming { Names }
 import ./outline { Outline }
 import ./part { Slot }
+import ./problems { Problem }
 import ./prose
 import ./subject { Subject }
 import ./wording { Wording }
 
-// `lender` is the region whose sentence it is, if it isn't the part's own. `names_pair` explains
-// why a sentence can't serve one side, and `is_gap` is true if no other does. `names_no_side` is
-// the other reason, for a sentence that has no second field for one side. `needs_a_side` explains
-// why a sentence serves nothing but one side.
+// One line beneath a field.
 pub type Preview =
+  // What the report would say. `lender` is the region whose sentence it is, if it isn't the part's.
   | says(text: Text, lender: Size?)
-  | gap(Sides)
+  // There's no sentence, and no case needs one.
   | unneeded
-  | names_pair(name: Text, is_gap: Bool)
-  | names_no_side
-  | needs_a_side
+  // There's no sentence, and some case needs one.
+  | gap
+  | gap_on_one_side(cause: Problem?)
+  // There's a sentence, which is passed over.
+  | never_used(Problem)
+  | not_for_one_side(Problem)
+  | not_for_both_sides(Problem)
 
 // Returns the slots that can have an effect for this part.
 pub fn slots(outline: Outline, at: Size) -> List<Slot> {
@@ -39,128 +42,150 @@ pub fn shows_stands_alone(outline: Outline, at: Size) -> Bool {
     or outline.lineage(region).any(outer => not outline.part(outer).written(:otherwise).is_blank())
 }
 
-// Returns what the report would say in each situation that the slot is for.
+// A part's field, with the problems that its lines have to explain.
+data Field { at: Size, slot: Slot, for_both_sides: Problem?, pair_in_the_way: Problem? }
+
+// Returns what the report would say in each situation that the slot is for, and then why its
+// sentence is passed over in any of them.
 pub fn of(names: Names, at: Size, slot: Slot) -> List<Preview> {
-  var previews = examples_for(names, at, slot)
-  if slot != :normal_one_side and for_one_side_only(names.outline, at, slot) is not none {
-    previews.retain(it => it != :unneeded)
-    previews.push(:needs_a_side)
+  outline = names.outline
+  if problems.in_field(outline, at, slot) is some(problem) { return [:never_used(problem)] }
+
+  // A pair's name can leave a gap in the field for one side, but it's typed in "When normal".
+  if slot == :normal_one_side {
+    pair = pair_in_the_way(outline, at, :normal)
+    return Field { at, slot, for_both_sides: none, pair_in_the_way: pair }.examples(names)
   }
 
-  name = pair_in_the_way(names.outline, at, slot) else return previews
-  if previews.find(:gap(:right)) is some(index) {
-    previews[index] = :names_pair(name, true)
-  } else if slot != :normal_one_side {
-    previews.push(:names_pair(name, false))
+  field = Field {
+    at,
+    slot,
+    for_both_sides: problem_for_both_sides(outline, at, slot),
+    pair_in_the_way: pair_in_the_way(outline, at, slot),
+  }
+
+  var previews = field.examples(names)
+  if field.for_both_sides is some(problem) { previews.push(:not_for_both_sides(problem)) }
+  if field.pair_in_the_way is some(problem) and not previews.has(:gap_on_one_side(problem)) {
+    previews.push(:not_for_one_side(problem))
   }
 
   previews
 }
 
-// Returns what the part has in the slot, if that can't be said of all of it for want of a side.
-fn for_one_side_only(outline: Outline, at: Size, slot: Slot) -> Wording? {
-  sentence = wording.read(slot, outline.part(at).written(slot)) catch _ { return none }
-  is_plural = Subject { at, sides: :both }.is_plural(outline)
-  if sentence.needs_a_side(is_plural) { Wording { at, slot, sentence } } else { none }
+fn problem_for_both_sides(outline: Outline, at: Size, slot: Slot) -> Problem? {
+  problems.for_subject(outline, try wording.written(outline, at, slot), Subject {
+    at,
+    sides: :both,
+  })
 }
 
-table mark_for(slot: Slot) -> Mark {
-  :abnormal => :abnormal
-  :unseen   => :unseen
-  else      => :normal
-}
-
-// Returns the name that keeps a sentence from serving one side, when it otherwise could. That's the
-// sentence which the part has for both sides, or the one which this slot gives to a part inside it.
-fn pair_in_the_way(outline: Outline, at: Size, slot: Slot) -> Text? {
-  // Such a sentence is never the one for both sides, so the search below wouldn't find it.
-  own = for_one_side_only(outline, at, if slot == :normal_one_side { :normal } else { slot })
-  is_lent = slot is :abnormal | :unseen and own is some(it) and it.sentence.has(:name)
+// Returns the first pair's name that is all that keeps a sentence from one side. That's the part's
+// own sentence, and then the one that this field gives to each part inside it.
+fn pair_in_the_way(outline: Outline, at: Size, slot: Slot) -> Problem? {
+  // A sentence that can't serve both sides is never found for them, so it's passed along.
+  is_passed_over = problem_for_both_sides(outline, at, slot) is not none
+  passed_over = if is_passed_over { wording.written(outline, at, slot) } else { none }
   for inner in at..outline.end(at) {
     if not outline.is_sided(inner) { continue }
 
-    pair = Subject { at: inner, sides: :both }
-    chosen = match slot {
-      _ if own is not none and (inner == at or is_lent) => copy own
-      :remaining => wording.list(outline, pair)
-      :otherwise => if inner == at { wording.otherwise(outline, pair) } else { none }
-      else => wording.find(outline, pair, mark_for(slot))
-    }
-
-    found = chosen else continue
-    is_shown_here = if inner == at {
-      slot != :remaining
+    found = if inner == at {
+      copy passed_over else own_for_both_sides(outline, at, slot)
+    } else if passed_over is some(it) and slot is :abnormal | :unseen and it.sentence.has(:name) {
+      copy passed_over
     } else {
-      found.at == at and found.slot == slot
+      given_for_both_sides(outline, at, slot, inner)
     }
 
-    if is_shown_here
-        and wording.serves_one_side(found.slot, found.sentence, outline.part(inner).is_plural)
-        and wording.pair_named(outline, inner, found.sentence) is some(name) {
-      return name
-    }
+    problem =
+      problems.for_subject(outline, found else continue, Subject { at: inner, sides: :right })
+    if problem is some(:names_pair(_)) { return problem }
   }
 
   none
 }
 
-fn examples_for(names: Names, at: Size, slot: Slot) -> List<Preview> {
+// Returns what's said of a part in the slot's situation, which may be a region's sentence.
+fn own_for_both_sides(outline: Outline, at: Size, slot: Slot) -> Wording? {
+  pair = Subject { at, sides: :both }
   match slot {
-    :normal => [example(names, at, :both, :normal)]
-    :normal_one_side => [example(names, at, :right, :normal)]
-    :remaining => [list_example(names, at)]
-    :otherwise => otherwise_examples(names, at)
-    :abnormal => exception_examples(names, at, :abnormal("a lesion"))
-    :unseen => exception_examples(names, at, :unseen)
+    :normal | :normal_one_side => wording.find(outline, pair, :normal)
+    :abnormal => wording.find(outline, pair, :abnormal)
+    :unseen => wording.find(outline, pair, :unseen)
+    :otherwise => wording.otherwise(outline, pair)
+    :remaining => none
   }
+}
+
+// Returns the region's list or lent sentence, if that's what is said of the part inside it.
+fn given_for_both_sides(outline: Outline, region: Size, slot: Slot, inner: Size) -> Wording? {
+  found = try match slot {
+    :remaining => wording.list(outline, Subject { at: inner, sides: :both })
+    :abnormal | :unseen => own_for_both_sides(outline, inner, slot)
+    :normal | :normal_one_side | :otherwise => none
+  }
+
+  if found.at == region { found } else { none }
+}
+
+fn Field.examples(self, names: Names) -> List<Preview> {
+  match @slot {
+    :normal => @example(names, :both, :normal)
+    :normal_one_side => @example(names, :right, :normal)
+    :remaining => [list_example(names, @at)]
+    :otherwise => otherwise_examples(names, @at)
+    :abnormal => @exception_examples(names, :abnormal("a lesion"))
+    :unseen => @exception_examples(names, :unseen)
+  }
+}
+
+fn Field.exception_examples(self, names: Names, finding: Finding) -> List<Preview> {
+  both = @example(names, :both, finding)
+  if not names.outline.is_sided(@at) or both == [:gap] { return both }
+
+  right = @example(names, :right, finding)
+  if right == both { return both }
+
+  // Two examples from the same region only need to credit it once.
+  if both is [:says(text, lender)] and right is [:says(_, same)] and lender == same {
+    return [Preview.says(text, none)] + right
+  }
+
+  both + right
+}
+
+// Returns one line, or none where it would call a sentence unneeded that's in fact passed over.
+fn Field.example(self, names: Names, sides: Sides, finding: Finding) -> List<Preview> {
+  outline = names.outline
+  subject = Subject { at: @at, sides }
+  if wording.find(outline, subject, finding.mark()) is some(found) {
+    lender = if found.at == @at { none } else { some(found.at) }
+    return [:says(prose.say(names, found, [subject], finding), lender)]
+  }
+
+  is_gap = gaps.of(outline, @at)
+    .any(gap => gap.mark == finding.mark() and (sides != :both or not gap.is_one_sided))
+  if is_gap {
+    return [if sides == :both { :gap } else { :gap_on_one_side(@pair_in_the_way) }]
+  }
+
+  if @for_both_sides is none { [:unneeded] } else { [] }
 }
 
 fn otherwise_examples(names: Names, at: Size) -> List<Preview> {
   outline = names.outline
-  (whole, right) = (Subject { at, sides: :both }, Subject { at, sides: :right })
-  for_both = wording.otherwise(outline, whole)
-  found = for_both else for_one_side_only(outline, at, :otherwise) else return [:unneeded]
-  var examples = List<Preview>()
-  if for_both is not none {
-    examples.push(:says(prose.say(names, found, [whole], :normal), none))
-  }
+  found = wording.written(outline, at, :otherwise) else return [:unneeded]
+  tried: List<Sides> = if outline.is_sided(at) { [:both, :right] } else { [:both] }
+  tried.filter_map(sides => {
+    subject = Subject { at, sides }
+    match problems.for_subject(outline, found, subject) {
+      none => Preview.says(prose.say(names, found, [subject], :normal), none)
 
-  if not outline.is_sided(at) { return examples }
-
-  if wording.otherwise(outline, right) is not none {
-    examples.push(:says(prose.say(names, found, [right], :normal), none))
-  } else if not wording.serves_one_side(:otherwise, found.sentence, outline.part(at).is_plural) {
-    examples.push(:names_no_side)
-  }
-
-  examples
-}
-
-fn exception_examples(names: Names, at: Size, finding: Finding) -> List<Preview> {
-  var examples: List<Preview> = [example(names, at, :both, finding)]
-  if names.outline.is_sided(at) and examples[0] is not :gap(_) {
-    examples.push_unique(example(names, at, :right, finding))
-  }
-
-  // Two examples from the same region only need to credit it once.
-  if examples is [:says(text, lender), :says(_, same)] and lender == same {
-    examples[0] = :says(text, none)
-  }
-
-  examples
-}
-
-fn example(names: Names, at: Size, sides: Sides, finding: Finding) -> Preview {
-  outline = names.outline
-  subject = Subject { at, sides }
-  if wording.find(outline, subject, finding.mark()) is some(found) {
-    lender = if found.at == at { none } else { some(found.at) }
-    return :says(prose.say(names, found, [subject], finding), lender)
-  }
-
-  is_gap = gaps.of(outline, at)
-    .any(gap => gap.mark == finding.mark() and (sides != :both or not gap.is_one_sided))
-  if is_gap { :gap(sides) } else { :unneeded }
+      // No other field or gap would tell her this. Any other problem is explained further down.
+      some(:side_not_stated) => Preview.not_for_one_side(:side_not_stated)
+      some(_) => none
+    }
+  })
 }
 
 // The example takes the region's first part to be the exception.

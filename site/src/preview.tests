@@ -5,27 +5,29 @@ import ./read_back { Sprig, Sprigs, grown }
 
 test "a missing sentence is a gap only for a structure that nothing else speaks for" {
   var outline = bare_outline()
-  expect of(Names(outline), ureter, :normal) == [:gap(:both)]
+  expect of(Names(outline), ureter, :normal) == [:gap]
   expect of(Names(outline), kidney, :normal) == [:unneeded]
 
   outline.remove(pelvis)
   write(edit outline, kidney, :normal, "No hydronephrosis.")
   expect of(Names(outline), cortex, :normal) == [:unneeded]
-  expect of(Names(outline), cortex, :normal_one_side) == [:gap(:right)]
+  expect of(Names(outline), cortex, :normal_one_side) == [:gap_on_one_side(none)]
 }
 
 test "a lent sentence that names a pair is explained where it's written and where it's borrowed" {
   var outline = bare_outline()
   write(edit outline, abdomen, :unseen, `Gas hides the {name} and ureters.`)
-  expect of(Names(outline), abdomen, :unseen)[1..] == [:names_pair("ureters", false)]
-  expect of(Names(outline), ureter, :unseen)[1..] == [:names_pair("ureters", true)]
+  expect of(Names(outline), abdomen, :unseen)[1..] == [:not_for_one_side(:names_pair("ureters"))]
+  expect of(Names(outline), ureter, :unseen)[1..]
+    == [:gap_on_one_side(Problem.names_pair("ureters"))]
   expect of(Names(outline), kidney, :unseen).all(it => it is :says(_, _))
 }
 
 test "a list that names a pair is explained" {
   var outline = bare_outline()
   write(edit outline, urinary_tract, :remaining, `The {parts} drain the kidneys.`)
-  expect of(Names(outline), urinary_tract, :remaining)[1..] == [:names_pair("kidneys", false)]
+  expect of(Names(outline), urinary_tract, :remaining)[1..]
+    == [:not_for_one_side(:names_pair("kidneys"))]
   expect of(Names(outline), urinary_tract, :normal) == [:unneeded]
   expect of(Names(outline), kidney, :remaining) == [:unneeded]
 }
@@ -33,28 +35,33 @@ test "a list that names a pair is explained" {
 test "a list or a lent sentence is explained if it names a pair inside one of its parts" {
   var outline = bare_outline()
   write(edit outline, urinary_tract, :remaining, `The {parts} spare the renal pelves.`)
-  expect of(Names(outline), urinary_tract, :remaining)[1..] == [:names_pair("renal pelves", false)]
+  expect of(Names(outline), urinary_tract, :remaining)[1..]
+    == [:not_for_one_side(:names_pair("renal pelves"))]
 
   write(edit outline, abdomen, :unseen, `Gas hides the {name} and renal cortices.`)
-  expect of(Names(outline), kidney, :unseen).last() == Preview.names_pair("renal cortices", false)
+  expect of(Names(outline), kidney, :unseen).last()
+    == Preview.not_for_one_side(:names_pair("renal cortices"))
 }
 
 test "a sentence that only serves one side is explained, along with anything that keeps it from that" {
   var outline = bare_outline()
   write(edit outline, kidney, :otherwise, `The {side} kidney is otherwise normal.`)
   expect of(Names(outline), kidney, :otherwise)
-    == [:says("The right kidney is otherwise normal.", none), :needs_a_side]
+    == [:says("The right kidney is otherwise normal.", none), :not_for_both_sides(:side_after_the)]
 
   write(edit outline, kidney, :otherwise, `The {side} kidney is otherwise normal. No other cyst.`)
-  expect of(Names(outline), kidney, :otherwise) == [:names_no_side, :needs_a_side]
+  expect of(Names(outline), kidney, :otherwise)
+    == [:not_for_one_side(:side_not_stated), :not_for_both_sides(:side_after_the)]
 
   write(edit outline, ureter, :normal, `The ureters are normal on the {side}.`)
   expect of(Names(outline), ureter, :normal)
-    == [:gap(:both), :needs_a_side, :names_pair("ureters", false)]
-  expect of(Names(outline), ureter, :normal_one_side) == [:names_pair("ureters", true)]
+    == [:gap, :not_for_both_sides(:side_after_the), :not_for_one_side(:names_pair("ureters"))]
+  expect of(Names(outline), ureter, :normal_one_side)
+    == [:gap_on_one_side(Problem.names_pair("ureters"))]
 
   write(edit outline, abdomen, :unseen, `Gas on the {side} hides the {name} and ureters.`)
-  expect of(Names(outline), abdomen, :unseen) == [:needs_a_side, :names_pair("ureters", false)]
+  expect of(Names(outline), abdomen, :unseen)
+    == [:not_for_both_sides(:side_after_the), :not_for_one_side(:names_pair("ureters"))]
 }
 
 // Returns the outline without any setting that its part's editor doesn't show.

@@ -148,8 +148,15 @@ pub spec fn says_which_side(outline: Outline, found: Wording, subject: Subject) 
 }
 
 // The sentence needs "right" or "left", and the subject is both sides or has none.
-pub spec fn lacks_its_side(outline: Outline, sentence: Sentence, subject: Subject) -> Bool {
-  subject.sides == :both and sentence.needs_a_side(subject.is_plural(outline))
+spec fn lacks_its_side(outline: Outline, sentence: Sentence, subject: Subject) -> Bool {
+  subject.sides == :both and sentence.has_side_after_the(subject.is_plural(outline))
+}
+
+// The sentence speaks for just the subject's sides, and reads properly for them.
+pub spec fn fits_the_sides(outline: Outline, found: Wording, subject: Subject) -> Bool {
+  says_which_side(outline, found, subject)
+    and not overstates(outline, found.sentence, subject)
+    and not lacks_its_side(outline, found.sentence, subject)
 }
 
 // A sentence in that slot of that part is about this subject and this mark. Only "abnormal" and
@@ -190,9 +197,7 @@ pub spec fn is_as_written(outline: Outline, found: Wording) -> Bool {
 pub spec fn suits(outline: Outline, found: Wording, subject: Subject, mark: Mark) -> Bool {
   is_as_written(outline, found)
     and is_about(outline, found, subject, mark)
-    and says_which_side(outline, found, subject)
-    and not overstates(outline, found.sentence, subject)
-    and not lacks_its_side(outline, found.sentence, subject)
+    and fits_the_sides(outline, found, subject)
 }
 
 // It's the region's own "otherwise" sentence, and it speaks for no other side.
@@ -201,9 +206,7 @@ pub spec fn suits_the_rest(outline: Outline, found: Wording, region: Subject) ->
     and found.at == region.at
     and found.slot == :otherwise
     and not outline.is_structure(region.at)
-    and says_which_side(outline, found, region)
-    and not overstates(outline, found.sentence, region)
-    and not lacks_its_side(outline, found.sentence, region)
+    and fits_the_sides(outline, found, region)
 }
 
 // Somewhere in the outline, she has written a sentence that suits.

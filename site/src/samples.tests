@@ -1,8 +1,8 @@
 import ./gaps
 import ./naming { Names }
+import ./problems
 import ./prose
 import ./twins
-import ./wording
 
 fn report_of(template: Template) -> Text {
   prose.plain_text(prose.paragraphs(template.outline, template.case()))
@@ -34,8 +34,8 @@ test "the chest's first case" {
 
 test "every sample sentence can be read, and only the abdomen has gaps" {
   for template in [abdomen(), chest(), blank()] {
-    for node in template.outline.nodes {
-      for slot, text in node.part.wording { _ = wording.read(slot, text) }
+    for at in 0..template.outline.size() {
+      for slot in Slot.all { expect problems.in_field(template.outline, at, slot) is none }
     }
   }
 

@@ -72,7 +72,7 @@ fn words_of(text: Str) -> List<Text> {
 
 // Whether it only reads properly with "right" or "left" for a {side}, as "on the {side}" does.
 // `is_plural` is true if the subject is.
-pub fn Sentence.needs_a_side(self, is_plural: Bool) -> Bool {
+pub fn Sentence.has_side_after_the(self, is_plural: Bool) -> Bool {
   for at, piece in @pieces {
     if piece is not :placeholder(:side) { continue }
 

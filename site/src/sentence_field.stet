@@ -1,9 +1,6 @@
 // The field for one of a part's sentences, with what it would say or why it can't be used.
-import ./outline { Outline }
 import ./part { Slot }
 import ./preview { Preview }
-import ./sentence { otherwise_words }
-import ./wording { Problem }
 import ./workspace
 
 table label(slot: Slot) -> Str {
@@ -23,38 +20,9 @@ table suggestion(slot: Slot) -> Str {
   :unseen                     => `The {name} {is|are} not seen.`
 }
 
-fn explain(problem: Problem) -> Text {
-  match problem {
-    :unreadable(:unmatched_brace) => "a brace has no partner"
-    :unreadable(:unknown_placeholder(word)) => "\{{word}} isn't a placeholder"
-    :missing(placeholder) => "it needs \{{placeholder.name}}"
-    :misplaced(placeholder) => "\{{placeholder.name}} doesn't belong in this sentence"
-    :no_side => `each sentence has to say which side with {name} or {side}, and not speak of both`
-    :no_otherwise =>
-      "each sentence needs one of these words outside braces: {otherwise_words.join(", ")}"
-  }
-}
-
-fn names_both(name: Str) -> Text { "“{name}” names both sides" }
-
-// Returns why the sentence is never used, if it isn't.
-fn problem_with(outline: Outline, at: Size, slot: Slot) -> Text? {
-  text = outline.part(at).written(slot)
-  if text.is_blank() { return none }
-
-  is_plural = outline.part(at).is_plural
-  sentence = wording.read(slot, text, is_plural: is_plural) catch problem {
-    return explain(problem)
-  }
-
-  if slot != :normal_one_side { return none }
-
-  wording.pair_named(outline, at, sentence).map(name => names_both(name))
-}
-
 pub view SentenceField(at: Size, slot: Slot) {
   live text = workspace.outline.part(at).written(slot)
-  live problem = problem_with(workspace.outline, at, slot)
+  live previews = preview.of(workspace.names, at, slot)
 
   fn suggest() {
     workspace.write(at, slot, suggestion(slot))
@@ -71,25 +39,19 @@ pub view SentenceField(at: Size, slot: Slot) {
     <textarea
       id="sentence-{slot.name}"
       rows="1"
-      aria-invalid={@problem is not none}
+      aria-invalid={@previews is [:never_used(_)]}
       aria-describedby="preview-{slot.name}"
       value={@text}
       on.input={workspace.write(at, slot, value)}
     ></textarea>
     <div id="preview-{slot.name}" class="previews">
-      if @problem is some(problem) {
-        <p class="problem">"This isn't used, because {problem}."</p>
-      } else {
-        for index, example in preview.of(workspace.names, at, slot) key index {
-          <Example example={example} at={at} slot={slot}/>
-        }
-      }
+      for index, line in @previews key index { <PreviewLine line={line} at={at} slot={slot}/> }
     </div>
   </div>
 }
 
-view Example(example: Preview, at: Size, slot: Slot) {
-  match example {
+view PreviewLine(line: Preview, at: Size, slot: Slot) {
+  match line {
     :says(text, lender) => <p class="example">
       <span>{text}</span>
       if lender is some(region) {
@@ -99,19 +61,23 @@ view Example(example: Preview, at: Size, slot: Slot) {
         </button>
       }
     </p>
-    :gap(:both) => <p class="missing">"No wording yet."</p>
-    :gap(_) => <p class="missing">
+    :unneeded => <p>{fallback(workspace.outline.is_structure(at), slot)}</p>
+    :gap => <p class="missing">"No wording yet."</p>
+    :gap_on_one_side(none) => <p class="missing">
       `No wording for one side, which needs {name} or {side} in each sentence.`
     </p>
-    :names_pair(name, true) => <p class="missing">
-      "No wording for one side, because {names_both(name)}."
+    :gap_on_one_side(some(problem)) => <p class="missing">
+      "No wording for one side, because {problem.explanation()}."
     </p>
-    :names_pair(name, false) => <p>"This isn't used for one side, because {names_both(name)}."</p>
-    :names_no_side => <p>"This isn't used for one side, because {explain(:no_side)}."</p>
-    :needs_a_side => <p>
-      `This isn't used for both sides or for a part without sides, because {side} follows “the”.`
+    :never_used(problem) => <p class="problem">
+      "This isn't used, because {problem.explanation()}."
     </p>
-    :unneeded => <p>{fallback(workspace.outline.is_structure(at), slot)}</p>
+    :not_for_one_side(problem) => <p>
+      "This isn't used for one side, because {problem.explanation()}."
+    </p>
+    :not_for_both_sides(problem) => <p>
+      "This isn't used for both sides or for a part without sides, because {problem.explanation()}."
+    </p>
   }
 }
 

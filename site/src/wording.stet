@@ -2,36 +2,12 @@
 import ./findings { Mark }
 import ./outline { Outline }
 import ./part { Slot }
+import ./problems
 import ./rules {
-  has_its_placeholders, has_wording, is_as_written, lacks_its_side, overstates, says_which_side,
-  suits, suits_the_rest,
+  fits_the_sides, has_wording, is_as_written, overstates, says_which_side, suits, suits_the_rest,
 }
-import ./sentence { Placeholder, Sentence, Unreadable }
+import ./sentence { Sentence }
 import ./subject { Subject }
-
-// Why a sentence can't be used in its slot.
-pub type Problem =
-  | unreadable(Unreadable)
-  | missing(Placeholder)
-  | misplaced(Placeholder)
-  | no_side
-  | no_otherwise
-
-table allows(slot: Slot, placeholder: Placeholder) -> Bool {
-  :remaining | :parts   => true
-  :remaining | _        => false
-  :abnormal  | :finding => true
-  _          | :name    => true
-  _          | :side    => true
-  _          | _        => false
-}
-
-// Without these, a sentence would leave out the parts that it lists or the abnormality itself.
-table needs(slot: Slot) -> Placeholder? {
-  :remaining => :parts
-  :abnormal  => :finding
-  else       => none
-}
 
 // Returns the slot in which to write a part's own sentence for a situation.
 pub table slot_for(mark: Mark, is_one_sided: Bool) -> Slot {
@@ -41,92 +17,33 @@ pub table slot_for(mark: Mark, is_one_sided: Bool) -> Slot {
   _         | false => :normal
 }
 
-// A second sentence that calls something normal would vouch for the other side too. One that
-// follows an exception, such as "Follow-up is advised.", needn't say which side.
-pub fn serves_one_side(slot: Slot, sentence: Sentence, is_plural: Bool) -> Bool {
-  sentence.can_be_one_sided(is_plural: is_plural)
-    and (slot is :abnormal | :unseen or sentence.says_side_throughout(is_plural))
-}
-
-// `is_plural` is true if the part's name is a plural.
-pub fn read(slot: Slot, text: Str, is_plural: Bool = false) -> Sentence {
-  claim if succeeds {
-    sentence.parse(text) == result
-      and has_its_placeholders(slot, result)
-      and if slot == :otherwise { result.allows_for_exceptions() }
-  }
-
-  parsed = sentence.parse(text) catch reason { fail Problem.unreadable(reason) }
-  for placeholder in Placeholder.all {
-    if parsed.has(placeholder) and not allows(slot, placeholder) {
-      fail Problem.misplaced(placeholder)
-    }
-  }
-
-  if needs(slot) is some(needed) and not parsed.has(needed) { fail Problem.missing(needed) }
-  if slot == :normal_one_side and not serves_one_side(slot, parsed, is_plural) {
-    fail Problem.no_side
-  }
-
-  if slot == :otherwise and not parsed.allows_for_exceptions() { fail Problem.no_otherwise }
-
-  parsed
-}
-
 // A sentence, and the part and the slot that it's written in.
 pub data Wording { at: Size, slot: Slot, sentence: Sentence }
 
-// Returns a name such as "ovaries", if the sentence has one for both sides of the part, of a region
-// round it or of anything inside it.
-pub fn pair_named(outline: Outline, at: Size, sentence: Sentence) -> Text? {
-  claim (result is not none) == overstates(outline, sentence, Subject { at, sides: :right })
+// Returns what's written in a slot, unless it's blank or can't be read.
+pub fn written(outline: Outline, at: Size, slot: Slot) -> Wording? {
+  text = outline.part(at).written(slot)
+  if text.is_blank() { return none }
 
-  for outer in outline.lineage(at) {
-    if pair_name_in(sentence, outline, outer) is some(name) { return name }
-  }
-
-  for inner in at + 1..outline.end(at) {
-    if pair_name_in(sentence, outline, inner) is some(name) { return name }
-  }
-
-  none
+  Wording { at, slot, sentence: problems.read(slot, text) catch _ { return none } }
 }
 
-fn pair_name_in(sentence: Sentence, outline: Outline, pair: Size) -> Text? {
-  if not outline.is_sided(pair) { return none }
-
-  name = try outline.part(pair).pair_name()
-  if sentence.always_says(name) { name } else { none }
-}
-
-// Returns what's written in a slot, unless it's blank, has a problem or can't suit the subject.
+// Returns what's written in a slot, if it can be said of the subject. problems.stet says why not.
 fn usable(outline: Outline, at: Size, slot: Slot, subject: Subject) -> Wording? {
-  claim if result is some(found) { says_which_side(outline, found, subject) }
-  claim if result is some(found) { not overstates(outline, found.sentence, subject) }
-  claim if result is some(found) { not lacks_its_side(outline, found.sentence, subject) }
+  claim if result is some(found) { fits_the_sides(outline, found, subject) }
   claim if result is some(found) {
     found.at == at and found.slot == slot and is_as_written(outline, found)
   }
 
-  claim if result is none and (slot != :normal_one_side or subject.sides != :both) {
+  claim if result is none {
     every sentence: Sentence {
-      not (is_as_written(outline, Wording { at, slot, sentence })
-        and says_which_side(outline, Wording { at, slot, sentence }, subject)
-        and not overstates(outline, sentence, subject)
-        and not lacks_its_side(outline, sentence, subject))
+      other = Wording { at, slot, sentence }
+      not (is_as_written(outline, other) and fits_the_sides(outline, other, subject))
     }
   }
 
-  text = outline.part(at).written(slot)
-  if text.is_blank() { return none }
-
-  is_plural = outline.part(subject.at).is_plural
-  parsed = read(slot, text, is_plural: is_plural) catch _ { return none }
-  if subject.sides != :both and not serves_one_side(slot, parsed, is_plural) { return none }
-  if subject.sides != :both and pair_named(outline, subject.at, parsed) is not none { return none }
-  if subject.sides == :both and parsed.needs_a_side(subject.is_plural(outline)) { return none }
-
-  Wording { at, slot, sentence: parsed }
+  found = try written(outline, at, slot)
+  if problems.for_subject(outline, found, subject) is none { found } else { none }
 }
 
 // Returns the sentence that speaks of the subject by itself.

@@ -6,16 +6,6 @@ fn source(outline: Outline, at: Size, sides: Sides, mark: Mark) -> (Size, Slot)?
   own(outline, Subject { at, sides }, mark).map(found => (found.at, found.slot))
 }
 
-test "a sentence has to suit its slot" {
-  expect read(:remaining, "All else is normal.") fails :missing(:parts)
-  expect read(:abnormal, `The {name} is abnormal.`) fails :missing(:finding)
-  expect read(:normal, `The {parts} are normal.`) fails :misplaced(:parts)
-  expect read(:remaining, `The {side} {parts} are normal.`) fails :misplaced(:side)
-  expect read(:unseen, `No {finding}.`) fails :misplaced(:finding)
-  expect read(:normal_one_side, "No stones.") fails :no_side
-  expect read(:normal, `The {name`) fails :unreadable(:unmatched_brace)
-}
-
 test "a normal sentence that names no side is only used for both" {
   var outline = bare_outline()
   write(edit outline, kidney, :normal, "No hydronephrosis.")
