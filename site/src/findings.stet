@@ -1,7 +1,7 @@
 // An invented case: what was found in each structure, on each side.
 import json { Json }
-import ./grammar
 import ./outline { Outline, PartId }
+import ./spaces
 
 part proofs/findings
 
@@ -96,10 +96,10 @@ pub fn Case.entered(self, outline: Outline, at: Size, side: Side) -> Finding {
 // findings differ.
 pub fn Case.finding(self, outline: Outline, at: Size, side: Side) -> Finding {
   claim result.mark() == @entered(outline, at, side).mark()
-  claim result.description() == grammar.trimmed(@entered(outline, at, side).description())
+  claim result.description() == spaces.trimmed(@entered(outline, at, side).description())
 
   entered = @entered(outline, at, side)
-  if entered is :abnormal(text) { :abnormal(grammar.trimmed(text)) } else { entered }
+  if entered is :abnormal(text) { :abnormal(spaces.trimmed(text)) } else { entered }
 }
 
 // Whether a mark that's aimed at these sides of a part is meant for that side of `inner`. A

@@ -1,10 +1,10 @@
 // Decides which exceptions can share a sentence, as in "The liver and spleen are not seen."
 import unicode
 import ./findings { Finding }
-import ./grammar
 import ./outline { Outline }
 import ./rules { suits }
 import ./subject { Subject }
+import ./whole_words
 import ./wording { Wording }
 
 // Returns the sentence that the subject borrows for this finding, if other parts could join it
@@ -49,7 +49,7 @@ fn suits_several(finding: Finding) -> Bool {
 // "The liver and spleen show a cyst" would read as one cyst. An empty description is read out as
 // "an abnormality".
 fn is_counted(description: Str) -> Bool {
-  key = grammar.key(description)
+  key = whole_words.key(description)
   word = key.trim().cut(' ').0
   first = word.chars.list().first() else return true
   word is "a" | "an" or unicode.is_digit(first)

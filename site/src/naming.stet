@@ -4,6 +4,7 @@ import ./findings { Sides }
 import ./grammar
 import ./outline { Outline }
 import ./subject { Subject, on_any_sides }
+import ./whole_words
 
 // Making one of these takes a pass over the outline, so keep it for as many names as you can.
 pub type Names {
@@ -28,7 +29,7 @@ pub fn Names.new(outline: Outline) -> Names {
   var owners = Map<Text, List<Size>>()
   for at in 0..outline.size() {
     for name in short_names(outline, at) {
-      owners.get_or_insert(grammar.key(name), []).push_unique(at)
+      owners.get_or_insert(whole_words.key(name), []).push_unique(at)
     }
   }
 
@@ -42,7 +43,7 @@ pub fn Names.new(outline: Outline) -> Names {
 }
 
 fn Names.has_several_owners(self, name: Str) -> Bool {
-  @owners.get(grammar.key(name)) is some(parts) and parts.size > 1
+  @owners.get(whole_words.key(name)) is some(parts) and parts.size > 1
 }
 
 // Names one subject, or a list of them from the same region.
@@ -61,7 +62,7 @@ pub fn Names.in_sentence(self, subjects: [Subject], words: Str, lender: Size?) -
   if not subjects.any(it => @is_shared(it)) { return @phrase(subjects, [], sides) }
 
   var regions = @regions_round(subjects[0].at, sides)
-  if not words.is_empty() and @is_said_already(subjects, regions, grammar.key(words), lender) {
+  if not words.is_empty() and @is_said_already(subjects, regions, whole_words.key(words), lender) {
     regions.clear()
   }
 
@@ -101,8 +102,8 @@ fn Names.is_said_already(
 // Returns the keys of the region's names that are among the words. "Bowel" isn't, where it's only
 // the end of "small bowel" and that's a part too.
 fn Names.names_given(self, at: Size, words: Str) -> List<Text> {
-  short_names(@outline, at).map(name => grammar.key(name)).filter(name => {
-    words.contains(name) and grammar.has_key_outside(words, name, @longer_names(name))
+  short_names(@outline, at).map(name => whole_words.key(name)).filter(name => {
+    words.contains(name) and whole_words.has_key_outside(words, name, @longer_names(name))
   })
 }
 
@@ -129,7 +130,7 @@ fn Names.is_placed_by(self, at: Size, words: Str) -> Bool {
 // A lent sentence would come out the same for two parts if its words placed them both. No region
 // could tell apart two that are in the same one.
 fn Names.places_a_namesake(self, subject: Subject, lender: Size, words: Str) -> Bool {
-  namesakes = @owners.get(grammar.key(subject.name(@outline))) else return false
+  namesakes = @owners.get(whole_words.key(subject.name(@outline))) else return false
   namesakes.any(other => {
     @outline.contains(lender, other)
       and @outline.parent(other) != @outline.parent(subject.at)

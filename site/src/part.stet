@@ -1,6 +1,8 @@
 // One region or structure, with the names and the sentences that the radiologist wrote for it.
 import json { Json }
 import ./grammar
+import ./spaces
+import ./whole_words
 
 // The sentences that a part can have.
 pub type Slot = normal | normal_one_side | remaining | otherwise | abnormal | unseen
@@ -26,7 +28,7 @@ pub Part is Json
 
 // Makes a part for each name in a list such as "Liver, bile ducts".
 pub fn from_names(names: Str) -> List<Part> {
-  grammar.with_plain_spaces(names)
+  spaces.with_plain_spaces(names)
     .split(',')
     .list()
     .filter(name => not name.is_blank())
@@ -40,7 +42,7 @@ pub fn from_names(names: Str) -> List<Part> {
 pub fn Part.written(self, slot: Slot) -> Text { @wording.get(slot) else "" }
 
 pub fn Part.singular_name(self) -> Text {
-  if @name.is_blank() { "unnamed part" } else { grammar.trimmed(@name) }
+  if @name.is_blank() { "unnamed part" } else { spaces.trimmed(@name) }
 }
 
 pub fn Part.guessed_plural(self) -> Text {
@@ -48,13 +50,13 @@ pub fn Part.guessed_plural(self) -> Text {
 }
 
 pub fn Part.plural_name(self) -> Text {
-  if @plural.is_blank() { @guessed_plural() } else { grammar.trimmed(@plural) }
+  if @plural.is_blank() { @guessed_plural() } else { spaces.trimmed(@plural) }
 }
 
 // Returns the name for both sides together, unless one side is called that too, as with "ribs".
 pub fn Part.pair_name(self) -> Text? {
   plural = @plural_name()
-  if grammar.key(plural) == grammar.key(@singular_name()) { none } else { plural }
+  if whole_words.key(plural) == whole_words.key(@singular_name()) { none } else { plural }
 }
 
 pub fn Part.title(self) -> Text { grammar.capitalized(@singular_name()) }

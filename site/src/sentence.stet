@@ -3,6 +3,10 @@
 //     The {name} {is|are} normal.
 import unicode
 import ./grammar
+import ./punctuation
+import ./sentence_ends
+import ./spaces
+import ./whole_words
 
 pub type Placeholder = name | side | parts | finding
 
@@ -14,7 +18,7 @@ pub type Sentence { pieces: List<Piece> }
 pub type Unreadable = unmatched_brace | unknown_placeholder(Text)
 
 pub fn parse(text: Str) -> Sentence {
-  plain = grammar.with_plain_spaces(text)
+  plain = spaces.with_plain_spaces(text)
   var pieces = List<Piece>(), rest = plain[..]
   loop {
     (words, opened) = rest.cut('{')
@@ -56,18 +60,7 @@ pub fn Sentence.has_word_for_both(self) -> Bool {
 }
 
 fn Sentence.insists_on_two_sides(self, is_plural: Bool) -> Bool {
-  // Splitting a sentence into words is slow, and few have even the letters of one of these.
-  text = @own_words(is_plural).lower_ascii()
-  two_sided_words.any(word => text.contains(word) and words_of(text).has(word))
-}
-
-fn words_of(text: Str) -> List<Text> {
-  var spaced = ""
-  for letter in text.chars {
-    spaced.push_char(if letter is 'a'..='z' { letter } else { ' ' })
-  }
-
-  spaced.words().list().map(word => Text(word))
+  whole_words.has_ascii_word(@own_words(is_plural), two_sided_words)
 }
 
 // Whether it only reads properly with "right" or "left" for a {side}, as "on the {side}" does.
@@ -77,7 +70,7 @@ pub fn Sentence.has_side_after_the(self, is_plural: Bool) -> Bool {
     if piece is not :placeholder(:side) { continue }
 
     before = @pieces[..at].map(it => it.own_words(is_plural)).join("")
-    word = grammar.last_word(before.trim())
+    word = whole_words.last_word(before.trim())
     if word.equals_no_case_ascii("the") and not allows_for_both(@pieces[at + 1..]) { return true }
   }
 
@@ -108,9 +101,9 @@ pub fn Sentence.has_singular_verb(self) -> Bool {
 fn next_word(pieces: [Piece]) -> Text {
   [:words(text), ..] = pieces else return ""
   (spaces, rest) = unicode.split_prefix_where(text, letter => letter.is_space())
-  word = grammar.first_word(rest)
+  word = whole_words.first_word(rest)
   runs_into_braces = pieces.get(1) is some(:choice(one, many))
-    and [one, many].any(ending => grammar.first_word(rest + ending) != word)
+    and [one, many].any(ending => whole_words.first_word(rest + ending) != word)
   if spaces.is_empty() or runs_into_braces { "" } else { word }
 }
 
@@ -124,11 +117,11 @@ pub fn Sentence.says_side_throughout(self, is_plural: Bool) -> Bool {
 }
 
 fn is_placed_throughout(text: Str) -> Bool {
-  grammar.sentences(text).all(it => it.contains(hole) or begins_with_pronoun(it))
+  sentence_ends.sentences(text).all(it => it.contains(hole) or begins_with_pronoun(it))
 }
 
 fn begins_with_pronoun(text: Str) -> Bool {
-  text.words().list().first() is some(word) and pronouns.has(word.lower_ascii())
+  pronouns.has(whole_words.first_spaced_word(text).lower_ascii())
 }
 
 pub const otherwise_words: List<Text> = [
@@ -153,7 +146,7 @@ fn Sentence.says_otherwise(self, is_plural: Bool) -> Bool {
     }),
   }
 
-  key = grammar.key(masked.own_words(is_plural))
+  key = whole_words.key(masked.own_words(is_plural))
   otherwise_words.any(word => key.contains(" {word} "))
 }
 
@@ -169,7 +162,7 @@ const hole = `{}`
 
 // Whether the name is among the words outside braces.
 pub fn Sentence.always_says(self, name: Str) -> Bool {
-  grammar.has_name(
+  whole_words.has_name(
     @pieces.map(piece => if piece is :words(text) { text } else { hole }).join(""),
     name,
   )
@@ -184,7 +177,7 @@ pub fn Sentence.own_words(self, is_plural: Bool) -> Text {
 // words decide where they end, and not a name or a description that's put in.
 fn Sentence.split(self, is_plural: Bool) -> List<Sentence> {
   texts = @pieces.map(piece => piece.own_words(is_plural))
-  sizes = grammar.sentences(texts.join("")).map(it => it.size)
+  sizes = sentence_ends.sentences(texts.join("")).map(it => it.size)
   var found = List<Sentence>(), pieces = List<Piece>(), room = sizes[0]
   for index, piece in @pieces {
     var rest = texts[index][..]
@@ -233,11 +226,13 @@ pub fn Sentence.fill(self, filling: Filling) -> Text {
 
     // She can type a capital for her own words, but not for a placeholder.
     text.add(
-      grammar.with_a_stop(if one.begins_in_braces() { grammar.capitalized(words) } else { words })
+      punctuation.with_a_stop(
+        if one.begins_in_braces() { grammar.capitalized(words) } else { words }
+      )
     )
   }
 
-  grammar.as_sentence(text)
+  punctuation.as_sentence(text)
 }
 
 fn Sentence.begins_in_braces(self) -> Bool {

@@ -43,7 +43,7 @@ test "“-sided” is dropped just where it directly follows a side that isn't r
   })
 
   expect sentence.fill(Filling { subject: "cyst", is_plural, side, finding: "-sided cyst" })
-    == grammar.as_sentence(expected.join(" "))
+    == punctuation.as_sentence(expected.join(" "))
 }
 
 test "a slip in the braces is reported" {

@@ -1,6 +1,6 @@
 // Finds the parts that a reader couldn't tell apart, even with their regions added.
-import ./grammar
 import ./naming { Names, short_names }
+import ./whole_words
 
 // `region` is the one that they're all directly in, if that's why.
 pub data Twins { parts: List<Size>, name: Text, region: Size? }
@@ -31,7 +31,7 @@ fn in_one_region(names: Names) -> List<Twins> {
 fn spelled_alike(names: Names) -> List<Twins> {
   // Working out every full name is slow, and only a name with "of the" can pass for one.
   typed = names.outline.nodes.map(node => "{node.part.name}, {node.part.plural}")
-  if not grammar.has_name(typed.join(", "), "of the") { return [] }
+  if not whole_words.has_name(typed.join(", "), "of the") { return [] }
 
   var groups = Groups()
   for at in 0..names.outline.size() {
@@ -39,14 +39,15 @@ fn spelled_alike(names: Names) -> List<Twins> {
   }
 
   groups.values().filter(group => {
-    Set.of(group.parts.map(at => grammar.key(names.outline.part(at).singular_name()))).size > 1
+    Set.of(group.parts.map(at => whole_words.key(names.outline.part(at).singular_name()))).size > 1
   })
 }
 
 type Groups = Map<(Size?, Text), Twins>
 
 fn join(edit groups: Groups, at: Size, name: Str, region: Size?) {
-  edit group = groups.get_or_insert((region, grammar.key(name)), Twins { parts: [], name, region })
+  edit group =
+    groups.get_or_insert((region, whole_words.key(name)), Twins { parts: [], name, region })
   group.parts.push_unique(at)
 }
 
