@@ -3,20 +3,31 @@ import unicode
 import ./grammar
 import ./sentence_ends
 
-// Tidies the spaces, and adds the capital and the full stop if they were left out.
-pub fn as_sentence(text: Str) -> Text { grammar.capitalized(with_a_stop(text)) }
+// Ends one sentence. A stop that's inside closing brackets or quotation marks will do.
+pub fn with_a_stop(sentence: Str) -> Text {
+  tidy = with_single_spaces(sentence)
+  words = unicode.split_suffix_where(tidy, sentence_ends.is_between_sentences).0
+  if words.bytes.last() is some('.' | '!' | '?') { tidy } else { "{tidy}." }
+}
 
-// Tidies the spaces and the stops. One that's inside closing brackets or quotation marks will do.
-pub fn with_a_stop(text: Str) -> Text {
+// Finishes a field whose sentences have their stops. Their own spaces had to be tidied first, or
+// "clear ." would keep its space when the next one follows directly. That leaves those between
+// them, and any before a sentence that is nothing but a stop.
+pub fn finished(sentences: Str) -> Text {
+  if sentences.is_blank() { return "." }
+
+  grammar.capitalized(without_second_stops(with_single_spaces(sentences)))
+}
+
+// Leaves one space between words, and none before a stop or a comma that's by itself.
+fn with_single_spaces(text: Str) -> Text {
   var joined = ""
   for word in text.words() {
     is_attached = joined.is_empty() or word is "." | ","
     joined.add(if is_attached { word } else { " {word}" })
   }
 
-  tidy = without_second_stops(joined)
-  words = unicode.split_suffix_where(tidy, sentence_ends.is_between_sentences).0
-  if words.bytes.last() is some('.' | '!' | '?') { tidy } else { "{tidy}." }
+  joined
 }
 
 // Drops each full stop that directly follows "?" or "!". The point in "?.5 cm" isn't one.
@@ -32,6 +43,12 @@ fn without_second_stops(text: Str) -> Text {
   kept
 }
 
-expect as_sentence(" no  effusion ") == "No effusion." and as_sentence("été .") == "Été."
-expect as_sentence("a .5 cm cyst") == "A .5 cm cyst."
-expect as_sentence("gas?... or not!. Wait...") == "Gas? or not! Wait..."
+test "one sentence gets single spaces, a capital and one stop" {
+  (written, said) = each(
+    (" no  effusion ", "No effusion."),
+    ("été .", "Été."),
+    ("a .5 cm cyst", "A .5 cm cyst."),
+    ("gas?... or not!. Wait...", "Gas? or not! Wait..."),
+  )
+  expect finished(with_a_stop(written)) == said
+}

@@ -108,3 +108,12 @@ test "her own word keeps its small letter after a choice that ends a sentence" {
       .fill(Filling { subject: "", is_plural: true })
     == "They are. pH is low."
 }
+
+test "spaces are tidied inside each sentence and between them, and nothing at all is a stop" {
+  (written, said) = each(
+    ("Clear .No cyst", "Clear.No cyst."),
+    ("Clear?  \n\{side}. No cyst", "Clear? No cyst."),
+    (` {side} `, "."),
+  )
+  expect sentence.parse(written).fill(Filling { subject: "", is_plural: true }) == said
+}

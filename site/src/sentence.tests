@@ -43,7 +43,7 @@ test "“-sided” is dropped just where it directly follows a side that isn't r
   })
 
   expect sentence.fill(Filling { subject: "cyst", is_plural, side, finding: "-sided cyst" })
-    == punctuation.as_sentence(expected.join(" "))
+    == punctuation.finished(punctuation.with_a_stop(expected.join(" ")))
 }
 
 test "a slip in the braces is reported" {
@@ -67,6 +67,10 @@ test "a word for both sides counts wherever one side could be given it" {
   expect not parse(`The {parts} {is clear|are clear bilaterally}.`).can_be_one_sided()
   expect parse(`{The|Both} {name} {is|are} clear.`).can_be_one_sided()
   expect not parse(`{The|Both} {name} {is|are} clear.`).can_be_one_sided(is_plural: true)
+}
+
+test "an abbreviation directly after “-sided” begins no sentence that has to say which side" {
+  expect parse(`No {side}-sided{vs.|vs.}Left gas`).says_side_throughout(false)
 }
 
 test "any text is either read or refused" (text: Text) {

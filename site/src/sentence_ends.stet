@@ -13,6 +13,12 @@ const other_abbreviations = ["approx.", "max."]
 pub fn sentences(text: Str) -> List<Str> {
   var found = List<Str>(), start = 0, gap_start = 0
   for (at, letter) in unicode.char_indices(text) {
+    // Most of the text is small letters inside words, which can't begin a sentence.
+    if at == gap_start and letter is 'a'..='z' {
+      gap_start += 1
+      continue
+    }
+
     if is_between_sentences(letter) { continue }
 
     gap = text[gap_start..at]
