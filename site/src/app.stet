@@ -3,6 +3,7 @@ import widgets/tabs
 import widgets/toasts
 import widgets/tooltips
 import ./help
+import ./keyboard
 import ./outline_panel { OutlinePanel }
 import ./report_panel { ReportPanel }
 import ./top_bar { TopBar }
@@ -13,9 +14,9 @@ import ./workspace
 view Page() {
   <div
     class="app"
-    on.keydown={help.press(event)}
+    on.keydown={keyboard.press(event)}
     on.beforeinput={undo_keys.refuse_browser_step(event)}
-    on.pointerup={help.end_name()}
+    on.pointerup={keyboard.end_typed_name()}
     on.focusout={workspace.end_typing()}
   >
     <TopBar/>

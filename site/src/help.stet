@@ -1,57 +1,11 @@
-// The keyboard's commands, and the sheet that explains the page.
+// The sheet that explains the page.
 import widgets/dialog
-import widgets/shortcuts { Command }
-import ./findings { Mark }
-import ./typed_name { TypedName }
-import ./undo_keys
-import ./workspace
+import widgets/shortcuts
+import ./keyboard
 
-type Action = mark(Mark) | undo | redo | help
-
-const commands: List<Command<Action>> = [
-  Command { id: :mark(:normal), label: "Mark the selected part normal", keys: "1" },
-  Command { id: :mark(:abnormal), label: "Mark it abnormal", keys: "2" },
-  Command { id: :mark(:unseen), label: "Mark it not seen", keys: "3" },
-  Command { id: :mark(:unreviewed), label: "Mark it unreviewed", keys: "4" },
-  Command { id: :undo, label: "Undo", keys: "mod+z" },
-  Command { id: :redo, label: "Redo", keys: "mod+shift+z" },
-  Command { id: :help, label: "Show this help", keys: "?" },
-]
-
-var listener = shortcuts.Listener()
 var is_open = false
 
-// This follows her typing all over the page, so that the digit in "T1" never marks a part.
-var typed = TypedName()
-
 pub fn open() { @is_open = true }
-
-pub fn end_name() { @typed.end() }
-
-// Takes note of a key that has been used for something else.
-pub fn overhear(key: KeyEvent) { _ = @typed.press(key) }
-
-// Returns whether the key was a shortcut.
-pub fn press(key: KeyEvent) -> ignorable Bool {
-  is_in_name = @typed.press(key)
-
-  // The listener leaves these keys to the browser in a field.
-  if key.in_text_field and undo_keys.take_step(key) is some(step) {
-    if step == :undo { workspace.undo() } else { workspace.redo() }
-    return true
-  }
-
-  chosen = @listener.press(key, commands) else return false
-  match chosen {
-    :mark(_) if is_in_name => return false
-    :mark(mark) => workspace.mark(workspace.selected, :both, mark)
-    :undo => workspace.undo()
-    :redo => workspace.redo()
-    :help => open()
-  }
-
-  true
-}
 
 pub view Help() {
   if not @is_open { return }
@@ -93,7 +47,7 @@ pub view Help() {
     <p class="muted">
       "Templates are saved only in this browser. The samples are illustrations, and not clinical advice."
     </p>
-    <shortcuts.Sheet commands={commands}/>
+    <shortcuts.Sheet commands={keyboard.commands}/>
     <footer><button class="primary" on.click={@is_open = false}>"Close"</button></footer>
   </dialog.Dialog>
 }

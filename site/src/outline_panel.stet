@@ -3,7 +3,7 @@ import icons { Icon }
 import extra/tree_view
 import extra/tree_view/movable
 import ./editing
-import ./help
+import ./keyboard
 import ./marks { Legend, Marks }
 import ./opening
 import ./outline_tools { OutlineTools }
@@ -19,26 +19,28 @@ pub view OutlinePanel() {
     on.select: if position_of(value) is some(at) { editing.open_part(at) },
   )
 
-  var typed = TypedName()
+  // The keyboard follows a name too, all over the page. This has just what was typed in the
+  // outline.
+  var name_to_jump_to = TypedName()
 
   // The tree has had the key already, and keeps typed ones from the rest of the page. So the
   // shortcuts are run from here, and wherever a character has taken the tree is overruled.
   fn press(key: KeyEvent) {
-    if @typed.press(key) {
-      help.overhear(key)
+    if @name_to_jump_to.press(key) {
+      keyboard.add_to_typed_name(key)
       key.prevent_default()
       key.stop_propagation()
       return go_to_name()
     }
 
     if typed_name.character(key) is some('0'..='9') { go_to_row(selected_row()) }
-    if help.press(key) { return key.stop_propagation() }
+    if keyboard.press(key) { return key.stop_propagation() }
     if key.target_is_self { select_current() }
   }
 
   fn go_to_name() {
     labels = @tree.shown.rows.map(position => @tree.row(position).label)
-    go_to_row(@typed.row(selected_row(), labels) else selected_row())
+    go_to_row(@name_to_jump_to.row(selected_row(), labels) else selected_row())
     select_current()
     Window.focus(@tree.id)
   }
@@ -56,7 +58,7 @@ pub view OutlinePanel() {
     if position_of(@tree.row(@tree.shown.current).id) is some(at) { workspace.select(at) }
   }
 
-  <section class="panel outline" aria-label="Outline" on.pointerup={@typed.end()}>
+  <section class="panel outline" aria-label="Outline" on.pointerup={@name_to_jump_to.end()}>
     <header><h2>"Outline"</h2><Legend/></header>
     <movable.Movable
       tree={@tree}
