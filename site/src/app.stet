@@ -3,13 +3,14 @@ import widgets/tabs
 import widgets/toasts
 import widgets/tooltips
 import ./help
+import ./history
 import ./keyboard
 import ./outline_panel { OutlinePanel }
 import ./report_panel { ReportPanel }
+import ./saving
 import ./top_bar { TopBar }
 import ./undo_keys
 import ./wording_panel { WordingPanel }
-import ./workspace
 
 view Page() {
   <div
@@ -17,12 +18,12 @@ view Page() {
     on.keydown={keyboard.press(event)}
     on.beforeinput={undo_keys.refuse_browser_step(event)}
     on.pointerup={keyboard.end_typed_name()}
-    on.focusout={workspace.end_typing()}
+    on.focusout={history.end_typing()}
   >
     <TopBar/>
     <main>
       <tabs.Panel id="cases" class="desk">
-        <OutlinePanel key={workspace.library.open}/>
+        <OutlinePanel key={saving.library.open}/>
         <ReportPanel/>
         <WordingPanel/>
       </tabs.Panel>

@@ -1,5 +1,6 @@
 // A dialog that asks for a name.
 import widgets/dialog
+import ./saving
 import ./undo_keys { Draft }
 import ./workspace
 
@@ -7,10 +8,10 @@ pub view NameDialog(title: Str, current: Str, on.rename: Text, on.close) {
   var name = Draft(current)
 
   // Only another tab can change this while the dialog is open, and something else may be open then.
-  var opened_on = workspace.library
+  var opened_on = saving.library
 
   fn submit() {
-    if workspace.library == @opened_on {
+    if saving.library == @opened_on {
       on.rename(@name.text.trim())
     } else {
       workspace.report_clash()

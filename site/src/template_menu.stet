@@ -6,6 +6,7 @@ import widgets/toasts
 import ./editing
 import ./name_dialog { NameDialog }
 import ./samples
+import ./saving
 import ./template { Template }
 import ./workspace
 
@@ -53,7 +54,7 @@ pub view TemplateMenu() {
     <menus.MenuItem on.click={@is_renaming = true}>"Rename this template…"</menus.MenuItem>
     <menus.MenuItem
       class="danger"
-      disabled={workspace.library.templates.size == 1}
+      disabled={saving.library.templates.size == 1}
       on.click={remove()}
     >
       "Remove this template"

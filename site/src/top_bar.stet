@@ -2,6 +2,8 @@
 import icons { Icon }
 import ./case_bar { CaseBar }
 import ./help
+import ./history
+import ./saving
 import ./template_menu { FileButtons, TemplateMenu }
 import ./workspace
 
@@ -10,10 +12,10 @@ pub view TopBar() {
     <h1><Icon name={icons.list_tree}/><span>"Report Templates by Anatomy"</span></h1>
     <select
       aria-label="Template"
-      value={workspace.library.open}
+      value={saving.library.open}
       on.change={workspace.show_template(value)}
     >
-      for index, template in workspace.library.templates key index {
+      for index, template in saving.library.templates key index {
         <option value={index}>{template.name}</option>
       }
     </select>
@@ -25,7 +27,7 @@ pub view TopBar() {
         class="ghost icon"
         aria-label="Undo"
         data-tip="Undo"
-        disabled={not workspace.can_undo}
+        disabled={not history.can_undo}
         on.click={workspace.undo()}
       >
         <Icon name={icons.undo_2}/>
@@ -34,7 +36,7 @@ pub view TopBar() {
         class="ghost icon"
         aria-label="Redo"
         data-tip="Redo"
-        disabled={not workspace.can_redo}
+        disabled={not history.can_redo}
         on.click={workspace.redo()}
       >
         <Icon name={icons.redo_2}/>
@@ -49,11 +51,11 @@ pub view TopBar() {
       </button>
     </div>
   </header>
-  if workspace.has_save_failed {
+  if saving.has_failed {
     <p class="alert danger" role="alert">
       "This browser couldn't save your changes. Download the template to keep them."
     </p>
-  } else if workspace.is_unreadable {
+  } else if saving.is_unreadable {
     <p class="alert warning" role="alert">
       "The templates saved in this browser couldn't be read, so these are the samples."
     </p>

@@ -1,37 +1,21 @@
-// The page's state: the saved templates, the part that's selected, and the report that they give.
-import json
-import storage
-import extra/undo
+// What's open and selected, the report that it gives, and the commands that change it.
 import widgets/toasts
 import ./findings { Case, Mark, Sides }
 import ./grammar
+import ./history
 import ./invent
 import ./library { Library }
 import ./naming { Names }
 import ./outline { Outline, PartId, root }
 import ./part { Part, Slot }
 import ./prose
+import ./saving
 import ./subject { Subject }
 import ./template { Template }
 
-const storage_key = "library"
-
-live store =
-  storage.slot(storage_key, Library.of_samples(), shows_notice: false, on.outside_change: take_in())
-
-var history = undo.History<Library>.new(max_steps: 200)
 var selected_id: PartId = 0
 
-// What this tab last knew to be in the browser's storage.
-var last_stored = Library.of_samples()
-
-// The field that the latest change was typed in. More typing there is part of the same step.
-var typing_in: Text? = none
-
-// This is what the slot holds, apart from a look that `save` has held back.
-pub var library = @store.value
-
-pub live template = @library.template()
+pub live template = saving.library.template()
 pub live outline = @template.outline
 pub live names = Names(@outline)
 pub live case = @template.case()
@@ -39,81 +23,24 @@ pub live selected: Size = @outline.find(@selected_id) else root
 pub live paragraphs = prose.paragraphs(@outline, @case)
 pub live lines = @paragraphs.flat_map(paragraph => paragraph.lines)
 
-pub live can_undo = @history.can_undo()
-pub live can_redo = @history.can_redo()
-pub live has_save_failed = @store.has_failed
-pub live is_unreadable = @store.is_unreadable
-
-// Undoing past another tab's change would erase it, so the history starts again there.
-fn take_in() {
-  if not @store.value.has_same_work(@library) { forget_history() }
-  @library = @store.value
-  end_typing()
-}
-
-fn forget_history() {
-  @history.clear()
-  end_typing()
-}
-
-pub fn end_typing() { @typing_in = none }
-
-// Returns true if another tab had saved something that this one wasn't showing yet.
-fn catch_up() -> Bool {
-  shown = copy @library
-  @store.read_again()
-  @library != shown
-}
-
 pub fn report_clash() {
   toasts.show("Another tab changed this first. Try again.", kind: :warning)
 }
 
-// Once a save has failed, the slot stops taking in other tabs' saves, so it would write over them.
-fn save(take saved: Library) {
-  if not @store.has_failed {
-    @last_stored = @library
-  } else if read_stored() is some(stored) {
-    // Changing the stored templates ends every other tab's Undo, which a look mustn't do.
-    if saved.has_same_work(@library) and not saved.has_same_work(stored) {
-      @library = saved
-      return
-    }
-
-    keep_other_tabs_work(edit saved, stored)
-  }
-
-  @library = saved
-  @store.set(saved)
-}
-
-fn read_stored() -> Library? {
-  json.try_decode<Library>(try Storage.get(:local, storage_key))
-}
-
-fn keep_other_tabs_work(edit saved: Library, stored: Library) {
-  if saved.keep_changes(@last_stored, stored) {
-    forget_history()
-    toasts.show("Another tab saved while this one couldn't. Its templates are kept too.")
-  }
-
-  @last_stored = stored
-}
-
 // Makes a change that can be undone. `field` names the field that it was typed in, if it was.
 fn change(make_change: fn(edit Library), take field: Text? = none) {
+  shown = copy saving.library
+  saving.catch_up()
+
   // The change names parts by where they were on the screen, so it could now hit the wrong one.
-  if catch_up() { return report_clash() }
+  if saving.library != shown { return report_clash() }
 
-  var changed = copy @library
+  var changed = copy saving.library
   make_change(edit changed)
-  if changed == @library { return }
+  if changed == saving.library { return }
 
-  // Try may only have opened a case that was there already, and a step would end Redo.
-  is_step = not changed.has_same_work(@library) and (field is none or field != @typing_in)
-  if is_step { @history.record(@library) }
-  @typing_in = field
-  save(changed)
+  history.record(saving.library, changed, field)
+  saving.save(changed)
 }
 
 fn change_template(make_change: fn(edit Template), take field: Text? = none) {
@@ -135,21 +62,22 @@ fn change_outline(make_change: fn(edit Outline), take field: Text? = none) {
   toasts.show("That cleared findings in {listed}. Undo brings them back.", kind: :warning)
 }
 
-// Looking at something else is saved, but isn't a step to undo.
-fn look(turn: fn(edit Library)) {
-  @store.read_again()
-  var turned = copy @library
-  turn(edit turned)
-  end_typing()
-  save(turned)
+// Opening a template or a case is saved, and so are Undo and Redo, but none is a step to undo. They
+// name no part, so they go ahead even if another tab has saved something.
+fn change_without_a_step(make_change: fn(edit Library)) {
+  saving.catch_up()
+  var changed = copy saving.library
+  make_change(edit changed)
+  history.end_typing()
+  saving.save(changed)
 }
 
-pub fn undo() { look(it => @history.undo(edit it)) }
+pub fn undo() { change_without_a_step(it => history.undo(edit it)) }
 
-pub fn redo() { look(it => @history.redo(edit it)) }
+pub fn redo() { change_without_a_step(it => history.redo(edit it)) }
 
 pub fn show_template(index: Size) {
-  look(it => it.show(index))
+  change_without_a_step(it => it.show(index))
   select(root)
 }
 
@@ -211,7 +139,7 @@ pub fn remove_part(at: Size) {
 }
 
 pub fn show_case(index: Size) {
-  look(it => it.change_template(template => template.show_case(index)))
+  change_without_a_step(it => it.change_template(template => template.show_case(index)))
 }
 
 pub fn add_case(case: Case) { change_template(it => it.add_case(case)) }
