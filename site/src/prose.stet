@@ -30,9 +30,7 @@ pub fn Line.source(self) -> (Size, Slot) {
   }
 }
 
-// `section` is the position of the top-level region that the paragraph is about. The opening
-// paragraph can be about any, so it has the whole examination's.
-pub data Paragraph { section: Size, lines: List<Line> }
+pub data Paragraph { lines: List<Line> }
 
 // The line's sentence suits every subject that it names, and not just the first. So does the word
 // that it's given for {side}. If it has no sentence, then none of hers would suit.
@@ -83,57 +81,34 @@ fn with_opening(outline: Outline, usual: [Paragraph]) -> List<Paragraph> {
 
   all_lines = usual.flat_map(it => it.lines)
   first = Opening(outline, all_lines.map(line => line.statement))
-  moved = all_lines.filter(line => first.has(outline, line.statement))
-  proof filter_same(
-    said,
-    line => first.has(outline, line.statement),
-    line => opening.belongs(outline, statements, line.statement),
-  )
-  prove identical(moved, moving)
-  var written = List<Paragraph>()
-  if not moved.is_empty() { written.push(Paragraph { section: root, lines: moved }) }
-  for done, paragraph in usual {
-    invariant identical(
-      written.flat_map(it => it.lines),
-      moving + staying(outline, statements, usual[..done].flat_map(it => it.lines)),
-    )
-    invariant written.map(it => it.lines) == ([moving] + kept[..done]).filter(it => it.size > 0)
-    invariant if moving.is_empty() and every it in usual { not it.lines.is_empty() } {
-      written == usual[..done]
-    }
+  moved = Paragraph { lines: all_lines.filter(line => first.has(outline, line.statement)) }
+  left = usual.map(it => Paragraph {
+    lines: it.lines.filter(line => not first.has(outline, line.statement)),
+  })
 
-    left = paragraph.lines.filter(line => not first.has(outline, line.statement))
-    proof filter_same(
-      paragraph.lines,
-      line => not first.has(outline, line.statement),
-      line => not opening.belongs(outline, statements, line.statement),
-    )
-    prove identical(left, staying(outline, statements, paragraph.lines))
-    prove if moving.is_empty() { identical(left, paragraph.lines) }
-    if not left.is_empty() {
-      written.push(Paragraph { section: paragraph.section, lines: left })
-    }
-  }
-
-  written
+  proof opening_sorts_the_lines(outline, statements, first, usual)
+  proof paragraphs_keep_their_lines(outline, statements, usual, moved, left)
+  ([moved] + left).filter(it => not it.lines.is_empty())
 }
 
 spec fn staying(outline: Outline, statements: [Statement], among: [Line]) -> [Line] {
   among.filter(line => not opening.belongs(outline, statements, line.statement))
 }
 
-// Returns the paragraphs as they are before any line moves to the opening one.
+// Returns the paragraphs as they are before any line moves to the opening one. Each is a run of
+// lines about one top-level region.
 fn by_section(outline: Outline, case: Case) -> List<Paragraph> {
   claim identical(result.flat_map(paragraph => paragraph.lines), lines(outline, case))
   claim every paragraph in result { not paragraph.lines.is_empty() }
 
-  var written = List<Paragraph>()
+  var written = List<Paragraph>(), open_section = root
   all_lines = lines(outline, case)
   for done, line in all_lines {
     invariant identical(written.flat_map(paragraph => paragraph.lines), all_lines[..done])
 
     section = section_of(outline, line.statement.remainder_of() else line.statement.subjects[0].at)
-    if written.last()?.section != section { written.push(Paragraph { section, lines: [] }) }
+    if written.is_empty() or section != open_section { written.push(Paragraph { lines: [] }) }
+    open_section = section
     written[written.size - 1].lines.push(line)
   }
 

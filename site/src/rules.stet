@@ -136,7 +136,7 @@ pub spec fn overstates(outline: Outline, sentence: Sentence, subject: Subject) -
 
 // If the subject is on one side, the sentence can say which, and has no word such as "both". Normal
 // wording says which in each of its sentences.
-pub spec fn says_which_side(outline: Outline, found: Wording, subject: Subject) -> Bool {
+spec fn says_which_side(outline: Outline, found: Wording, subject: Subject) -> Bool {
   (sentence, is_plural) = (found.sentence, outline.part(subject.at).is_plural)
   if subject.sides != :both {
     (sentence.has(:name) or sentence.has(:side) or sentence.has(:parts))

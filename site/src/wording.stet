@@ -3,9 +3,7 @@ import ./findings { Mark }
 import ./outline { Outline }
 import ./part { Slot }
 import ./problems
-import ./rules {
-  fits_the_sides, has_wording, is_as_written, overstates, says_which_side, suits, suits_the_rest,
-}
+import ./rules { fits_the_sides, has_wording, is_as_written, suits, suits_the_rest }
 import ./sentence { Sentence }
 import ./subject { Subject }
 
@@ -48,8 +46,6 @@ fn usable(outline: Outline, at: Size, slot: Slot, subject: Subject) -> Wording? 
 
 // Returns the sentence that speaks of the subject by itself.
 pub fn own(outline: Outline, subject: Subject, mark: Mark) -> Wording? {
-  claim if result is some(found) { says_which_side(outline, found, subject) }
-  claim if result is some(found) { not overstates(outline, found.sentence, subject) }
   claim if result is some(found) {
     suits(outline, found, subject, mark) and found.slot != :remaining
   }
@@ -111,8 +107,6 @@ fn own_or_inherited(outline: Outline, subject: Subject, slot: Slot) -> Wording? 
 
 // Returns the sentence in which the subject's region lists its remaining normal parts.
 pub fn list(outline: Outline, subject: Subject) -> Wording? {
-  claim if result is some(found) { says_which_side(outline, found, subject) }
-  claim if result is some(found) { not overstates(outline, found.sentence, subject) }
   claim if result is some(found) {
     suits(outline, found, subject, :normal) and found.slot == :remaining
   }
@@ -145,7 +139,6 @@ pub fn can_be_listed(outline: Outline, subject: Subject) -> Bool {
 
 // Returns any sentence that could say this of the subject, whether by itself or in a list.
 pub fn find(outline: Outline, subject: Subject, mark: Mark) -> Wording? {
-  claim if result is some(found) { not overstates(outline, found.sentence, subject) }
   claim if result is some(found) { suits(outline, found, subject, mark) }
 
   // She's never told that wording is missing, or given a longer report, while a sentence would do.
