@@ -38,7 +38,7 @@ test "the urinary tract is “otherwise normal” though only its left side is l
     == "The right renal cortex shows scarring. The right collecting system shows moderate dilatation. The right ureter contains a 5 mm stone. The bladder shows wall thickening. The urinary tract is otherwise normal."
 }
 
-test "the examination's “otherwise” takes over all but the ticked parts' sentences" {
+test "the examination's “otherwise” takes over all but the sentences of parts that stand alone" {
   tab = open_tab("/")
   tab.type("When otherwise normal", "No other abnormality.")
   expect paragraphs(tab) == [
@@ -64,7 +64,7 @@ test "the examination's “otherwise” takes over all but the ticked parts' sen
   expect gap_count(tab) == "3"
 }
 
-test "a ticked thorax keeps its “otherwise” sentence, though only its right side is left" {
+test "a thorax that stands alone keeps its “otherwise” sentence, though only its right side is left" {
   tab = open_blank("thorax, heart")
   select(tab, "Examination")
   tab.type("When otherwise normal", "No other abnormality.")
@@ -87,7 +87,7 @@ test "a ticked thorax keeps its “otherwise” sentence, though only its right 
   expect paragraphs(tab) == ["{exceptions} The thorax is otherwise clear.", "No other abnormality."]
 }
 
-test "any exception withdraws the broadest sentence, and mending it brings that back" {
+test "any mark but normal withdraws the broadest sentence, and mending it brings that back" {
   set_time_limit(2m)
   mark = each("abnormal", "not seen", "unreviewed")
   tab = open_tab("/")

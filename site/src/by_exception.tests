@@ -23,7 +23,7 @@ pub data Drawn {
   middle: Worded,
   inner: Worded,
   is_tract_paired: Bool,
-  ticked: List<Position> where it.size <= 3,
+  standing_alone: List<Position> where it.size <= 3,
   with_own_sentences: List<Position> where it.size <= 3,
 }
 
@@ -39,7 +39,7 @@ pub fn Drawn.outline(self) -> Outline {
     write(edit outline, at, :normal, "")
   }
 
-  for at in @ticked {
+  for at in @standing_alone {
     outline.set_part(at, Part { ..outline.part(at), stands_alone: true })
   }
 

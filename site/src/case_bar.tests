@@ -50,7 +50,7 @@ test "every case but the last can be removed" {
   expect cases(tab) == ["Normal"] and tab.is_disabled("Remove this case")
 }
 
-test "random cases take turns in one tab, and each has an exception" {
+test "random cases take turns in one tab, and none is wholly normal" {
   tab = open_tab("/")
   for _ in 0..3 {
     tab.click("Invent a random case")

@@ -24,7 +24,7 @@ spec fn is_asked_for(outline: Outline, statement: Statement) -> Bool {
   }
 }
 
-// It covers something that's ticked, or it's an exception to an "otherwise" sentence that does.
+// It covers something that's pinned, or it's an exception to an "otherwise" sentence that does.
 pub spec fn belongs(outline: Outline, statements: [Statement], statement: Statement) -> Bool {
   opaque
 
@@ -36,26 +36,27 @@ pub spec fn belongs(outline: Outline, statements: [Statement], statement: Statem
   }
 }
 
-// The whole examination has no tick that she could clear, so one that a file gives it is ignored.
-pub fn is_ticked(outline: Outline, at: Size) -> Bool {
+// A part is pinned if it opens the report. The whole examination has no checkbox to clear that
+// with, so it's ignored if a file sets it there.
+pub fn is_pinned(outline: Outline, at: Size) -> Bool {
   at != root and outline.part(at).opens_report
 }
 
-// `regions` are those whose "otherwise" sentences cover something that's ticked.
-pub type Opening { ticked: List<Subject>, regions: List<Subject> }
+// `regions` are those whose "otherwise" sentences cover something that's pinned.
+pub type Opening { pinned: List<Subject>, regions: List<Subject> }
 
 pub fn Opening.new(outline: Outline, statements: [Statement]) -> Opening {
   claim every statement: Statement {
     result.has(outline, statement) == belongs(outline, statements, statement)
   }
 
-  var ticked = List<Subject>(), regions = List<Subject>()
+  var pinned = List<Subject>(), regions = List<Subject>()
   for at in 0..outline.size() {
     invariant every part: Subject {
-      ticked.has(part) == (part.sides == :both and part.at < at and is_ticked(outline, part.at))
+      pinned.has(part) == (part.sides == :both and part.at < at and is_pinned(outline, part.at))
     }
 
-    if is_ticked(outline, at) { ticked.push(Subject { at, sides: :both }) }
+    if is_pinned(outline, at) { pinned.push(Subject { at, sides: :both }) }
   }
 
   for done, statement in statements {
@@ -65,18 +66,18 @@ pub fn Opening.new(outline: Outline, statements: [Statement]) -> Opening {
       }
     }
 
-    if statement.form is :otherwise(region) and speaks_of_any(outline, statement, ticked) {
+    if statement.form is :otherwise(region) and speaks_of_any(outline, statement, pinned) {
       regions.push(region)
     }
   }
 
-  Opening { ticked, regions }
+  Opening { pinned, regions }
 }
 
 // An "otherwise" sentence brings its exceptions, since it would mislead if it were read before
 // them.
 pub fn Opening.has(self, outline: Outline, statement: Statement) -> Bool {
-  speaks_of_any(outline, statement, @ticked)
+  speaks_of_any(outline, statement, @pinned)
     or (statement.finding != :normal and speaks_of_any(outline, statement, @regions))
 }
 

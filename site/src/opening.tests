@@ -12,9 +12,9 @@ fn position(outline: Outline, name: Str) -> Size {
   outline.nodes.find_where(node => node.part.name == name) else panic("no part is {name}")
 }
 
-// Returns the report with these parts ticked, and everything normal but the exceptions.
-fn report_with(take outline: Outline, ticked: [Str], exceptions: [(Str, Sides, Finding)]) -> Text {
-  for name in ticked { open_report_with(edit outline, position(outline, name)) }
+// Returns the report with these parts pinned, and everything normal but the exceptions.
+fn report_with(take outline: Outline, pinned: [Str], exceptions: [(Str, Sides, Finding)]) -> Text {
+  for name in pinned { open_report_with(edit outline, position(outline, name)) }
   report_but(
     outline,
     exceptions.map(((name, sides, found)) => (Int(position(outline, name)), sides, found)),
@@ -72,7 +72,7 @@ test "each side's sentence moves, and an unreviewed part moves nothing" {
   expect report_with(outline, ["ovary"], [("examination", :both, :unreviewed)]) == ""
 }
 
-test "matching exceptions move together, though the ticked part isn't the first of them" {
+test "matching exceptions move together, though the pinned part isn't the first of them" {
   outline = blank_with(["liver", "pancreas", "aorta", "spleen"])
   expect report_with(
     outline,
@@ -81,7 +81,7 @@ test "matching exceptions move together, though the ticked part isn't the first 
   ) == "The pancreas and aorta are not seen. / The liver shows steatosis. / The spleen is normal."
 }
 
-test "a tick on the whole examination is ignored" {
+test "a pin on the whole examination is ignored" {
   expect report_with(ct(), ["abdomen and pelvis"], colic) == report_with(ct(), [], colic)
 }
 
@@ -107,7 +107,7 @@ test "one side's “otherwise” sentence brings nothing from the other side" {
     == "The left lower zone shows consolidation. The left lung is otherwise clear. / The right upper zone is not seen. / The heart is normal."
 }
 
-test "an exception leaves its “otherwise” sentence behind, if that covers nothing ticked" {
+test "an exception leaves its “otherwise” sentence behind, if that covers nothing pinned" {
   expect report_with(
     chest(),
     ["lower zone"],
@@ -127,12 +127,12 @@ fn covers(outline: Outline, line: Line, structure: Size, side: Side) -> Bool {
   line.statement.times_covering(outline, structure, side) > 0
 }
 
-// A plain model, which rearranges the report of an outline that has nothing ticked.
-fn rearranged(outline: Outline, case: Case, ticked: [Int]) -> List<List<Line>> {
+// A plain model, which rearranges the report of an outline that has nothing pinned.
+fn rearranged(outline: Outline, case: Case, pinned: [Int]) -> List<List<Line>> {
   usual = prose.paragraphs(outline, case).map(it => it.lines)
   lines = usual.flat_map(it => it)
   var moved = List<Line>()
-  for at in ticked.flat_map(part => outline.structures(part)) {
+  for at in pinned.flat_map(part => outline.structures(part)) {
     for side in Side.all {
       moved.append(lines.filter(line => covers(outline, line, at, side)))
     }
@@ -152,35 +152,35 @@ fn rearranged(outline: Outline, case: Case, ticked: [Int]) -> List<List<Line>> {
   ([lines.filter(line => moved.has(line))] + left).filter(it => not it.is_empty())
 }
 
-fn expect_as_modeled(outline: Outline, case: Case, ticked: [Int]) {
-  var with_ticks = copy outline
-  for at in ticked { open_report_with(edit with_ticks, at) }
-  expect prose.paragraphs(with_ticks, case).map(it => it.lines) == rearranged(outline, case, ticked)
+fn expect_as_modeled(outline: Outline, case: Case, pinned: [Int]) {
+  var with_pins = copy outline
+  for at in pinned { open_report_with(edit with_pins, at) }
+  expect prose.paragraphs(with_pins, case).map(it => it.lines) == rearranged(outline, case, pinned)
 }
 
-type Ticks = List<Position> where 1 <= it.size <= 3
+type Pins = List<Position> where 1 <= it.size <= 3
 
-test "ticks only rearrange the sentences that there were, as a plain model does" (
+test "pins only rearrange the sentences that there were, as a plain model does" (
   whole: Sprig,
   first: Sprig,
   others: Sprigs,
-  ticks: Ticks,
+  pins: Pins,
   markings: List<Marking>,
 ) {
   outline = grown(whole, [first] + others)
-  ticked = ticks.map(at => 1 + at % (outline.size() - 1))
+  pinned = pins.map(at => 1 + at % (outline.size() - 1))
   fitted = markings.map(it => Marking { ..it, at: it.at % outline.size() })
   for count in 0..=min(fitted.size, 6) {
-    expect_as_modeled(outline, marked(outline, fitted[..count]), ticked)
+    expect_as_modeled(outline, marked(outline, fitted[..count]), pinned)
   }
 }
 
-test "ticks follow the same model in outlines that are full of “otherwise” sentences" (
+test "pins follow the same model in outlines that are full of “otherwise” sentences" (
   drawn: Drawn,
-  ticks: Ticks,
+  pins: Pins,
   markings: List<Marking>,
 ) {
   outline = drawn.outline()
-  ticked = ticks.map(at => 1 + at % (outline.size() - 1))
-  for case in cases_from(outline, markings) { expect_as_modeled(outline, case, ticked) }
+  pinned = pins.map(at => 1 + at % (outline.size() - 1))
+  for case in cases_from(outline, markings) { expect_as_modeled(outline, case, pinned) }
 }

@@ -1,4 +1,4 @@
-// The tick "Open the report with it", as she meets it on the page.
+// Pinning a part with "Open the report with it", as she meets it on the page.
 import test_tabs { BrowserTab, css, open_tab }
 import ./page {
   Kept, add_to_selected, choose, covered, describe, open_blank, open_earlier, open_file, open_gaps,
@@ -16,7 +16,7 @@ fn toggle(tab: BrowserTab, part: Str) {
 
 fn pinned(tab: BrowserTab) -> List<Text> { tab.texts(css(".part-name:has(.opens)")) }
 
-test "the whole examination has no such tick, and the samples and new parts have none ticked" {
+test "the whole examination can't be pinned, and the samples and new parts start unpinned" {
   tab = open_tab("/")
   expect not tab.is_visible(label) and pinned(tab).is_empty()
   tab.type("Template", "Chest radiograph")
@@ -28,7 +28,7 @@ test "the whole examination has no such tick, and the samples and new parts have
   expect tab.is_visible(label) and not tab.is_checked(label) and pinned(tab) == ["Bones"]
 }
 
-test "a tick holds in every case, and Copy gives the report as it's shown" {
+test "a pin holds in every case, and Copy gives the report as it's shown" {
   tab = open_tab("/")
   usual = paragraphs(tab)
   toggle(tab, "Appendix")
@@ -70,14 +70,14 @@ fn advice(tab: BrowserTab) -> (List<Text>, List<Text>) {
   (tab.texts(css(".withdrawn li")), tab.texts(css(".pane")))
 }
 
-test "a tick changes neither the withdrawn sentences nor the gaps" {
+test "a pin changes neither the withdrawn sentences nor the gaps" {
   tab = open_tab("/")
   before = advice(tab)
   for part in ["Ureter", "Lung base"] { toggle(tab, part) }
   expect advice(tab) == before and not before.0.is_empty()
 }
 
-test "a tick stays with a part that's moved or renamed, and goes with one that's removed" {
+test "a pin stays with a part that's moved or renamed, and goes with one that's removed" {
   tab = open_tab("/")
   toggle(tab, "Colon")
   select(tab, "Colon")
@@ -91,7 +91,7 @@ test "a tick stays with a part that's moved or renamed, and goes with one that's
   expect pinned(tab).is_empty() and sentences(tab)[0].starts_with("The gallbladder")
 }
 
-const unticked: List<Text> = [
+const unpinned: List<Text> = [
   "The liver shows steatosis.",
   "The pancreas and aorta are not seen.",
   "The spleen is normal.",
@@ -103,7 +103,7 @@ const aorta_first: List<Text> = [
   "The spleen is normal.",
 ]
 
-fn open_with_aorta_ticked() -> BrowserTab {
+fn open_with_aorta_pinned() -> BrowserTab {
   tab = open_blank("liver, pancreas, aorta, spleen")
   describe(tab, "Liver", "steatosis")
   for mark in ["Pancreas: not seen", "Aorta: not seen", "Spleen: normal"] { tab.click(mark) }
@@ -111,19 +111,19 @@ fn open_with_aorta_ticked() -> BrowserTab {
   tab
 }
 
-test "a tick can be undone, redone and cleared" {
-  tab = open_with_aorta_ticked()
+test "a pin can be undone, redone and cleared" {
+  tab = open_with_aorta_pinned()
   expect paragraphs(tab) == aorta_first
   tab.click("Undo")
-  expect paragraphs(tab) == unticked and not tab.is_checked(label) and pinned(tab).is_empty()
+  expect paragraphs(tab) == unpinned and not tab.is_checked(label) and pinned(tab).is_empty()
   tab.click("Redo")
   expect paragraphs(tab) == aorta_first and tab.is_checked(label)
   tab.click(label)
-  expect paragraphs(tab) == unticked and pinned(tab).is_empty()
+  expect paragraphs(tab) == unpinned and pinned(tab).is_empty()
 }
 
-test "a tick is still there after a reload, and in a downloaded file" {
-  here = open_with_aorta_ticked()
+test "a pin is still there after a reload, and in a downloaded file" {
+  here = open_with_aorta_pinned()
   here.reload()
   here.click("Download this template")
   there = open_tab("/", browser: "other")
@@ -134,10 +134,10 @@ test "a tick is still there after a reload, and in a downloaded file" {
   }
 }
 
-// This is how the page wrote that template before there was such a tick.
+// This is how the page wrote that template before a part could be pinned.
 const earlier_template = `{"name":"New template","outline":{"nodes":[{"id":0,"depth":0,"part":{"name":"examination","plural":"","is_plural":false,"is_paired":false,"stands_alone":false,"wording":[["normal","Normal examination."],["remaining","The {parts} {is|are} normal."],["abnormal","The {name} {shows|show} {finding}."],["unseen","The {name} {is|are} not seen."]]}},{"id":1,"depth":1,"part":{"name":"liver","plural":"","is_plural":false,"is_paired":false,"stands_alone":false,"wording":[]}},{"id":2,"depth":1,"part":{"name":"pancreas","plural":"","is_plural":false,"is_paired":false,"stands_alone":false,"wording":[]}},{"id":3,"depth":1,"part":{"name":"aorta","plural":"","is_plural":false,"is_paired":false,"stands_alone":false,"wording":[]}},{"id":4,"depth":1,"part":{"name":"spleen","plural":"","is_plural":false,"is_paired":false,"stands_alone":false,"wording":[]}}]},"cases":[{"name":"First case","findings":[[{"structure":1},{"abnormal":"steatosis"}],[{"structure":2},"unseen"],[{"structure":3},"unseen"],[{"structure":4},"normal"]]}],"open_case":0}`
 
-test "an earlier template has nothing ticked, and gives the report that it did" {
+test "an earlier template has nothing pinned, and gives the report that it did" {
   tab = open_earlier(earlier_template, each(Kept.all))
-  expect paragraphs(tab) == unticked and pinned(tab).is_empty()
+  expect paragraphs(tab) == unpinned and pinned(tab).is_empty()
 }

@@ -28,7 +28,7 @@ spec fn is_due(outline: Outline, case: Case, at: Size) -> Bool {
 }
 
 // If the mention calls something in the region normal, it's taken over by that region or by one
-// round it, unless a tick keeps it.
+// round it, unless it, or the inner region that has it, stands alone.
 spec fn is_settled_for(outline: Outline, at: Size, mention: Mention, taker: Subject?) -> Bool {
   if mention.finding == :normal and outline.contains(at, mention.subject.at) {
     match taker {

@@ -17,7 +17,7 @@ fn chest(sentence: Str = `The {name} {is|are} otherwise clear.`) -> Outline {
   outline
 }
 
-fn tick(edit outline: Outline, at: Size) {
+fn make_stand_alone(edit outline: Outline, at: Size) {
   outline.set_part(at, Part { ..outline.part(at), stands_alone: true })
 }
 
@@ -79,14 +79,14 @@ test "it takes over notes in brackets, though their gaps are still listed" {
   expect gaps.all(outline).all(gap => gap.mark == :normal)
 }
 
-test "an outer region takes over an inner one's sentence, unless that's ticked" {
+test "an outer region takes over an inner one's sentence, unless that stands alone" {
   var outline = chest()
   write(edit outline, root, :otherwise, "No other abnormality.")
   expect report_but(outline, [pneumonia])
     == "The left lower zone shows consolidation. / No other abnormality."
 
   // The heart has no sentence of its own to keep.
-  for at in [lung, heart] { tick(edit outline, at) }
+  for at in [lung, heart] { make_stand_alone(edit outline, at) }
   expect report_but(outline, [pneumonia])
     == "The left lower zone shows consolidation. The lungs are otherwise clear. / No other abnormality."
 
@@ -96,10 +96,10 @@ test "an outer region takes over an inner one's sentence, unless that's ticked" 
     == "The left lower zone shows consolidation. The lungs are otherwise clear. / No cardiomegaly."
 }
 
-test "a ticked region keeps the sentence for its normal side from its own “otherwise” too" {
+test "a region that stands alone keeps the sentence for its normal side from its own “otherwise” too" {
   var outline = chest()
   write(edit outline, lung, :normal, `The {name} {is|are} clear.`)
-  tick(edit outline, lung)
+  make_stand_alone(edit outline, lung)
   expect report_but(outline, [pneumonia])
     == "The right lung is clear. The left lower zone shows consolidation. The left lung is otherwise clear. / The heart is normal."
 }
@@ -169,7 +169,7 @@ test "a region without sides takes over one side's notes in brackets, and is tak
   expect report_but(outline, on_the_left)
     == "The left lung shows consolidation. The left pleural space shows an effusion. / No other abnormality."
 
-  tick(edit outline, thorax)
+  make_stand_alone(edit outline, thorax)
   expect report_but(outline, on_the_left)
     == "The left lung shows consolidation. The left pleural space shows an effusion. The thorax is otherwise clear. / No other abnormality."
 }

@@ -90,7 +90,7 @@ view PartName(at: Size) {
 
   <span class="part-name">
     <span>{workspace.outline.part(at).title()}</span>
-    if opening.is_ticked(workspace.outline, at) {
+    if opening.is_pinned(workspace.outline, at) {
       <span class="opens" role="img" aria-label="Opens the report" data-tip="Opens the report">
         <Icon name={icons.pin}/>
       </span>

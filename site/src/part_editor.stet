@@ -6,7 +6,7 @@ import ./workspace
 
 pub view PartEditor(at: Size) {
   <div class="part-editor">
-    <Names at={at}/>
+    <NameFields at={at}/>
     <div class="aside sentences">
       for slot in preview.slots(workspace.outline, at) key slot {
         <SentenceField at={at} slot={slot}/>
@@ -21,7 +21,7 @@ fn is_in_paired_region(outline: Outline, at: Size) -> Bool {
   outline.parent(at) is some(parent) and outline.is_sided(parent)
 }
 
-view Names(at: Size) {
+view NameFields(at: Size) {
   live part = workspace.outline.part(at)
   live is_sided = workspace.outline.is_sided(at)
 

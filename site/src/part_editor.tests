@@ -214,7 +214,7 @@ test "a region has a field for “otherwise”, which says why a sentence can't 
   ]
 }
 
-test "the tick is offered wherever a region round the part has “otherwise” wording" {
+test "the checkbox to stand alone is offered wherever a region round the part has “otherwise” wording" {
   tab = open_tab("/")
   select(tab, "Bile ducts")
   expect not tab.is_visible(keep_own_label)
@@ -265,7 +265,7 @@ test "the editor says why a sentence with a side after “the” serves only one
   expect gap_names(tab) == ["Pleural space normal"]
 }
 
-test "the tick is still shown after the sentence that it was ticked for has gone" {
+test "the checkbox to stand alone is still shown after the sentence that it was set for has gone" {
   tab = open_tab("/")
   tab.type("Template", "Chest radiograph")
   tab.type("When otherwise normal", "No other abnormality.")

@@ -32,8 +32,8 @@ pub fn slots(outline: Outline, at: Size) -> List<Slot> {
   })
 }
 
-// The tick is offered if the part's region has a list, or any region round it has "otherwise"
-// wording. Once ticked it can change the report without those, so it stays until she clears it.
+// The checkbox is offered if the part's region has a list, or any region round it has "otherwise"
+// wording. Once it's set it can change the report without those, so it stays until she clears it.
 pub fn shows_stands_alone(outline: Outline, at: Size) -> Bool {
   if outline.part(at).stands_alone { return true }
 

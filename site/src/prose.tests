@@ -38,7 +38,7 @@ test "a description keeps its decimal point, and doesn't double the full stop" {
   expect text(outline, case) == "The liver shows a .5 cm cyst."
 }
 
-test "a part that remains alone says its own sentence" {
+test "the only normal part that remains says its own sentence" {
   outline = worded_outline()
   var case = Case("")
   case.mark(outline, kidney, :left, :normal)

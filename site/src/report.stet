@@ -15,7 +15,7 @@ part proofs/report
 // How a statement speaks of its subjects: one by itself, in their region's list, in a sentence that
 // they all borrow, or without their names in the "otherwise" sentence of a region round them.
 pub type Form =
-  | alone
+  | single
   | listed(region: Size)
   | matched(region: Size, lender: Size)
   | otherwise(region: Subject)
@@ -32,7 +32,7 @@ pub fn Statement.remainder_of(self) -> Size? {
   match @form {
     :listed(region) => region
     :otherwise(region) => region.at
-    :alone | :matched(_, _) => none
+    :single | :matched(_, _) => none
   }
 }
 
@@ -54,7 +54,7 @@ pub spec fn Form.admits(
   finding: Finding,
 ) -> Bool {
   subject.at < outline.size() and match self {
-    :alone => true
+    :single => true
     :listed(region) => outline.parent(subject.at) == region
       and finding == :normal
       and wording.list(outline, subject) is not none
@@ -65,7 +65,7 @@ pub spec fn Form.admits(
 }
 
 pub spec fn Statement.is_grouped_fairly(self, outline: Outline, case: Case) -> Bool {
-  (@form != :alone or @subjects.size == 1)
+  (@form != :single or @subjects.size == 1)
     and every subject in @subjects { @form.admits(outline, case, subject, @finding) }
 }
 
@@ -147,9 +147,9 @@ fn gather(outline: Outline, edit gathered: List<Statement>, mention: Mention, fo
     }
   }
 
-  spec alone = Statement { subjects: [mention.subject], finding: mention.finding, form }
+  spec by_itself = Statement { subjects: [mention.subject], finding: mention.finding, form }
   claim every case: Case {
-    if alone.is_grouped_fairly(outline, case)
+    if by_itself.is_grouped_fairly(outline, case)
         and every it in old gathered { it.is_grouped_fairly(outline, case) } {
       every it in gathered { it.is_grouped_fairly(outline, case) }
     }
@@ -157,7 +157,7 @@ fn gather(outline: Outline, edit gathered: List<Statement>, mention: Mention, fo
 
   Mention { subject, finding } = mention
   shared = gathered.find_where(it => it.form == form and it.finding == finding)
-  if form != :alone and shared is some(index) {
+  if form != :single and shared is some(index) {
     gathered[index].subjects.push(subject)
   } else {
     gathered.push(Statement { subjects: [subject], finding, form })
@@ -168,10 +168,10 @@ fn form_for(outline: Outline, mention: Mention, taker: Subject?) -> Form {
   if taker is some(outer) { return :otherwise(outer) }
 
   Mention { subject, finding } = mention
-  region = outline.parent(subject.at) else return :alone
+  region = outline.parent(subject.at) else return :single
   if finding == :normal and wording.can_be_listed(outline, subject) { return :listed(region) }
 
-  lent = matching.shareable(outline, subject, finding) else return :alone
+  lent = matching.shareable(outline, subject, finding) else return :single
   :matched(region, lent.at)
 }
 

@@ -38,7 +38,7 @@ pub view ReportPanel() {
         }
         for index, paragraph in workspace.paragraphs key index {
           <p>
-            for place, line in paragraph.lines key place { <Sentence line={line}/> " " }
+            for place, line in paragraph.lines key place { <ReportLine line={line}/> " " }
           </p>
         }
       </article>
@@ -61,7 +61,7 @@ view Tally() {
   </span>
 }
 
-view Sentence(line: Line) {
+view ReportLine(line: Line) {
   live is_selected =
     line.statement.subjects.any(it => workspace.outline.contains(it.at, workspace.selected))
 

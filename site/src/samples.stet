@@ -10,7 +10,7 @@ const not_seen = `The {name} {is|are} not seen.`
 const are_normal = `The {parts} {is|are} normal.`
 
 // A part as it's convenient to write here, with its own parts inside it.
-data Draft {
+data SamplePart {
   name: Text,
   is_plural: Bool = false,
   is_paired: Bool = false,
@@ -21,74 +21,78 @@ data Draft {
   otherwise: Text = "",
   abnormal: Text = "",
   unseen: Text = "",
-  parts: List<Draft> = [],
+  parts: List<SamplePart> = [],
 }
 
-const upper_abdomen = Draft {
+const upper_abdomen = SamplePart {
   name: "upper abdominal organs",
   is_plural: true,
   normal: "The upper abdominal organs are normal.",
   remaining: are_normal,
   unseen: not_seen,
   parts: [
-    Draft { name: "liver", normal: "The liver enhances normally, with no focal lesion." },
-    Draft {
+    SamplePart { name: "liver", normal: "The liver enhances normally, with no focal lesion." },
+    SamplePart {
       name: "biliary tree",
       normal: "No gallstones or biliary dilatation.",
       parts: [
-        Draft {
+        SamplePart {
           name: "gallbladder",
           normal: "No gallstones.",
           unseen: "The gallbladder is not seen, and may have been removed.",
         },
-        Draft { name: "bile ducts", is_plural: true, normal: "The bile ducts are not dilated." },
+        SamplePart {
+          name: "bile ducts",
+          is_plural: true,
+          normal: "The bile ducts are not dilated.",
+        },
       ],
     },
-    Draft { name: "pancreas" },
-    Draft { name: "spleen", normal: "The spleen is normal in size." },
-    Draft { name: "adrenal gland", is_paired: true },
+    SamplePart { name: "pancreas" },
+    SamplePart { name: "spleen", normal: "The spleen is normal in size." },
+    SamplePart { name: "adrenal gland", is_paired: true },
   ],
 }
 
-const urinary_tract = Draft {
+const urinary_tract = SamplePart {
   name: "urinary tract",
   normal: "The urinary tract is normal, with no stone or obstruction.",
   remaining: are_normal,
   otherwise: `The {name} {is|are} otherwise normal.`,
   unseen: not_seen,
   parts: [
-    Draft {
+    SamplePart {
       name: "kidney",
       is_paired: true,
       normal: `The {name} {enhances|enhance} normally, with no {side} hydronephrosis.`,
       parts: [
-        Draft { name: "renal cortex", normal: `The {name} {enhances|enhance} normally.` },
-        Draft {
+        SamplePart { name: "renal cortex", normal: `The {name} {enhances|enhance} normally.` },
+        SamplePart {
           name: "collecting system",
           normal: "No hydronephrosis.",
           one_side: `The {name} is not dilated.`,
         },
       ],
     },
-    Draft { name: "ureter", is_paired: true, abnormal: contains },
-    Draft { name: "bladder" },
+    SamplePart { name: "ureter", is_paired: true, abnormal: contains },
+    SamplePart { name: "bladder" },
   ],
 }
 
-const bowel = Draft {
+const bowel = SamplePart {
   name: "bowel",
   normal: "The bowel, including the appendix, is normal.",
   remaining: `The {parts} {is|are} normal in caliber.`,
   unseen: not_seen,
   parts: [
-    Draft { name: "small bowel" },
-    Draft { name: "appendix", stands_alone: true, normal: "The appendix is not inflamed." },
-    Draft { name: "colon" },
+    SamplePart { name: "small bowel" },
+    SamplePart { name: "appendix", stands_alone: true, normal: "The appendix is not inflamed." },
+    SamplePart { name: "colon" },
   ],
 }
 
 pub fn abdomen() -> Template {
-  outline = build(Draft {
+  outline = build(SamplePart {
     name: "abdomen and pelvis",
     is_plural: true,
     normal: "Normal CT of the abdomen and pelvis.",
@@ -98,8 +102,8 @@ pub fn abdomen() -> Template {
       urinary_tract,
       bowel,
       // These two are short of wording on purpose, so that there are gaps to find.
-      Draft { name: "peritoneum", normal: "No free fluid or gas." },
-      Draft { name: "lung base", is_paired: true, normal: "The lung bases are clear." },
+      SamplePart { name: "peritoneum", normal: "No free fluid or gas." },
+      SamplePart { name: "lung base", is_paired: true, normal: "The lung bases are clear." },
     ],
   })
 
@@ -112,12 +116,12 @@ pub fn abdomen() -> Template {
   with_cases("CT abdomen and pelvis", outline, [colic, cysts, normal_but(outline, "Normal", [])])
 }
 
-const lungs_and_pleura = Draft {
+const lungs_and_pleura = SamplePart {
   name: "lungs and pleura",
   is_plural: true,
   normal: "The lungs are clear, with no effusion or pneumothorax.",
   parts: [
-    Draft {
+    SamplePart {
       name: "lung",
       is_paired: true,
       normal: `The {name} {is|are} clear.`,
@@ -125,12 +129,12 @@ const lungs_and_pleura = Draft {
       otherwise: `The {name} {is|are} otherwise clear.`,
       abnormal: `There is {finding} in the {name}.`,
       parts: [
-        Draft { name: "upper zone" },
-        Draft { name: "mid zone" },
-        Draft { name: "lower zone" },
+        SamplePart { name: "upper zone" },
+        SamplePart { name: "mid zone" },
+        SamplePart { name: "lower zone" },
       ],
     },
-    Draft {
+    SamplePart {
       name: "pleural space",
       is_paired: true,
       normal: `No {side} pleural effusion or pneumothorax.`,
@@ -139,32 +143,32 @@ const lungs_and_pleura = Draft {
   ],
 }
 
-const central_chest = Draft {
+const central_chest = SamplePart {
   name: "central structures",
   is_plural: true,
   normal: "The cardiac, mediastinal and hilar contours are normal.",
   remaining: are_normal,
   parts: [
-    Draft { name: "heart", normal: "The heart is normal in size." },
-    Draft { name: "mediastinum" },
-    Draft { name: "hilum", is_paired: true },
+    SamplePart { name: "heart", normal: "The heart is normal in size." },
+    SamplePart { name: "mediastinum" },
+    SamplePart { name: "hilum", is_paired: true },
   ],
 }
 
-const bones = Draft {
+const bones = SamplePart {
   name: "bones",
   is_plural: true,
   normal: "No bony abnormality.",
   remaining: `The {parts} {is|are} intact.`,
   parts: [
-    Draft { name: "ribs", is_plural: true, is_paired: true },
-    Draft { name: "clavicle", is_paired: true },
-    Draft { name: "thoracic spine" },
+    SamplePart { name: "ribs", is_plural: true, is_paired: true },
+    SamplePart { name: "clavicle", is_paired: true },
+    SamplePart { name: "thoracic spine" },
   ],
 }
 
 pub fn chest() -> Template {
-  outline = build(Draft {
+  outline = build(SamplePart {
     name: "chest",
     normal: "Normal chest radiograph.",
     abnormal: shows,
@@ -181,7 +185,7 @@ pub fn chest() -> Template {
 
 // A new template has the general sentences already, so that it reads as prose from its first part.
 pub fn blank() -> Template {
-  outline = build(Draft {
+  outline = build(SamplePart {
     name: "examination",
     normal: "Normal examination.",
     remaining: are_normal,
@@ -192,20 +196,20 @@ pub fn blank() -> Template {
   Template("New template", outline, Case("First case"))
 }
 
-fn build(whole: Draft) -> Outline {
+fn build(whole: SamplePart) -> Outline {
   var outline = Outline(whole.part())
   add_parts(edit outline, root, whole.parts)
   outline
 }
 
-fn add_parts(edit outline: Outline, parent: Size, drafts: [Draft]) {
-  for draft in drafts {
-    at = outline.add(parent, draft.part())
-    add_parts(edit outline, at, draft.parts)
+fn add_parts(edit outline: Outline, parent: Size, samples: [SamplePart]) {
+  for sample in samples {
+    at = outline.add(parent, sample.part())
+    add_parts(edit outline, at, sample.parts)
   }
 }
 
-fn Draft.part(self) -> Part {
+fn SamplePart.part(self) -> Part {
   var wording = Map<Slot, Text>()
   wording[:normal] = @normal
   wording[:normal_one_side] = @one_side

@@ -48,7 +48,7 @@ fn withdrawal(names: Names, case: Case, found: Wording, blamed: [Mark]) -> Withd
 }
 
 fn reason(names: Names, case: Case, region: Size, blamed: [Mark]) -> Text {
-  var reasons = names.outline.structures(region).flat_map(at => exceptions(names, case, at, blamed))
+  var reasons = names.outline.structures(region).flat_map(at => blamed_in(names, case, at, blamed))
   if reasons.size > max_reasons + 1 {
     others = reasons.split_off(max_reasons)
     reasons.push("{others.size} more")
@@ -57,8 +57,9 @@ fn reason(names: Names, case: Case, region: Size, blamed: [Mark]) -> Text {
   grammar.capitalized(grammar.listed(reasons))
 }
 
-// Returns phrases such as "left ovary not seen".
-fn exceptions(names: Names, case: Case, at: Size, blamed: [Mark]) -> List<Text> {
+// Returns a phrase such as "left ovary not seen" for the structure, or for each side, that has one
+// of those marks.
+fn blamed_in(names: Names, case: Case, at: Size, blamed: [Mark]) -> List<Text> {
   outline = names.outline
   is_even = case.finding(outline, at, :right) == case.finding(outline, at, :left)
   subjects: List<Subject> = if is_even {

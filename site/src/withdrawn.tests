@@ -14,7 +14,7 @@ test "nothing is withdrawn from a normal case, or from one that hasn't been begu
   expect explained(outline, Case("")).is_empty()
 }
 
-test "each region round an exception loses its sentence, and no other does" {
+test "each region round a part that isn't normal loses its sentence, and no other does" {
   outline = worded_outline()
   case = normal_but(outline, [
     (spleen, :both, :unreviewed),
