@@ -3,53 +3,11 @@
 // that it is used wherever it should be.
 import ./coverage { Mention }
 import ./findings { Case, Side, Sides }
-import ./fixtures {
-  Marking, Position, abdomen, kidney, marked, urinary_tract, worded_outline, write,
-}
+import ./fixtures { abdomen }
+import ./generators { Marking, OtherwiseOutline, OtherwiseText, cases_from }
 import ./outline { Outline, root }
-import ./part { Part }
 import ./report
 import ./subject { Subject }
-
-pub table Worded | text: Str {
-  blank          | ""
-  for_both       | "No other lesion."
-  for_any_side   | `The {name} {is|are} otherwise normal.`
-}
-
-// With sides on the urinary tract, one region that has them is inside another.
-pub data Drawn {
-  outer: Worded,
-  middle: Worded,
-  inner: Worded,
-  is_tract_paired: Bool,
-  standing_alone: List<Position> where it.size <= 3,
-  with_own_sentences: List<Position> where it.size <= 3,
-}
-
-pub fn Drawn.outline(self) -> Outline {
-  var outline = worded_outline()
-  outline.set_part(urinary_tract, Part {
-    ..outline.part(urinary_tract),
-    is_paired: @is_tract_paired,
-  })
-
-  for (at, worded) in [(abdomen, @outer), (urinary_tract, @middle), (kidney, @inner)] {
-    write(edit outline, at, :otherwise, worded.text)
-    write(edit outline, at, :normal, "")
-  }
-
-  for at in @standing_alone {
-    outline.set_part(at, Part { ..outline.part(at), stands_alone: true })
-  }
-
-  for at in @with_own_sentences {
-    write(edit outline, at, :normal, `Normal {name}.`)
-    write(edit outline, at, :unseen, `No {name}.`)
-  }
-
-  outline
-}
 
 // Something that the report would call normal, and the mentions that it stands for.
 data Call { named: Subject, is_otherwise: Bool, covered: List<Subject> }
@@ -62,7 +20,9 @@ fn is_kept(outline: Outline, call: Call) -> Bool {
 // Returns the calls that there are once the region has said its sentence, if it can.
 fn after_saying(outline: Outline, case: Case, region: Subject, calls: [Call]) -> List<Call>? {
   text = outline.part(region.at).written(:otherwise)
-  if text.is_empty() or (region.sides != :both and text == Worded.for_both.text) { return none }
+  if text.is_empty() or (region.sides != :both and text == OtherwiseText.for_both.text) {
+    return none
+  }
 
   sides = Side.all.filter(side => region.sides.has(side))
   found =
@@ -99,13 +59,8 @@ fn calls_in(outline: Outline, case: Case, mentions: [Mention], at: Size) -> List
   calls
 }
 
-// The first few markings leave most of the case normal, which is when these rules matter.
-pub fn cases_from(outline: Outline, markings: [Marking]) -> List<Case> {
-  List.filled_by(min(markings.size, 6), last => marked(outline, markings[..=last]))
-}
-
 test "each “otherwise” sentence that's due is said, and takes over just what it should" (
-  drawn: Drawn,
+  drawn: OtherwiseOutline,
   markings: List<Marking>,
 ) {
   outline = drawn.outline()
@@ -136,7 +91,7 @@ fn lender(outline: Outline, mention: Mention) -> Size {
 }
 
 test "two exceptions share a statement just if they match, in one region and from one lender" (
-  drawn: Drawn,
+  drawn: OtherwiseOutline,
   markings: List<Marking>,
 ) {
   outline = drawn.outline()

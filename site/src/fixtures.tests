@@ -118,35 +118,3 @@ pub fn chest_with(at: Size, slot: Slot, text: Str) -> Outline {
 pub fn first_paragraph_but(outline: Outline, exceptions: [(Int, Sides, Finding)]) -> Text {
   report_but(outline, exceptions).cut_text(" / ").0
 }
-
-// Returns what a reader learns from the words that are said of a structure, in order. "Otherwise"
-// means normal, unless something has been said of it already.
-pub fn as_understood(words: [Text]) -> List<Text> {
-  var learned = List<Text>()
-  for word in words {
-    if word != "otherwise" {
-      learned.push(word)
-    } else if learned.is_empty() {
-      learned.push("normal")
-    }
-  }
-
-  learned
-}
-
-// These make generated templates and cases, out of few enough choices that they often coincide.
-pub type Position = Int where 0 <= it <= 8
-pub type Choice = normal | cyst | stone | unseen | unreviewed
-pub data Marking { at: Position, sides: Sides, choice: Choice }
-
-pub fn marked(outline: Outline, markings: [Marking]) -> Case {
-  normal_but(outline, markings.map(it => (Int(it.at), it.sides, finding_for(it.choice))))
-}
-
-table finding_for(choice: Choice) -> Finding {
-  :normal     => :normal
-  :cyst       => :abnormal("cyst")
-  :stone      => :abnormal("stone")
-  :unseen     => :unseen
-  :unreviewed => :unreviewed
-}

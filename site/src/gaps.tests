@@ -1,7 +1,7 @@
 import ./fixtures {
-  Marking, Position, abdomen, bare_outline, bladder, cortex, kidney, liver, marked, pelvis,
-  urinary_tract, ureter, worded_outline, write,
+  bare_outline, bladder, kidney, pelvis, ureter, urinary_tract, worded_outline, write,
 }
+import ./generators { Marking, Position, marked }
 import ./part { Part }
 import ./prose
 

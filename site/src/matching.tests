@@ -1,7 +1,6 @@
 import ./findings { Case, Sides }
 import ./fixtures {
-  knee, lower_zone, lung, lung_and_heart, medial, mid_zone, normal_but, report_but, upper_zone,
-  write,
+  knee, lower_zone, lung, lung_and_heart, medial, mid_zone, report_but, upper_zone, write,
 }
 import ./outline { root }
 import ./part { Part, Slot }

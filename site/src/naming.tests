@@ -1,6 +1,7 @@
 // Reads reports back as a stranger would, in drawn outlines whose names often coincide.
 import ./findings { Case }
-import ./fixtures { Marking, Position, marked, normal_but, write }
+import ./fixtures { normal_but, write }
+import ./generators { Marking, Position, marked }
 import ./outline { root }
 import ./part { Part, Slot }
 import ./prose { Line }
@@ -18,15 +19,16 @@ table Word   | typed: Str {
   upper_disc | "upper disc"
 }
 
-data Sprig { inside: Position, word: Word, is_paired: Bool, has_list: Bool }
-type Sprigs = List<Sprig> where it.size <= 12
+// A part to add to a drawn outline, under a name that others may well have.
+data Namesake { inside: Position, word: Word, is_paired: Bool, has_list: Bool }
+type Namesakes = List<Namesake> where it.size <= 12
 
 // Notes in brackets are read back too, so "not seen" has no wording.
-fn grown(sprigs: [Sprig]) -> Outline {
+fn outline_of(namesakes: [Namesake]) -> Outline {
   var outline = Outline(Part { name: "examination" })
   write(edit outline, root, :remaining, `Of {parts} normal`)
   write(edit outline, root, :abnormal, `Of {name} {finding}`)
-  for Sprig { inside, word, is_paired, has_list } in sprigs {
+  for Namesake { inside, word, is_paired, has_list } in namesakes {
     part = Part { name: word.typed, is_plural: word == :horns, is_paired }
     at = outline.add(inside % outline.size(), part)
     if has_list { write(edit outline, at, :remaining, `Of {parts} normal`) }
@@ -91,14 +93,14 @@ fn meanings(outline: Outline, sentence: Str) -> List<Subject> {
 }
 
 test "a sentence can be taken to mean only the parts and the sides that it's about" (
-  sprigs: Sprigs,
+  namesakes: Namesakes,
   markings: List<Marking>,
 ) {
   // This reader takes each "of the" for the start of a region. The next test has names with one.
-  outline = without_twins(grown(sprigs.filter(it => it.word != :long)))
+  outline = without_twins(outline_of(namesakes.filter(it => it.word != :long)))
   expect twins.all(Names(outline)).is_empty()
 
-  case = marked(outline, markings.map(it => Marking { ..it, at: it.at % outline.size() }))
+  case = marked(outline, markings)
   for line in prose.paragraphs(outline, case).flat_map(paragraph => paragraph.lines) {
     read = meanings(outline, line.text.replace("abnormal, ", ""))
     expect read.sorted_by(it => it.at) == line.statement.subjects
@@ -112,8 +114,8 @@ fn is_pointed_out(names: Names, first: Size, second: Size) -> Bool {
   })))
 }
 
-test "two parts never read as one, unless the Gaps tab points them out" (sprigs: Sprigs) {
-  names = Names(grown(sprigs))
+test "two parts never read as one, unless the Gaps tab points them out" (namesakes: Namesakes) {
+  names = Names(outline_of(namesakes))
   var called = List<(Size, Text)>()
   for at in 0..names.outline.size() {
     called.push((at, as_read(names.of_part(at))))
@@ -197,16 +199,15 @@ fn expect_told_apart(outline: Outline, line: Line) {
 }
 
 test "a region is left out only where her own words tell which part it is" (
-  sprigs: Sprigs,
+  namesakes: Namesakes,
   asides: List<Aside>,
   markings: List<Marking>,
 ) {
-  var outline = without_twins(grown(sprigs.filter(it => it.word != :long)))
+  var outline = without_twins(outline_of(namesakes.filter(it => it.word != :long)))
   for aside in asides { aside.write_in(edit outline) }
 
   // Besides the drawn case, each part is the one exception in turn, so that every sentence is used.
-  fitted = markings.map(it => Marking { ..it, at: it.at % outline.size() })
-  var cases: List<Case> = [marked(outline, fitted)]
+  var cases: List<Case> = [marked(outline, markings)]
   for at in outline.structures(root) {
     for it in on_any_sides(outline, at) {
       cases.push(normal_but(outline, [(at, it.sides, :unseen)]))

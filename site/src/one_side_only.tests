@@ -1,10 +1,10 @@
 // Wording such as "on the {side}", which only reads properly with "right" or "left".
 import ./findings { Finding }
 import ./fixtures {
-  Marking, Position, chest_lower_zone, chest_with, first_paragraph_but, marked, pleural_space,
-  worded_outline, write,
+  chest_lower_zone, chest_with, first_paragraph_but, pleural_space, worded_outline, write,
 }
 import ./gaps
+import ./generators { Marking, Position, marked }
 import ./part { Slot }
 import ./prose
 import ./sentence

@@ -1,11 +1,10 @@
-import ./by_exception { Drawn, cases_from }
 import ./findings { Case, Finding, Side, Sides }
-import ./fixtures {
-  Marking, Position, lung, lung_and_heart, marked, open_report_with, report_but, write,
+import ./fixtures { lung, lung_and_heart, open_report_with, report_but, write }
+import ./generators {
+  Marking, OtherwiseOutline, Position, Sprig, Sprigs, cases_from, grown, marked,
 }
 import ./part { Part }
 import ./prose { Line }
-import ./read_back { Sprig, Sprigs, grown }
 import ./samples
 
 fn position(outline: Outline, name: Str) -> Size {
@@ -169,14 +168,13 @@ test "pins only rearrange the sentences that there were, as a plain model does" 
 ) {
   outline = grown(whole, [first] + others)
   pinned = pins.map(at => 1 + at % (outline.size() - 1))
-  fitted = markings.map(it => Marking { ..it, at: it.at % outline.size() })
-  for count in 0..=min(fitted.size, 6) {
-    expect_as_modeled(outline, marked(outline, fitted[..count]), pinned)
+  for count in 0..=min(markings.size, 6) {
+    expect_as_modeled(outline, marked(outline, markings[..count]), pinned)
   }
 }
 
 test "pins follow the same model in outlines that are full of “otherwise” sentences" (
-  drawn: Drawn,
+  drawn: OtherwiseOutline,
   pins: Pins,
   markings: List<Marking>,
 ) {

@@ -1,7 +1,5 @@
-import ./fixtures {
-  Marking, abdomen, bare_outline, cortex, kidney, marked, pelvis, ureter, urinary_tract, write,
-}
-import ./read_back { Sprig, Sprigs, grown }
+import ./fixtures { abdomen, bare_outline, cortex, kidney, pelvis, ureter, urinary_tract, write }
+import ./generators { Marking, Sprig, Sprigs, grown, marked }
 
 test "a missing sentence is a gap only for a structure that nothing else speaks for" {
   var outline = bare_outline()
@@ -86,7 +84,7 @@ test "nothing that the editor hides changes a report or its gaps" (
   shown = as_shown(outline)
   expect gaps.all(shown) == gaps.all(outline)
   for marking in markings {
-    case = marked(outline, [Marking { ..marking, at: marking.at % outline.size() }])
+    case = marked(outline, [marking])
     expect prose.plain_text(prose.paragraphs(shown, case))
       == prose.plain_text(prose.paragraphs(outline, case))
   }

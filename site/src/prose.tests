@@ -1,9 +1,8 @@
-import ./findings { Side }
 import ./fixtures {
-  Marking, Position, abdomen, as_understood, bare_outline, bladder, cortex, kidney, knee,
-  lateral_anterior, liver, marked, medial, medial_body, medial_posterior, normal_but, pelvis,
-  spleen, ureter, urinary_tract, worded_outline, write,
+  bare_outline, bladder, cortex, kidney, knee, lateral_anterior, liver, medial, medial_body,
+  medial_posterior, normal_but, pelvis, ureter, urinary_tract, worded_outline, write,
 }
+import ./generators { Marking, Position, marked, telltale }
 import ./part { Part, Slot }
 import ./samples
 
@@ -323,70 +322,6 @@ test "normal wording isn't said of one side if a second sentence in it speaks fo
 
   case.set(outline, kidney, :right, :abnormal("hydronephrosis"))
   expect text(outline, case) == "The right kidney shows hydronephrosis. The left kidney is normal."
-}
-
-// Each of these ends with what it says was found, so that the test below can read the prose back.
-table telltale(slot: Slot) -> Str {
-  :normal          => `Of {name} normal`
-  :normal_one_side => `Of {name} normal`
-  :remaining       => `Of {parts} normal`
-  :otherwise       => `Of {name} otherwise`
-  :abnormal        => `Of {name} {finding}`
-  :unseen          => `Of {name} unseen`
-}
-
-// The names by which a reader would take a sentence to speak of each structure on a side.
-fn names_for(structure: Int, side: Side) -> List<Text> {
-  urinary: List<Text> = ["abdomen", "urinary tract"]
-  renal = urinary + ["kidneys", "{side.name} kidney"]
-  match structure {
-    fixtures.liver => ["abdomen", "liver"]
-    fixtures.spleen => ["abdomen", "spleen"]
-    fixtures.cortex => renal + ["renal cortices", "{side.name} renal cortex"]
-    fixtures.pelvis => renal + ["renal pelves", "{side.name} renal pelvis"]
-    fixtures.ureter => urinary + ["ureters", "{side.name} ureter"]
-    else => urinary + ["bladder"]
-  }
-}
-
-// Returns each name in the prose, with the word that it says of it.
-fn read_back(prose: Str) -> List<(Text, Text)> {
-  var said = List<(Text, Text)>()
-  notes_as_sentences = prose.replace("[No wording:", "Of").replace("]", ".")
-  for sentence in notes_as_sentences
-      .replace("abnormal, ", "")
-      .replace("not seen", "unseen")
-      .split('.') {
-    (names, some(word)) =
-      (sentence.trim().strip_prefix("Of ") else continue).cut_last(' ') else continue
-    for name in names.replace(" and ", ",").split(',') { said.push((name.trim(), word)) }
-  }
-
-  said
-}
-
-test "the prose says each reviewed finding once, and nothing else" (
-  written: List<(Position, Slot)>,
-  markings: List<Marking>,
-) {
-  var outline = bare_outline()
-  for (at, slot) in written { write(edit outline, at, slot, telltale(slot)) }
-  case = marked(outline, markings)
-
-  said = read_back(text(outline, case))
-  for structure in [liver, spleen, cortex, pelvis, ureter, bladder] {
-    for side in Side.all {
-      expected: List<Text> = match case.finding(outline, structure, side) {
-        :normal => ["normal"]
-        :abnormal(description) => [description]
-        :unseen => ["unseen"]
-        :unreviewed => []
-      }
-
-      words = said.filter(it => names_for(structure, side).has(it.0)).map(it => it.1)
-      expect as_understood(words) == expected
-    }
-  }
 }
 
 const pairs: List<(Int, Str)> = [

@@ -1,96 +1,34 @@
 // Checks the brief's three rules against finished prose, for drawn outlines and drawn sentences.
 // The reader here sees only the text, and takes it for both sides unless it says which.
-import ./findings { Case, Side }
-import ./fixtures { Marking, Position, as_understood, marked }
+import ./findings { Case, Finding, Side }
+import ./fixtures { bare_outline, bladder, cortex, liver, pelvis, spleen, ureter, write }
+import ./generators { Marking, Position, Sprig, Sprigs, grown, marked, telltale }
 import ./outline { Outline, root }
-import ./part { Part, Slot }
+import ./part { Slot }
 import ./prose
 
-// The ways in which a sentence might say what it's about.
-pub type Style =
-  | by_placeholder
-  | by_side
-  | by_side_with_suffix
-  | by_no_placeholder
-  | naming_the_pair
-  | saying_both
-  | saying_both_if_one
-  | saying_both_if_many
-
-pub data Sprig {
-  inside: Position,
-  is_paired: Bool,
-  is_plural: Bool,
-  stands_alone: Bool,
-  // Its "abnormal" and "not seen" sentences have only a singular verb.
-  has_fixed_verb: Bool,
-  normal: Style?,
-  one_side: Style?,
-  remaining: Style?,
-  otherwise: Style?,
-  abnormal: Style?,
-  unseen: Style?,
-}
-
-pub type Sprigs = List<Sprig> where it.size <= 10
-
-// Every sentence is its subject, its verb and one word for what was found.
-fn sentence_for(part: Part, slot: Slot, style: Style, has_fixed_verb: Bool) -> Text {
-  placeholder = if slot == :remaining { `{parts}` } else { `{name}` }
-  subject: Text = match style {
-    :by_placeholder => placeholder
-    :by_side => "\{side} {part.name}"
-    :by_side_with_suffix => "\{side}-sided {part.name}"
-    :by_no_placeholder => part.name
-    :naming_the_pair => "\{side} {part.plural_name()}"
-    :saying_both => "both {placeholder}"
-    :saying_both_if_one => "\{both|} {placeholder}"
-    :saying_both_if_many => "\{|both} {placeholder}"
-  }
-
-  found = match slot {
-    :abnormal => `{finding}`
-    :unseen => "unseen"
-    :otherwise => "otherwise"
-    else => "normal"
-  }
-
-  verb = if has_fixed_verb and slot is :abnormal | :unseen { "looks" } else { `{is|are}` }
-  "{subject} {verb} {found}"
-}
-
-// The parts are called p0, p1 and so on, so a pair is p1s unless its name is a plural already.
-fn Sprig.part(self, number: Int) -> Part {
-  var part = Part {
-    name: "p{number}",
-    is_paired: @is_paired,
-    is_plural: @is_plural,
-    stands_alone: @stands_alone,
-  }
-
-  for (slot, style) in [
-    (Slot.normal, @normal),
-    (Slot.normal_one_side, @one_side),
-    (Slot.remaining, @remaining),
-    (Slot.otherwise, @otherwise),
-    (Slot.abnormal, @abnormal),
-    (Slot.unseen, @unseen),
-  ] {
-    if style is some(it) {
-      part.wording[slot] = sentence_for(part, slot, it, @has_fixed_verb)
+// Returns what a reader learns from the words that are said of a structure, in order. "Otherwise"
+// means normal, unless something has been said of it already.
+fn as_understood(words: [Text]) -> List<Text> {
+  var learned = List<Text>()
+  for word in words {
+    if word != "otherwise" {
+      learned.push(word)
+    } else if learned.is_empty() {
+      learned.push("normal")
     }
   }
 
-  part
+  learned
 }
 
-pub fn grown(whole: Sprig, sprigs: [Sprig]) -> Outline {
-  var outline = Outline(whole.part(0))
-  for sprig in sprigs {
-    outline.add(sprig.inside % outline.size(), sprig.part(outline.size()))
+fn words_due(finding: Finding) -> List<Text> {
+  match finding {
+    :normal => ["normal"]
+    :abnormal(description) => [description]
+    :unseen => ["unseen"]
+    :unreviewed => []
   }
-
-  outline
 }
 
 // What a reader takes from one name in a sentence. `side` is none for all of the part.
@@ -155,15 +93,9 @@ fn expect_true_to_the_case(outline: Outline, case: Case) {
   heard = hear(outline, prose.plain_text(prose.paragraphs(outline, case)))
   for structure in outline.structures(root) {
     for side in Side.all {
-      expected: List<Text> = match case.finding(outline, structure, side) {
-        :normal => ["normal"]
-        :abnormal(description) => [description]
-        :unseen => ["unseen"]
-        :unreviewed => []
-      }
-
       about = heard.filter(it => outline.contains(it.at, structure) and (it.side else side) == side)
-      expect as_understood(about.map(it => it.found)) == expected
+      expect as_understood(about.map(it => it.found))
+        == words_due(case.finding(outline, structure, side))
     }
   }
 }
@@ -174,13 +106,60 @@ test "whatever the outline and the sentences, a reader learns each reviewed find
   markings: List<Marking>,
 ) {
   outline = grown(whole, sprigs)
-  fitted = markings.map(it => Marking { ..it, at: it.at % outline.size() })
 
   // The first few markings leave most of the case normal, which is when the broad sentences are
   // used.
-  for count in 0..=min(fitted.size, 3) {
-    expect_true_to_the_case(outline, marked(outline, fitted[..count]))
+  for count in 0..=min(markings.size, 3) {
+    expect_true_to_the_case(outline, marked(outline, markings[..count]))
   }
 
-  expect_true_to_the_case(outline, marked(outline, fitted))
+  expect_true_to_the_case(outline, marked(outline, markings))
+}
+
+// The second reader knows only the shared abdomen, whose parts have real names and plurals. These
+// are the names by which it would take a sentence to speak of each structure on a side.
+fn names_for(structure: Int, side: Side) -> List<Text> {
+  urinary: List<Text> = ["abdomen", "urinary tract"]
+  renal = urinary + ["kidneys", "{side.name} kidney"]
+  match structure {
+    fixtures.liver => ["abdomen", "liver"]
+    fixtures.spleen => ["abdomen", "spleen"]
+    fixtures.cortex => renal + ["renal cortices", "{side.name} renal cortex"]
+    fixtures.pelvis => renal + ["renal pelves", "{side.name} renal pelvis"]
+    fixtures.ureter => urinary + ["ureters", "{side.name} ureter"]
+    else => urinary + ["bladder"]
+  }
+}
+
+// Returns each name in the prose, with the word that it says of it.
+fn hear_abdomen(report: Str) -> List<(Text, Text)> {
+  var said = List<(Text, Text)>()
+  notes_as_sentences = report.replace("[No wording:", "Of").replace("]", ".")
+  for sentence in notes_as_sentences
+      .replace("abnormal, ", "")
+      .replace("not seen", "unseen")
+      .split('.') {
+    (names, some(word)) =
+      (sentence.trim().strip_prefix("Of ") else continue).cut_last(' ') else continue
+    for name in names.replace(" and ", ",").split(',') { said.push((name.trim(), word)) }
+  }
+
+  said
+}
+
+test "the abdomen's prose says each reviewed finding once, and nothing else" (
+  written: List<(Position, Slot)>,
+  markings: List<Marking>,
+) {
+  var outline = bare_outline()
+  for (at, slot) in written { write(edit outline, at, slot, telltale(slot)) }
+  case = marked(outline, markings)
+
+  said = hear_abdomen(prose.plain_text(prose.paragraphs(outline, case)))
+  for structure in [liver, spleen, cortex, pelvis, ureter, bladder] {
+    for side in Side.all {
+      words = said.filter(it => names_for(structure, side).has(it.0)).map(it => it.1)
+      expect as_understood(words) == words_due(case.finding(outline, structure, side))
+    }
+  }
 }

@@ -1,5 +1,6 @@
 import ./findings { Finding, Mark, Side, Sides }
-import ./fixtures { Position, abdomen, bare_outline, bladder, normal_but, worded_outline }
+import ./fixtures { abdomen, bare_outline, bladder, normal_but, worded_outline }
+import ./generators { Position }
 import ./part { Part }
 
 test "a new case is opened, under a name of its own" {

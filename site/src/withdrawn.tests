@@ -1,7 +1,8 @@
 import ./fixtures {
-  Marking, bladder, cortex, kidney, knee, marked, medial, medial_body, normal_but, spleen, ureter,
-  urinary_tract, worded_outline, write,
+  bladder, cortex, kidney, knee, medial, medial_body, normal_but, spleen, ureter, urinary_tract,
+  worded_outline, write,
 }
+import ./generators { Marking, marked }
 import ./part { Part }
 
 fn explained(outline: Outline, case: Case) -> List<Text> {
