@@ -3,7 +3,6 @@
 // that it is used wherever it should be.
 import ./coverage { Mention }
 import ./findings { Case, Side, Sides }
-import ./fixtures { abdomen }
 import ./generators { Marking, OtherwiseOutline, OtherwiseText, cases_from }
 import ./outline { Outline, root }
 import ./report
@@ -83,7 +82,7 @@ test "each “otherwise” sentence that's due is said, and takes over just what
 
 // Every description here can be shared, and only the abdomen has a sentence for one.
 fn lender(outline: Outline, mention: Mention) -> Size {
-  if mention.finding != :unseen { return abdomen }
+  if mention.finding != :unseen { return root }
 
   outline.lineage(mention.subject.at)
       .first_where(at => not outline.part(at).written(:unseen).is_empty())

@@ -1,21 +1,9 @@
+import ./fixtures { bare_outline, bladder, cortex, kidney, pelvis, position, spleen }
+import ./outline { root }
 import ./part { Part }
 
-const kidney = 1
-const cortex = 2
-const pelvis = 3
-const spleen = 4
-
-fn abdomen() -> Outline {
-  var outline = Outline(Part { name: "abdomen" })
-  outline.add(0, Part { name: "kidney", is_paired: true })
-  outline.add(kidney, Part { name: "cortex" })
-  outline.add(kidney, Part { name: "pelvis" })
-  outline.add(0, Part { name: "spleen" })
-  outline
-}
-
 test "marking one side of a region marks its structures on that side alone" {
-  outline = abdomen()
+  outline = bare_outline()
   var case = Case("")
   case.mark(outline, kidney, :left, :unseen)
   expect case.finding(outline, cortex, :left) == :unseen
@@ -27,7 +15,7 @@ test "marking one side of a region marks its structures on that side alone" {
 }
 
 test "marking a region abnormal keeps the descriptions that it has" {
-  outline = abdomen()
+  outline = bare_outline()
   var case = Case("")
   case.set(outline, cortex, :right, :abnormal(" a cyst "))
   case.mark(outline, kidney, :both, :abnormal)
@@ -37,24 +25,26 @@ test "marking a region abnormal keeps the descriptions that it has" {
 }
 
 test "a new part doesn't take over the finding of one that was removed" {
-  var outline = abdomen(), case = Case("")
-  case.mark(outline, 0, :both, :normal)
-  outline.remove(spleen)
+  var outline = bare_outline(), case = Case("")
+  case.mark(outline, root, :both, :normal)
+
+  // The bladder has the highest id, which the next part is given.
+  outline.remove(bladder)
   case.fit_to(outline)
-  pancreas = outline.add(0, Part { name: "pancreas" })
+  pancreas = outline.add(root, Part { name: "pancreas" })
   expect case.finding(outline, pancreas, :right) == :unreviewed
   expect case.shared_mark(outline, kidney, :both) == Mark.normal
 }
 
 test "a structure that gains sides has to be reviewed again" {
-  var outline = abdomen(), case = Case("")
+  var outline = bare_outline(), case = Case("")
   case.set(outline, spleen, :both, :abnormal("a cyst"))
   expect outline.move(spleen, kidney, none)
-  expect case.shared_mark(outline, spleen, :both) == Mark.unreviewed
+  expect case.shared_mark(outline, position(outline, "spleen"), :both) == Mark.unreviewed
 }
 
 test "a structure without sides is marked whole, from either side" {
-  outline = abdomen()
+  outline = bare_outline()
   var case = Case("")
   case.mark(outline, spleen, :left, :unseen)
   expect case.finding(outline, spleen, :right) == :unseen

@@ -1,9 +1,9 @@
 import ./fixtures {
-  bare_outline, bladder, kidney, pelvis, ureter, urinary_tract, worded_outline, write,
+  bare_outline, bladder, kidney, lines_of, pelvis, set_paired, ureter, urinary_tract,
+  worded_outline, write,
 }
 import ./generators { Marking, Position, marked }
 import ./part { Part }
-import ./prose
 
 fn described(outline: Outline) -> List<Text> {
   all(outline).map(gap => "{outline.part(gap.at).name} {gap.condition()}")
@@ -44,9 +44,7 @@ type Written = (Position, Slot, Bool, Position?)
 // Any part may be paired here. A sentence may or may not name its part, and may have any plural.
 fn generated(written: [Written], paired: [Position], is_pruned: Bool) -> Outline {
   var outline = bare_outline()
-  for at in paired {
-    outline.set_part(at, Part { ..outline.part(at), is_paired: not outline.part(at).is_paired })
-  }
+  for at in paired { set_paired(edit outline, at, not outline.part(at).is_paired) }
 
   for (at, slot, is_named, plural) in written {
     name = if slot == :remaining { `{parts}` } else if is_named { `{name}` } else { "It" }
@@ -60,8 +58,7 @@ fn generated(written: [Written], paired: [Position], is_pruned: Bool) -> Outline
 }
 
 fn met_in(outline: Outline, case: Case) -> List<(Subject, Mark)> {
-  lines = prose.paragraphs(outline, case).flat_map(paragraph => paragraph.lines)
-  lines
+  lines_of(outline, case)
     .filter(line => line.is_gap())
     .map(line => (line.statement.subjects[0], line.statement.finding.mark()))
 }

@@ -1,8 +1,10 @@
 // The drawn outlines and cases that several tests share. They're made out of few enough choices
 // that they often coincide.
 import ./findings { Case, Finding, Sides }
-import ./fixtures { abdomen, kidney, normal_but, urinary_tract, worded_outline, write }
-import ./outline { Outline }
+import ./fixtures {
+  kidney, make_stand_alone, normal_but, set_paired, urinary_tract, worded_outline, write,
+}
+import ./outline { Outline, root }
 import ./part { Part, Slot }
 
 pub type Position = Int where 0 <= it <= 8
@@ -138,19 +140,13 @@ pub data OtherwiseOutline {
 
 pub fn OtherwiseOutline.outline(self) -> Outline {
   var outline = worded_outline()
-  outline.set_part(urinary_tract, Part {
-    ..outline.part(urinary_tract),
-    is_paired: @is_tract_paired,
-  })
-
-  for (at, worded) in [(abdomen, @outer), (urinary_tract, @middle), (kidney, @inner)] {
+  set_paired(edit outline, urinary_tract, @is_tract_paired)
+  for (at, worded) in [(root, @outer), (urinary_tract, @middle), (kidney, @inner)] {
     write(edit outline, at, :otherwise, worded.text)
     write(edit outline, at, :normal, "")
   }
 
-  for at in @standing_alone {
-    outline.set_part(at, Part { ..outline.part(at), stands_alone: true })
-  }
+  for at in @standing_alone { make_stand_alone(edit outline, at) }
 
   for at in @with_own_sentences {
     write(edit outline, at, :normal, `Normal {name}.`)

@@ -1,34 +1,20 @@
 import ./findings { Case, Sides }
 import ./fixtures {
-  knee, lower_zone, lung, lung_and_heart, medial, mid_zone, report_but, upper_zone, write,
+  blank_with, consolidation, knee, lower_zone, lung, lung_and_heart, medial, mid_zone, position,
+  report_but, report_but_named, report_of, upper_zone, write,
 }
 import ./outline { root }
 import ./part { Part, Slot }
-import ./prose
-import ./samples
-
-const consolidation = Finding.abnormal("consolidation")
-
-const liver = 1
-const pancreas = 2
-const kidney = 3
-const aorta = 4
-const spleen = 5
 
 fn organs() -> Outline {
-  var outline = copy samples.blank().outline
-  for name in ["liver", "pancreas", "kidney", "aorta", "spleen"] {
-    outline.add(root, Part { name, is_paired: name == "kidney" })
-  }
-
-  outline
+  blank_with(["liver", "pancreas", "kidney", "aorta", "spleen"], paired: "kidney")
 }
 
 fn with_three_unseen(outline: Outline) -> Text {
-  report_but(outline, [
-    (pancreas, :both, :unseen),
-    (kidney, :left, :unseen),
-    (aorta, :both, :unseen),
+  report_but_named(outline, [
+    ("pancreas", :both, :unseen),
+    ("kidney", :left, :unseen),
+    ("aorta", :both, :unseen),
   ])
 }
 
@@ -37,14 +23,14 @@ test "parts that borrow one sentence share it, in the place of the earliest" {
   expect with_three_unseen(outline)
     == "The pancreas, aorta and left kidney are not seen. / The liver, spleen and right kidney are normal."
 
-  write(edit outline, pancreas, :unseen, "Gas hides the pancreas.")
+  write(edit outline, position(outline, "pancreas"), :unseen, "Gas hides the pancreas.")
   expect with_three_unseen(outline)
     == "Gas hides the pancreas. / The aorta and left kidney are not seen. / The liver, spleen and right kidney are normal."
 
-  expect report_but(outline, [
-    (kidney, :left, :unseen),
-    (aorta, :both, :abnormal("plaque")),
-    (spleen, :both, :unseen),
+  expect report_but_named(outline, [
+    ("kidney", :left, :unseen),
+    ("aorta", :both, :abnormal("plaque")),
+    ("spleen", :both, :unseen),
   ])
     == "The spleen and left kidney are not seen. / The aorta shows plaque. / The liver, pancreas and right kidney are normal."
 }
@@ -66,7 +52,10 @@ test "notes in brackets aren't shared, and nor are parts' own sentences, though 
   expect with_three_unseen(outline)
     == "[No wording: pancreas not seen] / [No wording: left kidney not seen] / [No wording: aorta not seen] / The liver, spleen and right kidney are normal."
 
-  for at in [root, pancreas, aorta] { write(edit outline, at, :unseen, `No {name}.`) }
+  for name in ["examination", "pancreas", "aorta"] {
+    write(edit outline, position(outline, name), :unseen, `No {name}.`)
+  }
+
   expect with_three_unseen(outline)
     == "No pancreas. / No left kidney. / No aorta. / The liver, spleen and right kidney are normal."
 }
@@ -80,12 +69,12 @@ test "sides are combined first, and a region is still spoken of whole" {
 }
 
 test "only the same description is shared, and not if it counts something" {
-  expect report_but(organs(), [
-    (liver, :both, :abnormal("cysts")),
-    (pancreas, :both, :abnormal("a cyst")),
-    (kidney, :right, :abnormal("a cyst")),
-    (kidney, :left, :abnormal("scarring")),
-    (spleen, :both, :abnormal(" cysts ")),
+  expect report_but_named(organs(), [
+    ("liver", :both, :abnormal("cysts")),
+    ("pancreas", :both, :abnormal("a cyst")),
+    ("kidney", :right, :abnormal("a cyst")),
+    ("kidney", :left, :abnormal("scarring")),
+    ("spleen", :both, :abnormal(" cysts ")),
   ])
     == "The liver and spleen show cysts. / The pancreas shows a cyst. / The right kidney shows a cyst. The left kidney shows scarring. / The aorta is normal."
 }
@@ -124,23 +113,20 @@ test "a lent sentence whose words fit a namesake of any of its parts gets the re
     `Metal by the medial meniscus and lateral meniscus hides the {name}.`,
   )
   for at in [medial + 1, medial + 2] { case.mark(outline, at, :both, :unseen) }
-  expect prose.plain_text(prose.paragraphs(outline, case))
+  expect report_of(outline, case)
     == "Metal by the medial meniscus and lateral meniscus hides the root and body of the medial meniscus."
 }
 
-// The parts of organs(), without the kidney, and with that sentence in the examination's slot.
+// Four parts without sides, and that sentence in the examination's slot.
 fn upper_abdomen(slot: Slot, sentence: Str) -> Outline {
-  var outline = organs()
-  outline.remove(kidney)
+  var outline = blank_with(["liver", "pancreas", "aorta", "spleen"])
   write(edit outline, root, slot, sentence)
   outline
 }
 
-fn report_of(outline: Outline, names: [Str], finding: Finding) -> Text {
-  report_but(outline, names.map(name => {
-    at = outline.nodes.find_where(node => node.part.name == name) else panic("no part is {name}")
-    (Int(at), Sides.both, finding)
-  }))
+// Returns the report in which each of these parts has the finding.
+fn report_with_each(outline: Outline, names: [Str], finding: Finding) -> Text {
+  report_but_named(outline, names.map(name => (name, Sides.both, finding)))
 }
 
 test "a “not seen” sentence whose verb is always singular is said of each part by itself" {
@@ -150,7 +136,7 @@ test "a “not seen” sentence whose verb is always singular is said of each pa
     (`{name} not seen.`, "Pancreas and aorta not seen."),
     (`Gas hides the {name}.`, "Gas hides the pancreas and aorta."),
   )
-  expect report_of(upper_abdomen(:unseen, sentence), ["pancreas", "aorta"], :unseen)
+  expect report_with_each(upper_abdomen(:unseen, sentence), ["pancreas", "aorta"], :unseen)
     == "{said} / The liver and spleen are normal."
 }
 
@@ -162,7 +148,7 @@ test "so is an “abnormal” one" {
     ),
     (`There is {finding} in the {name}.`, "There is calcification in the liver and spleen."),
   )
-  expect report_of(
+  expect report_with_each(
     upper_abdomen(:abnormal, sentence),
     ["liver", "spleen"],
     :abnormal("calcification"),
@@ -172,7 +158,7 @@ test "so is an “abnormal” one" {
 test "it's still lent to a pair, as it's written" {
   var outline = organs()
   write(edit outline, root, :unseen, `The {name} is not seen.`)
-  expect report_but(outline, [(kidney, :both, :unseen), (aorta, :both, :unseen)])
+  expect report_but_named(outline, [("kidney", :both, :unseen), ("aorta", :both, :unseen)])
     == "The kidneys is not seen. / The aorta is not seen. / The liver, pancreas and spleen are normal."
 }
 
@@ -221,8 +207,11 @@ test "parts share a lent sentence just if no word that ends in “s” directly 
   start = if is_abnormal { `With {finding} by the {name}: ` } else { `As for the {name}: ` }
   sentence = start + clauses.map(it => it.written).join(". ").replace("} ", "}" + space.written)
   outline = upper_abdomen(if is_abnormal { :abnormal } else { :unseen }, sentence)
-  said =
-    report_of(outline, ["pancreas", "aorta"], if is_abnormal { consolidation } else { :unseen })
+  said = report_with_each(
+    outline,
+    ["pancreas", "aorta"],
+    if is_abnormal { consolidation } else { :unseen },
+  )
   expect said.contains("the pancreas and aorta:") == clauses.all(it => it.is_shared)
   expect (said.contains("the pancreas:") and said.contains("the aorta:"))
     == clauses.any(it => not it.is_shared)

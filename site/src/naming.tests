@@ -1,6 +1,6 @@
 // Reads reports back as a stranger would, in drawn outlines whose names often coincide.
 import ./findings { Case }
-import ./fixtures { normal_but, write }
+import ./fixtures { lines_of, normal_but, write }
 import ./generators { Marking, Position, marked }
 import ./outline { root }
 import ./part { Part, Slot }
@@ -101,7 +101,7 @@ test "a sentence can be taken to mean only the parts and the sides that it's abo
   expect twins.all(Names(outline)).is_empty()
 
   case = marked(outline, markings)
-  for line in prose.paragraphs(outline, case).flat_map(paragraph => paragraph.lines) {
+  for line in lines_of(outline, case) {
     read = meanings(outline, line.text.replace("abnormal, ", ""))
     expect read.sorted_by(it => it.at) == line.statement.subjects
   }
@@ -215,8 +215,6 @@ test "a region is left out only where her own words tell which part it is" (
   }
 
   for case in cases {
-    for line in prose.paragraphs(outline, case).flat_map(paragraph => paragraph.lines) {
-      expect_told_apart(outline, line)
-    }
+    for line in lines_of(outline, case) { expect_told_apart(outline, line) }
   }
 }

@@ -1,15 +1,14 @@
 // Wording such as "on the {side}", which only reads properly with "right" or "left".
 import ./findings { Finding }
 import ./fixtures {
-  chest_lower_zone, chest_with, first_paragraph_but, pleural_space, worded_outline, write,
+  chest_lower_zone, chest_with, consolidation, first_paragraph_but, lines_of, pleural_space,
+  worded_outline, write,
 }
 import ./gaps
 import ./generators { Marking, Position, marked }
 import ./part { Slot }
-import ./prose
 import ./sentence
 
-const consolidation = Finding.abnormal("consolidation")
 const fluid = Finding.abnormal("fluid")
 
 test "two normal sides each get their own statement, unless the wording can be plural" {
@@ -69,7 +68,7 @@ test "a side after “the” is only ever the right or the left, and what it lea
     write(edit outline, at, slot, if is_blank { "" } else { on_the_side(slot) })
   }
 
-  for line in prose.paragraphs(outline, marked(outline, markings)).flat_map(it => it.lines) {
+  for line in lines_of(outline, marked(outline, markings)) {
     subject = line.statement.named()[0]
     if line.text.starts_with("On the") {
       expect subject.sides != :both and outline.is_sided(subject.at)

@@ -1,29 +1,15 @@
 import ./findings { Case, Finding, Side, Sides }
-import ./fixtures { lung, lung_and_heart, open_report_with, report_but, write }
+import ./fixtures { blank_with, lung_with_otherwise, pin, position, report_but_named, write }
 import ./generators {
   Marking, OtherwiseOutline, Position, Sprig, Sprigs, cases_from, grown, marked,
 }
-import ./part { Part }
 import ./prose { Line }
 import ./samples
 
-fn position(outline: Outline, name: Str) -> Size {
-  outline.nodes.find_where(node => node.part.name == name) else panic("no part is {name}")
-}
-
-// Returns the report with these parts pinned, and everything normal but the exceptions.
-fn report_with(take outline: Outline, pinned: [Str], exceptions: [(Str, Sides, Finding)]) -> Text {
-  for name in pinned { open_report_with(edit outline, position(outline, name)) }
-  report_but(
-    outline,
-    exceptions.map(((name, sides, found)) => (Int(position(outline, name)), sides, found)),
-  )
-}
-
-fn blank_with(names: [Str], paired: Str = "") -> Outline {
-  var outline = copy samples.blank().outline
-  for name in names { outline.add(root, Part { name, is_paired: name == paired }) }
-  outline
+// Returns the report with these parts pinned, and everything normal but the others.
+fn report_with(take outline: Outline, pinned: [Str], others: [(Str, Sides, Finding)]) -> Text {
+  for name in pinned { pin(edit outline, position(outline, name)) }
+  report_but_named(outline, others)
 }
 
 fn ct() -> Outline { samples.abdomen().outline }
@@ -89,17 +75,11 @@ test "an “otherwise” sentence brings the exceptions in its region, and no ot
     == "The right collecting system shows moderate dilatation. The right ureter contains a 5 mm stone. The urinary tract is otherwise normal. / The gallbladder is not seen, and may have been removed. The bile ducts are not dilated. The liver, pancreas, spleen and adrenal glands are normal. / The bowel, including the appendix, is normal. / No free fluid or gas. / The lung bases are clear."
 }
 
-fn chest() -> Outline {
-  var outline = lung_and_heart()
-  write(edit outline, lung, :otherwise, `The {name} {is|are} otherwise clear.`)
-  outline
-}
-
 const pneumonia: (Str, Sides, Finding) = ("lower zone", :left, :abnormal("consolidation"))
 
 test "one side's “otherwise” sentence brings nothing from the other side" {
   expect report_with(
-    chest(),
+    lung_with_otherwise(),
     ["mid zone"],
     [("lung", :right, :unreviewed), ("upper zone", :right, :unseen), pneumonia],
   )
@@ -108,7 +88,7 @@ test "one side's “otherwise” sentence brings nothing from the other side" {
 
 test "an exception leaves its “otherwise” sentence behind, if that covers nothing pinned" {
   expect report_with(
-    chest(),
+    lung_with_otherwise(),
     ["lower zone"],
     [("upper zone", :left, :unseen), ("lower zone", :both, :abnormal("atelectasis"))],
   )
@@ -153,7 +133,7 @@ fn rearranged(outline: Outline, case: Case, pinned: [Int]) -> List<List<Line>> {
 
 fn expect_as_modeled(outline: Outline, case: Case, pinned: [Int]) {
   var with_pins = copy outline
-  for at in pinned { open_report_with(edit with_pins, at) }
+  for at in pinned { pin(edit with_pins, at) }
   expect prose.paragraphs(with_pins, case).map(it => it.lines) == rearranged(outline, case, pinned)
 }
 

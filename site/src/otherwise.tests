@@ -1,49 +1,40 @@
 import ./findings { Finding, Sides }
 import ./fixtures {
-  heart, knee, lateral_anterior, lower_zone, lung, lung_and_heart, medial, medial_body,
-  medial_posterior, mid_zone, report_but, upper_zone, write,
+  blank_with, consolidation, heart, knee, lateral_anterior, lower_zone, lung, lung_with_otherwise,
+  make_stand_alone, medial, medial_body, medial_posterior, mid_zone, report_but, upper_zone, write,
 }
 import ./gaps
 import ./outline { root }
 import ./part { Part }
 import ./samples
 
-const consolidation = Finding.abnormal("consolidation")
 const pneumonia: (Int, Sides, Finding) = (lower_zone, :left, consolidation)
 
-fn chest(sentence: Str = `The {name} {is|are} otherwise clear.`) -> Outline {
-  var outline = lung_and_heart()
-  write(edit outline, lung, :otherwise, sentence)
-  outline
-}
-
-fn make_stand_alone(edit outline: Outline, at: Size) {
-  outline.set_part(at, Part { ..outline.part(at), stands_alone: true })
-}
-
 test "it's said of both sides if it takes over something on each" {
-  expect report_but(chest(), [pneumonia])
+  expect report_but(lung_with_otherwise(), [pneumonia])
     == "The left lower zone shows consolidation. The lungs are otherwise clear. / The heart is normal."
 }
 
 test "if not, each side is tried by itself" {
-  expect report_but(chest(), [pneumonia, (lung, :right, :unreviewed)])
+  expect report_but(lung_with_otherwise(), [pneumonia, (lung, :right, :unreviewed)])
     == "The left lower zone shows consolidation. The left lung is otherwise clear. / The heart is normal."
-  expect report_but(chest(), [pneumonia, (lung, :right, :unseen)])
+  expect report_but(lung_with_otherwise(), [pneumonia, (lung, :right, :unseen)])
     == "The right lung is not seen. The left lower zone shows consolidation. The left lung is otherwise clear. / The heart is normal."
-  expect report_but(chest(), [(lung, :right, :unseen)])
+  expect report_but(lung_with_otherwise(), [(lung, :right, :unseen)])
     == "The right lung is not seen. / The heart and left lung are normal."
 }
 
 test "one side takes over only what would be named on that side alone" {
-  expect report_but(chest(), [pneumonia, (upper_zone, :right, :unreviewed)])
+  expect report_but(lung_with_otherwise(), [pneumonia, (upper_zone, :right, :unreviewed)])
     == "The left lower zone shows consolidation. The mid zones and right lower zone are clear. The left lung is otherwise clear. / The heart is normal."
-  expect report_but(chest(), [pneumonia, (lower_zone, :right, :unreviewed)])
+  expect report_but(lung_with_otherwise(), [pneumonia, (lower_zone, :right, :unreviewed)])
     == "The left lower zone shows consolidation. The upper zones and mid zones are clear. / The heart is normal."
 }
 
 test "wording that could deny the exception, or vouch for the other side, isn't used" {
-  expect report_but(chest(`The {name} {is|are} otherwise clear. No consolidation.`), [pneumonia])
+  expect report_but(lung_with_otherwise(`The {name} {is|are} otherwise clear. No consolidation.`), [
+    pneumonia,
+  ])
     == "The left lower zone shows consolidation. The left upper zone and left mid zone are clear. / The heart and right lung are normal."
 
   for sentence in [
@@ -51,17 +42,17 @@ test "wording that could deny the exception, or vouch for the other side, isn't 
     `No other {side} opacity in the lungs.`,
     `The {name} {is|are} otherwise clear. No other lesion.`,
   ] {
-    expect report_but(chest(sentence), [pneumonia, (lung, :right, :unreviewed)])
+    expect report_but(lung_with_otherwise(sentence), [pneumonia, (lung, :right, :unreviewed)])
       == "The left lower zone shows consolidation. The left upper zone and left mid zone are clear. / The heart is normal."
   }
 }
 
 test "it follows matching exceptions, and those that stay separate" {
-  expect report_but(chest(), [pneumonia, (mid_zone, :both, consolidation)])
+  expect report_but(lung_with_otherwise(), [pneumonia, (mid_zone, :both, consolidation)])
     == "The mid zones and left lower zone show consolidation. The lungs are otherwise clear. / The heart is normal."
 
   nodule = Finding.abnormal("a nodule")
-  expect report_but(chest(), [(mid_zone, :left, nodule), (lower_zone, :left, nodule)])
+  expect report_but(lung_with_otherwise(), [(mid_zone, :left, nodule), (lower_zone, :left, nodule)])
     == "The left mid zone shows a nodule. The left lower zone shows a nodule. The lungs are otherwise clear. / The heart is normal."
 }
 
@@ -80,7 +71,7 @@ test "it takes over notes in brackets, though their gaps are still listed" {
 }
 
 test "an outer region takes over an inner one's sentence, unless that stands alone" {
-  var outline = chest()
+  var outline = lung_with_otherwise()
   write(edit outline, root, :otherwise, "No other abnormality.")
   expect report_but(outline, [pneumonia])
     == "The left lower zone shows consolidation. / No other abnormality."
@@ -97,7 +88,7 @@ test "an outer region takes over an inner one's sentence, unless that stands alo
 }
 
 test "a region that stands alone keeps the sentence for its normal side from its own “otherwise” too" {
-  var outline = chest()
+  var outline = lung_with_otherwise()
   write(edit outline, lung, :normal, `The {name} {is|are} clear.`)
   make_stand_alone(edit outline, lung)
   expect report_but(outline, [pneumonia])
@@ -105,7 +96,7 @@ test "a region that stands alone keeps the sentence for its normal side from its
 }
 
 test "a region that has lost its parts doesn't use the sentence that it had" {
-  var outline = chest()
+  var outline = lung_with_otherwise()
   for _ in 0..3 { outline.remove(upper_zone) }
   expect report_but(outline, [(lung, :left, consolidation)])
     == "The left lung shows consolidation. / The heart and right lung are normal."
@@ -129,9 +120,7 @@ const fibroids: (Int, Sides, Finding) = (uterus, :both, :abnormal("fibroids"))
 const right_cyst: (Int, Sides, Finding) = (ovary, :right, :abnormal("a cyst"))
 
 fn pelvic_ultrasound() -> Outline {
-  var outline = copy samples.blank().outline
-  outline.add(root, Part { name: "uterus" })
-  outline.add(root, Part { name: "ovary", is_paired: true })
+  var outline = blank_with(["uterus", "ovary"], paired: "ovary")
   write(edit outline, root, :otherwise, "No other abnormality.")
   outline
 }

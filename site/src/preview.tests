@@ -1,5 +1,6 @@
-import ./fixtures { abdomen, bare_outline, cortex, kidney, pelvis, ureter, urinary_tract, write }
+import ./fixtures { bare_outline, cortex, kidney, pelvis, report_of, ureter, urinary_tract, write }
 import ./generators { Marking, Sprig, Sprigs, grown, marked }
+import ./outline { root }
 
 test "a missing sentence is a gap only for a structure that nothing else speaks for" {
   var outline = bare_outline()
@@ -14,8 +15,8 @@ test "a missing sentence is a gap only for a structure that nothing else speaks 
 
 test "a lent sentence that names a pair is explained where it's written and where it's borrowed" {
   var outline = bare_outline()
-  write(edit outline, abdomen, :unseen, `Gas hides the {name} and ureters.`)
-  expect of(Names(outline), abdomen, :unseen)[1..] == [:not_for_one_side(:names_pair("ureters"))]
+  write(edit outline, root, :unseen, `Gas hides the {name} and ureters.`)
+  expect of(Names(outline), root, :unseen)[1..] == [:not_for_one_side(:names_pair("ureters"))]
   expect of(Names(outline), ureter, :unseen)[1..]
     == [:gap_on_one_side(Problem.names_pair("ureters"))]
   expect of(Names(outline), kidney, :unseen).all(it => it is :says(_, _))
@@ -36,7 +37,7 @@ test "a list or a lent sentence is explained if it names a pair inside one of it
   expect of(Names(outline), urinary_tract, :remaining)[1..]
     == [:not_for_one_side(:names_pair("renal pelves"))]
 
-  write(edit outline, abdomen, :unseen, `Gas hides the {name} and renal cortices.`)
+  write(edit outline, root, :unseen, `Gas hides the {name} and renal cortices.`)
   expect of(Names(outline), kidney, :unseen).last()
     == Preview.not_for_one_side(:names_pair("renal cortices"))
 }
@@ -57,8 +58,8 @@ test "a sentence that only serves one side is explained, along with anything tha
   expect of(Names(outline), ureter, :normal_one_side)
     == [:gap_on_one_side(Problem.names_pair("ureters"))]
 
-  write(edit outline, abdomen, :unseen, `Gas on the {side} hides the {name} and ureters.`)
-  expect of(Names(outline), abdomen, :unseen)
+  write(edit outline, root, :unseen, `Gas on the {side} hides the {name} and ureters.`)
+  expect of(Names(outline), root, :unseen)
     == [:not_for_both_sides(:side_after_the), :not_for_one_side(:names_pair("ureters"))]
 }
 
@@ -85,7 +86,6 @@ test "nothing that the editor hides changes a report or its gaps" (
   expect gaps.all(shown) == gaps.all(outline)
   for marking in markings {
     case = marked(outline, [marking])
-    expect prose.plain_text(prose.paragraphs(shown, case))
-      == prose.plain_text(prose.paragraphs(outline, case))
+    expect report_of(shown, case) == report_of(outline, case)
   }
 }

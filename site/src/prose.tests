@@ -1,17 +1,16 @@
 import ./fixtures {
-  bare_outline, bladder, cortex, kidney, knee, lateral_anterior, liver, medial, medial_body,
-  medial_posterior, normal_but, pelvis, ureter, urinary_tract, worded_outline, write,
+  bare_outline, bladder, cortex, kidney, knee, lateral_anterior, lines_of, liver, medial,
+  medial_body, medial_posterior, normal_but, pelvis, report_of, set_paired, ureter, urinary_tract,
+  worded_outline, write,
 }
 import ./generators { Marking, Position, marked, telltale }
 import ./part { Part, Slot }
 import ./samples
 
-fn text(outline: Outline, case: Case) -> Text { plain_text(paragraphs(outline, case)) }
-
 test "one exception unfolds the report only as far as it has to" {
   outline = worded_outline()
-  expect text(outline, normal_but(outline, [])) == "Normal study."
-  expect text(outline, normal_but(outline, [(cortex, :right, :abnormal("a cyst"))])) == """
+  expect report_of(outline, normal_but(outline, [])) == "Normal study."
+  expect report_of(outline, normal_but(outline, [(cortex, :right, :abnormal("a cyst"))])) == """
     The right renal cortex shows a cyst. The right renal pelvis is normal. The ureters, bladder and left kidney are normal.
 
     The liver and spleen are normal.
@@ -23,10 +22,10 @@ test "two sides share a sentence only if their descriptions match" {
   var case = Case("")
   case.set(outline, cortex, :right, :abnormal("scarring"))
   case.set(outline, cortex, :left, :abnormal("scarring "))
-  expect text(outline, case) == "The renal cortices show scarring."
+  expect report_of(outline, case) == "The renal cortices show scarring."
 
   case.set(outline, cortex, :left, :abnormal(""))
-  expect text(outline, case)
+  expect report_of(outline, case)
     == "The right renal cortex shows scarring. The left renal cortex shows an abnormality."
 }
 
@@ -34,14 +33,14 @@ test "a description keeps its decimal point, and doesn't double the full stop" {
   outline = worded_outline()
   var case = Case("")
   case.set(outline, liver, :both, :abnormal("a .5 cm cyst."))
-  expect text(outline, case) == "The liver shows a .5 cm cyst."
+  expect report_of(outline, case) == "The liver shows a .5 cm cyst."
 }
 
 test "the only normal part that remains says its own sentence" {
   outline = worded_outline()
   var case = Case("")
   case.mark(outline, kidney, :left, :normal)
-  expect text(outline, case) == "The left kidney enhances normally."
+  expect report_of(outline, case) == "The left kidney enhances normally."
 }
 
 test "a plural name takes a plural verb" {
@@ -50,7 +49,7 @@ test "a plural name takes a plural verb" {
   outline.set_part(ureter, Part { name: "ribs", is_plural: true, is_paired: true })
   case.mark(outline, liver, :both, :unseen)
   case.mark(outline, ureter, :left, :unseen)
-  expect text(outline, case) == "The bile ducts are not seen.\n\nThe left ribs are not seen."
+  expect report_of(outline, case) == "The bile ducts are not seen.\n\nThe left ribs are not seen."
 }
 
 test "only an abnormality is called bilateral" {
@@ -58,11 +57,11 @@ test "only an abnormality is called bilateral" {
   write(edit outline, ureter, :normal, `No {side} hydroureter.`)
   write(edit outline, ureter, :abnormal, `{side} {finding}`)
   case.mark(outline, ureter, :both, :normal)
-  expect text(outline, case) == "No hydroureter."
+  expect report_of(outline, case) == "No hydroureter."
   case.set(outline, ureter, :left, :abnormal("stenting"))
-  expect text(outline, case) == "No right hydroureter. Left stenting."
+  expect report_of(outline, case) == "No right hydroureter. Left stenting."
   case.set(outline, ureter, :right, :abnormal("stenting"))
-  expect text(outline, case) == "Bilateral stenting."
+  expect report_of(outline, case) == "Bilateral stenting."
 }
 
 test "a finding with no wording leaves a note" {
@@ -70,7 +69,7 @@ test "a finding with no wording leaves a note" {
   var case = Case("")
   case.set(outline, ureter, :left, :abnormal("a stone"))
   case.mark(outline, bladder, :both, :unseen)
-  expect text(outline, case)
+  expect report_of(outline, case)
     == "[No wording: left ureter abnormal, a stone] [No wording: bladder not seen]"
 }
 
@@ -79,7 +78,7 @@ const tear = Finding.abnormal("a tear")
 test "parts that share a name are told apart by their regions" {
   outline = knee()
   case = normal_but(outline, [(medial_posterior, :both, tear), (lateral_anterior, :both, tear)])
-  expect text(outline, case) == """
+  expect report_of(outline, case) == """
     The posterior horn of the medial meniscus shows a tear. The anterior horn and body of the medial meniscus are intact.
 
     The anterior horn of the lateral meniscus shows a tear. The body and posterior horn of the lateral meniscus are intact.
@@ -90,16 +89,16 @@ test "a region isn't added to a sentence that names it already" {
   var outline = knee()
   case = normal_but(outline, [(medial_posterior, :both, tear), (lateral_anterior, :both, tear)])
   write(edit outline, medial, :remaining, `The {parts} of the medial meniscus {is|are} intact.`)
-  expect text(outline, case) == text(knee(), case)
+  expect report_of(outline, case) == report_of(knee(), case)
 }
 
 test "her words name a region by either of its names, but a description doesn't" {
   var outline = knee(is_paired: true), case = Case("")
   write(edit outline, medial, :unseen, `The {name} of the Medial {Meniscus|Menisci} {is|are} gone.`)
   case.mark(outline, medial_body, :both, :unseen)
-  expect text(outline, case) == "The bodies of the Medial Menisci are gone."
+  expect report_of(outline, case) == "The bodies of the Medial Menisci are gone."
   case.set(outline, medial_body, :right, :abnormal("a medial meniscus cyst"))
-  expect text(outline, case)
+  expect report_of(outline, case)
     == "The body of the right medial meniscus shows a medial meniscus cyst. The left body of the Medial Meniscus is gone."
 }
 
@@ -114,11 +113,11 @@ test "a region isn't named by words that are part of another's longer name" {
 
   write(edit outline, root, :normal, "")
   write(edit outline, root, :remaining, "")
-  expect text(outline, case)
+  expect report_of(outline, case)
     == "The margin of the L4 is smooth at the L4-5 disc.\n\nThe margin is smooth at the L4-5 disc."
 
   write(edit outline, 2, :normal, `The {name} of L4 {is|are} smooth at the L4-5 disc.`)
-  expect text(outline, case).starts_with("The margin of L4 is smooth at the L4-5 disc.")
+  expect report_of(outline, case).starts_with("The margin of L4 is smooth at the L4-5 disc.")
 }
 
 test "a region isn't named by a plural that another region has too" {
@@ -128,7 +127,7 @@ test "a region isn't named by a plural that another region has too" {
   write(edit outline, 2, :unseen, `Of the {lungs|lungs}, the {name} {is|are} hidden.`)
   case.mark(outline, 2, :left, :unseen)
   write(edit outline, root, :unseen, "")
-  expect text(outline, case) == "Of the lungs, the base of the left lung is hidden."
+  expect report_of(outline, case) == "Of the lungs, the base of the left lung is hidden."
 }
 
 test "her words can name a region with its side, which another part may be called too" {
@@ -139,7 +138,7 @@ test "her words can name a region with its side, which another part may be calle
   // Outside braces, these words would name the pair inside, and so couldn't be said of one side.
   write(edit outline, root, :unseen, `No {name} on this examination, by the {|left horns}.`)
   case.mark(outline, horns, :left, :unseen)
-  expect text(outline, case)
+  expect report_of(outline, case)
     == "No left horns of the examination on this examination, by the left horns."
 }
 
@@ -148,7 +147,7 @@ test "a lent sentence gets the region anyway if its words fit both parts of that
   case.mark(outline, medial + 1, :both, :unseen)
   case.mark(outline, lateral_anterior, :both, :unseen)
   write(edit outline, root, :unseen, `Metal by the medial meniscus hides the {name}.`)
-  expect text(outline, case) == """
+  expect report_of(outline, case) == """
     Metal by the medial meniscus hides the anterior horn.
 
     Metal by the medial meniscus hides the anterior horn of the lateral meniscus.
@@ -160,7 +159,7 @@ test "a lent sentence gets the region anyway if its words fit both parts of that
     :unseen,
     `Metal by the medial meniscus and lateral meniscus hides the {name}.`,
   )
-  expect text(outline, case) == """
+  expect report_of(outline, case) == """
     Metal by the medial meniscus and lateral meniscus hides the anterior horn of the medial meniscus.
 
     Metal by the medial meniscus and lateral meniscus hides the anterior horn of the lateral meniscus.
@@ -171,12 +170,12 @@ test "a region's own sentence needs no region added, though it mentions the othe
   var outline = knee(), case = Case("")
   case.mark(outline, medial_body, :both, :unseen)
   write(edit outline, medial, :unseen, `The lateral meniscus hides the medial meniscus {name}.`)
-  expect text(outline, case) == "The lateral meniscus hides the medial meniscus body."
+  expect report_of(outline, case) == "The lateral meniscus hides the medial meniscus body."
 }
 
 test "the side goes on the region" {
   outline = knee(is_paired: true)
-  expect text(outline, normal_but(outline, [(medial_posterior, :left, tear)])) == """
+  expect report_of(outline, normal_but(outline, [(medial_posterior, :left, tear)])) == """
     The posterior horn of the left medial meniscus shows a tear. The anterior horn and body of the left medial meniscus are intact.
 
     The lateral menisci and right medial meniscus are normal.
@@ -186,7 +185,7 @@ test "the side goes on the region" {
 test "a region is plural for both sides, and in a list that mixes them" {
   outline = knee(is_paired: true)
   case = normal_but(outline, [(medial_posterior, :both, tear), (medial_body, :left, :unseen)])
-  expect text(outline, case) == """
+  expect report_of(outline, case) == """
     The body of the left medial meniscus is not seen. The posterior horns of the medial menisci show a tear. The anterior horns and right body of the medial menisci are intact.
 
     The lateral menisci are normal.
@@ -215,7 +214,7 @@ test "regions follow until one has a name of its own, and the side stays if none
   var case = Case("")
   case.set(outline, upper_annulus, :both, :abnormal("a fissure"))
   case.set(outline, lower_foramen, :left, :abnormal("narrowing"))
-  expect text(outline, case) == """
+  expect report_of(outline, case) == """
     The annulus of the disc of the L4-5 level shows a fissure.
 
     The left foramen of the L5-S1 level shows narrowing.
@@ -226,18 +225,19 @@ test "of several regions with sides, the outermost takes the side and all are pl
   outline = spine(is_paired: true)
   var case = Case("")
   case.mark(outline, upper_annulus, :left, :normal)
-  expect text(outline, case) == "[No wording: annulus of the disc of the left L4-5 level normal]"
+  expect report_of(outline, case)
+    == "[No wording: annulus of the disc of the left L4-5 level normal]"
   case.mark(outline, upper_annulus, :both, :unseen)
-  expect text(outline, case) == "The annuli of the discs of the L4-5 levels are not seen."
+  expect report_of(outline, case) == "The annuli of the discs of the L4-5 levels are not seen."
 }
 
 test "all the regions are added unless her words name them all" {
   var outline = spine(), case = Case("")
   case.mark(outline, upper_annulus, :both, :unseen)
   write(edit outline, upper_level, :unseen, `No {name} at the L4-5 level.`)
-  expect text(outline, case) == "No annulus of the disc of the L4-5 level at the L4-5 level."
+  expect report_of(outline, case) == "No annulus of the disc of the L4-5 level at the L4-5 level."
   write(edit outline, upper_level, :unseen, `No {name} in the disc at the L4-5 level.`)
-  expect text(outline, case) == "No annulus in the disc at the L4-5 level."
+  expect report_of(outline, case) == "No annulus in the disc at the L4-5 level."
 }
 
 test "a name with its side is shared only where another part has those words" {
@@ -250,7 +250,7 @@ test "a name with its side is shared only where another part has those words" {
   }
 
   case.set(outline, 2, :right, :abnormal("a cyst"))
-  expect text(outline, case) == """
+  expect report_of(outline, case) == """
     The right lobe shows a cyst. The left lobe of the thyroid is not seen.
 
     The Left lobe of the liver is not seen.
@@ -261,7 +261,7 @@ test "the top part has no region to add" {
   var outline = knee(), case = Case("")
   outline.set_part(root, Part { ..outline.part(root), name: "body" })
   case.mark(outline, root, :both, :unseen)
-  expect text(outline, case) == "The body is not seen."
+  expect report_of(outline, case) == "The body is not seen."
 }
 
 test "a sentence that names the pair isn't said of one side" {
@@ -271,23 +271,24 @@ test "a sentence that names the pair isn't said of one side" {
   write(edit outline, ovary, :normal, `The ovaries are normal, with no {side} adnexal mass.`)
   case.mark(outline, ovary, :right, :normal)
   case.mark(outline, ovary, :left, :abnormal)
-  expect text(outline, case) == "The left ovary shows an abnormality.\n\nThe right ovary is normal."
+  expect report_of(outline, case)
+    == "The left ovary shows an abnormality.\n\nThe right ovary is normal."
 
   write(edit outline, root, :remaining, "")
-  expect text(outline, case)
+  expect report_of(outline, case)
     == "[No wording: right ovary normal] The left ovary shows an abnormality."
 
   case.mark(outline, ovary, :both, :normal)
-  expect text(outline, case) == "The ovaries are normal, with no adnexal mass."
+  expect report_of(outline, case) == "The ovaries are normal, with no adnexal mass."
 }
 
 test "a name that's the same for one side and for both can be said of one" {
   var outline = copy samples.blank().outline, case = Case("")
   for added in part.from_names("ribs, sternum") { outline.add(root, added) }
-  outline.set_part(1, Part { ..outline.part(1), is_paired: true })
+  set_paired(edit outline, 1, true)
   write(edit outline, 1, :normal, `The {side} ribs are intact.`)
   case.mark(outline, 1, :right, :normal)
-  expect text(outline, case) == "The right ribs are intact."
+  expect report_of(outline, case) == "The right ribs are intact."
 }
 
 test "a list isn't said of one side if its plural speaks of both" {
@@ -298,7 +299,7 @@ test "a list isn't said of one side if its plural speaks of both" {
   case.mark(outline, kidney, :left, :normal)
   case.mark(outline, cortex, :left, :unreviewed)
   case.mark(outline, pelvis, :right, :unseen)
-  expect text(outline, case)
+  expect report_of(outline, case)
     == "The right renal pelvis is not seen. [No wording: left renal pelvis normal] [No wording: left renal artery normal]"
 }
 
@@ -306,22 +307,23 @@ test "a word for both that's in braces only counts where it would be read" {
   var outline = bare_outline(), case = Case("")
   write(edit outline, ureter, :normal, `{The|Both} {name} {is|are} normal.`)
   case.mark(outline, ureter, :left, :normal)
-  expect text(outline, case) == "The left ureter is normal."
+  expect report_of(outline, case) == "The left ureter is normal."
 
   outline.set_part(ureter, Part { ..outline.part(ureter), name: "ribs", is_plural: true })
-  expect text(outline, case) == "[No wording: left ribs normal]"
+  expect report_of(outline, case) == "[No wording: left ribs normal]"
   case.mark(outline, ureter, :both, :normal)
-  expect text(outline, case) == "Both ribs are normal."
+  expect report_of(outline, case) == "Both ribs are normal."
 }
 
 test "normal wording isn't said of one side if a second sentence in it speaks for both" {
   var outline = worded_outline(), case = Case("")
   write(edit outline, kidney, :normal, `The {name} {is|are} normal in size. No hydronephrosis.`)
   case.mark(outline, kidney, :both, :normal)
-  expect text(outline, case) == "The kidneys are normal in size. No hydronephrosis."
+  expect report_of(outline, case) == "The kidneys are normal in size. No hydronephrosis."
 
   case.set(outline, kidney, :right, :abnormal("hydronephrosis"))
-  expect text(outline, case) == "The right kidney shows hydronephrosis. The left kidney is normal."
+  expect report_of(outline, case)
+    == "The right kidney shows hydronephrosis. The left kidney is normal."
 }
 
 const pairs: List<(Int, Str)> = [
@@ -340,17 +342,13 @@ test "no line names a pair while it speaks for just one side of it, or of any of
   is_tract_paired: Bool,
 ) {
   var outline = worded_outline()
-  outline.set_part(urinary_tract, Part {
-    ..outline.part(urinary_tract),
-    is_paired: is_tract_paired,
-  })
-
+  set_paired(edit outline, urinary_tract, is_tract_paired)
   for (at, slot, pair) in written {
     aside = if pair is some(index) { " (see {pairs[index].1})" } else { "" }
     write(edit outline, at, slot, "{telltale(slot)}{aside}")
   }
 
-  for line in paragraphs(outline, marked(outline, markings)).flat_map(it => it.lines) {
+  for line in lines_of(outline, marked(outline, markings)) {
     for (pair, name) in pairs {
       if not line.text.contains("(see {name})") { continue }
 
@@ -384,7 +382,7 @@ test "every sentence that calls one side normal says which side" (
     write(edit outline, at, slot, clauses.map(it => clause_text(it, slot == :remaining)).join(" "))
   }
 
-  for line in paragraphs(outline, marked(outline, markings)).flat_map(it => it.lines) {
+  for line in lines_of(outline, marked(outline, markings)) {
     if line.statement.finding != :normal { continue }
 
     for subject in line.statement.subjects.filter(it => it.sides != :both) {

@@ -1,11 +1,12 @@
 // Checks the brief's three rules against finished prose, for drawn outlines and drawn sentences.
 // The reader here sees only the text, and takes it for both sides unless it says which.
 import ./findings { Case, Finding, Side }
-import ./fixtures { bare_outline, bladder, cortex, liver, pelvis, spleen, ureter, write }
+import ./fixtures {
+  bare_outline, bladder, cortex, liver, pelvis, position, report_of, spleen, ureter, write,
+}
 import ./generators { Marking, Position, Sprig, Sprigs, grown, marked, telltale }
 import ./outline { Outline, root }
 import ./part { Slot }
-import ./prose
 
 // Returns what a reader learns from the words that are said of a structure, in order. "Otherwise"
 // means normal, unless something has been said of it already.
@@ -42,7 +43,7 @@ fn hear_name(outline: Outline, written: [Str], says_both: Bool, found: Str) -> H
   words = written.map(word => word.cut('-').0)
   name = words[words.size - 1]
   singular = name.strip_suffix("s") else name
-  at = outline.nodes.find_where(node => node.part.name == singular) else panic("no part is {name}")
+  at = position(outline, singular)
   if words.any(word => word is "right" | "left" | "bilateral") { expect outline.is_sided(at) }
   if words.has("bilateral") { expect found is "cyst" | "stone" }
 
@@ -90,7 +91,7 @@ fn hear(outline: Outline, report: Str) -> List<Heard> {
 // One true word for each reviewed side is all three rules: nothing is wrongly called normal,
 // nothing is said twice or left out, and no name stands for two sides that differ.
 fn expect_true_to_the_case(outline: Outline, case: Case) {
-  heard = hear(outline, prose.plain_text(prose.paragraphs(outline, case)))
+  heard = hear(outline, report_of(outline, case))
   for structure in outline.structures(root) {
     for side in Side.all {
       about = heard.filter(it => outline.contains(it.at, structure) and (it.side else side) == side)
@@ -155,7 +156,7 @@ test "the abdomen's prose says each reviewed finding once, and nothing else" (
   for (at, slot) in written { write(edit outline, at, slot, telltale(slot)) }
   case = marked(outline, markings)
 
-  said = hear_abdomen(prose.plain_text(prose.paragraphs(outline, case)))
+  said = hear_abdomen(report_of(outline, case))
   for structure in [liver, spleen, cortex, pelvis, ureter, bladder] {
     for side in Side.all {
       words = said.filter(it => names_for(structure, side).has(it.0)).map(it => it.1)

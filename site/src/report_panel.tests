@@ -1,5 +1,5 @@
 import test_tabs { css, open_tab }
-import ./fixtures { lower_zone, lung, lung_and_heart, normal_but, write }
+import ./fixtures { lower_zone, lung_with_otherwise, normal_but }
 import ./page { covered, open_with, select, selected }
 
 with test_tabs
@@ -41,8 +41,7 @@ test "the outline shows what a sentence covers" {
 }
 
 test "an “otherwise” sentence shows just what it covers, and opens its field" {
-  var outline = lung_and_heart()
-  write(edit outline, lung, :otherwise, `The {name} {is|are} otherwise clear.`)
+  outline = lung_with_otherwise()
   tab = open_with(outline, normal_but(outline, [(lower_zone, :left, :unseen)]))
   sentence = css(".sentence", text: "The lungs are otherwise clear.")
   tab.hover(sentence)

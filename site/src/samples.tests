@@ -1,15 +1,13 @@
+import ./fixtures { report_of }
 import ./gaps
 import ./naming { Names }
 import ./problems
-import ./prose
 import ./twins
 
-fn report_of(template: Template) -> Text {
-  prose.plain_text(prose.paragraphs(template.outline, template.case()))
-}
+fn first_report(template: Template) -> Text { report_of(template.outline, template.case()) }
 
 test "the abdomen's first case" {
-  expect report_of(abdomen()) == """
+  expect first_report(abdomen()) == """
     The gallbladder is not seen, and may have been removed. The bile ducts are not dilated. The liver, pancreas, spleen and adrenal glands are normal.
 
     The right collecting system shows moderate dilatation. The right ureter contains a 5 mm stone. The urinary tract is otherwise normal.
@@ -23,7 +21,7 @@ test "the abdomen's first case" {
 }
 
 test "the chest's first case" {
-  expect report_of(chest()) == """
+  expect first_report(chest()) == """
     There is consolidation in the left lower zone. The lungs are otherwise clear. No right pleural effusion or pneumothorax. The left pleural space contains a small effusion.
 
     The cardiac, mediastinal and hilar contours are normal.

@@ -1,10 +1,11 @@
 // Where one of her sentences ends and the next begins, which decides whether wording can be used.
 import ./findings { Case }
-import ./fixtures { chest_lower_zone, chest_lung, chest_with, first_paragraph_but, pleural_space }
+import ./fixtures {
+  chest_lower_zone, chest_lung, chest_with, first_paragraph_but, pleural_space, report_of,
+}
 import ./gaps { Gap }
 import ./outline { Outline }
 import ./part { Slot }
-import ./prose
 import ./samples
 import ./template { Template }
 
@@ -158,8 +159,7 @@ test "the samples' reports and gaps are the same with any kind of space" {
       var template = copy sample
       template.show_case(index)
       (outline, case) = respaced(template, space.written)
-      expect prose.plain_text(prose.paragraphs(outline, case))
-        == prose.plain_text(prose.paragraphs(template.outline, template.case()))
+      expect report_of(outline, case) == report_of(template.outline, template.case())
       expect gaps.all(outline) == gaps.all(template.outline)
     }
   }

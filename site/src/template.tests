@@ -1,6 +1,7 @@
 import ./findings { Finding, Mark, Side, Sides }
-import ./fixtures { abdomen, bare_outline, bladder, normal_but, worded_outline }
+import ./fixtures { bare_outline, bladder, normal_but, worded_outline }
 import ./generators { Position }
+import ./outline { root }
 import ./part { Part }
 
 test "a new case is opened, under a name of its own" {
@@ -24,7 +25,7 @@ test "a part that replaces another is unreviewed in every case" {
   var template = Template("CT", outline, normal_but(outline, []))
   template.add_case(normal_but(outline, []))
   template.change_outline(it => it.remove(bladder))
-  template.change_outline(it => it.add(abdomen, Part { name: "aorta" }))
+  template.change_outline(it => it.add(root, Part { name: "aorta" }))
   for case in template.cases {
     expect case.shared_mark(template.outline, bladder, :both) == Mark.unreviewed
   }
@@ -37,7 +38,7 @@ test "a file can't slip in a finding for a part that's added later" {
     Template.from_file(file.replace(`"structure": 8`, `"structure": 9`)) else panic("unread")
   expect template.case().shared_mark(template.outline, bladder, :both) == Mark.unreviewed
 
-  template.change_outline(it => it.add(abdomen, Part { name: "aorta" }))
+  template.change_outline(it => it.add(root, Part { name: "aorta" }))
   expect template.case().shared_mark(template.outline, 9, :both) == Mark.unreviewed
 }
 
@@ -94,7 +95,7 @@ fn take_step(edit template: Template, edit ledger: Ledger, step: Step, label: St
       }
     }
     :add(at) => template.change_outline(it => it.add(at % size, Part { name: label }))
-    :remove(at) => if at % size != abdomen { template.change_outline(it => it.remove(at % size)) }
+    :remove(at) => if at % size != root { template.change_outline(it => it.remove(at % size)) }
     :move(at, into) => template.change_outline(it => _ = it.move(at % size, into % size, none))
     :toggle_sides(at) => {
       part = copy template.outline.part(at % size)
@@ -126,21 +127,21 @@ test "each case keeps its findings on their own structures, as the outline is ed
 ) {
   var template = Template("CT", bare_outline(), Case("First"))
   template.add_case(normal_but(template.outline, []))
-  all_normal = Map.of(entries_in(template.outline, abdomen, :both), it => (it, Finding.normal))
+  all_normal = Map.of(entries_in(template.outline, root, :both), it => (it, Finding.normal))
   var ledgers: List<Ledger> = [Ledger(), all_normal]
   for number, step in steps {
     open_case = template.open_case
     take_step(edit template, edit ledgers[open_case], step, "step {number}")
 
     outline = template.outline
-    current = entries_in(outline, abdomen, :both)
+    current = entries_in(outline, root, :both)
     for edit ledger in ledgers {
       reopen_exceptions(edit ledger, outline)
       ledger.retain((entry, _) => current.has(entry))
     }
 
     for index, case in template.cases {
-      for (at, half) in halves_in(outline, abdomen) {
+      for (at, half) in halves_in(outline, root) {
         expected = ledgers[index].get((outline.part(at).name, half)) else :unreviewed
         for side in Side.all.filter(it => half == :both or it.name == half.name) {
           expect case.finding(outline, at, side) == expected

@@ -1,8 +1,9 @@
 import ./fixtures {
-  bladder, cortex, kidney, knee, medial, medial_body, normal_but, spleen, ureter, urinary_tract,
-  worded_outline, write,
+  bare_outline, bladder, cortex, kidney, knee, medial, medial_body, normal_but, report_of, spleen,
+  ureter, urinary_tract, worded_outline, write,
 }
 import ./generators { Marking, marked }
+import ./outline { root }
 import ./part { Part }
 
 fn explained(outline: Outline, case: Case) -> List<Text> {
@@ -30,7 +31,7 @@ test "each region round a part that isn't normal loses its sentence, and no othe
 }
 
 test "“otherwise” is withdrawn for just what's unreviewed, if there's an exception and a normal part" {
-  var outline = fixtures.bare_outline()
+  var outline = bare_outline()
   write(edit outline, urinary_tract, :otherwise, `The {name} {is|are} otherwise normal.`)
   var case = normal_but(outline, [(bladder, :both, :unreviewed)])
   expect explained(outline, case).is_empty()
@@ -68,7 +69,7 @@ test "a region's sentence is withdrawn exactly when it's untrue of a case that's
 ) {
   outline = worded_outline()
   case = marked(outline, markings)
-  expected = [fixtures.abdomen, urinary_tract, fixtures.kidney].filter(region => {
+  expected = [root, urinary_tract, kidney].filter(region => {
     found = outline.structures(region)
       .flat_map(at => [case.finding(outline, at, :right), case.finding(outline, at, :left)])
     found.any(it => it != :normal) and found.any(it => it != :unreviewed)
@@ -76,6 +77,6 @@ test "a region's sentence is withdrawn exactly when it's untrue of a case that's
 
   withdrawals = all(outline, case)
   expect withdrawals.map(it => Int(it.at)) == expected
-  report = prose.plain_text(prose.paragraphs(outline, case))
+  report = report_of(outline, case)
   expect withdrawals.all(it => not report.contains(it.sentence) and not it.reason.is_empty())
 }

@@ -1,5 +1,6 @@
 import ./findings { Sides }
-import ./fixtures { abdomen, bare_outline, cortex, kidney, liver, pelvis, urinary_tract, write }
+import ./fixtures { bare_outline, cortex, kidney, liver, pelvis, urinary_tract, write }
+import ./outline { root }
 import ./part { Part }
 
 fn source(outline: Outline, at: Size, sides: Sides, mark: Mark) -> (Size, Slot)? {
@@ -69,7 +70,7 @@ test "a pair inside the part counts at any depth, and is matched in the same way
   pyramids = outline.add(cortex, Part { name: "pyramids", is_plural: true })
   outline.add(pyramids, Part { name: "papilla" })
   write(edit outline, kidney, :normal, text)
-  write(edit outline, abdomen, :unseen, text)
+  write(edit outline, root, :unseen, text)
   for mark in [Mark.normal, :unseen] {
     expect (source(outline, kidney, :left, mark) is not none) == is_used
     expect source(outline, kidney, :both, mark) is not none
@@ -89,9 +90,9 @@ test "the name that counts is the one for both together, unless one side has it 
 
 test "a lent sentence or a list is passed over only for the pair that it names" {
   var outline = bare_outline()
-  write(edit outline, abdomen, :unseen, `The {name} {is|are} not seen.`)
+  write(edit outline, root, :unseen, `The {name} {is|are} not seen.`)
   write(edit outline, urinary_tract, :unseen, `Gas hides the {name} and renal cortices.`)
-  expect source(outline, cortex, :left, :unseen) == some((abdomen, Slot.unseen))
+  expect source(outline, cortex, :left, :unseen) == some((root, Slot.unseen))
   expect source(outline, pelvis, :left, :unseen) == some((urinary_tract, Slot.unseen))
 
   write(edit outline, kidney, :remaining, `The {parts} and renal cortices are normal.`)
@@ -101,10 +102,10 @@ test "a lent sentence or a list is passed over only for the pair that it names" 
 
 test "the nearest region that would name a part lends it a sentence" {
   var outline = bare_outline()
-  write(edit outline, abdomen, :unseen, `The {name} {is|are} not seen.`)
+  write(edit outline, root, :unseen, `The {name} {is|are} not seen.`)
   write(edit outline, kidney, :unseen, `Previous {side} nephrectomy.`)
   expect source(outline, kidney, :left, :unseen) == some((kidney, Slot.unseen))
-  expect source(outline, cortex, :left, :unseen) == some((abdomen, Slot.unseen))
+  expect source(outline, cortex, :left, :unseen) == some((root, Slot.unseen))
 
   write(edit outline, kidney, :unseen, `The {name} {is|are} obscured.`)
   expect source(outline, cortex, :left, :unseen) == some((kidney, Slot.unseen))
@@ -112,10 +113,10 @@ test "the nearest region that would name a part lends it a sentence" {
 
 test "normal wording isn't inherited, and a list takes only the region's own parts" {
   var outline = bare_outline()
-  write(edit outline, abdomen, :normal, `The {name} {is|are} normal.`)
+  write(edit outline, root, :normal, `The {name} {is|are} normal.`)
   expect find(outline, Subject { at: liver, sides: :both }, :normal) is none
 
-  write(edit outline, abdomen, :remaining, `The {parts} {is|are} normal.`)
+  write(edit outline, root, :remaining, `The {parts} {is|are} normal.`)
   expect find(outline, Subject { at: liver, sides: :both }, :normal) is not none
   expect find(outline, Subject { at: liver, sides: :both }, :unseen) is none
   expect find(outline, Subject { at: kidney, sides: :both }, :normal) is none
