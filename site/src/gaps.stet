@@ -5,9 +5,9 @@ import ./naming { Names }
 import ./outline { Outline, root }
 import ./part { Slot }
 import ./report { Statement }
-import ./rules { has_wording, is_fit_to_say, is_true_of, suits }
+import ./rules { has_wording, is_fit_to_say, is_true_of }
 import ./subject { Subject }
-import ./wording { Wording }
+import ./wording
 
 part proofs/gaps
 

@@ -51,7 +51,7 @@ pub fn capitalized(text: Str) -> Text {
   result
 }
 
-test "anatomical plurals" {
+test "Latin, Greek and English names get their plurals" {
   names = "kidney,ovary,hilum,renal pelvis,renal cortex,main bronchus,maxillary sinus,axilla,lens"
   expect names.split(',').list().map(name => plural_of(name)).join(",")
     == "kidneys,ovaries,hila,renal pelves,renal cortices,main bronchi,maxillary sinuses,axillae,lenses"

@@ -140,7 +140,7 @@ test "a “not seen” sentence whose verb is always singular is said of each pa
     == "{said} / The liver and spleen are normal."
 }
 
-test "so is an “abnormal” one" {
+test "an “abnormal” sentence whose verb is always singular is said of each part by itself" {
   (sentence, said) = each(
     (
       `The {name} shows {finding}.`,
@@ -155,7 +155,7 @@ test "so is an “abnormal” one" {
   ) == "{said} / The pancreas and aorta are normal."
 }
 
-test "it's still lent to a pair, as it's written" {
+test "a sentence whose verb is always singular is still lent to a pair, as it's written" {
   var outline = organs()
   write(edit outline, root, :unseen, `The {name} is not seen.`)
   expect report_but_named(outline, [("kidney", :both, :unseen), ("aorta", :both, :unseen)])

@@ -1,220 +1,199 @@
-// Reads reports back as a stranger would, in drawn outlines whose names often coincide.
-import ./findings { Case }
-import ./fixtures { lines_of, normal_but, write }
-import ./generators { Marking, Position, marked }
+// How the report names parts that share a name. namesakes.tests tries drawn outlines.
+import ./findings { Case, Finding }
+import ./fixtures {
+  knee, lateral_anterior, medial, medial_body, medial_posterior, normal_but, report_of, write,
+}
 import ./outline { root }
-import ./part { Part, Slot }
-import ./prose { Line }
-import ./twins
+import ./part { Part }
+import ./samples
 
-// Besides being the same, one name can be another's plural, or another's with its side.
-table Word   | typed: Str {
-  horn       | "horn"
-  capitals   | " HORN "
-  horns      | "horns"
-  left_horn  | "left  horn"
-  body       | "body"
-  disc       | "disc"
-  long       | "horn of the disc"
-  upper_disc | "upper disc"
+const tear = Finding.abnormal("a tear")
+
+test "parts that share a name are told apart by their regions" {
+  outline = knee()
+  case = normal_but(outline, [(medial_posterior, :both, tear), (lateral_anterior, :both, tear)])
+  expect report_of(outline, case) == """
+    The posterior horn of the medial meniscus shows a tear. The anterior horn and body of the medial meniscus are intact.
+
+    The anterior horn of the lateral meniscus shows a tear. The body and posterior horn of the lateral meniscus are intact.
+    """
 }
 
-// A part to add to a drawn outline, under a name that others may well have.
-data Namesake { inside: Position, word: Word, is_paired: Bool, has_list: Bool }
-type Namesakes = List<Namesake> where it.size <= 12
+test "a region isn't added to a sentence that names it already" {
+  var outline = knee()
+  case = normal_but(outline, [(medial_posterior, :both, tear), (lateral_anterior, :both, tear)])
+  write(edit outline, medial, :remaining, `The {parts} of the medial meniscus {is|are} intact.`)
+  expect report_of(outline, case) == report_of(knee(), case)
+}
 
-// Notes in brackets are read back too, so "not seen" has no wording.
-fn outline_of(namesakes: [Namesake]) -> Outline {
-  var outline = Outline(Part { name: "examination" })
-  write(edit outline, root, :remaining, `Of {parts} normal`)
-  write(edit outline, root, :abnormal, `Of {name} {finding}`)
-  for Namesake { inside, word, is_paired, has_list } in namesakes {
-    part = Part { name: word.typed, is_plural: word == :horns, is_paired }
-    at = outline.add(inside % outline.size(), part)
-    if has_list { write(edit outline, at, :remaining, `Of {parts} normal`) }
+test "her words name a region by either of its names, but a description doesn't" {
+  var outline = knee(is_paired: true), case = Case("")
+  write(edit outline, medial, :unseen, `The {name} of the Medial {Meniscus|Menisci} {is|are} gone.`)
+  case.mark(outline, medial_body, :both, :unseen)
+  expect report_of(outline, case) == "The bodies of the Medial Menisci are gone."
+  case.set(outline, medial_body, :right, :abnormal("a medial meniscus cyst"))
+  expect report_of(outline, case)
+    == "The body of the right medial meniscus shows a medial meniscus cyst. The left body of the Medial Meniscus is gone."
+}
+
+test "a region isn't named by words that are part of another's longer name" {
+  var outline = copy samples.blank().outline, case = Case("")
+  for name in ["L4", "L4-5 disc"] {
+    region = outline.add(root, Part { name })
+    margin = outline.add(region, Part { name: "margin" })
+    write(edit outline, margin, :normal, `The {name} {is|are} smooth at the L4-5 disc.`)
+    case.mark(outline, margin, :both, :normal)
+  }
+
+  write(edit outline, root, :normal, "")
+  write(edit outline, root, :remaining, "")
+  expect report_of(outline, case)
+    == "The margin of the L4 is smooth at the L4-5 disc.\n\nThe margin is smooth at the L4-5 disc."
+
+  write(edit outline, 2, :normal, `The {name} of L4 {is|are} smooth at the L4-5 disc.`)
+  expect report_of(outline, case).starts_with("The margin of L4 is smooth at the L4-5 disc.")
+}
+
+test "a region isn't named by a plural that another region has too" {
+  var outline = copy samples.blank().outline, case = Case("")
+  outline.add(outline.add(root, Part { name: "lung", is_paired: true }), Part { name: "base" })
+  outline.add(outline.add(root, Part { name: "lungs" }), Part { name: "base", is_paired: true })
+  write(edit outline, 2, :unseen, `Of the {lungs|lungs}, the {name} {is|are} hidden.`)
+  case.mark(outline, 2, :left, :unseen)
+  write(edit outline, root, :unseen, "")
+  expect report_of(outline, case) == "Of the lungs, the base of the left lung is hidden."
+}
+
+test "her words can name a region with its side, which another part may be called too" {
+  var outline = copy samples.blank().outline, case = Case("")
+  horns = outline.add(root, Part { name: "horns", is_plural: true, is_paired: true })
+  outline.add(horns, Part { name: "left horn" })
+
+  // Outside braces, these words would name the pair inside, and so couldn't be said of one side.
+  write(edit outline, root, :unseen, `No {name} on this examination, by the {|left horns}.`)
+  case.mark(outline, horns, :left, :unseen)
+  expect report_of(outline, case)
+    == "No left horns of the examination on this examination, by the left horns."
+}
+
+test "a lent sentence gets the region anyway if its words fit both parts of that name" {
+  var outline = knee(), case = Case("")
+  case.mark(outline, medial + 1, :both, :unseen)
+  case.mark(outline, lateral_anterior, :both, :unseen)
+  write(edit outline, root, :unseen, `Metal by the medial meniscus hides the {name}.`)
+  expect report_of(outline, case) == """
+    Metal by the medial meniscus hides the anterior horn.
+
+    Metal by the medial meniscus hides the anterior horn of the lateral meniscus.
+    """
+
+  write(
+    edit outline,
+    root,
+    :unseen,
+    `Metal by the medial meniscus and lateral meniscus hides the {name}.`,
+  )
+  expect report_of(outline, case) == """
+    Metal by the medial meniscus and lateral meniscus hides the anterior horn of the medial meniscus.
+
+    Metal by the medial meniscus and lateral meniscus hides the anterior horn of the lateral meniscus.
+    """
+}
+
+test "a region's own sentence needs no region added, though it mentions the other" {
+  var outline = knee(), case = Case("")
+  case.mark(outline, medial_body, :both, :unseen)
+  write(edit outline, medial, :unseen, `The lateral meniscus hides the medial meniscus {name}.`)
+  expect report_of(outline, case) == "The lateral meniscus hides the medial meniscus body."
+}
+
+test "a shared name's side goes on the region that's added" {
+  outline = knee(is_paired: true)
+  expect report_of(outline, normal_but(outline, [(medial_posterior, :left, tear)])) == """
+    The posterior horn of the left medial meniscus shows a tear. The anterior horn and body of the left medial meniscus are intact.
+
+    The lateral menisci and right medial meniscus are normal.
+    """
+}
+
+test "a region is plural for both sides, and in a list that mixes them" {
+  outline = knee(is_paired: true)
+  case = normal_but(outline, [(medial_posterior, :both, tear), (medial_body, :left, :unseen)])
+  expect report_of(outline, case) == """
+    The body of the left medial meniscus is not seen. The posterior horns of the medial menisci show a tear. The anterior horns and right body of the medial menisci are intact.
+
+    The lateral menisci are normal.
+    """
+}
+
+const upper_level = 1
+const upper_annulus = 3
+const lower_foramen = 10
+
+fn spine(is_paired: Bool = false) -> Outline {
+  var outline = copy samples.blank().outline
+  for name in ["L4-5 level", "L5-S1 level"] {
+    level = outline.add(root, Part { name, is_paired })
+    disc = outline.add(level, Part { name: "disc" })
+    outline.add(disc, Part { name: "annulus" })
+    outline.add(disc, Part { name: "nucleus" })
+    outline.add(level, Part { name: "foramen", is_paired: true })
   }
 
   outline
 }
 
-fn as_read(text: Str) -> Text { text.lower_ascii().words().list().join(" ") }
+test "regions follow until one has a name of its own, and the side stays if none has sides" {
+  outline = spine()
+  var case = Case("")
+  case.set(outline, upper_annulus, :both, :abnormal("a fissure"))
+  case.set(outline, lower_foramen, :left, :abnormal("narrowing"))
+  expect report_of(outline, case) == """
+    The annulus of the disc of the L4-5 level shows a fissure.
 
-// Returns each way to speak of a part, with the sides that those words say.
-fn ways_to_say(outline: Outline, at: Size) -> List<(Text, Sides)> {
-  (one, pair) = (as_read(outline.part(at).name), as_read(outline.part(at).plural_name()))
-  if not outline.is_sided(at) { return [(one, :both)] }
-
-  [(one, :both), (pair, :both), ("right {one}", :right), ("left {one}", :left)]
+    The left foramen of the L5-S1 level shows narrowing.
+    """
 }
 
-fn are_alike(outline: Outline, first: Size, second: Size) -> Bool {
-  ways_to_say(outline, first).any(way => ways_to_say(outline, second).any(it => it.0 == way.0))
+test "of several regions with sides, the outermost takes the side and all are plural for both" {
+  outline = spine(is_paired: true)
+  var case = Case("")
+  case.mark(outline, upper_annulus, :left, :normal)
+  expect report_of(outline, case)
+    == "[No wording: annulus of the disc of the left L4-5 level normal]"
+  case.mark(outline, upper_annulus, :both, :unseen)
+  expect report_of(outline, case) == "The annuli of the discs of the L4-5 levels are not seen."
 }
 
-// Nothing could tell apart two parts that are alike in one region, so this removes the later one.
-fn without_twins(take outline: Outline) -> Outline {
-  for at in reverse 1..outline.size() {
-    for other in 1..at {
-      if outline.parent(other) == outline.parent(at) and are_alike(outline, other, at) {
-        outline.remove(at)
-        break
-      }
-    }
+test "all the regions are added unless her words name them all" {
+  var outline = spine(), case = Case("")
+  case.mark(outline, upper_annulus, :both, :unseen)
+  write(edit outline, upper_level, :unseen, `No {name} at the L4-5 level.`)
+  expect report_of(outline, case) == "No annulus of the disc of the L4-5 level at the L4-5 level."
+  write(edit outline, upper_level, :unseen, `No {name} in the disc at the L4-5 level.`)
+  expect report_of(outline, case) == "No annulus in the disc at the L4-5 level."
+}
+
+test "a name with its side is shared only where another part has those words" {
+  var outline = copy samples.blank().outline, case = Case("")
+  for (region, inner, is_paired) in [("thyroid", "lobe", true), ("liver", "Left lobe", false)] {
+    at = outline.add(root, Part { name: region })
+    outline.add(at, Part { name: inner, is_paired })
+    outline.add(at, Part { name: "{region} capsule" })
+    case.mark(outline, at + 1, :both, :unseen)
   }
 
-  outline
+  case.set(outline, 2, :right, :abnormal("a cyst"))
+  expect report_of(outline, case) == """
+    The right lobe shows a cyst. The left lobe of the thyroid is not seen.
+
+    The Left lobe of the liver is not seen.
+    """
 }
 
-// `names` has a part's name, and then those of the regions round it.
-fn meaning_at(outline: Outline, at: Size, names: [Text]) -> Subject? {
-  var sides = Sides.both
-  for step, name in names {
-    outer = try outline.lineage(at).get(step)
-    (_, said) = try ways_to_say(outline, outer).first_where(way => way.0 == name)
-    if said != :both { sides = said }
-  }
-
-  Subject { at, sides }
-}
-
-// Returns all that the sentence could be taken to speak of.
-fn meanings(outline: Outline, sentence: Str) -> List<Subject> {
-  plain = as_read(sentence).replace("[no wording:", "of").replace("not seen", "unseen")
-  phrase = plain["of ".size..].cut_last(' ').0
-  names = phrase.split_text(" of the ").list().map(name => Text(name))
-  var found = List<Subject>()
-  for item in names[0].replace(" and ", ",").split(',') {
-    for at in 0..outline.size() {
-      if meaning_at(outline, at, [Text(item.trim())] + names[1..]) is some(it) { found.push(it) }
-    }
-  }
-
-  found
-}
-
-test "a sentence can be taken to mean only the parts and the sides that it's about" (
-  namesakes: Namesakes,
-  markings: List<Marking>,
-) {
-  // This reader takes each "of the" for the start of a region. The next test has names with one.
-  outline = without_twins(outline_of(namesakes.filter(it => it.word != :long)))
-  expect twins.all(Names(outline)).is_empty()
-
-  case = marked(outline, markings)
-  for line in lines_of(outline, case) {
-    read = meanings(outline, line.text.replace("abnormal, ", ""))
-    expect read.sorted_by(it => it.at) == line.statement.subjects
-  }
-}
-
-// Whether the Gaps tab points out these two parts, or else two regions that they're in.
-fn is_pointed_out(names: Names, first: Size, second: Size) -> Bool {
-  twins.all(names).any(alike => alike.parts.any(one => alike.parts.any(other => {
-    one != other and names.outline.contains(one, first) and names.outline.contains(other, second)
-  })))
-}
-
-test "two parts never read as one, unless the Gaps tab points them out" (namesakes: Namesakes) {
-  names = Names(outline_of(namesakes))
-  var called = List<(Size, Text)>()
-  for at in 0..names.outline.size() {
-    called.push((at, as_read(names.of_part(at))))
-    for it in on_any_sides(names.outline, at) { called.push((at, as_read(names.of([it])))) }
-  }
-
-  for (first, name) in called {
-    for (second, other) in called {
-      if first < second and name == other { expect is_pointed_out(names, first, second) }
-    }
-  }
-}
-
-type Worded = list | abnormal | unseen
-
-// A sentence whose own words, in parentheses, name some parts. It may name the part that it's
-// written in and the regions round that, and any others. A pair's name gets to one side only in
-// braces.
-data Aside {
-  at: Position,
-  worded: Worded,
-  regions_named: Int where 0 <= it <= 3,
-  others: List<Position> where it.size <= 2,
-  is_plural: Bool,
-}
-
-fn Aside.write_in(self, edit outline: Outline) {
-  at = @at % outline.size()
-  lineage = outline.lineage(at)
-  named = lineage[..min(@regions_named, lineage.size)] + @others.map(it => it % outline.size())
-  names = named.map(it => {
-    name = Subject { at: it, sides: :both }.name(outline)
-    if @is_plural { "\{{name}|{name}}" } else { outline.part(it).name }
-  })
-
-  aside = " ({names.join("; ")})"
-  match @worded {
-    :list => write(edit outline, at, :remaining, `Of {parts} normal` + aside)
-    :abnormal => write(edit outline, at, :abnormal, `Of {name} {finding}` + aside)
-    :unseen => write(edit outline, at, :unseen, `Of {name} unseen` + aside)
-  }
-}
-
-fn goes_by(outline: Outline, at: Size, name: Str) -> Bool {
-  ways_to_say(outline, at).any(way => way.0 == name)
-}
-
-// Whether these names lead a reader to the part. They have to give each region round it, out to one
-// that can't be mistaken.
-fn is_placed_by(outline: Outline, at: Size, names: [Text]) -> Bool {
-  for region in outline.lineage(at)[1..] {
-    given = names.filter(name => goes_by(outline, region, name))
-    if given.is_empty() { return false }
-
-    positions = List.filled_by(outline.size(), it => it)
-    if given.any(name => positions.count(it => goes_by(outline, it, name)) == 1) { break }
-  }
-
-  true
-}
-
-// Where the page's names leave a reader with several parts to choose from, her words have to place
-// the right one. If the sentence was lent, they mustn't place another that it could be lent to.
-fn expect_told_apart(outline: Outline, line: Line) {
-  (start, aside) = line.text.replace("abnormal, ", "").cut('(')
-  subjects = line.statement.subjects
-  read = meanings(outline, start.trim())
-  expect subjects.all(subject => read.has(subject))
-
-  others = read.filter(it => not subjects.has(it))
-  if others.is_empty() { return }
-
-  names = (aside else "").replace(").", "").split(';').list().map(name => as_read(name))
-  expect is_placed_by(outline, subjects[0].at, names)
-  found = line.wording else panic("a note has no words of hers")
-  if found.slot != :remaining and found.at != subjects[0].at {
-    expect not others.any(
-      it => outline.contains(found.at, it.at) and is_placed_by(outline, it.at, names)
-    )
-  }
-}
-
-test "a region is left out only where her own words tell which part it is" (
-  namesakes: Namesakes,
-  asides: List<Aside>,
-  markings: List<Marking>,
-) {
-  var outline = without_twins(outline_of(namesakes.filter(it => it.word != :long)))
-  for aside in asides { aside.write_in(edit outline) }
-
-  // Besides the drawn case, each part is the one exception in turn, so that every sentence is used.
-  var cases: List<Case> = [marked(outline, markings)]
-  for at in outline.structures(root) {
-    for it in on_any_sides(outline, at) {
-      cases.push(normal_but(outline, [(at, it.sides, :unseen)]))
-    }
-  }
-
-  for case in cases {
-    for line in lines_of(outline, case) { expect_told_apart(outline, line) }
-  }
+test "the top part gets no region added, though its name is shared" {
+  var outline = knee(), case = Case("")
+  outline.set_part(root, Part { ..outline.part(root), name: "body" })
+  case.mark(outline, root, :both, :unseen)
+  expect report_of(outline, case) == "The body is not seen."
 }

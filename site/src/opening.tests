@@ -27,13 +27,13 @@ const appendicitis: List<(Str, Sides, Finding)> = [
 
 const steatosis: (Str, Sides, Finding) = ("liver", :both, :abnormal("steatosis"))
 
-test "a broader region's sentence moves whole" {
+test "a broader region's sentence moves whole to the opening paragraph" {
   expect report_with(ct(), ["appendix"], colic)
     == "The bowel, including the appendix, is normal. / The gallbladder is not seen, and may have been removed. The bile ducts are not dilated. The liver, pancreas, spleen and adrenal glands are normal. / The right collecting system shows moderate dilatation. The right ureter contains a 5 mm stone. The urinary tract is otherwise normal. / No free fluid or gas. / The lung bases are clear."
   expect report_with(ct(), ["appendix"], []) == "Normal CT of the abdomen and pelvis."
 }
 
-test "the rest of a paragraph stays where it was" {
+test "when one sentence opens the report, the rest of its paragraph stays where it was" {
   expect report_with(ct(), ["appendix"], appendicitis)
     == "The appendix shows wall thickening. / The upper abdominal organs are normal. / The urinary tract is normal, with no stone or obstruction. / The small bowel and colon are normal in caliber. / The peritoneum shows free fluid. / The lung bases are clear."
 }
@@ -43,7 +43,7 @@ test "several parts share the opening paragraph, even if one is inside another" 
     == "The appendix shows wall thickening. The small bowel and colon are normal in caliber. The peritoneum shows free fluid. / The upper abdominal organs are normal. / The urinary tract is normal, with no stone or obstruction. / The lung bases are clear."
 }
 
-test "a note in brackets moves as a sentence does" {
+test "a note in brackets moves to the opening paragraph as a sentence does" {
   expect report_with(ct(), ["lung base"], [("lung base", :both, :unseen)])
     == "[No wording: lung bases not seen] / The upper abdominal organs are normal. / The urinary tract is normal, with no stone or obstruction. / The bowel, including the appendix, is normal. / No free fluid or gas."
 }
@@ -153,7 +153,7 @@ test "pins only rearrange the sentences that there were, as a plain model does" 
   }
 }
 
-test "pins follow the same model in outlines that are full of “otherwise” sentences" (
+test "pins rearrange the sentences as a plain model does, in outlines that are full of “otherwise” sentences" (
   drawn: OtherwiseOutline,
   pins: Pins,
   markings: List<Marking>,

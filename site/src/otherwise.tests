@@ -10,12 +10,12 @@ import ./samples
 
 const pneumonia: (Int, Sides, Finding) = (lower_zone, :left, consolidation)
 
-test "it's said of both sides if it takes over something on each" {
+test "an “otherwise” sentence is said of both sides if it takes over something on each" {
   expect report_but(lung_with_otherwise(), [pneumonia])
     == "The left lower zone shows consolidation. The lungs are otherwise clear. / The heart is normal."
 }
 
-test "if not, each side is tried by itself" {
+test "an “otherwise” sentence that can't be said of both sides is tried for each by itself" {
   expect report_but(lung_with_otherwise(), [pneumonia, (lung, :right, :unreviewed)])
     == "The left lower zone shows consolidation. The left lung is otherwise clear. / The heart is normal."
   expect report_but(lung_with_otherwise(), [pneumonia, (lung, :right, :unseen)])
@@ -24,14 +24,14 @@ test "if not, each side is tried by itself" {
     == "The right lung is not seen. / The heart and left lung are normal."
 }
 
-test "one side takes over only what would be named on that side alone" {
+test "one side's “otherwise” sentence takes over only what would be named on that side alone" {
   expect report_but(lung_with_otherwise(), [pneumonia, (upper_zone, :right, :unreviewed)])
     == "The left lower zone shows consolidation. The mid zones and right lower zone are clear. The left lung is otherwise clear. / The heart is normal."
   expect report_but(lung_with_otherwise(), [pneumonia, (lower_zone, :right, :unreviewed)])
     == "The left lower zone shows consolidation. The upper zones and mid zones are clear. / The heart is normal."
 }
 
-test "wording that could deny the exception, or vouch for the other side, isn't used" {
+test "“otherwise” wording that could deny the exception, or vouch for the other side, isn't used" {
   expect report_but(lung_with_otherwise(`The {name} {is|are} otherwise clear. No consolidation.`), [
     pneumonia,
   ])
@@ -47,7 +47,7 @@ test "wording that could deny the exception, or vouch for the other side, isn't 
   }
 }
 
-test "it follows matching exceptions, and those that stay separate" {
+test "an “otherwise” sentence follows matching exceptions, and those that stay separate" {
   expect report_but(lung_with_otherwise(), [pneumonia, (mid_zone, :both, consolidation)])
     == "The mid zones and left lower zone show consolidation. The lungs are otherwise clear. / The heart is normal."
 
@@ -56,7 +56,7 @@ test "it follows matching exceptions, and those that stay separate" {
     == "The left mid zone shows a nodule. The left lower zone shows a nodule. The lungs are otherwise clear. / The heart is normal."
 }
 
-test "it takes over notes in brackets, though their gaps are still listed" {
+test "an “otherwise” sentence takes over notes in brackets, though their gaps are still listed" {
   var outline = knee()
   for meniscus in [medial, lateral_anterior - 1] {
     write(edit outline, meniscus, :remaining, "")
@@ -70,7 +70,7 @@ test "it takes over notes in brackets, though their gaps are still listed" {
   expect gaps.all(outline).all(gap => gap.mark == :normal)
 }
 
-test "an outer region takes over an inner one's sentence, unless that stands alone" {
+test "an outer region takes over an inner one's “otherwise” sentence, unless that stands alone" {
   var outline = lung_with_otherwise()
   write(edit outline, root, :otherwise, "No other abnormality.")
   expect report_but(outline, [pneumonia])
@@ -95,14 +95,14 @@ test "a region that stands alone keeps the sentence for its normal side from its
     == "The right lung is clear. The left lower zone shows consolidation. The left lung is otherwise clear. / The heart is normal."
 }
 
-test "a region that has lost its parts doesn't use the sentence that it had" {
+test "a region that has lost its parts doesn't use the “otherwise” sentence that it had" {
   var outline = lung_with_otherwise()
   for _ in 0..3 { outline.remove(upper_zone) }
   expect report_but(outline, [(lung, :left, consolidation)])
     == "The left lung shows consolidation. / The heart and right lung are normal."
 }
 
-test "a region whose name is shared is followed by its own region" {
+test "in an “otherwise” sentence, a shared name is followed by its region" {
   var outline = knee(is_paired: true)
   edge = outline.add(medial_body, Part { name: "free edge" })
   outline.add(medial_body, Part { name: "rim" })
@@ -125,14 +125,14 @@ fn pelvic_ultrasound() -> Outline {
   outline
 }
 
-test "a region without sides says it though all that's left is on one side" {
+test "a region without sides says “otherwise” though all that's left is on one side" {
   expect report_but(pelvic_ultrasound(), [fibroids, right_cyst])
     == "The uterus shows fibroids. / The right ovary shows a cyst. / No other abnormality."
   expect report_but(pelvic_ultrasound(), [fibroids, (ovary, :left, :unseen)])
     == "The uterus shows fibroids. / The left ovary is not seen. / No other abnormality."
 }
 
-test "but not if that's unreviewed, or if nothing is left" {
+test "a region doesn't say “otherwise” if the side that's left is unreviewed, or if nothing is left" {
   expect report_but(pelvic_ultrasound(), [fibroids, right_cyst, (ovary, :left, :unreviewed)])
     == "The uterus shows fibroids. / The right ovary shows a cyst."
   expect report_but(pelvic_ultrasound(), [fibroids, right_cyst, (ovary, :left, :unseen)])

@@ -6,7 +6,7 @@ import ./twins
 
 fn first_report(template: Template) -> Text { report_of(template.outline, template.case()) }
 
-test "the abdomen's first case" {
+test "the CT sample's first case reports a stone, and what's normal round it" {
   expect first_report(abdomen()) == """
     The gallbladder is not seen, and may have been removed. The bile ducts are not dilated. The liver, pancreas, spleen and adrenal glands are normal.
 
@@ -20,7 +20,7 @@ test "the abdomen's first case" {
     """
 }
 
-test "the chest's first case" {
+test "the chest sample's first case reports a pneumonia, and what's normal round it" {
   expect first_report(chest()) == """
     There is consolidation in the left lower zone. The lungs are otherwise clear. No right pleural effusion or pneumothorax. The left pleural space contains a small effusion.
 

@@ -120,7 +120,7 @@ test "wording is kept from one side, and from “otherwise”, just if a second 
   expect_used_just_if_one_sentence(joint)
 }
 
-test "that holds for every finish and start, with any one thing between them" {
+test "every finish and start, with any one thing between them, ends a sentence just as the rule says" {
   set_time_limit(2m)
   finish = each(Finish.all)
   for start in Start.all {
