@@ -19,6 +19,22 @@ test "the page opens on a worked case" {
   expect is_marked(tab, "Left kidney: normal") and not is_marked(tab, "Right kidney: normal")
 }
 
+test "README.md's first report comes out as it's shown there" {
+  tab = open_blank("uterus, ovary, cervix")
+  select(tab, "Ovary")
+  tab.click("Has a right and a left")
+  tab.type("When abnormal", `The {name} {contains|contain} {finding}.`)
+  tab.click("Examination: normal")
+  expect paragraphs(tab) == ["Normal examination."]
+
+  describe(tab, "Left ovary", "a 3 cm cyst")
+  expect tab.texts(css(".withdrawn s")) == ["Normal examination."]
+  tab.click("Copy")
+  expect tab.copied()
+    == "The left ovary contains a 3 cm cyst.\n\nThe uterus, cervix and right ovary are normal."
+  expect paragraphs(tab).join("\n\n") == tab.copied()
+}
+
 test "an unreviewed part withdraws “otherwise”, and what's normal is named again" {
   tab = open_tab("/")
   tab.click("Bladder: unreviewed")
