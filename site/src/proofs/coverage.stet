@@ -88,6 +88,7 @@ proof fn is_fit_if_open(outline: Outline, case: Case, spoken: Spoken, mention: M
 
   claim is_fit_to_say(outline, case, mention.subject, mention.finding)
 
+  // A region that could have said it would have closed those sides already.
   prove every outer in 0..at {
     every some_sides: Sides {
       region = Subject { at: outer, sides: some_sides }
@@ -96,9 +97,4 @@ proof fn is_fit_if_open(outline: Outline, case: Case, spoken: Spoken, mention: M
       }
     }
   }
-
-  prove is_broadest(outline, case, mention.subject, mention.finding)
-  prove if spoken.left <= at < spoken.right { is_taken_by_region(outline, case, at, :right) }
-  prove if spoken.right <= at < spoken.left { is_taken_by_region(outline, case, at, :left) }
-  prove is_split_for_a_reason(outline, case, mention.subject, mention.finding) by { cases sides }
 }

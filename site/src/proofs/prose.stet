@@ -34,26 +34,6 @@ proof fn opening_sorts_the_lines(
     if every line in paragraph.lines { not opening.belongs(outline, statements, line.statement) } {
       identical(staying(outline, statements, paragraph.lines), paragraph.lines)
     }
-  } by {
-    filter_all(paragraph.lines, line => not opening.belongs(outline, statements, line.statement))
-  }
-
-  filter_same(
-    said,
-    line => first.has(outline, line.statement),
-    line => opening.belongs(outline, statements, line.statement),
-  )
-  prove every paragraph in usual {
-    identical(
-      paragraph.lines.filter(line => not first.has(outline, line.statement)),
-      staying(outline, statements, paragraph.lines),
-    )
-  } by {
-    filter_same(
-      paragraph.lines,
-      line => not first.has(outline, line.statement),
-      line => not opening.belongs(outline, statements, line.statement),
-    )
   }
 }
 
